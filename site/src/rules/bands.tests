@@ -1,0 +1,31 @@
+const week: List<Temperature> = [50, -20, 0, 10, 35, 20, 80]
+
+fn wishing(middle: Edge) -> Wishes { Wishes { edges: [coldest, middle], step: one_degree } }
+
+fn middle_edge(supplies: [Size], wish: Edge) -> Edge? {
+  (try choose(week, supplies, wishing(wish)))[1]
+}
+
+test "with plenty of yarn, an edge is where it was wished" { expect middle_edge([7, 7], 30) == 30 }
+
+test "an edge falls when the colder yarn is short" { expect middle_edge([2, 7], 30) == 10 }
+
+test "an edge rises by whole degrees when the warmer yarn is short" {
+  expect middle_edge([7, 2], 30) == 40
+}
+
+test "just enough yarn will do, and a row less won't" {
+  expect middle_edge([3, 4], 0) == 20
+  expect middle_edge([3, 3], 0) is none
+}
+
+test "days of one temperature can't be split between yarns" {
+  expect not can_cover([50, 50, 50, 50], [2, 2])
+  expect can_cover([50, 50, 50, 50], [1, 4, 0])
+}
+
+test "the most extreme temperatures have a band" {
+  expect can_cover([warmest, coldest], [1, 1])
+  expect not can_cover([warmest, coldest], [1])
+  expect not can_cover([warmest], [])
+}
