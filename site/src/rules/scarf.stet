@@ -1,0 +1,56 @@
+import ./bands { Edge, can_cover }
+import ./rows { assign, follows_bands, rows_of }
+import ./stash { Gauge, Yarn }
+import ./temperature { Temperature }
+import ./wishes { Spread }
+
+// Everything that the page draws or lists comes from a Scarf, and only `plan` can make one.
+pub type Scarf {
+  pub readonly days: List<Temperature>,
+  pub readonly yarns: List<Yarn>,
+  pub readonly gauge: Gauge,
+  pub readonly edges: List<Edge>,
+  // For each day, the position of its yarn in `yarns`.
+  pub readonly rows: List<Size>,
+}
+  // Every day gets exactly one row.
+  claim @rows.size == @days.size and @days.size > 0
+  claim every row in @rows { row < @yarns.size }
+  // A warmer day never gets a colder color.
+  claim every a in 0..@days.size {
+    every b in 0..@days.size {
+      if @days[a] <= @days[b] { @rows[a] <= @rows[b] }
+    }
+  }
+  // No yarn is used past its length.
+  claim every at, yarn in @yarns {
+    @rows.count(row => row == at) * (@gauge.stitches * @gauge.stitch_length) <= yarn.length
+  }
+  // Each day is inside the band of its yarn.
+  claim @edges.size == @yarns.size + 1 and follows_bands(@rows, @days, @edges)
+
+// Returns none if there are no days, or if the yarns can't cover them.
+pub fn plan(days: [Temperature], yarns: [Yarn], gauge: Gauge, spread: Spread) -> Scarf? {
+  claim (result is not none) == (days.size > 0 and can_cover(days, gauge.supplies(yarns)))
+  claim if result is some(scarf) {
+    scarf.days == days
+      and scarf.yarns == yarns
+      and scarf.gauge == gauge
+      and every at, yarn in yarns { rows_of(scarf.rows, at) <= gauge.supply(yarn) }
+  }
+
+  if days.is_empty() { return none }
+  supplies = gauge.supplies(yarns)
+  edges = try bands.choose(days, supplies, wishes.propose(spread, days, supplies))
+  Scarf { days, yarns, gauge, edges, rows: assign(days, edges, supplies) }
+}
+
+pub fn Scarf.stitch_count(self) -> Size { @rows.size * @gauge.stitches }
+
+pub fn Scarf.strand_length(self) -> Size { @rows.size * @gauge.row_length() }
+
+pub fn Scarf.used(self, yarn: Size) -> Size { rows_of(@rows, yarn) * @gauge.row_length() }
+
+pub fn Scarf.left_over(self, yarn: Size) -> Size { @yarns[yarn].length - @used(yarn) }
+
+pub fn Scarf.yarn_of(self, row: Size) -> read Yarn { @yarns[@rows[row]] }
