@@ -1,0 +1,27 @@
+import time { Date }
+
+// Why some pasted text isn't a year. Lines are counted from 1.
+pub type Problem =
+  | no_readings
+  | bad_temperature(line: Int, text: Text)
+  | bad_date(line: Int)
+  | uneven(line: Int)
+  | second_reading(line: Int, date: Date)
+  | long_gap(from: Date, to: Date)
+  | too_many_days(count: Int)
+
+pub fn Problem.message(self) -> Text {
+  match self {
+    :no_readings => "Paste a temperature for each day, or try a sample year."
+    :bad_temperature(line, text) if text.is_empty() => "Line {line} has no temperature."
+    :bad_temperature(line, text) =>
+      "Line {line} has “{text.first_bytes(24)}”, which isn't a temperature from −150° to 150°."
+    :bad_date(line) => "Line {line} needs a real date, written like the others."
+    :uneven(line) => "Line {line} doesn't have the same columns as the lines above it."
+    :second_reading(line, date) =>
+      "Line {line} gives {date} a second temperature. A day has only one row, so keep one."
+    :long_gap(from, to) => "There are no readings from {from} to {to}, which is too long to guess."
+    :too_many_days(count) =>
+      "These readings span {count.with_commas()} days. A scarf holds up to 366."
+  }
+}

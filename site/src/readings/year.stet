@@ -1,0 +1,90 @@
+// Turns dated readings, in any order, into one temperature for each day.
+import time { Date }
+import ../rules/temperature { Temperature }
+import ./problem { Problem }
+
+pub const longest_year = 366
+const longest_gap = 14
+
+pub data Reading { line: Int, date: Date, temperature: Temperature }
+
+pub data Year {
+  days: List<Temperature>,
+  // This is none if the readings had no dates.
+  first_date: Date? = none,
+  // The days that had no reading.
+  estimated: List<Size> = [],
+}
+
+pub fn from_readings(readings: [Reading]) -> Year {
+  dates = readings.map(reading => reading.date)
+  first = dates.min() else fail Problem.no_readings
+  last = dates.max() else fail Problem.no_readings
+  count = time.days_between(first, last) + 1
+  if count > longest_year { fail Problem.too_many_days(count) }
+  fill_gaps(place_by_date(readings, first, count), first)
+}
+
+fn Reading.day(self, first: Date) -> Int { Int(@date.day_number()) - first.day_number() }
+
+fn place_by_date(readings: [Reading], first: Date, count: Size) -> List<Temperature?> {
+  // No reading is lost, or moved to another day.
+  claim if succeeds {
+    result.size == count and every reading in readings {
+      result.get(reading.day(first)) == some(some(reading.temperature))
+    }
+  }
+
+  var days: List<Temperature?> = List.filled(count, none)
+  for reading in readings {
+    day = reading.day(first)
+    if days[day] is some(earlier) and earlier != reading.temperature {
+      fail Problem.second_reading(reading.line, reading.date)
+    }
+
+    days[day] = reading.temperature
+  }
+
+  days
+}
+
+// A day with no reading still gets its row, from a straight line between its neighbors.
+fn fill_gaps(known: [Temperature?], first: Date) -> Year {
+  var year = Year { days: [], first_date: first }
+  for day, reading in known {
+    next = reading else continue
+    gap = day - year.days.size
+    if gap > longest_gap {
+      fail Problem.long_gap(days_after(first, day - gap), days_after(first, day - 1))
+    }
+
+    previous = year.days.last() else next
+    for step in 1..=gap {
+      year.estimated.push(year.days.size)
+      year.days.push(previous + (next - previous) * step / (gap + 1))
+    }
+
+    year.days.push(next)
+  }
+
+  year
+}
+
+fn days_after(date: Date, days: Int) -> Date { Date.from_day_number(date.day_number() + days) }
+
+const months: List<Text> = [
+  "Jan", "Feb", "Mar", "Apr", "May", "Jun", "Jul", "Aug", "Sep", "Oct", "Nov", "Dec",
+]
+
+// A day's name, such as "Mar 9", or "Day 68" if there are no dates.
+pub fn Year.name_of(self, day: Size) -> Text {
+  date = days_after(@first_date else return "Day {day + 1}", day)
+  "{months[date.month - 1]} {date.day}"
+}
+
+// What's written beside a row to find one's way by: each new month, or else every fiftieth day.
+pub fn Year.landmark(self, day: Size) -> Text? {
+  first = @first_date else return if day == 0 or day % 50 == 49 { @name_of(day) } else { none }
+  date = days_after(first, day)
+  if date.day == 1 { months[date.month - 1] } else { none }
+}
