@@ -1,0 +1,35 @@
+// Reads dates that are written in numbers.
+import time { Date }
+
+pub type Order = month_first | day_first
+
+// Splits 2026-03-09, 3/9/26 or 9.3.2026 into its numbers, and ignores any time of day.
+fn numbers_in(cell: Str) -> (Int, Int, Int)? {
+  date = if cell.has(':') { cell.cut('T').0.cut(' ').0.cut(':').0 } else { cell }
+  dashed = date.replace("/", "-").replace(".", "-")
+  [a, b, c] = dashed.split('-').list() else return none
+  (try a.to_int(), try b.to_int(), try c.to_int())
+}
+
+pub fn looks_like_date(cell: Str) -> Bool { numbers_in(cell) is not none }
+
+pub fn date_in(cell: Str, order: Order) -> Date? {
+  (a, b, c) = try numbers_in(cell)
+  if a > 31 { return Date.of(a, b, c) }
+  year = if c < 100 { 2000 + c } else { c }
+  match order {
+    :month_first => Date.of(year, a, b)
+    :day_first => Date.of(year, b, a)
+  }
+}
+
+// One date can't say whether 3/9 is in March, but a list can. The right order makes more of them
+// real, or else puts them closer together.
+pub fn likelier_order(cells: [Text]) -> Order {
+  if oddness(cells, :day_first) < oddness(cells, :month_first) { :day_first } else { :month_first }
+}
+
+fn oddness(cells: [Text], order: Order) -> (Int, Int) {
+  days = cells.filter_map(cell => date_in(cell, order)).map(date => Int(date.day_number()))
+  (cells.size - days.size, (days.max() else 0) - (days.min() else 0))
+}

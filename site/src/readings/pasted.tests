@@ -1,0 +1,76 @@
+import time
+
+fn days_in(text: Str) -> List<Temperature> { Pasted(text).year().days }
+
+test "bare numbers are read in order" {
+  expect days_in("3.5\r\n\r\n−2°C\r\n12") == [35, -20, 120]
+  expect days_in("3.5, -2, 12,") == [35, -20, 120]
+  expect days_in("1 2 3 4 5 6 7\n8 9") == [10, 20, 30, 40, 50, 60, 70, 80, 90]
+}
+
+test "a decimal comma is told from a separator" {
+  expect days_in("3,5\n-0,4\n12") == [35, -4, 120]
+  expect days_in("01.02.2026;3,5\n02.02.2026;4") == [35, 40]
+  expect days_in("2026-01-01,3\n2026-01-02,4") == [30, 40]
+  expect days_in("9,3\n10,14") == [30, 140]
+}
+
+test "a label before each number is passed over" {
+  expect days_in("Day, High\nJan 1, 34\nJan 2, 31") == [340, 310]
+  expect days_in("1 January 2026 3.5\n2 January 2026 4") == [35, 40]
+}
+
+test "the order of day and month is worked out from the whole list" {
+  expect Pasted("1/3/2026\t5\n2/3/2026\t6").year().name_of(1) == "Mar 2"
+  expect Pasted("3/1/26 5\n3/2/26 6").year().name_of(1) == "Mar 2"
+}
+
+test "a weather service's file is read, with its preamble, quotes and other columns" {
+  pasted = Pasted("""
+    latitude,longitude
+    52.5,13.4
+    "NAME","DATE","PRCP","TMAX","TMIN"
+    "DULUTH, MN US","2026-01-01T00:00","0.2","21","4"
+    "DULUTH, MN US","2026-01-02T00:00","0.0","","-3"
+    "DULUTH, MN US","2026-01-03T00:00","0.0","25","9"
+    """)
+  expect pasted.headings.size == 3
+  expect pasted.columns().map(column => column.title) == ["PRCP", "TMAX", "TMIN"]
+  expect pasted.year().days == [210, 230, 250] and pasted.year().estimated == [1]
+  expect pasted.year(chosen: 4).days == [40, -30, 90]
+}
+
+test "a line that can't be read is named, and never skipped" {
+  expect days_in("3\n\nwarm\n5") fails Problem.bad_temperature(3, "warm")
+  expect days_in("3, warm, 5, 6") fails Problem.bad_temperature(1, "warm")
+  expect days_in("3\n400") fails Problem.bad_temperature(2, "400")
+  expect days_in("3\n4 5\n6") fails Problem.uneven(2)
+  expect days_in("2026-02-28 3\n2026-02-29 4") fails Problem.bad_date(2)
+  expect days_in("2026-02-28 3\n4") fails Problem.bad_date(2)
+}
+
+test "a year has from 1 to 366 days" {
+  expect days_in(" \n") fails Problem.no_readings
+  expect days_in("1\n".repeat(366)).size == 366
+  expect days_in("1\n".repeat(367)) fails Problem.too_many_days(367)
+}
+
+test "any dated list reads back, even upside down" (days: List<Temperature>) {
+  if days.is_empty() or days.size > longest_year { return }
+  separator = each(",", "; ", "\t", " ")
+  lines = List.filled_by(days.size, at => {
+    "{time.Date.from_day_number(19_780 + at)}{separator}{(F64(days[at]) / 10.0).to_fixed(1)}"
+  })
+
+  expect days_in(lines.reversed().join("\n")) == days
+}
+
+const scraps: List<Text> = [
+  "2026-01-", "0", "3", "31", "/", ".", ",", "-", "\n", " ", "\t", "\"", "é", "e99",
+]
+
+test "no text causes a panic" (picks: List<u8>) {
+  text = picks.map(pick => scraps[Int(pick) % scraps.size]).join("")
+  days = days_in(text) catch _ { return }
+  expect 1 <= days.size <= longest_year
+}
