@@ -1,0 +1,64 @@
+// Paints knitting.
+import browser
+import colors { Color }
+import math { pi, tau }
+import ../readings/year { Year }
+import ../rules/scarf { Scarf }
+import ./layout { Drape, row_height }
+import ./strokes { Pen, placed, shadow, tint, write }
+
+// Paints some of a row's stitches. A stitch is one unit wide, and the row rises from the origin.
+pub fn paint_stitches(pen: Pen, color: Color, from: Int, to: Int) {
+  pen.fill_style = tint(color, -0.17)
+  pen.fill_rect(F64(from) + 0.1, -row_height, max(F64(to - from) - 0.2, 0.0), row_height + 0.08)
+  paint_legs(pen, from, to, 1.12, tint(color, -0.13))
+  paint_legs(pen, from, to, 0.92, "{color}")
+  paint_legs(pen, from, to, 0.5, tint(color, 0.04))
+}
+
+// Each stitch is a V of two plump legs, which reach down into the row below.
+fn paint_legs(pen: Pen, from: Int, to: Int, size: F64, color: Str) {
+  pen.fill_style = color
+  for stitch in from..to {
+    for side in [-1.0, 1.0] {
+      pen.begin_path()
+      pen.ellipse(
+        F64(stitch) + 0.5 + side * 0.23,
+        -0.34,
+        0.21 * size,
+        0.54 * size,
+        side * 0.4,
+        0,
+        tau,
+      )
+      pen.fill()
+    }
+  }
+}
+
+pub fn paint_row(pen: Pen, scarf: Scarf, drape: Drape, row: Size, from: Int, to: Int) {
+  placed(pen, drape.point(F64(row), 0.0), pi / 2.0, drape.stitch_size, () => {
+    pen.fill_style = shadow
+    pen.fill_rect(to, -row_height, 4.0 / drape.stitch_size, row_height)
+    paint_stitches(pen, scarf.yarn_of(row).color, from, to)
+  })
+}
+
+pub fn paint_whole_scarf(pen: Pen, scarf: Scarf, drape: Drape) {
+  for row in 0..scarf.rows.size { paint_row(pen, scarf, drape, row, 0, scarf.gauge.stitches) }
+}
+
+// Names the months along the scarf, and skips any that would run into the one before.
+pub fn paint_landmarks(pen: Pen, year: Year, drape: Drape) {
+  var free_from = 0.0
+  for day in 0..year.days.size {
+    name = year.landmark(day) else continue
+    edge = drape.point(F64(day), 0.0)
+    half_width = 4.0 * F64(name.size)
+    center = edge.moved(max(half_width - edge.x, 0.0), -20.0)
+    if center.x - half_width < free_from { continue }
+    strokes.line(pen, [edge.moved(0.0, -4.0), edge.moved(0.0, -9.0)], 1.0, strokes.faint_ink)
+    write(pen, name, center, :month)
+    free_from = center.x + half_width
+  }
+}

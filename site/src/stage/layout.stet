@@ -1,0 +1,61 @@
+// Where things are in the picture. These units are scaled to fit the canvas.
+import ../rules/scarf { Scarf }
+import ./geometry { Point }
+
+pub data Area { left: F64, top: F64, width: F64, height: F64 }
+
+pub data Layout {
+  width: F64,
+  height: F64,
+  horizon: F64,
+  scarf: Area,
+  hoop: Point,
+  hoop_radius: F64,
+  road: Area,
+  lanes: Int,
+  shelf: Area,
+}
+
+pub const wide = Layout {
+  width: 1200.0,
+  height: 620.0,
+  horizon: 240.0,
+  scarf: Area { left: 44.0, top: 48.0, width: 1080.0, height: 140.0 },
+  hoop: Point(158.0, 358.0),
+  hoop_radius: 112.0,
+  road: Area { left: 330.0, top: 292.0, width: 826.0, height: 152.0 },
+  lanes: 3,
+  shelf: Area { left: 300.0, top: 488.0, width: 880.0, height: 132.0 },
+}
+
+pub const tall = Layout {
+  width: 440.0,
+  height: 760.0,
+  horizon: 250.0,
+  scarf: Area { left: 16.0, top: 34.0, width: 396.0, height: 66.0 },
+  hoop: Point(112.0, 212.0),
+  hoop_radius: 80.0,
+  road: Area { left: 26.0, top: 352.0, width: 388.0, height: 186.0 },
+  lanes: 4,
+  shelf: Area { left: 8.0, top: 572.0, width: 424.0, height: 186.0 },
+}
+
+// A knitted stitch is wider than it's tall.
+pub const row_height = 0.74
+
+// The scarf floats across the sky with its first row on the left. A place on it is measured in
+// rows along and stitches across.
+pub data Drape { area: Area, stitch_size: F64, stitches: F64 }
+
+pub fn Layout.drape(self, scarf: Scarf) -> Drape {
+  stitches = F64(scarf.gauge.stitches)
+  to_fit_length = @scarf.width / (F64(scarf.rows.size) * row_height)
+  Drape { area: @scarf, stitch_size: min(to_fit_length, @scarf.height / stitches), stitches }
+}
+
+pub fn Drape.point(self, along: F64, across: F64) -> Point {
+  x = along * row_height * @stitch_size
+  wave = (x / @area.width * 9.0 + 0.6).sin() * @area.height * 0.08
+  middle = @area.top + @area.height / 2.0 + wave
+  Point(@area.left + x, middle + (across - @stitches / 2.0) * @stitch_size)
+}

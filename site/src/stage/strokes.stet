@@ -1,0 +1,62 @@
+// The few strokes that everything on the stage is made of.
+import browser
+import colors { Color }
+import math { tau }
+import ./geometry { Point }
+
+pub type Pen = CanvasRenderingContext2D
+
+pub const ink = "#43342a"
+pub const faint_ink = "#6d5a49"
+pub const paper = "#fffaf0"
+pub const shadow = "rgb(67 52 42 / 0.18)"
+
+// A lighter version of a color, or a darker one if the change is negative.
+pub fn tint(color: Color, change: F64) -> Text {
+  (lightness, a, b) = color.to_oklab()
+  "{colors.oklab((lightness + change).clamp(0.0, 1.0), a, b)}"
+}
+
+pub fn oval(pen: Pen, center: Point, half_width: F64, half_height: F64, color: Str) {
+  pen.fill_style = color
+  pen.begin_path()
+  pen.ellipse(center.x, center.y, half_width, half_height, 0, 0, tau)
+  pen.fill()
+}
+
+pub fn stroke(pen: Pen, width: F64, color: Str) {
+  pen.line_width = width
+  pen.stroke_style = color
+  pen.stroke()
+}
+
+pub fn line(pen: Pen, points: [Point], width: F64, color: Str) {
+  pen.begin_path()
+  for point in points { pen.line_to(point.x, point.y) }
+  stroke(pen, width, color)
+}
+
+pub table Lettering | font: Str                                        | color: Str {
+  title             | "italic 24px Georgia, 'Liberation Serif', serif" | ink
+  month             | "italic 15px Georgia, 'Liberation Serif', serif" | faint_ink
+  name              | "600 13px 'Helvetica Neue', Arial, sans-serif"   | ink
+  note              | "12px 'Helvetica Neue', Arial, sans-serif"       | faint_ink
+}
+
+pub fn write(pen: Pen, text: Str, center: Point, lettering: Lettering, max_width: F64 = 400.0) {
+  pen.font = lettering.font
+  pen.fill_style = lettering.color
+  pen.text_align = :center
+  pen.text_baseline = :middle
+  pen.fill_text(text, center.x, center.y, max_width: max_width)
+}
+
+// Draws with the origin at this point, and then puts the pen back as it was.
+pub fn placed(pen: Pen, origin: Point, angle: F64, scale: F64, draw: fn()) {
+  pen.save()
+  pen.translate(origin.x, origin.y)
+  pen.rotate(angle)
+  pen.scale(scale, scale)
+  draw()
+  pen.restore()
+}
