@@ -32,3 +32,44 @@ h2 { font-size: 1.4rem }
 
 .stage { position: relative; user-select: none }
 .stage canvas { display: block; width: 100%; border-radius: 16px; box-shadow: 0 0 0 1px #43342a1f }
+
+.workbench {
+  display: grid;
+  grid-template-columns: minmax(0, 5fr) minmax(0, 6fr);
+  align-items: start;
+  gap: 1.25rem;
+  margin-top: 1.5rem;
+}
+
+.workbench > div { display: flex; flex-direction: column; gap: 1.25rem }
+
+@media (max-width: 900px) {
+  .workbench { grid-template-columns: minmax(0, 1fr) }
+}
+
+.panel {
+  display: flex;
+  flex-direction: column;
+  gap: 0.7rem;
+  padding: clamp(0.8rem, 2vw, 1.25rem);
+  border-radius: 16px;
+  background: #fffdf9;
+  box-shadow: 0 0 0 1px #43342a1f;
+}
+
+.panel > header {
+  display: flex;
+  flex-wrap: wrap;
+  align-items: center;
+  justify-content: space-between;
+  gap: 0.5rem;
+}
+
+.panel small { color: var(--muted-foreground) }
+.panel textarea { width: 100%; height: 8.5rem; field-sizing: fixed; font-family: ui-monospace, monospace }
+
+.findings { margin: 0; padding: 0; list-style: none }
+.findings li:first-child, .verdict { font-weight: 600 }
+
+.swatch { display: inline-flex; align-items: center; gap: 0.5rem }
+.swatch i { flex: none; width: 1rem; height: 1rem; border-radius: 50%; box-shadow: inset 0 0 0 1px #0003 }

@@ -1,3 +1,6 @@
+import widgets/toasts
+import ./panels/plan_panel { PlanPanel }
+import ./panels/readings_panel { ReadingsPanel }
 import ./stage/stage { Stage }
 
 view Page() {
@@ -7,5 +10,10 @@ view Page() {
       <p>"A row for every day’s temperature, knitted from the yarn you already have."</p>
     </header>
     <Stage/>
+    <div class="workbench">
+      <div><ReadingsPanel/></div>
+      <div><PlanPanel/></div>
+    </div>
+    <toasts.ToastList/>
   </main>
 }

@@ -32,7 +32,7 @@ pub live yarns = @saved.value.yarns
 pub live gauge = @saved.value.gauge
 pub live units = @saved.value.units
 pub live spread = @saved.value.spread
-live chosen_column = @saved.value.column
+pub live chosen_column = @saved.value.column
 
 pub live paste = Pasted(@readings)
 live outcome = read_year(@paste, @chosen_column)
@@ -46,3 +46,9 @@ fn read_year(text: Pasted, column: Size?) -> (Year, Problem?) {
   found = text.year(chosen: column) catch why { return (Year { days: [] }, why) }
   (found, none)
 }
+
+pub fn set_readings(text: Str) { @saved.change(it => it.readings = text) }
+
+pub fn choose_column(position: Size?) { @saved.change(it => it.column = position) }
+
+pub fn set_spread(choice: Spread) { @saved.change(it => it.spread = choice) }

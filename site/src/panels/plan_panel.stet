@@ -1,0 +1,45 @@
+import ../project
+import ../rules/scarf { Scarf }
+import ../rules/wishes { Spread }
+import ./band_table { BandTable }
+
+table explain(spread: Spread) -> Str {
+  :even_steps => "Each color gets the same span of degrees, as far as its length allows."
+  :by_length  => "Longer yarns get more of the days, so that the balls run down together."
+}
+
+pub view PlanPanel() {
+  <section class="panel" id="plan">
+    if project.planned is some(scarf) {
+      <Bands scarf={scarf}/>
+    } else {
+      <h2>"Your bands"</h2>
+      <p class="empty">"The bands will be here once there are readings and yarn."</p>
+    }
+  </section>
+}
+
+view Bands(scarf: Scarf) {
+  live used = project.units.show(scarf.strand_length())
+  live owned = project.units.show(scarf.yarns.sum(yarn => yarn.length))
+
+  <header>
+    <h2>"Your bands"</h2>
+    <div class="segmented" role="group" aria-label="How to choose the bands">
+      for spread in Spread.all {
+        <button
+          class="small"
+          aria-pressed={spread == project.spread}
+          on.click={project.set_spread(spread)}
+        >
+          {spread.label}
+        </button>
+      }
+    </div>
+  </header>
+  <p class="verdict">
+    "Your yarn covers {scarf.rows.size.with_noun("day", "days")}, using {@used} of {@owned}."
+  </p>
+  <small>{explain(project.spread)}</small>
+  <BandTable scarf={scarf} units={project.units}/>
+}

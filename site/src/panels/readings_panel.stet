@@ -1,0 +1,125 @@
+import icons { Icon }
+import uploads { DropZone, FileButton }
+import widgets/toasts
+import ../project
+import ../readings/year { Year }
+import ../rules/temperature { degrees }
+import ../samples { Climate }
+
+const largest_file = 1_000_000
+
+pub view ReadingsPanel() {
+  <section class="panel">
+    <header>
+      <h2>"Your year"</h2>
+      <FileButton class="small" multiple={false} on.files={for file in value { open_file(file) }}>
+        <Icon name={icons.file_up}/>"Open a CSV"
+      </FileButton>
+    </header>
+    <DropZone on.files={for file in value { open_file(file) }}>
+      <textarea
+        aria-label="Daily readings"
+        placeholder="2026-01-01, 3.5\n2026-01-02, -1"
+        spellcheck="false"
+        value={project.readings}
+        on.input={project.set_readings(value)}
+      ></textarea>
+    </DropZone>
+    <small>
+      "Paste a line for each day: a date and a temperature, or just the temperature. °C or °F."
+    </small>
+    <ColumnPicker/>
+    <Findings/>
+    <div class="row">
+      <small>"Made-up samples:"</small>
+      for climate in Climate.all {
+        <button class="small" on.click={replace_readings(climate.readings())}>
+          {climate.label}
+        </button>
+      }
+      <button class="small ghost end" on.click={replace_readings("")}>"Clear"</button>
+    </div>
+  </section>
+}
+
+view ColumnPicker() {
+  live columns = project.paste.columns()
+
+  if @columns.size > 1 {
+    <label>
+      "Column to knit"
+      <select
+        value={project.paste.column(project.chosen_column)}
+        on.change={project.choose_column(value)}
+      >
+        for column in @columns { <option value={column.position}>{column.title}</option> }
+      </select>
+    </label>
+  }
+}
+
+view Findings() {
+  match project.readings_problem {
+    some(problem) => <p class="alert" class.danger={problem != :no_readings} role="alert">
+      {problem.message()}
+    </p>
+    none => <ul class="findings">
+      for finding in findings(project.calendar, project.paste.headings.size) { <li>{finding}</li> }
+    </ul>
+  }
+}
+
+// Says how the text was understood, so that nothing is guessed or passed over in silence.
+fn findings(year: Year, headings: Size) -> List<Text> {
+  count = year.days.size
+  dates = if year.first_date is none {
+    "in the order given"
+  } else {
+    "from {year.name_of(0)} to {year.name_of(count - 1)}"
+  }
+
+  range = "{degrees(year.days.min() else 0)} and {degrees(year.days.max() else 0)}"
+  var found: List<Text> = ["{count.with_noun("day", "days")} {dates}, between {range}."]
+  if headings > 0 {
+    found.push("Skipped {headings.with_noun("heading line", "heading lines")}.")
+  }
+
+  if not year.estimated.is_empty() {
+    names = year.estimated.map(day => year.name_of(day))
+    more = if names.size > 5 { " and {names.size - 5} more" } else { "" }
+    found.push(
+      "Estimated from the days on either side: {names[..min(names.size, 5)].join(", ")}{more}."
+    )
+  }
+
+  if count < 365 {
+    found.push("That’s part of a year, and the bands only budget for these days.")
+  }
+
+  found
+}
+
+action open_file(file: File) {
+  queue if running
+
+  if Files.size(file) > largest_file {
+    toasts.show("That file is too large to be one year of readings.", kind: :error)
+  } else if await Files.read_text(file) is some(text) {
+    replace_readings(text)
+  } else {
+    toasts.show("That file isn’t plain text. Save it as a UTF-8 CSV first.", kind: :error)
+  }
+}
+
+action replace_readings(text: Text) {
+  overlap if running
+
+  (before, column) = (project.readings, project.chosen_column)
+  project.set_readings(text)
+  project.choose_column(none)
+  if before.is_blank() or Climate.all.any(climate => climate.readings() == before) { return }
+  if await toasts.show_with_button("Your readings were replaced.", "Undo") {
+    project.set_readings(before)
+    project.choose_column(column)
+  }
+}
