@@ -73,3 +73,19 @@ h2 { font-size: 1.4rem }
 
 .swatch { display: inline-flex; align-items: center; gap: 0.5rem }
 .swatch i { flex: none; width: 1rem; height: 1rem; border-radius: 50%; box-shadow: inset 0 0 0 1px #0003 }
+
+.yarns { gap: 0.3rem }
+.yarns > li { padding: 0; border: 0; background: none; box-shadow: none }
+
+.yarn {
+  display: grid;
+  flex: 1;
+  grid-template-columns: 2.25rem minmax(0, 1fr) 6.25rem auto;
+  align-items: center;
+  gap: 0.4rem;
+}
+
+.yarn input, .gauge input { width: 100%; min-width: 0 }
+.yarn .input input { text-align: end }
+
+.gauge { display: grid; grid-template-columns: repeat(3, minmax(0, 1fr)); align-items: end; gap: 0.6rem }

@@ -1,6 +1,8 @@
 import widgets/toasts
 import ./panels/plan_panel { PlanPanel }
 import ./panels/readings_panel { ReadingsPanel }
+import ./panels/yarn_panel { YarnPanel }
+import ./panels/gauge_panel { GaugePanel }
 import ./stage/stage { Stage }
 
 view Page() {
@@ -11,7 +13,7 @@ view Page() {
     </header>
     <Stage/>
     <div class="workbench">
-      <div><ReadingsPanel/></div>
+      <div><ReadingsPanel/><YarnPanel/><GaugePanel/></div>
       <div><PlanPanel/></div>
     </div>
     <toasts.ToastList/>

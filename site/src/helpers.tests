@@ -26,3 +26,8 @@ pub fn open_small_project() -> BrowserTab {
 pub fn band_column(tab: BrowserTab, column: Int) -> List<Text> {
   tab.texts(css(".bands tbody tr > :nth-child({column})"))
 }
+
+pub fn enter(tab: BrowserTab, field: Str, text: Str) {
+  tab.type(field, text)
+  tab.press("enter")
+}

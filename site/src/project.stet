@@ -1,6 +1,7 @@
 // What the knitter has entered, which is kept in her browser, and the scarf that follows from it.
 import json { Json }
 import storage
+import extra/sortable
 import ./readings/pasted { Pasted }
 import ./readings/problem { Problem }
 import ./readings/year { Year }
@@ -52,3 +53,30 @@ pub fn set_readings(text: Str) { @saved.change(it => it.readings = text) }
 pub fn choose_column(position: Size?) { @saved.change(it => it.column = position) }
 
 pub fn set_spread(choice: Spread) { @saved.change(it => it.spread = choice) }
+
+pub fn set_units(choice: Units) { @saved.change(it => it.units = choice) }
+
+pub fn set_gauge(changed: Gauge) { @saved.change(it => it.gauge = changed) }
+
+pub fn set_yarn(changed: Yarn) {
+  @saved.change(it => {
+    for edit yarn in it.yarns {
+      if yarn.id == changed.id { yarn = changed }
+    }
+  })
+}
+
+// A yarn that's being put back keeps its id, unless a newer one has taken it.
+pub fn insert_yarn(yarn: Yarn, position: Size) {
+  @saved.change(it => {
+    var id = yarn.id
+    while it.yarns.any(other => other.id == id) { id += 1 }
+    it.yarns.insert(min(position, it.yarns.size), Yarn { ..yarn, id })
+  })
+}
+
+pub fn remove_yarn(id: Int) { @saved.change(it => it.yarns.retain(yarn => yarn.id != id)) }
+
+pub fn move_yarn(move: sortable.Move<Int>) {
+  @saved.change(it => move.apply(edit it.yarns, yarn => yarn.id))
+}

@@ -3,9 +3,6 @@
 pub const meter = 1_000_000
 pub const centimeter = 10_000
 
-// What a person types for a length.
-pub type Amount = Decimal(2)
-
 pub table Units | long: Str | long_size: Int | short: Str | short_size: Int {
   meters        | "m"       | meter          | "cm"       | centimeter
   yards         | "yd"      | 914_400        | "in"       | 25_400
@@ -17,11 +14,12 @@ pub fn Units.show(self, length: Size) -> Text {
   "{(tenths / 10).with_commas()}.{tenths % 10} {@long}"
 }
 
-pub fn from_amount(amount: Amount, unit_size: Int) -> Int { amount.units * unit_size / 100 }
-
-pub fn to_amount(length: Size, unit_size: Int) -> Amount {
-  Amount.units((length * 100 + unit_size / 2) / unit_size)
+// An amount is the number in a field, in some unit.
+pub fn from_amount(amount: F64, unit_size: Int) -> Int {
+  (amount * F64(unit_size)).round().to_int_clamped()
 }
+
+pub fn to_amount(length: Size, unit_size: Int) -> F64 { (F64(length) / F64(unit_size)).round_to(2) }
 
 expect Units.meters.show(41_250_000) == "41.3 m"
 expect Units.yards.show(1000 * meter) == "1,093.6 yd"
