@@ -16,6 +16,7 @@ main {
   padding: 1rem clamp(0.6rem, 2vw, 1.5rem) 4rem;
 }
 
+h1, h2, p { margin: 0 }
 h1, h2 { font-family: var(--font-heading); font-weight: 400; color: #43342a }
 h1 { font-size: 2.1rem; font-style: italic }
 h2 { font-size: 1.4rem }
@@ -53,7 +54,8 @@ h2 { font-size: 1.4rem }
   gap: 0.7rem;
   padding: clamp(0.8rem, 2vw, 1.25rem);
   border-radius: 16px;
-  background: #fffdf9;
+  --background: #fffdf9;
+  background: var(--background);
   box-shadow: 0 0 0 1px #43342a1f;
 }
 
@@ -89,3 +91,6 @@ h2 { font-size: 1.4rem }
 .yarn .input input { text-align: end }
 
 .gauge { display: grid; grid-template-columns: repeat(3, minmax(0, 1fr)); align-items: end; gap: 0.6rem }
+
+.sign { position: absolute; inset: 8% 0 auto; display: grid; justify-items: center; gap: 0.6rem }
+.sign strong { font: italic 2rem var(--font-heading); color: #43342a }

@@ -42,6 +42,7 @@ live outcome = read_year(@paste, @chosen_column)
 pub live calendar: Year = @outcome.0
 pub live readings_problem: Problem? = @outcome.1
 pub live planned: Scarf? = plan(@calendar.days, @yarns, @gauge, @spread)
+pub live is_short = @planned is none and not @calendar.days.is_empty()
 
 fn read_year(text: Pasted, column: Size?) -> (Year, Problem?) {
   found = text.year(chosen: column) catch why { return (Year { days: [] }, why) }

@@ -27,7 +27,7 @@ pub view GaugePanel() {
             value={to_amount(@gauge.stitch_length, @units.short_size)}
             on.change={set_stitch_length(value)}
           />
-          {@units.short}
+          <span>{@units.short}</span>
         </span>
       </label>
       <label>
@@ -39,7 +39,7 @@ pub view GaugePanel() {
             value={@gauge.reserve}
             on.change={project.set_gauge(Gauge { ..@gauge, reserve: value })}
           />
-          "%"
+          <span>"%"</span>
         </span>
       </label>
     </div>

@@ -2,6 +2,7 @@ import ../project
 import ../rules/scarf { Scarf }
 import ../rules/wishes { Spread }
 import ./band_table { BandTable }
+import ./shortage_notice { ShortageNotice }
 
 table explain(spread: Spread) -> Str {
   :even_steps => "Each color gets the same span of degrees, as far as its length allows."
@@ -12,9 +13,11 @@ pub view PlanPanel() {
   <section class="panel" id="plan">
     if project.planned is some(scarf) {
       <Bands scarf={scarf}/>
+    } else if project.is_short {
+      <ShortageNotice/>
     } else {
       <h2>"Your bands"</h2>
-      <p class="empty">"The bands will be here once there are readings and yarn."</p>
+      <p class="empty">"The bands will be here once the readings are in order."</p>
     }
   </section>
 }

@@ -18,6 +18,7 @@ pub view ReadingsPanel() {
     </header>
     <DropZone on.files={for file in value { open_file(file) }}>
       <textarea
+        id="readings"
         aria-label="Daily readings"
         placeholder="2026-01-01, 3.5\n2026-01-02, -1"
         spellcheck="false"

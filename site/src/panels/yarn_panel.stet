@@ -69,7 +69,7 @@ view YarnRow(yarn: Yarn) {
         value={to_amount(yarn.length, project.units.long_size)}
         on.change={set_length(yarn, value)}
       />
-      {project.units.long}
+      <span>{project.units.long}</span>
     </span>
     <button class="ghost icon" aria-label="Remove {yarn.label()}" on.click={remove_yarn(yarn)}>
       <Icon name={icons.x}/>

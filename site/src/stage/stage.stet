@@ -54,5 +54,18 @@ pub view Stage() {
       style.aspect-ratio="{@fitted.width} / {@fitted.height}"
       on.mount={watch_size(element)}
     ></canvas>
+    if project.planned is none { <NoScarf/> }
+  </div>
+}
+
+view NoScarf() {
+  <div class="sign">
+    if project.is_short {
+      <strong>"Not enough yarn"</strong>
+      <button on.click={Window.scroll_into_view("plan")}>"See what would help"</button>
+    } else {
+      <strong>"Nothing to knit yet"</strong>
+      <button on.click={Window.focus("readings")}>"Go to the readings"</button>
+    }
   </div>
 }

@@ -1,0 +1,29 @@
+import test_tabs { css }
+import ./helpers { band_column, enter, open_small_project }
+
+with test_tabs
+
+test "too little yarn is reported, and either remedy mends it" {
+  tab = open_small_project()
+  enter(tab, "Stitches in a row", "20")
+  expect tab.is_visible("Your yarn can’t cover this year") and tab.is_visible("Not enough yarn")
+  expect tab.is_visible("It’s enough for 8 rows, and the year needs 10.")
+  expect band_column(tab, 1).is_empty()
+  tab.click(each("Add 3.0 m of Red", "Narrow the scarf to 16 stitches"))
+  expect band_column(tab, 1).size == 3 and not tab.is_visible("Not enough yarn")
+}
+
+test "a shortage that comes from equal temperatures is explained" {
+  tab = open_small_project()
+  tab.type("Daily readings", "7\n".repeat(9))
+  expect tab.has_text(css("#plan"), "It’s enough for 17 rows in all, but days of the same")
+  expect tab.texts(css(".remedies button"))
+    == ["Add 1.0 m of Blue", "Narrow the scarf to 8 stitches"]
+}
+
+test "with no yarn at all, the page asks for some" {
+  tab = open_small_project()
+  for name in ["Blue", "Green", "Red"] { tab.click("Remove {name}") }
+  expect tab.is_visible("Add your leftover yarns, starting with the coldest color.")
+  expect tab.is_visible("It’s enough for 0 rows, and the year needs 10.")
+}
