@@ -94,3 +94,17 @@ h2 { font-size: 1.4rem }
 
 .sign { position: absolute; inset: 8% 0 auto; display: grid; justify-items: center; gap: 0.6rem }
 .sign strong { font: italic 2rem var(--font-heading); color: #43342a }
+
+.controls {
+  display: flex;
+  flex-flow: row wrap;
+  align-items: center;
+  gap: 0.5rem 0.9rem;
+  margin: 0.6rem 0 0;
+  padding: 0;
+  border: 0;
+}
+
+.progress { flex: 1 1 16rem; min-width: 0 }
+.progress input { display: block; width: 100% }
+.caption { font-variant-numeric: tabular-nums; white-space: nowrap }

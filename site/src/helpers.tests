@@ -19,6 +19,7 @@ pub fn open_small_project() -> BrowserTab {
   tab = open_blank_tab()
   tab.resize(1280, 1600)
   tab.store(:local, "project", small_project)
+  tab.set_frame_rate(10)
   tab.visit("/")
   tab
 }
@@ -30,4 +31,23 @@ pub fn band_column(tab: BrowserTab, column: Int) -> List<Text> {
 pub fn enter(tab: BrowserTab, field: Str, text: Str) {
   tab.type(field, text)
   tab.press("enter")
+}
+
+pub fn caption(tab: BrowserTab) -> Text { tab.texts(css(".caption")).join("") }
+
+// The initial of the small project's yarn that's painted at a point, or a dot if none is.
+pub fn yarn_at(tab: BrowserTab, x: F64, y: F64) -> Text {
+  pixel = tab.color_at(css("canvas"), x, y)
+  if pixel.r > pixel.g + pixel.b + 20 { return "R" }
+  if pixel.g > pixel.r + pixel.b { return "G" }
+  if pixel.b > pixel.r + pixel.g { "B" } else { "." }
+}
+
+// The small project's stitches are 14 wide and 10.36 tall, and its top edge is at about 57.
+pub fn stitch_color(tab: BrowserTab, row: Int, stitch: Int) -> Text {
+  yarn_at(tab, 44.0 + 10.36 * (F64(row) + 0.3), 57.0 + 14.0 * (F64(stitch) + 0.5))
+}
+
+pub fn row_colors(tab: BrowserTab) -> Text {
+  List.filled_by(10, row => stitch_color(tab, row, 4)).join("")
 }

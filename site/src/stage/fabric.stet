@@ -4,8 +4,9 @@ import colors { Color }
 import math { pi, tau }
 import ../readings/year { Year }
 import ../rules/scarf { Scarf }
+import ./geometry { Point }
 import ./layout { Drape, row_height }
-import ./strokes { Pen, placed, shadow, tint, write }
+import ./strokes { Pen, faint_ink, line, oval, placed, running_stitch, shadow, tint, write }
 
 // Paints some of a row's stitches. A stitch is one unit wide, and the row rises from the origin.
 pub fn paint_stitches(pen: Pen, color: Color, from: Int, to: Int) {
@@ -57,8 +58,34 @@ pub fn paint_landmarks(pen: Pen, year: Year, drape: Drape) {
     half_width = 4.0 * F64(name.size)
     center = edge.moved(max(half_width - edge.x, 0.0), -20.0)
     if center.x - half_width < free_from { continue }
-    strokes.line(pen, [edge.moved(0.0, -4.0), edge.moved(0.0, -9.0)], 1.0, strokes.faint_ink)
+    line(pen, [edge.moved(0.0, -4.0), edge.moved(0.0, -9.0)], 1.0, faint_ink)
     write(pen, name, center, :month)
     free_from = center.x + half_width
   }
+}
+
+// Two needles that cross at the origin, and dip once for each stitch.
+pub fn paint_needles(pen: Pen, stitches_done: F64) {
+  dip = (stitches_done * tau).sin()
+  for side in [-1.0, 1.0] {
+    placed(pen, Point(0.0, 0.0), side * 0.11 + 0.025 * dip, 1.0, () => {
+      pen.scale(side, -1)
+      pen.translate(0.3 * dip * side, 0)
+      outline = [
+        Point(10.0, -0.24), Point(-0.5, -0.24), Point(-1.9, 0.0), Point(-0.5, 0.24),
+        Point(10.0, 0.24),
+      ]
+      line(pen, outline, 0.14, "#7a5430")
+      pen.fill_style = "#dcb27a"
+      pen.fill()
+      oval(pen, Point(10.0, 0.0), 0.5, 0.5, "#7a5430")
+    })
+  }
+}
+
+// A tacking thread round the place where the scarf will be.
+pub fn paint_outline(pen: Pen, rows: Size, drape: Drape) {
+  top = List.filled_by(rows + 1, row => drape.point(F64(row), 0.4))
+  bottom = List.filled_by(rows + 1, row => drape.point(F64(rows - row), drape.stitches - 0.4))
+  running_stitch(pen, top + bottom + [top[0]])
 }

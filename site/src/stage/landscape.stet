@@ -2,7 +2,7 @@
 import browser
 import ./geometry { Point }
 import ./layout { Layout }
-import ./strokes { Pen, line, oval }
+import ./strokes { Pen, line, oval, running_stitch }
 
 pub fn paint_landscape(pen: Pen, layout: Layout) {
   sky = pen.create_linear_gradient(0, 0, 0, layout.horizon)
@@ -34,9 +34,7 @@ fn paint_felt(pen: Pen, layout: Layout, edge: [Point], color: Str) {
   pen.line_to(0, layout.height)
   pen.fill_style = color
   pen.fill()
-  pen.set_line_dash([6.0, 7.0])
-  line(pen, edge.map(point => point.moved(0.0, 6.0)), 1.2, "rgb(67 52 42 / 0.2)")
-  pen.set_line_dash(List<F64>())
+  running_stitch(pen, edge.map(point => point.moved(0.0, 6.0)))
 }
 
 fn paint_tree(pen: Pen, foot: Point, size: F64) {

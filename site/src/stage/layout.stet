@@ -14,6 +14,7 @@ pub data Layout {
   road: Area,
   lanes: Int,
   shelf: Area,
+  shelf_tiers: Int,
 }
 
 pub const wide = Layout {
@@ -25,7 +26,8 @@ pub const wide = Layout {
   hoop_radius: 112.0,
   road: Area { left: 330.0, top: 292.0, width: 826.0, height: 152.0 },
   lanes: 3,
-  shelf: Area { left: 300.0, top: 488.0, width: 880.0, height: 132.0 },
+  shelf: Area { left: 300.0, top: 488.0, width: 880.0, height: 128.0 },
+  shelf_tiers: 1,
 }
 
 pub const tall = Layout {
@@ -38,6 +40,7 @@ pub const tall = Layout {
   road: Area { left: 26.0, top: 352.0, width: 388.0, height: 186.0 },
   lanes: 4,
   shelf: Area { left: 8.0, top: 572.0, width: 424.0, height: 186.0 },
+  shelf_tiers: 2,
 }
 
 // A knitted stitch is wider than it's tall.
@@ -58,4 +61,20 @@ pub fn Drape.point(self, along: F64, across: F64) -> Point {
   wave = (x / @area.width * 9.0 + 0.6).sin() * @area.height * 0.08
   middle = @area.top + @area.height / 2.0 + wave
   Point(@area.left + x, middle + (across - @stitches / 2.0) * @stitch_size)
+}
+
+// A ball's place on the shelf: where it rests, and how large it can be.
+pub data Cubby { foot: Point, width: F64, radius: F64 }
+
+const label_height = 40.0
+
+pub fn Layout.cubby(self, at: Size, count: Size) -> Cubby {
+  tiers = if count > 4 { @shelf_tiers } else { 1 }
+  columns = count.ceil_div(tiers)
+  (width, height) = (@shelf.width / F64(columns), @shelf.height / F64(tiers))
+  foot = Point(
+    @shelf.left + (F64(at % columns) + 0.5) * width,
+    @shelf.top + F64(at / columns + 1) * height - label_height,
+  )
+  Cubby { foot, width, radius: min(width * 0.45, (height - label_height) * 0.42) }
 }

@@ -1,13 +1,21 @@
 // The canvas, and the work of keeping it painted.
 import browser
 import ../project
-import ./fabric { paint_landmarks, paint_whole_scarf }
+import ./fabric { paint_landmarks, paint_outline, paint_whole_scarf }
 import ./landscape { paint_landscape }
 import ./layout { Layout, tall, wide }
+import ./controls { Controls }
+import ./picture { paint_scene, paint_stash }
+import ./player
+import ./scene { Scene }
 import ./strokes { Pen }
 
 const narrowest_wide_stage = 680.0
 
+// What doesn't move is painted once, off the screen, and copied into each frame.
+data Layers { screen: Pen, backdrop: HTMLCanvasElement, fabric: HTMLCanvasElement }
+
+var layers: Layers? = none
 var canvas: HTMLCanvasElement? = none
 var css_width = wide.width
 var pixel_ratio = 1.0
@@ -16,6 +24,14 @@ live fitted: Layout = if @css_width < narrowest_wide_stage { tall } else { wide 
 
 // Stitches are only a few pixels wide, so even a coarse screen gets a finer picture to scale down.
 live scale = max(@css_width, 1.0) * max(@pixel_ratio, 1.5) / @fitted.width
+
+live showing: Scene? = project.planned.map(scarf => Scene {
+  scarf,
+  year: project.calendar,
+  units: project.units,
+  layout: @fitted,
+  position: player.position,
+})
 
 fn watch_size(element: HTMLCanvasElement) {
   ResizeObserver(_ => {
@@ -36,14 +52,37 @@ fn fresh_pen(surface: HTMLCanvasElement) -> Pen {
   pen
 }
 
-task paint {
-  restart on @canvas, @scale, project.planned, project.calendar
+task paint_layers {
+  restart on @canvas, @scale, project.planned, project.calendar, project.units
 
-  pen = fresh_pen(@canvas else return)
-  paint_landscape(pen, @fitted)
-  scarf = project.planned else return
-  paint_landmarks(pen, project.calendar, @fitted.drape(scarf))
-  paint_whole_scarf(pen, scarf, @fitted.drape(scarf))
+  screen = fresh_pen(@canvas else return)
+  backdrop = fresh_pen(@layers?.backdrop else document.create_element("canvas"))
+  fabric = fresh_pen(@layers?.fabric else document.create_element("canvas"))
+  paint_landscape(backdrop, @fitted)
+  if project.planned is some(scarf) {
+    drape = @fitted.drape(scarf)
+    paint_outline(backdrop, scarf.rows.size, drape)
+    paint_landmarks(backdrop, project.calendar, drape)
+    paint_whole_scarf(fabric, scarf, drape)
+  }
+
+  @layers = Layers { screen, backdrop: backdrop.canvas, fabric: fabric.canvas }
+  paint_frame()
+}
+
+task paint_frames {
+  restart on player.position, project.yarns
+
+  paint_frame()
+}
+
+fn paint_frame() {
+  Layers { screen, backdrop, fabric } = @layers else return
+  screen.draw_image(backdrop, 0, 0, @fitted.width, @fitted.height)
+  match @showing {
+    some(scene) => paint_scene(screen, scene, fabric)
+    none => paint_stash(screen, @fitted, project.yarns, project.units)
+  }
 }
 
 pub view Stage() {
@@ -56,6 +95,7 @@ pub view Stage() {
     ></canvas>
     if project.planned is none { <NoScarf/> }
   </div>
+  <Controls caption={@showing?.caption()}/>
 }
 
 view NoScarf() {

@@ -36,6 +36,12 @@ pub fn line(pen: Pen, points: [Point], width: F64, color: Str) {
   stroke(pen, width, color)
 }
 
+pub fn running_stitch(pen: Pen, points: [Point]) {
+  pen.set_line_dash([6.0, 7.0])
+  line(pen, points, 1.2, "rgb(67 52 42 / 0.22)")
+  pen.set_line_dash(List<F64>())
+}
+
 pub table Lettering | font: Str                                        | color: Str {
   title             | "italic 24px Georgia, 'Liberation Serif', serif" | ink
   month             | "italic 15px Georgia, 'Liberation Serif', serif" | faint_ink
@@ -59,4 +65,10 @@ pub fn placed(pen: Pen, origin: Point, angle: F64, scale: F64, draw: fn()) {
   pen.scale(scale, scale)
   draw()
   pen.restore()
+}
+
+// Strokes the current path as yarn, whose darker edge shows on any background.
+pub fn stroke_yarn(pen: Pen, width: F64, color: Color) {
+  stroke(pen, width, tint(color, -0.16))
+  stroke(pen, width * 0.66, "{color}")
 }

@@ -1,0 +1,47 @@
+import test_tabs { wait }
+import ./helpers { caption, enter, open_small_project, row_colors, stitch_color, yarn_at }
+
+with test_tabs
+
+test "the page opens by knitting, and ends with a row for each day in its color" {
+  tab = open_small_project()
+  expect caption(tab) == "Knitting row 1 of 10" and row_colors(tab) == ".........."
+  wait(8s)
+  expect caption(tab) == "10 rows, 100 stitches, 10.0 m of yarn"
+  expect row_colors(tab) == "BBGRRRGBBB"
+}
+
+test "it's knitted a stitch at a time, back and forth" {
+  tab = open_small_project()
+  tab.type("Progress", "235")
+  expect caption(tab) == "Knitting row 3 of 10"
+  expect stitch_color(tab, 2, 2) == "G" and stitch_color(tab, 2, 6) == "."
+  tab.type("Progress", "325")
+  expect stitch_color(tab, 3, 8) == "R" and stitch_color(tab, 3, 1) == "."
+}
+
+test "pausing holds the work, and slow motion takes two seconds over a row of ten" {
+  tab = open_small_project()
+  tab.click("Pause")
+  wait(5s)
+  expect caption(tab) == "Knitting row 1 of 10"
+  tab.click("Slow motion")
+  tab.click("Play")
+  wait(5s)
+  expect caption(tab) == "Knitting row 3 of 10"
+}
+
+test "a change in the middle of knitting shows the new scarf whole" {
+  tab = open_small_project()
+  wait(1s)
+  enter(tab, "Length of Red", "1")
+  expect row_colors(tab) == "BBGGRGGBBB"
+}
+
+test "a ball that's used up is gone" {
+  tab = open_small_project()
+  enter(tab, "Length of Red", "3")
+  expect yarn_at(tab, 1033.0, 565.0) == "."
+  tab.click("Knit again")
+  expect yarn_at(tab, 1033.0, 565.0) == "R"
+}

@@ -1,0 +1,11 @@
+// Follows each yarn from its ball into the scarf.
+import ./rows { rows_of }
+import ./scarf { Scarf }
+
+// How much of a yarn is in the scarf's first so many stitches.
+pub fn length_in(scarf: Scarf, yarn: Size, stitches: Size) -> Size {
+  (whole_rows, rest) = (stitches / scarf.gauge.stitches, stitches % scarf.gauge.stitches)
+  on_needle = if scarf.rows.get(whole_rows) == yarn { rest } else { 0 }
+  (rows_of(scarf.rows[..whole_rows], yarn) * scarf.gauge.stitches + on_needle)
+    * scarf.gauge.stitch_length
+}

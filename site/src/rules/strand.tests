@@ -1,0 +1,14 @@
+import ./fixtures { meter_a_row, yarns_of }
+import ./length { centimeter }
+import ./scarf { plan }
+
+// Its rows are in yarns 0, 2, 2, 0 and 2.
+fn striped() -> Scarf {
+  plan([0, 300, 300, 0, 300], yarns_of([9, 9, 9]), meter_a_row, :even_steps) else panic("it fits")
+}
+
+test "a row that's partly knitted counts for just its stitches" {
+  expect length_in(striped(), 0, 24) == 100 * centimeter
+  expect length_in(striped(), 2, 24) == 140 * centimeter
+  expect length_in(striped(), 2, 50) == 300 * centimeter
+}

@@ -1,0 +1,75 @@
+// Puts a scene's parts together, from back to front.
+import browser
+import math
+import ../rules/length { Units }
+import ../rules/stash { Yarn }
+import ./balls { ball_radius, paint_ball, paint_ball_label }
+import ./fabric { paint_needles, paint_row }
+import ./layout { Layout }
+import ./scene { Scene }
+import ./strokes { Pen, placed, stroke_yarn }
+
+// `fabric` is a picture of the finished scarf, which is too slow to paint for every frame.
+pub fn paint_scene(pen: Pen, scene: Scene, fabric: HTMLCanvasElement) {
+  paint_scarf_so_far(pen, scene, fabric)
+  if scene.is_knitting() { paint_knitter(pen, scene) }
+  paint_balls(pen, scene)
+}
+
+// With no scarf to knit, the balls just sit there.
+pub fn paint_stash(pen: Pen, layout: Layout, yarns: [Yarn], units: Units) {
+  for at, yarn in yarns {
+    paint_ball(
+      pen,
+      yarn.color,
+      layout.cubby(at, yarns.size).foot,
+      ball_radius(layout, yarns, yarn.length),
+      F64(at),
+    )
+    paint_ball_label(pen, layout, yarns, at, units.show(yarn.length))
+  }
+}
+
+fn paint_scarf_so_far(pen: Pen, scene: Scene, fabric: HTMLCanvasElement) {
+  (needle, drape) = (scene.needle(), scene.drape())
+  pen.save()
+  pen.begin_path()
+  if needle.row > 0 {
+    pen.rect(0, 0, drape.point(F64(needle.row), 0.0).x, scene.layout.height)
+  }
+
+  pen.clip()
+  pen.draw_image(fabric, 0, 0, scene.layout.width, scene.layout.height)
+  pen.restore()
+  (from, to) = needle.made()
+  if from < to { paint_row(pen, scene.scarf, drape, needle.row, from, to) }
+}
+
+// The needles, and the yarn that runs up to them from its ball.
+fn paint_knitter(pen: Pen, scene: Scene) {
+  (needle, tip) = (scene.needle(), scene.working_point())
+  ball = scene.layout.cubby(scene.scarf.rows[needle.row], scene.scarf.yarns.size).foot
+  pen.begin_path()
+  pen.move_to(ball.x, ball.y - 6.0)
+  pen.bezier_curve_to(ball.x, ball.y - 190.0, tip.x + 110.0, tip.y + 110.0, tip.x, tip.y)
+  stroke_yarn(pen, 2.6, scene.scarf.yarn_of(needle.row).color)
+  middle = scene.drape().point(F64(needle.row) + 1.0, F64(needle.stitches) / 2.0)
+  placed(
+    pen,
+    middle,
+    -math.pi / 2.0,
+    scene.layout.scarf.height / 16.0,
+    () => paint_needles(pen, needle.done),
+  )
+}
+
+fn paint_balls(pen: Pen, scene: Scene) {
+  yarns = scene.scarf.yarns
+  for at, yarn in yarns {
+    length = scene.in_ball(at)
+    turn = F64(at) + 0.5 * F64(yarn.length - length) / F64(scene.scarf.gauge.row_length())
+    foot = scene.layout.cubby(at, yarns.size).foot
+    paint_ball_label(pen, scene.layout, yarns, at, scene.tally(at))
+    paint_ball(pen, yarn.color, foot, ball_radius(scene.layout, yarns, length), turn)
+  }
+}

@@ -1,0 +1,59 @@
+// One moment of the show, and the words that go with it.
+import ../readings/year { Year }
+import ../rules/length { Units }
+import ../rules/scarf { Scarf }
+import ../rules/strand { length_in }
+import ./geometry { Point }
+import ./layout { Drape, Layout }
+import ./timeline { finished, share_knitted }
+
+pub data Scene { scarf: Scarf, year: Year, units: Units, layout: Layout, position: F64 }
+
+// Where the work has got to. `done` counts the stitches of this row, including part of one.
+pub data Needle { row: Size, done: F64, stitches: Int }
+
+pub fn Scene.needle(self) -> Needle {
+  stitches = @scarf.gauge.stitches
+  row = min(@whole_stitches() / stitches, @scarf.rows.size - 1)
+  Needle { row, done: @knitted() - F64(row * stitches), stitches }
+}
+
+// Rows are knitted back and forth.
+pub fn Needle.is_returning(self) -> Bool { @row % 2 == 1 }
+
+pub fn Needle.across(self) -> F64 {
+  if @is_returning() { F64(@stitches) - @done } else { @done }
+}
+
+// The range of the row's stitches that have been made.
+pub fn Needle.made(self) -> (Int, Int) {
+  count = @done.floor().to_int_clamped()
+  if @is_returning() { (@stitches - count, @stitches) } else { (0, count) }
+}
+
+fn Scene.knitted(self) -> F64 { share_knitted(@position) * F64(@scarf.stitch_count()) }
+
+fn Scene.whole_stitches(self) -> Size { @knitted().floor().to_int_clamped(low: 0) }
+
+pub fn Scene.is_knitting(self) -> Bool { @position < finished }
+
+pub fn Scene.drape(self) -> Drape { @layout.drape(@scarf) }
+
+// Where the yarn meets the scarf.
+pub fn Scene.working_point(self) -> Point {
+  @drape().point(F64(@needle().row) + 1.0, @needle().across())
+}
+
+pub fn Scene.in_scarf(self, yarn: Size) -> Size { length_in(@scarf, yarn, @whole_stitches()) }
+
+pub fn Scene.in_ball(self, yarn: Size) -> Size { @scarf.yarns[yarn].length - @in_scarf(yarn) }
+
+// What's written under a yarn's ball.
+pub fn Scene.tally(self, yarn: Size) -> Text { "{@units.show(@in_ball(yarn))} left" }
+
+pub fn Scene.caption(self) -> Text {
+  (row, rows) = (@needle().row, @scarf.rows.size)
+  whole = @units.show(@scarf.strand_length())
+  if @is_knitting() { return "Knitting row {row + 1} of {rows}" }
+  "{rows.with_noun("row", "rows")}, {@scarf.stitch_count().with_commas()} stitches, {whole} of yarn"
+}
