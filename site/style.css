@@ -32,7 +32,7 @@ h2 { font-size: 1.4rem }
 .masthead p { color: var(--muted-foreground) }
 
 .stage { position: relative; user-select: none }
-.stage canvas { display: block; width: 100%; border-radius: 16px; box-shadow: 0 0 0 1px #43342a1f }
+.stage canvas { touch-action: pan-y pinch-zoom; display: block; width: 100%; border-radius: 16px; box-shadow: 0 0 0 1px #43342a1f }
 
 .workbench {
   display: grid;

@@ -1,4 +1,4 @@
-import test_tabs { wait }
+import test_tabs { css, wait }
 import ./helpers { caption, enter, open_small_project, row_colors, stitch_color, yarn_at }
 
 with test_tabs
@@ -44,4 +44,13 @@ test "a ball that's used up is gone" {
   expect yarn_at(tab, 1033.0, 565.0) == "."
   tab.click("Knit again")
   expect yarn_at(tab, 1033.0, 565.0) == "R"
+}
+
+test "pointing at the scarf shows that row in the hoop" {
+  tab = open_small_project()
+  tab.click("Show it finished")
+  tab.point_at(css("canvas"), 90.0, 120.0)
+  expect yarn_at(tab, 160.0, 392.0) == "R"
+  tab.point_at(css("canvas"), 69.0, 120.0)
+  expect yarn_at(tab, 160.0, 392.0) == "G"
 }

@@ -10,15 +10,13 @@ import ./strokes { Pen, faint_ink, line, oval, placed, running_stitch, shadow, t
 
 // Paints some of a row's stitches. A stitch is one unit wide, and the row rises from the origin.
 pub fn paint_stitches(pen: Pen, color: Color, from: Int, to: Int) {
-  pen.fill_style = tint(color, -0.17)
-  pen.fill_rect(F64(from) + 0.1, -row_height, max(F64(to - from) - 0.2, 0.0), row_height + 0.08)
-  paint_legs(pen, from, to, 1.12, tint(color, -0.13))
-  paint_legs(pen, from, to, 0.92, "{color}")
-  paint_legs(pen, from, to, 0.5, tint(color, 0.04))
+  paint_legs(pen, from, to, 0.06, tint(color, -0.13))
+  paint_legs(pen, from, to, 0.0, "{color}")
+  paint_legs(pen, from, to, -0.11, tint(color, 0.04))
 }
 
 // Each stitch is a V of two plump legs, which reach down into the row below.
-fn paint_legs(pen: Pen, from: Int, to: Int, size: F64, color: Str) {
+fn paint_legs(pen: Pen, from: Int, to: Int, plumpness: F64, color: Str) {
   pen.fill_style = color
   for stitch in from..to {
     for side in [-1.0, 1.0] {
@@ -26,9 +24,9 @@ fn paint_legs(pen: Pen, from: Int, to: Int, size: F64, color: Str) {
       pen.ellipse(
         F64(stitch) + 0.5 + side * 0.23,
         -0.34,
-        0.21 * size,
-        0.54 * size,
-        side * 0.4,
+        0.21 + plumpness,
+        0.53 + plumpness,
+        side * 0.36,
         0,
         tau,
       )
@@ -68,8 +66,8 @@ pub fn paint_landmarks(pen: Pen, year: Year, drape: Drape) {
 pub fn paint_needles(pen: Pen, stitches_done: F64) {
   dip = (stitches_done * tau).sin()
   for side in [-1.0, 1.0] {
-    placed(pen, Point(0.0, 0.0), side * 0.11 + 0.025 * dip, 1.0, () => {
-      pen.scale(side, -1)
+    placed(pen, Point(0.0, 0.0), 0.025 * dip - side * 0.11, 1.0, () => {
+      pen.scale(side, 1)
       pen.translate(0.3 * dip * side, 0)
       outline = [
         Point(10.0, -0.24), Point(-0.5, -0.24), Point(-1.9, 0.0), Point(-0.5, 0.24),

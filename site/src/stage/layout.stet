@@ -11,6 +11,7 @@ pub data Layout {
   scarf: Area,
   hoop: Point,
   hoop_radius: F64,
+  hoop_label: Point,
   road: Area,
   lanes: Int,
   shelf: Area,
@@ -22,8 +23,9 @@ pub const wide = Layout {
   height: 620.0,
   horizon: 240.0,
   scarf: Area { left: 44.0, top: 48.0, width: 1080.0, height: 140.0 },
-  hoop: Point(158.0, 358.0),
-  hoop_radius: 112.0,
+  hoop: Point(160.0, 392.0),
+  hoop_radius: 124.0,
+  hoop_label: Point(160.0, 562.0),
   road: Area { left: 330.0, top: 292.0, width: 826.0, height: 152.0 },
   lanes: 3,
   shelf: Area { left: 300.0, top: 488.0, width: 880.0, height: 128.0 },
@@ -35,8 +37,9 @@ pub const tall = Layout {
   height: 760.0,
   horizon: 250.0,
   scarf: Area { left: 16.0, top: 34.0, width: 396.0, height: 66.0 },
-  hoop: Point(112.0, 212.0),
+  hoop: Point(108.0, 214.0),
   hoop_radius: 80.0,
+  hoop_label: Point(300.0, 160.0),
   road: Area { left: 26.0, top: 352.0, width: 388.0, height: 186.0 },
   lanes: 4,
   shelf: Area { left: 8.0, top: 572.0, width: 424.0, height: 186.0 },
@@ -61,6 +64,14 @@ pub fn Drape.point(self, along: F64, across: F64) -> Point {
   wave = (x / @area.width * 9.0 + 0.6).sin() * @area.height * 0.08
   middle = @area.top + @area.height / 2.0 + wave
   Point(@area.left + x, middle + (across - @stitches / 2.0) * @stitch_size)
+}
+
+pub data Spot { along: F64, across: F64 }
+
+// The place that's under a point, which may be off the scarf.
+pub fn Drape.spot(self, point: Point) -> Spot {
+  along = (point.x - @area.left) / (row_height * @stitch_size)
+  Spot { along, across: (point.y - @point(along, 0.0).y) / @stitch_size }
 }
 
 // A ball's place on the shelf: where it rests, and how large it can be.

@@ -5,6 +5,7 @@ import ../rules/length { Units }
 import ../rules/stash { Yarn }
 import ./balls { ball_radius, paint_ball, paint_ball_label }
 import ./fabric { paint_needles, paint_row }
+import ./hoop { paint_empty_hoop, paint_hoop }
 import ./layout { Layout }
 import ./scene { Scene }
 import ./strokes { Pen, placed, stroke_yarn }
@@ -12,12 +13,14 @@ import ./strokes { Pen, placed, stroke_yarn }
 // `fabric` is a picture of the finished scarf, which is too slow to paint for every frame.
 pub fn paint_scene(pen: Pen, scene: Scene, fabric: HTMLCanvasElement) {
   paint_scarf_so_far(pen, scene, fabric)
+  paint_hoop(pen, scene)
   if scene.is_knitting() { paint_knitter(pen, scene) }
   paint_balls(pen, scene)
 }
 
 // With no scarf to knit, the balls just sit there.
 pub fn paint_stash(pen: Pen, layout: Layout, yarns: [Yarn], units: Units) {
+  paint_empty_hoop(pen, layout)
   for at, yarn in yarns {
     paint_ball(
       pen,
@@ -57,7 +60,7 @@ fn paint_knitter(pen: Pen, scene: Scene) {
   placed(
     pen,
     middle,
-    -math.pi / 2.0,
+    math.pi / 2.0,
     scene.layout.scarf.height / 16.0,
     () => paint_needles(pen, needle.done),
   )

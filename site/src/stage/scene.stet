@@ -3,11 +3,20 @@ import ../readings/year { Year }
 import ../rules/length { Units }
 import ../rules/scarf { Scarf }
 import ../rules/strand { length_in }
-import ./geometry { Point }
-import ./layout { Drape, Layout }
-import ./timeline { finished, share_knitted }
+import ../rules/temperature { degrees }
+import ./geometry { Point, eased, mix }
+import ./layout { Drape, Layout, Spot }
+import ./timeline { finished, pace, share_knitted }
 
-pub data Scene { scarf: Scarf, year: Year, units: Units, layout: Layout, position: F64 }
+pub data Scene {
+  scarf: Scarf,
+  year: Year,
+  units: Units,
+  layout: Layout,
+  position: F64,
+  pointer: Point? = none,
+  is_racing: Bool = false,
+}
 
 // Where the work has got to. `done` counts the stitches of this row, including part of one.
 pub data Needle { row: Size, done: F64, stitches: Int }
@@ -39,9 +48,39 @@ pub fn Scene.is_knitting(self) -> Bool { @position < finished }
 
 pub fn Scene.drape(self) -> Drape { @layout.drape(@scarf) }
 
+// At speed the yarn would flicker from edge to edge, so it settles in the middle instead.
+pub fn Scene.working_across(self) -> F64 {
+  speed = if @is_racing { pace(@position, F64(@scarf.stitch_count())) } else { 0.0 }
+  mix(@needle().across(), F64(@scarf.gauge.stitches) / 2.0, eased(speed, 15.0, 70.0))
+}
+
 // Where the yarn meets the scarf.
 pub fn Scene.working_point(self) -> Point {
-  @drape().point(F64(@needle().row) + 1.0, @needle().across())
+  @drape().point(F64(@needle().row) + 1.0, @working_across())
+}
+
+fn Scene.pointed_spot(self) -> Spot? {
+  spot = @drape().spot(try @pointer)
+  rows_begun = @whole_stitches().ceil_div(@scarf.gauge.stitches)
+  is_on_scarf = 0.0 <= spot.along < F64(rows_begun) and 0.0 <= spot.across <= @drape().stitches
+  if is_on_scarf { spot } else { none }
+}
+
+// The middle of the hoop's view, which is what's pointed at or else a little below the work.
+pub fn Scene.focus(self) -> Spot {
+  rows = @knitted() / F64(@scarf.gauge.stitches)
+  margin = min(4.0, @drape().stitches / 2.0)
+  across = @working_across().clamp(margin, @drape().stitches - margin)
+  @pointed_spot() else Spot { along: max(rows - 3.0, 0.0), across }
+}
+
+pub fn Scene.hoop_label(self) -> (Text, Text) {
+  row = @pointed_spot()?.along.floor().to_int_clamped() else @needle().row
+  about = if @year.estimated.has(row) { "about " } else { "" }
+  (
+    "{@year.name_of(row)}, {about}{degrees(@scarf.days[row])}",
+    "row {row + 1}, in {@scarf.yarn_of(row).label()}",
+  )
 }
 
 pub fn Scene.in_scarf(self, yarn: Size) -> Size { length_in(@scarf, yarn, @whole_stitches()) }

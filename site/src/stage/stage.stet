@@ -1,7 +1,9 @@
 // The canvas, and the work of keeping it painted.
 import browser
+import page
 import ../project
 import ./fabric { paint_landmarks, paint_outline, paint_whole_scarf }
+import ./geometry { Point }
 import ./landscape { paint_landscape }
 import ./layout { Layout, tall, wide }
 import ./controls { Controls }
@@ -19,6 +21,7 @@ var layers: Layers? = none
 var canvas: HTMLCanvasElement? = none
 var css_width = wide.width
 var pixel_ratio = 1.0
+var pointer: Point? = none
 
 live fitted: Layout = if @css_width < narrowest_wide_stage { tall } else { wide }
 
@@ -31,6 +34,8 @@ live showing: Scene? = project.planned.map(scarf => Scene {
   units: project.units,
   layout: @fitted,
   position: player.position,
+  pointer: @pointer,
+  is_racing: player.is_playing and not player.is_slow,
 })
 
 fn watch_size(element: HTMLCanvasElement) {
@@ -71,7 +76,7 @@ task paint_layers {
 }
 
 task paint_frames {
-  restart on player.position, project.yarns
+  restart on @showing, project.yarns
 
   paint_frame()
 }
@@ -85,12 +90,21 @@ fn paint_frame() {
   }
 }
 
+fn point_of(event: PointerEvent) -> Point? {
+  box = try page.rect(".stage")
+  units_a_pixel = @fitted.width / box.width
+  Point((event.client_x - box.x) * units_a_pixel, (event.client_y - box.y) * units_a_pixel)
+}
+
 pub view Stage() {
   <div class="stage">
     <canvas
       role="img"
       aria-label="The scarf, with a row for each day"
       style.aspect-ratio="{@fitted.width} / {@fitted.height}"
+      on.pointermove={@pointer = point_of(event)}
+      on.pointerleave={@pointer = none}
+      on.pointerdown={@pointer = point_of(event)}
       on.mount={watch_size(element)}
     ></canvas>
     if project.planned is none { <NoScarf/> }

@@ -1,0 +1,32 @@
+import ../rules/fixtures { meter_a_row, yarns_of }
+import ../rules/scarf { plan }
+import ./layout { wide }
+
+// The rows are in Yarn 1, 2, 2, 1 and 2. A stitch is 14 wide and 10.36 tall.
+fn scene_at(position: F64, pointer: Point? = none) -> Scene {
+  year = Year { days: [0, 300, 295, -15, 280], estimated: [2] }
+  scarf = plan(year.days, yarns_of([9, 4]), meter_a_row, :even_steps) else panic("it fits")
+  Scene { scarf, year, units: :meters, layout: wide, position, pointer }
+}
+
+fn tallies(position: F64) -> List<Text> {
+  [scene_at(position).tally(0), scene_at(position).tally(1)]
+}
+
+test "each ball says what's left of it" {
+  expect tallies(0.0) == ["9.0 m left", "4.0 m left"]
+  expect tallies(0.5) == ["8.0 m left", "2.5 m left"]
+  expect tallies(finished) == ["7.0 m left", "1.0 m left"]
+}
+
+test "the hoop names the row that's being knitted" {
+  expect scene_at(0.7).hoop_label() == ("Day 4, −1.5°", "row 4, in Yarn 1")
+  expect scene_at(0.5).hoop_label() == ("Day 3, about 29.5°", "row 3, in Yarn 2")
+}
+
+test "the hoop follows a pointer, but only over rows that are there" {
+  expect scene_at(0.7, pointer: Point(60.0, 100.0)).hoop_label().0 == "Day 2, 30°"
+  for elsewhere in [Point(90.0, 100.0), Point(43.0, 100.0), Point(60.0, 220.0)] {
+    expect scene_at(0.7, pointer: elsewhere).hoop_label().0 == "Day 4, −1.5°"
+  }
+}
