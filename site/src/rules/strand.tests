@@ -12,3 +12,8 @@ test "a row that's partly knitted counts for just its stitches" {
   expect length_in(striped(), 2, 24) == 140 * centimeter
   expect length_in(striped(), 2, 50) == 300 * centimeter
 }
+
+test "neighboring rows of one yarn make a stripe" {
+  expect stripes(striped()).map(it => (it.yarn, it.start, it.rows))
+    == [(0, 0, 1), (2, 1, 2), (0, 3, 1), (2, 4, 1)]
+}

@@ -1,6 +1,7 @@
 // Where things are in the picture. These units are scaled to fit the canvas.
 import ../rules/scarf { Scarf }
 import ./geometry { Point }
+import ./road { Road }
 
 pub data Area { left: F64, top: F64, width: F64, height: F64 }
 
@@ -12,8 +13,7 @@ pub data Layout {
   hoop: Point,
   hoop_radius: F64,
   hoop_label: Point,
-  road: Area,
-  lanes: Int,
+  road: Road,
   shelf: Area,
   shelf_tiers: Int,
 }
@@ -26,23 +26,21 @@ pub const wide = Layout {
   hoop: Point(160.0, 392.0),
   hoop_radius: 124.0,
   hoop_label: Point(160.0, 562.0),
-  road: Area { left: 330.0, top: 292.0, width: 826.0, height: 152.0 },
-  lanes: 3,
+  road: Road { area: Area { left: 336.0, top: 296.0, width: 826.0, height: 152.0 }, lanes: 3 },
   shelf: Area { left: 300.0, top: 488.0, width: 880.0, height: 128.0 },
   shelf_tiers: 1,
 }
 
 pub const tall = Layout {
   width: 440.0,
-  height: 760.0,
+  height: 788.0,
   horizon: 250.0,
   scarf: Area { left: 16.0, top: 34.0, width: 396.0, height: 66.0 },
   hoop: Point(108.0, 214.0),
   hoop_radius: 80.0,
   hoop_label: Point(300.0, 160.0),
-  road: Area { left: 26.0, top: 352.0, width: 388.0, height: 186.0 },
-  lanes: 4,
-  shelf: Area { left: 8.0, top: 572.0, width: 424.0, height: 186.0 },
+  road: Road { area: Area { left: 30.0, top: 352.0, width: 380.0, height: 210.0 }, lanes: 4 },
+  shelf: Area { left: 8.0, top: 600.0, width: 424.0, height: 186.0 },
   shelf_tiers: 2,
 }
 

@@ -9,12 +9,19 @@ import ./hoop { paint_empty_hoop, paint_hoop }
 import ./layout { Layout }
 import ./scene { Scene }
 import ./strokes { Pen, placed, stroke_yarn }
+import ./thread { paint_slack, paint_strand }
 
 // `fabric` is a picture of the finished scarf, which is too slow to paint for every frame.
 pub fn paint_scene(pen: Pen, scene: Scene, fabric: HTMLCanvasElement) {
   paint_scarf_so_far(pen, scene, fabric)
   paint_hoop(pen, scene)
-  if scene.is_knitting() { paint_knitter(pen, scene) }
+  if scene.is_knitting() {
+    paint_knitter(pen, scene)
+  } else if scene.share_pulled() < 1.0 {
+    paint_slack(pen, scene)
+  }
+
+  paint_strand(pen, scene)
   paint_balls(pen, scene)
 }
 

@@ -1,6 +1,6 @@
 // Moves the show along its timeline.
 import ../project
-import ./timeline { advance, cast_on, finished }
+import ./timeline { advance, cast_on, finished, unraveled }
 
 pub var position = finished
 pub var is_slow = false
@@ -21,7 +21,11 @@ pub fn knit() {
   play()
 }
 
-pub fn play() { @goal = finished }
+// Knitting stops at the finished scarf, and waits for someone to pull.
+pub fn play() {
+  if @position == unraveled { @position = cast_on }
+  @goal = if @position < finished { finished } else { unraveled }
+}
 
 pub fn pause() { @goal = none }
 

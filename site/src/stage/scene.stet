@@ -8,6 +8,9 @@ import ./geometry { Point, eased, mix }
 import ./layout { Drape, Layout, Spot }
 import ./timeline { finished, pace, share_knitted }
 
+// The strand lies to one side of the road, clear of the numbers.
+pub const strand_aside = 9.0
+
 pub data Scene {
   scarf: Scarf,
   year: Year,
@@ -40,7 +43,12 @@ pub fn Needle.made(self) -> (Int, Int) {
   if @is_returning() { (@stitches - count, @stitches) } else { (0, count) }
 }
 
-fn Scene.knitted(self) -> F64 { share_knitted(@position) * F64(@scarf.stitch_count()) }
+// The rounding stops a whole number of stitches from coming out a hair short.
+fn Scene.knitted(self) -> F64 {
+  (share_knitted(@position) * F64(@scarf.stitch_count())).round_to(6)
+}
+
+pub fn Scene.share_pulled(self) -> F64 { (@position - finished).clamp(0.0, 1.0) }
 
 fn Scene.whole_stitches(self) -> Size { @knitted().floor().to_int_clamped(low: 0) }
 
@@ -85,14 +93,24 @@ pub fn Scene.hoop_label(self) -> (Text, Text) {
 
 pub fn Scene.in_scarf(self, yarn: Size) -> Size { length_in(@scarf, yarn, @whole_stitches()) }
 
-pub fn Scene.in_ball(self, yarn: Size) -> Size { @scarf.yarns[yarn].length - @in_scarf(yarn) }
+pub fn Scene.in_ball(self, yarn: Size) -> Size {
+  if @is_knitting() { @scarf.yarns[yarn].length - @in_scarf(yarn) } else { @scarf.left_over(yarn) }
+}
 
 // What's written under a yarn's ball.
-pub fn Scene.tally(self, yarn: Size) -> Text { "{@units.show(@in_ball(yarn))} left" }
+pub fn Scene.tally(self, yarn: Size) -> Text {
+  if @position <= finished { return "{@units.show(@in_ball(yarn))} left" }
+  "{@units.show(@scarf.used(yarn) - @in_scarf(yarn))} pulled"
+}
 
 pub fn Scene.caption(self) -> Text {
   (row, rows) = (@needle().row, @scarf.rows.size)
   whole = @units.show(@scarf.strand_length())
   if @is_knitting() { return "Knitting row {row + 1} of {rows}" }
+  if @position > finished {
+    pulled = (@scarf.stitch_count() - @whole_stitches()) * @scarf.gauge.stitch_length
+    return "Unraveled {@units.show(pulled)} of {whole}"
+  }
+
   "{rows.with_noun("row", "rows")}, {@scarf.stitch_count().with_commas()} stitches, {whole} of yarn"
 }

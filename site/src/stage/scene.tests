@@ -19,6 +19,10 @@ test "each ball says what's left of it" {
   expect tallies(finished) == ["7.0 m left", "1.0 m left"]
 }
 
+test "the strand is measured by color as it's pulled" {
+  expect tallies(1.3) == ["0.5 m pulled", "1.0 m pulled"]
+}
+
 test "the hoop names the row that's being knitted" {
   expect scene_at(0.7).hoop_label() == ("Day 4, −1.5°", "row 4, in Yarn 1")
   expect scene_at(0.5).hoop_label() == ("Day 3, about 29.5°", "row 3, in Yarn 2")

@@ -11,6 +11,7 @@ import ./picture { paint_scene, paint_stash }
 import ./player
 import ./scene { Scene }
 import ./strokes { Pen }
+import ./tape { paint_marks, paint_road }
 
 const narrowest_wide_stage = 680.0
 
@@ -64,10 +65,12 @@ task paint_layers {
   backdrop = fresh_pen(@layers?.backdrop else document.create_element("canvas"))
   fabric = fresh_pen(@layers?.fabric else document.create_element("canvas"))
   paint_landscape(backdrop, @fitted)
+  paint_road(backdrop, @fitted.road)
   if project.planned is some(scarf) {
     drape = @fitted.drape(scarf)
     paint_outline(backdrop, scarf.rows.size, drape)
     paint_landmarks(backdrop, project.calendar, drape)
+    paint_marks(backdrop, @fitted.road, scarf.strand_length(), project.units)
     paint_whole_scarf(fabric, scarf, drape)
   }
 

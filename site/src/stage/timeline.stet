@@ -2,11 +2,12 @@
 // it can be paused, dragged or run backward without losing any yarn.
 pub const cast_on = 0.0
 pub const finished = 1.0
+pub const unraveled = 2.0
 
 // Stitches a second, when each one is meant to be seen.
 pub const by_hand = 5.0
 
-pub fn share_knitted(position: F64) -> F64 { position }
+pub fn share_knitted(position: F64) -> F64 { max(min(position, unraveled - position), 0.0) }
 
 // Stitches a second. The work starts and ends at the speed of hands, and races in between.
 pub fn pace(position: F64, stitches: F64) -> F64 {
