@@ -108,3 +108,49 @@ h2 { font-size: 1.4rem }
 .progress { flex: 1 1 16rem; min-width: 0 }
 .progress input { display: block; width: 100% }
 .caption { font-variant-numeric: tabular-nums; white-space: nowrap }
+
+.loose-end {
+  position: absolute;
+  width: 48px;
+  height: 48px;
+  padding: 0;
+  border-radius: 50%;
+  translate: -50% -50%;
+  cursor: grab;
+  touch-action: none;
+  transition: none;
+}
+
+.loose-end:active { cursor: grabbing }
+
+/* A wooden button with four holes is tied to the end. */
+.loose-end::before {
+  --hole: #5d3d20 1.5px, #0000 2.2px;
+  content: "";
+  position: absolute;
+  inset: 9px;
+  border-radius: 50%;
+  background:
+    radial-gradient(circle at 38% 38%, var(--hole)), radial-gradient(circle at 62% 38%, var(--hole)),
+    radial-gradient(circle at 38% 62%, var(--hole)), radial-gradient(circle at 62% 62%, var(--hole)),
+    #e2b981;
+  box-shadow: inset 0 0 0 1px #7a5430, inset 0 0 0 4px #c8975a, 0 2px 4px #43342a66;
+}
+
+.loose-end span {
+  position: absolute;
+  right: 20px;
+  bottom: 46px;
+  padding: 0.3rem 0.75rem;
+  border-radius: 1rem 1rem 0.2rem 1rem;
+  background: var(--primary);
+  color: var(--primary-foreground);
+  font-weight: 600;
+  white-space: nowrap;
+}
+
+@media (prefers-reduced-motion: no-preference) {
+  .loose-end span { animation: beckon 0.8s ease-in-out 6 alternate }
+}
+
+@keyframes beckon { to { translate: -8px 0 } }

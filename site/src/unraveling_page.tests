@@ -27,3 +27,42 @@ test "the rows that leave the scarf lie along the road, with the last one leadin
   tab.type("Progress", "2000")
   expect row_colors(tab) == ".........." and road_colors(tab) == "BBGRRRGBBB"
 }
+
+fn point_at_road(tab: BrowserTab, share: F64) {
+  point = wide.road.point(share, aside: strand_aside)
+  tab.point_at(css(".stage"), point.x, point.y)
+  wait(3s)
+}
+
+fn pull(tab: BrowserTab, from: F64, to: F64) {
+  point_at_road(tab, from)
+  tab.pointer_down()
+  point_at_road(tab, to)
+}
+
+test "the loose end follows a drag both ways, and stays where it's let go" {
+  tab = finished_scarf()
+  pull(tab, 0.0, 0.495)
+  expect caption(tab) == "Unraveled 5.0 m of 10.0 m"
+  point_at_road(tab, 0.195)
+  tab.pointer_up()
+  point_at_road(tab, 0.8)
+  expect caption(tab) == "Unraveled 2.0 m of 10.0 m" and row_colors(tab) == "BBGRRRGB.."
+}
+
+test "a drag that's interrupted by a new plan doesn't unravel the new scarf" {
+  tab = finished_scarf()
+  pull(tab, 0.0, 0.5)
+  tab.type("Daily readings", "1\n2\n3")
+  point_at_road(tab, 0.9)
+  tab.pointer_up()
+  wait(2s)
+  expect caption(tab) == "3 rows, 30 stitches, 3.0 m of yarn"
+}
+
+test "there's no loose end until the scarf is finished" {
+  tab = open_small_project()
+  expect not tab.is_visible("Pull the loose end")
+  wait(8s)
+  expect tab.is_visible("Pull the loose end")
+}

@@ -6,7 +6,7 @@ import ../rules/strand { length_in }
 import ../rules/temperature { degrees }
 import ./geometry { Point, eased, mix }
 import ./layout { Drape, Layout, Spot }
-import ./timeline { finished, pace, share_knitted }
+import ./timeline { finished, pace, share_knitted, unraveled }
 
 // The strand lies to one side of the road, clear of the numbers.
 pub const strand_aside = 9.0
@@ -53,6 +53,8 @@ pub fn Scene.share_pulled(self) -> F64 { (@position - finished).clamp(0.0, 1.0) 
 fn Scene.whole_stitches(self) -> Size { @knitted().floor().to_int_clamped(low: 0) }
 
 pub fn Scene.is_knitting(self) -> Bool { @position < finished }
+
+pub fn Scene.has_loose_end(self) -> Bool { finished <= @position <= unraveled }
 
 pub fn Scene.drape(self) -> Drape { @layout.drape(@scarf) }
 

@@ -1,12 +1,12 @@
 // The canvas, and the work of keeping it painted.
 import browser
-import page
 import ../project
 import ./fabric { paint_landmarks, paint_outline, paint_whole_scarf }
 import ./geometry { Point }
 import ./landscape { paint_landscape }
 import ./layout { Layout, tall, wide }
 import ./controls { Controls }
+import ./loose_end { LooseEnd, point_on_stage }
 import ./picture { paint_scene, paint_stash }
 import ./player
 import ./scene { Scene }
@@ -36,7 +36,7 @@ live showing: Scene? = project.planned.map(scarf => Scene {
   layout: @fitted,
   position: player.position,
   pointer: @pointer,
-  is_racing: player.is_playing and not player.is_slow,
+  is_racing: player.is_racing,
 })
 
 fn watch_size(element: HTMLCanvasElement) {
@@ -93,24 +93,24 @@ fn paint_frame() {
   }
 }
 
-fn point_of(event: PointerEvent) -> Point? {
-  box = try page.rect(".stage")
-  units_a_pixel = @fitted.width / box.width
-  Point((event.client_x - box.x) * units_a_pixel, (event.client_y - box.y) * units_a_pixel)
-}
-
 pub view Stage() {
   <div class="stage">
     <canvas
       role="img"
       aria-label="The scarf, with a row for each day"
       style.aspect-ratio="{@fitted.width} / {@fitted.height}"
-      on.pointermove={@pointer = point_of(event)}
+      on.pointermove={@pointer = point_on_stage(event, @fitted)}
       on.pointerleave={@pointer = none}
-      on.pointerdown={@pointer = point_of(event)}
+      on.pointerdown={@pointer = point_on_stage(event, @fitted)}
       on.mount={watch_size(element)}
     ></canvas>
-    if project.planned is none { <NoScarf/> }
+    match @showing {
+      none => <NoScarf/>
+      // The key makes a new scarf slip out of the hand that held the last one.
+      some(scene) => if scene.has_loose_end() {
+        <LooseEnd key={player.plans_shown} layout={@fitted} share_pulled={scene.share_pulled()}/>
+      }
+    }
   </div>
   <Controls caption={@showing?.caption()}/>
 }

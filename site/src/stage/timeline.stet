@@ -21,5 +21,11 @@ pub fn advance(position: F64, goal: F64, seconds: F64, stitches: F64, is_slow: B
   min(position + seconds * stitches_a_second / stitches, goal)
 }
 
+// A dragged end eases after the hand, so that it keeps to the road when the hand cuts across lanes.
+pub fn follow(position: F64, hand: F64, seconds: F64) -> F64 {
+  gap = (hand - position) * (-9.0 * seconds).exp()
+  if gap.abs() < 0.0002 { hand } else { hand - gap }
+}
+
 expect advance(cast_on, finished, 2.0, 100.0, true) == 0.1
 expect advance(0.99, finished, 2.0, 100.0, false) == finished
