@@ -66,3 +66,28 @@ test "there's no loose end until the scarf is finished" {
   wait(8s)
   expect tab.is_visible("Pull the loose end")
 }
+
+test "the strand is sorted from cold to warm" {
+  tab = finished_scarf()
+  tab.type("Progress", "3000")
+  expect road_colors(tab) == "BBBBBGGRRR"
+}
+
+test "a click, a key or a pull to the end of the road winds everything back" {
+  set_time_limit(120s)
+  tab = finished_scarf()
+  match each("click", "key", "pull") {
+    "click" => tab.click("Pull the loose end")
+    "key" => tab.press_in("Pull the loose end", "enter")
+    else => {
+      pull(tab, 0.0, 1.0)
+      tab.pointer_up()
+    }
+  }
+
+  wait(18s)
+  expect caption(tab) == "All 10.0 m wound back" and row_colors(tab) == ".........."
+  tab.click("Play")
+  wait(8s)
+  expect row_colors(tab) == "BBGRRRGBBB"
+}

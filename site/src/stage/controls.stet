@@ -1,6 +1,6 @@
 import icons { Icon }
 import ./player
-import ./timeline { finished, unraveled }
+import ./timeline { finished, wound }
 
 const slider_steps = 1000.0
 
@@ -21,7 +21,7 @@ pub view Controls(caption: Text?) {
         aria-label="Progress"
         aria-valuetext={caption}
         min="0"
-        max={unraveled * slider_steps}
+        max={wound * slider_steps}
         value={(player.position * slider_steps).round()}
         on.input={player.go_to(value / slider_steps)}
       />

@@ -2,11 +2,14 @@
 import browser
 import colors { Color }
 import math { tau }
+import ../rules/strand { stripes }
+import ./captions { hoop_label }
 import ./fabric { paint_needles, paint_stitches }
 import ./geometry { Point }
 import ./layout { Layout, row_height }
 import ./scene { Scene }
 import ./strokes { Pen, line, oval, paper, placed, shadow, stroke, stroke_yarn, tint, write }
+import ./timeline { unraveled }
 
 // The hoop's radius, in stitches.
 const reach = 6.0
@@ -14,17 +17,8 @@ const reach = 6.0
 pub fn paint_hoop(pen: Pen, scene: Scene) {
   layout = scene.layout
   paint_empty_hoop(pen, layout)
-  placed(pen, layout.hoop, 0.0, layout.hoop_radius / reach, () => {
-    pen.begin_path()
-    pen.arc(0, 0, reach, 0, tau)
-    pen.clip()
-    focus = scene.focus()
-    pen.translate(-focus.across, focus.along * row_height)
-    paint_close_up(pen, scene)
-    paint_working_yarn(pen, scene)
-  })
-
-  (title, detail) = scene.hoop_label()
+  if scene.position < unraveled { paint_magnified(pen, scene) } else { paint_wheel(pen, scene) }
+  (title, detail) = hoop_label(scene)
   write(pen, title, layout.hoop_label, :title)
   write(
     pen,
@@ -48,6 +42,34 @@ pub fn paint_empty_hoop(pen: Pen, layout: Layout) {
     stroke(pen, 9.0, "#a87b47")
     stroke(pen, 7.0, "#dcb27a")
     stroke(pen, 0.7, "#a87b47")
+  })
+}
+
+// With no knitting left to show, the hoop has the strand as a wheel.
+fn paint_wheel(pen: Pen, scene: Scene) {
+  (center, radius) = (scene.layout.hoop, scene.layout.hoop_radius)
+  placed(pen, center, -tau / 4.0, radius, () => {
+    pen.line_cap = :butt
+    for stripe in stripes(scene.scarf) {
+      (from, to) = scene.place_of(stripe)
+      pen.begin_path()
+      pen.arc(0, 0, 0.72, from * tau, to * tau)
+      stroke(pen, 0.32, "{scene.scarf.yarns[stripe.yarn].color}")
+    }
+  })
+
+  write(pen, scene.units.show(scene.scarf.strand_length()), center, :title, max_width: radius)
+}
+
+fn paint_magnified(pen: Pen, scene: Scene) {
+  placed(pen, scene.layout.hoop, 0.0, scene.layout.hoop_radius / reach, () => {
+    pen.begin_path()
+    pen.arc(0, 0, reach, 0, tau)
+    pen.clip()
+    focus = scene.focus()
+    pen.translate(-focus.across, focus.along * row_height)
+    paint_close_up(pen, scene)
+    paint_working_yarn(pen, scene)
   })
 }
 

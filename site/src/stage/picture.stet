@@ -4,12 +4,13 @@ import math
 import ../rules/length { Units }
 import ../rules/stash { Yarn }
 import ./balls { ball_radius, paint_ball, paint_ball_label }
+import ./captions { tally }
 import ./fabric { paint_needles, paint_row }
 import ./hoop { paint_empty_hoop, paint_hoop }
 import ./layout { Layout }
 import ./scene { Scene }
 import ./strokes { Pen, placed, stroke_yarn }
-import ./thread { paint_slack, paint_strand }
+import ./thread { paint_slack, paint_strand, paint_tags, paint_winding }
 
 // `fabric` is a picture of the finished scarf, which is too slow to paint for every frame.
 pub fn paint_scene(pen: Pen, scene: Scene, fabric: HTMLCanvasElement) {
@@ -21,7 +22,8 @@ pub fn paint_scene(pen: Pen, scene: Scene, fabric: HTMLCanvasElement) {
     paint_slack(pen, scene)
   }
 
-  paint_strand(pen, scene)
+  if scene.share_wound() > 0.0 { paint_winding(pen, scene) } else { paint_strand(pen, scene) }
+  paint_tags(pen, scene)
   paint_balls(pen, scene)
 }
 
@@ -78,8 +80,7 @@ fn paint_balls(pen: Pen, scene: Scene) {
   for at, yarn in yarns {
     length = scene.in_ball(at)
     turn = F64(at) + 0.5 * F64(yarn.length - length) / F64(scene.scarf.gauge.row_length())
-    foot = scene.layout.cubby(at, yarns.size).foot
-    paint_ball_label(pen, scene.layout, yarns, at, scene.tally(at))
-    paint_ball(pen, yarn.color, foot, ball_radius(scene.layout, yarns, length), turn)
+    paint_ball_label(pen, scene.layout, yarns, at, tally(scene, at))
+    paint_ball(pen, yarn.color, scene.ball_foot(at), ball_radius(scene.layout, yarns, length), turn)
   }
 }

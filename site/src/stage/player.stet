@@ -1,6 +1,6 @@
 // Moves the show along its timeline.
 import ../project
-import ./timeline { advance, cast_on, finished, follow, unraveled }
+import ./timeline { advance, cast_on, finished, follow, unraveled, wound }
 
 type Motion = still | playing(goal: F64) | tugged(goal: F64)
 
@@ -25,8 +25,8 @@ pub fn knit() {
 
 // Knitting stops at the finished scarf, and waits for someone to pull.
 pub fn play() {
-  if @position == unraveled { @position = cast_on }
-  @motion = :playing(if @position < finished { finished } else { unraveled })
+  if @position == wound { @position = cast_on }
+  @motion = :playing(if @position < finished { finished } else { wound })
 }
 
 pub fn pause() { @motion = :still }
@@ -36,7 +36,7 @@ pub fn tug(share_of_road: F64) { @motion = :tugged(finished + share_of_road) }
 // An end that's let go at the far end of the road carries on by itself.
 pub fn let_go() {
   reached = if @motion is :tugged(goal) { goal } else { @position }
-  if reached > unraveled - 0.02 { @motion = :playing(unraveled) }
+  if reached > unraveled - 0.02 { @motion = :playing(wound) }
 }
 
 pub fn set_slow(is_on: Bool) { @is_slow = is_on }

@@ -1,12 +1,11 @@
-// One moment of the show, and the words that go with it.
+// One moment of the show, and where everything is in it.
 import ../readings/year { Year }
 import ../rules/length { Units }
 import ../rules/scarf { Scarf }
-import ../rules/strand { length_in }
-import ../rules/temperature { degrees }
+import ../rules/strand { Stripe, length_in, rows_colder_than }
 import ./geometry { Point, eased, mix }
 import ./layout { Drape, Layout, Spot }
-import ./timeline { finished, pace, share_knitted, unraveled }
+import ./timeline { finished, pace, share_knitted, sorted, unraveled, wound }
 
 // The strand lies to one side of the road, clear of the numbers.
 pub const strand_aside = 9.0
@@ -84,35 +83,48 @@ pub fn Scene.focus(self) -> Spot {
   @pointed_spot() else Spot { along: max(rows - 3.0, 0.0), across }
 }
 
-pub fn Scene.hoop_label(self) -> (Text, Text) {
-  row = @pointed_spot()?.along.floor().to_int_clamped() else @needle().row
-  about = if @year.estimated.has(row) { "about " } else { "" }
-  (
-    "{@year.name_of(row)}, {about}{degrees(@scarf.days[row])}",
-    "row {row + 1}, in {@scarf.yarn_of(row).label()}",
-  )
+pub fn Scene.row_in_hoop(self) -> Size {
+  @pointed_spot()?.along.floor().to_int_clamped() else @needle().row
 }
 
 pub fn Scene.in_scarf(self, yarn: Size) -> Size { length_in(@scarf, yarn, @whole_stitches()) }
 
+pub fn Scene.on_road(self, yarn: Size) -> Size {
+  if @is_knitting() { return 0 }
+  pulled = @scarf.used(yarn) - @in_scarf(yarn)
+  (F64(pulled) * (1.0 - @share_wound())).round().to_int_clamped(low: 0)
+}
+
 pub fn Scene.in_ball(self, yarn: Size) -> Size {
-  if @is_knitting() { @scarf.yarns[yarn].length - @in_scarf(yarn) } else { @scarf.left_over(yarn) }
+  @scarf.yarns[yarn].length - @in_scarf(yarn) - @on_road(yarn)
 }
 
-// What's written under a yarn's ball.
-pub fn Scene.tally(self, yarn: Size) -> Text {
-  if @position <= finished { return "{@units.show(@in_ball(yarn))} left" }
-  "{@units.show(@scarf.used(yarn) - @in_scarf(yarn))} pulled"
+// Where a stripe starts and ends, as shares of the road. What's still in the scarf is below zero.
+pub fn Scene.place_of(self, stripe: Stripe) -> (F64, F64) {
+  rows = F64(@scarf.rows.size)
+  share_sorted = eased(@position, unraveled + 0.2, sorted - 0.3)
+  start =
+    mix(F64(stripe.start), F64(stripe.sorted_start), share_sorted) / rows - 1.0 + @share_pulled()
+  (start, start + F64(stripe.rows) / rows)
 }
 
-pub fn Scene.caption(self) -> Text {
-  (row, rows) = (@needle().row, @scarf.rows.size)
-  whole = @units.show(@scarf.strand_length())
-  if @is_knitting() { return "Knitting row {row + 1} of {rows}" }
-  if @position > finished {
-    pulled = (@scarf.stitch_count() - @whole_stitches()) * @scarf.gauge.stitch_length
-    return "Unraveled {@units.show(pulled)} of {whole}"
-  }
+// The stretch of road that a yarn covers once the strand is sorted.
+pub fn Scene.stretch_of(self, yarn: Size) -> (F64, F64) {
+  rows = F64(@scarf.rows.size)
+  (F64(rows_colder_than(@scarf, yarn)) / rows, F64(rows_colder_than(@scarf, yarn + 1)) / rows)
+}
 
-  "{rows.with_noun("row", "rows")}, {@scarf.stitch_count().with_commas()} stitches, {whole} of yarn"
+// How much of the winding it takes for a ball to hop to the road, or back.
+const hop = 0.18
+
+pub fn Scene.share_wound(self) -> F64 { eased(@position, sorted + hop, wound - hop) }
+
+// A ball rests on the shelf, except when it goes out to roll along its stretch and wind it up.
+pub fn Scene.ball_foot(self, yarn: Size) -> Point {
+  home = @layout.cubby(yarn, @scarf.yarns.size).foot
+  (from, to) = @stretch_of(yarn)
+  if from == to { return home }
+  away = eased(@position, sorted, sorted + hop) - eased(@position, wound - hop, wound)
+  rolling = @layout.road.point(mix(from, to, @share_wound()), aside: strand_aside).moved(0.0, 6.0)
+  home.toward(rolling, away).moved(0.0, -240.0 * away * (1.0 - away))
 }

@@ -5,6 +5,7 @@ import ./fabric { paint_landmarks, paint_outline, paint_whole_scarf }
 import ./geometry { Point }
 import ./landscape { paint_landscape }
 import ./layout { Layout, tall, wide }
+import ./captions { caption }
 import ./controls { Controls }
 import ./loose_end { LooseEnd, point_on_stage }
 import ./picture { paint_scene, paint_stash }
@@ -112,7 +113,7 @@ pub view Stage() {
       }
     }
   </div>
-  <Controls caption={@showing?.caption()}/>
+  <Controls caption={@showing.map(caption)}/>
 }
 
 view NoScarf() {

@@ -2,25 +2,66 @@
 import browser
 import colors { Color }
 import ../rules/strand { stripes }
-import ./geometry { mix }
+import ./geometry { Point, eased, mix }
 import ./road { Road }
 import ./scene { Scene, strand_aside }
-import ./strokes { Pen, stroke_yarn }
+import ./strokes { Pen, ink, line, oval, paper, stroke, stroke_yarn, tint, write }
+import ./timeline { sorted }
 
 const thickness = 6.0
 
 // The loose end leads the way, so the last day's row is the farthest down the road.
 pub fn paint_strand(pen: Pen, scene: Scene) {
-  rows = F64(scene.scarf.rows.size)
   for stripe in stripes(scene.scarf) {
-    start = F64(stripe.start) / rows - (1.0 - scene.share_pulled())
-    color = scene.scarf.yarns[stripe.yarn].color
-    paint_stretch(pen, scene.layout.road, color, max(start, 0.0), start + F64(stripe.rows) / rows)
+    (from, to) = scene.place_of(stripe)
+    paint_stretch(pen, scene.layout.road, scene.scarf.yarns[stripe.yarn].color, max(from, 0.0), to)
   }
 }
 
+// What has been wound up leaves a chalk line, so that the measure of each color stays.
+pub fn paint_winding(pen: Pen, scene: Scene) {
+  road = scene.layout.road
+  for at, yarn in scene.scarf.yarns {
+    (from, to) = scene.stretch_of(at)
+    if from == to { continue }
+    ball = mix(from, to, scene.share_wound())
+    chalk = List.filled_by(
+      301,
+      step => road.point(mix(from, ball, F64(step) / 300.0), aside: strand_aside),
+    )
+    line(pen, chalk, 2.0, tint(yarn.color, -0.08))
+    line(pen, [road.point(from, aside: 3.0), road.point(from, aside: 15.0)], 1.5, ink)
+    paint_stretch(pen, road, yarn.color, ball, to)
+  }
+}
+
+// Tags each color's stretch with its length. One that would cover the last tag is left out.
+pub fn paint_tags(pen: Pen, scene: Scene) {
+  pen.global_alpha = eased(scene.position, sorted - 0.35, sorted - 0.25)
+  var last_tag = Point(0.0, 0.0)
+  for at, yarn in scene.scarf.yarns {
+    (from, to) = scene.stretch_of(at)
+    middle = scene.layout.road.point((from + to) / 2.0)
+    center = Point(middle.x.clamp(44.0, scene.layout.width - 44.0), middle.y - 29.0)
+    if from == to or center.distance_to(last_tag) < 76.0 { continue }
+    line(pen, [center.moved(-28.0, 0.0), center.moved(28.0, 0.0)], 20.0, tint(yarn.color, -0.16))
+    stroke(pen, 18.0, paper)
+    oval(pen, center.moved(-28.0, 0.0), 5.5, 5.5, "{yarn.color}")
+    write(
+      pen,
+      scene.units.show(scene.scarf.used(at)),
+      center.moved(6.0, 0.5),
+      :name,
+      max_width: 52.0,
+    )
+    last_tag = center
+  }
+
+  pen.global_alpha = 1
+}
+
 // Yarn that has been knitted keeps its crinkle.
-pub fn paint_stretch(pen: Pen, road: Road, color: Color, from: F64, to: F64) {
+fn paint_stretch(pen: Pen, road: Road, color: Color, from: F64, to: F64) {
   if to <= from { return }
   steps = ((to - from) * road.length() / 2.0).to_int_clamped(low: 1)
   pen.begin_path()

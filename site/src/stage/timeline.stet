@@ -3,6 +3,10 @@
 pub const cast_on = 0.0
 pub const finished = 1.0
 pub const unraveled = 2.0
+pub const sorted = 3.0
+pub const wound = 4.0
+
+const seconds_to_sort_or_wind = 5.0
 
 // Stitches a second, when each one is meant to be seen.
 pub const by_hand = 5.0
@@ -17,6 +21,10 @@ pub fn pace(position: F64, stitches: F64) -> F64 {
 
 // The position after some seconds of play, which stops at the goal.
 pub fn advance(position: F64, goal: F64, seconds: F64, stitches: F64, is_slow: Bool) -> F64 {
+  if position >= unraveled {
+    return min(position + seconds / seconds_to_sort_or_wind, goal)
+  }
+
   stitches_a_second = if is_slow { by_hand } else { pace(position, stitches) }
   min(position + seconds * stitches_a_second / stitches, goal)
 }

@@ -1,5 +1,7 @@
+import ../readings/year { Year }
 import ../rules/fixtures { meter_a_row, yarns_of }
 import ../rules/scarf { plan }
+import ./geometry { Point }
 import ./layout { wide }
 
 // The rows are in Yarn 1, 2, 2, 1 and 2. A stitch is 14 wide and 10.36 tall.
@@ -10,7 +12,7 @@ fn scene_at(position: F64, pointer: Point? = none) -> Scene {
 }
 
 fn tallies(position: F64) -> List<Text> {
-  [scene_at(position).tally(0), scene_at(position).tally(1)]
+  [tally(scene_at(position), 0), tally(scene_at(position), 1)]
 }
 
 test "each ball says what's left of it" {
@@ -24,13 +26,20 @@ test "the strand is measured by color as it's pulled" {
 }
 
 test "the hoop names the row that's being knitted" {
-  expect scene_at(0.7).hoop_label() == ("Day 4, −1.5°", "row 4, in Yarn 1")
-  expect scene_at(0.5).hoop_label() == ("Day 3, about 29.5°", "row 3, in Yarn 2")
+  expect hoop_label(scene_at(0.7)) == ("Day 4, −1.5°", "row 4, in Yarn 1")
+  expect hoop_label(scene_at(0.5)) == ("Day 3, about 29.5°", "row 3, in Yarn 2")
 }
 
 test "the hoop follows a pointer, but only over rows that are there" {
-  expect scene_at(0.7, pointer: Point(60.0, 100.0)).hoop_label().0 == "Day 2, 30°"
+  expect hoop_label(scene_at(0.7, pointer: Point(60.0, 100.0))).0 == "Day 2, 30°"
   for elsewhere in [Point(90.0, 100.0), Point(43.0, 100.0), Point(60.0, 220.0)] {
-    expect scene_at(0.7, pointer: elsewhere).hoop_label().0 == "Day 4, −1.5°"
+    expect hoop_label(scene_at(0.7, pointer: elsewhere)).0 == "Day 4, −1.5°"
   }
+}
+
+test "winding gives each ball back just what it lost" {
+  expect tallies(sorted) == ["2.0 m pulled", "3.0 m pulled"]
+  expect tallies(3.5) == ["8.0 m ball", "2.5 m ball"]
+  expect caption(scene_at(3.5)) == "Winding, with 2.5 m to go"
+  expect tallies(wound) == ["9.0 m ball", "4.0 m ball"]
 }
