@@ -73,6 +73,8 @@ h2 { font-size: 1.4rem }
 .findings { margin: 0; padding: 0; list-style: none }
 .findings li:first-child, .verdict { font-weight: 600 }
 
+.strip { width: 100%; height: 3.5rem; border-radius: 8px; shape-rendering: crispEdges }
+
 .swatch { display: inline-flex; align-items: center; gap: 0.5rem }
 .swatch i { flex: none; width: 1rem; height: 1rem; border-radius: 50%; box-shadow: inset 0 0 0 1px #0003 }
 

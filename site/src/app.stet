@@ -3,6 +3,8 @@ import ./panels/plan_panel { PlanPanel }
 import ./panels/readings_panel { ReadingsPanel }
 import ./panels/yarn_panel { YarnPanel }
 import ./panels/gauge_panel { GaugePanel }
+import ./panels/pattern_panel { PatternPanel }
+import ./project
 import ./stage/stage { Stage }
 
 view Page() {
@@ -14,7 +16,10 @@ view Page() {
     <Stage/>
     <div class="workbench">
       <div><ReadingsPanel/><YarnPanel/><GaugePanel/></div>
-      <div><PlanPanel/></div>
+      <div>
+        <PlanPanel/>
+        if project.planned is some(scarf) { <PatternPanel scarf={scarf} year={project.calendar}/> }
+      </div>
     </div>
     <toasts.ToastList/>
   </main>

@@ -1,5 +1,6 @@
 import ../project
 import ../rules/scarf { Scarf }
+import ../rules/strand { stripes }
 import ../rules/wishes { Spread }
 import ./band_table { BandTable }
 import ./shortage_notice { ShortageNotice }
@@ -40,9 +41,30 @@ view Bands(scarf: Scarf) {
       }
     </div>
   </header>
+  <Strip scarf={scarf}/>
   <p class="verdict">
     "Your yarn covers {scarf.rows.size.with_noun("day", "days")}, using {@used} of {@owned}."
   </p>
   <small>{explain(project.spread)}</small>
   <BandTable scarf={scarf} units={project.units}/>
+}
+
+// A small copy of the scarf, for when the stage has been scrolled out of sight.
+view Strip(scarf: Scarf) {
+  <svg
+    class="strip"
+    viewBox="0 0 {scarf.rows.size} 1"
+    preserveAspectRatio="none"
+    aria-hidden="true"
+  >
+    for stripe in stripes(scarf) key stripe.start {
+      color = scarf.yarns[stripe.yarn].color
+      <rect
+        x={stripe.start}
+        width={stripe.rows}
+        height="1"
+        fill="rgb({color.red()} {color.green()} {color.blue()})"
+      />
+    }
+  </svg>
 }

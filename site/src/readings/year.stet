@@ -1,6 +1,6 @@
 // Turns dated readings, in any order, into one temperature for each day.
 import time { Date }
-import ../rules/temperature { Temperature }
+import ../rules/temperature { Temperature, degrees }
 import ./problem { Problem }
 
 pub const longest_year = 366
@@ -80,6 +80,10 @@ const months: List<Text> = [
 pub fn Year.name_of(self, day: Size) -> Text {
   date = days_after(@first_date else return "Day {day + 1}", day)
   "{months[date.month - 1]} {date.day}"
+}
+
+pub fn Year.reading_of(self, day: Size) -> Text {
+  if @estimated.has(day) { "about {degrees(@days[day])}" } else { degrees(@days[day]) }
 }
 
 // What's written beside a row to find one's way by: each new month, or else every fiftieth day.

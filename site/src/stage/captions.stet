@@ -1,5 +1,4 @@
 // The words that go with a scene.
-import ../rules/temperature { degrees }
 import ./scene { Scene }
 import ./timeline { finished, sorted, unraveled, wound }
 
@@ -32,9 +31,8 @@ pub fn tally(scene: Scene, yarn: Size) -> Text {
 pub fn hoop_label(scene: Scene) -> (Text, Text) {
   if scene.position >= unraveled { return ("The whole year", "as one strand") }
   row = scene.row_in_hoop()
-  about = if scene.year.estimated.has(row) { "about " } else { "" }
   (
-    "{scene.year.name_of(row)}, {about}{degrees(scene.scarf.days[row])}",
+    "{scene.year.name_of(row)}, {scene.year.reading_of(row)}",
     "row {row + 1}, in {scene.scarf.yarn_of(row).label()}",
   )
 }

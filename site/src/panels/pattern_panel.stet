@@ -1,0 +1,66 @@
+// The scarf row by row, to knit from.
+import browser
+import colors { Color }
+import csv
+import fields
+import icons { Icon }
+import extra/data_table { Query }
+import ../readings/year { Year }
+import ../rules/scarf { Scarf }
+import ./swatch { Swatch }
+
+data PatternLine { row: Int, day: Text, reading: Text, yarn: Text, color: Color }
+pub PatternLine is fields.Fields
+
+fn pattern_lines(scarf: Scarf, year: Year) -> List<PatternLine> {
+  List.filled_by(scarf.rows.size, row => PatternLine {
+    row: row + 1,
+    day: year.name_of(row),
+    reading: year.reading_of(row),
+    yarn: scarf.yarn_of(row).label(),
+    color: scarf.yarn_of(row).color,
+  })
+}
+
+fn download(lines: [PatternLine]) {
+  var sheet = csv.Writer.for_people(',')
+  sheet.write_row(["Row", "Day", "Reading", "Yarn"])
+  for line in lines {
+    sheet.write_row(["{line.row}", line.day, line.reading, line.yarn])
+  }
+
+  // Without the byte-order mark, Excel garbles the degree signs.
+  Files.download(File(["\u{feff}{sheet.take_text()}"], "year-in-yarn.csv"))
+}
+
+pub view PatternPanel(scarf: Scarf, year: Year) {
+  var query = Query { page_size: 10 }
+  live lines = pattern_lines(scarf, year)
+  live columns = [
+    data_table.column("row", "Row"),
+    data_table.column("day", "Day", sortable: false),
+    data_table.column("reading", "Reading", sortable: false),
+    data_table.column("yarn", "Yarn", sortable: false),
+  ]
+  live table =
+    data_table.table(@lines, line => "{line.row}", @columns, @query, on.query: @query = value)
+
+  <section class="panel">
+    <header>
+      <h2>"Your pattern"</h2>
+      <button class="small" on.click={download(@lines)}>
+        <Icon name={icons.download}/>"Download"
+      </button>
+    </header>
+    <data_table.Table table={@table} label="Pattern" cards={false} class="pattern">
+      view cell(line, field) {
+        if field == "yarn" {
+          <Swatch color={line.color} name={line.yarn}/>
+        } else {
+          {@table.cell_text(line, field)}
+        }
+      }
+    </data_table.Table>
+    <data_table.Footer table={@table}/>
+  </section>
+}

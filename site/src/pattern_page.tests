@@ -1,0 +1,29 @@
+import test_tabs { css }
+import ./helpers { open_small_project }
+
+with test_tabs
+
+test "the pattern lists each day once, and downloads the same" {
+  tab = open_small_project()
+  tab.type("Daily readings", "2026-03-01 28\n2026-02-27 -2")
+  expect tab.texts(css(".pattern tbody tr > *")).chunks(4).map(cells => cells.join("|"))
+    == ["1|Feb 27|−2°|Blue", "2|Feb 28|about 13°|Green", "3|Mar 1|28°|Red"]
+  tab.click("Download")
+  expect tab.downloads()[0].text().lines()[1..]
+    == ["1,Feb 27,−2°,Blue", "2,Feb 28,about 13°,Green", "3,Mar 1,28°,Red"]
+}
+
+test "a shorter year doesn't leave the pattern on an empty page" {
+  tab = open_small_project()
+  tab.type("Daily readings", "1 2 3 4 5 6 7 8 9 10 11")
+  tab.click("Next page")
+  expect tab.texts(css(".pattern tbody tr > :first-child")) == ["11"]
+  tab.type("Daily readings", "1 2")
+  expect tab.texts(css(".pattern tbody tr > :first-child")) == ["1", "2"]
+}
+
+test "the strip beside the bands has the scarf's stripes" {
+  tab = open_small_project()
+  red = css(`.strip rect[fill="rgb(224 32 32)"]`)
+  expect tab.attribute(red, "x") == "3" and tab.attribute(red, "width") == "3"
+}
