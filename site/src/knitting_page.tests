@@ -54,3 +54,8 @@ test "pointing at the scarf shows that row in the hoop" {
   tab.point_at(css("canvas"), 69.0, 120.0)
   expect yarn_at(tab, 160.0, 392.0) == "G"
 }
+
+test "ahead of the needles, the warmest day is charted at the top and a cold one at the bottom" {
+  tab = open_small_project()
+  expect yarn_at(tab, 90.0, 63.0) == "R" and yarn_at(tab, 142.0, 168.0) == "B"
+}

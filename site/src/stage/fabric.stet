@@ -6,7 +6,7 @@ import ../readings/year { Year }
 import ../rules/scarf { Scarf }
 import ./geometry { Point }
 import ./layout { Drape, row_height }
-import ./strokes { Pen, faint_ink, line, oval, placed, running_stitch, shadow, tint, write }
+import ./strokes { Pen, faint_ink, line, oval, placed, running_stitch, shadow, stroke, tint, write }
 
 // Paints some of a row's stitches. A stitch is one unit wide, and the row rises from the origin.
 pub fn paint_stitches(pen: Pen, color: Color, from: Int, to: Int) {
@@ -86,4 +86,21 @@ pub fn paint_outline(pen: Pen, rows: Size, drape: Drape) {
   top = List.filled_by(rows + 1, row => drape.point(F64(row), 0.4))
   bottom = List.filled_by(rows + 1, row => drape.point(F64(rows - row), drape.stitches - 0.4))
   running_stitch(pen, top + bottom + [top[0]])
+}
+
+// Under the scarf is a chart of the year, with a knot for each day at the height of its reading.
+pub fn paint_readings(pen: Pen, scarf: Scarf, drape: Drape) {
+  (lowest, highest) = (scarf.days.min() else 0, scarf.days.max() else 0)
+  radius = drape.area.height / 64.0
+
+  // The chart is level, so it keeps to the height that the waving scarf always covers.
+  half_height = max(drape.stitches * drape.stitch_size / 2.0 - drape.sway() - 2.0 * radius, 0.0)
+  if half_height == 0.0 { return }
+  for row, day in scarf.days {
+    warmth = F64(2 * day - lowest - highest) / F64(max(highest - lowest, 1))
+    knot = Point(drape.point(F64(row) + 0.5, 0.0).x, drape.level() - warmth * half_height)
+    color = scarf.yarn_of(row).color
+    oval(pen, knot, radius, radius, "{color}")
+    stroke(pen, radius / 3.0, tint(color, -0.16))
+  }
 }

@@ -1,8 +1,9 @@
 // Paints the backdrop, which is made to look like felt that's been stitched down.
 import browser
+import math { tau }
 import ./geometry { Point }
 import ./layout { Layout }
-import ./strokes { Pen, line, oval, running_stitch }
+import ./strokes { Pen, faint_ink, line, oval, paper, running_stitch }
 
 pub fn paint_landscape(pen: Pen, layout: Layout) {
   sky = pen.create_linear_gradient(0, 0, 0, layout.horizon)
@@ -19,6 +20,9 @@ pub fn paint_landscape(pen: Pen, layout: Layout) {
 
   paint_felt(pen, layout, ridge(layout, layout.horizon + 14.0, 8.0, 4.2), "#bccaa0")
   paint_felt(pen, layout, ridge(layout, layout.shelf.top, 3.0, 2.0), "#f6ecd9")
+  for (share, drop, facing) in [(0.52, 0.0, 1.0), (0.6, 4.0, -1.0), (0.71, 2.0, -1.0)] {
+    paint_sheep(pen, Point(layout.width * share, layout.horizon + drop), facing)
+  }
 }
 
 fn ridge(layout: Layout, level: F64, height: F64, phase: F64) -> List<Point> {
@@ -41,4 +45,18 @@ fn paint_tree(pen: Pen, foot: Point, size: F64) {
   crown = foot.moved(0.0, -2.0 * size)
   oval(pen, crown, size * 0.85, size * 1.25, "#9db58a")
   line(pen, [foot, crown], 1.6, "#7b7a58")
+}
+
+fn paint_sheep(pen: Pen, body: Point, facing: F64) {
+  for x in [-5.0, 5.0] {
+    line(pen, [body.moved(x, 0.0), body.moved(x, 12.0)], 2.0, faint_ink)
+  }
+
+  for curl in 0..9 {
+    angle = F64(curl) * tau / 9.0
+    oval(pen, body.moved(7.5 * angle.cos(), 3.8 * angle.sin()), 4.4, 4.4, paper)
+  }
+
+  oval(pen, body.moved(12.0 * facing, -1.0), 4.2, 3.2, faint_ink)
+  oval(pen, body.moved(9.5 * facing, -4.0), 3.0, 2.4, paper)
 }

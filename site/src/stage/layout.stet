@@ -57,10 +57,13 @@ pub fn Layout.drape(self, scarf: Scarf) -> Drape {
   Drape { area: @scarf, stitch_size: min(to_fit_length, @scarf.height / stitches), stitches }
 }
 
+pub fn Drape.level(self) -> F64 { @area.top + @area.height / 2.0 }
+
+pub fn Drape.sway(self) -> F64 { @area.height * 0.08 }
+
 pub fn Drape.point(self, along: F64, across: F64) -> Point {
   x = along * row_height * @stitch_size
-  wave = (x / @area.width * 9.0 + 0.6).sin() * @area.height * 0.08
-  middle = @area.top + @area.height / 2.0 + wave
+  middle = @level() + (x / @area.width * 9.0 + 0.6).sin() * @sway()
   Point(@area.left + x, middle + (across - @stitches / 2.0) * @stitch_size)
 }
 

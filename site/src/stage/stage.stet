@@ -1,7 +1,7 @@
 // The canvas, and the work of keeping it painted.
 import browser
 import ../project
-import ./fabric { paint_landmarks, paint_outline, paint_whole_scarf }
+import ./fabric { paint_landmarks, paint_outline, paint_readings, paint_whole_scarf }
 import ./geometry { Point }
 import ./landscape { paint_landscape }
 import ./layout { Layout, tall, wide }
@@ -70,6 +70,7 @@ task paint_layers {
   if project.planned is some(scarf) {
     drape = @fitted.drape(scarf)
     paint_outline(backdrop, scarf.rows.size, drape)
+    paint_readings(backdrop, scarf, drape)
     paint_landmarks(backdrop, project.calendar, drape)
     paint_marks(backdrop, @fitted.road, scarf.strand_length(), project.units)
     paint_whole_scarf(fabric, scarf, drape)
