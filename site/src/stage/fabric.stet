@@ -6,7 +6,9 @@ import ../readings/year { Year }
 import ../rules/scarf { Scarf }
 import ./geometry { Point }
 import ./layout { Drape, row_height }
-import ./strokes { Pen, faint_ink, line, oval, placed, running_stitch, shadow, stroke, tint, write }
+import ./strokes {
+  Pen, faint_ink, fresh_pen, line, oval, placed, running_stitch, shadow, stroke, tint, write,
+}
 
 // Paints some of a row's stitches. A stitch is one unit wide, and the row rises from the origin.
 pub fn paint_stitches(pen: Pen, color: Color, from: Int, to: Int) {
@@ -36,15 +38,40 @@ fn paint_legs(pen: Pen, from: Int, to: Int, plumpness: F64, color: Str) {
 }
 
 pub fn paint_row(pen: Pen, scarf: Scarf, drape: Drape, row: Size, from: Int, to: Int) {
+  along_row(pen, drape, row, to, () => paint_stitches(pen, scarf.yarn_of(row).color, from, to))
+}
+
+// Turns the pen to run along a row, and casts the shadow that falls after its last stitch.
+fn along_row(pen: Pen, drape: Drape, row: Size, last_stitch: Int, draw: fn()) {
   placed(pen, drape.point(F64(row), 0.0), pi / 2.0, drape.stitch_size, () => {
     pen.fill_style = shadow
-    pen.fill_rect(to, -row_height, 4.0 / drape.stitch_size, row_height)
-    paint_stitches(pen, scarf.yarn_of(row).color, from, to)
+    pen.fill_rect(last_stitch, -row_height, 4.0 / drape.stitch_size, row_height)
+    draw()
   })
 }
 
+// A year has thousands of stitches, so one row of each yarn is painted, and then stamped.
 pub fn paint_whole_scarf(pen: Pen, scarf: Scarf, drape: Drape) {
-  for row in 0..scarf.rows.size { paint_row(pen, scarf, drape, row, 0, scarf.gauge.stitches) }
+  stitches = scarf.gauge.stitches
+  pixels_a_stitch = (2.0 * drape.stitch_size * pen.get_transform().a).to_int_clamped(low: 2)
+  stamps = scarf.yarns.map(yarn => row_stamp(yarn.color, stitches, pixels_a_stitch))
+  for row, yarn in scarf.rows {
+    along_row(
+      pen,
+      drape,
+      row,
+      stitches,
+      () => pen.draw_image(stamps[yarn], -1, -1, stitches + 2, 2),
+    )
+  }
+}
+
+// A picture of a row, whose origin is one stitch in from the top left corner.
+fn row_stamp(color: Color, stitches: Int, pixels_a_stitch: Int) -> HTMLCanvasElement {
+  pen = fresh_pen(document.create_element("canvas"), F64(stitches + 2), 2.0, F64(pixels_a_stitch))
+  pen.translate(1, 1)
+  paint_stitches(pen, color, 0, stitches)
+  pen.canvas
 }
 
 // Names the months along the scarf, and skips any that would run into the one before.

@@ -9,7 +9,7 @@ import ./fabric { paint_needles, paint_row }
 import ./hoop { paint_empty_hoop, paint_hoop }
 import ./layout { Layout }
 import ./scene { Scene }
-import ./strokes { Pen, placed, stroke_yarn }
+import ./strokes { Pen, copy_layer, placed, stroke_yarn }
 import ./thread { paint_slack, paint_strand, paint_tags, paint_winding }
 
 // `fabric` is a picture of the finished scarf, which is too slow to paint for every frame.
@@ -51,7 +51,7 @@ fn paint_scarf_so_far(pen: Pen, scene: Scene, fabric: HTMLCanvasElement) {
   }
 
   pen.clip()
-  pen.draw_image(fabric, 0, 0, scene.layout.width, scene.layout.height)
+  copy_layer(pen, fabric)
   pen.restore()
   (from, to) = needle.made()
   if from < to { paint_row(pen, scene.scarf, drape, needle.row, from, to) }

@@ -11,7 +11,7 @@ import ./loose_end { LooseEnd, point_on_stage }
 import ./picture { paint_scene, paint_stash }
 import ./player
 import ./scene { Scene }
-import ./strokes { Pen }
+import ./strokes { Pen, copy_layer, fresh_pen }
 import ./tape { paint_marks, paint_road }
 
 const narrowest_wide_stage = 680.0
@@ -26,9 +26,7 @@ var pixel_ratio = 1.0
 var pointer: Point? = none
 
 live fitted: Layout = if @css_width < narrowest_wide_stage { tall } else { wide }
-
-// Stitches are only a few pixels wide, so even a coarse screen gets a finer picture to scale down.
-live scale = max(@css_width, 1.0) * max(@pixel_ratio, 1.5) / @fitted.width
+live scale = max(@css_width, 1.0) * @pixel_ratio / @fitted.width
 
 live showing: Scene? = project.planned.map(scarf => Scene {
   scarf,
@@ -48,23 +46,16 @@ fn watch_size(element: HTMLCanvasElement) {
   }).observe(element)
 }
 
-// Sizes and wipes a canvas, and returns a pen that works in the layout's units.
-fn fresh_pen(surface: HTMLCanvasElement) -> Pen {
-  surface.width = (@fitted.width * @scale).round().to_int_clamped(low: 1, high: 8000)
-  surface.height = (@fitted.height * @scale).round().to_int_clamped(low: 1, high: 8000)
-  pen = surface.get_context("2d") else panic("every canvas here is 2D")
-  pen.scale(F64(surface.width) / @fitted.width, F64(surface.height) / @fitted.height)
-  pen.line_cap = :round
-  pen.line_join = :round
-  pen
+fn layer_pen(surface: HTMLCanvasElement) -> Pen {
+  fresh_pen(surface, @fitted.width, @fitted.height, @scale)
 }
 
 task paint_layers {
   restart on @canvas, @scale, project.planned, project.calendar, project.units
 
-  screen = fresh_pen(@canvas else return)
-  backdrop = fresh_pen(@layers?.backdrop else document.create_element("canvas"))
-  fabric = fresh_pen(@layers?.fabric else document.create_element("canvas"))
+  screen = layer_pen(@canvas else return)
+  backdrop = layer_pen(@layers?.backdrop else document.create_element("canvas"))
+  fabric = layer_pen(@layers?.fabric else document.create_element("canvas"))
   paint_landscape(backdrop, @fitted)
   paint_road(backdrop, @fitted.road)
   if project.planned is some(scarf) {
@@ -88,7 +79,7 @@ task paint_frames {
 
 fn paint_frame() {
   Layers { screen, backdrop, fabric } = @layers else return
-  screen.draw_image(backdrop, 0, 0, @fitted.width, @fitted.height)
+  copy_layer(screen, backdrop)
   match @showing {
     some(scene) => paint_scene(screen, scene, fabric)
     none => paint_stash(screen, @fitted, project.yarns, project.units)

@@ -11,6 +11,25 @@ pub const faint_ink = "#6d5a49"
 pub const paper = "#fffaf0"
 pub const shadow = "rgb(67 52 42 / 0.18)"
 
+// Sizes and wipes a canvas, and returns a pen whose unit is `scale` pixels.
+pub fn fresh_pen(surface: HTMLCanvasElement, width: F64, height: F64, scale: F64) -> Pen {
+  surface.width = (width * scale).round().to_int_clamped(low: 1, high: 8000)
+  surface.height = (height * scale).round().to_int_clamped(low: 1, high: 8000)
+  pen = surface.get_context("2d") else panic("every canvas here is 2D")
+  pen.scale(F64(surface.width) / width, F64(surface.height) / height)
+  pen.line_cap = :round
+  pen.line_join = :round
+  pen
+}
+
+// Copies a canvas of the same size, pixel for pixel.
+pub fn copy_layer(pen: Pen, layer: HTMLCanvasElement) {
+  pen.save()
+  pen.reset_transform()
+  pen.draw_image(layer, 0, 0)
+  pen.restore()
+}
+
 // A lighter version of a color, or a darker one if the change is negative.
 pub fn tint(color: Color, change: F64) -> Text {
   (lightness, a, b) = color.to_oklab()
