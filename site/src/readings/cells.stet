@@ -9,10 +9,10 @@ pub fn Line.cell(self, position: Size) -> Text { @cells.get(position) else "" }
 // Blank lines are left out. Each line has its own separator, since people add to a paste by hand.
 pub fn split_lines(pasted: Str) -> List<Line> {
   text = respell(pasted)
-  splits_at_commas = not text.words().all(word => not word.has(',') or has_decimal_comma(word))
+  is_comma_decimal = has_decimal_commas(text)
   var lines = List<Line>()
   for at, line in text.lines() {
-    cells = split_line(line, splits_at_commas)
+    cells = if is_comma_decimal { split_line(with_decimal_points(line)) } else { split_line(line) }
     if cells.any(cell => not cell.is_empty()) { lines.push(Line { number: at + 1, cells }) }
   }
 
@@ -36,15 +36,37 @@ fn respell(pasted: Str) -> Text {
   text
 }
 
-fn has_decimal_comma(word: Str) -> Bool {
-  (whole, tenth) = word.cut(',')
-  whole.to_int() is not none and tenth is some(digit) and digit.size == 1
+// "3,5" is one number if every comma inside a word could be a decimal mark. But "9,3", "10,14" and
+// so on, which count up, are days' numbers and their readings.
+fn has_decimal_commas(text: Str) -> Bool {
+  var numbers = List<(Int, Int)>()
+  for word in text.words() {
+    if word.cut(',').1 is some(rest) and not rest.is_empty() {
+      numbers.push(around_comma(word) else return false)
+    }
+  }
+
+  wholes = numbers[..min(numbers.size, 7)].map(number => number.0)
+  counts_up = wholes == List.filled_by(wholes.size, at => wholes[0] + at)
+  not counts_up or numbers.all(number => number.1 < 10)
 }
 
-fn split_line(line: Str, splits_at_commas: Bool) -> List<Text> {
+fn around_comma(word: Str) -> (Int, Int)? {
+  (whole, fraction) = word.cut(',')
+  (Int(try i16.of(try whole.to_int())), try (try fraction).parse_digits(10))
+}
+
+fn with_decimal_points(line: Str) -> Text {
+  words = line.split(' ').list()
+  words
+    .map(word => if around_comma(word) is none { "{word}" } else { word.replace(",", ".") })
+    .join(" ")
+}
+
+fn split_line(line: Str) -> List<Text> {
   if line.has('\t') { return split_at(line, '\t') }
   if line.has(';') { return split_at(line, ';') }
-  if line.has(',') and splits_at_commas { return split_at(line, ',') }
+  if line.has(',') { return split_at(line, ',') }
   line.words().list().map(word => "{word}")
 }
 

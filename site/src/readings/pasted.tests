@@ -12,6 +12,8 @@ test "a decimal comma is told from a separator" {
   expect days_in("3,5\n-0,4\n12") == [35, -4, 120]
   expect days_in("01.02.2026;3,5\n02.02.2026;4") == [35, 40]
   expect days_in("2026-01-01,3\n2026-01-02,4") == [30, 40]
+  expect days_in("2026-01-01, 3,5\n2026-01-02, -1,25") == [35, -13]
+  expect days_in("3,54\n7,20") == [35, 72]
   expect days_in("9,3\n10,14") == [30, 140]
 }
 
