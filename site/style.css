@@ -3,7 +3,7 @@
 @palette { color: #a52845; gray: warm }
 
 :root {
-  --background: #fbf7ef;
+  --background: light-dark(#fbf7ef, #141210);
   --radius: 10px;
   --font-sans: "Helvetica Neue", Arial, sans-serif;
   --font-heading: Georgia, "Liberation Serif", serif;
@@ -44,6 +44,9 @@ h2 { font-size: 1.4rem }
 
 .workbench > div { display: flex; flex-direction: column; gap: 1.25rem }
 
+/* A shortage stays in sight while the yarn and the gauge are changed to mend it. */
+.workbench > div:has(.remedies) { position: sticky; top: 1rem }
+
 @media (max-width: 900px) {
   .workbench { grid-template-columns: minmax(0, 1fr) }
 }
@@ -54,8 +57,7 @@ h2 { font-size: 1.4rem }
   gap: 0.7rem;
   padding: clamp(0.8rem, 2vw, 1.25rem);
   border-radius: 16px;
-  --background: #fffdf9;
-  background: var(--background);
+  background: #fffdf9;
   box-shadow: 0 0 0 1px #43342a1f;
 }
 
@@ -69,6 +71,12 @@ h2 { font-size: 1.4rem }
 
 .panel small { color: var(--muted-foreground) }
 .panel textarea { width: 100%; height: 8.5rem; field-sizing: fixed; font-family: ui-monospace, monospace }
+
+.panel th, .panel td { background: #fffdf9 }
+
+@media (max-width: 480px) {
+  .panel th, .panel td { padding-inline: 0.2rem; font-size: 0.78rem; white-space: normal }
+}
 
 .findings { margin: 0; padding: 0; list-style: none }
 .findings li:first-child, .verdict { font-weight: 600 }

@@ -76,6 +76,7 @@ test "the strand is sorted from cold to warm" {
 test "a click, a key or a pull to the end of the road winds everything back" {
   set_time_limit(120s)
   tab = finished_scarf()
+  tab.set_frame_rate(4)
   match each("click", "key", "pull") {
     "click" => tab.click("Pull the loose end")
     "key" => tab.press_in("Pull the loose end", "enter")

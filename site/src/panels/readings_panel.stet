@@ -32,7 +32,7 @@ pub view ReadingsPanel() {
     <ColumnPicker/>
     <Findings/>
     <div class="row">
-      <small>"Made-up samples:"</small>
+      <small>"Made-up years:"</small>
       for climate in Climate.all {
         <button class="small" on.click={replace_readings(climate.readings())}>
           {climate.label}

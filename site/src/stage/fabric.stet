@@ -12,7 +12,7 @@ import ./strokes {
 
 // Paints some of a row's stitches. A stitch is one unit wide, and the row rises from the origin.
 pub fn paint_stitches(pen: Pen, color: Color, from: Int, to: Int) {
-  paint_legs(pen, from, to, 0.09, tint(color, -0.13))
+  paint_legs(pen, from, to, 0.075, tint(color, -0.15))
   paint_legs(pen, from, to, 0.0, "{color}")
   paint_legs(pen, from, to, -0.11, tint(color, 0.04))
 }

@@ -112,10 +112,12 @@ view NoScarf() {
   <div class="sign">
     if project.is_short {
       <strong>"Not enough yarn"</strong>
-      <button on.click={Window.scroll_into_view("plan")}>"See what would help"</button>
+      <button class="primary" on.click={Window.scroll_into_view("plan")}>
+        "See what would help"
+      </button>
     } else {
       <strong>"Nothing to knit yet"</strong>
-      <button on.click={Window.focus("readings")}>"Go to the readings"</button>
+      <button class="primary" on.click={Window.focus("readings")}>"Go to the readings"</button>
     }
   </div>
 }

@@ -84,9 +84,9 @@ pub fn paint_slack(pen: Pen, scene: Scene) {
   pen.move_to(from.x, from.y)
   pen.bezier_curve_to(
     mix(from.x, to.x, 0.5) + 20.0,
-    from.y + 50.0,
+    mix(from.y, to.y, 0.2),
     to.x + 44.0,
-    to.y - 110.0,
+    mix(from.y, to.y, 0.35),
     to.x + 44.0,
     to.y - 34.0,
   )
