@@ -30,7 +30,11 @@ pub fn Gauge.supply(self, yarn: Yarn) -> Size {
   yarn.length * (100 - @reserve) / (100 * @row_length())
 }
 
-pub fn Gauge.supplies(self, yarns: [Yarn]) -> List<Size> { yarns.map(yarn => @supply(yarn)) }
+pub fn Gauge.supplies(self, yarns: [Yarn]) -> List<Size> {
+  claim result.size == yarns.size and every at, yarn in yarns { result[at] == @supply(yarn) }
+
+  yarns.map(yarn => @supply(yarn))
+}
 
 pub fn Yarn.label(self) -> Text {
   if @name.is_blank() { "Yarn {@id}" } else { @name.trim() }
