@@ -31,9 +31,10 @@ in site/src/rules/scarf.stet.
   before it's offered. That it's the smallest change is only tested.
 - When dated readings are put on the calendar, none is lost or moved to another day.
 
-These are **only tested**: reading the pasted text, estimating missing days, converting yards, how
-even the bands are, that planning ends without a panic, and all that's drawn, listed, saved or
-downloaded. The page tests read the scarf's rows and the road's strand back from the canvas.
+These are **only tested**: reading the pasted text, counting the days between dates, filling gaps,
+converting yards, how even the bands are, that planning ends without a panic, and all that's drawn,
+listed, saved or downloaded. The page tests read the scarf's rows and the road's strand back from
+the canvas. Words on the canvas aren't read back, though the figures behind them are tested.
 
 ## Where the brief was silent
 

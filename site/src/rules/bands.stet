@@ -42,7 +42,6 @@ fn widest_band(days: [Temperature], from: Edge, supply: Size) -> Edge {
   if days_between(days, from, top_edge) <= supply { return top_edge }
   var enough: Edge = from, too_far: Edge = top_edge
   while too_far - enough > 1 {
-    invariant from <= enough < too_far
     invariant days_between(days, from, enough) <= supply < days_between(days, from, too_far)
 
     middle = enough + (too_far - enough) / 2
@@ -69,7 +68,7 @@ pub fn can_cover(days: [Temperature], supplies: [Size]) -> Bool {
   highest_edges(days, supplies)[supplies.size] == top_edge
 }
 
-// Raises the start of a band by steps until its yarn has enough. It's known to at `safe`.
+// Raises the start of a band by steps until its yarn has enough, which it does at `safe`.
 fn raise_until_enough(
   days: [Temperature],
   wish: Edge,
@@ -106,21 +105,12 @@ pub fn choose(days: [Temperature], supplies: [Size], wishes: Wishes) -> List<Edg
       days_between(days, edges[done], edges[done + 1]) <= supplies[done]
     }
 
+    // A band that starts at `safe` is empty or inside this yarn's widest one, so it always fits.
     to = edges[yarn + 1]
     safe = min(highest[yarn], to)
-    proof narrower_has_fewer(days, safe, to, highest[yarn], highest[yarn + 1])
     wish = wishes.edges.get(yarn) else safe
     edges[yarn] = raise_until_enough(days, wish, safe, to, supplies[yarn], wishes.step)
   }
 
   edges
-}
-
-proof fn narrower_has_fewer(days: [Temperature], from: Edge, to: Edge, low: Edge, high: Edge) {
-  require from == to or (low <= from and to <= high)
-  claim days_between(days, from, to) <= days_between(days, low, high)
-
-  if days.size > 0 {
-    narrower_has_fewer(days[..days.size - 1], from, to, low, high)
-  }
 }

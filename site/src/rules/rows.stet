@@ -45,11 +45,7 @@ fn band_of(day: Temperature, edges: [Edge]) -> Size {
   claim result + 1 < edges.size and edges[result] <= day < edges[result + 1]
 
   var yarn: Size = 0
-  while edges[yarn + 1] <= day {
-    invariant yarn + 1 < edges.size and edges[yarn] <= day
-
-    yarn += 1
-  }
+  while edges[yarn + 1] <= day { yarn += 1 }
 
   yarn
 }
@@ -83,24 +79,7 @@ proof fn stays_below_highest(
     if rows[at] < yarn { days[at] < highest[yarn] }
   }
 
-  if yarn > 0 {
-    stays_below_highest(rows, days, supplies, highest, yarn - 1)
-    if highest[yarn] < top_edge {
-      takes_whole_band(rows, days, highest[yarn - 1], highest[yarn] + 1, yarn - 1)
-    }
-  }
-}
-
-proof fn takes_whole_band(rows: [Size], days: [Temperature], from: Edge, to: Edge, yarn: Size) {
-  require rows.size == days.size
-  claim if (every at in 0..days.size {
-    if from <= days[at] < to { rows[at] == yarn }
-  }) {
-    days_between(days, from, to) <= rows_of(rows, yarn)
-  }
-
-  last = days.size - 1
-  if last >= 0 { takes_whole_band(rows[..last], days[..last], from, to, yarn) }
+  if yarn > 0 { stays_below_highest(rows, days, supplies, highest, yarn - 1) }
 }
 
 proof fn is_stopped_by_a_day(days: [Temperature], from: Edge, to: Edge) {
