@@ -59,3 +59,9 @@ test "ahead of the needles, the warmest day is charted at the top and a cold one
   tab = open_small_project()
   expect yarn_at(tab, 90.0, 63.0) == "R" and yarn_at(tab, 142.0, 168.0) == "B"
 }
+
+test "a new color is knitted into that yarn's rows" {
+  tab = open_small_project()
+  tab.type("Color of Red", "#2040e0")
+  expect row_colors(tab) == "BBGBBBGBBB"
+}

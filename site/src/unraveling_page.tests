@@ -92,3 +92,11 @@ test "a click, a key or a pull to the end of the road winds everything back" {
   wait(8s)
   expect row_colors(tab) == "BBGRRRGBBB"
 }
+
+test "the road's marks move when the units change" {
+  tab = finished_scarf()
+  one_yard = wide.road.point(0.09144, aside: -15.0)
+  expect tab.color_at(css("canvas"), one_yard.x, one_yard.y).r == 255
+  tab.click("yards")
+  expect tab.color_at(css("canvas"), one_yard.x, one_yard.y).r < 220
+}

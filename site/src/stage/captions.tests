@@ -43,3 +43,10 @@ test "winding gives each ball back just what it lost" {
   expect caption(scene_at(3.5)) == "Winding, with 2.5 m to go"
   expect tallies(wound) == ["9.0 m ball", "4.0 m ball"]
 }
+
+test "each ball winds up its own stretch of road, and then goes home" {
+  halfway = scene_at(3.5)
+  expect halfway.stretch_of(0) == (0.0, 0.4) and halfway.stretch_of(1) == (0.4, 1.0)
+  expect halfway.ball_foot(1).distance_to(wide.road.point(0.7)) < 16.0
+  expect scene_at(wound).ball_foot(1) == scene_at(0.0).ball_foot(1)
+}
