@@ -1,0 +1,36 @@
+// Tables with a heading, and the plain lists that could be taken for them.
+import ../rules/temperature { Temperature }
+import ./pasted { Pasted }
+
+fn days_in(text: Str) -> List<Temperature> { Pasted(text).year().days }
+
+test "each line of a wide table is one day" {
+  top = "Day,High,Low,Avg,Humidity,Wind,Rain\n1,34,20,27,71,9,0"
+  pasted = Pasted("{top}\n2,41,28,35,65,4,0.1\n3,29,15,22,80,12,0")
+  expect pasted.year().days == [340, 410, 290]
+  expect pasted.year(chosen: 2).days == [200, 280, 150]
+  expect days_in(top) == [340]
+}
+
+test "a table can have a column for each part of the date" {
+  expect days_in("""
+    Year,Month,Day,Max Temp,Min Temp,Rain,Snow
+    2025,1,1,3.5,-2,0,0
+    2025,1,2,7,1,4.2,0
+    2025,1,3,-1,-6,0,3
+    """)
+    == [35, 70, -10]
+}
+
+test "a list stays a list under a heading that isn't a table's" {
+  heading = each(
+    "Mon Tue Wed Thu Fri Sat Sun",
+    "Temperature",
+    "Temperature,,,,,,",
+    "High temps for each day this year",
+  )
+  expect days_in("{heading}\n3 4 5 6 7 8 9\n10 9 8 7 6 5 4")
+    == [30, 40, 50, 60, 70, 80, 90, 100, 90, 80, 70, 60, 50, 40]
+  expect days_in("{heading}\n34, 41, 29") == [340, 410, 290]
+  expect days_in("Daily high temperatures\n34, 41, 29") == [340, 410, 290]
+}
