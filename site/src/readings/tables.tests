@@ -34,3 +34,41 @@ test "a list stays a list under a heading that isn't a table's" {
   expect days_in("{heading}\n34, 41, 29") == [340, 410, 290]
   expect days_in("Daily high temperatures\n34, 41, 29") == [340, 410, 290]
 }
+
+type Days = List<Temperature> where 1 <= it.size <= 40
+type ColumnCount = Int where 0 <= it <= 12
+
+fn written(day: Temperature) -> Text { (F64(day) / 10.0).to_fixed(1) }
+
+// The days are numbered, and have other measurements on both sides of their readings.
+fn table_of(days: Days, title: Str, before: ColumnCount, after: ColumnCount) -> Text {
+  var text = "Day,{"Wind,".repeat(before)}{title}{",Rain".repeat(after)}"
+  for at, day in days {
+    text.add("\n{at + 1},{"9,".repeat(before)}{written(day)}{",0.2".repeat(after)}")
+  }
+
+  text
+}
+
+test "a table of any shape has a row for each line, from its temperature column" (
+  days: Days,
+  before: ColumnCount,
+  after: ColumnCount,
+) {
+  text = table_of(days, each("High", "TMAX", "Max Temp"), before, after)
+  expect days_in(text.replace(",", each(",", "; ", "\t", " "))) == days
+}
+
+test "an untidy table still has a row for each line" (days: Days, after: ColumnCount) {
+  lines = table_of(days, "High", 1, after).lines().map(line => "{line}")
+  heading = each(
+    lines[0],
+    lines[0].replace(",", " "),
+    lines[0].replace("Day", ""),
+    "{lines[0]},Notes",
+    "{lines[0]}\n,mph,°F",
+  )
+  ending = each("", ",")
+  body = lines[1..].map(line => "{line}{ending}")
+  expect days_in("{heading}\n{body.join("\n")}") == days
+}
