@@ -2,18 +2,29 @@
 import csv
 import ../rules/temperature { Temperature }
 
-pub data Line { number: Int, cells: List<Text> }
+pub data Line {
+  number: Int,
+  cells: List<Text>,
+  // Only spaces divide the cells, so each is one word.
+  is_spaced: Bool,
+}
 
 pub fn Line.cell(self, position: Size) -> Text { @cells.get(position) else "" }
+
+// How many cells there are, up to the last that has something in it.
+pub fn Line.width(self) -> Int {
+  last = @cells.find_last_where(cell => not cell.is_empty()) else return 0
+  last + 1
+}
 
 // Blank lines are left out. Each line has its own separator, since people add to a paste by hand.
 pub fn split_lines(pasted: Str) -> List<Line> {
   text = respell(pasted)
   is_comma_decimal = has_decimal_commas(text)
   var lines = List<Line>()
-  for at, line in text.lines() {
-    cells = if is_comma_decimal { split_line(with_decimal_points(line)) } else { split_line(line) }
-    if cells.any(cell => not cell.is_empty()) { lines.push(Line { number: at + 1, cells }) }
+  for at, written in text.lines() {
+    line = split_line(at + 1, if is_comma_decimal { with_decimal_points(written) } else { written })
+    if line.width() > 0 { lines.push(line) }
   }
 
   lines
@@ -63,11 +74,14 @@ fn with_decimal_points(line: Str) -> Text {
     .join(" ")
 }
 
-fn split_line(line: Str) -> List<Text> {
-  if line.has('\t') { return split_at(line, '\t') }
-  if line.has(';') { return split_at(line, ';') }
-  if line.has(',') { return split_at(line, ',') }
-  line.words().list().map(word => "{word}")
+const separators: List<csv.Separator> = ['\t', ';', ',']
+
+fn split_line(number: Int, text: Str) -> Line {
+  if separators.first_where(mark => text.has(mark)) is some(separator) {
+    return Line { number, cells: split_at(text, separator), is_spaced: false }
+  }
+
+  Line { number, cells: text.words().list().map(word => "{word}"), is_spaced: true }
 }
 
 fn split_at(line: Str, separator: csv.Separator) -> List<Text> {

@@ -4,6 +4,7 @@ import ../rules/temperature { Temperature }
 import ./cells { Line, is_gap, is_number, split_lines, temperature_in }
 import ./dates { date_in, likelier_order, looks_like_date }
 import ./problem { Problem }
+import ./titles { Titles, sounds_like_temperature }
 import ./year { Reading, Year, from_readings, longest_year }
 
 pub data Column { key position: Size, title: Text }
@@ -11,6 +12,7 @@ pub data Column { key position: Size, title: Text }
 pub type Pasted {
   // The lines above the first reading.
   pub readonly headings: List<Line>,
+  titles: Titles,
   lines: List<Line>,
   has_dates: Bool,
 }
@@ -19,7 +21,12 @@ pub fn Pasted.new(text: Str) -> Pasted {
   lines = split_lines(text)
   first_dated = lines.find_where(line => line.cells.any(looks_like_date))
   start = first_dated else lines.find_where(line => line.cells.any(is_number)) else 0
-  Pasted { headings: lines[..start], lines: lines[start..], has_dates: first_dated is not none }
+  Pasted {
+    headings: lines[..start],
+    titles: Titles(lines[..start], lines[start..]),
+    lines: lines[start..],
+    has_dates: first_dated is not none,
+  }
 }
 
 // The columns that might have the temperatures.
@@ -28,7 +35,7 @@ pub fn Pasted.columns(self) -> List<Column> {
   if @is_plain_list() { return columns }
   for position in 0..@lines[0].cells.size {
     if not @lines.any(line => is_number(line.cell(position))) { continue }
-    title = @headings.last()?.cell(position) else ""
+    title = @titles.at(position)
     columns.push(Column {
       position,
       title: if title.is_empty() { "Column {position + 1}" } else { title },
@@ -50,10 +57,6 @@ pub fn Pasted.column(self, chosen: Size?) -> Size {
   found?.position else if @has_dates { 1 } else { 0 }
 }
 
-fn sounds_like_temperature(title: Str) -> Bool {
-  ["temp", "tmax", "tavg", "high"].any(word => title.lower_ascii().contains(word))
-}
-
 pub fn Pasted.year(self, chosen: Size? = none) -> Year {
   column = @column(chosen)
   if @has_dates { return from_readings(@dated_readings(column)) }
@@ -63,10 +66,12 @@ pub fn Pasted.year(self, chosen: Size? = none) -> Year {
   Year { days }
 }
 
-// Every cell is a reading if the numbers are all on one line, or come a week or more to a line.
+// Outside a table, every cell is a reading if the numbers are all on one line, or come a week or
+// more to a line.
 fn Pasted.is_plain_list(self) -> Bool {
   first = @lines.first() else return true
-  not @has_dates and is_number(first.cell(0)) and (@lines.size == 1 or first.cells.size >= 7)
+  if @has_dates or @titles.is_table { return false }
+  is_number(first.cell(0)) and (@lines.size == 1 or first.cells.size >= 7)
 }
 
 fn Pasted.every_number(self) -> List<Temperature> {
