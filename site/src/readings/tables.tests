@@ -72,3 +72,14 @@ test "an untidy table still has a row for each line" (days: Days, after: ColumnC
   body = lines[1..].map(line => "{line}{ending}")
   expect days_in("{heading}\n{body.join("\n")}") == days
 }
+
+test "the page starts on Max, and not on the rain" {
+  pasted = Pasted("Day,Max,Min,Rain\n1,34,20,0\n2,41,28,0.1\n3,29,15,0")
+  expect pasted.year().days == [340, 410, 290]
+  expect pasted.year(chosen: 2).days == [200, 280, 150]
+}
+
+test "Max only names a temperature as the whole title of a column" {
+  expect days_in("Day,Max Wind,Snow,Min,Rain\n1,9,0,20,0\n2,4,0,28,0.1") == [200, 280]
+  expect days_in("Max\n1, 34\n3, 41") == [340, 410]
+}
