@@ -83,3 +83,32 @@ test "Max only names a temperature as the whole title of a column" {
   expect days_in("Day,Max Wind,Snow,Min,Rain\n1,9,0,20,0\n2,4,0,28,0.1") == [200, 280]
   expect days_in("Max\n1, 34\n3, 41") == [340, 410]
 }
+
+table Measure | title: Str  | is_temperature: Bool | is_preferred: Bool {
+  high        | "High"      | true                 | true
+  temp        | "Temp"      | true                 | true
+  most        | "Max"       | true                 | false
+  least       | "MIN"       | true                 | false
+  low         | "low"       | true                 | false
+  average     | "Avg"       | true                 | false
+  mean        | "Mean (°C)" | true                 | false
+  rain        | "Rain"      | false                | false
+  gust        | "Max Wind"  | false                | false
+  sunshine    | "Minutes"   | false                | false
+}
+
+type Measures = List<Measure> where it.size <= 12
+
+test "whatever the columns, the page starts on the first that best names a temperature" (
+  measures: Measures,
+) {
+  best = measures.find_where(measure => measure.is_preferred)
+    else measures.find_where(measure => measure.is_temperature)
+    else return
+
+  // Each column holds its own position.
+  line = List.filled_by(measures.size, at => "{at}").join(",")
+  heading = measures.map(measure => measure.title).join(",")
+  (first, second) = each(("1", "2"), ("2025-01-01", "2025-01-02"), ("Jan 1", "Jan 2"))
+  expect days_in("Day,{heading}\n{first},{line}\n{second},{line}") == [best * 10, best * 10]
+}
