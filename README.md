@@ -46,6 +46,8 @@ the canvas. Words on the canvas aren't read back, though the figures behind them
 - Under a heading with a title for each column, one of which names a temperature, each line is one
   day. A phrase such as `Daily high temperatures` isn't taken for titles. Otherwise, numbers that are
   all on one line, or come a week or more to a line, are each a day.
+- The page starts on the first column with `temp`, `tmax`, `tavg` or `high` in its title, or else
+  the first whose title is just Max, Min, Low, Avg or Mean. You can pick another.
 - Dates in numbers are put in order, and the year runs from the first reading to the last. Lines
   without them, such as `Jan 9, 34`, are knitted in the order given.
 - Part of a year is knitted as it is, and more than 366 days are refused.

@@ -4,7 +4,7 @@ import ../rules/temperature { Temperature }
 import ./cells { Line, is_gap, is_number, split_lines, temperature_in }
 import ./dates { date_in, likelier_order, looks_like_date }
 import ./problem { Problem }
-import ./titles { Titles, sounds_like_temperature }
+import ./titles { Titles }
 import ./year { Reading, Year, from_readings, longest_year }
 
 pub data Column { key position: Size, title: Text }
@@ -48,13 +48,13 @@ pub fn Pasted.columns(self) -> List<Column> {
 // The column to read, which is the chosen one if it's there. Otherwise it's one whose heading
 // sounds right, or the first after a date, or the last after a label such as "Jan 9".
 pub fn Pasted.column(self, chosen: Size?) -> Size {
-  columns = @columns()
+  positions = @columns().map(column => column.position)
   date_position = @lines.first()?.cells.find_where(looks_like_date)
-  found = columns.first_where(column => chosen == column.position)
-    else columns.first_where(column => sounds_like_temperature(column.title))
-    else columns.first_where(column => date_position is some(date) and column.position > date)
-    else columns.last()
-  found?.position else if @has_dates { 1 } else { 0 }
+  positions.first_where(position => chosen == position)
+    else @titles.likeliest(positions)
+    else positions.first_where(position => date_position is some(date) and position > date)
+    else positions.last()
+    else if @has_dates { 1 } else { 0 }
 }
 
 pub fn Pasted.year(self, chosen: Size? = none) -> Year {

@@ -19,6 +19,13 @@ pub fn Titles.new(headings: [Line], readings: [Line]) -> Titles {
 
 pub fn Titles.at(self, position: Size) -> Text { @titles.get(position) else "" }
 
+// Which of some columns has the title that's most like a day's temperature, if any does.
+pub fn Titles.likeliest(self, positions: [Size]) -> Size? {
+  are_lined_up = @is_table or names_date(@at(0))
+  positions.first_where(position => is_preferred(@at(position)))
+    else positions.first_where(position => are_lined_up and names_temperature(@at(position)))
+}
+
 fn titles_in(heading: Line, first: Line) -> Titles {
   width = first.width()
   has_spare_words = heading.is_spaced and heading.cells.size > width
@@ -27,7 +34,7 @@ fn titles_in(heading: Line, first: Line) -> Titles {
   // A spreadsheet's corner is often left blank.
   has_each = titles.size >= width and titles[1..width].all(title => not title.is_empty())
   is_prose = heading.is_spaced and is_sentence(titles, width)
-  Titles { titles, is_table: has_each and not is_prose and titles.any(sounds_like_temperature) }
+  Titles { titles, is_table: has_each and not is_prose and titles.any(names_temperature) }
 }
 
 fn join_two_word_titles(words: [Text]) -> List<Text> {
@@ -53,7 +60,9 @@ fn is_sentence(words: [Text], columns: Int) -> Bool {
   words.size != columns or words.any(word => prose.has(word.lower_ascii()))
 }
 
-pub fn sounds_like_temperature(title: Str) -> Bool {
+fn names_temperature(title: Str) -> Bool { is_preferred(title) or is_statistic(title) }
+
+fn is_preferred(title: Str) -> Bool {
   ["temp", "tmax", "tavg", "high"].any(word => title.lower_ascii().contains(word))
 }
 
