@@ -35,8 +35,13 @@ const respellings: List<(Text, Text)> = [
   ("\u{a0}", " "),
   ("−", "-"),
   ("–", "-"),
+  ("º", "°"),
+  ("℃", ""),
+  ("℉", ""),
   ("°C", ""),
   ("°F", ""),
+  ("°c", ""),
+  ("°f", ""),
   ("°", ""),
   (" ()", ""),
 ]
@@ -62,8 +67,9 @@ fn has_decimal_commas(text: Str) -> Bool {
   not counts_up or numbers.all(number => number.1 < 10)
 }
 
+// With a bare capital, as in "1,3C", the comma is taken for a separator.
 fn around_comma(word: Str) -> (Int, Int)? {
-  (whole, fraction) = word.cut(',')
+  (whole, fraction) = (word.strip_suffix("c") else word.trim_suffix("f")).cut(',')
   (Int(try i16.of(try whole.to_int())), try (try fraction).parse_digits(10))
 }
 
@@ -90,8 +96,10 @@ fn split_at(line: Str, separator: csv.Separator) -> List<Text> {
   rows.flat_map(cells => cells.map(cell => "{cell.trim()}"))
 }
 
+pub fn is_unit(text: Str) -> Bool { text is "C" | "F" | "c" | "f" }
+
 pub fn number_in(cell: Str) -> F64? {
-  digits = cell.strip_suffix("C") else cell.strip_suffix("F") else cell
+  digits = if is_unit(cell.last_bytes(1)) { cell.first_bytes(cell.size - 1) } else { cell }
   number = try digits.trim().replace(",", ".").to_float()
   if number.is_finite() { number } else { none }
 }

@@ -1,7 +1,7 @@
 // Reads a year from whatever a knitter pastes: a list of numbers, columns from a spreadsheet, or a
 // weather service's CSV.
 import ../rules/temperature { Temperature }
-import ./cells { Line, is_gap, is_number, split_lines, temperature_in }
+import ./cells { Line, is_gap, is_number, is_unit, split_lines, temperature_in }
 import ./dates { date_in, likelier_order, looks_like_date }
 import ./problem { Problem }
 import ./titles { Titles }
@@ -79,7 +79,10 @@ fn Pasted.every_number(self) -> List<Temperature> {
   for line in @lines {
     for position, cell in line.cells {
       is_after_last_comma = cell.is_empty() and position == line.cells.size - 1
-      if not is_after_last_comma { days.push(temperature_at(line, position)) }
+      is_its_unit = is_unit(cell) and position > 0 and is_number(line.cell(position - 1))
+      if not is_after_last_comma and not (line.is_spaced and is_its_unit) {
+        days.push(temperature_at(line, position))
+      }
     }
   }
 
