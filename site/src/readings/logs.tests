@@ -30,3 +30,20 @@ test "a unit changes no reading, wherever it stands" (days: Days) {
 
   expect days_in(entries.join(between)) == days
 }
+
+test "a high and a low together are refused" {
+  expect days_in("Jan 1 34/20\nJan 2 41/28") fails Problem.bad_temperature(1, "34/20")
+  expect days_in("1 34/20\n2 41/28") fails Problem.bad_temperature(1, "34/20")
+  expect days_in("Day,High/Low,Rain\n1,34/20,0") fails Problem.bad_temperature(2, "34/20")
+}
+
+test "a title isn't taken to be above the day of the month" {
+  expect days_in("Date High Low\nJan 1 34 20\nJan 2 41 28") == [340, 410]
+  expect days_in("Date,High,Low\nJanuary 1, 2025,34,20") == [340]
+  expect days_in("Temperature\n1, 34\n2, 41") == [340, 410]
+}
+
+test "a comma after a date isn't a decimal mark" {
+  expect days_in("Jan 1,3\nJan 2,4") == [30, 40]
+  expect days_in("1 Jan 1,3\n2 Jan 2,4") == [13, 24]
+}

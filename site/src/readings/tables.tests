@@ -112,3 +112,13 @@ test "whatever the columns, the page starts on the first that best names a tempe
   (first, second) = each(("1", "2"), ("2025-01-01", "2025-01-02"), ("Jan 1", "Jan 2"))
   expect days_in("Day,{heading}\n{first},{line}\n{second},{line}") == [best * 10, best * 10]
 }
+
+test "a date's columns can't be picked, even by a choice left from an earlier paste" {
+  pasted = Pasted("Year,Month,Day,High,Low\n2025,1,1,34,20\n2025,1,2,41,28")
+  expect pasted.year(chosen: each(1, 2)).days == [340, 410]
+  expect pasted.columns().map(column => column.title) == ["High", "Low"]
+}
+
+test "beside Night, Day is a reading" {
+  expect days_in("Date,Day,Night\n2025-01-01,5,-2\n2025-01-02,7,1") == [50, 70]
+}
