@@ -1,4 +1,6 @@
 // Logs as people keep them, with units and the names of months.
+import time { Date }
+import zone
 import ../rules/temperature { Temperature }
 import ./pasted { Pasted }
 import ./problem { Problem }
@@ -46,4 +48,40 @@ test "a title isn't taken to be above the day of the month" {
 test "a comma after a date isn't a decimal mark" {
   expect days_in("Jan 1,3\nJan 2,4") == [30, 40]
   expect days_in("1 Jan 1,3\n2 Jan 2,4") == [13, 24]
+}
+
+// From 2023 to 2026, which has a leap year.
+type DayNumber = Int where 19_358 <= it <= 20_818
+
+const spellings_without_year: List<Text> = [
+  "%b %-d", "%-d %b", "%-d-%b", "%B %d", "%a, %b. %-dth", "%a %-d %B",
+]
+
+const spellings_with_year: List<Text> = [
+  "%-d-%b-%y", "%B %-d, %Y", "%-d %B %Y", "%A, %B %-d, %Y", "%Y %b %d", "%Y-%m-%d",
+]
+
+const spellings: List<Text> = spellings_without_year + spellings_with_year
+
+fn spell(day: Int, spelling: Str) -> Text {
+  zone.format(spelling, Date.from_day_number(day).start_of_day())
+}
+
+test "whichever column is picked, it's a reading that's knitted" (first: DayNumber) {
+  spelling = spellings[each(0..spellings.size)]
+  heading = each("", "Date|High|Low\n")
+  text = "{heading}{spell(first, spelling)}|44|-3\n{spell(first + 1, spelling)}|41|0"
+  pasted = Pasted(text.replace("|", each(" ", ",", ", ", "\t")))
+  for chosen in 0..7 {
+    days = pasted.year(chosen: chosen).days
+    expect days == [440, 410] or days == [-30, 0]
+  }
+}
+
+test "a date never stands in for a reading that can't be read" (day: DayNumber) {
+  spelling = spellings[each(0..spellings.size)]
+  reading = each("34/20", "12/5", "34deg", "mild")
+  text = "{spell(day, spelling)}{each(" ", ",", ", ", "\t")}{reading}"
+  expect days_in(text) fails Problem.bad_temperature(1, _)
+  _ = days_in(text) catch problem { expect problem.message().contains("“{reading}”") }
 }
