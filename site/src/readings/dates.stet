@@ -1,6 +1,9 @@
 // Reads dates that are written in numbers.
 import time { Date }
 
+// It may not be a real date.
+pub data WrittenDate { year: Int?, month: Int, day: Int }
+
 pub type Order = month_first | day_first
 
 // Splits 2026-03-09, 3/9/26 or 9.3.2026 into its numbers, and ignores any time of day.

@@ -1,0 +1,129 @@
+// Finds a date with an English month name, which may be spread over several of a line's cells.
+import time
+import ./dates { WrittenDate }
+
+pub data NamedDate {
+  written: WrittenDate,
+  // The date, with any weekday before it, is in the cells start..end.
+  start: Size,
+  end: Size,
+  // Those cells have no other words, as "Since Jan 9" has.
+  is_alone: Bool,
+}
+
+pub fn NamedDate.span(self) -> Int { @end - @start }
+
+// A name or a number, and where it was found. The word 9-Jan-25 has three.
+data Piece { text: Text, cell: Size, word: Size }
+
+pub fn named_date_in(cells: [Text]) -> NamedDate? {
+  if not cells.any(has_month) { return none }
+  pieces = pieces_of(cells)
+  for at in 0..pieces.size {
+    if date_around(pieces, at) is some(date) { return date }
+  }
+
+  none
+}
+
+fn date_around(pieces: [Piece], month_at: Size) -> NamedDate? {
+  month = try month_named(pieces[month_at].text)
+  day_at = try find_day(pieces, month_at)
+  day = try pieces[day_at].text.to_int()
+  var first = min(month_at, day_at), last = max(month_at, day_at), year: Int? = none
+  if year_after(pieces, last) is some(found) {
+    year = found
+    last += 1
+  } else if full_year_at(pieces, first - 1) is some(found) {
+    year = found
+    first -= 1
+  }
+
+  if first > 0 and is_weekday(pieces[first - 1].text) { first -= 1 }
+  (start, end) = (pieces[first].cell, pieces[last].cell + 1)
+  is_alone = pieces.count(piece => start <= piece.cell < end) == last - first + 1
+  NamedDate { written: WrittenDate { year, month, day }, start, end, is_alone }
+}
+
+// The day is beside the month: in the same cell, or in the next if the month has one to itself.
+fn find_day(pieces: [Piece], month_at: Size) -> Int? {
+  sides: List<Int> = [month_at - 1, month_at + 1]
+  in_same_cell = sides.filter(at => pieces.get(at)?.cell == pieces[month_at].cell)
+  if not in_same_cell.is_empty() {
+    return in_same_cell.first_where(at => number_at(pieces, at) is some(0..=99))
+  }
+
+  sides.first_where(at => number_at(pieces, at) is some(1..=31))
+}
+
+// Two digits could be a reading, so they're a year only if they're joined on, or end the date's
+// cell.
+fn year_after(pieces: [Piece], at: Int) -> Int? {
+  next = try pieces.get(at + 1)
+  is_attached = next.cell == pieces[at].cell
+    and (next.word == pieces[at].word or pieces.get(at + 2)?.cell != next.cell)
+  if next.text.size != 2 or not is_attached { return full_year_at(pieces, at + 1) }
+  year = try number_at(pieces, at + 1)
+  if year < 69 { 2000 + year } else { 1900 + year }
+}
+
+// A smaller number is likelier to be a time of day or an air pressure.
+fn full_year_at(pieces: [Piece], at: Int) -> Int? {
+  year = try number_at(pieces, at)
+  if 1600 <= year <= 9999 { year } else { none }
+}
+
+fn number_at(pieces: [Piece], at: Int) -> Int? { (try pieces.get(at)).text.parse_digits(10) }
+
+const punctuation = ascii_set(".,:")
+
+// Times of day are left out. Only a cell with a month is cut up, so that -3.5 has no day in it.
+fn pieces_of(cells: [Text]) -> List<Piece> {
+  var pieces = List<Piece>()
+  for cell, content in cells {
+    is_cut_up = has_month(content)
+    for word, written in content.words().list() {
+      bare = written.trim_end_chars(punctuation)
+      if bare.has(':') { continue }
+      parts: List<Text> = if is_cut_up { parts_of(bare) } else { [bare] }
+      for part in parts {
+        pieces.push(Piece { text: without_ordinal(part), cell, word })
+      }
+    }
+  }
+
+  pieces
+}
+
+const joiners = ascii_set(" -/.,")
+
+fn parts_of(text: Str) -> List<Text> {
+  text.split_in(joiners).filter(part => not part.is_empty()).map(part => "{part}")
+}
+
+fn without_ordinal(text: Str) -> Str {
+  is_ordinal = text.size > 2
+    and text[0].is_digit()
+    and text.last_bytes(2).lower_ascii() is "st" | "nd" | "rd" | "th"
+  if is_ordinal { text.first_bytes(text.size - 2) } else { text }
+}
+
+fn has_month(cell: Str) -> Bool {
+  cell.split_in(joiners).any(part => month_named(part) is not none)
+}
+
+fn month_named(word: Str) -> Int? {
+  if word.size < 3 or word[0].is_digit() { return none }
+  time.month_names.find_where(name => is_short_for(word, name)).map(at => at + 1)
+}
+
+const weekdays: List<Text> = [
+  "Monday", "Tuesday", "Wednesday", "Thursday", "Friday", "Saturday", "Sunday",
+]
+
+fn is_weekday(word: Str) -> Bool { weekdays.any(name => is_short_for(word, name)) }
+
+// Three letters or more will do, as in Sep, Sept and September.
+fn is_short_for(word: Str, name: Str) -> Bool {
+  word.size >= 3 and name.first_bytes(word.size).equals_no_case_ascii(word)
+}
