@@ -49,6 +49,8 @@ the canvas. Words on the canvas aren't read back, though the figures behind them
   all on one line, or come a week or more to a line, are each a day.
 - The page starts on the first column with `temp`, `tmax`, `tavg` or `high` in its title, or else
   the first whose title is just Max, Min, Low, Avg or Mean. You can pick another.
+- No part of a date is knitted, or offered as a column. That includes columns titled Year, Month or
+  Day, unless Day stands beside Night, Morning or Evening. A reading such as `34/20` is refused.
 - Dates in numbers are put in order, and the year runs from the first reading to the last. Lines
   without them, such as `Jan 9, 34`, are knitted in the order given.
 - Part of a year is knitted as it is, and more than 366 days are refused.

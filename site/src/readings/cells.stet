@@ -1,15 +1,38 @@
 // Splits pasted text into cells, and reads the numbers in them.
 import csv
 import ../rules/temperature { Temperature }
+import ./dates { looks_like_date }
+import ./named_dates { NamedDate, named_date_in }
 
 pub data Line {
   number: Int,
   cells: List<Text>,
   // Only spaces divide the cells, so each is one word.
   is_spaced: Bool,
+  named_date: NamedDate?,
 }
 
-pub fn Line.cell(self, position: Size) -> Text { @cells.get(position) else "" }
+fn Line.new(number: Int, cells: [Text], is_spaced: Bool = false) -> Line {
+  named_date = if cells.any(looks_like_date) { none } else { named_date_in(cells) }
+  Line { number, cells, is_spaced, named_date }
+}
+
+// Each cell of a date gives the whole date, so that no part of one is ever read as a number.
+pub fn Line.cell(self, position: Size) -> Text {
+  if @named_date is some(date) and date.start <= position < date.end {
+    return @cells[date.start..date.end].join(" ")
+  }
+
+  @cells.get(position) else ""
+}
+
+pub fn Line.has_number(self) -> Bool {
+  for position in 0..@cells.size {
+    if is_number(@cell(position)) { return true }
+  }
+
+  false
+}
 
 // How many cells there are, up to the last that has something in it.
 pub fn Line.width(self) -> Int {
@@ -56,15 +79,27 @@ fn respell(pasted: Str) -> Text {
 // so on, which count up, are days' numbers and their readings.
 fn has_decimal_commas(text: Str) -> Bool {
   var numbers = List<(Int, Int)>()
-  for word in text.words() {
-    if word.cut(',').1 is some(rest) and not rest.is_empty() {
-      numbers.push(around_comma(word) else return false)
+  for line in text.lines() {
+    words = words_of(line)
+    for at, word in words {
+      (before, after) = word.cut(',')
+      if after is some(rest) and not rest.is_empty() {
+        if ends_date(words[..at], before) { return false }
+        numbers.push(around_comma(word) else return false)
+      }
     }
   }
 
   wholes = numbers[..min(numbers.size, 7)].map(number => number.0)
   counts_up = wholes == List.filled_by(wholes.size, at => wholes[0] + at)
   not counts_up or numbers.all(number => number.1 < 10)
+}
+
+// The 1 of "Jan 1,3" belongs to the date, but that of "9 Jan 1,3" doesn't.
+fn ends_date(earlier: [Text], number: Str) -> Bool {
+  var words: List<Text> = earlier[max(earlier.size - 2, 0)..]
+  words.push(number)
+  named_date_in(words)?.end == words.size
 }
 
 // With a bare capital, as in "1,3C", the comma is taken for a separator.
@@ -84,11 +119,18 @@ const separators: List<csv.Separator> = ['\t', ';', ',']
 
 fn split_line(number: Int, text: Str) -> Line {
   if separators.first_where(mark => text.has(mark)) is some(separator) {
-    return Line { number, cells: split_at(text, separator), is_spaced: false }
+    line = Line(number, split_at(text, separator))
+
+    // In "January 9, 2025 34" the comma is only the date's.
+    is_all_date = line.named_date?.span() == line.cells.size
+    if not (is_all_date and line.cells.any(cell => cell.has(' '))) { return line }
+    return Line(number, line.cells.flat_map(words_of), is_spaced: true)
   }
 
-  Line { number, cells: text.words().list().map(word => "{word}"), is_spaced: true }
+  Line(number, words_of(text), is_spaced: true)
 }
+
+fn words_of(text: Str) -> List<Text> { text.words().list().map(word => "{word}") }
 
 fn split_at(line: Str, separator: csv.Separator) -> List<Text> {
   // A line with a stray quote stays whole, and is reported later as one that can't be read.
@@ -105,6 +147,11 @@ pub fn number_in(cell: Str) -> F64? {
 }
 
 pub fn is_number(cell: Str) -> Bool { number_in(cell) is not none }
+
+pub fn is_high_and_low(cell: Str) -> Bool {
+  (high, some(low)) = cell.cut('/') else return false
+  is_number(high) and is_number(low)
+}
 
 pub fn temperature_in(cell: Str) -> Temperature? {
   Temperature.of(try (try number_in(cell) * 10.0).round().to_int())

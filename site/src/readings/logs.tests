@@ -85,3 +85,10 @@ test "a date never stands in for a reading that can't be read" (day: DayNumber) 
   expect days_in(text) fails Problem.bad_temperature(1, _)
   _ = days_in(text) catch problem { expect problem.message().contains("“{reading}”") }
 }
+
+test "a month with no day is only a label" {
+  expect days_in("Jan 34\nJan 29") == [340, 290]
+  expect days_in("Jan, 3\nFeb, 4") == [30, 40]
+  expect days_in("Month,High,Low\nJan,3,1\nJan,5,2") == [30, 50]
+  expect days_in("January\n3 4 5") == [30, 40, 50]
+}

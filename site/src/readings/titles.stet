@@ -1,5 +1,6 @@
 // Works out what the headings of a paste say about its columns.
 import ./cells { Line }
+import ./named_dates { NamedDate }
 
 pub type Titles {
   // These line up with the cells of the first reading.
@@ -26,15 +27,53 @@ pub fn Titles.likeliest(self, positions: [Size]) -> Size? {
     else positions.first_where(position => are_lined_up and names_temperature(@at(position)))
 }
 
+// Beside a time such as Night, Day has the daytime's readings.
+pub fn Titles.is_date_part(self, position: Size) -> Bool {
+  title = @at(position).lower_ascii()
+  names_date(title)
+    and not (title == "day"
+      and @titles.any(other => other.lower_ascii() is "night" | "morning" | "evening"))
+}
+
+pub fn titles_month_alone(heading: Line) -> Bool {
+  titles = heading.cells.map(title => title.lower_ascii())
+  month = titles.find("month") else return false
+  names_temperature(titles.get(month + 1) else "")
+    and not titles.any(title => title is "day" | "date")
+}
+
 fn titles_in(heading: Line, first: Line) -> Titles {
   width = first.width()
-  has_spare_words = heading.is_spaced and heading.cells.size > width
-  titles = if has_spare_words { join_two_word_titles(heading.cells) } else { heading.cells }
+  columns = width + 1 - (first.named_date?.span() else 1)
+  has_spare_words = heading.is_spaced and heading.cells.size > columns
+  var titles = if has_spare_words { join_two_word_titles(heading.cells) } else { heading.cells }
+  if first.named_date is some(date) { titles = spread_over(date, titles, width) }
 
   // A spreadsheet's corner is often left blank.
   has_each = titles.size >= width and titles[1..width].all(title => not title.is_empty())
   is_prose = heading.is_spaced and is_sentence(titles, width)
   Titles { titles, is_table: has_each and not is_prose and titles.any(names_temperature) }
+}
+
+// One title such as Date can stand for all the cells of "Jan 9", which moves the later titles
+// along.
+fn spread_over(date: NamedDate, titles: [Text], width: Int) -> List<Text> {
+  if date.span() == 1 or date.start >= titles.size { return titles }
+  above = titles[date.start..min(date.end, titles.size)].map(title => title.lower_ascii())
+  if titles.size == width and not above.has("date") and not above.any(names_temperature) {
+    return titles
+  }
+
+  taken = match above {
+    [title, ..] if not names_date(title) => if names_temperature(title) { 0 } else { 1 }
+    ["date", "day" | "weekday", ..] => 1
+    else => above.find_where(title => not names_date(title)) else above.size
+  }
+
+  var spread: List<Text> = titles[..date.start]
+  spread.grow_by(date.span(), "Date")
+  spread.extend(titles[date.start + taken..])
+  if spread.size >= width or names_date(above[0]) { spread } else { titles }
 }
 
 fn join_two_word_titles(words: [Text]) -> List<Text> {
