@@ -1,0 +1,72 @@
+import ../rules/temperature { Temperature }
+import ./pasted { Pasted }
+
+// Each row's name and reading, or else the message that's shown.
+fn rows_in(text: Str) -> Text {
+  year = Pasted(text).year() catch problem { return problem.message() }
+  List.filled_by(year.days.size, day => "{year.name_of(day)} {year.reading_of(day)}").join(", ")
+}
+
+test "a repeated day gets one row, and a missing day is estimated" {
+  text = each(
+    "Jan 1, 34\nJan 2, 41\nJan 2, 41\nJan 5, 29",
+    "Jan 1,34\nJan 2,41\nJan 2,41\nJan 5,29",
+    "1-Jan\t34\n2-Jan\t41\n2-Jan\t41\n5-Jan\t29",
+    "Jan 1 34\nJan 2 41 0.1\nJan 3 M\nJan 4\n5-Jan 29",
+    "January 5, 2025, 29\n2 Jan 2025, 41\n2025-01-01, 34",
+  )
+  expect rows_in(text) == "Jan 1 34°, Jan 2 41°, Jan 3 about 37°, Jan 4 about 33°, Jan 5 29°"
+}
+
+test "a message names a year only if the paste does" {
+  expect rows_in("Jan 1, 34\nJan 2, 41\nJan 2, 40\nJan 5, 29")
+    == "Line 3 gives Jan 2 a second temperature. A day has only one row, so keep one."
+  expect rows_in("2-Jan-25, 41\n2-Jan-25, 40").starts_with("Line 2 gives 2025-01-02 a second")
+  expect rows_in("Dec 20, 3\nJan 5, 4")
+    == "There are no readings from Dec 21 to Jan 4, which is too long to guess."
+}
+
+test "dates with no year may cross New Year" {
+  expect rows_in("Dec 30, 2\nDec 31, 4\nJan 2{each("", " 2025")}, 8")
+    == "Dec 30 2°, Dec 31 4°, Jan 1 about 6°, Jan 2 8°"
+}
+
+test "a date with no year is refused if it steps back" {
+  expect rows_in("Mar 1, 5\nMar 3, 7\nMar 2, 6").starts_with("Line 3 steps back")
+  expect rows_in("Mar 3, 7\n\nMar 2, 6\nMar 1, 5").starts_with("Line 3 steps back")
+  expect rows_in("Dec 30, 2\nJan 2, 8\nDec 31, 4").starts_with("Line 3 steps back")
+}
+
+test "Feb 29 has a row if it's listed, or if the year has one" {
+  expect rows_in("Feb 28, 2\nMar 1, 6") == "Feb 28 2°, Mar 1 6°"
+  expect rows_in("Feb 28, 2\nFeb 29, 9\nMar 1, 6") == "Feb 28 2°, Feb 29 9°, Mar 1 6°"
+  expect rows_in("March 1, 2024, 6\nFebruary 28, 2024, 2") == "Feb 28 2°, Feb 29 about 4°, Mar 1 6°"
+}
+
+test "a line with no real date is refused" {
+  line = each("Feb 30, 4", "Feb 29 2025, 4", "Average, 4", "4")
+  expect rows_in("Feb 28, 2\n{line}") == "Line 2 needs a real date, written like the others."
+}
+
+test "a first day that can't be read isn't taken for a heading" {
+  expect rows_in("Jan 1 34/20\nJan 2 41").starts_with("Line 1 has “34/20”")
+}
+
+test "a heading can mention a date" {
+  heading = each("Since Jan 1, Boston", "Week of Jan 6:", "Jan 1 - Jan 31, Boston")
+  expect rows_in("{heading}\n34\n41") == "Day 1 34°, Day 2 41°"
+  expect rows_in("{heading}\n{each("Jan 9", "2025-01-09")}, 34") == "Jan 9 34°"
+}
+
+test "a log in another language is knitted in order, if its days count up" {
+  expect rows_in("30. Apr;5\n1. Mai;6") == "Day 1 5°, Day 2 6°"
+  expect rows_in("31-dic 5\n1-ene 6") == "Day 1 5°, Day 2 6°"
+  expect rows_in("31 Dez, 5\n1 Jan, 6") == "Day 1 5°, Day 2 6°"
+  expect rows_in("31 Dez, 5\n2 Jan, 6").starts_with("Line 1 needs a real date")
+}
+
+test "with no titles, the reading after a month's name is the last of a line" {
+  expect rows_in("Jan 1, 20, 34\nJan 2, 28, 41") == "Jan 1 34°, Jan 2 41°"
+  expect rows_in("Jan 1, 34, 0.1\nJan 2, 41") == "Jan 1 34°, Jan 2 41°"
+  expect Pasted("Jan 1 20 34\nJan 2 28 41").year(chosen: 2).days == [200, 280]
+}
