@@ -92,3 +92,49 @@ test "a month with no day is only a label" {
   expect days_in("Month,High,Low\nJan,3,1\nJan,5,2") == [30, 50]
   expect days_in("January\n3 4 5") == [30, 40, 50]
 }
+
+type Step = repeat | next | skip_one | skip_two_weeks
+type Steps = List<Step> where it.size <= 24
+
+table days_taken(step: Step) -> Int {
+  :repeat         => 0
+  :next           => 1
+  :skip_one       => 2
+  :skip_two_weeks => 15
+}
+
+// It gets a tenth of a degree warmer each day, so each row's reading says which day it is.
+fn log_of(days: [Int], spelling: Str) -> Text {
+  days.map(day => "{spell(day, spelling)}|{written(day - days[0])}").join("\n")
+}
+
+test "each day gets one row, however its date is written" (first: DayNumber, steps: Steps) {
+  spelling = spellings[each(0..spellings.size)]
+  var listed: List<Int> = [first], last: Int = first
+  for step in steps {
+    for _ in 0..days_taken(step) {
+      last += 1
+
+      // Without a year, Feb 29 is a day only if it's listed.
+      if spellings_without_year.has(spelling) and spell(last, "%b %d") == "Feb 29" { break }
+    }
+
+    listed.push(last)
+  }
+
+  year = Pasted(log_of(listed, spelling).replace("|", each(" ", ",", "\t"))).year()
+  expect year.days == List.filled_by(last - first + 1, row => row)
+  for row in 0..year.days.size {
+    expect year.name_of(row) == spell(first + row, "%b %-d")
+    expect year.estimated.has(row) != listed.has(first + row)
+  }
+}
+
+test "a year with no number ends before its first date comes round again" {
+  (month, day) = each((1, 1), (2, 28), (3, 1), (12, 31))
+  year = each(2023, 2024)
+  first = Date { year, month, day }
+  days = first.through(Date { year: year + 1, month, day }).map(date => Int(date.day_number()))
+  expect days_in(log_of(days[..days.size - 1], "%b %-d").replace("|", " ")).size == days.size - 1
+  expect days_in(log_of(days, "%b %-d").replace("|", " ")) fails _
+}
