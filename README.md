@@ -48,11 +48,20 @@ the canvas. Words on the canvas aren't read back, though the figures behind them
   day. A phrase such as `Daily high temperatures` isn't taken for titles. Otherwise, numbers that are
   all on one line, or come a week or more to a line, are each a day.
 - The page starts on the first column with `temp`, `tmax`, `tavg` or `high` in its title, or else
-  the first whose title is just Max, Min, Low, Avg or Mean. You can pick another.
+  the first whose title is just Max, Min, Low, Avg or Mean. With neither, it starts on the first
+  after a date in numbers, and otherwise on the last. You can pick another.
 - No part of a date is knitted, or offered as a column. That includes columns titled Year, Month or
   Day, unless Day stands beside Night, Morning or Evening. A reading such as `34/20` is refused.
-- Dates in numbers are put in order, and the year runs from the first reading to the last. Lines
-  without them, such as `Jan 9, 34`, are knitted in the order given.
+- A date is three numbers, or has an English month name: `Jan 9`, `9 Jan`, `9-Jan`, `9-Jan-25`,
+  `January 9, 2025` or `9 January 2025`. Dates with years are put in order, and the scarf runs from
+  the first reading to the last. If one line has a date, they all need one.
+- Dates with no year run forward from the first line, may cross New Year, and end before that first
+  date comes round again. A line that steps back is refused, and a jump of over half a year past New
+  Year counts as a step back. **Feb 29 has a row only if it's listed.** If just some lines give a
+  year, they all have to run forward, and that year says whether there's a Feb 29.
+- Lines without dates are knitted in the order given, with no check for repeats or gaps. That
+  includes labels such as `9` or `1/9`, and other languages' months. If some of those are also
+  English, as in `30 Apr` and `1 Mai`, the days have to count up one by one.
 - Part of a year is knitted as it is, and more than 366 days are refused.
 - A gap of up to 14 days is estimated from the days on either side, and marked. A longer gap, a day
   with two different readings, or a line that can't be read is refused. Lines above the first

@@ -1,4 +1,3 @@
-import ../rules/temperature { Temperature }
 import ./pasted { Pasted }
 
 // Each row's name and reading, or else the message that's shown.

@@ -34,6 +34,22 @@ pub fn Line.has_number(self) -> Bool {
   false
 }
 
+// Where the date's cells start and end.
+pub fn Line.date_cells(self) -> (Size, Size)? {
+  if @named_date is some(date) { return (date.start, date.end) }
+  position = try @cells.find_where(looks_like_date)
+  (position, position + 1)
+}
+
+// Stretches or shrinks the date, so that what follows "9-Jan" lines up with what follows "Jan 9".
+pub fn Line.end_date_at(edit self, end: Size) {
+  (start, old_end) = @date_cells() else return
+  if end == old_end or end <= start { return }
+  date = List.filled(end - start, @cell(start))
+  @cells = @cells[..start] + date + @cells[old_end..]
+  if edit @named_date is some(named) { named.end = end }
+}
+
 // How many cells there are, up to the last that has something in it.
 pub fn Line.width(self) -> Int {
   last = @cells.find_last_where(cell => not cell.is_empty()) else return 0

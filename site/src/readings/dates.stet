@@ -4,6 +4,8 @@ import time { Date }
 // It may not be a real date.
 pub data WrittenDate { year: Int?, month: Int, day: Int }
 
+pub fn WrittenDate.real(self) -> Date? { Date.of(try @year, @month, @day) }
+
 pub type Order = month_first | day_first
 
 // Splits 2026-03-09, 3/9/26 or 9.3.2026 into its numbers, and ignores any time of day.
@@ -16,13 +18,13 @@ fn numbers_in(cell: Str) -> (Int, Int, Int)? {
 
 pub fn looks_like_date(cell: Str) -> Bool { numbers_in(cell) is not none }
 
-pub fn date_in(cell: Str, order: Order) -> Date? {
+pub fn date_in(cell: Str, order: Order) -> WrittenDate? {
   (a, b, c) = try numbers_in(cell)
-  if a > 31 { return Date.of(a, b, c) }
+  if a > 31 { return WrittenDate { year: a, month: b, day: c } }
   year = if c < 100 { 2000 + c } else { c }
   match order {
-    :month_first => Date.of(year, a, b)
-    :day_first => Date.of(year, b, a)
+    :month_first => WrittenDate { year, month: a, day: b }
+    :day_first => WrittenDate { year, month: b, day: a }
   }
 }
 
@@ -33,6 +35,7 @@ pub fn likelier_order(cells: [Text]) -> Order {
 }
 
 fn oddness(cells: [Text], order: Order) -> (Int, Int) {
-  days = cells.filter_map(cell => date_in(cell, order)).map(date => Int(date.day_number()))
+  days =
+    cells.filter_map(cell => (try date_in(cell, order)).real()).map(date => Int(date.day_number()))
   (cells.size - days.size, (days.max() else 0) - (days.min() else 0))
 }

@@ -136,5 +136,5 @@ test "a year with no number ends before its first date comes round again" {
   first = Date { year, month, day }
   days = first.through(Date { year: year + 1, month, day }).map(date => Int(date.day_number()))
   expect days_in(log_of(days[..days.size - 1], "%b %-d").replace("|", " ")).size == days.size - 1
-  expect days_in(log_of(days, "%b %-d").replace("|", " ")) fails _
+  expect days_in(log_of(days, "%b %-d").replace("|", " ")) fails Problem.steps_back(366 | 367)
 }

@@ -1,8 +1,9 @@
 // Reads a year from whatever a knitter pastes: a list of numbers, columns from a spreadsheet, or a
 // weather service's CSV.
 import ../rules/temperature { Temperature }
+import ./calendar { on_calendar, steps_back }
 import ./cells { Line, is_gap, is_high_and_low, is_number, is_unit, split_lines, temperature_in }
-import ./dates { date_in, likelier_order, looks_like_date }
+import ./dates { WrittenDate, date_in, likelier_order, looks_like_date }
 import ./problem { Problem }
 import ./titles { Titles, titles_month_alone }
 import ./year { Reading, Year, from_readings, longest_year }
@@ -23,14 +24,54 @@ pub fn Pasted.new(text: Str) -> Pasted {
     for edit line in lines { line.named_date = none }
   }
 
-  first_dated = lines.find_where(line => line.cells.any(looks_like_date))
-  start = first_dated else lines.find_where(line => line.has_number()) else 0
+  start = count_headings(lines)
+  var readings: List<Line> = lines[start..]
+  has_dates = are_dated(readings)
+  if has_dates and readings[0].date_cells() is some((_, end)) {
+    for edit line in readings { line.end_date_at(end) }
+  }
+
   Pasted {
     headings: lines[..start],
-    titles: Titles(lines[..start], lines[start..]),
-    lines: lines[start..],
-    has_dates: first_dated is not none,
+    titles: Titles(lines[..start], readings),
+    lines: readings,
+    has_dates,
   }
+}
+
+// The headings end at the first date in numbers, or else at the first number. A heading may mention
+// a date such as Jan 9, but a line that has one in the dates' column is a day.
+fn count_headings(lines: [Line]) -> Size {
+  var start = lines.find_where(line => line.cells.any(looks_like_date))
+    else lines.find_where(line => line.has_number())
+    else lines.find_last_where(line => line.named_date is not none)
+    else return 0
+  (column, _) = lines[start].date_cells() else return start
+  while start > 0 and lines[start - 1].named_date is some(date) {
+    if not date.is_alone or date.start != column or date.span() == lines[start - 1].cells.size {
+      break
+    }
+
+    start -= 1
+  }
+
+  start
+}
+
+// Once a line has a date, they all need one. But other languages share some of the months' names,
+// so a log with "30 Apr" and "1 Mai" is knitted in order, as long as its days count up.
+fn are_dated(lines: [Line]) -> Bool {
+  if lines.any(line => line.cells.any(looks_like_date)) { return true }
+  dates = lines.filter_map(line => line.named_date)
+  if dates.size == lines.size { return not lines.is_empty() }
+  dates.any(date => date.is_alone) and not counts_days(lines.map(day_in_label))
+}
+
+const not_digits = ascii_set_where(c => not c.is_digit())
+
+fn day_in_label(line: Line) -> Int? {
+  label = line.cells[..line.width() - 1].join(" ")
+  label.split_in(not_digits).filter_map(part => part.to_int()).first_where(number => number <= 31)
 }
 
 // "Jan 29" is a month and a reading if it's in a list with "Jan 34", or if a column is titled Month
@@ -68,7 +109,7 @@ fn Pasted.is_date_part(self, position: Size) -> Bool {
 }
 
 // The column to read, which is the chosen one if it's there. Otherwise it's one whose heading
-// sounds right, or the first after a date, or the last after a label such as "Jan 9".
+// sounds right, or the first after a date in numbers, or else the last.
 pub fn Pasted.column(self, chosen: Size?) -> Size {
   first = @lines.first() else return 0
   positions = @columns().map(column => column.position)
@@ -78,8 +119,14 @@ pub fn Pasted.column(self, chosen: Size?) -> Size {
     else @titles.likeliest(measured)
     else @highs_and_lows(measured)
     else positions.first_where(position => date_position is some(date) and position > date)
-    else positions.last()
+    else @last_of(positions)
     else @first_after_date()
+}
+
+// Dated lines may have gaps, so a column that only some of them fill is passed over.
+fn Pasted.last_of(self, positions: [Size]) -> Size? {
+  if @lines[0].named_date is none { return positions.last() }
+  positions.max_by(position => (@lines.count(line => is_number(line.cell(position))), position))
 }
 
 // With no title to go by, a first column that counts up has the days' numbers.
@@ -114,7 +161,7 @@ fn counts_days(numbers: [Int?]) -> Bool {
 
 pub fn Pasted.year(self, chosen: Size? = none) -> Year {
   column = @column(chosen)
-  if @has_dates { return from_readings(@dated_readings(column)) }
+  if @has_dates { return @dated_year(column) }
   days = if @is_plain_list() { @every_number() } else { @one_on_each_line(column) }
   if days.is_empty() { fail Problem.no_readings }
   if days.size > longest_year { fail Problem.too_many_days(days.size) }
@@ -154,17 +201,33 @@ fn Pasted.one_on_each_line(self, column: Size) -> List<Temperature> {
   days
 }
 
-fn Pasted.dated_readings(self, column: Size) -> List<Reading> {
-  written: List<Text> = @lines.map(line => line.cells.first_where(looks_like_date) else "")
-  order = likelier_order(written)
+fn Pasted.dated_year(self, column: Size) -> Year {
+  written = @written_dates()
+  is_yearless = written.any(date => date is some(WrittenDate { year: none, .. }))
+  dates = on_calendar(written)
   var readings = List<Reading>()
   for at, line in @lines {
-    date = date_in(written[at], order) else fail Problem.bad_date(line.number)
+    date = dates[at] else fail Problem.bad_date(line.number)
+    if is_yearless and at > 0 and dates[at - 1] is some(previous) and steps_back(previous, date) {
+      fail Problem.steps_back(line.number)
+    }
+
     if is_gap(line.cell(column)) { continue }
     readings.push(Reading { line: line.number, date, temperature: temperature_at(line, column) })
   }
 
-  readings
+  from_readings(readings) catch problem {
+    fail if is_yearless { Problem.yearless(problem) } else { problem }
+  }
+}
+
+fn Pasted.written_dates(self) -> List<WrittenDate?> {
+  in_numbers: List<Text> = @lines.map(line => line.cells.first_where(looks_like_date) else "")
+  order = likelier_order(in_numbers)
+  List.filled_by(
+    @lines.size,
+    at => @lines[at].named_date?.written else date_in(in_numbers[at], order),
+  )
 }
 
 fn temperature_at(line: Line, position: Size) -> Temperature {

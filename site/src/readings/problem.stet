@@ -1,4 +1,5 @@
 import time { Date }
+import ./year { month_and_day }
 
 // Why some pasted text isn't a year. Lines are counted from 1.
 pub type Problem =
@@ -9,8 +10,11 @@ pub type Problem =
   | second_reading(line: Int, date: Date)
   | long_gap(from: Date, to: Date)
   | too_many_days(count: Int)
+  | steps_back(line: Int)
+  // A problem with dates that were written with no year.
+  | yearless(problem: Problem)
 
-pub fn Problem.message(self) -> Text {
+pub fn Problem.message(self, has_years: Bool = true) -> Text {
   match self {
     :no_readings => "Paste a temperature for each day, or try a sample year."
     :bad_temperature(line, text) if text.is_empty() => "Line {line} has no temperature."
@@ -18,10 +22,16 @@ pub fn Problem.message(self) -> Text {
       "Line {line} has “{text.first_bytes(24)}”, which isn't a temperature from −150° to 150°."
     :bad_date(line) => "Line {line} needs a real date, written like the others."
     :uneven(line) => "Line {line} doesn't have the same columns as the lines above it."
-    :second_reading(line, date) =>
-      "Line {line} gives {date} a second temperature. A day has only one row, so keep one."
-    :long_gap(from, to) => "There are no readings from {from} to {to}, which is too long to guess."
+    :second_reading(line, date) => "Line {line} gives {show(date, has_years)} a second temperature. A day has only one row, so keep one."
+    :long_gap(from, to) => "There are no readings from {show(from, has_years)} to {show(to, has_years)}, which is too long to guess."
     :too_many_days(count) =>
       "These readings span {count.with_commas()} days. A scarf holds up to 366."
+    :steps_back(line) =>
+      "Line {line} steps back. Dates with no year have to run forward, for one year at most."
+    :yearless(problem) => problem.message(has_years: false)
   }
+}
+
+fn show(date: Date, has_years: Bool) -> Text {
+  if has_years { "{date}" } else { month_and_day(date) }
 }

@@ -76,10 +76,11 @@ const months: List<Text> = [
   "Jan", "Feb", "Mar", "Apr", "May", "Jun", "Jul", "Aug", "Sep", "Oct", "Nov", "Dec",
 ]
 
+pub fn month_and_day(date: Date) -> Text { "{months[date.month - 1]} {date.day}" }
+
 // A day's name, such as "Mar 9", or "Day 68" if there are no dates.
 pub fn Year.name_of(self, day: Size) -> Text {
-  date = days_after(@first_date else return "Day {day + 1}", day)
-  "{months[date.month - 1]} {date.day}"
+  month_and_day(days_after(@first_date else return "Day {day + 1}", day))
 }
 
 pub fn Year.reading_of(self, day: Size) -> Text {
