@@ -69,3 +69,11 @@ test "with no titles, the reading after a month's name is the last of a line" {
   expect rows_in("Jan 1, 34, 0.1\nJan 2, 41") == "Jan 1 34°, Jan 2 41°"
   expect Pasted("Jan 1 20 34\nJan 2 28 41").year(chosen: 2).days == [200, 280]
 }
+
+test "columns titled Month and Day are a date" {
+  rows = "Jan 1 3°, Jan 2 about 4°, Jan 3 5°"
+  expect rows_in("Year,Month,Day,Max\n2025,1,3,5\n2025,1,1,3\n2025,1,1,3") == rows
+  expect rows_in("Day Month Max\n1 1 3\n3 1 5") == rows
+  expect rows_in("Month,Day,Max\n2,28,3\n2,30,5").starts_with("Line 3 needs a real date")
+  expect rows_in("Month,Day,Max\n1,Mon,3\n1,Tue,5") == "Day 1 3°, Day 2 5°"
+}
