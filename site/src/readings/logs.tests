@@ -108,8 +108,15 @@ fn log_of(days: [Int], spelling: Str) -> Text {
   days.map(day => "{spell(day, spelling)}|{written(day - days[0])}").join("\n")
 }
 
+const spellings_in_columns: List<(Text, Text)> = [
+  ("Year|Month|Day|Max", "%Y|%-m|%-d"),
+  ("Day|Month|Year|Max", "%d|%m|%y"),
+  ("Year|Month|Day|Max", "%Y|%b|%-d"),
+]
+
 test "each day gets one row, however its date is written" (first: DayNumber, steps: Steps) {
-  spelling = spellings[each(0..spellings.size)]
+  ways = spellings.map(pattern => (Text(), pattern)) + spellings_in_columns
+  (heading, spelling) = ways[each(0..ways.size)]
   var listed: List<Int> = [first], last: Int = first
   for step in steps {
     for _ in 0..days_taken(step) {
@@ -122,7 +129,7 @@ test "each day gets one row, however its date is written" (first: DayNumber, ste
     listed.push(last)
   }
 
-  year = Pasted(log_of(listed, spelling).replace("|", each(" ", ",", "\t"))).year()
+  year = Pasted("{heading}\n{log_of(listed, spelling)}".replace("|", each(" ", ",", "\t"))).year()
   expect year.days == List.filled_by(last - first + 1, row => row)
   for row in 0..year.days.size {
     expect year.name_of(row) == spell(first + row, "%b %-d")
