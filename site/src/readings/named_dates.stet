@@ -63,14 +63,21 @@ fn year_after(pieces: [Piece], at: Int) -> Int? {
   is_attached = next.cell == pieces[at].cell
     and (next.word == pieces[at].word or pieces.get(at + 2)?.cell != next.cell)
   if next.text.size != 2 or not is_attached { return full_year_at(pieces, at + 1) }
-  year = try number_at(pieces, at + 1)
-  if year < 69 { 2000 + year } else { 1900 + year }
+  number_at(pieces, at + 1).map(with_century)
 }
 
-// A smaller number is likelier to be a time of day or an air pressure.
+pub fn with_century(year: Int) -> Int {
+  match year {
+    0..=68 => 2000 + year
+    69..=99 => 1900 + year
+    else => year
+  }
+}
+
+// Other numbers of four digits are likelier to be measurements, such as the air pressure.
 fn full_year_at(pieces: [Piece], at: Int) -> Int? {
   year = try number_at(pieces, at)
-  if 1600 <= year <= 9999 { year } else { none }
+  if 1700 <= year <= 2200 { year } else { none }
 }
 
 fn number_at(pieces: [Piece], at: Int) -> Int? { (try pieces.get(at)).text.parse_digits(10) }

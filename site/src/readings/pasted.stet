@@ -15,7 +15,8 @@ pub type Pasted {
   pub readonly headings: List<Line>,
   titles: Titles,
   lines: List<Line>,
-  has_dates: Bool,
+  // Each line's date. It's empty if the lines are knitted in the order given.
+  dates: List<WrittenDate?>,
 }
 
 pub fn Pasted.new(text: Str) -> Pasted {
@@ -31,12 +32,9 @@ pub fn Pasted.new(text: Str) -> Pasted {
     for edit line in readings { line.end_date_at(end) }
   }
 
-  Pasted {
-    headings: lines[..start],
-    titles: Titles(lines[..start], readings),
-    lines: readings,
-    has_dates,
-  }
+  titles = Titles(lines[..start], readings)
+  dates = if has_dates { dates_in_cells(readings) } else { dates_in_columns(readings, titles) }
+  Pasted { headings: lines[..start], titles, lines: readings, dates }
 }
 
 // The headings end at the first date in numbers, or else at the first number. A heading may mention
@@ -81,6 +79,20 @@ fn has_months_without_days(lines: [Line]) -> Bool {
   if start > 0 and titles_month_alone(lines[start - 1]) { return true }
   lines.all(line => line.named_date is none or line.named_date?.span() == line.cells.size)
     and (lines.any(line => line.has_number()) or not lines[start].is_spaced)
+}
+
+fn dates_in_cells(lines: [Line]) -> List<WrittenDate?> {
+  in_numbers: List<Text> = lines.map(line => line.cells.first_where(looks_like_date) else "")
+  order = likelier_order(in_numbers)
+  List.filled_by(
+    lines.size,
+    at => lines[at].named_date?.written else date_in(in_numbers[at], order),
+  )
+}
+
+fn dates_in_columns(lines: [Line], titles: Titles) -> List<WrittenDate?> {
+  dates = lines.map(line => titles.date_of(line))
+  if dates.has(none) { [] } else { dates }
 }
 
 // The columns that might have the temperatures.
@@ -161,7 +173,7 @@ fn counts_days(numbers: [Int?]) -> Bool {
 
 pub fn Pasted.year(self, chosen: Size? = none) -> Year {
   column = @column(chosen)
-  if @has_dates { return @dated_year(column) }
+  if not @dates.is_empty() { return @dated_year(column) }
   days = if @is_plain_list() { @every_number() } else { @one_on_each_line(column) }
   if days.is_empty() { fail Problem.no_readings }
   if days.size > longest_year { fail Problem.too_many_days(days.size) }
@@ -172,7 +184,7 @@ pub fn Pasted.year(self, chosen: Size? = none) -> Year {
 // more to a line.
 fn Pasted.is_plain_list(self) -> Bool {
   first = @lines.first() else return true
-  if @has_dates or @titles.is_table { return false }
+  if not @dates.is_empty() or @titles.is_table { return false }
   is_number(first.cell(0)) and (@lines.size == 1 or first.cells.size >= 7)
 }
 
@@ -202,9 +214,8 @@ fn Pasted.one_on_each_line(self, column: Size) -> List<Temperature> {
 }
 
 fn Pasted.dated_year(self, column: Size) -> Year {
-  written = @written_dates()
-  is_yearless = written.any(date => date is some(WrittenDate { year: none, .. }))
-  dates = on_calendar(written)
+  is_yearless = @dates.any(date => date is some(WrittenDate { year: none, .. }))
+  dates = on_calendar(@dates)
   var readings = List<Reading>()
   for at, line in @lines {
     date = dates[at] else fail Problem.bad_date(line.number)
@@ -219,15 +230,6 @@ fn Pasted.dated_year(self, column: Size) -> Year {
   from_readings(readings) catch problem {
     fail if is_yearless { Problem.yearless(problem) } else { problem }
   }
-}
-
-fn Pasted.written_dates(self) -> List<WrittenDate?> {
-  in_numbers: List<Text> = @lines.map(line => line.cells.first_where(looks_like_date) else "")
-  order = likelier_order(in_numbers)
-  List.filled_by(
-    @lines.size,
-    at => @lines[at].named_date?.written else date_in(in_numbers[at], order),
-  )
 }
 
 fn temperature_at(line: Line, position: Size) -> Temperature {

@@ -1,6 +1,7 @@
 // Works out what the headings of a paste say about its columns.
 import ./cells { Line }
-import ./named_dates { NamedDate }
+import ./dates { WrittenDate }
+import ./named_dates { NamedDate, with_century }
 
 pub type Titles {
   // These line up with the cells of the first reading.
@@ -33,6 +34,18 @@ pub fn Titles.is_date_part(self, position: Size) -> Bool {
   names_date(title)
     and not (title == "day"
       and @titles.any(other => other.lower_ascii() is "night" | "morning" | "evening"))
+}
+
+// The date in a line's columns for the month, the day and any year.
+pub fn Titles.date_of(self, line: Line) -> WrittenDate? {
+  (month, day) = (try @number_under("month", line), try @number_under("day", line))
+  if day > 31 { return none }  // The days are counted through the year.
+  WrittenDate { year: @number_under("year", line).map(with_century), month, day }
+}
+
+fn Titles.number_under(self, name: Str, line: Line) -> Int? {
+  position = try @titles.find_where(title => title.equals_no_case_ascii(name))
+  if @is_date_part(position) { line.cell(position).parse_digits(10) } else { none }
 }
 
 pub fn titles_month_alone(heading: Line) -> Bool {
