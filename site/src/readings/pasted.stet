@@ -3,9 +3,10 @@
 import ../rules/temperature { Temperature }
 import ./calendar { on_calendar, steps_back }
 import ./cells { Line, is_gap, is_high_and_low, is_number, is_unit, split_lines, temperature_in }
-import ./dates { WrittenDate, date_in, likelier_order, looks_like_date }
+import ./dated_lines
+import ./dates { WrittenDate, looks_like_date }
 import ./problem { Problem }
-import ./titles { Titles, titles_month_alone }
+import ./titles { Titles }
 import ./year { Reading, Year, from_readings, longest_year }
 
 pub data Column { key position: Size, title: Text }
@@ -21,78 +22,25 @@ pub type Pasted {
 
 pub fn Pasted.new(text: Str) -> Pasted {
   var lines = split_lines(text)
-  if has_months_without_days(lines) {
+  if dated_lines.has_months_without_days(lines) {
     for edit line in lines { line.named_date = none }
   }
 
-  start = count_headings(lines)
+  start = dated_lines.count_headings(lines)
   var readings: List<Line> = lines[start..]
-  has_dates = are_dated(readings)
+  has_dates = dated_lines.are_dated(readings)
   if has_dates and readings[0].date_cells() is some((_, end)) {
     for edit line in readings { line.end_date_at(end) }
   }
 
   titles = Titles(lines[..start], readings)
-  dates = if has_dates { dates_in_cells(readings) } else { dates_in_columns(readings, titles) }
-  Pasted { headings: lines[..start], titles, lines: readings, dates }
-}
-
-// The headings end at the first date in numbers, or else at the first number. A heading may mention
-// a date such as Jan 9, but a line that has one in the dates' column is a day.
-fn count_headings(lines: [Line]) -> Size {
-  var start = lines.find_where(line => line.cells.any(looks_like_date))
-    else lines.find_where(line => line.has_number())
-    else lines.find_last_where(line => line.named_date is not none)
-    else return 0
-  (column, _) = lines[start].date_cells() else return start
-  while start > 0 and lines[start - 1].named_date is some(date) {
-    if not date.is_alone or date.start != column or date.span() == lines[start - 1].cells.size {
-      break
-    }
-
-    start -= 1
+  dates = if has_dates {
+    dated_lines.dates_in_cells(readings)
+  } else {
+    dated_lines.dates_in_columns(readings, titles)
   }
 
-  start
-}
-
-// Once a line has a date, they all need one. But other languages share some of the months' names,
-// so a log with "30 Apr" and "1 Mai" is knitted in order, as long as its days count up.
-fn are_dated(lines: [Line]) -> Bool {
-  if lines.any(line => line.cells.any(looks_like_date)) { return true }
-  dates = lines.filter_map(line => line.named_date)
-  if dates.size == lines.size { return not lines.is_empty() }
-  dates.any(date => date.is_alone) and not counts_days(lines.map(day_in_label))
-}
-
-const not_digits = ascii_set_where(c => not c.is_digit())
-
-fn day_in_label(line: Line) -> Int? {
-  label = line.cells[..line.width() - 1].join(" ")
-  label.split_in(not_digits).filter_map(part => part.to_int()).first_where(number => number <= 31)
-}
-
-// "Jan 29" is a month and a reading if it's in a list with "Jan 34", or if a column is titled Month
-// and none has the days.
-fn has_months_without_days(lines: [Line]) -> Bool {
-  start = lines.find_where(line => line.named_date is not none) else return false
-  if start > 0 and titles_month_alone(lines[start - 1]) { return true }
-  lines.all(line => line.named_date is none or line.named_date?.span() == line.cells.size)
-    and (lines.any(line => line.has_number()) or not lines[start].is_spaced)
-}
-
-fn dates_in_cells(lines: [Line]) -> List<WrittenDate?> {
-  in_numbers: List<Text> = lines.map(line => line.cells.first_where(looks_like_date) else "")
-  order = likelier_order(in_numbers)
-  List.filled_by(
-    lines.size,
-    at => lines[at].named_date?.written else date_in(in_numbers[at], order),
-  )
-}
-
-fn dates_in_columns(lines: [Line], titles: Titles) -> List<WrittenDate?> {
-  dates = lines.map(line => titles.date_of(line))
-  if dates.has(none) { [] } else { dates }
+  Pasted { headings: lines[..start], titles, lines: readings, dates }
 }
 
 // The columns that might have the temperatures.
@@ -143,7 +91,8 @@ fn Pasted.last_of(self, positions: [Size]) -> Size? {
 
 // With no title to go by, a first column that counts up has the days' numbers.
 fn Pasted.is_numbered(self) -> Bool {
-  not @titles.is_table and counts_days(@lines.map(line => line.cell(0).trim_suffix(".").to_int()))
+  not @titles.is_table
+    and dated_lines.counts_days(@lines.map(line => line.cell(0).trim_suffix(".").to_int()))
 }
 
 // A reading such as 34/20 has to be refused, and not passed over for the rain or the day's number.
@@ -157,18 +106,6 @@ fn Pasted.first_after_date(self) -> Size {
   var position = 0
   while @is_date_part(position) { position += 1 }
   position
-}
-
-// Each number is one more than the last, or begins a new month.
-fn counts_days(numbers: [Int?]) -> Bool {
-  for at in 1..numbers.size {
-    (some(before), some(day)) = (numbers[at - 1], numbers[at]) else return false
-    if min(before, day) < 1 or (day - 1 != before and not (day == 1 and before >= 28)) {
-      return false
-    }
-  }
-
-  numbers.size > 1
 }
 
 pub fn Pasted.year(self, chosen: Size? = none) -> Year {

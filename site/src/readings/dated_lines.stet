@@ -1,0 +1,74 @@
+// Settles, from the whole paste, what one line can't say about its date.
+import ./cells { Line }
+import ./dates { WrittenDate, date_in, likelier_order, looks_like_date }
+import ./titles { Titles, titles_month_alone }
+
+// The headings end at the first date in numbers, or else at the first number. A heading may mention
+// a date such as Jan 9, but a line that has one in the dates' column is a day.
+pub fn count_headings(lines: [Line]) -> Size {
+  var start = lines.find_where(line => line.cells.any(looks_like_date))
+    else lines.find_where(line => line.has_number())
+    else lines.find_last_where(line => line.named_date is not none)
+    else return 0
+  (column, _) = lines[start].date_cells() else return start
+  while start > 0 and lines[start - 1].named_date is some(date) {
+    if not date.is_alone or date.start != column or date.span() == lines[start - 1].cells.size {
+      break
+    }
+
+    start -= 1
+  }
+
+  start
+}
+
+// Once a line has a date, they all need one. But other languages share some of the months' names,
+// so a log with "30 Apr" and "1 Mai" is knitted in order, as long as its days count up.
+pub fn are_dated(lines: [Line]) -> Bool {
+  if lines.any(line => line.cells.any(looks_like_date)) { return true }
+  dates = lines.filter_map(line => line.named_date)
+  if dates.size == lines.size { return not lines.is_empty() }
+  dates.any(date => date.is_alone) and not counts_days(lines.map(day_in_label))
+}
+
+const not_digits = ascii_set_where(c => not c.is_digit())
+
+fn day_in_label(line: Line) -> Int? {
+  label = line.cells[..line.width() - 1].join(" ")
+  label.split_in(not_digits).filter_map(part => part.to_int()).first_where(number => number <= 31)
+}
+
+// "Jan 29" is a month and a reading if it's in a list with "Jan 34", or if a column is titled Month
+// and none has the days.
+pub fn has_months_without_days(lines: [Line]) -> Bool {
+  start = lines.find_where(line => line.named_date is not none) else return false
+  if start > 0 and titles_month_alone(lines[start - 1]) { return true }
+  lines.all(line => line.named_date is none or line.named_date?.span() == line.cells.size)
+    and (lines.any(line => line.has_number()) or not lines[start].is_spaced)
+}
+
+pub fn dates_in_cells(lines: [Line]) -> List<WrittenDate?> {
+  in_numbers: List<Text> = lines.map(line => line.cells.first_where(looks_like_date) else "")
+  order = likelier_order(in_numbers)
+  List.filled_by(
+    lines.size,
+    at => lines[at].named_date?.written else date_in(in_numbers[at], order),
+  )
+}
+
+pub fn dates_in_columns(lines: [Line], titles: Titles) -> List<WrittenDate?> {
+  dates = lines.map(line => titles.date_of(line))
+  if dates.has(none) { [] } else { dates }
+}
+
+// Each number is one more than the last, or begins a new month.
+pub fn counts_days(numbers: [Int?]) -> Bool {
+  for at in 1..numbers.size {
+    (some(before), some(day)) = (numbers[at - 1], numbers[at]) else return false
+    if min(before, day) < 1 or (day - 1 != before and not (day == 1 and before >= 28)) {
+      return false
+    }
+  }
+
+  numbers.size > 1
+}
