@@ -77,3 +77,23 @@ test "columns titled Month and Day are a date" {
   expect rows_in("Month,Day,Max\n2,28,3\n2,30,5").starts_with("Line 3 needs a real date")
   expect rows_in("Month,Day,Max\n1,Mon,3\n1,Tue,5") == "Day 1 3°, Day 2 5°"
 }
+
+test "a row's number isn't taken for the day of the month" {
+  text = each(
+    "1 Jan 31 34\n2 Feb 1 29",
+    "1. Jan 31, 34\n2. Feb 1, 29",
+    "Row 31 Jan 31, 34\nRow 32 Feb 1, 29",
+  )
+  expect rows_in(text) == "Jan 31 34°, Feb 1 29°"
+  expect rows_in("1 Jan 3\n2 Jan 4") == "Jan 1 3°, Jan 2 4°"
+  expect rows_in("1 Jan 3\n3 Jan 4") == "Jan 1 3°, Jan 2 about 3.5°, Jan 3 4°"
+}
+
+test "a line with no real date in its columns is refused" {
+  line = each("Avg,,,3", "9223372036854775807,1,2,3\n,0,0,1")
+  expect rows_in("Year,Month,Day,Max\n,1,1,3\n{line}").starts_with("Line 3 needs a real date")
+}
+
+test "a date in the readings' column is quoted once" {
+  expect rows_in("34 Jan 1\n29 Jan 2").starts_with("Line 2 has “29 Jan”,")
+}
