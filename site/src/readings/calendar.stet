@@ -16,8 +16,8 @@ const leap_year = 2004
 const common_year = 2002
 
 fn first_year(dates: [WrittenDate]) -> Int {
-  clue = dates.first_where(date => date.year is not none)
-    else dates.first_where(date => date.month == 2 and date.day == 29)
+  clue = dates.first_where(date => date.real() is not none)
+    else dates.first_where(date => date == WrittenDate { year: none, month: 2, day: 29 })
     else return common_year
   (clue.year else leap_year) - new_years_between(dates[0], clue)
 }

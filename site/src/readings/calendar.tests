@@ -75,6 +75,7 @@ test "columns titled Month and Day are a date" {
   expect rows_in("Year,Month,Day,Max\n2025,1,3,5\n2025,1,1,3\n2025,1,1,3") == rows
   expect rows_in("Day Month Max\n1 1 3\n3 1 5") == rows
   expect rows_in("Month,Day,Max\n2,28,3\n2,30,5").starts_with("Line 3 needs a real date")
+  expect rows_in("Month,Day,Max\n1,1,3\n,2,5") == "Day 1 3°, Day 2 5°"
   expect rows_in("Month,Day,Max\n1,Mon,3\n1,Tue,5") == "Day 1 3°, Day 2 5°"
 }
 

@@ -20,7 +20,7 @@ fn Line.new(number: Int, cells: [Text], is_spaced: Bool = false) -> Line {
 // Each cell of a date gives the whole date, so that no part of one is ever read as a number.
 pub fn Line.cell(self, position: Size) -> Text {
   if @named_date is some(date) and date.start <= position < date.end {
-    return @cells[date.start..date.end].join(" ")
+    return @cells[date.start..date.end].join(" ").trim()
   }
 
   @cells.get(position) else ""
@@ -45,7 +45,8 @@ pub fn Line.date_cells(self) -> (Size, Size)? {
 pub fn Line.end_date_at(edit self, end: Size) {
   (start, old_end) = @date_cells() else return
   if end == old_end or end <= start { return }
-  date = List.filled(end - start, @cell(start))
+  var date: List<Text> = [@cell(start)]
+  date.grow_by(end - start - 1, "")
   @cells = @cells[..start] + date + @cells[old_end..]
   if edit @named_date is some(named) { named.end = end }
 }

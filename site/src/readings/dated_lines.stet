@@ -1,6 +1,8 @@
 // Settles, from the whole paste, what one line can't say about its date.
+import ./calendar { on_calendar }
 import ./cells { Line }
 import ./dates { WrittenDate, date_in, likelier_order, looks_like_date }
+import ./named_dates { named_date_in }
 import ./titles { Titles, titles_month_alone }
 
 // The headings end at the first date in numbers, or else at the first number. A heading may mention
@@ -28,19 +30,53 @@ pub fn are_dated(lines: [Line]) -> Bool {
   if lines.any(line => line.cells.any(looks_like_date)) { return true }
   dates = lines.filter_map(line => line.named_date)
   if dates.size == lines.size { return not lines.is_empty() }
-  dates.any(date => date.is_alone) and not counts_days(lines.map(day_in_label))
+  dates.any(date => date.is_alone)
+    and not counts_days(
+      lines.map(line => numbers_in_label(line).first_where(number => number <= 31))
+    )
 }
 
 const not_digits = ascii_set_where(c => not c.is_digit())
 
-fn day_in_label(line: Line) -> Int? {
+fn numbers_in_label(line: Line) -> List<Int> {
   label = line.cells[..line.width() - 1].join(" ")
-  label.split_in(not_digits).filter_map(part => part.to_int()).first_where(number => number <= 31)
+  label.split_in(not_digits).filter_map(part => part.to_int())
+}
+
+// Corrects the lines' dates, if the number that was found beside each month isn't its day.
+pub fn settle_days(edit lines: List<Line>) {
+  if has_months_without_days(lines) {
+    for edit line in lines { line.named_date = none }
+  } else if has_row_numbers(lines) {
+    for edit line in lines {
+      if line.named_date is not none {
+        line.named_date = named_date_in(line.cells, order: :month_first)
+      }
+    }
+  }
+}
+
+// In "1 Jan 31" and "2 Feb 1" the first numbers count up, but it's the second that follow the
+// calendar.
+fn has_row_numbers(lines: [Line]) -> Bool {
+  dated = lines.filter(line => line.named_date is not none)
+  counts_days(dated.map(line => numbers_in_label(line).first()))
+    and not are_daily(dated.map(line => line.named_date?.written))
+    and are_daily(dated.map(line => named_date_in(line.cells, order: :month_first)?.written))
+}
+
+fn are_daily(written: [WrittenDate?]) -> Bool {
+  dates = on_calendar(written)
+  for at in 1..dates.size {
+    if dates[at] is none or dates[at] != dates[at - 1]?.plus_days(1) { return false }
+  }
+
+  true
 }
 
 // "Jan 29" is a month and a reading if it's in a list with "Jan 34", or if a column is titled Month
 // and none has the days.
-pub fn has_months_without_days(lines: [Line]) -> Bool {
+fn has_months_without_days(lines: [Line]) -> Bool {
   start = lines.find_where(line => line.named_date is not none) else return false
   if start > 0 and titles_month_alone(lines[start - 1]) { return true }
   lines.all(line => line.named_date is none or line.named_date?.span() == line.cells.size)
@@ -58,7 +94,11 @@ pub fn dates_in_cells(lines: [Line]) -> List<WrittenDate?> {
 
 pub fn dates_in_columns(lines: [Line], titles: Titles) -> List<WrittenDate?> {
   dates = lines.map(line => titles.date_of(line))
-  if dates.has(none) { [] } else { dates }
+  if dates.all(date => date is none) { return [] }
+
+  // A month may be written just once, above its days.
+  is_in_order = dates.has(none) and counts_days(lines.map(line => titles.number_under("day", line)))
+  if is_in_order { [] } else { dates }
 }
 
 // Each number is one more than the last, or begins a new month.

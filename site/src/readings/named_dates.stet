@@ -1,6 +1,6 @@
 // Finds a date with an English month name, which may be spread over several of a line's cells.
 import time
-import ./dates { WrittenDate }
+import ./dates { Order, WrittenDate }
 
 pub data NamedDate {
   written: WrittenDate,
@@ -16,19 +16,20 @@ pub fn NamedDate.span(self) -> Int { @end - @start }
 // A name or a number, and where it was found. The word 9-Jan-25 has three.
 data Piece { text: Text, cell: Size, word: Size }
 
-pub fn named_date_in(cells: [Text]) -> NamedDate? {
+// The order matters only if there could be a day on both sides of the month.
+pub fn named_date_in(cells: [Text], order: Order = :day_first) -> NamedDate? {
   if not cells.any(has_month) { return none }
   pieces = pieces_of(cells)
   for at in 0..pieces.size {
-    if date_around(pieces, at) is some(date) { return date }
+    if date_around(pieces, at, order) is some(date) { return date }
   }
 
   none
 }
 
-fn date_around(pieces: [Piece], month_at: Size) -> NamedDate? {
+fn date_around(pieces: [Piece], month_at: Size, order: Order) -> NamedDate? {
   month = try month_named(pieces[month_at].text)
-  day_at = try find_day(pieces, month_at)
+  day_at = try find_day(pieces, month_at, order)
   day = try pieces[day_at].text.to_int()
   var first = min(month_at, day_at), last = max(month_at, day_at), year: Int? = none
   if year_after(pieces, last) is some(found) {
@@ -46,8 +47,9 @@ fn date_around(pieces: [Piece], month_at: Size) -> NamedDate? {
 }
 
 // The day is beside the month: in the same cell, or in the next if the month has one to itself.
-fn find_day(pieces: [Piece], month_at: Size) -> Int? {
-  sides: List<Int> = [month_at - 1, month_at + 1]
+fn find_day(pieces: [Piece], month_at: Size, order: Order) -> Int? {
+  var sides: List<Int> = [month_at - 1, month_at + 1]
+  if order == :month_first { sides.reverse() }
   in_same_cell = sides.filter(at => pieces.get(at)?.cell == pieces[month_at].cell)
   if not in_same_cell.is_empty() {
     return in_same_cell.first_where(at => number_at(pieces, at) is some(0..=99))

@@ -22,10 +22,7 @@ pub type Pasted {
 
 pub fn Pasted.new(text: Str) -> Pasted {
   var lines = split_lines(text)
-  if dated_lines.has_months_without_days(lines) {
-    for edit line in lines { line.named_date = none }
-  }
-
+  dated_lines.settle_days(edit lines)
   start = dated_lines.count_headings(lines)
   var readings: List<Line> = lines[start..]
   has_dates = dated_lines.are_dated(readings)

@@ -43,7 +43,7 @@ pub fn Titles.date_of(self, line: Line) -> WrittenDate? {
   WrittenDate { year: @number_under("year", line).map(with_century), month, day }
 }
 
-fn Titles.number_under(self, name: Str, line: Line) -> Int? {
+pub fn Titles.number_under(self, name: Str, line: Line) -> Int? {
   position = try @titles.find_where(title => title.equals_no_case_ascii(name))
   if @is_date_part(position) { line.cell(position).parse_digits(10) } else { none }
 }
