@@ -35,6 +35,7 @@ test "a unit changes no reading, wherever it stands" (days: Days) {
 
 test "a high and a low together are refused" {
   expect days_in("Jan 1 34/20\nJan 2 41/28") fails Problem.bad_temperature(1, "34/20")
+  expect days_in("Jan 1 34/20 0.1") fails Problem.bad_temperature(1, "34/20")
   expect days_in("1 34/20\n2 41/28") fails Problem.bad_temperature(1, "34/20")
   expect days_in("Day,High/Low,Rain\n1,34/20,0") fails Problem.bad_temperature(2, "34/20")
 }
@@ -47,6 +48,8 @@ test "a title isn't taken to be above the day of the month" {
 
 test "a comma after a date isn't a decimal mark" {
   expect days_in("Jan 1,3\nJan 2,4") == [30, 40]
+  expect days_in("Day, High\n1,3\n2,4") == [30, 40]
+  expect days_in("Day, High\n1, 1,3\n2, 2,4") == [13, 24]
   expect days_in("1 Jan 1,3\n2 Jan 2,4") == [13, 24]
 }
 
@@ -84,6 +87,27 @@ test "a date never stands in for a reading that can't be read" (day: DayNumber) 
   text = "{spell(day, spelling)}{each(" ", ",", ", ", "\t")}{reading}"
   expect days_in(text) fails Problem.bad_temperature(1, _)
   _ = days_in(text) catch problem { expect problem.message().contains("“{reading}”") }
+}
+
+test "a year of two digits that stands apart is told from the readings by the titles" (
+  first: DayNumber,
+) {
+  spelling = each("%-d %b %y", "%b %-d, %y")
+  text = "Date High Low\n{spell(first, spelling)} 44 20\n{spell(first + 2, spelling)} 40 28"
+  expect days_in(text) == [440, 420, 400]
+  expect days_in("Day,Month,Year,Max\n28,Feb,24,2\n1,Mar,24,6") == [20, 40, 60]
+  expect days_in("Date High Low\nJan 1 25 20\nJan 2 25 18") == [250, 250]
+}
+
+test "no day's number or year stands in for a high and a low" (first: DayNumber) {
+  spelling = each("%-d", "Day %-d", "%a %-d", "%-d %b %y")
+  text = [0, 1, 4].map(day => "{spell(first + day, spelling)} 34/20").join("\n")
+  expect days_in(text) fails Problem.bad_temperature(1, "34/20")
+}
+
+test "a label such as 1/9 isn't a high and a low" {
+  text = each("1/9, 34\n1/10, 41", "34, 1/9\n41, 1/10", "1, 1/9, 34\n2, 1/10, 41")
+  expect days_in(text) == [340, 410]
 }
 
 test "a month with no day is only a label" {
