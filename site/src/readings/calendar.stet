@@ -22,7 +22,7 @@ fn first_year(dates: [WrittenDate]) -> Int {
   (clue.year else leap_year) - new_years_between(dates[0], clue)
 }
 
-fn new_years_between(first: WrittenDate, later: WrittenDate) -> Int {
+pub fn new_years_between(first: WrittenDate, later: WrittenDate) -> Int {
   if (later.month, later.day) < (first.month, first.day) { 1 } else { 0 }
 }
 

@@ -84,6 +84,7 @@ const respellings: List<(Text, Text)> = [
   ("°f", ""),
   ("°", ""),
   (" ()", ""),
+  ("()", ""),
 ]
 
 fn respell(pasted: Str) -> Text {
@@ -95,13 +96,14 @@ fn respell(pasted: Str) -> Text {
 // "3,5" is one number if every comma inside a word could be a decimal mark. But "9,3", "10,14" and
 // so on, which count up, are days' numbers and their readings.
 fn has_decimal_commas(text: Str) -> Bool {
-  var numbers = List<(Int, Int)>()
+  var numbers = List<(Int, Int)>(), has_day_column = false
   for line in text.lines() {
     words = words_of(line)
+    if words is [title, ..] and title.equals_no_case_ascii("day,") { has_day_column = true }
     for at, word in words {
       (before, after) = word.cut(',')
       if after is some(rest) and not rest.is_empty() {
-        if ends_date(words[..at], before) { return false }
+        if ends_date(words[..at], before) or (has_day_column and at == 0) { return false }
         numbers.push(around_comma(word) else return false)
       }
     }

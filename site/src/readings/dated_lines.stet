@@ -1,9 +1,10 @@
 // Settles, from the whole paste, what one line can't say about its date.
-import ./calendar { on_calendar }
-import ./cells { Line }
+import ./calendar { new_years_between, on_calendar }
+import ./cells { Line, is_number }
 import ./dates { WrittenDate, date_in, likelier_order, looks_like_date }
-import ./named_dates { named_date_in }
+import ./named_dates { named_date_in, with_century }
 import ./titles { Titles, titles_month_alone }
+import ./year { longest_gap }
 
 // The headings end at the first date in numbers, or else at the first number. A heading may mention
 // a date such as Jan 9, but a line that has one in the dates' column is a day.
@@ -83,6 +84,38 @@ fn has_months_without_days(lines: [Line]) -> Bool {
     and (lines.any(line => line.has_number()) or not lines[start].is_spaced)
 }
 
+// Makes every line's date end in the same cell as the first's, with any year that stands apart.
+pub fn line_up(edit lines: List<Line>, headings: [Line]) {
+  (_, end) = lines[0].date_cells() else return
+  for edit line in lines { line.end_date_at(end) }
+  if not has_years_at(end, lines, Titles(headings, lines)) { return }
+  for edit line in lines {
+    year = line.cell(end).to_int().map(with_century)
+    if edit line.named_date is some(date) {
+      date.written.year = year
+      date.end += 1
+    }
+  }
+}
+
+// The 25 of "9 Jan 25 34" is a year if no title is left for it, and it only changes at New Year.
+fn has_years_at(position: Size, lines: [Line], titles: Titles) -> Bool {
+  is_spare = lines.size > 1
+    and titles.is_date_part(0)
+    and titles.size() + 1 == lines[0].width()
+    and is_number(lines[0].cell(titles.size()))
+  if not is_spare and not titles.at(position).equals_no_case_ascii("year") { return false }
+  first = lines[0].named_date?.written else return false
+  for line in lines {
+    date = line.named_date?.written else return false
+    year = line.cell(position).parse_digits(10) else return false
+    if date.year is not none or line.cell(position).size != 2 { return false }
+    if lines[0].cell(position).to_int() != year - new_years_between(first, date) { return false }
+  }
+
+  true
+}
+
 pub fn dates_in_cells(lines: [Line]) -> List<WrittenDate?> {
   in_numbers: List<Text> = lines.map(line => line.cells.first_where(looks_like_date) else "")
   order = likelier_order(in_numbers)
@@ -101,13 +134,14 @@ pub fn dates_in_columns(lines: [Line], titles: Titles) -> List<WrittenDate?> {
   if is_in_order { [] } else { dates }
 }
 
-// Each number is one more than the last, or begins a new month.
-pub fn counts_days(numbers: [Int?]) -> Bool {
+// Each number is the next day, or a day not long after if there may be gaps.
+pub fn counts_days(numbers: [Int?], has_gaps: Bool = false) -> Bool {
   for at in 1..numbers.size {
     (some(before), some(day)) = (numbers[at - 1], numbers[at]) else return false
-    if min(before, day) < 1 or (day - 1 != before and not (day == 1 and before >= 28)) {
-      return false
-    }
+    if min(before, day) < 1 { return false }
+    is_next = day - 1 == before or (day == 1 and before >= 28)
+    is_soon = max(before, day) <= 31 and (day - before).floor_mod(31) <= longest_gap + 1
+    if not is_next and not (has_gaps and is_soon) { return false }
   }
 
   numbers.size > 1

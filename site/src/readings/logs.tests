@@ -92,9 +92,10 @@ test "a date never stands in for a reading that can't be read" (day: DayNumber) 
 test "a year of two digits that stands apart is told from the readings by the titles" (
   first: DayNumber,
 ) {
-  spelling = each("%-d %b %y", "%b %-d, %y")
-  text = "Date High Low\n{spell(first, spelling)} 44 20\n{spell(first + 2, spelling)} 40 28"
-  expect days_in(text) == [440, 420, 400]
+  (spelling, separator) = each(("%-d %b %y", " "), ("%b %-d, %y", ","))
+  text = "Date|High|Low\n{spell(first, spelling)}|44|20\n{spell(first + 2, spelling)}|40|28"
+  expect days_in(text.replace("|", separator)) == [440, 420, 400]
+  expect days_in("Date High Low\nJan 1, 23 44 20") fails Problem.bad_temperature(2, "23 44 20")
   expect days_in("Day,Month,Year,Max\n28,Feb,24,2\n1,Mar,24,6") == [20, 40, 60]
   expect days_in("Date High Low\nJan 1 25 20\nJan 2 25 18") == [250, 250]
 }

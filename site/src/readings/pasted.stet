@@ -26,10 +26,7 @@ pub fn Pasted.new(text: Str) -> Pasted {
   start = dated_lines.count_headings(lines)
   var readings: List<Line> = lines[start..]
   has_dates = dated_lines.are_dated(readings)
-  if has_dates and readings[0].date_cells() is some((_, end)) {
-    for edit line in readings { line.end_date_at(end) }
-  }
-
+  if has_dates { dated_lines.line_up(edit readings, lines[..start]) }
   titles = Titles(lines[..start], readings)
   dates = if has_dates {
     dated_lines.dates_in_cells(readings)
@@ -70,11 +67,14 @@ fn Pasted.is_date_part(self, position: Size) -> Bool {
 pub fn Pasted.column(self, chosen: Size?) -> Size {
   first = @lines.first() else return 0
   positions = @columns().map(column => column.position)
-  measured = positions.filter(position => position > 0 or not @is_numbered())
+
+  // With no titles to go by, a first column that counts up has the days' numbers.
+  is_numbered = not @titles.is_table and @counts_days(0)
+  measured = positions.filter(position => position > 0 or not is_numbered)
   date_position = first.cells.find_where(looks_like_date)
   positions.first_where(position => chosen == position)
     else @titles.likeliest(measured)
-    else @highs_and_lows(measured)
+    else @highs_and_lows(positions)
     else positions.first_where(position => date_position is some(date) and position > date)
     else @last_of(positions)
     else @first_after_date()
@@ -86,17 +86,24 @@ fn Pasted.last_of(self, positions: [Size]) -> Size? {
   positions.max_by(position => (@lines.count(line => is_number(line.cell(position))), position))
 }
 
-// With no title to go by, a first column that counts up has the days' numbers.
-fn Pasted.is_numbered(self) -> Bool {
-  not @titles.is_table
-    and dated_lines.counts_days(@lines.map(line => line.cell(0).trim_suffix(".").to_int()))
+fn Pasted.counts_days(self, position: Size, has_gaps: Bool = false) -> Bool {
+  numbers = @lines.map(line => line.cell(position).trim_suffix(".").to_int())
+  dated_lines.counts_days(numbers, has_gaps: has_gaps)
 }
 
 // A reading such as 34/20 has to be refused, and not passed over for the rain or the day's number.
-fn Pasted.highs_and_lows(self, measured: [Size]) -> Size? {
+fn Pasted.highs_and_lows(self, positions: [Size]) -> Size? {
   position = try @lines[0].cells.find_where(is_high_and_low)
   is_titled = @titles.is_table and @titles.likeliest([position]) is not none
-  if position > 0 and (is_titled or measured.is_empty()) { position } else { none }
+  is_first_reading = not @lines[0].cells.any(looks_like_date) and positions.all(other => {
+    if other < position {
+      @counts_days(other, has_gaps: true)
+    } else {
+      @lines[0].named_date is not none
+    }
+  })
+
+  if position > 0 and (is_titled or is_first_reading) { position } else { none }
 }
 
 fn Pasted.first_after_date(self) -> Size {

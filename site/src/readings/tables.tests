@@ -90,7 +90,7 @@ table Measure | title: Str  | is_temperature: Bool | is_preferred: Bool {
   most        | "Max"       | true                 | false
   least       | "MIN"       | true                 | false
   low         | "low"       | true                 | false
-  average     | "Avg"       | true                 | false
+  average     | "Avg(°F)"   | true                 | false
   mean        | "Mean (°C)" | true                 | false
   rain        | "Rain"      | false                | false
   gust        | "Max Wind"  | false                | false

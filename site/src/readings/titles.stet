@@ -21,6 +21,8 @@ pub fn Titles.new(headings: [Line], readings: [Line]) -> Titles {
 
 pub fn Titles.at(self, position: Size) -> Text { @titles.get(position) else "" }
 
+pub fn Titles.size(self) -> Size { @titles.size }
+
 // Which of some columns has the title that's most like a day's temperature, if any does.
 pub fn Titles.likeliest(self, positions: [Size]) -> Size? {
   are_lined_up = @is_table or names_date(@at(0))

@@ -4,7 +4,7 @@ import ../rules/temperature { Temperature, degrees }
 import ./problem { Problem }
 
 pub const longest_year = 366
-const longest_gap = 14
+pub const longest_gap = 14
 
 pub data Reading { line: Int, date: Date, temperature: Temperature }
 
