@@ -56,3 +56,35 @@ test "a dropped file is read, unless it isn't text" {
   expect tab.is_visible("That file isn’t plain text. Save it as a UTF-8 CSV first.")
   expect tab.value("Daily readings") == "1\n2\n3"
 }
+
+test "a wide table has a row for each line, and offers no date to knit" {
+  tab = open_small_project()
+  tab.type(
+    "Daily readings",
+    """
+      Day,High,Low,Avg,Humidity,Wind,Rain
+      1,34,20,27,71,9,0
+      2,41,28,35,65,4,0.1
+      3,29,15,22,80,12,0
+      """,
+  )
+  readings = css(".pattern tbody tr > :nth-child(3)")
+  expect tab.texts(readings) == ["34°", "41°", "29°"]
+  expect tab.count(css("option", text: "Day")) == 0
+  tab.type("Column to knit", "Low")
+  expect tab.texts(readings) == ["20°", "28°", "15°"]
+}
+
+test "a log with the names of months is knitted by its dates" {
+  tab = open_small_project()
+  tab.type("Daily readings", "Jan 1 34f\nJan 2 41º\nJan 2 41\nJan 5 29℉")
+  expect tab.texts(css(".pattern tbody tr > :nth-child(2)"))
+    == ["Jan 1", "Jan 2", "Jan 3", "Jan 4", "Jan 5"]
+  expect tab.is_visible("5 days from Jan 1 to Jan 5, between 29° and 41°.")
+  expect tab.is_visible("Estimated from the days on either side: Jan 3, Jan 4.")
+  tab.type("Daily readings", "Mar 1, 5\nMar 3, 7\nMar 2, 6")
+  expect tab.is_visible(
+    "Line 3 steps back. Dates with no year have to run forward, for one year at most."
+  )
+  expect band_column(tab, 1).is_empty()
+}

@@ -76,3 +76,19 @@ test "no text causes a panic" (picks: List<u8>) {
   days = days_in(text) catch _ { return }
   expect 1 <= days.size <= longest_year
 }
+
+const log_scraps: List<Text> = [
+  "\nJan 1", "\n29-Feb", "\nDec 31", "\n2025-01-02", "\n1", "May", "Mon", " 25", "-25", " 2024",
+  " 34/20", "3c", "9223372036854775807", "Year,Month,Day,", "Date ", "Max ", "Temp", " ", ",", ",",
+  "\t", ":", "é",
+]
+
+test "no jumble of titles and months causes a panic" (picks: List<u8>, chosen: u8) {
+  text = picks.map(pick => log_scraps[Int(pick) % log_scraps.size]).join("")
+  year = Pasted(text).year(chosen: Int(chosen) % 8) catch problem {
+    expect not problem.message().is_empty()
+    return
+  }
+
+  expect 1 <= year.days.size <= longest_year
+}
