@@ -170,3 +170,13 @@ test "a year with no number ends before its first date comes round again" {
   expect days_in(log_of(days[..days.size - 1], "%b %-d").replace("|", " ")).size == days.size - 1
   expect days_in(log_of(days, "%b %-d").replace("|", " ")) fails Problem.steps_back(366 | 367)
 }
+
+test "a day isn't given the reading of another on its line" (first: DayNumber) {
+  spelling = spellings_without_year[each(0..spellings_without_year.size)]
+  text = "{spell(first, spelling)}|34|{spell(first + 1, spelling)}|41"
+  message = "{days_in(text.replace("|", each(", ", "\t"))).size}" catch problem {
+    problem.message()
+  }
+
+  expect message == "Line 1 has a second date. Put each day on a line of its own."
+}
