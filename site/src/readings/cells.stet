@@ -41,6 +41,14 @@ pub fn Line.date_cells(self) -> (Size, Size)? {
   (position, position + 1)
 }
 
+// In "Jan 1 34 Jan 2 41", the 2 and the 41 belong to another day.
+pub fn Line.is_another_days(self, position: Size) -> Bool {
+  end = @named_date?.end else return false
+  end < position < @cells.size
+    and is_number(@cell(end))
+    and named_date_in(@cells[end..=position]) is not none
+}
+
 // Stretches or shrinks the date, so that what follows "9-Jan" lines up with what follows "Jan 9".
 pub fn Line.end_date_at(edit self, end: Size) {
   (start, old_end) = @date_cells() else return

@@ -164,6 +164,7 @@ fn Pasted.dated_year(self, column: Size) -> Year {
       fail Problem.steps_back(line.number)
     }
 
+    if line.is_another_days(column) { fail Problem.second_date(line.number) }
     if is_gap(line.cell(column)) { continue }
     readings.push(Reading { line: line.number, date, temperature: temperature_at(line, column) })
   }

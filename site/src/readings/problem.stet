@@ -10,6 +10,7 @@ pub type Problem =
   | second_reading(line: Int, date: Date)
   | long_gap(from: Date, to: Date)
   | too_many_days(count: Int)
+  | second_date(line: Int)
   | steps_back(line: Int)
   // A problem with dates that were written with no year.
   | yearless(problem: Problem)
@@ -26,6 +27,7 @@ pub fn Problem.message(self, has_years: Bool = true) -> Text {
     :long_gap(from, to) => "There are no readings from {show(from, has_years)} to {show(to, has_years)}, which is too long to guess."
     :too_many_days(count) =>
       "These readings span {count.with_commas()} days. A scarf holds up to 366."
+    :second_date(line) => "Line {line} has a second date. Put each day on a line of its own."
     :steps_back(line) =>
       "Line {line} steps back. Dates with no year have to run forward, for one year at most."
     :yearless(problem) => problem.message(has_years: false)
