@@ -2,7 +2,8 @@
 
 Preview a temperature scarf in the yarn you already own, and then pull the loose end.
 
-1. Paste a year of readings, or open a CSV. A line can be `2026-01-31, 3.5` or just `3.5`.
+1. Paste a year of readings, or open a CSV. A line can be `2026-01-31, 3.5`, `Jan 31 38f` or just
+   `3.5`.
 2. List your yarns from cold to warm, with their lengths, and say how much yarn a stitch takes.
 3. The page chooses bands that your yarn can cover, and knits them. Point at the scarf to see a
    day close up. If the yarn is short, the page says so, and looks for a purchase or a narrower
@@ -30,11 +31,16 @@ in site/src/rules/scarf.stet.
 - A purchase or a narrower scarf that's suggested does cover the year. That's checked each time,
   before it's offered. That it's the smallest change is only tested.
 - When dated readings are put on the calendar, none is lost or moved to another day.
+- A date with no year that's accepted keeps its month and day, and is placed from the first date to
+  just before that comes round again. Choosing a leap or a common year, and refusing a step back,
+  are only tested.
 
 These are **only tested**: reading the pasted text, counting the days between dates, filling gaps,
 converting yards, how even the bands are, that planning ends without a panic, and all that's drawn,
-listed, saved or downloaded. The page tests read the scarf's rows and the road's strand back from
-the canvas. Words on the canvas aren't read back, though the figures behind them are tested.
+listed, saved or downloaded. So it's tests, on drawn tables and logs, that show that every day in a
+paste gets one row, and that no part of a date is knitted. The page tests read the scarf's rows and
+the road's strand back from the canvas. Words on the canvas aren't read back, though the figures
+behind them are tested.
 
 ## Where the brief was silent
 
@@ -52,6 +58,8 @@ the canvas. Words on the canvas aren't read back, though the figures behind them
   after a date in numbers, and otherwise on the last. You can pick another.
 - No part of a date is knitted, or offered as a column. That includes columns titled Year, Month or
   Day, unless Day stands beside Night, Morning or Evening. A reading such as `34/20` is refused.
+  But without titles, a day's bare number can be picked, and so can the 25 of `9 Jan 25 34`. And
+  `9 Jan 25,34` is then 25.3° on Jan 9, so write that year as `9-Jan-25` or in full.
 - A date is three numbers, or has an English month name: `Jan 9`, `9 Jan`, `9-Jan`, `9-Jan-25`,
   `January 9, 2025` or `9 January 2025`. Dates with years are put in order, and the scarf runs from
   the first reading to the last. If one line has a date, they all need one.
