@@ -32,8 +32,8 @@ in site/src/rules/scarf.stet.
   before it's offered. That it's the smallest change is only tested.
 - When dated readings are put on the calendar, none is lost or moved to another day.
 - A date with no year that's accepted keeps its month and day, and is placed from the first date to
-  just before that comes round again. Choosing a leap or a common year, and refusing a step back,
-  are only tested.
+  just before that comes round again. Finding that first date, choosing a leap or a common year, and
+  refusing a step back are only tested.
 
 These are **only tested**: reading the pasted text, counting the days between dates, filling gaps,
 converting yards, how even the bands are, that planning ends without a panic, and all that's drawn,
@@ -61,8 +61,9 @@ behind them are tested.
   But without titles, a day's bare number can be picked, and so can the 25 of `9 Jan 25 34`. And
   `9 Jan 25,34` is then 25.3° on Jan 9, so write that year as `9-Jan-25` or in full.
 - A date is three numbers, or has an English month name: `Jan 9`, `9 Jan`, `9-Jan`, `9-Jan-25`,
-  `January 9, 2025` or `9 January 2025`. Dates with years are put in order, and the scarf runs from
-  the first reading to the last. If one line has a date, they all need one.
+  `January 9, 2025` or `9 January 2025`. Columns titled Month and Day, with any Year, are a date too.
+  Dates with years are put in order, and the scarf runs from the first reading to the last. If one
+  line has a date, they all need one.
 - Dates with no year run forward from the first line, may cross New Year, and end before that first
   date comes round again. A line that steps back is refused, and a jump of over half a year past New
   Year counts as a step back. **Feb 29 has a row only if it's listed.** If just some lines give a
