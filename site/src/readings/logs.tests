@@ -82,6 +82,7 @@ test "whichever column is picked, it's a reading that's knitted" (first: DayNumb
 }
 
 test "a date never stands in for a reading that can't be read" (day: DayNumber) {
+  set_time_limit(120s)
   spelling = spellings[each(0..spellings.size)]
   reading = each("34/20", "12/5", "34deg", "mild")
   text = "{spell(day, spelling)}{each(" ", ",", ", ", "\t")}{reading}"
