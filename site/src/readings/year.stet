@@ -17,6 +17,27 @@ pub data Year {
 }
 
 pub fn from_readings(readings: [Reading]) -> Year {
+  // No reading is lost, changed or moved to another day.
+  claim if succeeds {
+    result.first_date is some(start) and every reading in readings {
+      result.days.get(time.days_between(start, reading.date)) == reading.temperature
+    }
+  }
+
+  // A day is marked as an estimate just when it has no reading.
+  claim if succeeds and result.first_date is some(start) {
+    every day in 0..result.days.size {
+      result.estimated.has(day)
+        == every reading in readings { time.days_between(start, reading.date) != day }
+    }
+  }
+
+  // The year runs from a reading to a reading, and fits in a scarf.
+  claim if succeeds {
+    1 <= result.days.size <= 366
+      and every day in result.estimated { 0 < day < result.days.size - 1 }
+  }
+
   dates = readings.map(reading => reading.date)
   first = dates.min() else fail Problem.no_readings
   last = dates.max() else fail Problem.no_readings
@@ -35,6 +56,13 @@ fn place_by_date(readings: [Reading], first: Date, count: Size) -> List<Temperat
     }
   }
 
+  // Nor is one made up.
+  claim if succeeds {
+    every day, placed in result {
+      placed is none or any reading in readings { reading.day(first) == day }
+    }
+  }
+
   var days: List<Temperature?> = List.filled(count, none)
   for reading in readings {
     day = reading.day(first)
@@ -48,10 +76,29 @@ fn place_by_date(readings: [Reading], first: Date, count: Size) -> List<Temperat
   days
 }
 
+// As far as the year goes, it has each known reading, and marks just the other days as estimates.
+spec fn keeps_readings(year: Year, known: [Temperature?]) -> Bool {
+  year.days.size <= known.size
+    and (every day, temperature in year.days { known[day] is none or known[day] == temperature })
+    and every day: Size {
+      year.estimated.has(day) == (day < year.days.size and known[day] is none)
+    }
+}
+
 // A day with no reading still gets its row, from a straight line between its neighbors.
 fn fill_gaps(known: [Temperature?], first: Date) -> Year {
+  proved require known.size > 0 and known[0] is not none and known[known.size - 1] is not none
+  claim if succeeds {
+    result.first_date == first and result.days.size == known.size
+  }
+
+  claim if succeeds { keeps_readings(result, known) }
+
   var year = Year { days: [], first_date: first }
   for day, reading in known {
+    invariant year.days.size <= day and keeps_readings(year, known)
+    invariant every at in year.days.size..day { known[at] is none }
+
     next = reading else continue
     gap = day - year.days.size
     if gap > longest_gap {
@@ -60,6 +107,8 @@ fn fill_gaps(known: [Temperature?], first: Date) -> Year {
 
     previous = year.days.last() else next
     for step in 1..=gap {
+      invariant year.days.size == day - gap + step - 1 and keeps_readings(year, known)
+
       year.estimated.push(year.days.size)
       year.days.push(previous + (next - previous) * step / (gap + 1))
     }
