@@ -16,6 +16,48 @@ pub data Year {
   estimated: List<Size> = [],
 }
 
+// There's a reading, they span 366 days at most, no day has two that differ, and no more than 14
+// days in a row have none.
+spec fn make_a_year(readings: [Reading]) -> Bool {
+  readings.size > 0 and are_close_together(readings) and every one in readings {
+    every other in readings {
+      apart = time.days_between(one.date, other.date)
+      apart < 366 and (apart != 0 or one.temperature == other.temperature)
+    }
+  }
+}
+
+spec fn are_close_together(readings: [Reading]) -> Bool {
+  every one in readings {
+    (every other in readings { time.days_between(one.date, other.date) <= 0 })
+      or any next in readings { 1 <= time.days_between(one.date, next.date) <= 15 }
+  }
+}
+
+// From one reading to the next, each day is less than a tenth of a degree from the straight line.
+spec fn has_straight_gaps(year: Year) -> Bool {
+  every to in 0..year.days.size {
+    every from in 0..to {
+      if is_gap_between(year, from, to) {
+        every day in from + 1..to {
+          is_on_line(year.days[day], year.days[from], year.days[to], day - from, to - from)
+        }
+      }
+    }
+  }
+}
+
+spec fn is_gap_between(year: Year, from: Size, to: Size) -> Bool {
+  not year.estimated.has(from)
+    and not year.estimated.has(to)
+    and every day in from + 1..to { year.estimated.has(day) }
+}
+
+spec fn is_on_line(estimate: Int, from: Int, to: Int, step: Int, steps: Int) -> Bool {
+  opaque
+  -steps < (estimate - from) * steps - (to - from) * step < steps
+}
+
 pub fn from_readings(readings: [Reading]) -> Year {
   // No reading is lost, changed or moved to another day.
   claim if succeeds {
@@ -38,17 +80,29 @@ pub fn from_readings(readings: [Reading]) -> Year {
       and every day in result.estimated { 0 < day < result.days.size - 1 }
   }
 
+  // An estimate is on the line between the readings on either side of its gap.
+  claim if succeeds { has_straight_gaps(result) }
+
+  // Readings are refused only for a reason that the README gives.
+  claim succeeds == make_a_year(readings)
+  claim never panics
+
   dates = readings.map(reading => reading.date)
   first = dates.min() else fail Problem.no_readings
   last = dates.max() else fail Problem.no_readings
   count = time.days_between(first, last) + 1
   if count > longest_year { fail Problem.too_many_days(count) }
-  fill_gaps(place_by_date(readings, first, count), first)
+  known = place_by_date(readings, first, count)
+  proof gaps_agree(readings, first, known)
+  fill_gaps(known, first)
 }
 
 fn Reading.day(self, first: Date) -> Int { Int(@date.day_number()) - first.day_number() }
 
 fn place_by_date(readings: [Reading], first: Date, count: Size) -> List<Temperature?> {
+  proved require count <= longest_year
+    and every reading in readings { 0 <= reading.day(first) < count }
+
   // No reading is lost, or moved to another day.
   claim if succeeds {
     result.size == count and every reading in readings {
@@ -60,6 +114,12 @@ fn place_by_date(readings: [Reading], first: Date, count: Size) -> List<Temperat
   claim if succeeds {
     every day, placed in result {
       placed is none or any reading in readings { reading.day(first) == day }
+    }
+  }
+
+  claim fails == any one in readings {
+    any other in readings {
+      one.day(first) == other.day(first) and one.temperature != other.temperature
     }
   }
 
@@ -85,6 +145,27 @@ spec fn keeps_readings(year: Year, known: [Temperature?]) -> Bool {
     }
 }
 
+// Each reading before `end`, but the last, has another within 15 days.
+spec fn has_short_gaps(known: [Temperature?], end: Int) -> Bool {
+  every day in 0..end - 1 {
+    known[day] is none or any next in day + 1..end { next <= day + 15 and known[next] is not none }
+  }
+}
+
+proof fn gaps_agree(readings: [Reading], first: Date, known: [Temperature?]) {
+  require known.size > 0 and known[known.size - 1] is not none
+  require every reading in readings {
+    known.get(reading.day(first)) == some(some(reading.temperature))
+  }
+
+  require every day, placed in known {
+    placed is none or any reading in readings { reading.day(first) == day }
+  }
+
+  claim if has_short_gaps(known, known.size) { are_close_together(readings) }
+  claim if are_close_together(readings) { has_short_gaps(known, known.size) }
+}
+
 // A day with no reading still gets its row, from a straight line between its neighbors.
 fn fill_gaps(known: [Temperature?], first: Date) -> Year {
   proved require known.size > 0 and known[0] is not none and known[known.size - 1] is not none
@@ -92,12 +173,15 @@ fn fill_gaps(known: [Temperature?], first: Date) -> Year {
     result.first_date == first and result.days.size == known.size
   }
 
-  claim if succeeds { keeps_readings(result, known) }
+  claim if succeeds { keeps_readings(result, known) and has_straight_gaps(result) }
+  claim succeeds == has_short_gaps(known, known.size)
 
   var year = Year { days: [], first_date: first }
   for day, reading in known {
     invariant year.days.size <= day and keeps_readings(year, known)
     invariant every at in year.days.size..day { known[at] is none }
+    invariant day == 0 or year.days.size > 0 and known[year.days.size - 1] is not none
+    invariant has_short_gaps(known, year.days.size) and has_straight_gaps(year)
 
     next = reading else continue
     gap = day - year.days.size
@@ -108,6 +192,10 @@ fn fill_gaps(known: [Temperature?], first: Date) -> Year {
     previous = year.days.last() else next
     for step in 1..=gap {
       invariant year.days.size == day - gap + step - 1 and keeps_readings(year, known)
+      invariant has_straight_gaps(year) and (gap == 0 or year.days[day - gap - 1] == previous)
+      invariant every at in day - gap..year.days.size {
+        is_on_line(year.days[at], previous, next, at - (day - gap - 1), gap + 1)
+      }
 
       year.estimated.push(year.days.size)
       year.days.push(previous + (next - previous) * step / (gap + 1))

@@ -17,6 +17,11 @@ test "missing days are estimated, and a leap day is one of them" {
   expect year.days == [0, 30, 60, 90] and year.estimated == [1, 2]
 }
 
+test "an estimate between two tenths leans to the earlier reading, rising or falling" {
+  year = year_of([("2026-01-01", -5), ("2026-01-04", 5), ("2026-01-07", -5)])
+  expect year.days == [-5, -2, 1, 5, 2, -1, -5] and year.estimated == [1, 2, 4, 5]
+}
+
 test "a gap of two weeks is filled, and a longer one is refused" {
   expect year_of([("2026-01-01", 0), ("2026-01-16", 0)]).estimated.size == 14
   expect year_of([("2026-01-01", 0), ("2026-01-17", 0)]) fails Problem.long_gap(
