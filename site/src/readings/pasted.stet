@@ -112,7 +112,30 @@ fn Pasted.first_after_date(self) -> Size {
   position
 }
 
+// Each line's reading, unless that's a gap, is in the year on that line's date.
+spec fn Pasted.is_kept_by_date(self, year: Year, column: Size) -> Bool {
+  dates = on_calendar(@dates)
+  every at, line in @lines {
+    is_gap(line.cell(column))
+      or dates.get(at) is some(some(date))
+        and temperature_in(line.cell(column)) is some(temperature)
+        and year.has_reading(date, temperature)
+  }
+}
+
+// Each line is one day.
+spec fn Pasted.is_kept_in_order(self, days: [Temperature], column: Size) -> Bool {
+  days.size == @lines.size
+    and every at, line in @lines { temperature_in(line.cell(column)) == days[at] }
+}
+
 pub fn Pasted.year(self, chosen: Size? = none) -> Year {
+  claim if succeeds { 1 <= result.days.size <= 366 }
+  claim if succeeds and not @dates.is_empty() { @is_kept_by_date(result, @column(chosen)) }
+  claim if succeeds and @dates.is_empty() and not @is_plain_list() {
+    @is_kept_in_order(result.days, @column(chosen))
+  }
+
   column = @column(chosen)
   if not @dates.is_empty() { return @dated_year(column) }
   days = if @is_plain_list() { @every_number() } else { @one_on_each_line(column) }
@@ -145,6 +168,8 @@ fn Pasted.every_number(self) -> List<Temperature> {
 }
 
 fn Pasted.one_on_each_line(self, column: Size) -> List<Temperature> {
+  claim if succeeds { @is_kept_in_order(result, column) }
+
   var days = List<Temperature>()
   for line in @lines {
     if line.cells.size != @lines[0].cells.size { fail Problem.uneven(line.number) }
@@ -155,10 +180,21 @@ fn Pasted.one_on_each_line(self, column: Size) -> List<Temperature> {
 }
 
 fn Pasted.dated_year(self, column: Size) -> Year {
+  claim if succeeds {
+    1 <= result.days.size <= 366 and @is_kept_by_date(result, column)
+  }
+
   is_yearless = @dates.any(date => date is some(WrittenDate { year: none, .. }))
   dates = on_calendar(@dates)
   var readings = List<Reading>()
   for at, line in @lines {
+    invariant every done in 0..at {
+      is_gap(@lines[done].cell(column)) or any reading in readings {
+        dates.get(done) == some(some(reading.date))
+          and temperature_in(@lines[done].cell(column)) == reading.temperature
+      }
+    }
+
     date = dates[at] else fail Problem.bad_date(line.number)
     if is_yearless and at > 0 and dates[at - 1] is some(previous) and steps_back(previous, date) {
       fail Problem.steps_back(line.number)

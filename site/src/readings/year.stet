@@ -16,6 +16,10 @@ pub data Year {
   estimated: List<Size> = [],
 }
 
+pub spec fn Year.has_reading(self, date: Date, temperature: Temperature) -> Bool {
+  @first_date is some(start) and @days.get(time.days_between(start, date)) == temperature
+}
+
 // There's a reading, they span 366 days at most, no day has two that differ, and no more than 14
 // days in a row have none.
 spec fn make_a_year(readings: [Reading]) -> Bool {
@@ -61,9 +65,7 @@ spec fn is_on_line(estimate: Int, from: Int, to: Int, step: Int, steps: Int) -> 
 pub fn from_readings(readings: [Reading]) -> Year {
   // No reading is lost, changed or moved to another day.
   claim if succeeds {
-    result.first_date is some(start) and every reading in readings {
-      result.days.get(time.days_between(start, reading.date)) == reading.temperature
-    }
+    every reading in readings { result.has_reading(reading.date, reading.temperature) }
   }
 
   // A day is marked as an estimate just when it has no reading.
