@@ -44,12 +44,15 @@ fn propose_top_up(
   unit: Size,
 ) -> TopUp {
   owned = yarns[yarn].length
-  var too_few = 0, plenty: Int = (longest_yarn - owned) / unit
+  var too_few = 0, plenty: Int = (longest_yarn - owned).ceil_div(unit)
   while plenty - too_few > 1 {
     middle = (too_few + plenty) / 2
-    tried = TopUp { yarn, length: owned + middle * unit }
+    tried = TopUp { yarn, length: lengthened(owned, middle * unit) }
     if is_enough(tried, days, yarns, gauge) { plenty = middle } else { too_few = middle }
   }
 
-  TopUp { yarn, length: owned + plenty * unit }
+  TopUp { yarn, length: lengthened(owned, plenty * unit) }
 }
+
+// The last meter or yard is cut short if it would pass the longest yarn that can be entered.
+fn lengthened(owned: YarnLength, bought: Size) -> YarnLength { min(owned + bought, longest_yarn) }

@@ -1,5 +1,5 @@
 import ./fixtures { meter_a_row, yarns_of }
-import ./length { meter }
+import ./length { Units, meter }
 
 // The five warm days have to share a yarn.
 const days: List<Temperature> = [0, 10, 200, 200, 200, 200, 200]
@@ -16,4 +16,13 @@ test "the narrower scarf is the widest that fits" {
 test "nothing is offered that wouldn't help" {
   expect narrower(days, yarns_of([1, 1]), meter_a_row) is none
   expect cheapest_top_up(days, [], meter_a_row, meter) is none
+}
+
+test "a top-up that whole units would take past 100 km stops there" {
+  // With half held back, a row needs 400 m, so 250 days need just 100 km.
+  rope = Gauge { stitches: 200, stitch_length: meter, reserve: 50 }
+  yard = Units.yards.long_size
+  expect cheapest_top_up(List.filled(250, 0), yarns_of([1]), rope, yard)
+    == TopUp { yarn: 0, length: 100_000 * meter }
+  expect cheapest_top_up(List.filled(251, 0), yarns_of([1]), rope, yard) is none
 }
