@@ -27,3 +27,23 @@ test "with no yarn at all, the page asks for some" {
   expect tab.is_visible("Add your leftover yarns, starting with the coldest color.")
   expect tab.is_visible("It’s enough for 0 rows, and the year needs 10.")
 }
+
+test "a purchase is in the knitter's units, and allows for what's held back" {
+  tab = open_small_project()
+  tab.type("Daily readings", "7\n".repeat(9))
+  enter(tab, "Hold back", "10")
+  expect tab.texts(css(".remedies button"))
+    == ["Add 2.0 m of Blue", "Narrow the scarf to 8 stitches"]
+  tab.click("yards")
+  tab.click("Add 3.0 yd of Blue")
+  expect tab.value("Length of Blue") == "11.75" and band_column(tab, 3) == ["9", "0", "0"]
+}
+
+test "the narrowest scarf is offered if it would do, and a purchase even if it wouldn't" {
+  tab = open_small_project()
+  tab.type("Daily readings", "7\n".repeat(20))
+  expect tab.texts(css(".remedies button"))
+    == ["Add 12.0 m of Blue", "Narrow the scarf to 4 stitches"]
+  tab.type("Daily readings", "7\n".repeat(21))
+  expect tab.texts(css(".remedies button")) == ["Add 13.0 m of Blue"]
+}

@@ -114,3 +114,19 @@ pub fn choose(days: [Temperature], supplies: [Size], wishes: Wishes) -> List<Edg
 
   edges
 }
+
+pub proof fn more_yarn_still_covers(days: [Temperature], less: [Size], more: [Size]) {
+  require less.size == more.size and every yarn, supply in less { supply <= more[yarn] }
+  require can_cover(days, less)
+  claim can_cover(days, more)
+
+  more_yarn_reaches_higher(days, less, more, less.size)
+}
+
+proof fn more_yarn_reaches_higher(days: [Temperature], less: [Size], more: [Size], edge: Size) {
+  require less.size == more.size and every yarn, supply in less { supply <= more[yarn] }
+  require edge <= less.size
+  claim highest_edges(days, less)[edge] <= highest_edges(days, more)[edge]
+
+  if edge > 0 { more_yarn_reaches_higher(days, less, more, edge - 1) }
+}

@@ -1,14 +1,29 @@
 // Finds what would mend a year that the yarn can't cover.
-import ./bands { can_cover }
+import ./bands { can_cover, more_yarn_still_covers }
 import ./stash { Gauge, StitchCount, Yarn, YarnLength, fewest_stitches, longest_yarn }
 import ./temperature { Temperature }
 
 // A new length for the yarn at this position.
 pub data TopUp { yarn: Size, length: YarnLength }
 
+// The length that yarn is sold by.
+pub type Unit = Int where 1 <= it <= longest_yarn
+
+spec fn TopUp.added(self, yarns: [Yarn]) -> Int { @length - yarns[@yarn].length }
+
+spec fn round_up(length: Int, unit: Unit) -> Int { (length + unit - 1) / unit * unit }
+
 // The widest scarf, short of the one that was asked for, that the yarn can cover.
 pub fn narrower(days: [Temperature], yarns: [Yarn], gauge: Gauge) -> StitchCount? {
   claim if result is some(stitches) { can_cover(days, Gauge { ..gauge, stitches }.supplies(yarns)) }
+  claim if result is some(stitches) { stitches < gauge.stitches }
+
+  // If a narrower scarf would do, one is offered that's at least as wide.
+  claim every stitches: StitchCount {
+    if stitches < gauge.stitches and can_cover(days, Gauge { ..gauge, stitches }.supplies(yarns)) {
+      result is some(offered) and offered >= stitches
+    }
+  }
 
   for stitches in reverse fewest_stitches..gauge.stitches {
     if can_cover(days, Gauge { ..gauge, stitches }.supplies(yarns)) { return stitches }
@@ -17,42 +32,119 @@ pub fn narrower(days: [Temperature], yarns: [Yarn], gauge: Gauge) -> StitchCount
   none
 }
 
+// A purchase of more of one yarn, with which the year can be covered.
+spec fn would_do(top_up: TopUp, days: [Temperature], yarns: [Yarn], gauge: Gauge) -> Bool {
+  top_up.yarn < yarns.size and top_up.added(yarns) > 0 and is_enough(top_up, days, yarns, gauge)
+}
+
 // The smallest purchase of one yarn, in whole meters or yards, that covers the year.
-pub fn cheapest_top_up(days: [Temperature], yarns: [Yarn], gauge: Gauge, unit: Size) -> TopUp? {
+pub fn cheapest_top_up(days: [Temperature], yarns: [Yarn], gauge: Gauge, unit: Unit) -> TopUp? {
   claim if result is some(top_up) { is_enough(top_up, days, yarns, gauge) }
+
+  // It never takes yarn away.
+  claim if result is some(top_up) { top_up.yarn < yarns.size and top_up.added(yarns) >= 0 }
+
+  // If more of any one yarn would do, a purchase is offered that takes no more units.
+  claim every other: TopUp {
+    if would_do(other, days, yarns, gauge) {
+      result is some(offered) and offered.added(yarns) <= round_up(other.added(yarns), unit)
+    }
+  }
 
   var options = List<TopUp>()
   for yarn in 0..yarns.size {
-    top_up = propose_top_up(yarn, days, yarns, gauge, unit)
-    if is_enough(top_up, days, yarns, gauge) { options.push(top_up) }
+    invariant every other: TopUp {
+      if other.yarn < yarn and would_do(other, days, yarns, gauge) {
+        any option in options { option.added(yarns) <= round_up(other.added(yarns), unit) }
+      }
+    }
+
+    if smallest_top_up(yarn, days, yarns, gauge, unit) is some(top_up) { options.push(top_up) }
   }
 
   options.min_by(top_up => top_up.length - yarns[top_up.yarn].length)
 }
 
 fn is_enough(top_up: TopUp, days: [Temperature], yarns: [Yarn], gauge: Gauge) -> Bool {
-  var longer: List<Yarn> = yarns
-  longer[top_up.yarn].length = top_up.length
-  can_cover(days, gauge.supplies(longer))
+  can_cover(days, gauge.supplies(top_up.applied_to(yarns)))
 }
 
-fn propose_top_up(
+fn TopUp.applied_to(self, yarns: [Yarn]) -> List<Yarn> {
+  claim result.size == yarns.size and every at, yarn in yarns {
+    result[at].length == if at == @yarn { @length } else { yarn.length }
+  }
+
+  var longer: List<Yarn> = yarns
+  longer[@yarn].length = @length
+  longer
+}
+
+fn smallest_top_up(
   yarn: Size,
   days: [Temperature],
   yarns: [Yarn],
   gauge: Gauge,
-  unit: Size,
-) -> TopUp {
-  owned = yarns[yarn].length
-  var too_few = 0, plenty: Int = (longest_yarn - owned).ceil_div(unit)
-  while plenty - too_few > 1 {
-    middle = (too_few + plenty) / 2
-    tried = TopUp { yarn, length: lengthened(owned, middle * unit) }
-    if is_enough(tried, days, yarns, gauge) { plenty = middle } else { too_few = middle }
+  unit: Unit,
+) -> TopUp? {
+  proved require yarn < yarns.size
+  claim if result is some(top_up) {
+    top_up.yarn == yarn and top_up.added(yarns) >= 0 and is_enough(top_up, days, yarns, gauge)
   }
 
-  TopUp { yarn, length: lengthened(owned, plenty * unit) }
+  claim every other: TopUp {
+    if other.yarn == yarn and would_do(other, days, yarns, gauge) {
+      result is some(offered) and offered.added(yarns) <= round_up(other.added(yarns), unit)
+    }
+  }
+
+  owned = yarns[yarn].length
+  var too_few = 0, plenty: Int = (longest_yarn - owned).ceil_div(unit)
+  most = TopUp { yarn, length: longest_yarn }
+  if not is_enough(most, days, yarns, gauge) {
+    proof less_falls_short_too(most, days, yarns, gauge)
+    return none
+  }
+
+  while plenty - too_few > 1 {
+    invariant 0 <= too_few <= plenty
+    invariant is_enough(TopUp { yarn, length: lengthened(owned, plenty, unit) }, days, yarns, gauge)
+    invariant every other: TopUp {
+      if other.yarn == yarn and would_do(other, days, yarns, gauge) {
+        other.added(yarns) > too_few * unit
+      }
+    }
+
+    middle = (too_few + plenty) / 2
+    tried = TopUp { yarn, length: lengthened(owned, middle, unit) }
+    if is_enough(tried, days, yarns, gauge) {
+      plenty = middle
+    } else {
+      proof less_falls_short_too(tried, days, yarns, gauge)
+      too_few = middle
+    }
+  }
+
+  TopUp { yarn, length: lengthened(owned, plenty, unit) }
 }
 
 // The last meter or yard is cut short if it would pass the longest yarn that can be entered.
-fn lengthened(owned: YarnLength, bought: Size) -> YarnLength { min(owned + bought, longest_yarn) }
+fn lengthened(owned: YarnLength, units: Size, unit: Unit) -> YarnLength {
+  min(owned + units * unit, longest_yarn)
+}
+
+proof fn less_falls_short_too(tried: TopUp, days: [Temperature], yarns: [Yarn], gauge: Gauge) {
+  require tried.yarn < yarns.size and not is_enough(tried, days, yarns, gauge)
+  claim every other: TopUp {
+    if other.yarn == tried.yarn and would_do(other, days, yarns, gauge) {
+      other.length > tried.length
+    }
+  } by {
+    if other.length <= tried.length {
+      more_yarn_still_covers(
+        days,
+        gauge.supplies(other.applied_to(yarns)),
+        gauge.supplies(tried.applied_to(yarns)),
+      )
+    }
+  }
+}
