@@ -47,10 +47,25 @@ pub fn plan(days: [Temperature], yarns: [Yarn], gauge: Gauge, spread: Spread) ->
 
 pub fn Scarf.stitch_count(self) -> Size { @rows.size * @gauge.stitches }
 
-pub fn Scarf.strand_length(self) -> Size { @rows.size * @gauge.row_length() }
+pub fn Scarf.strand_length(self) -> Size {
+  claim result == @stitch_count() * @gauge.stitch_length
 
-pub fn Scarf.used(self, yarn: Size) -> Size { rows_of(@rows, yarn) * @gauge.row_length() }
+  @rows.size * @gauge.row_length()
+}
 
-pub fn Scarf.left_over(self, yarn: Size) -> Size { @yarns[yarn].length - @used(yarn) }
+pub fn Scarf.used(self, yarn: Size) -> Size {
+  require yarn < @yarns.size
+  claim result == @rows.count(row => row == yarn) * (@gauge.stitches * @gauge.stitch_length)
+  claim never panics
+
+  prove rows_of(@rows, yarn) * @gauge.row_length() <= @yarns[yarn].length
+  rows_of(@rows, yarn) * @gauge.row_length()
+}
+
+pub fn Scarf.left_over(self, yarn: Size) -> Size {
+  claim result + @used(yarn) == @yarns[yarn].length
+
+  @yarns[yarn].length - @used(yarn)
+}
 
 pub fn Scarf.yarn_of(self, row: Size) -> read Yarn { @yarns[@rows[row]] }
