@@ -38,10 +38,79 @@ pub fn rows_colder_than(scarf: Scarf, yarn: Size) -> Size { scarf.rows.count(row
 // does the same for the sorted strand.
 pub data Stripe { yarn: Size, start: Size, sorted_start: Size, rows: Size }
 
+// The stripes lie end to end over the first so many rows, and each is in its rows' yarn.
+pub spec fn cover_rows(found: [Stripe], scarf: Scarf, rows: Size) -> Bool {
+  end_of(found, found.size) == rows and every at, stripe in found {
+    stripe.start == end_of(found, at)
+      and stripe.rows > 0
+      and stripe.start + stripe.rows <= rows
+      and every row in stripe.start..stripe.start + stripe.rows {
+        scarf.rows.get(row) == stripe.yarn
+      }
+  }
+}
+
+// Where the first so many stripes end.
+spec fn end_of(found: [Stripe], count: Size) -> Int {
+  if count == 0 { 0 } else { found[count - 1].start + found[count - 1].rows }
+}
+
+pub spec fn striped_rows(found: [Stripe], yarn: Size) -> Int {
+  found.sum(stripe => if stripe.yarn == yarn { stripe.rows } else { 0 })
+}
+
+// In the sorted strand, a stripe ends before the next of its yarn begins.
+pub spec fn keep_their_order(found: [Stripe]) -> Bool {
+  every later in 0..found.size {
+    every earlier in 0..later {
+      if found[earlier].yarn == found[later].yarn {
+        found[earlier].sorted_start + found[earlier].rows <= found[later].sorted_start
+      }
+    }
+  }
+}
+
 pub fn stripes(scarf: Scarf) -> List<Stripe> {
+  claim cover_rows(result, scarf, scarf.rows.size)
+
+  // A yarn's stripes add up to what its rows use.
+  claim every yarn in 0..scarf.yarns.size {
+    striped_rows(result, yarn) * scarf.gauge.row_length() == scarf.used(yarn)
+  }
+
+  // Once they're sorted, each is in its own yarn's stretch of the strand, and none overlaps
+  // another.
+  claim every stripe in result {
+    scarf.rows.count(yarn => yarn < stripe.yarn) <= stripe.sorted_start
+      and stripe.sorted_start + stripe.rows <= scarf.rows.count(yarn => yarn <= stripe.yarn)
+  }
+
+  claim keep_their_order(result)
+
   var found = List<Stripe>()
   var next_place = List.filled_by(scarf.yarns.size, yarn => rows_colder_than(scarf, yarn))
   for row, yarn in scarf.rows {
+    invariant cover_rows(found, scarf, row) and next_place.size == scarf.yarns.size
+    invariant every other in 0..scarf.yarns.size {
+      striped_rows(found, other) == rows_of(scarf.rows[..row], other)
+    }
+
+    invariant every other, place in next_place {
+      place == rows_colder_than(scarf, other) + rows_of(scarf.rows[..row], other)
+    }
+
+    invariant every stripe in found {
+      stripe.yarn < next_place.size
+        and rows_colder_than(scarf, stripe.yarn) <= stripe.sorted_start
+        and stripe.sorted_start + stripe.rows <= next_place[stripe.yarn]
+    }
+
+    invariant if found.last() is some(last) {
+      last.sorted_start + last.rows == next_place[last.yarn]
+    }
+
+    invariant keep_their_order(found)
+
     if found.last()?.yarn == yarn {
       found[found.size - 1].rows += 1
     } else {
@@ -49,6 +118,11 @@ pub fn stripes(scarf: Scarf) -> List<Stripe> {
     }
 
     next_place[yarn] += 1
+  }
+
+  prove every yarn in 0..scarf.yarns.size {
+    rows_colder_than(scarf, yarn) + rows_of(scarf.rows, yarn)
+      == scarf.rows.count(other => other <= yarn)
   }
 
   found
