@@ -6,6 +6,9 @@ import ./panels/gauge_panel { GaugePanel }
 import ./panels/pattern_panel { PatternPanel }
 import ./project
 import ./stage/stage { Stage }
+import ./stage/strokes { CanvasWords, Words }
+
+with Words = CanvasWords {}
 
 view Page() {
   <main class="light">

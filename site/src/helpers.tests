@@ -24,6 +24,12 @@ pub fn open_small_project() -> BrowserTab {
   tab
 }
 
+pub fn finished_scarf() -> BrowserTab {
+  tab = open_small_project()
+  tab.click("Show it finished")
+  tab
+}
+
 pub fn band_column(tab: BrowserTab, column: Int) -> List<Text> {
   tab.texts(css(".bands tbody tr > :nth-child({column})"))
 }

@@ -1,15 +1,10 @@
 import test_tabs { BrowserTab, css, wait }
-import ./helpers { caption, enter, open_small_project, row_colors, yarn_at }
+import ./helpers { caption, enter, finished_scarf, open_small_project, row_colors, yarn_at }
+import ./stage/geometry { Point }
 import ./stage/layout { wide }
 import ./stage/scene { strand_aside }
 
 with test_tabs
-
-fn finished_scarf() -> BrowserTab {
-  tab = open_small_project()
-  tab.click("Show it finished")
-  tab
-}
 
 // The yarn in the middle of each of the road's ten meters.
 fn road_colors(tab: BrowserTab) -> Text {
@@ -99,4 +94,19 @@ test "the road's marks move when the units change" {
   expect tab.color_at(css("canvas"), one_yard.x, one_yard.y).r == 255
   tab.click("yards")
   expect tab.color_at(css("canvas"), one_yard.x, one_yard.y).r < 220
+}
+
+fn has_ink(tab: BrowserTab, center: Point) -> Bool {
+  pixels =
+    List.filled_by(24, at => tab.color_at(css("canvas"), center.x - 12.0 + F64(at), center.y))
+  pixels.any(pixel => pixel.g < 140)
+}
+
+// words_page.tests reads what they say, and paints none of them.
+test "words leave ink on the canvas, and a tag's only once the strand is sorted" {
+  tab = finished_scarf()
+  (tag, ball_label) = (wide.road.point(0.85).moved(6.0, -29.0), Point(740.0, 590.0))
+  expect has_ink(tab, ball_label) and not has_ink(tab, tag)
+  tab.type("Progress", "3000")
+  expect has_ink(tab, ball_label) and has_ink(tab, tag)
 }

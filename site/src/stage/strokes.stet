@@ -68,12 +68,25 @@ pub table Lettering | font: Str                                        | color: 
   note              | "12px 'Helvetica Neue', Arial, sans-serif"       | faint_ink
 }
 
+// A test can't read words from pixels, so they go through this port, where it can listen.
+pub port Words {
+  paint(pen: Pen, text: Str, center: Point, max_width: F64)
+}
+
+pub data CanvasWords {}
+
+pub CanvasWords is Words {
+  fn paint(self, pen: Pen, text: Str, center: Point, max_width: F64) {
+    pen.fill_text(text, center.x, center.y, max_width: max_width)
+  }
+}
+
 pub fn write(pen: Pen, text: Str, center: Point, lettering: Lettering, max_width: F64 = 400.0) {
   pen.font = lettering.font
   pen.fill_style = lettering.color
   pen.text_align = :center
   pen.text_baseline = :middle
-  pen.fill_text(text, center.x, center.y, max_width: max_width)
+  Words.paint(pen, text, center, max_width)
 }
 
 // Draws with the origin at this point, and then puts the pen back as it was.

@@ -37,7 +37,9 @@ pub fn paint_winding(pen: Pen, scene: Scene) {
 
 // Tags each color's stretch with its length. One that would cover the last tag is left out.
 pub fn paint_tags(pen: Pen, scene: Scene) {
-  pen.global_alpha = eased(scene.position, sorted - 0.35, sorted - 0.25)
+  opacity = eased(scene.position, sorted - 0.35, sorted - 0.25)
+  if opacity == 0.0 { return }
+  pen.global_alpha = opacity
   var last_tag = Point(0.0, 0.0)
   for at, yarn in scene.scarf.yarns {
     (from, to) = scene.stretch_of(at)
