@@ -209,7 +209,12 @@ fn fill_gaps(known: [Temperature?], first: Date) -> Year {
   year
 }
 
-fn days_after(date: Date, days: Int) -> Date { Date.from_day_number(date.day_number() + days) }
+fn days_after(date: Date, days: Int) -> Date {
+  claim time.days_between(date, result) == days
+
+  proof time.date_round_trip_from_day(date.day_number() + days)
+  Date.from_day_number(date.day_number() + days)
+}
 
 const months: List<Text> = [
   "Jan", "Feb", "Mar", "Apr", "May", "Jun", "Jul", "Aug", "Sep", "Oct", "Nov", "Dec",

@@ -10,8 +10,15 @@ pub table Units | long: Str | long_size: Int | short: Str | short_size: Int {
 
 // Writes a length to the nearest tenth, as in "41.3 m".
 pub fn Units.show(self, length: Size) -> Text {
-  tenths = (length * 10 + @long_size / 2) / @long_size
+  tenths = @nearest_tenths(length)
   "{(tenths / 10).with_commas()}.{tenths % 10} {@long}"
+}
+
+fn Units.nearest_tenths(self, length: Size) -> Int {
+  spec tenth = if self == :meters { 100_000 } else { 91_440 }
+  claim -tenth < 2 * (result * tenth - length) <= tenth
+
+  (length * 10 + @long_size / 2) / @long_size
 }
 
 // An amount is the number in a field, in some unit.

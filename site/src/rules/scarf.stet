@@ -39,6 +39,8 @@ pub fn plan(days: [Temperature], yarns: [Yarn], gauge: Gauge, spread: Spread) ->
       and every at, yarn in yarns { rows_of(scarf.rows, at) <= gauge.supply(yarn) }
   }
 
+  claim terminates
+
   if days.is_empty() { return none }
   supplies = gauge.supplies(yarns)
   edges = try bands.choose(days, supplies, wishes.propose(spread, days, supplies))

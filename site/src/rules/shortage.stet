@@ -51,6 +51,8 @@ pub fn cheapest_top_up(days: [Temperature], yarns: [Yarn], gauge: Gauge, unit: U
     }
   }
 
+  claim terminates
+
   var options = List<TopUp>()
   for yarn in 0..yarns.size {
     invariant every other: TopUp {
