@@ -88,3 +88,9 @@ test "a log with the names of months is knitted by its dates" {
   )
   expect band_column(tab, 1).is_empty()
 }
+
+test "readings that span more than a year are refused, and the page says how long they are" {
+  tab = open_small_project()
+  tab.type("Daily readings", "2026-01-01 4\n2027-01-02 5")
+  expect tab.is_visible("These readings span 367 days. A scarf holds up to 366.")
+}

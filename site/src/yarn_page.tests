@@ -54,3 +54,17 @@ test "a yarn can be moved to a colder place" {
   for key in ["space", "up", "space"] { tab.press(key) }
   expect band_column(tab, 1) == ["Blue", "Red", "Green"]
 }
+
+test "a row has from 4 to 200 stitches" {
+  tab = open_small_project()
+  for (typed, meters) in [("4", "0.4"), ("3", "0.4"), ("200", "20"), ("201", "20")] {
+    enter(tab, "Stitches in a row", typed)
+    expect tab.is_visible("A row takes {meters} m.")
+  }
+}
+
+test "up to 16 yarns can be added" {
+  tab = open_small_project()
+  for _ in 3..16 { tab.click("Add a yarn") }
+  expect band_column(tab, 1).size == 16 and not tab.is_visible("Add a yarn")
+}

@@ -119,6 +119,15 @@ test "a month with no day is only a label" {
   expect days_in("January\n3 4 5") == [30, 40, 50]
 }
 
+test "under a title of Month alone, the number after a month is its reading" {
+  expect days_in("Month High Low\nJan 3 1\nJan 5 2") == [30, 50]
+}
+
+test "a Day column that counts through the year isn't a day of the month, or a reading" {
+  expect days_in("Month,Day,Max\n2,32,4\n2,33,6") == [40, 60]
+  expect days_in("Month,Day,Max\n1,31,2\n2,32,4\n2,33,6") == [20, 40, 60]
+}
+
 type Step = repeat | next | skip_one | skip_two_weeks
 type Steps = List<Step> where it.size <= 24
 
