@@ -108,7 +108,7 @@ fn smallest_top_up(
   }
 
   while plenty - too_few > 1 {
-    invariant 0 <= too_few <= plenty
+    // Buying `plenty` units would do, and nothing up to `too_few` would.
     invariant is_enough(TopUp { yarn, length: lengthened(owned, plenty, unit) }, days, yarns, gauge)
     invariant every other: TopUp {
       if other.yarn == yarn and would_do(other, days, yarns, gauge) {

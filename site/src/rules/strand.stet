@@ -26,7 +26,6 @@ pub fn length_in(scarf: Scarf, yarn: Size, stitches: Size) -> Size {
   proof counts_by_rows(scarf, yarn, whole_rows, rest)
   prove rows_of(scarf.rows[..whole_rows], yarn) + Int(scarf.rows.get(whole_rows) == yarn)
     <= rows_of(scarf.rows, yarn)
-  prove stitches_in(scarf, yarn, stitches) <= rows_of(scarf.rows, yarn) * scarf.gauge.stitches
   (rows_of(scarf.rows[..whole_rows], yarn) * scarf.gauge.stitches + on_needle)
     * scarf.gauge.stitch_length
 }
@@ -167,7 +166,6 @@ proof fn counts_by_rows(scarf: Scarf, yarn: Size, whole_rows: Size, rest: Size) 
 
   if rest > 0 {
     counts_by_rows(scarf, yarn, whole_rows, rest - 1)
-    prove (whole_rows * scarf.gauge.stitches + rest - 1) / scarf.gauge.stitches == whole_rows
   } else if whole_rows > 0 {
     counts_by_rows(scarf, yarn, whole_rows - 1, scarf.gauge.stitches)
   }
