@@ -110,3 +110,11 @@ test "words leave ink on the canvas, and a tag's only once the strand is sorted"
   tab.type("Progress", "3000")
   expect has_ink(tab, ball_label) and has_ink(tab, tag)
 }
+
+test "the road's numbers stand at whole meters from its start" {
+  tab = finished_scarf()
+  enter(tab, "Yarn per stitch", "10.5")
+  for (meters, is_numbered) in [(1.0, true), (1.5, false), (9.5, false), (10.0, true)] {
+    expect has_ink(tab, wide.road.point(meters / 10.5, aside: -5.5)) == is_numbered
+  }
+}
