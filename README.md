@@ -21,26 +21,69 @@ and it has only been tried in Chromium.
 
 ## The rules
 
-These are **proved**, for any days, yarns and gauge. The first three are claims on the type `Scarf`,
-in site/src/rules/scarf.stet.
+Each listed rule is **proved**, for any days, yarns and gauge, and the words under a list say where
+its proofs stop. Unless it says otherwise, a proof is about calls that don't panic.
+
+### The scarf
+
+The first three are claims on the type `Scarf`, in site/src/rules/scarf.stet.
 
 - Every day that was read gets exactly one row, in the yarn whose band its temperature is in.
 - A warmer day never gets a colder color, and days of the same temperature get the same color.
 - No yarn's rows take more than its length. Nor does planning use the part that's held back.
 - A year is refused for want of yarn only if no choice of rows could keep those rules.
-- A purchase or a narrower scarf that's suggested does cover the year. That's checked each time,
-  before it's offered. That it's the smallest change is only tested.
-- When dated readings are put on the calendar, none is lost or moved to another day.
-- A date with no year that's accepted keeps its month and day, and is placed from the first date to
-  just before that comes round again. Finding that first date, choosing a leap or a common year, and
-  refusing a step back are only tested.
+- Planning always ends.
 
-These are **only tested**: reading the pasted text, counting the days between dates, filling gaps,
-converting yards, how even the bands are, that planning ends without a panic, and all that's drawn,
-listed, saved or downloaded. So it's tests, on drawn tables and logs, that show that every day in a
-paste gets one row, and that no part of a date is knitted. The page tests read the scarf's rows and
-the road's strand back from the canvas. Words on the canvas aren't read back, though the figures
-behind them are tested.
+That it ends without a panic, and how even the bands are, is only tested.
+
+### When the yarn is short
+
+- A purchase or a narrower scarf that's suggested does cover the year.
+- If any narrower scarf would do, the widest is suggested.
+- If more of any one yarn would do, a purchase is suggested, and none would take fewer whole meters
+  or yards.
+
+Showing these as buttons, and what pressing one does, is only tested. The page doesn't look for a
+remedy that changes two things, such as a little more of two yarns.
+
+### The readings
+
+- Each dated line's reading is in the year that's knitted, unchanged and on its own day. Where lines
+  have no dates and a day each, their readings are the year, in order. A year has 1 to 366 days.
+- A dated year runs from its first reading to its last. Just the days with no reading are marked as
+  estimates, and each is within a tenth of a degree of the line between the readings around it.
+- Once their lines have been read, dated readings are refused only if there are none, they span over
+  366 days, a day has two that differ, or a gap is over 14 days. Those are always refused, and this
+  step never panics.
+- A date with no year that's accepted keeps its month and day, and is placed from the first date to
+  just before that comes round again.
+
+These start from a line's cells and its written date, and end at the list of days. Splitting the
+text, telling headings from readings, choosing the column, and reading a cell as a date, a gap or a
+temperature are only tested. So are lists with many days to a line, and handing the days to the
+planner. For dates with no year, so are finding the first, choosing a leap or a common year, and
+refusing a step back. It's tests, on drawn tables and logs, that show that every day in a paste gets
+one row, and that no part of a date is knitted.
+
+### The strand
+
+- At any stitch, a yarn's length in the scarf is that of its stitches so far, and the yarns' lengths
+  add up to all that's been knitted. At the last stitch, each is what that yarn's rows use.
+- What a yarn uses and what's left over add up to its length.
+- The stripes lie end to end over all the rows, each in its rows' yarn, and a yarn's stripes add up
+  to what it uses. Sorted, they lie in their own yarn's stretch, from cold to warm, with no overlap.
+- A length such as `41.3 m` is rounded to the nearest tenth of a meter or a yard.
+
+These stop at whole stitches and rows. Turning the show's position into a stitch, the lengths on the
+road and in the balls, places along the road, and converting a length that's typed are only tested.
+
+### The page
+
+All that's drawn, listed, saved or downloaded is **only tested**. The page tests read the scarf's
+rows and the road's strand back from the canvas's pixels. They read its words, and where each is
+written, through the port `Words`: the balls' labels, the lengths by color, the hoop's label, the
+road's numbers and the months. Pixels show that a label, a tag and the road's numbers leave ink in
+their places. No test shows that a word is legible, or that nothing covers it.
 
 ## Where the brief was silent
 
@@ -75,6 +118,7 @@ behind them are tested.
 - A gap of up to 14 days is estimated from the days on either side, and marked. A longer gap, a day
   with two different readings, or a line that can't be read is refused. Lines above the first
   reading are taken for headings, and the page says how many.
+- A yarn can be up to 100 km long. A purchase whose last meter or yard would pass that stops there.
 - You can add up to 16 yarns, and a row has 4 to 200 stitches. The sample weather is made up.
 
 ## The code
