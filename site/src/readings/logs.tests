@@ -190,3 +190,12 @@ test "a day isn't given the reading of another on its line" (first: DayNumber) {
 
   expect message == "Line 1 has a second date. Put each day on a line of its own."
 }
+
+fn refusal(text: Str) -> Text {
+  "{days_in(text).size} rows" catch problem { problem.message() }
+}
+
+test "20°C isn't knitted as colder than 38°F" {
+  expect refusal("Jan 1 38°F\nJan 2 20°C")
+    == "Line 2 changes between °C and °F. Give every reading in the same scale."
+}
