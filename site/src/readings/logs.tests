@@ -199,3 +199,25 @@ test "20°C isn't knitted as colder than 38°F" {
   expect refusal("Jan 1 38°F\nJan 2 20°C")
     == "Line 2 changes between °C and °F. Give every reading in the same scale."
 }
+
+const scales: List<(Text, Text)> = [
+  ("c", "f"), ("C", "F"), (" C", " F"), ("°C", "°F"), (" °c", " °f"), ("° C", "° F"), ("ºC", "ºF"),
+  ("℃", "℉"),
+]
+
+test "readings are knitted together just when they're in one scale" (days: Days, spelling: u8) {
+  (celsius, fahrenheit) = scales[Int(spelling) % scales.size]
+  (label, between) = each(("", "\n"), ("", " "), ("", ", "), ("Jan # ", "\n"), ("2025-01-#,", "\n"))
+  entries = List.filled_by(days.size, at => {
+    "{label.replace("#", "{at + 2}")}{written(days[at])}{celsius}"
+  })
+
+  text = "{label.replace("#", "1")}7.5?{between}{entries.join(between)}"
+  expect refusal(text.replace("?", fahrenheit)).contains("changes between °C and °F")
+  expect days_in(text.replace("?", celsius)) == [75] + days
+}
+
+test "each column can have its own scale" {
+  pasted = Pasted("2025-01-01, 41°F, 5°C\n2025-01-02, 50, 10°C")
+  expect pasted.year().days == [410, 500] and pasted.year(chosen: 2).days == [50, 100]
+}
