@@ -92,7 +92,8 @@ their places. No test shows that a word is legible, or that nothing covers it.
 - Days of one temperature can't be split between yarns. So there can be enough yarn in all and still
   no bands that fit, and the page explains that.
 - Readings are in °C or °F, from −150 to 150, and are rounded to a tenth before the rules apply.
-  The unit can be left out, or written as in `3°C`, `3c`, `34º` or `34℉`.
+  The unit can be left out, or written as in `3°C`, `3c`, `34º` or `34℉`. Readings that name both
+  scales are refused.
 - Under a heading with a title for each column, one of which names a temperature, each line is one
   day. A phrase such as `Daily high temperatures` isn't taken for titles. Otherwise, numbers that are
   all on one line, or come a week or more to a line, are each a day.

@@ -34,6 +34,19 @@ pub fn Line.has_number(self) -> Bool {
   false
 }
 
+pub type Scale = celsius | fahrenheit
+
+// The scale that's written after a reading, if any is.
+pub fn Line.scale_at(self, position: Size) -> Scale? {
+  (cell, next) = (@cell(position), @cell(position + 1))
+  if not is_number(cell) { return none }
+  match if @is_spaced and is_unit(next) { next[..] } else { cell.last_bytes(1) } {
+    "C" | "c" => :celsius
+    "F" | "f" => :fahrenheit
+    else => none
+  }
+}
+
 // Where the date's cells start and end.
 pub fn Line.date_cells(self) -> (Size, Size)? {
   if @named_date is some(date) { return (date.start, date.end) }
@@ -84,22 +97,33 @@ const respellings: List<(Text, Text)> = [
   ("−", "-"),
   ("–", "-"),
   ("º", "°"),
-  ("℃", ""),
-  ("℉", ""),
-  ("°C", ""),
-  ("°F", ""),
-  ("°c", ""),
-  ("°f", ""),
-  ("°", ""),
-  (" ()", ""),
-  ("()", ""),
+  ("℃", "°c"),
+  ("℉", "°f"),
+  ("°C", "°c"),
+  ("°F", "°f"),
 ]
 
 fn respell(pasted: Str) -> Text {
   var text: Text = pasted
   for (from, to) in respellings { text = text.replace(from, to) }
+  for letter in ["c", "f"] { text = shorten_unit(text, letter) }
+  for mark in ["°", " ()", "()"] { text = text.replace(mark, "") }
   text
 }
+
+// A reading keeps its scale, so "3 °c" becomes "3c". Anywhere else, as in a title, that's dropped.
+fn shorten_unit(text: Str, letter: Str) -> Text {
+  parts = text.split_text("°{letter}")
+  var short = ""
+  for part in parts[..parts.size - 1] {
+    bare = part.trim_end_chars(spaces)
+    short.add(if bare.bytes.last() is some('0'..='9') { "{bare}{letter}" } else { "{part}" })
+  }
+
+  short + parts[parts.size - 1]
+}
+
+const spaces = ascii_set(" ")
 
 // "3,5" is one number if every comma inside a word could be a decimal mark. But "9,3", "10,14" and
 // so on, which count up, are days' numbers and their readings.

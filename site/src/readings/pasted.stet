@@ -2,7 +2,9 @@
 // weather service's CSV.
 import ../rules/temperature { Temperature }
 import ./calendar { on_calendar, steps_back }
-import ./cells { Line, is_gap, is_high_and_low, is_number, is_unit, split_lines, temperature_in }
+import ./cells {
+  Line, Scale, is_gap, is_high_and_low, is_number, is_unit, split_lines, temperature_in,
+}
 import ./dated_lines
 import ./dates { WrittenDate, looks_like_date }
 import ./problem { Problem }
@@ -137,11 +139,26 @@ pub fn Pasted.year(self, chosen: Size? = none) -> Year {
   }
 
   column = @column(chosen)
+  @check_scales(column)
   if not @dates.is_empty() { return @dated_year(column) }
   days = if @is_plain_list() { @every_number() } else { @one_on_each_line(column) }
   if days.is_empty() { fail Problem.no_readings }
   if days.size > longest_year { fail Problem.too_many_days(days.size) }
   Year { days }
+}
+
+// The bands compare bare numbers, by which 20°C would be colder than 38°F.
+fn Pasted.check_scales(self, column: Size) {
+  is_list = @is_plain_list()
+  var earlier: Scale? = none
+  for line in @lines {
+    for position in 0..line.cells.size {
+      if position != column and not is_list { continue }
+      scale = line.scale_at(position) else continue
+      if earlier is some(other) and other != scale { fail Problem.second_scale(line.number) }
+      earlier = scale
+    }
+  }
 }
 
 // Outside a table, every cell is a reading if the numbers are all on one line, or come a week or

@@ -12,6 +12,7 @@ pub type Problem =
   | too_many_days(count: Int)
   | second_date(line: Int)
   | steps_back(line: Int)
+  | second_scale(line: Int)
   // A problem with dates that were written with no year.
   | yearless(problem: Problem)
 
@@ -30,6 +31,7 @@ pub fn Problem.message(self, has_years: Bool = true) -> Text {
     :second_date(line) => "Line {line} has a second date. Put each day on a line of its own."
     :steps_back(line) =>
       "Line {line} steps back. Dates with no year have to run forward, for one year at most."
+    :second_scale(line) => "Line {line} changes between °C and °F. Give every reading in the same scale."
     :yearless(problem) => problem.message(has_years: false)
   }
 }
