@@ -98,3 +98,8 @@ test "a line with no real date in its columns is refused" {
 test "a date in the readings' column is quoted once" {
   expect rows_in("34 Jan 1\n29 Jan 2").starts_with("Line 2 has “29 Jan”,")
 }
+
+test "the days above the first full date aren't skipped as headings" {
+  expect rows_in("12/30, 34\n12/31, 41\n1/1/2026, 29").starts_with("Line 1 needs a real date")
+  expect rows_in("Jan 1 34\nJan 2 41\nFri 2025-01-03 29") == "Jan 1 34°, Jan 2 41°, Jan 3 29°"
+}
