@@ -221,3 +221,27 @@ test "each column can have its own scale" {
   pasted = Pasted("2025-01-01, 41°F, 5°C\n2025-01-02, 50, 10°C")
   expect pasted.year().days == [410, 500] and pasted.year(chosen: 2).days == [50, 100]
 }
+
+test "a line with a reading is never a heading, whatever its date is like" (
+  first: DayNumber,
+  days: Days,
+) {
+  (spelling, is_date) = each(
+    ("", false),
+    ("%-d|", false),
+    ("%-m/%-d|", false),
+    ("%Y-%m-O|", false),
+    ("%a|%b %-d|", true),
+    ("Boston|%b %-d|", true),
+  )
+  heading = each("", "Station 12\n", "2025|Boston\n", "52.5|13.4\nBoston\n")
+  top = List.filled_by(days.size, at => "{spell(first + at, spelling)}{written(days[at])}\n")
+  rest = "{if spelling.starts_with("Boston") { "Boston|MA|" } else { "" }}{log_of([first + days.size], "%Y-%m-%d")}"
+  pasted = Pasted("{heading}{top.join("")}{rest}".replace("|", each(" ", ", ", "\t")))
+  expect pasted.headings.size == heading.lines().size
+  if is_date {
+    expect pasted.year().days == days + [0]
+  } else {
+    expect pasted.year() fails Problem.bad_date(_)
+  }
+}
