@@ -118,7 +118,8 @@ their places. No test shows that a word is legible, or that nothing covers it.
 - Part of a year is knitted as it is, and more than 366 days are refused.
 - A gap of up to 14 days is estimated from the days on either side, and marked. A longer gap, a day
   with two different readings, or a line that can't be read is refused. Lines above the first
-  reading are taken for headings, and the page says how many.
+  reading are taken for headings, and the page says how many. But numbers right above the first
+  date are taken for a day that lacks one.
 - A yarn can be up to 100 km long. A purchase whose last meter or yard would pass that stops there.
 - You can add up to 16 yarns, and a row has 4 to 200 stitches. The sample weather is made up.
 

@@ -34,6 +34,14 @@ pub fn Line.has_number(self) -> Bool {
   false
 }
 
+pub fn Line.has_temperature(self) -> Bool {
+  for position in 0..@cells.size {
+    if temperature_in(@cell(position)) is not none { return true }
+  }
+
+  false
+}
+
 pub type Scale = celsius | fahrenheit
 
 // The scale that's written after a reading, if any is.
@@ -198,6 +206,10 @@ pub fn number_in(cell: Str) -> F64? {
 }
 
 pub fn is_number(cell: Str) -> Bool { number_in(cell) is not none }
+
+pub fn starts_like_number(cell: Str) -> Bool {
+  cell.trim_prefix("-").bytes.first() is some('0'..='9')
+}
 
 pub fn is_high_and_low(cell: Str) -> Bool {
   (high, some(low)) = cell.cut('/') else return false

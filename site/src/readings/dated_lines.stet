@@ -1,28 +1,29 @@
 // Settles, from the whole paste, what one line can't say about its date.
 import ./calendar { new_years_between, on_calendar }
-import ./cells { Line, is_number }
+import ./cells { Line, is_number, starts_like_number }
 import ./dates { WrittenDate, date_in, likelier_order, looks_like_date }
 import ./named_dates { named_date_in, with_century }
 import ./titles { Titles, titles_month_alone }
 import ./year { longest_gap }
 
-// The headings end at the first date in numbers, or else at the first number. A heading may mention
-// a date such as Jan 9, but a line that has one in the dates' column is a day.
+// The headings end at the first date in numbers, or else at the first number, unless the lines just
+// above that are days too.
 pub fn count_headings(lines: [Line]) -> Size {
   var start = lines.find_where(line => line.cells.any(looks_like_date))
     else lines.find_where(line => line.has_number())
     else lines.find_last_where(line => line.named_date is not none)
     else return 0
   (column, _) = lines[start].date_cells() else return start
-  while start > 0 and lines[start - 1].named_date is some(date) {
-    if not date.is_alone or date.start != column or date.span() == lines[start - 1].cells.size {
-      break
-    }
-
-    start -= 1
-  }
-
+  while start > 0 and is_a_day(lines[start - 1], column) { start -= 1 }
   start
+}
+
+// A heading may mention a number, or a date such as Jan 9. A day has a reading after a number or a
+// date, or else has its date in the dates' column.
+fn is_a_day(line: Line, date_column: Size) -> Bool {
+  date = line.named_date else return starts_like_number(line.cell(0)) and line.has_temperature()
+  date.is_alone
+    and (is_number(line.cell(date.end)) or date.start == date_column and date.span() < line.cells.size)
 }
 
 // Once a line has a date, they all need one. But other languages share some of the months' names,

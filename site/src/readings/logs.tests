@@ -234,9 +234,10 @@ test "a line with a reading is never a heading, whatever its date is like" (
     ("%a|%b %-d|", true),
     ("Boston|%b %-d|", true),
   )
-  heading = each("", "Station 12\n", "2025|Boston\n", "52.5|13.4\nBoston\n")
+  heading =
+    each("", "Station 12\n", "2025|Boston\n", "Kept since Jan 1 at 7 am\n", "52.5|13.4\nBoston\n")
   top = List.filled_by(days.size, at => "{spell(first + at, spelling)}{written(days[at])}\n")
-  rest = "{if spelling.starts_with("Boston") { "Boston|MA|" } else { "" }}{log_of([first + days.size], "%Y-%m-%d")}"
+  rest = "{if spelling.starts_with("Boston") { "Boston|" } else { "" }}{log_of([first + days.size], "%Y-%m-%d")}"
   pasted = Pasted("{heading}{top.join("")}{rest}".replace("|", each(" ", ", ", "\t")))
   expect pasted.headings.size == heading.lines().size
   if is_date {
