@@ -103,3 +103,12 @@ test "the days above the first full date aren't skipped as headings" {
   expect rows_in("12/30, 34\n12/31, 41\n1/1/2026, 29").starts_with("Line 1 needs a real date")
   expect rows_in("Jan 1 34\nJan 2 41\nFri 2025-01-03 29") == "Jan 1 34°, Jan 2 41°, Jan 3 29°"
 }
+
+test "a stray separator doesn't turn a reading into an estimate" {
+  text = each(
+    "Jan 1, 3\nJan 2, 9\t\nJan 3, 2",
+    "Jan 1 3\nJan 2 9,\nJan 3 2",
+    "Date,High,Notes\n2025-01-01,3,cold; windy\n2025-01-02,9,mild\n2025-01-03,2,snow",
+  )
+  expect rows_in(text) == "Jan 1 3°, Jan 2 9°, Jan 3 2°"
+}
