@@ -246,3 +246,30 @@ test "a line with a reading is never a heading, whatever its date is like" (
     expect pasted.year() fails Problem.bad_date(_)
   }
 }
+
+test "whatever follows a line's reading, that reading is knitted" (
+  first: DayNumber,
+  days: Days,
+  spelling: u8,
+  odd_line: u8,
+) {
+  separator = each(" ", ",", ", ", ";", "\t")
+  ending = match separator {
+    " " => each(",", ";", "\t", ", \t")
+    "," | ", " => each(",", ";", "\t", ",cold; wet", `,"cold; wet"`, ",cold\twet")
+    else => each("|", "\t", "|cold, wet")
+  }
+
+  all: List<Temperature> = [35] + days + [-20]
+  lines = List.filled_by(all.size, at => {
+    date = spell(first + at, spellings[Int(spelling) % spellings.size])
+    "{date}|{written(all[at])}{if at == Int(odd_line) % all.size { ending } else { "" }}"
+  })
+
+  expect days_in(lines.join("\n").replace("|", separator)) == all
+}
+
+test "a date's year isn't knitted when the reading after it is blank" {
+  text = "1 Jan 25|3\n2 Jan 25|\n3 Jan 25|\n4 Jan 25|\n5 Jan 25|7"
+  expect days_in(text.replace("|", each(", ", ";", "\t"))) == [30, 40, 50, 60, 70]
+}
