@@ -34,12 +34,9 @@ pub fn Line.has_number(self) -> Bool {
   false
 }
 
+// It may share its cell with other words.
 pub fn Line.has_temperature(self) -> Bool {
-  for position in 0..@cells.size {
-    if temperature_in(@cell(position)) is not none { return true }
-  }
-
-  false
+  @cells.flat_map(words_of).any(word => temperature_in(word) is not none)
 }
 
 pub type Scale = celsius | fahrenheit
@@ -90,13 +87,10 @@ pub fn Line.width(self) -> Int {
 pub fn split_lines(pasted: Str) -> List<Line> {
   text = respell(pasted)
   is_comma_decimal = has_decimal_commas(text)
-  var lines = List<Line>()
-  for at, written in text.lines() {
-    line = split_line(at + 1, if is_comma_decimal { with_decimal_points(written) } else { written })
-    if line.width() > 0 { lines.push(line) }
-  }
-
-  lines
+  written = text.lines().map(line => if is_comma_decimal { with_decimal_points(line) } else { "{line}" })
+  var lines = List.filled_by(written.size, at => split_line(at + 1, written[at], separator_in(written[at])))
+  pass_over_strays(edit lines, written)
+  lines.filter(line => line.width() > 0)
 }
 
 const respellings: List<(Text, Text)> = [
@@ -176,8 +170,35 @@ fn with_decimal_points(line: Str) -> Text {
 
 const separators: List<csv.Separator> = ['\t', ';', ',']
 
-fn split_line(number: Int, text: Str) -> Line {
-  if separators.first_where(mark => text.has(mark)) is some(separator) {
+const strays = ascii_set("\t;, ")
+
+// One outside quotes comes first. With none, it's spaces that divide the cells.
+fn separator_in(text: Str) -> csv.Separator? {
+  unquoted = text.split('"').list().chunks(2).map(pair => pair[0]).join("")
+  separators.first_where(mark => unquoted.has(mark)) else separators.first_where(mark => text.has(mark))
+}
+
+// A separator at the end of a line, or in a note, can hide its reading. So a line with no number is
+// tried again, with the separator that most of the readings have.
+fn pass_over_strays(edit lines: List<Line>, written: [Text]) {
+  var uses = Map<csv.Separator?, Int>()
+  for at, line in lines {
+    mark = if line.is_spaced { none } else { separator_in(written[at]) }
+    if line.has_number() { uses.get_or_insert(mark, 0) += 1 }
+  }
+
+  usual = uses.keys().max_by(mark => uses[mark]) else return
+  for at, text in written {
+    if lines[at].has_number() or separator_in(text) == usual { continue }
+    bare = text.trim_end_chars(strays)
+    again = split_line(at + 1, bare, usual else separator_in(bare))
+    is_day = again.date_cells() is not none or temperature_in(again.cell(0)) is not none
+    if is_day and again.has_number() { lines[at] = again }
+  }
+}
+
+fn split_line(number: Int, text: Str, mark: csv.Separator?) -> Line {
+  if mark is some(separator) {
     line = Line(number, split_at(text, separator))
 
     // In "January 9, 2025 34" the comma is only the date's.
