@@ -117,3 +117,11 @@ test "a note after a comma doesn't make a heading of a day, or a day of a headin
   expect rows_in("2025-01-01 34, sunny\n2025-01-02 41").starts_with("Line 1 needs a real date")
   expect rows_in("{each("Station 12,", "Boston, MA 2025")}\nJan 1 34") == "Jan 1 34°"
 }
+
+test "a table with two months side by side isn't knitted by half" {
+  text = each(
+    "2025-01-01,34,2025-07-01,80\n2025-01-02,41,2025-07-02,82",
+    "Date,High,Date,High\nJan 1,34,Feb 1,40\nJan 2,41,Feb 2,42",
+  )
+  expect rows_in(text).contains("has a second date")
+}
