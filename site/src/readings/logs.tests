@@ -181,6 +181,28 @@ test "a year with no number ends before its first date comes round again" {
   expect days_in(log_of(days, "%b %-d").replace("|", " ")) fails Problem.steps_back(366 | 367)
 }
 
+test "no day is left out for sharing a line, whichever column is picked" (
+  first: DayNumber,
+  chosen: u8,
+) {
+  spelling = spellings[each(0..spellings.size)]
+  heading = each("", "Date|High|Date|High\n")
+  text = "{heading}{spell(first, spelling)}|34|{spell(first + each(1, 181), spelling)}|41"
+  pasted = Pasted(text.replace("|", each(" ", ", ", "\t")))
+  expect pasted.year(chosen: Int(chosen) % 8) fails Problem.second_date(_)
+}
+
+test "a day can have other dates among its details" {
+  text = each(
+    "2025-01-01,34,2025-01-01T07:12,0.5",
+    "2025-01-01,2025-01-02,34",
+    "2025-01-01,34,2025-01-02T06:00",
+    "Date,High,Record set,Record\n2025-01-01,34,1998-01-01,61",
+    "Date High Notes\nJan 1 34 may snow 2 in",
+  )
+  expect days_in(text) == [340]
+}
+
 test "a day isn't given the reading of another on its line" (first: DayNumber) {
   spelling = spellings_without_year[each(0..spellings_without_year.size)]
   text = "{spell(first, spelling)}|34|{spell(first + 1, spelling)}|41"
