@@ -117,7 +117,7 @@ their places. No test shows that a word is legible, or that nothing covers it.
   English, as in `30 Apr` and `1 Mai`, the days have to count up one by one.
 - Part of a year is knitted as it is, and more than 366 days are refused.
 - A gap of up to 14 days is estimated from the days on either side, and marked. A longer gap, a day
-  with two different readings, or a line that can't be read is refused. Lines above the first
+  with two different readings, a line with two dated days, or a line that can't be read is refused. Lines above the first
   reading are taken for headings, and the page says how many. But numbers right above the first
   date are taken for a day that lacks one.
 - A yarn can be up to 100 km long. A purchase whose last meter or yard would pass that stops there.

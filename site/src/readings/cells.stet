@@ -1,7 +1,7 @@
 // Splits pasted text into cells, and reads the numbers in them.
 import csv
 import ../rules/temperature { Temperature }
-import ./dates { looks_like_date }
+import ./dates { date_in, looks_like_date }
 import ./named_dates { NamedDate, named_date_in }
 
 pub data Line {
@@ -65,6 +65,17 @@ pub fn Line.is_another_days(self, position: Size) -> Bool {
   end < position < @cells.size
     and is_number(@cell(end))
     and named_date_in(@cells[end..=position]) is not none
+}
+
+// Where a later date starts, if one stands between two numbers, as in "Jan 1, 34, Jan 2, 41". A time
+// on the line's own day, such as its sunrise, doesn't count.
+pub fn Line.second_date(self) -> Size? {
+  (own, own_end) = try @date_cells()
+  from = own_end + (try @cells[own_end..].find_where(is_number)) + 1
+  rest = Line(@number, @cells[from..])
+  (start, end) = try rest.date_cells()
+  is_same_day = looks_like_date(@cell(own)) and date_in(@cell(own), :day_first) == date_in(rest.cell(start), :day_first)
+  if is_same_day or not is_number(rest.cell(end)) { none } else { from + start }
 }
 
 // Stretches or shrinks the date, so that what follows "9-Jan" lines up with what follows "Jan 9".

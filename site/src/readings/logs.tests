@@ -188,8 +188,14 @@ test "no day is left out for sharing a line, whichever column is picked" (
   spelling = spellings[each(0..spellings.size)]
   heading = each("", "Date|High|Date|High\n")
   text = "{heading}{spell(first, spelling)}|34|{spell(first + each(1, 181), spelling)}|41"
-  pasted = Pasted(text.replace("|", each(" ", ", ", "\t")))
-  expect pasted.year(chosen: Int(chosen) % 8) fails Problem.second_date(_)
+  separator = each(" ", ", ", "\t")
+  (pasted, column) = (Pasted(text.replace("|", separator)), Int(chosen) % 8)
+  if separator == " " and spelling.has(',') {
+    // The line is cut at the dates' own commas, which leaves no number.
+    expect pasted.year(chosen: column) fails Problem.bad_temperature(_, _)
+  } else {
+    expect pasted.year(chosen: column) fails Problem.second_date(_)
+  }
 }
 
 test "a day can have other dates among its details" {

@@ -217,7 +217,7 @@ fn Pasted.dated_year(self, column: Size) -> Year {
       fail Problem.steps_back(line.number)
     }
 
-    if line.is_another_days(column) { fail Problem.second_date(line.number) }
+    if line.is_another_days(column) or @has_two_days(line) { fail Problem.second_date(line.number) }
     if is_gap(line.cell(column)) { continue }
     readings.push(Reading { line: line.number, date, temperature: temperature_at(line, column) })
   }
@@ -225,6 +225,12 @@ fn Pasted.dated_year(self, column: Size) -> Year {
   from_readings(readings) catch problem {
     fail if is_yearless { Problem.yearless(problem) } else { problem }
   }
+}
+
+// A second date under a title of its own, such as "Record set", is only a detail of the first day.
+fn Pasted.has_two_days(self, line: Line) -> Bool {
+  start = line.second_date() else return false
+  not @titles.is_table or @titles.is_date_part(start)
 }
 
 fn temperature_at(line: Line, position: Size) -> Temperature {
