@@ -1,6 +1,7 @@
 // Tables with a heading, and the plain lists that could be taken for them.
 import ../rules/temperature { Temperature }
 import ./pasted { Pasted }
+import ./problem { Problem }
 
 fn days_in(text: Str) -> List<Temperature> { Pasted(text).year().days }
 
@@ -121,4 +122,17 @@ test "a date's columns can't be picked, even by a choice left from an earlier pa
 
 test "beside Night, Day is a reading" {
   expect days_in("Date,Day,Night\n2025-01-01,5,-2\n2025-01-02,7,1") == [50, 70]
+}
+
+test "the rain isn't knitted because the first day's line is short" {
+  expect days_in("Date,Rain,High\n2025-01-01\n2025-01-02,0,41\n2025-01-03,0.1,29") == [410, 290]
+}
+
+test "the year isn't knitted because a reading is missing" {
+  expect days_in("9 Jan 25 34\n10 Jan 25 M\n11 Jan 25 40") == [340, 370, 400]
+}
+
+test "neither the rain nor the day's number is knitted because the readings can't be read" {
+  expect days_in("Date,High,Rain\n2025-01-01,34 deg,0") fails Problem.bad_temperature(2, "34 deg")
+  expect days_in("1 34deg\n2 41deg") fails Problem.bad_temperature(1, "34deg")
 }
