@@ -301,3 +301,38 @@ test "a date's year isn't knitted when the reading after it is blank" {
   text = "1 Jan 25|3\n2 Jan 25|\n3 Jan 25|\n4 Jan 25|\n5 Jan 25|7"
   expect days_in(text.replace("|", each(", ", ";", "\t"))) == [30, 40, 50, 60, 70]
 }
+
+// A heading, and a line in which ? stands for the reading.
+const layouts: List<(Text, Text)> = [
+  ("Date|Rain|High\n", "%Y-%m-%d|0.2|?"),
+  ("Date|Max|Rain\n", "%b %-d|?|0.2"),
+  ("Date|Wind|Rain|Temp\n", "%-d %b|9|0.2|?"),
+  ("", "%-d|%b|%y|?"),
+  ("", "%b %-d|%y|?"),
+]
+
+fn laid_out(first: Int, pattern: Str, readings: [Text]) -> List<Text> {
+  List.filled_by(readings.size, at => spell(first + at, pattern).replace("?", readings[at]))
+}
+
+test "a missing reading changes no other day's" (first: DayNumber, days: Days, odd_line: u8) {
+  (heading, pattern) = layouts[each(0..layouts.size)]
+  all: List<Temperature> = days + [-20]
+  gap = Int(odd_line) % days.size
+  var lines = laid_out(first, pattern, all.map(written))
+  (before, after) = spell(first + gap, pattern).cut('?')
+  lines[gap] = each("{before}M{after else ""}", "{before.trim_suffix("|")}")
+  year = Pasted("{heading}{lines.join("\n")}".replace("|", each(" ", ", ", "\t"))).year()
+  known = if gap == 0 { year.days } else { year.days[..gap] + year.days[gap + 1..] }
+  expect known == all[..gap] + all[gap + 1..]
+}
+
+test "no other number stands in for readings that can't be read" (first: DayNumber, days: Days) {
+  undated: List<(Text, Text)> = [("", "%-d|?"), ("", "Day|%-d|?"), ("Day|High|Rain\n", "%-d|?|0")]
+  (heading, pattern) = (layouts + undated)[each(0..layouts.size + undated.size)]
+  unit = each("deg", "˚F", "*")
+  readings = (days + [-20]).map(day => "{written(day)}{unit}")
+  text =
+    "{heading}{laid_out(first, pattern, readings).join("\n")}".replace("|", each(" ", ", ", "\t"))
+  expect refusal(text).contains("has “{readings[0]}”")
+}
