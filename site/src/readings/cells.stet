@@ -243,6 +243,11 @@ pub fn starts_like_number(cell: Str) -> Bool {
   cell.trim_prefix("-").bytes.first() is some('0'..='9')
 }
 
+// It begins as a reading does, but is neither a number nor a time of day.
+pub fn is_unreadable(cell: Str) -> Bool {
+  starts_like_number(cell) and not is_number(cell) and not cell.has(':')
+}
+
 pub fn is_high_and_low(cell: Str) -> Bool {
   (high, some(low)) = cell.cut('/') else return false
   is_number(high) and is_number(low)

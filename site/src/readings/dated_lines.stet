@@ -99,13 +99,17 @@ pub fn line_up(edit lines: List<Line>, headings: [Line]) {
   }
 }
 
-// The 25 of "9 Jan 25 34" is a year if no title is left for it, and it only changes at New Year.
+// The 25 of "9 Jan 25 34" is a year if no title is left for it.
 fn has_years_at(position: Size, lines: [Line], titles: Titles) -> Bool {
   is_spare = lines.size > 1
     and titles.is_date_part(0)
     and titles.size() + 1 == lines[0].width()
     and is_number(lines[0].cell(titles.size()))
-  if not is_spare and not titles.at(position).equals_no_case_ascii("year") { return false }
+  (is_spare or titles.at(position).equals_no_case_ascii("year")) and could_be_years(position, lines)
+}
+
+// The dates have no years, and this column has two digits that only change at New Year.
+pub fn could_be_years(position: Size, lines: [Line]) -> Bool {
   first = lines[0].named_date?.written else return false
   for line in lines {
     date = line.named_date?.written else return false

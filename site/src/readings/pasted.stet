@@ -3,7 +3,8 @@
 import ../rules/temperature { Temperature }
 import ./calendar { on_calendar, steps_back }
 import ./cells {
-  Line, Scale, is_gap, is_high_and_low, is_number, is_unit, split_lines, temperature_in,
+  Line, Scale, is_gap, is_high_and_low, is_number, is_unit, is_unreadable, split_lines,
+  temperature_in,
 }
 import ./dated_lines
 import ./dates { WrittenDate, looks_like_date }
@@ -43,7 +44,7 @@ pub fn Pasted.new(text: Str) -> Pasted {
 pub fn Pasted.columns(self) -> List<Column> {
   var columns = List<Column>()
   if @is_plain_list() { return columns }
-  for position in 0..@lines[0].cells.size {
+  for position in 0..@width() {
     if @is_date_part(position) or not @lines.any(line => is_number(line.cell(position))) {
       continue
     }
@@ -56,6 +57,13 @@ pub fn Pasted.columns(self) -> List<Column> {
   }
 
   columns
+}
+
+// The first line may stop short, if its day has no reading.
+fn Pasted.width(self) -> Size {
+  cells = @lines[0].cells.size
+  if @titles.is_table { return max(cells, @titles.size()) }
+  if @could_be_years(cells - 1) { cells + 1 } else { cells }
 }
 
 fn Pasted.is_date_part(self, position: Size) -> Bool {
@@ -76,16 +84,23 @@ pub fn Pasted.column(self, chosen: Size?) -> Size {
   date_position = first.cells.find_where(looks_like_date)
   positions.first_where(position => chosen == position)
     else @titles.likeliest(measured)
-    else @highs_and_lows(positions)
+    else @unreadable(positions)
     else positions.first_where(position => date_position is some(date) and position > date)
     else @last_of(positions)
     else @first_after_date()
 }
 
-// Dated lines may have gaps, so a column that only some of them fill is passed over.
+// Dated lines may have gaps, so a column that only some of them fill is passed over, though never
+// for one that could be the year.
 fn Pasted.last_of(self, positions: [Size]) -> Size? {
   if @lines[0].named_date is none { return positions.last() }
-  positions.max_by(position => (@lines.count(line => is_number(line.cell(position))), position))
+  positions.max_by(position => {
+    (not @could_be_years(position), @lines.count(line => is_number(line.cell(position))), position)
+  })
+}
+
+fn Pasted.could_be_years(self, position: Size) -> Bool {
+  @lines[0].named_date?.end == position and dated_lines.could_be_years(position, @lines)
 }
 
 fn Pasted.counts_days(self, position: Size, has_gaps: Bool = false) -> Bool {
@@ -93,19 +108,28 @@ fn Pasted.counts_days(self, position: Size, has_gaps: Bool = false) -> Bool {
   dated_lines.counts_days(numbers, has_gaps: has_gaps)
 }
 
-// A reading such as 34/20 has to be refused, and not passed over for the rain or the day's number.
-fn Pasted.highs_and_lows(self, positions: [Size]) -> Size? {
-  position = try @lines[0].cells.find_where(is_high_and_low)
-  is_titled = @titles.is_table and @titles.likeliest([position]) is not none
-  is_first_reading = not @lines[0].cells.any(looks_like_date) and positions.all(other => {
-    if other < position {
+// Readings such as 34/20 or 34deg have to be refused, and not passed over for the rain, the day's
+// number or the year.
+fn Pasted.unreadable(self, positions: [Size]) -> Size? {
+  first = @lines[0]
+  var found = List<Size>()
+  for position in 1..first.cells.size {
+    if is_unreadable(first.cell(position)) and not @is_date_part(position) { found.push(position) }
+  }
+
+  if @titles.is_table and @titles.likeliest(found) is some(titled) { return titled }
+  position = try (found.first_where(at => is_high_and_low(first.cell(at))) else found.first())
+  is_pair = is_high_and_low(first.cell(position))
+  is_first_reading = not first.cells.any(looks_like_date) and positions.all(other => {
+    if other > position { return is_pair and first.named_date is not none }
+    if is_pair or first.named_date is none {
       @counts_days(other, has_gaps: true)
     } else {
-      @lines[0].named_date is not none
+      @could_be_years(other)
     }
   })
 
-  if position > 0 and (is_titled or is_first_reading) { position } else { none }
+  if is_first_reading { position } else { none }
 }
 
 fn Pasted.first_after_date(self) -> Size {
