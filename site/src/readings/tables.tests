@@ -136,3 +136,8 @@ test "neither the rain nor the day's number is knitted because the readings can'
   expect days_in("Date,High,Rain\n2025-01-01,34 deg,0") fails Problem.bad_temperature(2, "34 deg")
   expect days_in("1 34deg\n2 41deg") fails Problem.bad_temperature(1, "34deg")
 }
+
+test "the lows aren't knitted under the title High" {
+  line = each("2025-01-01 20 F 34 F", "2025-01-01 00:00 20 34", "Wed 2025-01-01 20 34")
+  expect days_in("Date Low High\n{line}") == [340]
+}
