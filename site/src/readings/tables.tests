@@ -141,3 +141,18 @@ test "the lows aren't knitted under the title High" {
   line = each("2025-01-01 20 F 34 F", "2025-01-01 00:00 20 34", "Wed 2025-01-01 20 34")
   expect days_in("Date Low High\n{line}") == [340]
 }
+
+test "each title gives its own column, whatever goes with the date and the numbers" (
+  low: Temperature,
+  high: Temperature,
+) {
+  date = "{each("", "Wed ")}{each("2025-01-01", "Jan 1", "1-Jan-25")}"
+  (time_title, time) =
+    each(("", ""), ("", " 8:00"), ("", " 8:00 AM"), (" Time", " 8:00"), (" Time", " 8:00 pm"))
+  unit = each("", " F", " °C", "° c")
+  pasted =
+    Pasted("Date{time_title} Low High\n{date}{time} {written(low)}{unit} {written(high)}{unit}")
+  offered =
+    pasted.columns().map(column => (column.title, pasted.year(chosen: column.position).days[0]))
+  expect offered == [("Low", low), ("High", high)] and pasted.year().days == [high]
+}
