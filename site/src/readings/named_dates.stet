@@ -130,7 +130,7 @@ const weekdays: List<Text> = [
   "Monday", "Tuesday", "Wednesday", "Thursday", "Friday", "Saturday", "Sunday",
 ]
 
-fn is_weekday(word: Str) -> Bool { weekdays.any(name => is_short_for(word, name)) }
+pub fn is_weekday(word: Str) -> Bool { weekdays.any(name => is_short_for(word, name)) }
 
 // Three letters or more will do, as in Sep, Sept and September.
 fn is_short_for(word: Str, name: Str) -> Bool {

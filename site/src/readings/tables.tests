@@ -140,6 +140,7 @@ test "neither the rain nor the day's number is knitted because the readings can'
 test "the lows aren't knitted under the title High" {
   line = each("2025-01-01 20 F 34 F", "2025-01-01 00:00 20 34", "Wed 2025-01-01 20 34")
   expect days_in("Date Low High\n{line}") == [340]
+  expect days_in("Date Rain Wind High\n2025-01-01 0 in 5 mph 34 F") == [340]
 }
 
 test "each title gives its own column, whatever goes with the date and the numbers" (

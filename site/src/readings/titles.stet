@@ -1,7 +1,7 @@
 // Works out what the headings of a paste say about its columns.
-import ./cells { Line }
+import ./cells { Line, is_unit }
 import ./dates { WrittenDate }
-import ./named_dates { NamedDate, with_century }
+import ./named_dates { NamedDate, is_weekday, with_century }
 
 pub type Titles {
   // These line up with the cells of the first reading.
@@ -63,6 +63,7 @@ fn titles_in(heading: Line, first: Line) -> Titles {
   has_spare_words = heading.is_spaced and heading.cells.size > columns
   var titles = if has_spare_words { join_two_word_titles(heading.cells) } else { heading.cells }
   if first.named_date is some(date) { titles = spread_over(date, titles, width) }
+  if first.is_spaced and titles.size < width { titles = spread_over_asides(titles, first) }
 
   // A spreadsheet's corner is often left blank.
   has_each = titles.size >= width and titles[1..width].all(title => not title.is_empty())
@@ -89,6 +90,23 @@ fn spread_over(date: NamedDate, titles: [Text], width: Int) -> List<Text> {
   spread.grow_by(date.span(), "Date")
   spread.extend(titles[date.start + taken..])
   if spread.size >= width or names_date(above[0]) { spread } else { titles }
+}
+
+// Where spaces divide a line, a weekday, a time or a unit is a cell that has no title of its own.
+// Each shares its neighbor's, if that makes the titles come out even.
+fn spread_over_asides(titles: [Text], first: Line) -> List<Text> {
+  var spread: List<Text> = titles
+  for position in 0..first.width() {
+    if position > spread.size { return titles }
+    (cell, title) = (first.cell(position).lower_ascii(), (spread.get(position) else "").lower_ascii())
+    is_aside = is_unit(cell)
+      or cell is "am" | "pm" | "in" | "mm" | "cm" | "mph" | "km/h" | "%"
+      or (cell.has(':') and position > 0 and title is not "time" | "hour" and not names_date(title))
+      or (is_weekday(cell) and title is not "day" | "weekday")
+    if is_aside { spread.insert(position, spread[max(position - 1, 0)]) }
+  }
+
+  if spread.size == first.width() { spread } else { titles }
 }
 
 fn join_two_word_titles(words: [Text]) -> List<Text> {
