@@ -157,3 +157,19 @@ test "each title gives its own column, whatever goes with the date and the numbe
     pasted.columns().map(column => (column.title, pasted.year(chosen: column.position).days[0]))
   expect offered == [("Low", low), ("High", high)] and pasted.year().days == [high]
 }
+
+test "a table of Hi and Lo doesn't get a row for every number" {
+  pasted = Pasted("Day,Hi,Lo,Hum,Wind,Rain,Snow\n1,34,20,71,9,0,0\n2,41,28,65,4,0.1,0")
+  expect pasted.year(chosen: 1).days == [340, 410]
+}
+
+test "a table's average isn't knitted as one more day" {
+  expect days_in("Day,High\n1,34\n2,41\nAverage,37.5") fails Problem.bad_date(4)
+}
+
+test "a week or a month doesn't get just one row" {
+  expect days_in(",,3,4,5,6,7\n8,9,1,2,3,4,5").size == 12
+  expect days_in(
+    "Jan 34 41 39 40 41 33 35\nFeb 40 41 42 43 44 45 46"
+  ) fails Problem.bad_temperature(1, "Jan")
+}
