@@ -173,3 +173,33 @@ test "a week or a month doesn't get just one row" {
     "Jan 34 41 39 40 41 33 35\nFeb 40 41 42 43 44 45 46"
   ) fails Problem.bad_temperature(1, "Jan")
 }
+
+test "a numbered table has a row for each day and nothing else, whatever its titles" (
+  days: Days,
+  before: ColumnCount,
+  after: ColumnCount,
+) {
+  separator = each(",", "; ", "\t", " ")
+  text = table_of(days, each("Hi", "TMIN", "Boston", "High"), before, after)
+  expect Pasted(text.replace(",", separator)).year(chosen: before + 1).days == days
+  summed = "{text}\n{each("Sum", "Average")}{",9".repeat(before + 1 + after)}"
+  expect Pasted(summed.replace(",", separator)).year() fails Problem.bad_date(_)
+}
+
+type WeekOrMore = Int where 7 <= it <= 31
+
+test "a list has a row for each number, unless a label gets it refused" (
+  more: Days,
+  to_a_line: WeekOrMore,
+) {
+  days: List<Temperature> = List.filled(7, 350) + more
+  cells = List.filled(each(0, 1, 6), Text()) + days.map(written)
+  lines = cells.chunks(to_a_line).map(line => line.join("|"))
+  expect days_in(lines.join("\n").replace("|", each(", ", "\t"))) == days
+  label = each("Jan|", "January: ", "Week 1|", "Temps: ", "[")
+  labeled = days.map(written).chunks(to_a_line).map(line => "{label}{line.join("|")}")
+  expect days_in(labeled.join("\n").replace("|", each(", ", " "))) fails Problem.bad_temperature(
+    1,
+    _,
+  )
+}
