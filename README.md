@@ -94,9 +94,11 @@ their places. No test shows that a word is legible, or that nothing covers it.
 - Readings are in °C or °F, from −150 to 150, and are rounded to a tenth before the rules apply.
   The unit can be left out, or written as in `3°C`, `3c`, `34º` or `34℉`. Readings that name both
   scales are refused.
-- Under a heading with a title for each column, one of which names a temperature, each line is one
-  day. A phrase such as `Daily high temperatures` isn't taken for titles. Otherwise, numbers that are
-  all on one line, or come a week or more to a line, are each a day.
+- Under a heading with a title for each column, one of which names a temperature or the first of
+  which is one such as Day, each line is one day. If its days are numbered, a line such as
+  `Average` is refused. A phrase such as `Daily high temperatures` isn't taken for titles. Otherwise, numbers that are
+  all on one line, or come a week or more to a line, are each a day. A label such as Jan or
+  Week before a week or more of them is refused.
 - The page starts on the first column with `temp`, `tmax`, `tavg` or `high` in its title, or else
   the first whose title is just Max, Min, Low, Avg or Mean. With neither, it starts on the first
   after a date in numbers, and otherwise on the last. You can pick another.

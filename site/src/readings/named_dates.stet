@@ -117,7 +117,7 @@ fn without_ordinal(text: Str) -> Str {
   if is_ordinal { text.first_bytes(text.size - 2) } else { text }
 }
 
-fn has_month(cell: Str) -> Bool {
+pub fn has_month(cell: Str) -> Bool {
   cell.split_in(joiners).any(part => month_named(part) is not none)
 }
 

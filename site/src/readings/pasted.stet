@@ -3,11 +3,12 @@
 import ../rules/temperature { Temperature }
 import ./calendar { on_calendar, steps_back }
 import ./cells {
-  Line, Scale, is_gap, is_high_and_low, is_number, is_unit, is_unreadable, split_lines,
-  temperature_in,
+  Line, Scale, is_gap, is_high_and_low, is_number, is_unit, is_unreadable, starts_like_number,
+  split_lines, temperature_in,
 }
 import ./dated_lines
 import ./dates { WrittenDate, looks_like_date }
+import ./named_dates { has_month }
 import ./problem { Problem }
 import ./titles { Titles }
 import ./year { Reading, Year, from_readings, longest_year }
@@ -186,17 +187,26 @@ fn Pasted.check_scales(self, column: Size) {
 }
 
 // Outside a table, every cell is a reading if the numbers are all on one line, or come a week or
-// more to a line.
+// more to a line. A label such as Jan or "Temps:" makes no table of them, and so is refused.
 fn Pasted.is_plain_list(self) -> Bool {
   first = @lines.first() else return true
-  if not @dates.is_empty() or @titles.is_table { return false }
-  is_number(first.cell(0)) and (@lines.size == 1 or first.cells.size >= 7)
+  if not @dates.is_empty() or @titles.is_table or @titles.has_day_column { return false }
+  lead = first.cell(0)
+  if is_number(lead) { return @lines.size == 1 or first.cells.size >= 7 }
+  first.cells.size >= 7 and (lead.is_empty() or labels_many_days(lead))
+}
+
+fn labels_many_days(cell: Str) -> Bool {
+  word = cell.cut(' ').0.trim_suffix(":").lower_ascii()
+  has_month(word) or word is "week" | "temps" | "temperatures" or word.starts_with("[")
 }
 
 fn Pasted.every_number(self) -> List<Temperature> {
   var days = List<Temperature>()
   for line in @lines {
     for position, cell in line.cells {
+      // A calendar's first week may begin with blanks.
+      if cell.is_empty() and days.is_empty() { continue }
       is_after_last_comma = cell.is_empty() and position == line.cells.size - 1
       is_its_unit = is_unit(cell) and position > 0 and is_number(line.cell(position - 1))
       if not is_after_last_comma and not (line.is_spaced and is_its_unit) {
@@ -211,9 +221,17 @@ fn Pasted.every_number(self) -> List<Temperature> {
 fn Pasted.one_on_each_line(self, column: Size) -> List<Temperature> {
   claim if succeeds { @is_kept_in_order(result, column) }
 
+  is_numbered = @titles.has_day_column and is_number(@lines[0].cell(0))
   var days = List<Temperature>()
   for line in @lines {
     if line.cells.size != @lines[0].cells.size { fail Problem.uneven(line.number) }
+
+    // A line such as "Average, 37.5" isn't a day.
+    label = line.cell(0)
+    if is_numbered and not label.is_empty() and not starts_like_number(label) {
+      fail Problem.bad_date(line.number)
+    }
+
     days.push(temperature_at(line, column))
   }
 

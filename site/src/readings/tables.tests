@@ -29,6 +29,7 @@ test "a list stays a list under a heading that isn't a table's" {
     "Temperature",
     "Temperature,,,,,,",
     "High temps for each day this year",
+    "Day by day",
   )
   expect days_in("{heading}\n3 4 5 6 7 8 9\n10 9 8 7 6 5 4")
     == [30, 40, 50, 60, 70, 80, 90, 100, 90, 80, 70, 60, 50, 40]

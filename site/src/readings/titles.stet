@@ -8,6 +8,8 @@ pub type Titles {
   titles: List<Text> = [],
   // There's a title for each column, and one of them names a temperature.
   pub readonly is_table: Bool = false,
+  // There's a title for each column, and the first is one such as Day.
+  pub readonly has_day_column: Bool = false,
 }
 
 // The titles are in the last heading, unless that's something like a line of units below them.
@@ -68,7 +70,10 @@ fn titles_in(heading: Line, first: Line) -> Titles {
   // A spreadsheet's corner is often left blank.
   has_each = titles.size >= width and titles[1..width].all(title => not title.is_empty())
   is_prose = heading.is_spaced and is_sentence(titles, width)
-  Titles { titles, is_table: has_each and not is_prose and titles.any(names_temperature) }
+  starts_with_date = names_date(titles[0])
+  is_table = has_each and (starts_with_date or not is_prose) and titles.any(names_temperature)
+  has_day_column = has_each and starts_with_date and width > 1 and (is_table or not is_prose)
+  Titles { titles, is_table, has_day_column }
 }
 
 // One title such as Date can stand for all the cells of "Jan 9", which moves the later titles
@@ -123,12 +128,11 @@ fn join_two_word_titles(words: [Text]) -> List<Text> {
 }
 
 const prose: List<Text> = [
-  "daily", "for", "in", "log", "my", "of", "our", "readings", "temperatures", "temps", "the",
+  "by", "daily", "for", "in", "log", "my", "of", "our", "readings", "temperatures", "temps", "the",
 ]
 
 // "Daily high temperatures" isn't three titles, even if it's above three numbers.
 fn is_sentence(words: [Text], columns: Int) -> Bool {
-  if names_date(words[0]) { return false }
   words.size != columns or words.any(word => prose.has(word.lower_ascii()))
 }
 
