@@ -92,3 +92,12 @@ test "no jumble of titles and months causes a panic" (picks: List<u8>, chosen: u
 
   expect 1 <= year.days.size <= longest_year
 }
+
+test "a reading isn't cut in two at its decimal comma" {
+  expect days_in(each("3,5C\n-4,2C\n7,1C", "3,5, -4,2, 7,1")) == [35, -42, 71]
+}
+
+test "a day's number or a year isn't joined to its reading" {
+  expect days_in("1,34\n2,41\n4,29\n5,30\n6,31\n7,33\n8,35") == [340, 410, 290, 300, 310, 330, 350]
+  expect days_in("9 Jan 25,34\n10 Jan 25,41") == [340, 410]
+}
