@@ -17,12 +17,13 @@ type Days = List<Temperature> where 1 <= it.size <= 12
 fn written(day: Temperature) -> Text { (F64(day) / 10.0).to_fixed(1) }
 
 test "a unit changes no reading, wherever it stands" (days: Days) {
-  unit = each("c", "f", " f", "°c", " °f", "º", "ºC", " ºf", "℃", " ℉")
+  unit = each("c", "f", "C", " f", "°c", " °f", "º", "ºC", " ºf", "℃", " ℉")
   (label, point, between) = each(
     ("", ".", "\n"),
     ("", ",", "\n"),
     ("", ".", " "),
     ("", ".", ", "),
+    ("", ",", ", "),
     ("Jan # ", ".", "\n"),
     ("2025-01-#, ", ",", "\n"),
   )
@@ -335,4 +336,22 @@ test "no other number stands in for readings that can't be read" (first: DayNumb
   text =
     "{heading}{laid_out(first, pattern, readings).join("\n")}".replace("|", each(" ", ", ", "\t"))
   expect refusal(text).contains("has “{readings[0]}”")
+}
+
+type Degrees = Int where 0 <= it <= 110
+type Entries = List<(Degrees, Bool)> where 7 <= it.size <= 20
+
+test "a log of a week or more is read the same with no space after its commas" (
+  first: DayNumber,
+  entries: Entries,
+) {
+  spelling = each("%-d", "Day %-d", "%-d %b %y", "%b %-d %y")
+  var lines = List<Text>(), day: Int = first
+  for (degrees, skips_a_day) in entries {
+    lines.push("{spell(day, spelling)},{degrees}")
+    day += if skips_a_day { 2 } else { 1 }
+  }
+
+  text = lines.join("\n")
+  expect days_in(text) == days_in(text.replace(",", ", "))
 }
