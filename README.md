@@ -103,9 +103,11 @@ their places. No test shows that a word is legible, or that nothing covers it.
   the first whose title is just Max, Min, Low, Avg or Mean. With neither, it starts on the first
   after a date in numbers, and otherwise on the last. You can pick another.
 - No part of a date is knitted, or offered as a column. That includes columns titled Year, Month or
-  Day, unless Day stands beside Night, Morning or Evening. A reading such as `34/20` is refused.
-  But without titles, a day's bare number can be picked, and so can the 25 of `9 Jan 25 34`. And
-  `9 Jan 25,34` is then 25.3° on Jan 9, so write that year as `9-Jan-25` or in full.
+  Day, unless Day stands beside Night, Morning or Evening. A reading such as `34/20` or `34deg` is refused.
+  But without titles, a day's bare number can be picked, and so can the 25 of `9 Jan 25 34`.
+- A comma between digits is a decimal mark if all of them could be. It divides two cells if what's
+  before it counts the days, or stays the same as a year does, as in `9 Jan 25,34`. It takes a week
+  of lines to show that, or else two digits after a comma.
 - A date is three numbers, or has an English month name: `Jan 9`, `9 Jan`, `9-Jan`, `9-Jan-25`,
   `January 9, 2025` or `9 January 2025`. Columns titled Month and Day, with any Year, are a date too.
   Dates with years are put in order, and the scarf runs from the first reading to the last. If one

@@ -1,6 +1,7 @@
 // Splits pasted text into cells, and reads the numbers in them.
 import csv
 import ../rules/temperature { Temperature }
+import ./commas { has_decimal_commas, with_decimal_points }
 import ./dates { date_in, looks_like_date }
 import ./named_dates { NamedDate, named_date_in }
 
@@ -138,47 +139,6 @@ fn shorten_unit(text: Str, letter: Str) -> Text {
 
 const spaces = ascii_set(" ")
 
-// "3,5" is one number if every comma inside a word could be a decimal mark. But "9,3", "10,14" and
-// so on, which count up, are days' numbers and their readings.
-fn has_decimal_commas(text: Str) -> Bool {
-  var numbers = List<(Int, Int)>(), has_day_column = false
-  for line in text.lines() {
-    words = words_of(line)
-    if words is [title, ..] and title.equals_no_case_ascii("day,") { has_day_column = true }
-    for at, word in words {
-      (before, after) = word.cut(',')
-      if after is some(rest) and not rest.is_empty() {
-        if ends_date(words[..at], before) or (has_day_column and at == 0) { return false }
-        numbers.push(around_comma(word) else return false)
-      }
-    }
-  }
-
-  wholes = numbers[..min(numbers.size, 7)].map(number => number.0)
-  counts_up = wholes == List.filled_by(wholes.size, at => wholes[0] + at)
-  not counts_up or numbers.all(number => number.1 < 10)
-}
-
-// The 1 of "Jan 1,3" belongs to the date, but that of "9 Jan 1,3" doesn't.
-fn ends_date(earlier: [Text], number: Str) -> Bool {
-  var words: List<Text> = earlier[max(earlier.size - 2, 0)..]
-  words.push(number)
-  named_date_in(words)?.end == words.size
-}
-
-// With a bare capital, as in "1,3C", the comma is taken for a separator.
-fn around_comma(word: Str) -> (Int, Int)? {
-  (whole, fraction) = (word.strip_suffix("c") else word.trim_suffix("f")).cut(',')
-  (Int(try i16.of(try whole.to_int())), try (try fraction).parse_digits(10))
-}
-
-fn with_decimal_points(line: Str) -> Text {
-  words = line.split(' ').list()
-  words
-    .map(word => if around_comma(word) is none { "{word}" } else { word.replace(",", ".") })
-    .join(" ")
-}
-
 const separators: List<csv.Separator> = ['\t', ';', ',']
 
 const strays = ascii_set("\t;, ")
@@ -221,7 +181,7 @@ fn split_line(number: Int, text: Str, mark: csv.Separator?) -> Line {
   Line(number, words_of(text), is_spaced: true)
 }
 
-fn words_of(text: Str) -> List<Text> { text.words().list().map(word => "{word}") }
+pub fn words_of(text: Str) -> List<Text> { text.words().list().map(word => "{word}") }
 
 fn split_at(line: Str, separator: csv.Separator) -> List<Text> {
   // A line with a stray quote stays whole, and is reported later as one that can't be read.
@@ -231,9 +191,12 @@ fn split_at(line: Str, separator: csv.Separator) -> List<Text> {
 
 pub fn is_unit(text: Str) -> Bool { text is "C" | "F" | "c" | "f" }
 
+pub fn without_unit(cell: Str) -> Str {
+  if is_unit(cell.last_bytes(1)) { cell.first_bytes(cell.size - 1) } else { cell }
+}
+
 pub fn number_in(cell: Str) -> F64? {
-  digits = if is_unit(cell.last_bytes(1)) { cell.first_bytes(cell.size - 1) } else { cell }
-  number = try digits.trim().replace(",", ".").to_float()
+  number = try without_unit(cell).trim().replace(",", ".").to_float()
   if number.is_finite() { number } else { none }
 }
 
