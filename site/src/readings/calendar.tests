@@ -125,3 +125,12 @@ test "a table with two months side by side isn't knitted by half" {
   )
   expect rows_in(text).contains("has a second date")
 }
+
+test "a weekday, or a date with no dashes, doesn't give one day two rows" {
+  text = each(
+    "Wed 1/1/2025, 3\nWed 1/1/2025, 3\nFri 1/3/2025, 5",
+    "20250101,3\n20250101,3\n20250103,5",
+    "Jan1, 3\nJan1, 3\nJan3, 5",
+  )
+  expect rows_in(text) == "Jan 1 3°, Jan 2 about 4°, Jan 3 5°"
+}
