@@ -150,8 +150,13 @@ const spellings_in_columns: List<(Text, Text)> = [
   ("Year|Month|Day|Max", "%Y|%b|%-d"),
 ]
 
+const rarer_spellings: List<Text> = [
+  "%a %Y/%m/%d", "%Y-%m-%d %A", "%Y.%m.%d.", "%Y%m%d", "%d%b%Y", "%b%-d %Y", "%-dth of %B %Y",
+]
+
 test "each day gets one row, however its date is written" (first: DayNumber, steps: Steps) {
-  ways = spellings.map(pattern => (Text(), pattern)) + spellings_in_columns
+  set_time_limit(120s)
+  ways = (spellings + rarer_spellings).map(pattern => (Text(), pattern)) + spellings_in_columns
   (heading, spelling) = ways[each(0..ways.size)]
   var listed: List<Int> = [first], last: Int = first
   for step in steps {
