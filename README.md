@@ -108,7 +108,8 @@ their places. No test shows that a word is legible, or that nothing covers it.
 - A comma between digits is a decimal mark if all of them could be. It divides two cells if what's
   before it counts the days, or stays the same as a year does, as in `9 Jan 25,34`. It takes a week
   of lines to show that, or else two digits after a comma.
-- A date is three numbers, or has an English month name: `Jan 9`, `9 Jan`, `9-Jan`, `9-Jan-25`,
+- A date is three numbers, as in `1/9/2025` or `20250109`, with any weekday, or has an English month
+  name: `Jan 9`, `Jan9`, `9th of January`, `9 Jan`, `9-Jan`, `9-Jan-25`,
   `January 9, 2025` or `9 January 2025`. Columns titled Month and Day, with any Year, are a date too.
   Dates with years are put in order, and the scarf runs from the first reading to the last. If one
   line has a date, they all need one.

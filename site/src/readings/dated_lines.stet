@@ -1,7 +1,7 @@
 // Settles, from the whole paste, what one line can't say about its date.
 import ./calendar { new_years_between, on_calendar }
 import ./cells { Line, is_number, starts_like_number }
-import ./dates { WrittenDate, date_in, likelier_order, looks_like_date }
+import ./dates { WrittenDate, date_in, likelier_order, looks_like_date, run_together }
 import ./named_dates { named_date_in, with_century }
 import ./titles { Titles, titles_month_alone }
 import ./year { longest_gap }
@@ -132,11 +132,24 @@ pub fn dates_in_cells(lines: [Line]) -> List<WrittenDate?> {
 
 pub fn dates_in_columns(lines: [Line], titles: Titles) -> List<WrittenDate?> {
   dates = lines.map(line => titles.date_of(line))
-  if dates.all(date => date is none) { return [] }
+  if dates.all(date => date is none) { return dates_run_together(lines) }
 
   // A month may be written just once, above its days.
   is_in_order = dates.has(none) and counts_days(lines.map(line => titles.number_under("day", line)))
   if is_in_order { [] } else { dates }
+}
+
+// A station's number may look like 19031008 too, but stays the same while the lines change.
+fn dates_run_together(lines: [Line]) -> List<WrittenDate?> {
+  first = lines.first() else return []
+  last = lines[lines.size - 1]
+  for position, cell in first.cells {
+    if run_together(cell) is not none and (last.cell(position) != cell or last.cells == first.cells) {
+      return lines.map(line => run_together(line.cell(position)))
+    }
+  }
+
+  []
 }
 
 // Each number is the next day, or a day not long after if there may be gaps.

@@ -1,5 +1,6 @@
 // Reads dates that are written in numbers.
 import time { Date }
+import ./named_dates { is_weekday }
 
 // It may not be a real date.
 pub data WrittenDate { year: Int?, month: Int, day: Int }
@@ -8,12 +9,25 @@ pub fn WrittenDate.real(self) -> Date? { Date.of(try @year, @month, @day) }
 
 pub type Order = month_first | day_first
 
-// Splits 2026-03-09, 3/9/26 or 9.3.2026 into its numbers, and ignores any time of day.
+// Splits 2026-03-09, 3/9/26 or 9. 3. 2026 into its numbers, and ignores any weekday or time of day.
 fn numbers_in(cell: Str) -> (Int, Int, Int)? {
-  date = if cell.has(':') { cell.cut('T').0.cut(' ').0.cut(':').0 } else { cell }
-  dashed = date.replace("/", "-").replace(".", "-")
+  rest = without_weekday(cell).trim_suffix(".")
+  date = if rest.has(':') { rest.cut('T').0.cut(' ').0.cut(':').0 } else { rest }
+  dashed = date.replace("/", "-").replace(if date.has(' ') { ". " } else { "." }, "-")
   [a, b, c] = dashed.split('-').list() else return none
   (try a.to_int(), try b.to_int(), try c.to_int())
+}
+
+fn without_weekday(cell: Str) -> Str {
+  if cell.cut(' ') is (word, some(rest)) and is_weekday(word.trim_suffix(",")) { return rest }
+  if cell.cut_last(' ') is (rest, some(word)) and is_weekday(word) { rest } else { cell }
+}
+
+// Reads 20260309. Eight digits could be any number, so they have to be a likely date.
+pub fn run_together(cell: Str) -> WrittenDate? {
+  digits = try cell.parse_digits(10)
+  date = WrittenDate { year: digits / 10_000, month: digits / 100 % 100, day: digits % 100 }
+  if date.year is some(1700..=2200) and date.real() is not none { date } else { none }
 }
 
 pub fn looks_like_date(cell: Str) -> Bool { numbers_in(cell) is not none }

@@ -86,14 +86,15 @@ fn number_at(pieces: [Piece], at: Int) -> Int? { (try pieces.get(at)).text.parse
 
 const punctuation = ascii_set(".,:")
 
-// Times of day are left out. Only a cell with a month is cut up, so that -3.5 has no day in it.
+// Times of day and the word "of" are left out. Only a cell with a month is cut up, so that -3.5 has
+// no day in it.
 fn pieces_of(cells: [Text]) -> List<Piece> {
   var pieces = List<Piece>()
   for cell, content in cells {
     is_cut_up = has_month(content)
     for word, written in content.words().list() {
       bare = written.trim_end_chars(punctuation)
-      if bare.has(':') { continue }
+      if bare.has(':') or bare == "of" { continue }
       parts: List<Text> = if is_cut_up { parts_of(bare) } else { [bare] }
       for part in parts {
         pieces.push(Piece { text: without_ordinal(part), cell, word })
@@ -107,7 +108,17 @@ fn pieces_of(cells: [Text]) -> List<Piece> {
 const joiners = ascii_set(" -/.,")
 
 fn parts_of(text: Str) -> List<Text> {
-  text.split_in(joiners).filter(part => not part.is_empty()).map(part => "{part}")
+  text.split_in(joiners).flat_map(around_month).filter(part => not part.is_empty())
+}
+
+const digits = ascii_set("0123456789")
+
+// Takes the month out from between the numbers in Jan9 or 09JAN2025.
+fn around_month(part: Str) -> List<Text> {
+  name = part.trim_chars(digits)
+  if month_named(name) is none { return [part] }
+  (before, after) = part.cut_text(name)
+  [before, name, after else panic("the name came from this part")]
 }
 
 fn without_ordinal(text: Str) -> Str {
@@ -118,7 +129,7 @@ fn without_ordinal(text: Str) -> Str {
 }
 
 pub fn has_month(cell: Str) -> Bool {
-  cell.split_in(joiners).any(part => month_named(part) is not none)
+  cell.split_in(joiners).any(part => month_named(part.trim_chars(digits)) is not none)
 }
 
 fn month_named(word: Str) -> Int? {

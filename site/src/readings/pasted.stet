@@ -7,7 +7,7 @@ import ./cells {
   split_lines, temperature_in,
 }
 import ./dated_lines
-import ./dates { WrittenDate, looks_like_date }
+import ./dates { WrittenDate, looks_like_date, run_together }
 import ./named_dates { has_month }
 import ./problem { Problem }
 import ./titles { Titles }
@@ -70,7 +70,10 @@ fn Pasted.width(self) -> Size {
 fn Pasted.is_date_part(self, position: Size) -> Bool {
   first = @lines[0]
   if first.named_date is some(date) and date.start <= position < date.end { return true }
-  looks_like_date(first.cell(position)) or first.width() > 1 and @titles.is_date_part(position)
+  cell = first.cell(position)
+  looks_like_date(cell)
+    or run_together(cell) is not none
+    or first.width() > 1 and @titles.is_date_part(position)
 }
 
 // The column to read, which is the chosen one if it's there. Otherwise it's one whose heading
