@@ -134,3 +134,7 @@ test "a weekday, or a date with no dashes, doesn't give one day two rows" {
   )
   expect rows_in(text) == "Jan 1 3°, Jan 2 about 4°, Jan 3 5°"
 }
+
+test "the year 99 comes just before 00, however the date is written" {
+  expect rows_in(each("12/31/99,3\n1/1/00,4", "31-Dec-99,3\n1-Jan-00,4")) == "Dec 31 3°, Jan 1 4°"
+}
