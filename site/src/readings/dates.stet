@@ -1,6 +1,6 @@
 // Reads dates that are written in numbers.
 import time { Date }
-import ./named_dates { is_weekday }
+import ./named_dates { is_weekday, with_century }
 
 // It may not be a real date.
 pub data WrittenDate { year: Int?, month: Int, day: Int }
@@ -35,7 +35,7 @@ pub fn looks_like_date(cell: Str) -> Bool { numbers_in(cell) is not none }
 pub fn date_in(cell: Str, order: Order) -> WrittenDate? {
   (a, b, c) = try numbers_in(cell)
   if a > 31 { return WrittenDate { year: a, month: b, day: c } }
-  year = if c < 100 { 2000 + c } else { c }
+  year = with_century(c)
   match order {
     :month_first => WrittenDate { year, month: a, day: b }
     :day_first => WrittenDate { year, month: b, day: a }
