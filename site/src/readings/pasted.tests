@@ -101,3 +101,9 @@ test "a day's number or a year isn't joined to its reading" {
   expect days_in("1,34\n2,41\n4,29\n5,30\n6,31\n7,33\n8,35") == [340, 410, 290, 300, 310, 330, 350]
   expect days_in("9 Jan 25,34\n10 Jan 25,41") == [340, 410]
 }
+
+test "a file is read the same with any kind of line ending" {
+  text = "Date,High\n2025-01-01,34\n\n2025-01-02,41\n".replace("\n", each("\n", "\r\n", "\r"))
+  expect days_in(text) == [340, 410]
+  expect days_in("{text}2025-01-03,x") fails Problem.bad_temperature(5, "x")
+}
