@@ -107,6 +107,8 @@ pub fn split_lines(pasted: Str) -> List<Line> {
 
 const respellings: List<(Text, Text)> = [
   ("\u{feff}", ""),
+  ("\r\n", "\n"),
+  ("\r", "\n"),
   ("\u{a0}", " "),
   ("−", "-"),
   ("–", "-"),
