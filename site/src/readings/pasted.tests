@@ -107,3 +107,9 @@ test "a file is read the same with any kind of line ending" {
   expect days_in(text) == [340, 410]
   expect days_in("{text}2025-01-03,x") fails Problem.bad_temperature(5, "x")
 }
+
+test "a paste with thousands of columns and of lines is refused" {
+  text = "Jan 1{",1".repeat(2000)}{"\nJan 2,3".repeat(2000)}"
+  message = "{days_in(text).size} rows" catch problem { problem.message() }
+  expect message == "That has too many lines and columns to be one year of readings."
+}
