@@ -113,3 +113,21 @@ test "a paste with thousands of columns and of lines is refused" {
   message = "{days_in(text).size} rows" catch problem { problem.message() }
   expect message == "That has too many lines and columns to be one year of readings."
 }
+
+fn is_too_large(text: Str) -> Bool {
+  days_in(text).is_empty() catch problem { problem.message().contains("too many lines") }
+}
+
+test "one wide line is limited by the number of lines, wherever it stands" {
+  (width, height, is_refused) = each((1000, 3, false), (1001, 3, true), (500, 2001, true))
+  var lines: List<Text> = List.filled(height, "Jan 1,3")
+  lines[each(0, 1, height - 1)] =
+    each("{"day,".repeat(width - 2)}Jan 1,3", "Jan 1{",3".repeat(width - 1)}")
+  expect is_too_large(lines.join("\n")) == is_refused
+}
+
+test "the longest list and a very wide table still fit" {
+  expect days_in("34 F ".repeat(366)).size == 366
+  expect days_in("Day,High{",Other".repeat(298)}{"\n1,34{",0".repeat(298)}".repeat(366)}").size
+    == 366
+}
