@@ -120,7 +120,8 @@ their places. No test shows that a word is legible, or that nothing covers it.
 - Lines without dates are knitted in the order given, with no check for repeats or gaps. That
   includes labels such as `9` or `1/9`, and other languages' months. If some of those are also
   English, as in `30 Apr` and `1 Mai`, the days have to count up one by one.
-- Part of a year is knitted as it is, and more than 366 days are refused.
+- Part of a year is knitted as it is, and more than 366 days are refused. So is a paste with over
+  1,000 columns, or whose lines times its columns come to over a million.
 - A gap of up to 14 days is estimated from the days on either side, and marked. A longer gap, a day
   with two different readings, a line with two dated days, or a line that can't be read is refused. Lines above the first
   reading are taken for headings, and the page says how many. But numbers right above the first

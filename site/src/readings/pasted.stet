@@ -22,10 +22,19 @@ pub type Pasted {
   lines: List<Line>,
   // Each line's date. It's empty if the lines are knitted in the order given.
   dates: List<WrittenDate?>,
+  is_too_large: Bool = false,
 }
+
+// Each column is compared with every line and every title, so this limits how long a paste takes.
+const largest_table = 1_000_000
 
 pub fn Pasted.new(text: Str) -> Pasted {
   var lines = split_lines(text)
+  widest = lines.map(line => line.cells.size).max() else 0
+  if widest * max(widest, lines.size) > largest_table {
+    return Pasted { headings: [], titles: Titles([], []), lines: [], dates: [], is_too_large: true }
+  }
+
   dated_lines.settle_days(edit lines)
   start = dated_lines.count_headings(lines)
   var readings: List<Line> = lines[start..]
@@ -166,6 +175,7 @@ pub fn Pasted.year(self, chosen: Size? = none) -> Year {
     @is_kept_in_order(result.days, @column(chosen))
   }
 
+  if @is_too_large { fail Problem.too_large }
   column = @column(chosen)
   @check_scales(column)
   if not @dates.is_empty() { return @dated_year(column) }

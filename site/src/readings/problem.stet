@@ -13,6 +13,7 @@ pub type Problem =
   | second_date(line: Int)
   | steps_back(line: Int)
   | second_scale(line: Int)
+  | too_large
   // A problem with dates that were written with no year.
   | yearless(problem: Problem)
 
@@ -32,6 +33,7 @@ pub fn Problem.message(self, has_years: Bool = true) -> Text {
     :steps_back(line) =>
       "Line {line} steps back. Dates with no year have to run forward, for one year at most."
     :second_scale(line) => "Line {line} changes between °C and °F. Give every reading in the same scale."
+    :too_large => "That has too many lines and columns to be one year of readings."
     :yearless(problem) => problem.message(has_years: false)
   }
 }
