@@ -27,9 +27,14 @@ pub fn Line.cell(self, position: Size) -> Text {
   @cells.get(position) else ""
 }
 
+pub fn Line.has_number_at(self, position: Size) -> Bool {
+  if @named_date is some(date) and date.start <= position < date.end { return false }
+  @cells.get(position) is some(cell) and is_number(cell)
+}
+
 pub fn Line.has_number(self) -> Bool {
   for position in 0..@cells.size {
-    if is_number(@cell(position)) { return true }
+    if @has_number_at(position) { return true }
   }
 
   false

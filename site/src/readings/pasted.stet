@@ -55,9 +55,7 @@ pub fn Pasted.columns(self) -> List<Column> {
   var columns = List<Column>()
   if @is_plain_list() { return columns }
   for position in 0..@width() {
-    if @is_date_part(position) or not @lines.any(line => is_number(line.cell(position))) {
-      continue
-    }
+    if @is_date_part(position) or not @lines.any(line => line.has_number_at(position)) { continue }
 
     title = @titles.at(position)
     columns.push(Column {
@@ -108,7 +106,7 @@ pub fn Pasted.column(self, chosen: Size?) -> Size {
 fn Pasted.last_of(self, positions: [Size]) -> Size? {
   if @lines[0].named_date is none { return positions.last() }
   positions.max_by(position => {
-    (not @could_be_years(position), @lines.count(line => is_number(line.cell(position))), position)
+    (not @could_be_years(position), @lines.count(line => line.has_number_at(position)), position)
   })
 }
 
