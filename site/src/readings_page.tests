@@ -94,3 +94,13 @@ test "readings that span more than a year are refused, and the page says how lon
   tab.type("Daily readings", "2026-01-01 4\n2027-01-02 5")
   expect tab.is_visible("These readings span 367 days. A scarf holds up to 366.")
 }
+
+test "Undo doesn't lose the readings that were typed since" {
+  tab = open_small_project()
+  tab.click("Clear")
+  tab.type("Daily readings", "7 8")
+  tab.click("Undo")
+  expect tab.is_visible("Undo")
+  tab.click("Undo")
+  expect tab.value("Daily readings") == "7 8"
+}
