@@ -1,4 +1,4 @@
-import test_tabs { css, role }
+import test_tabs { css, open_tab, role }
 import ./helpers { band_column, open_small_project }
 
 with test_tabs
@@ -101,6 +101,18 @@ test "Undo doesn't lose the readings that were typed since" {
   tab.type("Daily readings", "7 8")
   tab.click("Undo")
   expect tab.is_visible("Undo")
+  tab.click("Undo")
+  expect tab.value("Daily readings") == "7 8"
+}
+
+test "whatever replaces her readings, from this tab or another, Undo brings them back" {
+  tab = open_small_project()
+  tab.add_file("year.csv", "text/csv", "1 2".bytes)
+  way = each("Undo", "Clear", "Prairie", "file")
+  if way == "Undo" { tab.click("Clear") }
+  (if each(false, true) { open_tab("/") } else { tab }).type("Daily readings", "7 8")
+  if way == "file" { tab.drop_files("Daily readings", ["year.csv"]) } else { tab.click(way) }
+  expect tab.value("Daily readings") != "7 8" and tab.is_visible("Undo")
   tab.click("Undo")
   expect tab.value("Daily readings") == "7 8"
 }
