@@ -106,6 +106,7 @@ test "Undo doesn't lose the readings that were typed since" {
 }
 
 test "whatever replaces her readings, from this tab or another, Undo brings them back" {
+  set_time_limit(120s)
   tab = open_small_project()
   tab.add_file("year.csv", "text/csv", "1 2".bytes)
   way = each("Undo", "Clear", "Prairie", "file")

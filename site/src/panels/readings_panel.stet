@@ -112,15 +112,21 @@ action open_file(file: File) {
   }
 }
 
+// She may have entered more by the time that she presses Undo, and then that can be undone in turn.
 action replace_readings(text: Text) {
   overlap if running
 
-  (before, column) = (project.readings, project.chosen_column)
-  project.set_readings(text)
-  project.choose_column(none)
-  if before.is_blank() or Climate.all.any(climate => climate.readings() == before) { return }
-  if await toasts.show_with_button("Your readings were replaced.", "Undo") {
-    project.set_readings(before)
-    project.choose_column(column)
+  var next: (Text, Size?) = (text, none)
+  loop {
+    before = (project.readings, project.chosen_column)
+    project.set_readings(next.0)
+    project.choose_column(next.1)
+    if before.0 == text or not is_her_own(before.0) { return }
+    if not await toasts.show_with_button("Your readings were replaced.", "Undo") { return }
+    next = before
   }
+}
+
+fn is_her_own(readings: Str) -> Bool {
+  not readings.is_blank() and Climate.all.all(climate => climate.readings() != readings)
 }
