@@ -117,3 +117,11 @@ test "whatever replaces her readings, from this tab or another, Undo brings them
   tab.click("Undo")
   expect tab.value("Daily readings") == "7 8"
 }
+
+test "picking the lows of one paste doesn't knit the rain of the next" {
+  tab = open_small_project()
+  tab.type("Daily readings", "Day,High,Low\n1,34,20")
+  tab.type("Column to knit", "Low")
+  tab.type("Daily readings", "Day,High,Rain\n1,41,0")
+  expect tab.texts(css(".pattern tbody tr > :nth-child(3)")) == ["41°"]
+}
