@@ -1,5 +1,5 @@
 import test_tabs { css, open_tab, role }
-import ./helpers { band_column, open_small_project }
+import ./helpers { band_column, open_small_project, small_project }
 
 with test_tabs
 
@@ -124,4 +124,35 @@ test "picking the lows of one paste doesn't knit the rain of the next" {
   tab.type("Column to knit", "Low")
   tab.type("Daily readings", "Day,High,Rain\n1,41,0")
   expect tab.texts(css(".pattern tbody tr > :nth-child(3)")) == ["41°"]
+}
+
+test "a choice of column holds just while that column has the same title" {
+  set_time_limit(120s)
+  tab = open_small_project()
+  tab.type("Daily readings", "Day,High,Low\n1,9,2")
+  tab.type("Column to knit", "Low")
+  for (text, reading) in [
+    ("Day,High,Low\n1,8,3", "3°"),
+    ("Day,Max,Wind\n1,7,4", "7°"),
+    ("1/9/25,6,0", "6°"),
+    ("Day,Max,Low\n1,5,1", "1°"),
+  ] {
+    tab.type("Daily readings", text)
+    tab.reload()
+    expect tab.texts(css(".pattern tbody tr > :nth-child(3)")) == [reading]
+  }
+}
+
+test "a choice that was saved with no title still holds" {
+  tab = open_small_project()
+  tab.store(
+    :local,
+    "project",
+    small_project.replace(
+      `"0\n5\n10\n20\n30\n25\n19.9\n9.9\n2\n1"`,
+      `"Day,High,Low\n1,9,2", "column": 2`,
+    ),
+  )
+  tab.reload()
+  expect tab.texts(css(".pattern tbody tr > :nth-child(3)")) == ["2°"]
 }
