@@ -14,6 +14,8 @@ import ./samples { Climate }
 data Project {
   readings: Text,
   column: Size? = none,
+  // The title that the column had when it was chosen. Older saves have none.
+  column_title: Text? = none,
   yarns: List<Yarn>,
   gauge: Gauge,
   units: Units = :meters,
@@ -33,9 +35,15 @@ pub live yarns = @saved.value.yarns
 pub live gauge = @saved.value.gauge
 pub live units = @saved.value.units
 pub live spread = @saved.value.spread
-pub live chosen_column = @saved.value.column
 
 pub live paste = Pasted(@readings)
+
+// The next paste may have the rain where this one has the lows, and then the choice doesn't apply.
+pub live chosen_column: Size? = match (@saved.value.column, @saved.value.column_title) {
+  (some(position), some(title)) if @paste.title_at(position) != title => none
+  (position, _) => position
+}
+
 live outcome = read_year(@paste, @chosen_column)
 
 // While the readings have a problem, the calendar is empty and so there's no scarf.
@@ -51,7 +59,13 @@ fn read_year(text: Pasted, column: Size?) -> (Year, Problem?) {
 
 pub fn set_readings(text: Str) { @saved.change(it => it.readings = text) }
 
-pub fn choose_column(position: Size?) { @saved.change(it => it.column = position) }
+pub fn choose_column(position: Size?) {
+  title = position.map(at => @paste.title_at(at))
+  @saved.change(it => {
+    it.column = position
+    it.column_title = title
+  })
+}
 
 pub fn set_spread(choice: Spread) { @saved.change(it => it.spread = choice) }
 

@@ -67,6 +67,9 @@ pub fn Pasted.columns(self) -> List<Column> {
   columns
 }
 
+// It's empty if the column has none.
+pub fn Pasted.title_at(self, position: Size) -> Text { @titles.at(position) }
+
 // The first line may stop short, if its day has no reading.
 fn Pasted.width(self) -> Size {
   cells = @lines[0].cells.size
