@@ -204,3 +204,8 @@ test "a list has a row for each number, unless a label gets it refused" (
     _,
   )
 }
+
+test "a column that counts the year's days or weeks isn't knitted, or offered" {
+  pasted = Pasted("Date,{each("DOY", "Day of year", "Week")},°C\n2025-01-01,1,3\n2025-01-02,2,4")
+  expect pasted.year().days == [30, 40] and pasted.columns().size == 1
+}
