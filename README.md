@@ -102,8 +102,8 @@ their places. No test shows that a word is legible, or that nothing covers it.
 - The page starts on the first column with `temp`, `tmax`, `tavg` or `high` in its title, or else
   the first whose title is just Max, Min, Low, Avg or Mean. With neither, it starts on the first
   after a date in numbers, and otherwise on the last. You can pick another.
-- No part of a date is knitted, or offered as a column. That includes columns titled Year, Month or
-  Day, unless Day stands beside Night, Morning or Evening. A reading such as `34/20` or `34deg` is refused.
+- No part of a date is knitted, or offered as a column. That includes columns titled Year, Month,
+  Week, DOY or Day, unless Day stands beside Night, Morning or Evening. A reading such as `34/20` or `34deg` is refused.
   But without titles, a day's bare number can be picked, and so can the 25 of `9 Jan 25 34`.
 - A comma between digits is a decimal mark if all of them could be. It divides two cells if what's
   before it counts the days, or stays the same as a year does, as in `9 Jan 25,34`. It takes a week

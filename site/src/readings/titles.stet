@@ -147,5 +147,5 @@ fn is_statistic(title: Str) -> Bool {
 }
 
 fn names_date(title: Str) -> Bool {
-  title.lower_ascii() is "date" | "year" | "month" | "day" | "weekday"
+  title.lower_ascii() is "date" | "year" | "month" | "day" | "weekday" | "week" | "doy" | "day of year"
 }
