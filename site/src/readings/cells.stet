@@ -73,14 +73,15 @@ pub fn Line.is_another_days(self, position: Size) -> Bool {
     and named_date_in(@cells[end..=position]) is not none
 }
 
-// Where a later date starts, if one stands between two numbers, as in "Jan 1, 34, Jan 2, 41". A time
-// on the line's own day, such as its sunrise, doesn't count.
+// Where a later date starts, if one stands between two numbers, as in "Jan 1, 34, Jan 2, 41". A
+// time on the line's own day, such as its sunrise, doesn't count.
 pub fn Line.second_date(self) -> Size? {
   (own, own_end) = try @date_cells()
   from = own_end + (try @cells[own_end..].find_where(is_number)) + 1
   rest = Line(@number, @cells[from..])
   (start, end) = try rest.date_cells()
-  is_same_day = looks_like_date(@cell(own)) and date_in(@cell(own), :day_first) == date_in(rest.cell(start), :day_first)
+  is_same_day = looks_like_date(@cell(own))
+    and date_in(@cell(own), :day_first) == date_in(rest.cell(start), :day_first)
   if is_same_day or not is_number(rest.cell(end)) { none } else { from + start }
 }
 
@@ -104,8 +105,10 @@ pub fn Line.width(self) -> Int {
 pub fn split_lines(pasted: Str) -> List<Line> {
   text = respell(pasted)
   is_comma_decimal = has_decimal_commas(text)
-  written = text.lines().map(line => if is_comma_decimal { with_decimal_points(line) } else { "{line}" })
-  var lines = List.filled_by(written.size, at => split_line(at + 1, written[at], separator_in(written[at])))
+  written =
+    text.lines().map(line => if is_comma_decimal { with_decimal_points(line) } else { "{line}" })
+  var lines =
+    List.filled_by(written.size, at => split_line(at + 1, written[at], separator_in(written[at])))
   pass_over_strays(edit lines, written)
   lines.filter(line => line.width() > 0)
 }
@@ -153,7 +156,8 @@ const strays = ascii_set("\t;, ")
 // One outside quotes comes first. With none, it's spaces that divide the cells.
 fn separator_in(text: Str) -> csv.Separator? {
   unquoted = text.split('"').list().chunks(2).map(pair => pair[0]).join("")
-  separators.first_where(mark => unquoted.has(mark)) else separators.first_where(mark => text.has(mark))
+  separators.first_where(mark => unquoted.has(mark))
+    else separators.first_where(mark => text.has(mark))
 }
 
 // A separator at the end of a line, or in a note, can hide its reading. So a line with no number is

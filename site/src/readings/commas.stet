@@ -30,7 +30,12 @@ pub fn has_decimal_commas(text: Str) -> Bool {
       if at == words.size - 1 and word.ends_with(",") { return false }
       (whole, fraction) = around_comma(word) else return false
       is_alone = words.size == if words[0].equals_no_case_ascii("day") { 2 } else { 1 }
-      date = if earlier.any(other => other.ends_with(",")) { none } else { named_date_in(earlier)?.written }
+      date = if earlier.any(other => other.ends_with(",")) {
+        none
+      } else {
+        named_date_in(earlier)?.written
+      }
+
       pairs.push(Pair { whole, fraction, is_alone, date })
     }
   }

@@ -23,7 +23,8 @@ pub fn count_headings(lines: [Line]) -> Size {
 fn is_a_day(line: Line, date_column: Size) -> Bool {
   date = line.named_date else return starts_like_number(line.cell(0)) and line.has_temperature()
   date.is_alone
-    and (is_number(line.cell(date.end)) or date.start == date_column and date.span() < line.cells.size)
+    and (is_number(line.cell(date.end))
+      or date.start == date_column and date.span() < line.cells.size)
 }
 
 // Once a line has a date, they all need one. But other languages share some of the months' names,
@@ -144,7 +145,8 @@ fn dates_run_together(lines: [Line]) -> List<WrittenDate?> {
   first = lines.first() else return []
   last = lines[lines.size - 1]
   for position, cell in first.cells {
-    if run_together(cell) is not none and (last.cell(position) != cell or last.cells == first.cells) {
+    if run_together(cell) is not none
+        and (last.cell(position) != cell or last.cells == first.cells) {
       return lines.map(line => run_together(line.cell(position)))
     }
   }

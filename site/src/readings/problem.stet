@@ -32,7 +32,8 @@ pub fn Problem.message(self, has_years: Bool = true) -> Text {
     :second_date(line) => "Line {line} has a second date. Put each day on a line of its own."
     :steps_back(line) =>
       "Line {line} steps back. Dates with no year have to run forward, for one year at most."
-    :second_scale(line) => "Line {line} changes between °C and °F. Give every reading in the same scale."
+    :second_scale(line) =>
+      "Line {line} changes between °C and °F. Give every reading in the same scale."
     :too_large => "That has too many lines and columns to be one year of readings."
     :yearless(problem) => problem.message(has_years: false)
   }

@@ -103,7 +103,8 @@ fn spread_over_asides(titles: [Text], first: Line) -> List<Text> {
   var spread: List<Text> = titles
   for position in 0..first.width() {
     if position > spread.size { return titles }
-    (cell, title) = (first.cell(position).lower_ascii(), (spread.get(position) else "").lower_ascii())
+    (cell, title) =
+      (first.cell(position).lower_ascii(), (spread.get(position) else "").lower_ascii())
     is_aside = is_unit(cell)
       or cell is "am" | "pm" | "in" | "mm" | "cm" | "mph" | "km/h" | "%"
       or (cell.has(':') and position > 0 and title is not "time" | "hour" and not names_date(title))
@@ -147,5 +148,6 @@ fn is_statistic(title: Str) -> Bool {
 }
 
 fn names_date(title: Str) -> Bool {
-  title.lower_ascii() is "date" | "year" | "month" | "day" | "weekday" | "week" | "doy" | "day of year"
+  title.lower_ascii() is "date" | "year" | "month" | "day" | "weekday" | "week" | "doy"
+    | "day of year"
 }
