@@ -4,6 +4,16 @@ import ./dates { WrittenDate }
 
 // A date that's missing, or isn't real, gives none.
 pub fn on_calendar(dates: [WrittenDate?]) -> List<Date?> {
+  // Each date is the one that was written.
+  claim result.size == dates.size and every at, placed in result {
+    if placed is some(date) {
+      dates[at] is some(written)
+        and date.month == written.month
+        and date.day == written.day
+        and (written.year else date.year) == date.year
+    }
+  }
+
   known = dates.filter_map(date => date)
   if known.all(date => date.year is not none) { return dates.map(date => (try date).real()) }
   year = first_year(known)

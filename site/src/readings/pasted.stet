@@ -1,5 +1,6 @@
 // Reads a year from whatever a knitter pastes: a list of numbers, columns from a spreadsheet, or a
 // weather service's CSV.
+import time
 import ../rules/temperature { Temperature }
 import ./calendar { on_calendar, steps_back }
 import ./cells {
@@ -163,6 +164,17 @@ spec fn Pasted.is_kept_by_date(self, year: Year, column: Size) -> Bool {
   }
 }
 
+// A day is marked as an estimate just when no line gives it a reading.
+spec fn Pasted.marks_the_gaps(self, year: Year, column: Size) -> Bool {
+  dates = on_calendar(@dates)
+  year.first_date is some(start) and every day in 0..year.days.size {
+    year.estimated.has(day) == every at, line in @lines {
+      is_gap(line.cell(column))
+        or dates.get(at) is some(some(date)) and time.days_between(start, date) != day
+    }
+  }
+}
+
 // Each line is one day.
 spec fn Pasted.is_kept_in_order(self, days: [Temperature], column: Size) -> Bool {
   days.size == @lines.size
@@ -172,6 +184,7 @@ spec fn Pasted.is_kept_in_order(self, days: [Temperature], column: Size) -> Bool
 pub fn Pasted.year(self, chosen: Size? = none) -> Year {
   claim if succeeds { 1 <= result.days.size <= 366 }
   claim if succeeds and not @dates.is_empty() { @is_kept_by_date(result, @column(chosen)) }
+  claim if succeeds and not @dates.is_empty() { @marks_the_gaps(result, @column(chosen)) }
   claim if succeeds and @dates.is_empty() and not @is_plain_list() {
     @is_kept_in_order(result.days, @column(chosen))
   }
@@ -257,6 +270,8 @@ fn Pasted.dated_year(self, column: Size) -> Year {
     1 <= result.days.size <= 366 and @is_kept_by_date(result, column)
   }
 
+  claim if succeeds { @marks_the_gaps(result, column) }
+
   is_yearless = @dates.any(date => date is some(WrittenDate { year: none, .. }))
   dates = on_calendar(@dates)
   var readings = List<Reading>()
@@ -265,6 +280,12 @@ fn Pasted.dated_year(self, column: Size) -> Year {
       is_gap(@lines[done].cell(column)) or any reading in readings {
         dates.get(done) == some(some(reading.date))
           and temperature_in(@lines[done].cell(column)) == reading.temperature
+      }
+    }
+
+    invariant every reading in readings {
+      any done in 0..at {
+        not is_gap(@lines[done].cell(column)) and dates.get(done) == some(some(reading.date))
       }
     }
 
