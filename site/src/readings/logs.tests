@@ -360,3 +360,7 @@ test "a log of a week or more is read the same with no space after its commas" (
   text = lines.join("\n")
   expect days_in(text) == days_in(text.replace(",", ", "))
 }
+
+test "the word high in a phrase doesn't get the year knitted" {
+  expect days_in("Daily high temperatures\n5 Aug 25 84\n6 Aug 25 79") == [840, 790]
+}
