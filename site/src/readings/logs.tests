@@ -364,3 +364,11 @@ test "a log of a week or more is read the same with no space after its commas" (
 test "the word high in a phrase doesn't get the year knitted" {
   expect days_in("Daily high temperatures\n5 Aug 25 84\n6 Aug 25 79") == [840, 790]
 }
+
+test "a phrase above a log of one column changes no reading" (first: DayNumber, days: Days) {
+  heading = each("Daily high temperatures", "Boston highs", "My log of temps", "Temperatures")
+  pattern = each("%-d|?", "Day %-d|?", "%a %-d|?", "%-d %b %y|?", "%b %-d %y|?", "%Y-%m-%d|?")
+  all: List<Temperature> = days + [-20]
+  text = laid_out(first, pattern, all.map(written)).join("\n").replace("|", each(" ", ", "))
+  expect days_in("{heading}\n{text}") == all
+}
