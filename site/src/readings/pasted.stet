@@ -93,9 +93,15 @@ pub fn Pasted.column(self, chosen: Size?) -> Size {
   first = @lines.first() else return 0
   positions = @columns().map(column => column.position)
 
-  // With no titles to go by, a first column that counts up has the days' numbers.
-  is_numbered = not @titles.is_table and @counts_days(0)
-  measured = positions.filter(position => position > 0 or not is_numbered)
+  // With no titles to go by, a first column that counts up has the days' numbers, and one that
+  // never changes may have the year.
+  leading = if @dates.is_empty() { positions.first() else 0 } else { 0 }
+  is_numbered = @counts_days(leading)
+  measured = positions.filter(position => {
+    is_year = @lines.size > 1 and @could_be_years(position)
+    @titles.is_table or not (is_year or position == leading and is_numbered)
+  })
+
   date_position = first.cells.find_where(looks_like_date)
   positions.first_where(position => chosen == position)
     else @titles.likeliest(measured)

@@ -70,7 +70,7 @@ fn titles_in(heading: Line, first: Line) -> Titles {
   // A spreadsheet's corner is often left blank.
   has_each = titles.size >= width and titles[1..width].all(title => not title.is_empty())
   is_prose = heading.is_spaced and is_sentence(titles, width)
-  starts_with_date = names_date(titles[0])
+  starts_with_date = names_date(heading.cells[0])
   is_table = has_each and (starts_with_date or not is_prose) and titles.any(names_temperature)
   has_day_column = has_each and starts_with_date and width > 1 and (is_table or not is_prose)
   Titles { titles, is_table, has_day_column }
