@@ -68,3 +68,11 @@ test "up to 16 yarns can be added" {
   for _ in 3..16 { tab.click("Add a yarn") }
   expect band_column(tab, 1).size == 16 and not tab.is_visible("Add a yarn")
 }
+
+test "Undo brings a yarn back even if the shelf has been filled since" {
+  set_time_limit(120s)
+  tab = open_small_project()
+  for _ in 3..16 { tab.click("Add a yarn") }
+  for step in ["Remove Red", "Add a yarn", "Undo"] { tab.click(step) }
+  expect band_column(tab, 1).size == 17 and band_column(tab, 1)[2] == "Red"
+}
