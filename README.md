@@ -19,6 +19,25 @@ and it has only been tried in Chromium.
     stet prove --thorough
     stet test --thorough --scripts
 
+## Open questions
+
+Each of the first five can give a scarf that isn't her weather, with every claim still true.
+
+1. **Should the page ask for a column when no title settles it?** It starts on the rain in
+   `Jan 1, 34, 0.1` and under `DATE,PRCP,TMIN`, and on the wind under `Date,High Wind,Temp`.
+2. **Should labels such as `9` and `1/9` be dates?** A repeated day gets two rows, and a missing one
+   gets none. Nor is the year in an untitled `28 Feb 24 34` used, so an unlisted Feb 29 has no row.
+3. **Should a first or last day with no reading get a row?** `2025-01-01, M` gets none, and no yarn
+   is set aside for it. It could copy its neighbor, or be refused.
+4. **Should −99 and −99.9 be gaps?** Some weather services mean that, but they're knitted.
+5. **Should text that can be read two ways be refused?** `34,20` on each line is 34.2°, and `3,5`
+   is 5° under a heading such as `Berlin,Germany`. `2025-01-01 34, 20` knits the 20. A grid with a
+   column for each month or weekday knits just one column. Where spaces divide a table, a blank high
+   is filled by the low.
+6. **Should a remedy buy two yarns?** The page can offer 8 m of one where 1 m each of two would do.
+7. **Should saving be sturdier?** A browser that's killed can lose a minute of changes, and a save
+   that can't be read shows the sample with no notice. Of several dropped files, the last is kept.
+
 ## The rules
 
 Each listed rule is **proved**, for any days, yarns and gauge, and the words under a list say where
@@ -60,10 +79,10 @@ remedy that changes two things, such as a little more of two yarns.
 
 These start from a line's cells and its written date, and end at the list of days. Splitting the
 text, telling headings from readings, choosing the column, and reading a cell as a date, a gap or a
-temperature are only tested. So are lists with many days to a line, and handing the days to the
-planner. For dates with no year, so are finding the first, choosing a leap or a common year, and
-refusing a step back. It's tests, on drawn tables and logs, that show that every day in a paste gets
-one row, and that no part of a date is knitted.
+temperature are only tested. So are lists with many days to a line, refusing two scales or two days
+to a line, and handing the days to the planner. For dates with no year, so are finding the first,
+choosing a leap or a common year, and refusing a step back. It's tests, on drawn tables and logs,
+that show that every day in a paste gets one row, and that no part of a date is knitted.
 
 ### The strand
 
@@ -75,7 +94,8 @@ one row, and that no part of a date is knitted.
 - A length such as `41.3 m` is rounded to the nearest tenth of a meter or a yard.
 
 These stop at whole stitches and rows. Turning the show's position into a stitch, the lengths on the
-road and in the balls, places along the road, and converting a length that's typed are only tested.
+road and in the balls, places along the road, writing out a rounded length, and converting one
+that's typed are only tested.
 
 ### The page
 
@@ -91,28 +111,30 @@ their places. No test shows that a word is legible, or that nothing covers it.
   off and loose ends come out of the percentage that's held back, which starts at 5.
 - Days of one temperature can't be split between yarns. So there can be enough yarn in all and still
   no bands that fit, and the page explains that.
-- Readings are in °C or °F, from −150 to 150, and are rounded to a tenth before the rules apply.
-  The unit can be left out, or written as in `3°C`, `3c`, `34º` or `34℉`. Readings that name both
-  scales are refused.
+- Readings are in °C or °F, from −150 to 150, and are rounded to a tenth before the rules apply. The
+  unit can be left out, or written as in `3°C`, `3c`, `34º` or `34℉`. Readings that name both scales
+  are refused.
 - Under a heading with a title for each column, one of which names a temperature or the first of
-  which is one such as Day, each line is one day. If its days are numbered, a line such as
-  `Average` is refused. A phrase such as `Daily high temperatures` isn't taken for titles. Otherwise, numbers that are
-  all on one line, or come a week or more to a line, are each a day. A label such as Jan or
+  which is one such as Day, each line is one day. If its days are numbered, a line such as `Average`
+  is refused. A phrase such as `Daily high temperatures` isn't taken for titles. Otherwise, numbers
+  that are all on one line, or come a week or more to a line, are each a day. A label such as Jan or
   Week before a week or more of them is refused.
 - The page starts on the first column with `temp`, `tmax`, `tavg` or `high` in its title, or else
   the first whose title is just Max, Min, Low, Avg or Mean. With neither, it starts on the first
-  after a date in numbers, and otherwise on the last. You can pick another.
+  after a date such as `1/9/25`, and otherwise on the last. You can pick another, which holds as long
+  as that column has the same title.
 - No part of a date is knitted, or offered as a column. That includes columns titled Year, Month,
-  Week, DOY or Day, unless Day stands beside Night, Morning or Evening. A reading such as `34/20` or `34deg` is refused.
-  But without titles, a day's bare number can be picked, and so can the 25 of `9 Jan 25 34`.
+  Week, DOY or Day, unless Day stands beside Night, Morning or Evening. A reading such as `34/20` or
+  `34deg` is refused. But without titles, a day's bare number can be picked, and so can the 25 of
+  `9 Jan 25 34`.
 - A comma between digits is a decimal mark if all of them could be. It divides two cells if what's
   before it counts the days, or stays the same as a year does, as in `9 Jan 25,34`. It takes a week
   of lines to show that, or else two digits after a comma.
 - A date is three numbers, as in `1/9/2025` or `20250109`, with any weekday, or has an English month
-  name: `Jan 9`, `Jan9`, `9th of January`, `9 Jan`, `9-Jan`, `9-Jan-25`,
-  `January 9, 2025` or `9 January 2025`. Columns titled Month and Day, with any Year, are a date too.
-  Dates with years are put in order, and the scarf runs from the first reading to the last. If one
-  line has a date, they all need one.
+  name: `Jan 9`, `Jan9`, `9th of January`, `9 Jan`, `9-Jan`, `9-Jan-25`, `January 9, 2025` or
+  `9 January 2025`. Columns titled Month and Day, with any Year, are a date too. Dates with years
+  are put in order, and the scarf runs from the first reading to the last. If one line has a date,
+  they all need one.
 - Dates with no year run forward from the first line, may cross New Year, and end before that first
   date comes round again. A line that steps back is refused, and a jump of over half a year past New
   Year counts as a step back. **Feb 29 has a row only if it's listed.** If just some lines give a
@@ -123,11 +145,12 @@ their places. No test shows that a word is legible, or that nothing covers it.
 - Part of a year is knitted as it is, and more than 366 days are refused. So is a paste with over
   1,000 columns, or whose lines times its columns come to over a million.
 - A gap of up to 14 days is estimated from the days on either side, and marked. A longer gap, a day
-  with two different readings, a line with two dated days, or a line that can't be read is refused. Lines above the first
-  reading are taken for headings, and the page says how many. But numbers right above the first
-  date are taken for a day that lacks one.
+  with two different readings, a line with two dated days, or a line that can't be read is refused.
+  Lines above the first reading are taken for headings, and the page says how many. But numbers
+  right above the first date are taken for a day that lacks one.
 - A yarn can be up to 100 km long. A purchase whose last meter or yard would pass that stops there.
-- You can add up to 16 yarns, and a row has 4 to 200 stitches. The sample weather is made up.
+- You can add up to 16 yarns, and a row has 4 to 200 stitches. Undo always brings a removed yarn
+  back, even past 16. The sample weather is made up.
 
 ## The code
 
