@@ -1,10 +1,5 @@
+import ./helpers { rows_in }
 import ./pasted { Pasted }
-
-// Each row's name and reading, or else the message that's shown.
-fn rows_in(text: Str) -> Text {
-  year = Pasted(text).year() catch problem { return problem.message() }
-  List.filled_by(year.days.size, day => "{year.name_of(day)} {year.reading_of(day)}").join(", ")
-}
 
 test "a repeated day gets one row, and a missing day is estimated" {
   text = each(

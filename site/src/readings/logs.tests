@@ -1,7 +1,7 @@
 // Logs as people keep them, with units and the names of months.
 import time { Date }
-import zone
 import ../rules/temperature { Temperature }
+import ./helpers { DayNumber, spell }
 import ./pasted { Pasted }
 import ./problem { Problem }
 
@@ -54,9 +54,6 @@ test "a comma after a date isn't a decimal mark" {
   expect days_in("1 Jan 1,3\n2 Jan 2,4") == [13, 24]
 }
 
-// From 2023 to 2026, which has a leap year.
-type DayNumber = Int where 19_358 <= it <= 20_818
-
 const spellings_without_year: List<Text> = [
   "%b %-d", "%-d %b", "%-d-%b", "%B %d", "%a, %b. %-dth", "%a %-d %B",
 ]
@@ -66,10 +63,6 @@ const spellings_with_year: List<Text> = [
 ]
 
 const spellings: List<Text> = spellings_without_year + spellings_with_year
-
-fn spell(day: Int, spelling: Str) -> Text {
-  zone.format(spelling, Date.from_day_number(day).start_of_day())
-}
 
 test "whichever column is picked, it's a reading that's knitted" (first: DayNumber) {
   spelling = spellings[each(0..spellings.size)]

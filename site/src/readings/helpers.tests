@@ -1,0 +1,16 @@
+import time { Date }
+import zone
+import ./pasted { Pasted }
+
+// Each row's name and reading, or else the message that's shown.
+pub fn rows_in(text: Str, chosen: Size? = none) -> Text {
+  year = Pasted(text).year(chosen: chosen) catch problem { return problem.message() }
+  List.filled_by(year.days.size, day => "{year.name_of(day)} {year.reading_of(day)}").join(", ")
+}
+
+// From 2023 to 2026, which has a leap year.
+pub type DayNumber = Int where 19_358 <= it <= 20_818
+
+pub fn spell(day: Int, spelling: Str) -> Text {
+  zone.format(spelling, Date.from_day_number(day).start_of_day())
+}
