@@ -1,5 +1,6 @@
 // Which column is knitted, and when the knitter has to say.
-import ./helpers { rows_in }
+import ./helpers { DayNumber, rows_in, spell }
+import ./pasted { Pasted }
 
 const question = "The page can't tell which column has the temperatures. Pick the one to knit."
 
@@ -12,4 +13,50 @@ test "the rain isn't knitted when no title names a temperature" {
   expect rows_in(text) == question
   expect rows_in(text, chosen: 1) == "Jan 1 34°, Jan 2 41°, Jan 3 29°"
   expect rows_in("DATE,PRCP,TMIN\n2025-01-01,0.1,34\n2025-01-02,0,41") == question
+}
+
+// Every measurement ends in a half, so that none of them counts the days or is a year.
+type Measurement = Int where -40 <= it <= 110
+type Measurements = List<(Measurement, Measurement)> where 2 <= it.size <= 9
+
+fn tenths(whole: Measurement) -> Int {
+  whole * 10 + if whole < 0 { -5 } else { 5 }
+}
+
+// Whatever says which day a line is about. A # is the line's number.
+const labels: List<Text> = [
+  "", "#|", "%-d|", "Day %-d|", "%b %-d|", "%-d|%b|%y|", "%Y-%m-%d|", "%Y%m%d|", "#|%Y-%m-%d|",
+  "%Y-%m-%d|%j|", "%b %-d|#|", "%Y|%j|", "%Y|%-m|%-d|", "%-d|%-m|%Y|", "72503|%Y-%m-%d|",
+]
+
+fn line_of(first: Int, at: Int, label: Str, cells: Str) -> Text {
+  "{spell(first + at, label).replace("#", "{at + 1}")}{cells}"
+}
+
+test "of two measurements that no title tells apart, just the one that she picks is knitted" (
+  first: DayNumber,
+  days: Measurements,
+) {
+  set_time_limit(120s)
+  label = labels[each(0..labels.size)]
+  heading = each("", "Boston highs and rain this winter\n", "Daily high temperatures\n")
+  lines =
+    List.filled_by(days.size, at => line_of(first, at, label, "{days[at].0}.5|{days[at].1}.5"))
+  text = "{heading}{lines.join("\n")}".replace("|", each(" ", ", ", "\t"))
+  expect rows_in(text) == question
+
+  pasted = Pasted(text)
+  [.., left, right] = pasted.columns() else panic("both are offered")
+  expect pasted.year(chosen: left.position).days == days.map(day => tenths(day.0))
+  expect pasted.year(chosen: right.position).days == days.map(day => tenths(day.1))
+}
+
+test "a single measurement is knitted without asking, however its days are labeled" (
+  first: DayNumber,
+  days: Measurements,
+) {
+  label = labels[each(0..labels.size)]
+  lines = List.filled_by(days.size, at => line_of(first, at, label, "{days[at].0}.5"))
+  text = lines.join("\n").replace("|", each(" ", ", ", "\t"))
+  expect Pasted(text).year().days == days.map(day => tenths(day.0))
 }
