@@ -23,8 +23,6 @@ and it has only been tried in Chromium.
 
 Each of the first five can give a scarf that isn't her weather, with every claim still true.
 
-1. **Should the page ask for a column when no title settles it?** It starts on the rain in
-   `Jan 1, 34, 0.1` and under `DATE,PRCP,TMIN`, and on the wind under `Date,High Wind,Temp`.
 2. **Should labels such as `9` and `1/9` be dates?** A repeated day gets two rows, and a missing one
    gets none. Nor is the year in an untitled `28 Feb 24 34` used, so an unlisted Feb 29 has no row.
 3. **Should a first or last day with no reading get a row?** `2025-01-01, M` gets none, and no yarn
@@ -120,9 +118,16 @@ their places. No test shows that a word is legible, or that nothing covers it.
   that are all on one line, or come a week or more to a line, are each a day. A label such as Jan or
   Week before a week or more of them is refused.
 - The page starts on the first column with `temp`, `tmax`, `tavg` or `high` in its title, or else
-  the first whose title is just Max, Min, Low, Avg or Mean. With neither, it starts on the first
-  after a date such as `1/9/25`, and otherwise on the last. You can pick another, which holds as long
-  as that column has the same title.
+  the first whose title is just Max, Min, Low, Avg or Mean. You can pick another, which holds as
+  long as that column has the same title, or still has none.
+- With no such title, the page knits the only column that could be the temperature. If there are two
+  or more, there's no scarf until you pick one, and each choice shows its first reading. It asks too
+  if the column with that title is empty, or if the titles may be above the wrong columns.
+- These aren't rivals to a column of readings: a date's parts, a count of the days, a year that only
+  changes at New Year, and numbers that are all 500 or more, such as the air pressure. A first
+  column that counts up is a count, but one that skips a day has to start at 1 or last a week. After
+  the date, a count has to be the line's number, or the day of the month or of the year. A column
+  that the first line doesn't reach counts only if half of the lines with readings do.
 - No part of a date is knitted, or offered as a column. That includes columns titled Year, Month,
   Week, DOY or Day, unless Day stands beside Night, Morning or Evening. A reading such as `34/20` or
   `34deg` is refused. But without titles, a day's bare number can be picked, and so can the 25 of

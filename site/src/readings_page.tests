@@ -134,12 +134,12 @@ test "a choice of column holds just while that column has the same title" {
   for (text, reading) in [
     ("Day,High,Low\n1,8,3", "3°"),
     ("Day,Max,Wind\n1,7,4", "7°"),
-    ("1/9/25,6,0", "6°"),
+    ("1/9/25,6,0", ""),
     ("Day,Max,Low\n1,5,1", "1°"),
   ] {
     tab.type("Daily readings", text)
     tab.reload()
-    expect tab.texts(css(".pattern tbody tr > :nth-child(3)")) == [reading]
+    expect tab.texts(css(".pattern tbody tr > :nth-child(3)")).join("|") == reading
   }
 }
 
@@ -155,4 +155,31 @@ test "a choice that was saved with no title still holds" {
   )
   tab.reload()
   expect tab.texts(css(".pattern tbody tr > :nth-child(3)")) == ["2°"]
+}
+
+test "where no title settles it, the page asks for a column, and keeps her pick" {
+  set_time_limit(120s)
+  (heading, date, titles) = each(
+    ("", "Jan ", ["Column 2", "Column 3"]),
+    ("", "2025-01-0", ["Column 2", "Column 3"]),
+    ("DATE,PRCP,TMIN\n", "2025-01-0", ["PRCP", "TMIN"]),
+  )
+  text = "{heading}{date}1, 34, 0.1\n{date}2, 41, 0\n{date}3, 29, 0.3"
+  choices = ["{titles[0]}, starting with 34", "{titles[1]}, starting with 0.1"]
+  question = "The page can't tell which column has the temperatures. Pick the one to knit."
+  readings = css(".pattern tbody tr > :nth-child(3)")
+  tab = open_small_project()
+  tab.type("Daily readings", text)
+  expect tab.is_visible(question) and tab.is_visible("Nothing to knit yet")
+  expect tab.texts(readings).is_empty() and band_column(tab, 1).is_empty()
+  expect tab.value("Column to knit") == ""
+  expect tab.texts(css("option")) == ["Pick a column", choices[0], choices[1]]
+
+  tab.type("Column to knit", choices[0])
+  expect tab.texts(readings) == ["34°", "41°", "29°"] and not tab.is_visible(question)
+  expect tab.value("Column to knit") == "1"
+  tab.reload()
+  expect tab.texts(readings) == ["34°", "41°", "29°"]
+  tab.type("Daily readings", "{text}\n{date}4, 30, 0")
+  expect tab.texts(readings) == ["34°", "41°", "29°", "30°"]
 }

@@ -45,15 +45,20 @@ pub view ReadingsPanel() {
 
 view ColumnPicker() {
   live columns = project.paste.columns()
+  live knitted = project.paste.column(project.chosen_column)
+  live is_up_to_her = project.paste.column(none) is none
 
-  if @columns.size > 1 {
+  if @columns.size > 1 or @is_up_to_her {
     <label>
       "Column to knit"
-      <select
-        value={project.paste.column(project.chosen_column)}
-        on.change={project.choose_column(value)}
-      >
-        for column in @columns { <option value={column.position}>{column.title}</option> }
+      <select value={@knitted} on.change={project.choose_column(value)}>
+        if @knitted is none { <option value="">"Pick a column"</option> }
+        for column in @columns {
+          <option value={column.position}>
+            {column.title}
+            if @is_up_to_her { ", starting with {column.first_reading}" }
+          </option>
+        }
       </select>
     </label>
   }
@@ -61,7 +66,11 @@ view ColumnPicker() {
 
 view Findings() {
   match project.readings_problem {
-    some(problem) => <p class="alert" class.danger={problem != :no_readings} role="alert">
+    some(problem) => <p
+      class="alert"
+      class.danger={problem is not :no_readings | :no_column}
+      role="alert"
+    >
       {problem.message()}
     </p>
     none => <ul class="findings">

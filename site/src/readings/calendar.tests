@@ -59,9 +59,9 @@ test "a log in another language is knitted in order, if its days count up" {
   expect rows_in("31 Dez, 5\n2 Jan, 6").starts_with("Line 1 needs a real date")
 }
 
-test "with no titles, the reading after a month's name is the last of a line" {
-  expect rows_in("Jan 1, 20, 34\nJan 2, 28, 41") == "Jan 1 34°, Jan 2 41°"
-  expect rows_in("Jan 1, 34, 0.1\nJan 2, 41") == "Jan 1 34°, Jan 2 41°"
+test "with no titles, any of the readings after a month's name can be picked" {
+  expect rows_in("Jan 1, 20, 34\nJan 2, 28, 41", chosen: 2) == "Jan 1 34°, Jan 2 41°"
+  expect rows_in("Jan 1, 34, 0.1\nJan 2, 41", chosen: 1) == "Jan 1 34°, Jan 2 41°"
   expect Pasted("Jan 1 20 34\nJan 2 28 41").year(chosen: 2).days == [200, 280]
 }
 
@@ -91,7 +91,7 @@ test "a line with no real date in its columns is refused" {
 }
 
 test "a date in the readings' column is quoted once" {
-  expect rows_in("34 Jan 1\n29 Jan 2").starts_with("Line 2 has “29 Jan”,")
+  expect rows_in("34 Jan 1\n29 Jan 2", chosen: 0).starts_with("Line 2 has “29 Jan”,")
 }
 
 test "the days above the first full date aren't skipped as headings" {

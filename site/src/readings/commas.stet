@@ -45,7 +45,7 @@ pub fn has_decimal_commas(text: Str) -> Bool {
 
 // The weather could rise or hold steady for a few days by chance, so it takes a week to be sure, or
 // else two digits after a comma.
-const week = 7
+pub const week = 7
 
 fn follow_day_numbers(pairs: [Pair]) -> Bool {
   wholes = pairs.map(pair => pair.whole)

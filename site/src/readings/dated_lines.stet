@@ -68,7 +68,7 @@ fn has_row_numbers(lines: [Line]) -> Bool {
     and are_daily(dated.map(line => named_date_in(line.cells, order: :month_first)?.written))
 }
 
-fn are_daily(written: [WrittenDate?]) -> Bool {
+pub fn are_daily(written: [WrittenDate?]) -> Bool {
   dates = on_calendar(written)
   for at in 1..dates.size {
     if dates[at] is none or dates[at] != dates[at - 1]?.plus_days(1) { return false }

@@ -69,9 +69,15 @@ test "whichever column is picked, it's a reading that's knitted" (first: DayNumb
   heading = each("", "Date|High|Low\n")
   text = "{heading}{spell(first, spelling)}|44|-3\n{spell(first + 1, spelling)}|41|0"
   pasted = Pasted(text.replace("|", each(" ", ",", ", ", "\t")))
+  offered = pasted.columns().map(column => column.position)
+  expect offered.size == 2
   for chosen in 0..7 {
-    days = pasted.year(chosen: chosen).days
-    expect days == [440, 410] or days == [-30, 0]
+    if heading.is_empty() and not offered.has(chosen) {
+      expect pasted.year(chosen: chosen) fails Problem.no_column
+    } else {
+      expect pasted.year(chosen: chosen).days
+        == if chosen == offered[1] { [-30, 0] } else { [440, 410] }
+    }
   }
 }
 
@@ -199,13 +205,13 @@ test "no day is left out for sharing a line, whichever column is picked" (
 
 test "a day can have other dates among its details" {
   text = each(
-    "2025-01-01,34,2025-01-01T07:12,0.5",
     "2025-01-01,2025-01-02,34",
     "2025-01-01,34,2025-01-02T06:00",
     "Date,High,Record set,Record\n2025-01-01,34,1998-01-01,61",
     "Date High Notes\nJan 1 34 may snow 2 in",
   )
   expect days_in(text) == [340]
+  expect Pasted("2025-01-01,34,2025-01-01T07:12,0.5").year(chosen: 1).days == [340]
 }
 
 test "a day isn't given the reading of another on its line" (first: DayNumber) {
@@ -246,7 +252,7 @@ test "readings are knitted together just when they're in one scale" (days: Days,
 
 test "each column can have its own scale" {
   pasted = Pasted("2025-01-01, 41°F, 5°C\n2025-01-02, 50, 10°C")
-  expect pasted.year().days == [410, 500] and pasted.year(chosen: 2).days == [50, 100]
+  expect pasted.year(chosen: 1).days == [410, 500] and pasted.year(chosen: 2).days == [50, 100]
 }
 
 test "a line with a reading is never a heading, whatever its date is like" (

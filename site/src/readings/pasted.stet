@@ -11,10 +11,11 @@ import ./dated_lines
 import ./dates { WrittenDate, looks_like_date, run_together }
 import ./named_dates { has_month }
 import ./problem { Problem }
+import ./roles { roles_of, whole_numbers }
 import ./titles { Titles }
 import ./year { Reading, Year, from_readings, longest_year }
 
-pub data Column { key position: Size, title: Text }
+pub data Column { key position: Size, title: Text, first_reading: Text }
 
 pub type Pasted {
   // The lines above the first reading.
@@ -53,29 +54,38 @@ pub fn Pasted.new(text: Str) -> Pasted {
 
 // The columns that might have the temperatures.
 pub fn Pasted.columns(self) -> List<Column> {
-  var columns = List<Column>()
-  if @is_plain_list() { return columns }
-  for position in 0..@width() {
-    if @is_date_part(position) or not @lines.any(line => line.has_number_at(position)) { continue }
-
-    title = @titles.at(position)
-    columns.push(Column {
+  @positions().filter_map(position => {
+    line = try @lines.first_where(line => line.has_number_at(position))
+    title = if @titles.are_lined_up { @titles.at(position) } else { "" }
+    Column {
       position,
       title: if title.is_empty() { "Column {position + 1}" } else { title },
-    })
-  }
+      first_reading: line.cell(position),
+    }
+  })
+}
 
-  columns
+// Where the columns are, apart from the date's.
+fn Pasted.positions(self) -> List<Size> {
+  if @is_plain_list() { return [] }
+  List
+    .filled_by(@width(), position => Size(position))
+    .filter(position => not @is_date_part(position))
 }
 
 // It's empty if the column has none.
 pub fn Pasted.title_at(self, position: Size) -> Text { @titles.at(position) }
 
-// The first line may stop short, if its day has no reading.
+// The first line may stop short, if its day has no reading. Then a column counts if half of the
+// lines with readings reach it.
 fn Pasted.width(self) -> Size {
   cells = @lines[0].cells.size
   if @titles.is_table { return max(cells, @titles.size()) }
-  if @could_be_years(cells - 1) { cells + 1 } else { cells }
+  if @dates.is_empty() { return cells }
+  least = if @could_be_years(cells - 1) { cells + 1 } else { cells }
+  widths = @lines.filter_map(line => (try line.cells.find_last_where(is_number)) + 1)
+  reached = widths.filter(width => width >= least).sorted()
+  reached.get(reached.size / 2) else least
 }
 
 fn Pasted.is_date_part(self, position: Size) -> Bool {
@@ -87,37 +97,62 @@ fn Pasted.is_date_part(self, position: Size) -> Bool {
     or first.width() > 1 and @titles.is_date_part(position)
 }
 
-// The column to read, which is the chosen one if it's there. Otherwise it's one whose heading
-// sounds right, or the first after a date in numbers, or else the last.
-pub fn Pasted.column(self, chosen: Size?) -> Size {
-  first = @lines.first() else return 0
-  positions = @columns().map(column => column.position)
+// The column to read. It's none if the knitter has to pick one.
+pub fn Pasted.column(self, chosen: Size?) -> Size? {
+  // A column that she didn't choose, and that no title names, has no rival, or else gets the paste
+  // refused.
+  claim if result is some(position) and not @lines.is_empty() {
+    chosen == position
+      or @titles.name_a_temperature(position)
+      or (every other in @contenders() { other == position })
+      or is_unreadable(@lines[0].cell(position))
+  }
 
-  // With no titles to go by, a first column that counts up has the days' numbers, and one that
-  // never changes may have the year.
-  leading = if @dates.is_empty() { positions.first() else 0 } else { 0 }
+  if @lines.is_empty() { return 0 }
+  offered = @columns().map(column => column.position)
+  if chosen is some(position) and offered.has(position) { return position }
+
+  // With no title for each column, a first column that counts up has the days' numbers, and one
+  // that never changes may have the year.
+  leading = if @dates.is_empty() { offered.first() else 0 } else { 0 }
   is_numbered = @counts_days(leading)
-  measured = positions.filter(position => {
+  measured = offered.filter(position => {
     is_year = @lines.size > 1 and @could_be_years(position)
     @titles.is_table or not (is_year or position == leading and is_numbered)
   })
 
-  date_position = first.cells.find_where(looks_like_date)
-  positions.first_where(position => chosen == position)
-    else @titles.likeliest(measured)
-    else @unreadable(positions)
-    else positions.first_where(position => date_position is some(date) and position > date)
-    else @last_of(positions)
-    else @first_after_date()
+  if (@titles.likeliest(measured) else @unreadable(offered)) is some(position) { return position }
+
+  // If the column titled High is empty, the one that's left may be the rain.
+  if not offered.is_empty() and @titles.likeliest(@empty_columns()) is not none { return none }
+  match @contenders() {
+    [] => @first_after_date()
+    [only] => only
+    else => none
+  }
 }
 
-// Dated lines may have gaps, so a column that only some of them fill is passed over, though never
-// for one that could be the year.
-fn Pasted.last_of(self, positions: [Size]) -> Size? {
-  if @lines[0].named_date is none { return positions.last() }
-  positions.max_by(position => {
-    (not @could_be_years(position), @lines.count(line => line.has_number_at(position)), position)
-  })
+fn Pasted.empty_columns(self) -> List<Size> {
+  @positions().filter(position => @lines.all(line => is_gap(line.cell(position))))
+}
+
+// The columns that are most like readings, going by their cells alone.
+fn Pasted.contenders(self) -> List<Size> {
+  // A column of M's shows that the numbers before it are only the days or the year.
+  marked = @empty_columns()
+    .first_where(position => { @lines.any(line => not line.cell(position).is_empty()) })
+
+  var positions: List<Size> = @columns().map(column => column.position)
+  if marked is some(position) { positions.push(position) }
+  positions.sort()
+  ranks = roles_of(positions, @lines, @dates).map(role => Int(role))
+  best = ranks.max()
+  var found = List<Size>()
+  for at, position in positions {
+    if ranks[at] == best { found.push(position) }
+  }
+
+  found
 }
 
 fn Pasted.could_be_years(self, position: Size) -> Bool {
@@ -125,8 +160,7 @@ fn Pasted.could_be_years(self, position: Size) -> Bool {
 }
 
 fn Pasted.counts_days(self, position: Size, has_gaps: Bool = false) -> Bool {
-  numbers = @lines.map(line => line.cell(position).trim_suffix(".").to_int())
-  dated_lines.counts_days(numbers, has_gaps: has_gaps)
+  dated_lines.counts_days(whole_numbers(position, @lines), has_gaps: has_gaps)
 }
 
 // Readings such as 34/20 or 34deg have to be refused, and not passed over for the rain, the day's
@@ -189,20 +223,36 @@ spec fn Pasted.is_kept_in_order(self, days: [Temperature], column: Size) -> Bool
 
 pub fn Pasted.year(self, chosen: Size? = none) -> Year {
   claim if succeeds { 1 <= result.days.size <= 366 }
-  claim if succeeds and not @dates.is_empty() { @is_kept_by_date(result, @column(chosen)) }
-  claim if succeeds and not @dates.is_empty() { @marks_the_gaps(result, @column(chosen)) }
+  claim if succeeds and not @dates.is_empty() {
+    @column(chosen) is some(column) and @is_kept_by_date(result, column)
+  }
+
+  claim if succeeds and not @dates.is_empty() {
+    @column(chosen) is some(column) and @marks_the_gaps(result, column)
+  }
+
   claim if succeeds and @dates.is_empty() and not @is_plain_list() {
-    @is_kept_in_order(result.days, @column(chosen))
+    @column(chosen) is some(column) and @is_kept_in_order(result.days, column)
   }
 
   if @is_too_large { fail Problem.too_large }
-  column = @column(chosen)
+  column = @column(chosen) else fail @problem_with_any_column() else Problem.no_column
   @check_scales(column)
   if not @dates.is_empty() { return @dated_year(column) }
   days = if @is_plain_list() { @every_number() } else { @one_on_each_line(column) }
   if days.is_empty() { fail Problem.no_readings }
   if days.size > longest_year { fail Problem.too_many_days(days.size) }
   Year { days }
+}
+
+// There's no use in asking for a column if every choice would be refused.
+fn Pasted.problem_with_any_column(self) -> Problem? {
+  for at, date in on_calendar(@dates) {
+    if date is none { return :bad_date(@lines[at].number) }
+    if @has_two_days(@lines[at]) { return :second_date(@lines[at].number) }
+  }
+
+  none
 }
 
 // The bands compare bare numbers, by which 20°C would be colder than 38°F.

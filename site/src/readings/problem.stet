@@ -14,6 +14,7 @@ pub type Problem =
   | steps_back(line: Int)
   | second_scale(line: Int)
   | too_large
+  | no_column
   // A problem with dates that were written with no year.
   | yearless(problem: Problem)
 
@@ -35,6 +36,7 @@ pub fn Problem.message(self, has_years: Bool = true) -> Text {
     :second_scale(line) =>
       "Line {line} changes between °C and °F. Give every reading in the same scale."
     :too_large => "That has too many lines and columns to be one year of readings."
+    :no_column => "The page can't tell which column has the temperatures. Pick the one to knit."
     :yearless(problem) => problem.message(has_years: false)
   }
 }

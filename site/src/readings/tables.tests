@@ -122,7 +122,8 @@ test "a date's columns can't be picked, even by a choice left from an earlier pa
 }
 
 test "beside Night, Day is a reading" {
-  expect days_in("Date,Day,Night\n2025-01-01,5,-2\n2025-01-02,7,1") == [50, 70]
+  pasted = Pasted("Date,Day,Night\n2025-01-01,5,-2\n2025-01-02,7,1")
+  expect pasted.year(chosen: 1).days == [50, 70]
 }
 
 test "the rain isn't knitted because the first day's line is short" {
@@ -184,7 +185,7 @@ test "a numbered table has a row for each day and nothing else, whatever its tit
   text = table_of(days, each("Hi", "TMIN", "Boston", "High"), before, after)
   expect Pasted(text.replace(",", separator)).year(chosen: before + 1).days == days
   summed = "{text}\n{each("Sum", "Average")}{",9".repeat(before + 1 + after)}"
-  expect Pasted(summed.replace(",", separator)).year() fails Problem.bad_date(_)
+  expect Pasted(summed.replace(",", separator)).year(chosen: before + 1) fails Problem.bad_date(_)
 }
 
 type WeekOrMore = Int where 7 <= it <= 31

@@ -10,6 +10,8 @@ pub type Titles {
   pub readonly is_table: Bool = false,
   // There's a title for each column, and the first is one such as Day.
   pub readonly has_day_column: Bool = false,
+  // Each title is above its own column, which the words of a phrase aren't.
+  pub readonly are_lined_up: Bool = false,
 }
 
 // The titles are in the last heading, unless that's something like a line of units below them.
@@ -27,9 +29,17 @@ pub fn Titles.size(self) -> Size { @titles.size }
 
 // Which of some columns has the title that's most like a day's temperature, if any does.
 pub fn Titles.likeliest(self, positions: [Size]) -> Size? {
-  are_lined_up = @is_table or names_date(@at(0))
+  claim if result is some(position) { positions.has(position) and @name_a_temperature(position) }
+
+  if not @are_lined_up { return none }
   positions.first_where(position => is_preferred(@at(position)))
-    else positions.first_where(position => are_lined_up and names_temperature(@at(position)))
+    else positions.first_where(position => @name_a_temperature(position))
+}
+
+pub fn Titles.name_a_temperature(self, position: Size) -> Bool {
+  title = @at(position)
+  @are_lined_up
+    and (is_preferred(title) or is_statistic(title) and (@is_table or names_date(@at(0))))
 }
 
 // Beside a time such as Night, Day has the daytime's readings.
@@ -65,6 +75,14 @@ fn titles_in(heading: Line, first: Line) -> Titles {
   has_spare_words = heading.is_spaced and heading.cells.size > columns
   var titles = if has_spare_words { join_two_word_titles(heading.cells) } else { heading.cells }
   if first.named_date is some(date) { titles = spread_over(date, titles, width) }
+
+  // "High,Low" has no title for the dates.
+  if first.date_cells() == (0, 1)
+      and titles.size + 1 == width
+      and names_temperature(titles.first() else "") {
+    titles.insert(0, "Date")
+  }
+
   if first.is_spaced and titles.size < width { titles = spread_over_asides(titles, first) }
 
   // A spreadsheet's corner is often left blank.
@@ -73,7 +91,12 @@ fn titles_in(heading: Line, first: Line) -> Titles {
   starts_with_date = names_date(heading.cells[0])
   is_table = has_each and (starts_with_date or not is_prose) and titles.any(names_temperature)
   has_day_column = has_each and starts_with_date and width > 1 and (is_table or not is_prose)
-  Titles { titles, is_table, has_day_column }
+  starts_with_title = names_temperature(heading.cells[0]) and not has_prose(titles)
+  are_lined_up = is_table
+    or starts_with_date
+    or (titles.size >= width and (starts_with_title or not is_prose))
+    or (titles.any(names_date) and not is_prose)
+  Titles { titles, is_table, has_day_column, are_lined_up }
 }
 
 // One title such as Date can stand for all the cells of "Jan 9", which moves the later titles
@@ -133,9 +156,9 @@ const prose: List<Text> = [
 ]
 
 // "Daily high temperatures" isn't three titles, even if it's above three numbers.
-fn is_sentence(words: [Text], columns: Int) -> Bool {
-  words.size != columns or words.any(word => prose.has(word.lower_ascii()))
-}
+fn is_sentence(words: [Text], columns: Int) -> Bool { words.size != columns or has_prose(words) }
+
+fn has_prose(words: [Text]) -> Bool { words.any(word => prose.has(word.lower_ascii())) }
 
 fn names_temperature(title: Str) -> Bool { is_preferred(title) or is_statistic(title) }
 
