@@ -1,8 +1,38 @@
 // Days that are listed with no reading.
-import ./helpers { rows_in }
+import ./helpers { DayNumber, rows_in, spell }
 
 test "a marker for a missing reading isn't knitted" {
   marker = each("-99", "-99.0", "-99.9F", "-9999")
   expect rows_in("2025-01-01, 34\n2025-01-02, {marker}\n2025-01-03, 30")
     == "Jan 1 34°, Jan 2 about 32°, Jan 3 30°"
+}
+
+const markers: List<Text> = [
+  "-99", "−99.0", "-99.00C", "-99.9", "-99.90 °F", "-99.9F", "-999", "-999.0℃", "-9999",
+  "-9999.00f",
+]
+
+// Each ? is a reading, and each ! is one that every day lacks.
+const layouts: List<(Text, Text)> = [
+  ("", "%Y-%m-%d|?"),
+  ("", "%b %-d|!|?"),
+  ("", "%-d|%b|%y|?"),
+  ("Date|Rain|High\n", "%Y-%m-%d|0.2|?"),
+  ("Date|High|Rain\n", "%Y-%m-%d|!|?"),
+]
+
+type Pattern = List<Bool> where 2 <= it.size <= 12
+
+test "any marker gives the scarf that M would, wherever it stands" (
+  first: DayNumber,
+  is_missing: Pattern,
+) {
+  (heading, layout) = layouts[each(0..layouts.size)]
+  lines = List.filled_by(is_missing.size, at => {
+    spell(first + at, layout).replace("?", if is_missing[at] { "!" } else { "{at * at}.5C" })
+  })
+
+  text = "{heading}{lines.join("\n")}".replace("|", each(" ", ", ", "\t"))
+  expect rows_in(text.replace("!", markers[each(0..markers.size)]))
+    == rows_in(text.replace("!", "M"))
 }
