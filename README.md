@@ -27,7 +27,6 @@ Each of the first five can give a scarf that isn't her weather, with every claim
    gets none. Nor is the year in an untitled `28 Feb 24 34` used, so an unlisted Feb 29 has no row.
 3. **Should a first or last day with no reading get a row?** `2025-01-01, M` gets none, and no yarn
    is set aside for it. It could copy its neighbor, or be refused.
-4. **Should −99 and −99.9 be gaps?** Some weather services mean that, but they're knitted.
 5. **Should text that can be read two ways be refused?** `34,20` on each line is 34.2°, and `3,5`
    is 5° under a heading such as `Berlin,Germany`. `2025-01-01 34, 20` knits the 20. A grid with a
    column for each month or weekday knits just one column. Where spaces divide a table, a blank high
@@ -149,6 +148,8 @@ their places. No test shows that a word is legible, or that nothing covers it.
   English, as in `30 Apr` and `1 Mai`, the days have to count up one by one.
 - Part of a year is knitted as it is, and more than 366 days are refused. So is a paste with over
   1,000 columns, or whose lines times its columns come to over a million.
+- A blank, `-`, `M`, `NA`, `N/A`, `NaN` or `null` is a gap. So are −99, −99.9, −999 and −9999, with
+  any unit or trailing zeros. Among readings with no dates, a gap is refused.
 - A gap of up to 14 days is estimated from the days on either side, and marked. A longer gap, a day
   with two different readings, a line with two dated days, or a line that can't be read is refused.
   Lines above the first reading are taken for headings, and the page says how many. But numbers

@@ -32,6 +32,10 @@ pub fn Line.has_number_at(self, position: Size) -> Bool {
   @cells.get(position) is some(cell) and is_number(cell)
 }
 
+pub fn Line.has_reading_at(self, position: Size) -> Bool {
+  @has_number_at(position) and not is_missing_marker(@cell(position))
+}
+
 pub fn Line.has_number(self) -> Bool {
   for position in 0..@cells.size {
     if @has_number_at(position) { return true }
@@ -50,7 +54,7 @@ pub type Scale = celsius | fahrenheit
 // The scale that's written after a reading, if any is.
 pub fn Line.scale_at(self, position: Size) -> Scale? {
   (cell, next) = (@cell(position), @cell(position + 1))
-  if not is_number(cell) { return none }
+  if not is_number(cell) or is_missing_marker(cell) { return none }
   match if @is_spaced and is_unit(next) { next[..] } else { cell.last_bytes(1) } {
     "C" | "c" => :celsius
     "F" | "f" => :fahrenheit
@@ -228,12 +232,17 @@ pub fn is_high_and_low(cell: Str) -> Bool {
 }
 
 pub fn temperature_in(cell: Str) -> Temperature? {
+  if is_missing_marker(cell) { return none }
   Temperature.of(try (try number_in(cell) * 10.0).round().to_int())
 }
 
 // These are the ways that weather records say that there was no reading.
 pub fn is_gap(cell: Str) -> Bool {
-  cell.lower_ascii() is "" | "-" | "m" | "na" | "n/a" | "nan" | "null"
+  cell.lower_ascii() is "" | "-" | "m" | "na" | "n/a" | "nan" | "null" or is_missing_marker(cell)
+}
+
+pub fn is_missing_marker(cell: Str) -> Bool {
+  number_in(cell) is some(number) and [-99.0, -99.9, -999.0, -9999.0].has(number)
 }
 
 expect temperature_in("-3,46") == -35

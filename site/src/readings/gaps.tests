@@ -36,3 +36,15 @@ test "any marker gives the scarf that M would, wherever it stands" (
   expect rows_in(text.replace("!", markers[each(0..markers.size)]))
     == rows_in(text.replace("!", "M"))
 }
+
+test "a number that's only near a marker is knitted" {
+  expect rows_in("2025-01-01, 34\n2025-01-02, -98.9\n2025-01-03, 99\n2025-01-04, -99.1")
+    == "Jan 1 34°, Jan 2 −98.9°, Jan 3 99°, Jan 4 −99.1°"
+}
+
+test "with no dates, a marker is refused, and its line is named" {
+  expect rows_in("34\n-99\n30")
+    == "Line 2 has “-99”, which marks a missing reading. Only a day with a date can be estimated."
+  expect rows_in(each("-99\n34\n30", "34, -99, 30", "1, -99\n2, -99"))
+    .starts_with("Line 1 has “-99”")
+}

@@ -1,5 +1,6 @@
 import time { Date }
 import zone
+import ../rules/temperature { Temperature }
 import ./pasted { Pasted }
 
 // Each row's name and reading, or else the message that's shown.
@@ -14,3 +15,6 @@ pub type DayNumber = Int where 19_358 <= it <= 20_818
 pub fn spell(day: Int, spelling: Str) -> Text {
   zone.format(spelling, Date.from_day_number(day).start_of_day())
 }
+
+// Any temperature but −99° and −99.9°, which mark a missing reading.
+pub type Measured = Temperature where it != -990 and it != -999

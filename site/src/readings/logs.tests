@@ -1,7 +1,7 @@
 // Logs as people keep them, with units and the names of months.
 import time { Date }
 import ../rules/temperature { Temperature }
-import ./helpers { DayNumber, spell }
+import ./helpers { DayNumber, Measured, spell }
 import ./pasted { Pasted }
 import ./problem { Problem }
 
@@ -12,7 +12,7 @@ test "a reading can have its unit written in any of the usual ways" {
   expect days_in("Jan 1 3c\nJan 2 -4℃") == [30, -40]
 }
 
-type Days = List<Temperature> where 1 <= it.size <= 12
+type Days = List<Measured> where 1 <= it.size <= 12
 
 fn written(day: Temperature) -> Text { (F64(day) / 10.0).to_fixed(1) }
 

@@ -55,7 +55,7 @@ pub fn Pasted.new(text: Str) -> Pasted {
 // The columns that might have the temperatures.
 pub fn Pasted.columns(self) -> List<Column> {
   @positions().filter_map(position => {
-    line = try @lines.first_where(line => line.has_number_at(position))
+    line = try @lines.first_where(line => line.has_reading_at(position))
     title = if @titles.are_lined_up { @titles.at(position) } else { "" }
     Column {
       position,

@@ -1,4 +1,5 @@
 import time
+import ./helpers { Measured }
 
 fn days_in(text: Str) -> List<Temperature> { Pasted(text).year().days }
 
@@ -57,7 +58,7 @@ test "a year has from 1 to 366 days" {
   expect days_in("1\n".repeat(367)) fails Problem.too_many_days(367)
 }
 
-test "any dated list reads back, even upside down" (days: List<Temperature>) {
+test "any dated list reads back, even upside down" (days: List<Measured>) {
   if days.is_empty() or days.size > longest_year { return }
   separator = each(",", "; ", "\t", " ")
   lines = List.filled_by(days.size, at => {

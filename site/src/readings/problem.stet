@@ -1,4 +1,5 @@
 import time { Date }
+import ./cells { is_missing_marker }
 import ./year { month_and_day }
 
 // Why some pasted text isn't a year. Lines are counted from 1.
@@ -22,6 +23,7 @@ pub fn Problem.message(self, has_years: Bool = true) -> Text {
   match self {
     :no_readings => "Paste a temperature for each day, or try a sample year."
     :bad_temperature(line, text) if text.is_empty() => "Line {line} has no temperature."
+    :bad_temperature(line, text) if is_missing_marker(text) => "Line {line} has “{text.first_bytes(24)}”, which marks a missing reading. Only a day with a date can be estimated."
     :bad_temperature(line, text) =>
       "Line {line} has “{text.first_bytes(24)}”, which isn't a temperature from −150° to 150°."
     :bad_date(line) => "Line {line} needs a real date, written like the others."

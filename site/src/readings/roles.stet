@@ -90,9 +90,10 @@ fn are_months_and_days(position: Size, lines: [Line]) -> Bool {
 const least_large_number = 500.0
 
 fn are_large(position: Size, lines: [Line]) -> Bool {
-  lines.all(
-    line => number_in(line.cell(position)) is not some(number) or number >= least_large_number
-  )
+  lines.all(line => {
+    not line.has_reading_at(position)
+      or number_in(line.cell(position)) is some(number) and number >= least_large_number
+  })
 }
 
 // Each number is its line's, or its date's day of the month or of the year.

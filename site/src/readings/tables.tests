@@ -1,5 +1,6 @@
 // Tables with a heading, and the plain lists that could be taken for them.
 import ../rules/temperature { Temperature }
+import ./helpers { Measured }
 import ./pasted { Pasted }
 import ./problem { Problem }
 
@@ -37,7 +38,7 @@ test "a list stays a list under a heading that isn't a table's" {
   expect days_in("Daily high temperatures\n34, 41, 29") == [340, 410, 290]
 }
 
-type Days = List<Temperature> where 1 <= it.size <= 40
+type Days = List<Measured> where 1 <= it.size <= 40
 type ColumnCount = Int where 0 <= it <= 12
 
 fn written(day: Temperature) -> Text { (F64(day) / 10.0).to_fixed(1) }
@@ -146,8 +147,8 @@ test "the lows aren't knitted under the title High" {
 }
 
 test "each title gives its own column, whatever goes with the date and the numbers" (
-  low: Temperature,
-  high: Temperature,
+  low: Measured,
+  high: Measured,
 ) {
   date = "{each("", "Wed ")}{each("2025-01-01", "Jan 1", "1-Jan-25")}"
   (time_title, time) =
