@@ -48,3 +48,12 @@ test "with no dates, a marker is refused, and its line is named" {
   expect rows_in(each("-99\n34\n30", "34, -99, 30", "1, -99\n2, -99"))
     .starts_with("Line 1 has “-99”")
 }
+
+test "a first or last day with no reading copies its neighbor" {
+  expect rows_in("2025-01-01, M\n2025-01-02, 41\n2025-01-03, 29\n2025-01-04,")
+    == "Jan 1 about 41°, Jan 2 41°, Jan 3 29°, Jan 4 about 29°"
+}
+
+test "a first day with nothing after its date isn't skipped as a heading" {
+  expect rows_in("Jan 1\nJan 2 41\nJan 3") == "Jan 1 about 41°, Jan 2 41°, Jan 3 about 41°"
+}
