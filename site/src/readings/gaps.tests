@@ -1,5 +1,6 @@
 // Days that are listed with no reading.
 import ./helpers { DayNumber, rows_in, spell }
+import ./pasted { Pasted }
 
 test "a marker for a missing reading isn't knitted" {
   marker = each("-99", "-99.0", "-99.9F", "-9999")
@@ -56,4 +57,25 @@ test "a first or last day with no reading copies its neighbor" {
 
 test "a first day with nothing after its date isn't skipped as a heading" {
   expect rows_in("Jan 1\nJan 2 41\nJan 3") == "Jan 1 about 41°, Jan 2 41°, Jan 3 about 41°"
+}
+
+type RunOfDays = Int where 0 <= it <= 20
+
+test "each listed day at either end has a row, or is counted as left off" (
+  first: DayNumber,
+  before: RunOfDays,
+  after: RunOfDays,
+) {
+  date = each("%Y-%m-%d", "%b %-d", "%-d %B %Y", "%-d-%b-%y", "%Y%m%d")
+  (separator, gap) = each((" ", ""), (" ", " M"), (", ", ""), (", ", ","), ("\t", "\t-99"))
+  readings: List<Text> =
+    List.filled(before, gap) + ["{separator}41", "{separator}29"] + List.filled(after, gap)
+  lines = List.filled_by(readings.size, at => "{spell(first + at, date)}{readings[at]}")
+  year = Pasted(lines.join("\n")).year()
+
+  (start, end) = (if before > 14 { 0 } else { before }, if after > 14 { 0 } else { after })
+  expect year.days == List.filled(start + 1, 410) + List.filled(end + 1, 290)
+  expect year.name_of(start) == spell(first + before, "%b %-d")
+  expect year.estimated.size == start + end
+  expect (year.left_off_start, year.left_off_end) == (before - start, after - end)
 }

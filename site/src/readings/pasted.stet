@@ -215,6 +215,14 @@ spec fn Pasted.marks_the_gaps(self, year: Year, column: Size) -> Bool {
   }
 }
 
+// Every line's date has a row, or is among the days that were left off.
+spec fn Pasted.loses_no_date(self, year: Year) -> Bool {
+  dates = on_calendar(@dates)
+  every at in 0..@lines.size {
+    dates.get(at) is some(some(date)) and year.accounts_for(date)
+  }
+}
+
 // Each line is one day.
 spec fn Pasted.is_kept_in_order(self, days: [Temperature], column: Size) -> Bool {
   days.size == @lines.size
@@ -231,6 +239,7 @@ pub fn Pasted.year(self, chosen: Size? = none) -> Year {
     @column(chosen) is some(column) and @marks_the_gaps(result, column)
   }
 
+  claim if succeeds and not @dates.is_empty() { @loses_no_date(result) }
   claim if succeeds and @dates.is_empty() and not @is_plain_list() {
     @column(chosen) is some(column) and @is_kept_in_order(result.days, column)
   }
@@ -327,6 +336,7 @@ fn Pasted.dated_year(self, column: Size) -> Year {
   }
 
   claim if succeeds { @marks_the_gaps(result, column) }
+  claim if succeeds { @loses_no_date(result) }
 
   is_yearless = @dates.any(date => date is some(WrittenDate { year: none, .. }))
   dates = on_calendar(@dates)

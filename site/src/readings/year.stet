@@ -14,6 +14,15 @@ pub data Year {
   first_date: Date? = none,
   // The days that had no reading.
   estimated: List<Size> = [],
+  // How many days with no reading were left off, just before the first row and just after the last.
+  left_off_start: Size = 0,
+  left_off_end: Size = 0,
+}
+
+// The date has a row, or is among the days that were left off.
+pub spec fn Year.accounts_for(self, date: Date) -> Bool {
+  @first_date is some(start)
+    and -@left_off_start <= time.days_between(start, date) < @days.size + @left_off_end
 }
 
 pub spec fn Year.has_reading(self, date: Date, temperature: Temperature) -> Bool {
