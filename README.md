@@ -25,8 +25,6 @@ Each of the first five can give a scarf that isn't her weather, with every claim
 
 2. **Should labels such as `9` and `1/9` be dates?** A repeated day gets two rows, and a missing one
    gets none. Nor is the year in an untitled `28 Feb 24 34` used, so an unlisted Feb 29 has no row.
-3. **Should a first or last day with no reading get a row?** `2025-01-01, M` gets none, and no yarn
-   is set aside for it. It could copy its neighbor, or be refused.
 5. **Should text that can be read two ways be refused?** `34,20` on each line is 34.2°, and `3,5`
    is 5° under a heading such as `Berlin,Germany`. `2025-01-01 34, 20` knits the 20. A grid with a
    column for each month or weekday knits just one column. Where spaces divide a table, a blank high
@@ -66,11 +64,14 @@ remedy that changes two things, such as a little more of two yarns.
 
 - Each dated line's reading is in the year that's knitted, unchanged and on its own day. Where lines
   have no dates and a day each, their readings are the year, in order. A year has 1 to 366 days.
-- A dated year runs from its first reading to its last. Just the days with no reading are marked as
-  estimates, and each is within a tenth of a degree of the line between the readings around it.
+- Every listed date has a row, or is among the days that are counted as left off. Together those run
+  from the earliest listed date to the latest.
+- Just the days with no reading are marked as estimates. Between two readings, each is within a
+  tenth of a degree of the line that joins them. Before the first reading and after the last, up to
+  14 days copy it, and a longer run is left off whole.
 - Once their lines have been read, dated readings are refused only if there are none, they span over
-  366 days, a day has two that differ, or a gap is over 14 days. Those are always refused, and this
-  step never panics.
+  366 days with the copied ends, a day has two that differ, or a gap between two is over 14 days.
+  Those are always refused, and this step never panics.
 - A date with no year that's accepted keeps its month and day, and is placed from the first date to
   just before that comes round again.
 
@@ -137,8 +138,8 @@ their places. No test shows that a word is legible, or that nothing covers it.
 - A date is three numbers, as in `1/9/2025` or `20250109`, with any weekday, or has an English month
   name: `Jan 9`, `Jan9`, `9th of January`, `9 Jan`, `9-Jan`, `9-Jan-25`, `January 9, 2025` or
   `9 January 2025`. Columns titled Month and Day, with any Year, are a date too. Dates with years
-  are put in order, and the scarf runs from the first reading to the last. If one line has a date,
-  they all need one.
+  are put in order, and the scarf runs from the earliest to the latest. If one line has a date, they
+  all need one.
 - Dates with no year run forward from the first line, may cross New Year, and end before that first
   date comes round again. A line that steps back is refused, and a jump of over half a year past New
   Year counts as a step back. **Feb 29 has a row only if it's listed.** If just some lines give a
@@ -153,7 +154,10 @@ their places. No test shows that a word is legible, or that nothing covers it.
 - A gap of up to 14 days is estimated from the days on either side, and marked. A longer gap, a day
   with two different readings, a line with two dated days, or a line that can't be read is refused.
   Lines above the first reading are taken for headings, and the page says how many. But numbers
-  right above the first date are taken for a day that lacks one.
+  right above the first date are taken for a day that lacks one, and a date on its own is a day.
+- If the earliest listed date is up to 14 days before the first reading, those days copy it, are
+  marked as estimates and count toward the 366. So do the days after the last reading. A longer run
+  is left off whole, and the page says how many days it spans, listed or not, and at which end.
 - A yarn can be up to 100 km long. A purchase whose last meter or yard would pass that stops there.
 - You can add up to 16 yarns, and a row has 4 to 200 stitches. Undo always brings a removed yarn
   back, even past 16. The sample weather is made up.

@@ -183,3 +183,22 @@ test "where no title settles it, the page asks for a column, and keeps her pick"
   tab.type("Daily readings", "{text}\n{date}4, 30, 0")
   expect tab.texts(readings) == ["34°", "41°", "29°", "30°"]
 }
+
+test "the page says which days copy a reading, and how many were left off at which end" {
+  tab = open_small_project()
+  tab.type("Daily readings", "Jan 1, M\nJan 2, 41\nJan 4, 29\nJan 5,")
+  expect tab.texts(css(".pattern tbody tr > :nth-child(3)"))
+    == ["about 41°", "41°", "about 35°", "29°", "about 29°"]
+  expect tab.is_visible("Your yarn covers 5 days, using 5.0 m of 17.5 m.")
+  expect tab.texts(css(".findings li"))[..3] == [
+    "5 days from Jan 1 to Jan 5, between 29° and 41°.",
+    "Estimated from the days on either side: Jan 3.",
+    "Estimated from the nearest reading: Jan 1, Jan 5.",
+  ]
+  tab.type("Daily readings", "Dec 12,\nJan 1, 34\nJan 2, 41\nJan 17,")
+  expect tab.texts(css(".findings li"))[..3] == [
+    "2 days from Jan 1 to Jan 2, between 34° and 41°.",
+    "20 days at the start were left off, since they have no readings.",
+    "15 days at the end were left off, since they have no readings.",
+  ]
+}

@@ -94,12 +94,22 @@ fn findings(year: Year, headings: Size) -> List<Text> {
     found.push("Skipped {headings.with_noun("heading line", "heading lines")}.")
   }
 
-  if not year.estimated.is_empty() {
-    names = year.estimated.map(day => year.name_of(day))
-    more = if names.size > 5 { " and {names.size - 5} more" } else { "" }
-    found.push(
-      "Estimated from the days on either side: {names[..min(names.size, 5)].join(", ")}{more}."
-    )
+  inside = year.estimated.filter(day => year.is_between_readings(day))
+  if not inside.is_empty() {
+    found.push("Estimated from the days on either side: {first_names(year, inside)}.")
+  }
+
+  outside = year.estimated.filter(day => not year.is_between_readings(day))
+  if not outside.is_empty() {
+    found.push("Estimated from the nearest reading: {first_names(year, outside)}.")
+  }
+
+  for (days, end) in [(year.left_off_start, "start"), (year.left_off_end, "end")] {
+    if days > 0 {
+      found.push(
+        "{days.with_commas()} days at the {end} were left off, since they have no readings."
+      )
+    }
   }
 
   if count < 365 {
@@ -107,6 +117,11 @@ fn findings(year: Year, headings: Size) -> List<Text> {
   }
 
   found
+}
+
+fn first_names(year: Year, days: [Size]) -> Text {
+  names = days[..min(days.size, 5)].map(day => year.name_of(day)).join(", ")
+  if days.size > 5 { "{names} and {days.size - 5} more" } else { names }
 }
 
 action open_file(file: File) {

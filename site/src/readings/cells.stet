@@ -36,6 +36,14 @@ pub fn Line.has_reading_at(self, position: Size) -> Bool {
   @has_number_at(position) and not is_missing_marker(@cell(position))
 }
 
+pub fn Line.has_reading(self) -> Bool {
+  for position in 0..@cells.size {
+    if @has_reading_at(position) { return true }
+  }
+
+  false
+}
+
 pub fn Line.has_number(self) -> Bool {
   for position in 0..@cells.size {
     if @has_number_at(position) { return true }

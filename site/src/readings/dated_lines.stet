@@ -22,9 +22,7 @@ pub fn count_headings(lines: [Line]) -> Size {
 // date, or else has its date in the dates' column.
 fn is_a_day(line: Line, date_column: Size) -> Bool {
   date = line.named_date else return starts_like_number(line.cell(0)) and line.has_temperature()
-  date.is_alone
-    and (is_number(line.cell(date.end))
-      or date.start == date_column and date.span() < line.cells.size)
+  date.is_alone and (is_number(line.cell(date.end)) or date.start == date_column)
 }
 
 // Once a line has a date, they all need one. But other languages share some of the months' names,

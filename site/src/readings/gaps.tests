@@ -79,3 +79,38 @@ test "each listed day at either end has a row, or is counted as left off" (
   expect year.estimated.size == start + end
   expect (year.left_off_start, year.left_off_end) == (before - start, after - end)
 }
+
+fn january(days: Int) -> Text {
+  blanks = List.filled_by(days - 2, at => "\n2025-01-{(at + 3).zero_pad(2)},")
+  "2025-01-01, 34\n2025-01-02, 41{blanks.join("")}"
+}
+
+test "two weeks at the end are copied, and a day more leaves them all off" {
+  year = Pasted(january(16)).year()
+  expect year.days == [340] + List.filled(15, 410) and year.estimated.size == 14
+  expect rows_in(january(17)) == "Jan 1 34°, Jan 2 41°"
+  expect Pasted(january(17)).year().left_off_end == 15
+}
+
+test "a run reaches the earliest and latest dates, in any order, and whatever isn't listed" {
+  expect rows_in("2025-01-06, M\n2025-01-01, M\n2025-01-03, 9\n2025-01-04, 2\n2025-01-04, M")
+    == "Jan 1 about 9°, Jan 2 about 9°, Jan 3 9°, Jan 4 2°, Jan 5 about 2°, Jan 6 about 2°"
+  expect Pasted("2024-12-01, M\n2025-01-01, 9").year().left_off_start == 31
+}
+
+test "copied days count toward the 366, and days that are left off don't" {
+  text = List.filled_by(365, at => "{spell(20_089 + at, "%Y-%m-%d")}, 5").join("\n")
+  expect Pasted("{text}\n2026-01-01, M").year().days.size == 366
+  expect rows_in("2024-12-31, M\n{text}\n2026-01-01, M").starts_with("These readings span 367 days")
+  expect Pasted("2024-12-31, M\n{text}\n2026-06-01, M").year().days.size == 366
+}
+
+test "dates with no readings at all give no scarf" {
+  text = each("2025-01-01, M\n2025-01-02,", "Jan 1\nJan 2", "Date,High\nJan 1,-99\nJan 2,M")
+  expect rows_in(text) == "Paste a temperature for each day, or try a sample year."
+}
+
+test "a first day with no reading doesn't move the titles" {
+  expect rows_in("Date Low High\nJan 1{each("", " M M", " -99 -99")}\nJan 2 20 F 34 F")
+    == "Jan 1 about 34°, Jan 2 34°"
+}

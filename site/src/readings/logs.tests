@@ -328,8 +328,7 @@ test "a missing reading changes no other day's" (first: DayNumber, days: Days, o
   (before, after) = spell(first + gap, pattern).cut('?')
   lines[gap] = each("{before}M{after else ""}", "{before.trim_suffix("|")}")
   year = Pasted("{heading}{lines.join("\n")}".replace("|", each(" ", ", ", "\t"))).year()
-  known = if gap == 0 { year.days } else { year.days[..gap] + year.days[gap + 1..] }
-  expect known == all[..gap] + all[gap + 1..]
+  expect year.days[..gap] + year.days[gap + 1..] == all[..gap] + all[gap + 1..]
 }
 
 test "no other number stands in for readings that can't be read" (first: DayNumber, days: Days) {

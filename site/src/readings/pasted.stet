@@ -9,11 +9,12 @@ import ./cells {
 }
 import ./dated_lines
 import ./dates { WrittenDate, looks_like_date, run_together }
+import ./ends { begins_and_ends_in, from_listed, has_fair_ends }
 import ./named_dates { has_month }
 import ./problem { Problem }
 import ./roles { roles_of, whole_numbers }
 import ./titles { Titles }
-import ./year { Reading, Year, from_readings, longest_year }
+import ./year { Reading, Year, has_straight_gaps, longest_year }
 
 pub data Column { key position: Size, title: Text, first_reading: Text }
 
@@ -239,7 +240,15 @@ pub fn Pasted.year(self, chosen: Size? = none) -> Year {
     @column(chosen) is some(column) and @marks_the_gaps(result, column)
   }
 
-  claim if succeeds and not @dates.is_empty() { @loses_no_date(result) }
+  claim if succeeds and not @dates.is_empty() {
+    @loses_no_date(result)
+      and begins_and_ends_in(result, on_calendar(@dates).filter_map(date => date))
+  }
+
+  claim if succeeds and not @dates.is_empty() {
+    has_straight_gaps(result) and has_fair_ends(result)
+  }
+
   claim if succeeds and @dates.is_empty() and not @is_plain_list() {
     @column(chosen) is some(column) and @is_kept_in_order(result.days, column)
   }
@@ -336,12 +345,18 @@ fn Pasted.dated_year(self, column: Size) -> Year {
   }
 
   claim if succeeds { @marks_the_gaps(result, column) }
-  claim if succeeds { @loses_no_date(result) }
+  claim if succeeds {
+    @loses_no_date(result)
+      and begins_and_ends_in(result, on_calendar(@dates).filter_map(date => date))
+  }
+
+  claim if succeeds { has_straight_gaps(result) and has_fair_ends(result) }
 
   is_yearless = @dates.any(date => date is some(WrittenDate { year: none, .. }))
   dates = on_calendar(@dates)
   var readings = List<Reading>()
   for at, line in @lines {
+    invariant every done in 0..at { dates.get(done) is some(some(_)) }
     invariant every done in 0..at {
       is_gap(@lines[done].cell(column)) or any reading in readings {
         dates.get(done) == some(some(reading.date))
@@ -365,7 +380,7 @@ fn Pasted.dated_year(self, column: Size) -> Year {
     readings.push(Reading { line: line.number, date, temperature: temperature_at(line, column) })
   }
 
-  from_readings(readings) catch problem {
+  from_listed(readings, dates.filter_map(date => date)) catch problem {
     fail if is_yearless { Problem.yearless(problem) } else { problem }
   }
 }

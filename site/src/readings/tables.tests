@@ -128,7 +128,8 @@ test "beside Night, Day is a reading" {
 }
 
 test "the rain isn't knitted because the first day's line is short" {
-  expect days_in("Date,Rain,High\n2025-01-01\n2025-01-02,0,41\n2025-01-03,0.1,29") == [410, 290]
+  expect days_in("Date,Rain,High\n2025-01-01\n2025-01-02,0,41\n2025-01-03,0.1,29")
+    == [410, 410, 290]
 }
 
 test "the year isn't knitted because a reading is missing" {

@@ -16,7 +16,10 @@ pub type Titles {
 
 // The titles are in the last heading, unless that's something like a line of units below them.
 pub fn Titles.new(headings: [Line], readings: [Line]) -> Titles {
-  first = readings.first() else return Titles {}
+  // A day with no reading may lack some of the cells.
+  first = readings.first_where(line => line.has_reading())
+    else readings.first()
+    else return Titles {}
   found = headings.map(heading => titles_in(heading, first))
   last = found.last() else return Titles {}
   if last.is_table { return last }

@@ -48,7 +48,7 @@ spec fn are_close_together(readings: [Reading]) -> Bool {
 }
 
 // From one reading to the next, each day is less than a tenth of a degree from the straight line.
-spec fn has_straight_gaps(year: Year) -> Bool {
+pub spec fn has_straight_gaps(year: Year) -> Bool {
   every to in 0..year.days.size {
     every from in 0..to {
       if is_gap_between(year, from, to) {
@@ -218,7 +218,7 @@ fn fill_gaps(known: [Temperature?], first: Date) -> Year {
   year
 }
 
-fn days_after(date: Date, days: Int) -> Date {
+pub fn days_after(date: Date, days: Int) -> Date {
   claim time.days_between(date, result) == days
 
   proof time.date_round_trip_from_day(date.day_number() + days)
@@ -238,6 +238,12 @@ pub fn Year.name_of(self, day: Size) -> Text {
 
 pub fn Year.reading_of(self, day: Size) -> Text {
   if @estimated.has(day) { "about {degrees(@days[day])}" } else { degrees(@days[day]) }
+}
+
+// The estimates before the first reading and after the last are copies of those.
+pub fn Year.is_between_readings(self, day: Size) -> Bool {
+  @estimated.count(other => other < day) < day
+    and @estimated.count(other => other > day) < @days.size - 1 - day
 }
 
 // What's written beside a row to find one's way by: each new month, or else every fiftieth day.
