@@ -133,3 +133,9 @@ test "a weekday, or a date with no dashes, doesn't give one day two rows" {
 test "the year 99 comes just before 00, however the date is written" {
   expect rows_in(each("12/31/99,3\n1/1/00,4", "31-Dec-99,3\n1-Jan-00,4")) == "Dec 31 3°, Jan 1 4°"
 }
+
+test "a log dated 1/9 has one row for each of its days" {
+  expect rows_in("1/1, 34\n1/2, 41\n1/2, 41\n1/5, 29")
+    == "Jan 1 34°, Jan 2 41°, Jan 3 about 37°, Jan 4 about 33°, Jan 5 29°"
+  expect rows_in("30/12 2\n31/12 4\n2/1 8") == "Dec 30 2°, Dec 31 4°, Jan 1 about 6°, Jan 2 8°"
+}
