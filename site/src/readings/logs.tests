@@ -1,7 +1,7 @@
 // Logs as people keep them, with units and the names of months.
 import time { Date }
 import ../rules/temperature { Temperature }
-import ./helpers { DayNumber, Measured, spell }
+import ./helpers { DayNumber, Measured, rows_in, spell }
 import ./pasted { Pasted }
 import ./problem { Problem }
 
@@ -369,4 +369,25 @@ test "a phrase above a log of one column changes no reading" (first: DayNumber, 
   all: List<Temperature> = days + [-20]
   text = laid_out(first, pattern, all.map(written)).join("\n").replace("|", each(" ", ", "))
   expect days_in("{heading}\n{text}") == all
+}
+
+test "a log dated 1/9 or 9/1 is read as it would be with the months' names" (
+  first: DayNumber,
+  steps: Steps,
+  missing: u8,
+) {
+  set_time_limit(120s)
+
+  // Two weeks of days settle which number is the month, and then the log may skip or repeat some.
+  var days = List.filled_by(14, at => first + at)
+  for step in steps { days.push(days[days.size - 1] + days_taken(step)) }
+  var readings = days.map(day => "|{written(day - first)}")
+  readings[Int(missing) % readings.size] = each("", "|M")
+  (heading, separator) = each(("", " "), ("", ","), ("Date|High\n", ", "), ("Date|High\n", "\t"))
+  logs = ["%b %-d", each("%-m/%-d", "%d/%m")].map(spelling => {
+    lines = List.filled_by(days.size, at => "{spell(days[at], spelling)}{readings[at]}")
+    "{heading}{lines.join("\n")}".replace("|", separator)
+  })
+
+  expect rows_in(logs[1]) == rows_in(logs[0])
 }
