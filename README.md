@@ -23,8 +23,6 @@ and it has only been tried in Chromium.
 
 Each of the first five can give a scarf that isn't her weather, with every claim still true.
 
-2. **Should labels such as `9` and `1/9` be dates?** A repeated day gets two rows, and a missing one
-   gets none. Nor is the year in an untitled `28 Feb 24 34` used, so an unlisted Feb 29 has no row.
 5. **Should text that can be read two ways be refused?** `34,20` on each line is 34.2°, and `3,5`
    is 5° under a heading such as `Berlin,Germany`. `2025-01-01 34, 20` knits the 20. A grid with a
    column for each month or weekday knits just one column. Where spaces divide a table, a blank high
@@ -140,12 +138,14 @@ their places. No test shows that a word is legible, or that nothing covers it.
   `9 January 2025`. Columns titled Month and Day, with any Year, are a date too. Dates with years
   are put in order, and the scarf runs from the earliest to the latest. If one line has a date, they
   all need one.
+- `1/9` is a date with no year where it starts a line, before a reading. As with `1/9/2025`, the
+  month comes first unless the other order makes more of the dates real, or puts them closer.
 - Dates with no year run forward from the first line, may cross New Year, and end before that first
   date comes round again. A line that steps back is refused, and a jump of over half a year past New
   Year counts as a step back. **Feb 29 has a row only if it's listed.** If just some lines give a
   year, they all have to run forward, and that year says whether there's a Feb 29.
 - Lines without dates are knitted in the order given, with no check for repeats or gaps. That
-  includes labels such as `9` or `1/9`, and other languages' months. If some of those are also
+  includes labels such as `9` or `Wed 1/9`, and other languages' months. If some of those are also
   English, as in `30 Apr` and `1 Mai`, the days have to count up one by one.
 - Part of a year is knitted as it is, and more than 366 days are refused. So is a paste with over
   1,000 columns, or whose lines times its columns come to over a million.

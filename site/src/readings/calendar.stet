@@ -22,7 +22,7 @@ pub fn on_calendar(dates: [WrittenDate?]) -> List<Date?> {
 
 // These stand in when no year is written, and are never shown. Both of the common year's neighbors
 // are common too.
-const leap_year = 2004
+pub const leap_year = 2004
 const common_year = 2002
 
 fn first_year(dates: [WrittenDate]) -> Int {

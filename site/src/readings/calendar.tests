@@ -95,7 +95,8 @@ test "a date in the readings' column is quoted once" {
 }
 
 test "the days above the first full date aren't skipped as headings" {
-  expect rows_in("12/30, 34\n12/31, 41\n1/1/2026, 29").starts_with("Line 1 needs a real date")
+  expect rows_in("12-30, 34\n12-31, 41\n1/1/2026, 29").starts_with("Line 1 needs a real date")
+  expect rows_in("12/30, 34\n12/31, 41\n1/1/2026, 29") == "Dec 30 34°, Dec 31 41°, Jan 1 29°"
   expect rows_in("Jan 1 34\nJan 2 41\nFri 2025-01-03 29") == "Jan 1 34°, Jan 2 41°, Jan 3 29°"
 }
 
@@ -103,6 +104,8 @@ test "a stray separator doesn't turn a reading into an estimate" {
   text = each(
     "Jan 1, 3\nJan 2, 9\t\nJan 3, 2",
     "Jan 1 3\nJan 2 9,\nJan 3 2",
+    "1/1, 3\n1/2, 9\t\n1/3, 2",
+    "1/1 3\n1/2 9,\n1/3 2",
     "Date,High,Notes\n2025-01-01,3,cold; windy\n2025-01-02,9,mild\n2025-01-03,2,snow",
   )
   expect rows_in(text) == "Jan 1 3°, Jan 2 9°, Jan 3 2°"
@@ -117,6 +120,7 @@ test "a table with two months side by side isn't knitted by half" {
   text = each(
     "2025-01-01,34,2025-07-01,80\n2025-01-02,41,2025-07-02,82",
     "Date,High,Date,High\nJan 1,34,Feb 1,40\nJan 2,41,Feb 2,42",
+    "Date,High,Date,High\n1/1,34,2/1,40\n1/2,41,2/2,42",
   )
   expect rows_in(text).contains("has a second date")
 }
@@ -138,4 +142,26 @@ test "a log dated 1/9 has one row for each of its days" {
   expect rows_in("1/1, 34\n1/2, 41\n1/2, 41\n1/5, 29")
     == "Jan 1 34°, Jan 2 41°, Jan 3 about 37°, Jan 4 about 33°, Jan 5 29°"
   expect rows_in("30/12 2\n31/12 4\n2/1 8") == "Dec 30 2°, Dec 31 4°, Jan 1 about 6°, Jan 2 8°"
+}
+
+test "the order of 1/9 is settled by the whole list, with any dates that have years" {
+  expect rows_in("1/3, 5\n2/3, 6") == "Mar 1 5°, Mar 2 6°"
+  expect rows_in("1/3, 5") == "Jan 3 5°"
+  expect rows_in("1/3, 5\n2/3/2025, 6") == "Mar 1 5°, Mar 2 6°"
+  expect rows_in("1/3/2025, 5\n2/3, 6") == "Mar 1 5°, Mar 2 6°"
+}
+
+test "the rules for dates with no year apply to 1/9" {
+  expect rows_in("2/28, 2\n3/1, 6") == "Feb 28 2°, Mar 1 6°"
+  expect rows_in("2/28, 2\n2/29, 9\n3/1, 6") == "Feb 28 2°, Feb 29 9°, Mar 1 6°"
+  expect rows_in("3/1, 5\n3/3, 7\n3/2, 6").starts_with("Line 3 steps back")
+  expect rows_in("2/1, 5\n{each("2/30, 7", "2, 7", "7")}").starts_with("Line 2 needs a real date")
+}
+
+test "a high and a low aren't a date, and a heading with a slash is still a heading" {
+  expect rows_in("Jan 1 5/3").starts_with("Line 1 has “5/3”")
+  expect rows_in("5/3\n6/2").starts_with("Line 1 has “5/3”")
+  expect rows_in("34/20, 0.1\n41/28, 0").starts_with("Line 1 needs a real date")
+  heading = each("2024/25", "24/7 weather", "1/9 to 1/31, Boston")
+  expect rows_in("{heading}\n{each("1/9", "1/9 Thu", "Jan 9", "2025-01-09")}, 34") == "Jan 9 34°"
 }

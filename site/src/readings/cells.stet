@@ -2,7 +2,7 @@
 import csv
 import ../rules/temperature { Temperature }
 import ./commas { has_decimal_commas, with_decimal_points }
-import ./dates { date_in, looks_like_date }
+import ./dates { date_in, is_slashed, looks_like_date }
 import ./named_dates { NamedDate, named_date_in }
 
 pub data Line {
@@ -10,6 +10,7 @@ pub data Line {
   cells: List<Text>,
   // Only spaces divide the cells, so each is one word.
   is_spaced: Bool,
+  // A date with a month's name, or a 1/9 that the whole paste has shown to mean Jan 9.
   named_date: NamedDate?,
 }
 
@@ -77,6 +78,11 @@ pub fn Line.date_cells(self) -> (Size, Size)? {
   (position, position + 1)
 }
 
+// It starts with something like 1/9, and has no other date.
+pub fn Line.starts_slashed(self) -> Bool {
+  is_slashed(@cells.first() else "") and @date_cells() is none | some((0, 1))
+}
+
 // In "Jan 1 34 Jan 2 41", the 2 and the 41 belong to another day.
 pub fn Line.is_another_days(self, position: Size) -> Bool {
   end = @named_date?.end else return false
@@ -91,7 +97,8 @@ pub fn Line.second_date(self) -> Size? {
   (own, own_end) = try @date_cells()
   from = own_end + (try @cells[own_end..].find_where(is_number)) + 1
   rest = Line(@number, @cells[from..])
-  (start, end) = try rest.date_cells()
+  slashed = if @starts_slashed() { rest.cells.find_where(is_slashed) } else { none }
+  (start, end) = try (rest.date_cells() else slashed.map(at => (at, Size(at + 1))))
   is_same_day = looks_like_date(@cell(own))
     and date_in(@cell(own), :day_first) == date_in(rest.cell(start), :day_first)
   if is_same_day or not is_number(rest.cell(end)) { none } else { from + start }
@@ -186,7 +193,7 @@ fn pass_over_strays(edit lines: List<Line>, written: [Text]) {
     if lines[at].has_number() or separator_in(text) == usual { continue }
     bare = text.trim_end_chars(strays)
     again = split_line(at + 1, bare, usual else separator_in(bare))
-    is_day = again.date_cells() is not none or temperature_in(again.cell(0)) is not none
+    is_day = again.date_cells() is not none or again.starts_slashed() or temperature_in(again.cell(0)) is not none
     if is_day and again.has_number() { lines[at] = again }
   }
 }

@@ -1,8 +1,8 @@
 // Settles, from the whole paste, what one line can't say about its date.
 import ./calendar { new_years_between, on_calendar }
-import ./cells { Line, is_number, starts_like_number }
-import ./dates { WrittenDate, date_in, likelier_order, looks_like_date, run_together }
-import ./named_dates { named_date_in, with_century }
+import ./cells { Line, is_gap, is_number, starts_like_number, words_of }
+import ./dates { Order, WrittenDate, date_in, likelier_order, looks_like_date, run_together, slashed_date }
+import ./named_dates { NamedDate, is_weekday, named_date_in, with_century }
 import ./titles { Titles, titles_month_alone }
 import ./year { longest_gap }
 
@@ -29,6 +29,7 @@ fn is_a_day(line: Line, date_column: Size) -> Bool {
 // so a log with "30 Apr" and "1 Mai" is knitted in order, as long as its days count up.
 pub fn are_dated(lines: [Line]) -> Bool {
   if lines.any(line => line.cells.any(looks_like_date)) { return true }
+  if lines.any(line => line.named_date is not none and line.starts_slashed()) { return true }
   dates = lines.filter_map(line => line.named_date)
   if dates.size == lines.size { return not lines.is_empty() }
   dates.any(date => date.is_alone)
@@ -55,6 +56,35 @@ pub fn settle_days(edit lines: List<Line>) {
       }
     }
   }
+}
+
+// A 1/9 that starts a line is a date if a reading follows it. Then the others are too, since their
+// readings may only be missing.
+pub fn find_slashed_dates(edit lines: List<Line>) {
+  first = lines.find_where(line => {
+    line.starts_slashed() and line.has_number() and line.has_temperature()
+  }) else return
+  last_heading = lines[..first].find_last_where(line => line.starts_slashed() and is_prose(line))
+  start = last_heading.map(at => at + 1) else 0
+  order = order_of(lines[start..])
+  for edit line in lines[start..] {
+    if line.starts_slashed() and slashed_date(line.cells[0], order) is some(written) {
+      line.named_date = NamedDate { written, start: 0, end: 1, is_alone: true }
+    }
+  }
+}
+
+// A heading may begin with a slash too, as in "2024/25" or "1/9 to 1/31".
+fn is_prose(line: Line) -> Bool {
+  next: Text = if line.is_spaced { line.cell(1) } else { words_of(line.cell(0)).get(1) else "" }
+  is_real = Order.all.any(order => slashed_date(line.cell(0), order)?.in_leap_year() is not none)
+  not (is_real and (is_gap(next) or starts_like_number(next) or is_weekday(next)))
+}
+
+fn order_of(lines: [Line]) -> Order {
+  likelier_order(lines.filter_map(line => {
+    if line.starts_slashed() { line.cells[0] } else { line.cells.first_where(looks_like_date) }
+  }))
 }
 
 // In "1 Jan 31" and "2 Feb 1" the first numbers count up, but it's the second that follow the
@@ -121,12 +151,10 @@ pub fn could_be_years(position: Size, lines: [Line]) -> Bool {
 }
 
 pub fn dates_in_cells(lines: [Line]) -> List<WrittenDate?> {
-  in_numbers: List<Text> = lines.map(line => line.cells.first_where(looks_like_date) else "")
-  order = likelier_order(in_numbers)
-  List.filled_by(
-    lines.size,
-    at => lines[at].named_date?.written else date_in(in_numbers[at], order),
-  )
+  order = order_of(lines)
+  lines.map(line => {
+    line.named_date?.written else date_in(line.cells.first_where(looks_like_date) else "", order)
+  })
 }
 
 pub fn dates_in_columns(lines: [Line], titles: Titles) -> List<WrittenDate?> {

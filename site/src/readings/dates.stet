@@ -1,11 +1,14 @@
 // Reads dates that are written in numbers.
 import time { Date }
+import ./calendar { leap_year }
 import ./named_dates { is_weekday, with_century }
 
 // It may not be a real date.
 pub data WrittenDate { year: Int?, month: Int, day: Int }
 
 pub fn WrittenDate.real(self) -> Date? { Date.of(try @year, @month, @day) }
+
+pub fn WrittenDate.in_leap_year(self) -> Date? { Date.of(leap_year, @month, @day) }
 
 pub type Order = month_first | day_first
 
@@ -42,6 +45,22 @@ pub fn date_in(cell: Str, order: Order) -> WrittenDate? {
   }
 }
 
+// The numbers of the 1/9 that a cell begins with.
+fn around_slash(cell: Str) -> (Int, Int)? {
+  (a, b) = cell.cut(' ').0.trim_suffix(":").cut('/')
+  (try a.to_int(), try (try b).to_int())
+}
+
+pub fn is_slashed(cell: Str) -> Bool { around_slash(cell) is not none }
+
+pub fn slashed_date(cell: Str, order: Order) -> WrittenDate? {
+  (a, b) = try around_slash(cell)
+  match order {
+    :month_first => WrittenDate { year: none, month: a, day: b }
+    :day_first => WrittenDate { year: none, month: b, day: a }
+  }
+}
+
 // One date can't say whether 3/9 is in March, but a list can. The right order makes more of them
 // real, or else puts them closer together.
 pub fn likelier_order(cells: [Text]) -> Order {
@@ -49,7 +68,9 @@ pub fn likelier_order(cells: [Text]) -> Order {
 }
 
 fn oddness(cells: [Text], order: Order) -> (Int, Int) {
-  days =
-    cells.filter_map(cell => (try date_in(cell, order)).real()).map(date => Int(date.day_number()))
+  written = cells.filter_map(cell => date_in(cell, order) else slashed_date(cell, order))
+  has_years = written.all(date => date.year is not none)
+  real = written.filter_map(date => if has_years { date.real() } else { date.in_leap_year() })
+  days = real.map(date => Int(date.day_number()))
   (cells.size - days.size, (days.max() else 0) - (days.min() else 0))
 }

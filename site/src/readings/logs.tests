@@ -262,7 +262,8 @@ test "a line with a reading is never a heading, whatever its date is like" (
   (spelling, is_date) = each(
     ("", false),
     ("%-d|", false),
-    ("%-m/%-d|", false),
+    ("%-m/%-d|", true),
+    ("%-m-%-d|", false),
     ("%Y-%m-O|", false),
     ("%a|%b %-d|", true),
     ("Boston|%b %-d|", true),

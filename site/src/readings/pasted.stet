@@ -39,6 +39,7 @@ pub fn Pasted.new(text: Str) -> Pasted {
   }
 
   dated_lines.settle_days(edit lines)
+  dated_lines.find_slashed_dates(edit lines)
   start = dated_lines.count_headings(lines)
   var readings: List<Line> = lines[start..]
   has_dates = dated_lines.are_dated(readings)
