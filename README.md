@@ -130,6 +130,8 @@ their places. No test shows that a word is legible, or that nothing covers it.
   Week, DOY or Day, unless Day stands beside Night, Morning or Evening. A reading such as `34/20` or
   `34deg` is refused. But without titles, a day's bare number can be picked, and so can the 25 of
   `9 Jan 25 34`.
+- In `Jan 1 34, 20` and `2025-01-01 34, 20`, the 34 is a column of its own. But two digits that
+  only change at New Year, as in `9 Jan 25, 34`, are the year.
 - A comma between digits is a decimal mark if all of them could be. It divides two cells if what's
   before it counts the days, or stays the same as a year does, as in `9 Jan 25,34`. It takes a week
   of lines to show that, or else two digits after a comma.

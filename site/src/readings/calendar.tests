@@ -112,7 +112,7 @@ test "a stray separator doesn't turn a reading into an estimate" {
 }
 
 test "a note after a comma doesn't make a heading of a day, or a day of a heading" {
-  expect rows_in("2025-01-01 34, sunny\n2025-01-02 41").starts_with("Line 1 needs a real date")
+  expect rows_in("2025-01-01 34, sunny\n2025-01-02 41") == "Jan 1 34°, Jan 2 41°"
   expect rows_in("{each("Station 12,", "Boston, MA 2025")}\nJan 1 34") == "Jan 1 34°"
 }
 

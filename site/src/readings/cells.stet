@@ -14,7 +14,7 @@ pub data Line {
   named_date: NamedDate?,
 }
 
-fn Line.new(number: Int, cells: [Text], is_spaced: Bool = false) -> Line {
+pub fn Line.new(number: Int, cells: [Text], is_spaced: Bool = false) -> Line {
   named_date = if cells.any(looks_like_date) { none } else { named_date_in(cells) }
   Line { number, cells, is_spaced, named_date }
 }
@@ -193,7 +193,9 @@ fn pass_over_strays(edit lines: List<Line>, written: [Text]) {
     if lines[at].has_number() or separator_in(text) == usual { continue }
     bare = text.trim_end_chars(strays)
     again = split_line(at + 1, bare, usual else separator_in(bare))
-    is_day = again.date_cells() is not none or again.starts_slashed() or temperature_in(again.cell(0)) is not none
+    is_day = again.date_cells() is not none
+      or again.starts_slashed()
+      or temperature_in(again.cell(0)) is not none
     if is_day and again.has_number() { lines[at] = again }
   }
 }

@@ -1,7 +1,9 @@
 // Settles, from the whole paste, what one line can't say about its date.
 import ./calendar { new_years_between, on_calendar }
 import ./cells { Line, is_gap, is_number, starts_like_number, words_of }
-import ./dates { Order, WrittenDate, date_in, likelier_order, looks_like_date, run_together, slashed_date }
+import ./dates {
+  Order, WrittenDate, date_in, likelier_order, looks_like_date, run_together, slashed_date,
+}
 import ./named_dates { NamedDate, is_weekday, named_date_in, with_century }
 import ./titles { Titles, titles_month_alone }
 import ./year { longest_gap }
@@ -64,6 +66,7 @@ pub fn find_slashed_dates(edit lines: List<Line>) {
   first = lines.find_where(line => {
     line.starts_slashed() and line.has_number() and line.has_temperature()
   }) else return
+
   last_heading = lines[..first].find_last_where(line => line.starts_slashed() and is_prose(line))
   start = last_heading.map(at => at + 1) else 0
   order = order_of(lines[start..])

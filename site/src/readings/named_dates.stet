@@ -9,6 +9,10 @@ pub data NamedDate {
   end: Size,
   // Those cells have no other words, as "Since Jan 9" has.
   is_alone: Bool,
+  // The word of the last cell at which the date ends, and whether it has a year by then. Two digits
+  // that are a word of their own don't count, since they may be a reading.
+  last_word: Size = 0,
+  has_own_year: Bool = false,
 }
 
 pub fn NamedDate.span(self) -> Int { @end - @start }
@@ -32,8 +36,10 @@ fn date_around(pieces: [Piece], month_at: Size, order: Order) -> NamedDate? {
   day_at = try find_day(pieces, month_at, order)
   day = try pieces[day_at].text.to_int()
   var first = min(month_at, day_at), last = max(month_at, day_at), year: Int? = none
+  var is_year_loose = false
   if year_after(pieces, last) is some(found) {
     year = found
+    is_year_loose = pieces[last + 1].text.size == 2 and pieces[last + 1].word != pieces[last].word
     last += 1
   } else if full_year_at(pieces, first - 1) is some(found) {
     year = found
@@ -43,7 +49,14 @@ fn date_around(pieces: [Piece], month_at: Size, order: Order) -> NamedDate? {
   if first > 0 and is_weekday(pieces[first - 1].text) { first -= 1 }
   (start, end) = (pieces[first].cell, pieces[last].cell + 1)
   is_alone = pieces.count(piece => start <= piece.cell < end) == last - first + 1
-  NamedDate { written: WrittenDate { year, month, day }, start, end, is_alone }
+  NamedDate {
+    written: WrittenDate { year, month, day },
+    start,
+    end,
+    is_alone,
+    last_word: pieces[if is_year_loose { last - 1 } else { last }].word,
+    has_own_year: year is not none and not is_year_loose,
+  }
 }
 
 // The day is beside the month: in the same cell, or in the next if the month has one to itself.

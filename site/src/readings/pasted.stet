@@ -13,6 +13,7 @@ import ./ends { begins_and_ends_in, from_listed, has_fair_ends }
 import ./named_dates { has_month }
 import ./problem { Problem }
 import ./roles { roles_of, whole_numbers }
+import ./swallowed { free_readings }
 import ./titles { Titles }
 import ./year { Reading, Year, has_straight_gaps, longest_year }
 
@@ -33,12 +34,15 @@ const largest_table = 1_000_000
 
 pub fn Pasted.new(text: Str) -> Pasted {
   var lines = split_lines(text)
+  dated_lines.settle_days(edit lines)
+
+  // The lines that change get their dates found afresh.
+  if free_readings(edit lines) { dated_lines.settle_days(edit lines) }
   widest = lines.map(line => line.cells.size).max() else 0
   if widest * max(widest, lines.size) > largest_table {
     return Pasted { headings: [], titles: Titles([], []), lines: [], dates: [], is_too_large: true }
   }
 
-  dated_lines.settle_days(edit lines)
   dated_lines.find_slashed_dates(edit lines)
   start = dated_lines.count_headings(lines)
   var readings: List<Line> = lines[start..]

@@ -1,0 +1,142 @@
+// Frees the readings that share a cell with their date, as the 34 does in "Jan 1 34, 20".
+import ./cells { Line, is_gap, is_number, is_unit, starts_like_number, words_of }
+import ./dates { WrittenDate, is_slashed, looks_like_date, run_together }
+import ./named_dates { is_weekday, with_century }
+
+// What's in a cell that has more than its date.
+data Shared {
+  cell: Size,
+  date: Text,
+  readings: List<Text>,
+  notes: List<Text>,
+  // The date that it would be, if its one reading could be its year.
+  with_year: WrittenDate?,
+}
+
+// Returns whether there were any.
+pub fn free_readings(edit lines: List<Line>) -> Bool {
+  top = lines.find_where(line => line.has_number()) else lines.size
+  found = List.filled_by(lines.size, at => shared_cell(lines[at], may_be_heading: at < top))
+  first = found.find_where(shared => shared is not none) else return false
+  dates = found.filter_map(shared => shared?.with_year)
+  if dates.size == found.count(shared => shared is not none) and change_at_new_year(dates) {
+    join_bare_years(edit lines, dates)
+    return false
+  }
+
+  for at, shared in found {
+    Shared { cell, date, readings, notes, .. } = shared else continue
+    if at == first { make_room_in_titles(edit lines, first, cell, readings.size) }
+    var cells: List<Text> = lines[at].cells[..cell]
+    cells.push(date)
+    lines[at] = Line(lines[at].number, cells + readings + lines[at].cells[cell + 1..] + notes)
+  }
+
+  true
+}
+
+fn shared_cell(line: Line, may_be_heading: Bool) -> Shared? {
+  if line.is_spaced { return none }
+  (cell, date_size) = try date_words(line)
+  words = words_of(line.cells[cell]).map(word => "{word.trim_suffix(",")}")
+  var start = date_size
+  while is_aside(words, start) { start += 1 }
+
+  var readings = List<Text>(), end = start
+  while words.get(end) is some(word) and is_reading(word) and not is_aside(words, end) {
+    size = if is_unit(words.get(end + 1) else "") { 2 } else { 1 }
+    readings.push(words[end..end + size].join(" "))
+    end += size
+  }
+
+  // A heading may be "Jan 1 - 7, Boston", or "Since Jan 1 7 stations, Boston".
+  is_prose = may_be_heading and (words.has("-") and words.size > date_size + 1 or end < words.size)
+  if readings.is_empty() or is_prose { return none }
+  Shared {
+    cell,
+    date: words_of(line.cells[cell])[..start].join(" "),
+    readings,
+    notes: words[end..],
+    with_year: if readings is [digits] { with_year(line, digits) } else { none },
+  }
+}
+
+// The cell in which a line's date ends, and how many of its words the date takes.
+fn date_words(line: Line) -> (Size, Size)? {
+  if line.named_date is some(date) { return (date.end - 1, date.last_word + 1) }
+  if line.starts_slashed() and line.date_cells() is none { return (0, 1) }
+  for cell, content in line.cells {
+    words = words_of(content)
+
+    // The longest is like "Thu 9. 1. 2025".
+    for size in 1..=min(words.size, 4) {
+      date = words[..size].join(" ")
+      if looks_like_date(date) or run_together(date) is not none { return (cell, size) }
+    }
+  }
+
+  none
+}
+
+fn is_reading(word: Str) -> Bool { starts_like_number(word) or is_number(word) or is_gap(word) }
+
+// A weekday, a dash, a time such as 8:00, 8 am or 0800, or its zone, goes with the date.
+fn is_aside(words: [Text], at: Size) -> Bool {
+  word = (words.get(at) else return false).lower_ascii()
+  next = (words.get(at + 1) else "").lower_ascii()
+  digits = word.trim_prefix("-").trim_prefix("+")
+  is_weekday(word)
+    or (word is "-" | "at" and not next.is_empty())
+    or word.has(':')
+    or (starts_like_number(word) and (word.ends_with("h") or next is "am" | "pm"))
+    or word.last_bytes(2) is "am" | "pm"
+    or (digits.size == 4 and digits.parse_digits(10) is not none and not is_gap(word))
+}
+
+fn with_year(line: Line, digits: Str) -> WrittenDate? {
+  date = try line.named_date
+  if digits.size != 2 or date.has_own_year { return none }
+  WrittenDate { ..date.written, year: with_century(try digits.parse_digits(10)) }
+}
+
+// Put in order, the dates only go from one year to another over New Year, and not over a summer.
+fn change_at_new_year(dates: [WrittenDate]) -> Bool {
+  months = dates.map(date => (date.year else 0, date.month)).sorted()
+  for at in 1..months.size {
+    ((year, month), (next_year, next_month)) = (months[at - 1], months[at])
+    if next_year != year and (next_year - year) * 12 + next_month - month > 6 { return false }
+  }
+
+  true
+}
+
+// Among lines such as "9 Jan 25, 34", the line "10 Jan 25" is a day with no reading.
+fn join_bare_years(edit lines: List<Line>, dates: [WrittenDate]) {
+  for edit line in lines {
+    end = line.named_date?.end else continue
+    if not line.is_spaced or line.cells.size != end + 1 { continue }
+    date = with_year(line, line.cells[end]) else continue
+    if change_at_new_year([dates[0], date]) or change_at_new_year([dates[dates.size - 1], date]) {
+      line = Line(line.number, [line.cells.join(" ")])
+    }
+  }
+}
+
+// A heading that's divided as the line below it was has to gain the same cells, or else High would
+// stand above the low.
+fn make_room_in_titles(edit lines: List<Line>, below: Size, cell: Size, count: Size) {
+  (width, last_number) = (lines[below].width(), lines[below].cells.find_last_where(is_number))
+  for edit heading in lines[..below] {
+    if heading.is_spaced or heading.has_number() or heading.date_cells() is not none { continue }
+    words = words_of(heading.cells.get(cell) else continue)
+    var titles: List<Text> = [heading.cells[cell]]
+    if words.size > count and heading.width() == width {
+      titles = [words[..words.size - count].join(" ")]
+      titles.extend(words[words.size - count..])
+    } else if last_number == heading.width() - 1 {
+      titles.grow_by(count, "")
+    }
+
+    heading.cells = heading.cells[..cell] + titles + heading.cells[cell + 1..]
+  }
+}
