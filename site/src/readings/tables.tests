@@ -1,6 +1,6 @@
 // Tables with a heading, and the plain lists that could be taken for them.
 import ../rules/temperature { Temperature }
-import ./helpers { Measured }
+import ./helpers { Measured, rows_in }
 import ./pasted { Pasted }
 import ./problem { Problem }
 
@@ -211,4 +211,13 @@ test "a list has a row for each number, unless a label gets it refused" (
 test "a column that counts the year's days or weeks isn't knitted, or offered" {
   pasted = Pasted("Date,{each("DOY", "Day of year", "Week")},°C\n2025-01-01,1,3\n2025-01-02,2,4")
   expect pasted.year().days == [30, 40] and pasted.columns().size == 1
+}
+
+const grid_refusal = "That has a column for each month. Put each day on a line of its own."
+
+test "a grid of months isn't knitted by one month, or shuffled" {
+  expect rows_in("Jan,Feb,Mar,Apr,May,Jun,Jul\n34,36,45,50,60,70,80") == grid_refusal
+  pasted = Pasted("Day,Jan,Feb,Mar\n1,34,36,45\n2,41,30,50")
+  expect pasted.columns().is_empty()
+  expect rows_in("Day,Jan,Feb,Mar\n1,34,36,45\n2,41,30,50") == grid_refusal
 }
