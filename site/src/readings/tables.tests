@@ -1,4 +1,5 @@
 // Tables with a heading, and the plain lists that could be taken for them.
+import time
 import ../rules/temperature { Temperature }
 import ./helpers { Measured, rows_in }
 import ./pasted { Pasted }
@@ -220,4 +221,36 @@ test "a grid of months isn't knitted by one month, or shuffled" {
   pasted = Pasted("Day,Jan,Feb,Mar\n1,34,36,45\n2,41,30,50")
   expect pasted.columns().is_empty()
   expect rows_in("Day,Jan,Feb,Mar\n1,34,36,45\n2,41,30,50") == grid_refusal
+}
+
+type MonthCount = Int where 2 <= it <= 12
+
+test "no grid of months gives a scarf or offers a column, whichever was picked before" (
+  days: Days,
+  months: MonthCount,
+  first_month: u8,
+  chosen: u8,
+) {
+  set_time_limit(120s)
+  (separator, title) = each(
+    (" ", "#"),
+    (",", "#"),
+    ("\t", "#."),
+    ("; ", "# 2025"),
+    (",", "#-25"),
+    (",", "# High (°F)"),
+  )
+  (corner, label) = each(("", ""), ("Day|", "#|"), ("|", "#|"), ("Highs for 2025-26\nDate|", "#|"))
+  letters = each(3, 9)
+  titles = List.filled_by(months, at => {
+    title.replace("#", time.month_names[(Int(first_month) + at) % 12].first_bytes(letters))
+  })
+
+  lines = List.filled_by(days.size, at => {
+    "{label.replace("#", "{at + 1}")}{List.filled(months, written(days[at])).join("|")}"
+  })
+
+  text = "{corner}{titles.join("|")}\n{lines.join("\n")}".replace("|", separator)
+  expect rows_in(text, chosen: each(none, some(Size(chosen % 13)))) == grid_refusal
+  expect Pasted(text).columns().is_empty()
 }
