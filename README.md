@@ -115,6 +115,8 @@ their places. No test shows that a word is legible, or that nothing covers it.
   is refused. A phrase such as `Daily high temperatures` isn't taken for titles. Otherwise, numbers
   that are all on one line, or come a week or more to a line, are each a day. A label such as Jan or
   Week before a week or more of them is refused.
+- A grid is refused if two or more columns of readings are titled with different months, as in
+  `Jan`, `Jan-25` or `Jan High`.
 - The page starts on the first column with `temp`, `tmax`, `tavg` or `high` in its title, or else
   the first whose title is just Max, Min, Low, Avg or Mean. You can pick another, which holds as
   long as that column has the same title, or still has none.

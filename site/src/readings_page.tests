@@ -202,3 +202,12 @@ test "the page says which days copy a reading, and how many were left off at whi
     "15 days at the end were left off, since they have no readings.",
   ]
 }
+
+test "a grid of months gives no scarf, and no column to pick" {
+  tab = open_small_project()
+  tab.type("Daily readings", "Day,Hi,Lo\n1,34,20")
+  expect tab.is_visible("Column to knit")
+  tab.type("Daily readings", "Day,Jan,Feb,Mar\n1,34,36,45\n2,41,30,50")
+  expect tab.is_visible("That has a column for each month. Put each day on a line of its own.")
+  expect not tab.is_visible("Column to knit") and band_column(tab, 1).is_empty()
+}

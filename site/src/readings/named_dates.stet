@@ -120,7 +120,7 @@ fn pieces_of(cells: [Text]) -> List<Piece> {
 
 const joiners = ascii_set(" -/.,")
 
-fn parts_of(text: Str) -> List<Text> {
+pub fn parts_of(text: Str) -> List<Text> {
   text.split_in(joiners).flat_map(around_month).filter(part => not part.is_empty())
 }
 
@@ -145,7 +145,7 @@ pub fn has_month(cell: Str) -> Bool {
   cell.split_in(joiners).any(part => month_named(part.trim_chars(digits)) is not none)
 }
 
-fn month_named(word: Str) -> Int? {
+pub fn month_named(word: Str) -> Int? {
   if word.size < 3 or word[0].is_digit() { return none }
   time.month_names.find_where(name => is_short_for(word, name)).map(at => at + 1)
 }

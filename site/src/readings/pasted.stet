@@ -14,7 +14,7 @@ import ./named_dates { has_month }
 import ./problem { Problem }
 import ./roles { roles_of, whole_numbers }
 import ./swallowed { free_readings }
-import ./titles { Titles }
+import ./titles { Titles, titles_grid_of_months }
 import ./year { Reading, Year, has_straight_gaps, longest_year }
 
 pub data Column { key position: Size, title: Text, first_reading: Text }
@@ -26,7 +26,8 @@ pub type Pasted {
   lines: List<Line>,
   // Each line's date. It's empty if the lines are knitted in the order given.
   dates: List<WrittenDate?>,
-  is_too_large: Bool = false,
+  // Why it isn't a year, whichever column is read. Then there are no lines.
+  refusal: Problem? = none,
 }
 
 // Each column is compared with every line and every title, so this limits how long a paste takes.
@@ -39,13 +40,12 @@ pub fn Pasted.new(text: Str) -> Pasted {
   // The lines that change get their dates found afresh.
   if free_readings(edit lines) { dated_lines.settle_days(edit lines) }
   widest = lines.map(line => line.cells.size).max() else 0
-  if widest * max(widest, lines.size) > largest_table {
-    return Pasted { headings: [], titles: Titles([], []), lines: [], dates: [], is_too_large: true }
-  }
+  if widest * max(widest, lines.size) > largest_table { return refused(:too_large) }
 
   dated_lines.find_slashed_dates(edit lines)
   start = dated_lines.count_headings(lines)
   var readings: List<Line> = lines[start..]
+  if titles_grid_of_months(lines[..start], readings) { return refused(:grid_of_months) }
   has_dates = dated_lines.are_dated(readings)
   if has_dates { dated_lines.line_up(edit readings, lines[..start]) }
   titles = Titles(lines[..start], readings)
@@ -56,6 +56,10 @@ pub fn Pasted.new(text: Str) -> Pasted {
   }
 
   Pasted { headings: lines[..start], titles, lines: readings, dates }
+}
+
+fn refused(problem: Problem) -> Pasted {
+  Pasted { headings: [], titles: Titles([], []), lines: [], dates: [], refusal: problem }
 }
 
 // The columns that might have the temperatures.
@@ -258,7 +262,7 @@ pub fn Pasted.year(self, chosen: Size? = none) -> Year {
     @column(chosen) is some(column) and @is_kept_in_order(result.days, column)
   }
 
-  if @is_too_large { fail Problem.too_large }
+  if @refusal is some(problem) { fail problem }
   column = @column(chosen) else fail @problem_with_any_column() else Problem.no_column
   @check_scales(column)
   if not @dates.is_empty() { return @dated_year(column) }

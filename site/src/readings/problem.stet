@@ -15,6 +15,7 @@ pub type Problem =
   | steps_back(line: Int)
   | second_scale(line: Int)
   | too_large
+  | grid_of_months
   | no_column
   // A problem with dates that were written with no year.
   | yearless(problem: Problem)
@@ -38,6 +39,7 @@ pub fn Problem.message(self, has_years: Bool = true) -> Text {
     :second_scale(line) =>
       "Line {line} changes between °C and °F. Give every reading in the same scale."
     :too_large => "That has too many lines and columns to be one year of readings."
+    :grid_of_months => "That has a column for each month. Put each day on a line of its own."
     :no_column => "The page can't tell which column has the temperatures. Pick the one to knit."
     :yearless(problem) => problem.message(has_years: false)
   }

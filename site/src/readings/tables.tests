@@ -254,3 +254,19 @@ test "no grid of months gives a scarf or offers a column, whichever was picked b
   expect rows_in(text, chosen: each(none, some(Size(chosen % 13)))) == grid_refusal
   expect Pasted(text).columns().is_empty()
 }
+
+test "a heading can mention months without making a grid" {
+  heading = each("January to December", "Jan Feb highs", "January - March", "Jan and Feb")
+  expect days_in("{heading}\n{each("2025-01-01 34\n2025-01-02 41", "1 34\n2 41")}") == [340, 410]
+  expect days_in("{heading}\n3 4 5 6 7 8 9").size == 7
+  expect days_in("January to March\n34 41 29") == [340, 410, 290]
+}
+
+test "one month's columns, or places named like months, aren't a grid" {
+  text = each(
+    "Day,Jan High,Jan Low\n1,34,20",
+    "Day,Jan,Feb\n1,34,",
+    "Day,Cape May,Mar del Plata\n1,34,70",
+  )
+  expect Pasted(text).year(chosen: 1).days == [340]
+}

@@ -1,7 +1,7 @@
 // Works out what the headings of a paste say about its columns.
 import ./cells { Line, is_unit }
 import ./dates { WrittenDate }
-import ./named_dates { NamedDate, is_weekday, with_century }
+import ./named_dates { NamedDate, is_weekday, month_named, parts_of, with_century }
 
 pub type Titles {
   // These line up with the cells of the first reading.
@@ -70,6 +70,50 @@ pub fn titles_month_alone(heading: Line) -> Bool {
   month = titles.find("month") else return false
   names_temperature(titles.get(month + 1) else "")
     and not titles.any(title => title is "day" | "date")
+}
+
+// A heading puts different months above two or more columns of readings.
+pub fn titles_grid_of_months(headings: [Line], readings: [Line]) -> Bool {
+  width = readings.map(line => line.width()).max() else return false
+  var has_readings = List.filled(width, false)
+  for line in readings {
+    for position in 0..line.width() {
+      if not has_readings[position] and line.has_reading_at(position) {
+        has_readings[position] = true
+      }
+    }
+  }
+
+  headings.any(heading => {
+    // Only the corner may lack a title.
+    if heading.width() < width - 1 { return false }
+    months = heading.cells.map(month_in_title)
+    if heading.is_spaced and is_phrase(heading.cells, months, width) { return false }
+    var found = Set<Int>()
+    for position, month in months {
+      if month is some(number) and has_readings.get(position) == true { found.add(number) }
+    }
+
+    found.size >= 2
+  })
+}
+
+// "January to December" and "Jan Feb highs" aren't titles.
+fn is_phrase(words: [Text], months: [Int?], columns: Int) -> Bool {
+  first = months.find_where(month => month is not none) else return true
+  months.get(first + 1) is not some(some(_))
+    or has_prose(words)
+    or (words.size > columns and not names_date(words[0]))
+}
+
+const not_letters = ascii_set_where(c => c is not 'a'..='z' | 'A'..='Z')
+
+// A title may be "Jan", "Jan-25" or "Jan High (F)", but "Cape May" is a place.
+fn month_in_title(title: Str) -> Int? {
+  words = parts_of(title).map(part => "{part.trim_chars(not_letters)}")
+  [name] = words.filter(word => not (word.is_empty() or is_unit(word) or names_temperature(word)))
+    else return none
+  month_named(name)
 }
 
 fn titles_in(heading: Line, first: Line) -> Titles {
