@@ -1,0 +1,37 @@
+import test_tabs { BrowserTab, open_blank_tab, open_tab }
+import ./helpers { enter }
+
+with test_tabs
+
+const notice = "Your saved project couldn't be read, so this is the sample. Your next change will replace what was saved."
+
+fn open_with(saved: Str) -> BrowserTab {
+  tab = open_blank_tab()
+  tab.store(:local, "project", saved)
+  tab.set_frame_rate(10)
+  tab.visit("/")
+  tab
+}
+
+fn shows_sample(tab: BrowserTab) -> Bool {
+  tab.is_visible("Your yarn covers 365 days, using 350.4 m of 485.0 m.")
+}
+
+test "a save that can't be read is reported, and is kept until her next change" {
+  set_time_limit(120s)
+  saved = `{"readings": "my own`
+  tab = open_with(saved)
+  expect shows_sample(tab) and tab.is_visible(notice)
+  tab.reload()
+  expect shows_sample(tab) and tab.is_visible(notice)
+  expect tab.stored(:local, "project") == saved
+  enter(tab, "Stitches in a row", "30")
+  expect not tab.is_visible(notice)
+  tab.reload()
+  expect not tab.is_visible(notice) and tab.value("Stitches in a row") == "30"
+}
+
+test "a first visit has no notice" {
+  tab = open_tab("/")
+  expect shows_sample(tab) and not tab.is_visible(notice)
+}
