@@ -1,5 +1,5 @@
 import test_tabs { BrowserTab, open_blank_tab, open_tab }
-import ./helpers { enter }
+import ./helpers { enter, small_project }
 
 with test_tabs
 
@@ -34,4 +34,24 @@ test "a save that can't be read is reported, and is kept until her next change" 
 test "a first visit has no notice" {
   tab = open_tab("/")
   expect shows_sample(tab) and not tab.is_visible(notice)
+}
+
+test "the notice shows just while the sample stands in for a save, however that was damaged" {
+  set_time_limit(120s)
+  damaged = each(
+    "",
+    "[]",
+    small_project.replace(`"yarns"`, `"wool"`),
+    small_project.replace(`"stitches": 10`, `"stitches": 1`),
+  )
+  tab = open_with(small_project)
+  expect not shows_sample(tab) and not tab.is_visible(notice)
+  tab.store(:local, "project", damaged)
+  expect shows_sample(tab) and tab.is_visible(notice)
+
+  // Looking at the scarf changes nothing.
+  tab.click("Show it finished")
+  expect tab.is_visible(notice) and tab.stored(:local, "project") == damaged
+  tab.store(:local, "project", small_project)
+  expect not shows_sample(tab) and not tab.is_visible(notice)
 }
