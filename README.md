@@ -12,8 +12,9 @@ Preview a temperature scarf in the yarn you already own, and then pull the loose
    color, and wound back into its balls.
 5. Download the pattern, row by row.
 
-What you enter stays in your browser. The page is written in Stet, whose pages are experimental,
-and it has only been tried in Chromium.
+What you enter stays in your browser. If that can't be read, the page shows the sample and says so,
+and leaves the save alone until your next change. The page is written in Stet, whose pages are
+experimental, and it has only been tried in Chromium.
 
     stet run --watch
     stet prove --thorough

@@ -30,6 +30,7 @@ h2 { font-size: 1.4rem }
 }
 
 .masthead p { color: var(--muted-foreground) }
+.unreadable { margin-bottom: 0.75rem }
 
 .stage { position: relative; user-select: none }
 .stage canvas { touch-action: pan-y pinch-zoom; display: block; width: 100%; border-radius: 16px; box-shadow: 0 0 0 1px #43342a1f }

@@ -16,6 +16,13 @@ view Page() {
       <h1>"The Year in Yarn"</h1>
       <p>"A row for every day’s temperature, knitted from the yarn you already have."</p>
     </header>
+    if project.is_save_unreadable {
+      <p class="alert warning unreadable" role="alert">
+        "Your saved project couldn't be read"
+        if project.is_sample_standing_in { ", so this is the sample" }
+        ". Your next change will replace what was saved."
+      </p>
+    }
     <Stage/>
     <div class="workbench">
       <div><ReadingsPanel/><YarnPanel/><GaugePanel/></div>

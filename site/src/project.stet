@@ -30,6 +30,11 @@ fn sample_project() -> Project {
 
 live saved = storage.slot("project", sample_project())
 
+// A save that can't be read stays as it is until her next change. The sample stands in for it,
+// unless this tab had read an earlier one.
+pub live is_save_unreadable = @saved.is_unreadable
+pub live is_sample_standing_in = @is_save_unreadable and @saved.value == sample_project()
+
 pub live readings = @saved.value.readings
 pub live yarns = @saved.value.yarns
 pub live gauge = @saved.value.gauge

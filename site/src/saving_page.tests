@@ -36,7 +36,7 @@ test "a first visit has no notice" {
   expect shows_sample(tab) and not tab.is_visible(notice)
 }
 
-test "the notice shows just while the sample stands in for a save, however that was damaged" {
+test "there's a notice just while the save can't be read, however that was damaged" {
   set_time_limit(120s)
   damaged = each(
     "",
@@ -47,6 +47,10 @@ test "the notice shows just while the sample stands in for a save, however that 
   tab = open_with(small_project)
   expect not shows_sample(tab) and not tab.is_visible(notice)
   tab.store(:local, "project", damaged)
+
+  // An open tab still has the project that it read before.
+  expect not shows_sample(tab) and tab.is_visible(notice.replace(", so this is the sample", ""))
+  tab.reload()
   expect shows_sample(tab) and tab.is_visible(notice)
 
   // Looking at the scarf changes nothing.
