@@ -68,6 +68,7 @@ test "a count of the days, a year or a title leaves nothing to ask" {
     "Day,Max,Min,Rain\n1,34,20,0\n2,41,28,0.1\n3,29,15,0",
     "0,2025-01-01,34\n1,2025-01-02,41\n2,2025-01-03,29",
     "2025-01-01, 34, 1013\n2025-01-02, 41, 998\n2025-01-03, 29, 1004",
+    "Date,High\n34\n41\n29",
     "High,Low\n2025-01-01,34,20\n2025-01-02,41,28\n2025-01-03,29,15",
     "High Low Notes\nJan 1 34 20\nJan 2 41 28\nJan 3 29 15",
   )

@@ -134,7 +134,8 @@ pub fn Pasted.column(self, chosen: Size?) -> Size? {
   if (@titles.likeliest(measured) else @unreadable(offered)) is some(position) { return position }
 
   // If the column titled High is empty, the one that's left may be the rain.
-  if not offered.is_empty() and @titles.likeliest(@empty_columns()) is not none { return none }
+  has_others = not offered.is_empty() and @lines.any(line => line.cells.size > 1)
+  if has_others and @titles.likeliest(@empty_columns()) is not none { return none }
   match @contenders() {
     [] => @first_after_date()
     [only] => only
