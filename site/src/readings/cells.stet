@@ -259,7 +259,9 @@ pub fn is_gap(cell: Str) -> Bool {
 }
 
 pub fn is_missing_marker(cell: Str) -> Bool {
-  number_in(cell) is some(number) and [-99.0, -99.9, -999.0, -9999.0].has(number)
+  cell.starts_with("-")
+    and number_in(cell) is some(number)
+    and [-99.0, -99.9, -999.0, -9999.0].has(number)
 }
 
 expect temperature_in("-3,46") == -35
