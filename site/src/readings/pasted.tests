@@ -81,7 +81,8 @@ test "no text causes a panic" (picks: List<u8>) {
 const log_scraps: List<Text> = [
   "\nJan 1", "\n29-Feb", "\nDec 31", "\n2025-01-02", "\n1", "May", "Mon", " 25", "-25", " 2024",
   " 34/20", "3c", "9223372036854775807", "Year,Month,Day,", "Date ", "Max ", "Temp", " ", ",", ",",
-  "\t", ":", "é",
+  "\t", ":", "é", "\n1/9", "\n13/2", " -99", " M", " am", " -", "Jan,Feb", "\n9999-12-31",
+  "\n0000-01-01",
 ]
 
 test "no jumble of titles and months causes a panic" (picks: List<u8>, chosen: u8) {
