@@ -110,3 +110,11 @@ test "neither the rain, the days nor the year is knitted because every reading i
   expect rows_in("9 Jan 25 M\n10 Jan 25 M").starts_with("Paste a temperature for each day")
   expect rows_in("1, M\n2, M").starts_with("Line 1 has “M”")
 }
+
+test "a prepared sheet's bare dates hide no rival" {
+  (heading, date) =
+    each(("", "Jan #"), ("", "2025-01-0#"), ("Year Month Day PRCP TMIN\n", "2025 1 #"))
+  lines =
+    List.filled_by(5, at => date.replace("#", "{at + 1}") + if at == 1 { " 0.1 41" } else { "" })
+  expect rows_in("{heading}{lines.join("\n")}") == question
+}
