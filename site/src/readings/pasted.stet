@@ -94,7 +94,7 @@ fn Pasted.width(self) -> Size {
   if @dates.is_empty() { return cells }
   least = if @could_be_years(cells - 1) { cells + 1 } else { cells }
   widths = @lines.filter_map(line => (try line.cells.find_last_where(is_number)) + 1)
-  reached = widths.filter(width => width >= least).sorted()
+  reached = widths.filter(width => width >= least and not @is_date_part(width - 1)).sorted()
   reached.get(reached.size / 2) else least
 }
 
