@@ -3,7 +3,7 @@
 Preview a temperature scarf in the yarn you already own, and then pull the loose end.
 
 1. Paste a year of readings, or open a CSV. A line can be `2026-01-31, 3.5`, `Jan 31 38f` or just
-   `3.5`.
+   `3.5`. If it isn't clear which column has the temperatures, the page asks.
 2. List your yarns from cold to warm, with their lengths, and say how much yarn a stitch takes.
 3. The page chooses bands that your yarn can cover, and knits them. Point at the scarf to see a
    day close up. If the yarn is short, the page says so, and looks for a purchase or a narrower
@@ -22,15 +22,25 @@ experimental, and it has only been tried in Chromium.
 
 ## Open questions
 
-Each of the first five can give a scarf that isn't her weather, with every claim still true.
+Each can give a scarf that isn't her weather, with every claim still true.
 
-5. **Should text that can be read two ways be refused?** `34,20` on each line is 34.2°, and `3,5`
-   is 5° under a heading such as `Berlin,Germany`. `2025-01-01 34, 20` knits the 20. A grid with a
-   column for each month or weekday knits just one column. Where spaces divide a table, a blank high
-   is filled by the low.
-6. **Should a remedy buy two yarns?** The page can offer 8 m of one where 1 m each of two would do.
-7. **Should saving be sturdier?** A browser that's killed can lose a minute of changes, and a save
-   that can't be read shows the sample with no notice. Of several dropped files, the last is kept.
+1. **Should a pick carry over to another paste with no titles?** It does, by its position, so the
+   second column of the next paste is knitted even if that's the rain.
+2. **Should readings that can't be read be a rival?** `2025-01-01, 34deg, 0.1` knits the rain, as
+   its only column of numbers. Refusing it would also refuse `2025-01-01, 5mm, 34`.
+
+## Limits
+
+- A bare `9` isn't a date, and an untitled `28 Feb 24 34` has no Feb 29.
+- `34,20` alone on a line is 34.2°, and a heading's comma, as in `Berlin,Germany`, can divide `3,5`.
+- High Wind passes for a temperature's title. Where only spaces divide a table, the low fills a
+  blank high.
+- In a paste of a few days, readings that happen to look like a count of the days or a year are
+  passed over for another column, as the 34 is in `Jan 1, 34, 0.1` above `Jan 2, 34, 0`.
+- A remedy changes one thing, so the page can offer 8 m of one yarn where 1 m each of two would do.
+  Undo may bring back a seventeenth yarn.
+- A browser that's killed may lose a minute of changes. Of several dropped files, the last is kept.
+- A date with no year can't step back, and either all lines have dates or none does.
 
 ## The rules
 
@@ -71,15 +81,19 @@ remedy that changes two things, such as a little more of two yarns.
 - Once their lines have been read, dated readings are refused only if there are none, they span over
   366 days with the copied ends, a day has two that differ, or a gap between two is over 14 days.
   Those are always refused, and this step never panics.
+- A column that she didn't pick, and that no title names, is read only if no other contends with it,
+  or if its first cell can't be read, which gets the paste refused.
 - A date with no year that's accepted keeps its month and day, and is placed from the first date to
   just before that comes round again.
 
 These start from a line's cells and its written date, and end at the list of days. Splitting the
-text, telling headings from readings, choosing the column, and reading a cell as a date, a gap or a
-temperature are only tested. So are lists with many days to a line, refusing two scales or two days
-to a line, and handing the days to the planner. For dates with no year, so are finding the first,
-choosing a leap or a common year, and refusing a step back. It's tests, on drawn tables and logs,
-that show that every day in a paste gets one row, and that no part of a date is knitted.
+text, telling headings from readings, finding which titles name a temperature and which columns
+contend, and reading a cell as a date, a gap or a temperature are only tested. So are lists with
+many days to a line, refusing two scales, a grid of months or two days to a line, saying on the page
+what was left off, and handing the days to the planner. For dates with no year, so are finding the
+first, settling the order of `1/9`, choosing a leap or a common year, and refusing a step back. It's
+tests, on drawn tables and logs, that show that every day in a paste gets one row or is counted as
+left off, and that no part of a date is knitted.
 
 ### The strand
 
