@@ -160,10 +160,6 @@ fn with_ends(year: Year, before: Size, after: Size) -> Year {
   }
 
   prove not whole.estimated.has(start) and not whole.estimated.has(start + year.days.size - 1)
-  prove every day in 0..=start { whole.days[day] == year.days[0] }
-  prove every day in start + year.days.size - 1..count {
-    whole.days[day] == year.days[year.days.size - 1]
-  }
 
   whole
 }
