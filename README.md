@@ -82,7 +82,7 @@ remedy that changes two things, such as a little more of two yarns.
   366 days with the copied ends, a day has two that differ, or a gap between two is over 14 days.
   Those are always refused, and this step never panics.
 - A column that she didn't pick, and that no title names, is read only if no other contends with it,
-  or if its first cell can't be read, which gets the paste refused.
+  or if its first cell is one such as `34/20`. That the paste is then refused is only tested.
 - A date with no year that's accepted keeps its month and day, and is placed from the first date to
   just before that comes round again.
 

@@ -3,6 +3,7 @@ import time { Date }
 import ./problem { Problem }
 import ./year {
   Reading, Year, days_after, from_readings, has_straight_gaps, longest_gap, longest_year,
+  make_a_year,
 }
 
 // The year for some readings, and for all the dates that were listed, with a reading or without.
@@ -32,6 +33,8 @@ pub fn from_listed(readings: [Reading], listed: [Date]) -> Year {
     1 <= result.days.size <= 366 and has_straight_gaps(result) and has_fair_ends(result)
   }
 
+  // Readings are refused only for a reason that the README gives.
+  claim succeeds == (make_a_year(readings) and fit_with_ends(readings, listed))
   claim never panics
 
   year = from_readings(readings)
@@ -40,7 +43,42 @@ pub fn from_listed(readings: [Reading], listed: [Date]) -> Year {
   prove any reading in readings { time.days_between(start, reading.date) == 0 }
   prove any reading in readings { time.days_between(start, reading.date) == year.days.size - 1 }
   (before, after) = overhang(year, start, listed)
+  proof runs_fit(readings, listed, start, year.days.size, before, after)
   with_ends(year, before, after)
+}
+
+// The days from the first reading to the last, with the runs that get rows, are 366 at most.
+spec fn fit_with_ends(readings: [Reading], listed: [Date]) -> Bool {
+  opaque
+  dates = readings.map(reading => reading.date)
+  (some(first), some(last)) = (dates.min(), dates.max()) else return false
+  (some(earliest), some(latest)) = (listed.min(), listed.max()) else return false
+  lead = rows_for(time.days_between(earliest, first))
+  trail = rows_for(time.days_between(last, latest))
+  lead + time.days_between(first, last) + 1 + trail <= 366
+}
+
+proof fn runs_fit(
+  readings: [Reading],
+  listed: [Date],
+  start: Date,
+  days: Size,
+  before: Size,
+  after: Size,
+) {
+  require every reading in readings { 0 <= time.days_between(start, reading.date) < days }
+  require any reading in readings { time.days_between(start, reading.date) == 0 }
+  require any reading in readings { time.days_between(start, reading.date) == days - 1 }
+  require every date in listed { -before <= time.days_between(start, date) < days + after }
+  require any date in listed { time.days_between(start, date) == -before }
+  require any date in listed { time.days_between(start, date) == days + after - 1 }
+  claim fit_with_ends(readings, listed) == (rows_for(before) + days + rows_for(after) <= 366)
+
+  dates = readings.map(reading => reading.date)
+  prove dates.min() is some(first) and time.days_between(start, first) == 0
+  prove dates.max() is some(last) and time.days_between(start, last) == days - 1
+  prove listed.min() is some(earliest) and time.days_between(start, earliest) == -before
+  prove listed.max() is some(latest) and time.days_between(start, latest) == days + after - 1
 }
 
 pub spec fn begins_and_ends_in(year: Year, listed: [Date]) -> Bool {
@@ -71,7 +109,7 @@ fn overhang(year: Year, start: Date, listed: [Date]) -> (Size, Size) {
 }
 
 // A run of up to 14 days gets its rows, and a longer one gets none.
-spec fn rows_for(run: Size) -> Size {
+spec fn rows_for(run: Int) -> Int {
   if run <= 14 { run } else { 0 }
 }
 

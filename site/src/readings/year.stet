@@ -31,7 +31,7 @@ pub spec fn Year.has_reading(self, date: Date, temperature: Temperature) -> Bool
 
 // There's a reading, they span 366 days at most, no day has two that differ, and no more than 14
 // days in a row have none.
-spec fn make_a_year(readings: [Reading]) -> Bool {
+pub spec fn make_a_year(readings: [Reading]) -> Bool {
   readings.size > 0 and are_close_together(readings) and every one in readings {
     every other in readings {
       apart = time.days_between(one.date, other.date)
