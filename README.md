@@ -11,6 +11,8 @@ Preview a temperature scarf in the yarn you already own, and then pull the loose
 4. Drag the loose end down the tape-measure road, or press it. The strand is measured, sorted by
    color, and wound back into its balls.
 5. Download the pattern, row by row.
+6. To knit as the year comes in, choose bands on last year's weather and pin them. Then paste this
+   year's, and enter how many rows you've knitted. Those keep their yarns.
 
 What you enter stays in your browser. If that can't be read, the page shows the sample and says so,
 and leaves the save alone until your next change. The page is written in Stet, whose pages are
@@ -20,17 +22,10 @@ experimental, and it has only been tried in Chromium.
     stet prove --thorough
     stet test --thorough --scripts
 
-## Open questions
-
-Each can give a scarf that isn't her weather, with every claim still true.
-
-1. **Should a pick carry over to another paste with no titles?** It does, by its position, so the
-   second column of the next paste is knitted even if that's the rain.
-2. **Should readings that can't be read be a rival?** `2025-01-01, 34deg, 0.1` knits the rain, as
-   its only column of numbers. Refusing it would also refuse `2025-01-01, 5mm, 34`.
-
 ## Limits
 
+- A reading that can't be read is no rival, so `2025-01-01, 34deg, 0.1` knits the rain, as its only
+  column of numbers. Refusing it would also refuse `2025-01-01, 5mm, 34`.
 - A bare `9` isn't a date, and an untitled `28 Feb 24 34` has no Feb 29.
 - `34,20` alone on a line is 34.2°, and a heading's comma, as in `Berlin,Germany`, can divide `3,5`.
 - High Wind passes for a temperature's title. Where only spaces divide a table, the low fills a
@@ -116,6 +111,31 @@ written, through the port `Words`: the balls' labels, the lengths by color, the 
 road's numbers and the months. Pixels show that a label, a tag and the road's numbers leave ink in
 their places. No test shows that a word is legible, or that nothing covers it.
 
+## Pins and knitted rows
+
+- Any band but the coldest can be pinned where it starts, as it stands or at a typed temperature.
+  That's read like a reading, and a blank unpins it. Pinning as it stands needs a scarf.
+- A pin below a colder yarn's, or above a warmer one's, is refused. Equal pins leave a yarn unused.
+- The page chooses the other edges, by dividing each stretch that the pins leave. A stretch runs
+  from pin to pin, and the outer two end at the coldest and the warmest reading. One with no days
+  gets even steps.
+- Moving a yarn leaves the pins in their places. Removing one removes the pin where it starts, or
+  for the coldest, where it ends. Undo restores that pin if it's still in order. A new yarn has none.
+- Knitted rows are the scarf's first rows, whatever their dates, and count against their yarns.
+  Raising the count needs a scarf that long, and fixes those rows in the yarns shown. Only lowering
+  it frees any.
+- While a row is knitted, the stitches in a row can't change, and its yarn can't be removed.
+- The drawn scarf has a marker after the last knitted row. The pattern and its download then have a
+  Knitted column, and the pattern turns to the next row whenever that changes.
+- If no bands keep all of this, or there are fewer days than knitted rows, there's no scarf. Yarn is
+  said to be in the way if it's short even with no pins and nothing knitted. Otherwise it's the pins
+  or the knitted rows, whichever alone leaves no scarf, or both if it takes both. Knitted rows that
+  no amount of yarn would suit are named beside a shortage too, with any pins that they clash with.
+- Each of these is offered if it would give a scarf on its own: the smallest purchase; the widest
+  narrower scarf, unless a row is knitted; removing any one pin, or failing that, all of them; and
+  ripping back to the highest row that would do.
+- Pins and the count are saved, and can be changed while there's no scarf. Older saves have neither.
+
 ## Where the brief was silent
 
 - A row takes its stitches times the yarn per stitch, whichever yarn it's in. Casting on, binding
@@ -134,7 +154,8 @@ their places. No test shows that a word is legible, or that nothing covers it.
   `Jan`, `Jan-25` or `Jan High`.
 - The page starts on the first column with `temp`, `tmax`, `tavg` or `high` in its title, or else
   the first whose title is just Max, Min, Low, Avg or Mean. You can pick another, which holds as
-  long as that column has the same title, or still has none.
+  long as that column has the same title. A pick among untitled columns also needs the paste's first
+  line that isn't blank to be the same.
 - With no such title, the page knits the only column that could be the temperature. If there are two
   or more, there's no scarf until you pick one, and each choice shows its first reading. It asks too
   if the column with that title is empty, or if the titles may be above the wrong columns.
