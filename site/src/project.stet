@@ -16,6 +16,8 @@ data Project {
   column: Size? = none,
   // The title that the column had when it was chosen. Older saves have none.
   column_title: Text? = none,
+  // The paste's first line at that time. An older save gets it when its readings next change.
+  column_line: Text? = none,
   yarns: List<Yarn>,
   gauge: Gauge,
   units: Units = :meters,
@@ -46,7 +48,14 @@ pub live paste = Pasted(@readings)
 // The next paste may have the rain where this one has the lows, and then the choice doesn't apply.
 pub live chosen_column: Size? = match (@saved.value.column, @saved.value.column_title) {
   (some(position), some(title)) if @paste.title_at(position) != title => none
+  (some(position), _) if @has_new_first_line and not @paste.has_title_at(position) => none
   (position, _) => position
+}
+
+live has_new_first_line = @saved.value.column_line is some(line) and line != first_line(@readings)
+
+fn first_line(text: Str) -> Text {
+  text.trim().cut('\n').0.cut('\r').0.trim()
 }
 
 live outcome = read_year(@paste, @chosen_column)
@@ -62,13 +71,19 @@ fn read_year(text: Pasted, column: Size?) -> (Year, Problem?) {
   (found, none)
 }
 
-pub fn set_readings(text: Str) { @saved.change(it => it.readings = text) }
+pub fn set_readings(text: Str) {
+  @saved.change(it => {
+    if it.column is not none and it.column_line is none { it.column_line = first_line(it.readings) }
+    it.readings = text
+  })
+}
 
 pub fn choose_column(position: Size?) {
   title = position.map(at => @paste.title_at(at))
   @saved.change(it => {
     it.column = position
     it.column_title = title
+    it.column_line = position.map(_ => first_line(it.readings))
   })
 }
 

@@ -1,4 +1,4 @@
-import test_tabs { css, open_tab, role }
+import test_tabs { BrowserTab, css, open_tab, role }
 import ./helpers { band_column, open_small_project, small_project }
 
 with test_tabs
@@ -166,7 +166,6 @@ test "where no title settles it, the page asks for a column, and keeps her pick"
   )
   text = "{heading}{date}1, 34, 0.1\n{date}2, 41, 0\n{date}3, 29, 0.3"
   choices = ["{titles[0]}, starting with 34", "{titles[1]}, starting with 0.1"]
-  question = "The page can't tell which column has the temperatures. Pick the one to knit."
   readings = css(".pattern tbody tr > :nth-child(3)")
   tab = open_small_project()
   tab.type("Daily readings", text)
@@ -182,6 +181,47 @@ test "where no title settles it, the page asks for a column, and keeps her pick"
   expect tab.texts(readings) == ["34°", "41°", "29°"]
   tab.type("Daily readings", "{text}\n{date}4, 30, 0")
   expect tab.texts(readings) == ["34°", "41°", "29°", "30°"]
+}
+
+const question = "The page can't tell which column has the temperatures. Pick the one to knit."
+
+fn knitted_readings(tab: BrowserTab) -> List<Text> {
+  tab.texts(css(".pattern tbody tr > :nth-child(3)"))
+}
+
+test "a pick among untitled columns lasts only while the first line is unchanged" {
+  set_time_limit(120s)
+  blank = each("", "\n")
+  tab = open_small_project()
+  tab.type("Daily readings", "{blank}Jan 1, 34, 0.1\nJan 2, 41, 0")
+  tab.type("Column to knit", "Column 2, starting with 34")
+  tab.reload()
+  expect knitted_readings(tab) == ["34°", "41°"]
+  tab.type("Daily readings", "{blank}Jan 1, 34, 0.1\nJan 2, 41, 0\nJan 3, 29, 0.3")
+  expect knitted_readings(tab) == ["34°", "41°", "29°"]
+  tab.type("Daily readings", "{blank}Feb 1, 0.2, 30\nFeb 2, 0, 38")
+  tab.reload()
+  expect tab.is_visible(question) and knitted_readings(tab).is_empty()
+}
+
+test "an older save keeps its untitled pick, until the first line changes" {
+  set_time_limit(120s)
+  title = each("", `, "column_title": ""`)
+  tab = open_small_project()
+  tab.store(
+    :local,
+    "project",
+    small_project.replace(
+      `"0\n5\n10\n20\n30\n25\n19.9\n9.9\n2\n1"`,
+      `"Jan 1, 34, 0.1\nJan 2, 41, 0", "column": 1` + title,
+    ),
+  )
+  tab.reload()
+  expect knitted_readings(tab) == ["34°", "41°"]
+  tab.type("Daily readings", "Jan 1, 34, 0.1\nJan 2, 41, 0\nJan 3, 29, 0.3")
+  expect knitted_readings(tab) == ["34°", "41°", "29°"]
+  tab.type("Daily readings", "Feb 1, 0.2, 30\nFeb 2, 0, 38")
+  expect tab.is_visible(question) and knitted_readings(tab).is_empty()
 }
 
 test "the page says which days copy a reading, and how many were left off at which end" {

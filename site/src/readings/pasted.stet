@@ -66,10 +66,9 @@ fn refused(problem: Problem) -> Pasted {
 pub fn Pasted.columns(self) -> List<Column> {
   @positions().filter_map(position => {
     line = try @lines.first_where(line => line.has_reading_at(position))
-    title = if @titles.are_lined_up { @titles.at(position) } else { "" }
     Column {
       position,
-      title: if title.is_empty() { "Column {position + 1}" } else { title },
+      title: if @has_title_at(position) { @title_at(position) } else { "Column {position + 1}" },
       first_reading: line.cell(position),
     }
   })
@@ -85,6 +84,11 @@ fn Pasted.positions(self) -> List<Size> {
 
 // It's empty if the column has none.
 pub fn Pasted.title_at(self, position: Size) -> Text { @titles.at(position) }
+
+// A title that may be above the wrong column doesn't count.
+pub fn Pasted.has_title_at(self, position: Size) -> Bool {
+  @titles.are_lined_up and not @title_at(position).is_empty()
+}
 
 // The first line may stop short, if its day has no reading. Then a column counts if half of the
 // lines with readings reach it.
