@@ -77,6 +77,9 @@ h2 { font-size: 1.4rem }
 
 @media (max-width: 480px) {
   .panel th, .panel td { padding-inline: 0.2rem; font-size: 0.78rem; white-space: normal }
+
+  /* Row is set to the right and Day to the left, so they'd meet. */
+  .pattern tr > :nth-child(2) { padding-inline-start: 1.25rem }
 }
 
 .findings { margin: 0; padding: 0; list-style: none }

@@ -27,3 +27,11 @@ test "the strip beside the bands has the scarf's stripes" {
   red = css(`.strip rect[fill="rgb(224 32 32)"]`)
   expect tab.attribute(red, "x") == "3" and tab.attribute(red, "width") == "3"
 }
+
+test "on a phone, a row's number stands apart from its day" {
+  tab = open_small_project()
+  tab.resize(375, 800)
+  number = tab.bounding_box(css(".pattern tbody tr:first-child > :nth-child(1) span"))
+  day = tab.bounding_box(css(".pattern tbody tr:first-child > :nth-child(2) span"))
+  expect day.x - (number.x + number.width) >= 16.0
+}

@@ -1,8 +1,9 @@
 import test_tabs { BrowserTab, css, wait }
 import ./helpers { caption, enter, finished_scarf, open_small_project, row_colors, yarn_at }
 import ./stage/geometry { Point }
-import ./stage/layout { wide }
+import ./stage/layout { tall, wide }
 import ./stage/scene { strand_aside }
+import ./stage/tape { tab_aside }
 
 with test_tabs
 
@@ -116,5 +117,20 @@ test "the road's numbers stand at whole meters from its start" {
   enter(tab, "Yarn per stitch", "10.5")
   for (meters, is_numbered) in [(1.0, true), (1.5, false), (9.5, false), (10.0, true)] {
     expect has_ink(tab, wide.road.point(meters / 10.5, aside: -5.5)) == is_numbered
+  }
+}
+
+test "the road's first number is clear of the loose end's button, at any width" {
+  set_time_limit(120s)
+  tab = finished_scarf()
+  expect has_ink(tab, wide.road.point(0.0, aside: tab_aside))
+  for (width, layout) in [(1280, wide), (730, wide), (375, tall), (320, tall)] {
+    tab.resize(width, 1600)
+    wait(1s)
+    (canvas, button) = (tab.bounding_box(css("canvas")), tab.bounding_box("Pull the loose end"))
+    number_top = layout.road.point(0.0, aside: tab_aside).y - 6.0
+
+    // The wooden button is drawn 9 pixels inside the box that takes the press.
+    expect canvas.y + number_top * canvas.width / layout.width > button.y + button.height - 9.0
   }
 }

@@ -57,7 +57,7 @@ pub view PatternPanel(scarf: Scarf, year: Year) {
         if field == "yarn" {
           <Swatch color={line.color} name={line.yarn}/>
         } else {
-          {@table.cell_text(line, field)}
+          <span>{@table.cell_text(line, field)}</span>
         }
       }
     </data_table.Table>

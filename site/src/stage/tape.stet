@@ -3,9 +3,12 @@ import browser
 import ../rules/length { Units }
 import ./geometry { Point }
 import ./road { Road, marks }
-import ./strokes { Pen, faint_ink, line, placed, shadow, stroke, write }
+import ./strokes { Pen, faint_ink, line, paper, placed, shadow, stroke, write }
 
 const half_width = 19.0
+
+// The loose end's button rests on the start of the road, so that number is on a tab below it.
+pub const tab_aside = -29.0
 
 pub fn paint_road(pen: Pen, road: Road) {
   middle = List.filled_by(601, step => road.point(F64(step) / 600.0))
@@ -23,8 +26,15 @@ pub fn paint_marks(pen: Pen, road: Road, length: Size, units: Units) {
     ]
     line(pen, ends, 1.0, faint_ink)
     distance = mark.distance else continue
-    placed(pen, road.point(mark.share, aside: -5.5), road.slope(mark.share), 0.9, () => {
+    aside = if distance == 0.0 { tab_aside } else { -5.5 }
+    placed(pen, road.point(mark.share, aside: aside), road.slope(mark.share), 0.9, () => {
+      if distance == 0.0 { paint_tab(pen) }
       write(pen, "{distance} {units.long}", Point(0.0, 0.0), :note)
     })
   }
+}
+
+fn paint_tab(pen: Pen) {
+  line(pen, [Point(-8.0, 0.0), Point(8.0, 0.0)], 20.0, "#b9a988")
+  stroke(pen, 18.0, paper)
 }
