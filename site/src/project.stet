@@ -54,9 +54,7 @@ pub live chosen_column: Size? = match (@saved.value.column, @saved.value.column_
 
 live has_new_first_line = @saved.value.column_line is some(line) and line != first_line(@readings)
 
-fn first_line(text: Str) -> Text {
-  text.trim().cut('\n').0.cut('\r').0.trim()
-}
+fn first_line(text: Str) -> Text { text.trim().cut('\n').0.cut('\r').0.trim() }
 
 live outcome = read_year(@paste, @chosen_column)
 

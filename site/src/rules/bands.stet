@@ -1,6 +1,7 @@
 // Chooses the temperature bands. Yarns are numbered from cold to warm, and `supplies` has the
 // number of rows that each can knit. The bands are a list of edges, one more than there are yarns:
 // a yarn takes the days from its own edge up to, but not including, the next.
+import ./kept { Kept }
 import ./temperature { Temperature, coldest, one_degree, warmest }
 
 pub const top_edge = warmest + 1
@@ -51,52 +52,86 @@ fn widest_band(days: [Temperature], from: Edge, supply: Size) -> Edge {
   enough
 }
 
+// A band from `from` to `to` is within its supply, and ends as high as that and `ceiling` allow.
+pub spec fn is_highest(
+  days: [Temperature],
+  from: Edge,
+  to: Edge,
+  supply: Size,
+  ceiling: Edge,
+) -> Bool {
+  to <= ceiling
+    and days_between(days, from, to) <= supply
+    and (to == ceiling or is_widest(days, from, to, supply))
+}
+
 // The highest that each edge can be, which is where it lands if every colder yarn is stretched as
-// far as it will go.
-pub fn highest_edges(days: [Temperature], supplies: [Size]) -> List<Edge> {
+// far as it will go, and may.
+pub fn highest_edges(days: [Temperature], supplies: [Size], kept: Kept) -> List<Edge> {
+  require kept.knitted.size <= days.size
   claim result.size == supplies.size + 1 and result[0] == coldest
   claim every yarn in 0..supplies.size {
-    is_widest(days, result[yarn], result[yarn + 1], supplies[yarn])
+    is_highest(days, result[yarn], result[yarn + 1], supplies[yarn], kept.ceiling(days, yarn + 1))
   }
 
   var edges: List<Edge> = [coldest]
-  for yarn, supply in supplies { edges.push(widest_band(days, edges[yarn], supply)) }
+  for yarn, supply in supplies {
+    edges.push(min(widest_band(days, edges[yarn], supply), kept.ceiling(days, yarn + 1)))
+  }
+
   edges
 }
 
-pub fn can_cover(days: [Temperature], supplies: [Size]) -> Bool {
-  highest_edges(days, supplies)[supplies.size] == top_edge
+pub fn can_cover(days: [Temperature], supplies: [Size], kept: Kept = Kept {}) -> Bool {
+  if kept.knitted.size > days.size or kept.knitted.any(yarn => yarn >= supplies.size) {
+    return false
+  }
+
+  highest = highest_edges(days, supplies, kept)
+  for yarn, edge in highest {
+    if edge < kept.floor(days, yarn) { return false }
+  }
+
+  highest[supplies.size] == top_edge
 }
 
-// Raises the start of a band by steps until its yarn has enough, which it does at `safe`.
+// Raises the start of a band by steps until it's at `floor` or above and its yarn has enough, both
+// of which are so at `safe`.
 fn raise_until_enough(
   days: [Temperature],
   wish: Edge,
+  floor: Edge,
   safe: Edge,
   to: Edge,
   supply: Size,
   step: Step,
 ) -> Edge {
-  proved require days_between(days, safe, to) <= supply
-  claim result <= safe and days_between(days, result, to) <= supply
+  proved require floor <= safe and days_between(days, safe, to) <= supply
+  claim floor <= result <= safe and days_between(days, result, to) <= supply
 
   var edge = min(wish, safe)
-  while days_between(days, edge, to) > supply { edge = min(edge + step, safe) }
+  while edge < floor or days_between(days, edge, to) > supply { edge = min(edge + step, safe) }
   edge
 }
 
 // Starts from the highest edges, which fit if any do, and lowers each toward its wish, working
 // down from the warmest.
-pub fn choose(days: [Temperature], supplies: [Size], wishes: Wishes) -> List<Edge>? {
-  claim (result is not none) == can_cover(days, supplies)
+pub fn choose(
+  days: [Temperature],
+  supplies: [Size],
+  wishes: Wishes,
+  kept: Kept = Kept {},
+) -> List<Edge>? {
+  claim (result is not none) == can_cover(days, supplies, kept: kept)
   claim if result is some(edges) { bands_fit(edges, days, supplies) }
+  claim if result is some(edges) { kept.is_kept_by(edges, days) }
 
-  highest = highest_edges(days, supplies)
-  if highest[supplies.size] < top_edge { return none }
+  if not can_cover(days, supplies, kept: kept) { return none }
+  highest = highest_edges(days, supplies, kept)
   var edges = highest
   for yarn in reverse 0..supplies.size {
     invariant edges.size == highest.size and edges[supplies.size] == top_edge
-    invariant every at in 0..edges.size { edges[at] <= highest[at] }
+    invariant every at in 0..edges.size { kept.floor(days, at) <= edges[at] <= highest[at] }
     invariant every high in yarn + 1..edges.size {
       every low in yarn + 1..high { edges[low] <= edges[high] }
     }
@@ -109,24 +144,39 @@ pub fn choose(days: [Temperature], supplies: [Size], wishes: Wishes) -> List<Edg
     to = edges[yarn + 1]
     safe = min(highest[yarn], to)
     wish = wishes.edges.get(yarn) else safe
-    edges[yarn] = raise_until_enough(days, wish, safe, to, supplies[yarn], wishes.step)
+    floor = kept.floor(days, yarn)
+    edges[yarn] = raise_until_enough(days, wish, floor, safe, to, supplies[yarn], wishes.step)
   }
 
   edges
 }
 
-pub proof fn more_yarn_still_covers(days: [Temperature], less: [Size], more: [Size]) {
-  require less.size == more.size and every yarn, supply in less { supply <= more[yarn] }
-  require can_cover(days, less)
-  claim can_cover(days, more)
+// Readings are refused only if no bands at all would fit the yarn and keep what she has settled.
+pub proof fn any_bands_will_do(edges: [Edge], days: [Temperature], supplies: [Size], kept: Kept) {
+  require bands_fit(edges, days, supplies) and kept.is_kept_by(edges, days)
+  claim can_cover(days, supplies, kept: kept)
 
-  more_yarn_reaches_higher(days, less, more, less.size)
+  prove every at in 0..edges.size {
+    kept.floor(days, at) <= edges[at] <= highest_edges(days, supplies, kept)[at]
+  } by {
+    is_no_higher(edges, days, supplies, kept, at)
+  }
 }
 
-proof fn more_yarn_reaches_higher(days: [Temperature], less: [Size], more: [Size], edge: Size) {
-  require less.size == more.size and every yarn, supply in less { supply <= more[yarn] }
-  require edge <= less.size
-  claim highest_edges(days, less)[edge] <= highest_edges(days, more)[edge]
+proof fn is_no_higher(edges: [Edge], days: [Temperature], supplies: [Size], kept: Kept, at: Size) {
+  require bands_fit(edges, days, supplies) and kept.is_kept_by(edges, days) and at < edges.size
+  claim edges[at] <= highest_edges(days, supplies, kept)[at]
 
-  if edge > 0 { more_yarn_reaches_higher(days, less, more, edge - 1) }
+  if at > 0 { is_no_higher(edges, days, supplies, kept, at - 1) }
+}
+
+// The bands that were chosen with less yarn still fit.
+pub proof fn more_yarn_still_covers(days: [Temperature], less: [Size], more: [Size], kept: Kept) {
+  require less.size == more.size and every yarn, supply in less { supply <= more[yarn] }
+  require can_cover(days, less, kept: kept)
+  claim can_cover(days, more, kept: kept)
+
+  if choose(days, less, Wishes { edges: [], step: 1 }, kept: kept) is some(edges) {
+    any_bands_will_do(edges, days, more, kept)
+  }
 }

@@ -1,8 +1,10 @@
 import colors
 import ./bands { Edge }
+import ./kept { Kept }
 import ./length { centimeter, meter }
 import ./pins { Pins }
 import ./stash { Gauge, Yarn }
+import ./temperature { Temperature, one_degree }
 
 pub const meter_a_row = Gauge { stitches: 10, stitch_length: 10 * centimeter }
 
@@ -16,8 +18,56 @@ pub fn yarns_of(meters: [Int]) -> List<Yarn> {
 pub fn pins_of(starts: [Edge?]) -> Pins {
   var made = Pins()
   for yarn, start in starts {
-    if start is some(pin) { made.set(yarn, pin) catch _ { panic("they're in order") } }
+    if start is some(pin) {
+      made.set(yarn, pin) catch _ { panic("they're in order") }
+    }
   }
 
   made
+}
+
+// A world that's small enough for ties, clashes and shortages to be common.
+type Degrees = Int where 0 <= it <= 5
+type Meters = Int where 0 <= it <= 4
+type Position = Int where 0 <= it <= 2
+
+pub data SmallWorld {
+  readings: List<Degrees>,
+  lengths: (Meters, Meters, Meters),
+  starts: (Degrees?, Degrees?),
+  knitted: List<Position>,
+} where 1 <= readings.size <= 6 and knitted.size <= 3
+
+pub fn SmallWorld.days(self) -> List<Temperature> { @readings.map(reading => reading * one_degree) }
+
+pub fn SmallWorld.yarns(self) -> List<Yarn> { yarns_of([@lengths.0, @lengths.1, @lengths.2]) }
+
+pub fn SmallWorld.kept(self) -> Kept {
+  starts = match @starts {
+    (some(first), some(second)) if first > second => [some(second), some(first)]
+    (first, second) => [first, second]
+  }
+
+  var edges: List<Edge?> = [none]
+  for start in starts { edges.push(start.map(it => it * one_degree)) }
+  Kept { pins: pins_of(edges), knitted: @knitted.map(yarn => Size(yarn)) }
+}
+
+// The slow model, which tries every pair of edges against the ticket's words.
+pub fn some_bands_do(days: [Temperature], meters: [Int], kept: Kept) -> Bool {
+  for cream in 0..=6 {
+    for red in cream..=6 {
+      (low, high) = (cream * one_degree, red * one_degree)
+      rows = days.map(day => Int(day >= low) + Int(day >= high))
+      if (kept.pins.at(1) else low) == low
+          and (kept.pins.at(2) else high) == high
+          and kept.knitted.size <= rows.size
+          and rows[..kept.knitted.size] == kept.knitted.map(yarn => Int(yarn))
+          and [0, 1, 2].all(yarn => rows.count(row => row == yarn) <= meters[yarn]) {
+        return true
+      }
+    }
+  }
+
+  false
 }

@@ -1,5 +1,6 @@
 // Gives each day its row. A row is the number of the yarn that it's knitted in.
 import ./bands { Edge, bands_fit, can_cover, days_between, highest_edges, is_widest, top_edge }
+import ./kept { Kept }
 import ./temperature { Temperature }
 
 // These are the brief's rules, which say nothing of bands.
@@ -55,7 +56,7 @@ pub proof fn refuses_only_the_impossible(rows: [Size], days: [Temperature], supp
   require supplies.size > 0 and keeps_the_rules(rows, days, supplies)
   claim can_cover(days, supplies)
 
-  highest = highest_edges(days, supplies)
+  highest = highest_edges(days, supplies, Kept {})
   stays_below_highest(rows, days, supplies, highest, supplies.size)
   last = supplies.size - 1
   if highest[last + 1] < top_edge { is_stopped_by_a_day(days, highest[last], highest[last + 1]) }

@@ -1,4 +1,5 @@
 import ./bands { Edge, can_cover }
+import ./kept { Kept }
 import ./rows { assign, follows_bands, rows_of }
 import ./stash { Gauge, Yarn }
 import ./temperature { Temperature }
@@ -9,6 +10,7 @@ pub type Scarf {
   pub readonly days: List<Temperature>,
   pub readonly yarns: List<Yarn>,
   pub readonly gauge: Gauge,
+  pub readonly kept: Kept,
   pub readonly edges: List<Edge>,
   // For each day, the position of its yarn in `yarns`.
   pub readonly rows: List<Size>,
@@ -28,14 +30,28 @@ pub type Scarf {
   }
   // Each day is inside the band of its yarn.
   claim @edges.size == @yarns.size + 1 and follows_bands(@rows, @days, @edges)
+  // Each pinned band starts at its pin.
+  claim every yarn, edge in @edges {
+    if @kept.pins.at(yarn) is some(pin) { edge == pin }
+  }
+  // Each knitted row is in the yarn that she knitted it in.
+  claim @kept.knitted.size <= @rows.size and every row, yarn in @kept.knitted { @rows[row] == yarn }
 
-// Returns none if there are no days, or if the yarns can't cover them.
-pub fn plan(days: [Temperature], yarns: [Yarn], gauge: Gauge, spread: Spread) -> Scarf? {
-  claim (result is not none) == (days.size > 0 and can_cover(days, gauge.supplies(yarns)))
+// Returns none if there are no days, or if the yarns can't cover them and keep what's kept.
+pub fn plan(
+  days: [Temperature],
+  yarns: [Yarn],
+  gauge: Gauge,
+  spread: Spread,
+  kept: Kept = Kept {},
+) -> Scarf? {
+  claim (result is not none)
+    == (days.size > 0 and can_cover(days, gauge.supplies(yarns), kept: kept))
   claim if result is some(scarf) {
     scarf.days == days
       and scarf.yarns == yarns
       and scarf.gauge == gauge
+      and scarf.kept == kept
       and every at, yarn in yarns { rows_of(scarf.rows, at) <= gauge.supply(yarn) }
   }
 
@@ -43,8 +59,8 @@ pub fn plan(days: [Temperature], yarns: [Yarn], gauge: Gauge, spread: Spread) ->
 
   if days.is_empty() { return none }
   supplies = gauge.supplies(yarns)
-  edges = try bands.choose(days, supplies, wishes.propose(spread, days, supplies))
-  Scarf { days, yarns, gauge, edges, rows: assign(days, edges, supplies) }
+  edges = try bands.choose(days, supplies, wishes.propose(spread, days, supplies), kept: kept)
+  Scarf { days, yarns, gauge, kept, edges, rows: assign(days, edges, supplies) }
 }
 
 pub fn Scarf.stitch_count(self) -> Size { @rows.size * @gauge.stitches }

@@ -1,5 +1,6 @@
-import ./fixtures { meter_a_row, yarns_of }
+import ./fixtures { SmallWorld, meter_a_row, pins_of, some_bands_do, yarns_of }
 import ./length { meter }
+import ./pins { Pins }
 
 const week: List<Temperature> = [0, 300, 20, 150, 40, 60, 280]
 
@@ -35,4 +36,49 @@ test "planning ends without a panic" (
 ) {
   scarf = plan(days, yarns_of(meters.map(it => Int(it))), gauge, spread) else return
   expect List.filled_by(meters.size, yarn => scarf.used(yarn)).sum() == scarf.strand_length()
+}
+
+fn rows_keeping(days: [Temperature], kept: Kept, spread: Spread = :even_steps) -> List<Size>? {
+  (try plan(days, yarns_of([10, 10, 10]), meter_a_row, spread, kept: kept)).rows
+}
+
+test "pinned bands start at their pins, and equal pins leave a yarn unused" {
+  days: List<Temperature> = [0, 50, 100, 150, 200, 250, 300]
+  expect rows_keeping(days, Kept {}) == [0, 0, 1, 1, 2, 2, 2]
+  expect rows_keeping(days, Kept { pins: pins_of([none, 50, 251]) }) == [0, 1, 1, 1, 1, 1, 2]
+  expect rows_keeping(days, Kept { pins: pins_of([none, 50, 50]) }) == [0, 2, 2, 2, 2, 2, 2]
+}
+
+test "knitted rows keep their yarns, or there's no scarf" {
+  three = Kept { knitted: [0, 1, 2] }
+  expect rows_keeping([0, 100, 200, 400, 600], Kept {}) == [0, 0, 1, 2, 2]
+  expect rows_keeping([0, 100, 200, 400, 600], three) == [0, 1, 2, 2, 2]
+  expect rows_keeping([0, 140, 200], three) == [0, 1, 2]
+  expect rows_keeping(each([0, 250, 200], [0, 200, 200]), three) is none
+  expect rows_keeping([0, 100], three) is none
+}
+
+test "rows knitted at the most extreme temperatures keep their yarns" {
+  expect rows_keeping([-1500, 1500], Kept { knitted: [1, 1] }) == [1, 1]
+  expect rows_keeping([1500, -1500], Kept { knitted: [0] }) == [0, 0]
+}
+
+test "there's a scarf just when the slow model finds bands" (world: SmallWorld, spread: Spread) {
+  (days, yarns, kept) = (world.days(), world.yarns(), world.kept())
+  expect (plan(days, yarns, meter_a_row, spread, kept: kept) is not none)
+    == some_bands_do(days, yarns.map(yarn => yarn.length / meter), kept)
+}
+
+test "neither pinning all nor knitting what's shown moves a band" (
+  days: List<Temperature>,
+  meters: List<u8>,
+  spread: Spread,
+  rows: u8,
+) {
+  yarns = yarns_of(meters.map(it => Int(it)))
+  shown = plan(days, yarns, meter_a_row, spread) else return
+  knitted = shown.rows[..Int(rows) % (days.size + 1)]
+  for kept in [Kept { pins: Pins.on_all(shown.edges) }, Kept { knitted }] {
+    expect plan(days, yarns, meter_a_row, spread, kept: kept)?.edges == shown.edges
+  }
 }

@@ -1,5 +1,6 @@
 // Finds what would mend a year that the yarn can't cover.
 import ./bands { can_cover, more_yarn_still_covers }
+import ./kept { Kept }
 import ./stash { Gauge, StitchCount, Yarn, YarnLength, fewest_stitches, longest_yarn }
 import ./temperature { Temperature }
 
@@ -146,6 +147,7 @@ proof fn less_falls_short_too(tried: TopUp, days: [Temperature], yarns: [Yarn], 
         days,
         gauge.supplies(other.applied_to(yarns)),
         gauge.supplies(tried.applied_to(yarns)),
+        Kept {},
       )
     }
   }
