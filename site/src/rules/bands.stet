@@ -9,9 +9,9 @@ pub const top_edge = warmest + 1
 pub type Edge = Int where coldest <= it <= top_edge
 pub type Step = Int where 1 <= it <= one_degree
 
-// Where the edges would be if yarn were no object. An edge that has to move does so by `step`, so
+// Where an edge would be if yarn were no object. An edge that has to move does so by `step`, so
 // that a round number stays round if it can.
-pub data Wishes { edges: List<Edge>, step: Step }
+pub data Wish { edge: Edge, step: Step }
 
 pub fn days_between(days: [Temperature], from: Edge, to: Edge) -> Size {
   days.count(day => from <= day < to)
@@ -99,18 +99,17 @@ pub fn can_cover(days: [Temperature], supplies: [Size], kept: Kept = Kept {}) ->
 // of which are so at `safe`.
 fn raise_until_enough(
   days: [Temperature],
-  wish: Edge,
+  wish: Wish,
   floor: Edge,
   safe: Edge,
   to: Edge,
   supply: Size,
-  step: Step,
 ) -> Edge {
   proved require floor <= safe and days_between(days, safe, to) <= supply
   claim floor <= result <= safe and days_between(days, result, to) <= supply
 
-  var edge = min(wish, safe)
-  while edge < floor or days_between(days, edge, to) > supply { edge = min(edge + step, safe) }
+  var edge = min(wish.edge, safe)
+  while edge < floor or days_between(days, edge, to) > supply { edge = min(edge + wish.step, safe) }
   edge
 }
 
@@ -119,7 +118,7 @@ fn raise_until_enough(
 pub fn choose(
   days: [Temperature],
   supplies: [Size],
-  wishes: Wishes,
+  wishes: [Wish],
   kept: Kept = Kept {},
 ) -> List<Edge>? {
   claim (result is not none) == can_cover(days, supplies, kept: kept)
@@ -143,9 +142,9 @@ pub fn choose(
     // A band that starts at `safe` is empty or inside this yarn's widest one, so it always fits.
     to = edges[yarn + 1]
     safe = min(highest[yarn], to)
-    wish = wishes.edges.get(yarn) else safe
+    wish = wishes.get(yarn) else Wish { edge: safe, step: 1 }
     floor = kept.floor(days, yarn)
-    edges[yarn] = raise_until_enough(days, wish, floor, safe, to, supplies[yarn], wishes.step)
+    edges[yarn] = raise_until_enough(days, wish, floor, safe, to, supplies[yarn])
   }
 
   edges
@@ -176,7 +175,7 @@ pub proof fn more_yarn_still_covers(days: [Temperature], less: [Size], more: [Si
   require can_cover(days, less, kept: kept)
   claim can_cover(days, more, kept: kept)
 
-  if choose(days, less, Wishes { edges: [], step: 1 }, kept: kept) is some(edges) {
+  if choose(days, less, [], kept: kept) is some(edges) {
     any_bands_will_do(edges, days, more, kept)
   }
 }

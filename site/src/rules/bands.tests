@@ -1,6 +1,8 @@
 const week: List<Temperature> = [50, -20, 0, 10, 35, 20, 80]
 
-fn wishing(middle: Edge) -> Wishes { Wishes { edges: [coldest, middle], step: one_degree } }
+fn wishing(middle: Edge) -> List<Wish> {
+  [Wish { edge: coldest, step: one_degree }, Wish { edge: middle, step: one_degree }]
+}
 
 fn middle_edge(supplies: [Size], wish: Edge) -> Edge? {
   (try choose(week, supplies, wishing(wish)))[1]
@@ -28,4 +30,9 @@ test "the most extreme temperatures have a band" {
   expect can_cover([warmest, coldest], [1, 1])
   expect not can_cover([warmest, coldest], [1])
   expect not can_cover([warmest], [])
+}
+
+test "an edge rises by whole degrees past a day that's been knitted in the colder yarn" {
+  expect choose([35, 80], [7, 7], wishing(10), kept: Kept { knitted: [0] })
+    == [coldest, 40, top_edge]
 }

@@ -59,7 +59,8 @@ pub fn plan(
 
   if days.is_empty() { return none }
   supplies = gauge.supplies(yarns)
-  edges = try bands.choose(days, supplies, wishes.propose(spread, days, supplies), kept: kept)
+  edges =
+    try bands.choose(days, supplies, wishes.propose(spread, days, supplies, kept.pins), kept: kept)
   Scarf { days, yarns, gauge, kept, edges, rows: assign(days, edges, supplies) }
 }
 

@@ -82,3 +82,27 @@ test "neither pinning all nor knitting what's shown moves a band" (
     expect plan(days, yarns, meter_a_row, spread, kept: kept)?.edges == shown.edges
   }
 }
+
+test "the yarns above a pin share the days above it" {
+  kept = Kept { pins: pins_of([none, 200]) }
+  spread = each(Spread.even_steps, Spread.by_length)
+  expect rows_keeping([0, 200, 220, 280, 300], kept, spread: spread) == [0, 1, 1, 2, 2]
+}
+
+test "planning ends without a panic, wherever the pins are" (
+  days: List<Temperature>,
+  meters: List<u8>,
+  spread: Spread,
+  tried: List<(u8, Edge)>,
+) {
+  var pins = Pins()
+  for (yarn, pin) in tried {
+    if meters.size > 1 {
+      pins.set(1 + Int(yarn) % (meters.size - 1), pin) catch _ {}
+    }
+  }
+
+  yarns = yarns_of(meters.map(it => Int(it)))
+  scarf = plan(days, yarns, meter_a_row, spread, kept: Kept { pins }) else return
+  expect pins.pinned().all(yarn => pins.at(yarn) == scarf.edges[yarn])
+}
