@@ -25,6 +25,12 @@ pub fn Kept.new(pins: Pins, knitted_ids: [Int], yarns: [Yarn]) -> Kept {
   Kept { pins, knitted }
 }
 
+pub fn Kept.unpinned(self, yarn: Size) -> Kept { Kept { ..self, pins: @pins.without(yarn) } }
+
+pub fn Kept.all_unpinned(self) -> Kept { Kept { ..self, pins: Pins() } }
+
+pub fn Kept.ripped_to(self, rows: Size) -> Kept { Kept { ..self, knitted: @knitted[..rows] } }
+
 // Each pinned band starts at its pin, and each knitted row's day is in the band of its yarn.
 pub spec fn Kept.is_kept_by(self, edges: [Edge], days: [Temperature]) -> Bool {
   (every yarn, edge in edges {

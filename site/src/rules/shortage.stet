@@ -14,40 +14,66 @@ spec fn TopUp.added(self, yarns: [Yarn]) -> Int { @length - yarns[@yarn].length 
 
 spec fn round_up(length: Int, unit: Unit) -> Int { (length + unit - 1) / unit * unit }
 
-// The widest scarf, short of the one that was asked for, that the yarn can cover.
-pub fn narrower(days: [Temperature], yarns: [Yarn], gauge: Gauge) -> StitchCount? {
-  claim if result is some(stitches) { can_cover(days, Gauge { ..gauge, stitches }.supplies(yarns)) }
-  claim if result is some(stitches) { stitches < gauge.stitches }
+// The widest scarf, short of the one that was asked for, that the yarn can cover. A scarf that's
+// been begun can't be narrowed.
+pub fn narrower(
+  days: [Temperature],
+  yarns: [Yarn],
+  gauge: Gauge,
+  kept: Kept = Kept {},
+) -> StitchCount? {
+  claim if result is some(stitches) {
+    can_cover(days, Gauge { ..gauge, stitches }.supplies(yarns), kept: kept)
+  }
+
+  claim if result is some(stitches) { stitches < gauge.stitches and kept.knitted.is_empty() }
 
   // If a narrower scarf would do, one is offered that's at least as wide.
   claim every stitches: StitchCount {
-    if stitches < gauge.stitches and can_cover(days, Gauge { ..gauge, stitches }.supplies(yarns)) {
+    if kept.knitted.is_empty()
+        and stitches < gauge.stitches
+        and can_cover(days, Gauge { ..gauge, stitches }.supplies(yarns), kept: kept) {
       result is some(offered) and offered >= stitches
     }
   }
 
+  if not kept.knitted.is_empty() { return none }
   for stitches in reverse fewest_stitches..gauge.stitches {
-    if can_cover(days, Gauge { ..gauge, stitches }.supplies(yarns)) { return stitches }
+    if can_cover(days, Gauge { ..gauge, stitches }.supplies(yarns), kept: kept) { return stitches }
   }
 
   none
 }
 
 // A purchase of more of one yarn, with which the year can be covered.
-spec fn would_do(top_up: TopUp, days: [Temperature], yarns: [Yarn], gauge: Gauge) -> Bool {
-  top_up.yarn < yarns.size and top_up.added(yarns) > 0 and is_enough(top_up, days, yarns, gauge)
+spec fn would_do(
+  top_up: TopUp,
+  days: [Temperature],
+  yarns: [Yarn],
+  gauge: Gauge,
+  kept: Kept,
+) -> Bool {
+  top_up.yarn < yarns.size
+    and top_up.added(yarns) > 0
+    and is_enough(top_up, days, yarns, gauge, kept)
 }
 
 // The smallest purchase of one yarn, in whole meters or yards, that covers the year.
-pub fn cheapest_top_up(days: [Temperature], yarns: [Yarn], gauge: Gauge, unit: Unit) -> TopUp? {
-  claim if result is some(top_up) { is_enough(top_up, days, yarns, gauge) }
+pub fn cheapest_top_up(
+  days: [Temperature],
+  yarns: [Yarn],
+  gauge: Gauge,
+  unit: Unit,
+  kept: Kept = Kept {},
+) -> TopUp? {
+  claim if result is some(top_up) { is_enough(top_up, days, yarns, gauge, kept) }
 
   // It never takes yarn away.
   claim if result is some(top_up) { top_up.yarn < yarns.size and top_up.added(yarns) >= 0 }
 
   // If more of any one yarn would do, a purchase is offered that takes no more units.
   claim every other: TopUp {
-    if would_do(other, days, yarns, gauge) {
+    if would_do(other, days, yarns, gauge, kept) {
       result is some(offered) and offered.added(yarns) <= round_up(other.added(yarns), unit)
     }
   }
@@ -57,19 +83,21 @@ pub fn cheapest_top_up(days: [Temperature], yarns: [Yarn], gauge: Gauge, unit: U
   var options = List<TopUp>()
   for yarn in 0..yarns.size {
     invariant every other: TopUp {
-      if other.yarn < yarn and would_do(other, days, yarns, gauge) {
+      if other.yarn < yarn and would_do(other, days, yarns, gauge, kept) {
         any option in options { option.added(yarns) <= round_up(other.added(yarns), unit) }
       }
     }
 
-    if smallest_top_up(yarn, days, yarns, gauge, unit) is some(top_up) { options.push(top_up) }
+    if smallest_top_up(yarn, days, yarns, gauge, kept, unit) is some(top_up) {
+      options.push(top_up)
+    }
   }
 
   options.min_by(top_up => top_up.length - yarns[top_up.yarn].length)
 }
 
-fn is_enough(top_up: TopUp, days: [Temperature], yarns: [Yarn], gauge: Gauge) -> Bool {
-  can_cover(days, gauge.supplies(top_up.applied_to(yarns)))
+fn is_enough(top_up: TopUp, days: [Temperature], yarns: [Yarn], gauge: Gauge, kept: Kept) -> Bool {
+  can_cover(days, gauge.supplies(top_up.applied_to(yarns)), kept: kept)
 }
 
 fn TopUp.applied_to(self, yarns: [Yarn]) -> List<Yarn> {
@@ -87,15 +115,16 @@ fn smallest_top_up(
   days: [Temperature],
   yarns: [Yarn],
   gauge: Gauge,
+  kept: Kept,
   unit: Unit,
 ) -> TopUp? {
   proved require yarn < yarns.size
   claim if result is some(top_up) {
-    top_up.yarn == yarn and top_up.added(yarns) >= 0 and is_enough(top_up, days, yarns, gauge)
+    top_up.yarn == yarn and top_up.added(yarns) >= 0 and is_enough(top_up, days, yarns, gauge, kept)
   }
 
   claim every other: TopUp {
-    if other.yarn == yarn and would_do(other, days, yarns, gauge) {
+    if other.yarn == yarn and would_do(other, days, yarns, gauge, kept) {
       result is some(offered) and offered.added(yarns) <= round_up(other.added(yarns), unit)
     }
   }
@@ -103,26 +132,32 @@ fn smallest_top_up(
   owned = yarns[yarn].length
   var too_few = 0, plenty: Int = (longest_yarn - owned).ceil_div(unit)
   most = TopUp { yarn, length: longest_yarn }
-  if not is_enough(most, days, yarns, gauge) {
-    proof less_falls_short_too(most, days, yarns, gauge)
+  if not is_enough(most, days, yarns, gauge, kept) {
+    proof less_falls_short_too(most, days, yarns, gauge, kept)
     return none
   }
 
   while plenty - too_few > 1 {
     // Buying `plenty` units would do, and nothing up to `too_few` would.
-    invariant is_enough(TopUp { yarn, length: lengthened(owned, plenty, unit) }, days, yarns, gauge)
+    invariant is_enough(
+      TopUp { yarn, length: lengthened(owned, plenty, unit) },
+      days,
+      yarns,
+      gauge,
+      kept,
+    )
     invariant every other: TopUp {
-      if other.yarn == yarn and would_do(other, days, yarns, gauge) {
+      if other.yarn == yarn and would_do(other, days, yarns, gauge, kept) {
         other.added(yarns) > too_few * unit
       }
     }
 
     middle = (too_few + plenty) / 2
     tried = TopUp { yarn, length: lengthened(owned, middle, unit) }
-    if is_enough(tried, days, yarns, gauge) {
+    if is_enough(tried, days, yarns, gauge, kept) {
       plenty = middle
     } else {
-      proof less_falls_short_too(tried, days, yarns, gauge)
+      proof less_falls_short_too(tried, days, yarns, gauge, kept)
       too_few = middle
     }
   }
@@ -135,10 +170,16 @@ fn lengthened(owned: YarnLength, units: Size, unit: Unit) -> YarnLength {
   min(owned + units * unit, longest_yarn)
 }
 
-proof fn less_falls_short_too(tried: TopUp, days: [Temperature], yarns: [Yarn], gauge: Gauge) {
-  require tried.yarn < yarns.size and not is_enough(tried, days, yarns, gauge)
+proof fn less_falls_short_too(
+  tried: TopUp,
+  days: [Temperature],
+  yarns: [Yarn],
+  gauge: Gauge,
+  kept: Kept,
+) {
+  require tried.yarn < yarns.size and not is_enough(tried, days, yarns, gauge, kept)
   claim every other: TopUp {
-    if other.yarn == tried.yarn and would_do(other, days, yarns, gauge) {
+    if other.yarn == tried.yarn and would_do(other, days, yarns, gauge, kept) {
       other.length > tried.length
     }
   } by {
@@ -147,7 +188,7 @@ proof fn less_falls_short_too(tried: TopUp, days: [Temperature], yarns: [Yarn], 
         days,
         gauge.supplies(other.applied_to(yarns)),
         gauge.supplies(tried.applied_to(yarns)),
-        Kept {},
+        kept,
       )
     }
   }

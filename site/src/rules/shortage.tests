@@ -1,4 +1,4 @@
-import ./fixtures { meter_a_row, yarns_of }
+import ./fixtures { meter_a_row, pins_of, yarns_of }
 import ./length { Units, meter }
 
 // The five warm days have to share a yarn.
@@ -25,4 +25,18 @@ test "a top-up that whole units would take past 100 km stops there" {
   expect cheapest_top_up(List.filled(250, 0), yarns_of([1]), rope, yard)
     == TopUp { yarn: 0, length: 100_000 * meter }
   expect cheapest_top_up(List.filled(251, 0), yarns_of([1]), rope, yard) is none
+}
+
+test "a purchase and a narrower scarf keep the pins" {
+  kept = Kept { pins: pins_of([none, 100]) }
+  expect cheapest_top_up(days, yarns_of([9, 3]), meter_a_row, meter, kept: kept)
+    == TopUp { yarn: 1, length: 5 * meter }
+  expect narrower(days, yarns_of([9, 3]), meter_a_row, kept: kept) == 6
+}
+
+test "a purchase keeps the knitted rows, and a scarf that's begun isn't narrowed" {
+  kept = Kept { knitted: [0, 0, 1] }
+  expect cheapest_top_up(days, yarns_of([9, 3]), meter_a_row, meter, kept: kept)
+    == TopUp { yarn: 1, length: 5 * meter }
+  expect narrower(days, yarns_of([9, 3]), meter_a_row, kept: kept) is none
 }

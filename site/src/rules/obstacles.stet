@@ -1,0 +1,93 @@
+// Finds what's in the way of a scarf, and which pins or knitted rows she could give up to get one.
+import ./bands { any_bands_will_do, can_cover, choose }
+import ./kept { Kept }
+import ./temperature { Temperature }
+
+pub data Obstacles { yarn: Bool, pins: Bool, knitted_rows: Bool }
+
+pub fn obstacles(days: [Temperature], supplies: [Size], kept: Kept) -> Obstacles {
+  claim result.yarn == not can_cover(days, supplies)
+  claim if not can_cover(days, supplies, kept: kept) {
+    result.yarn or result.pins or result.knitted_rows
+  }
+
+  // If giving up just the pins, or just the knitted rows, would do, those are named.
+  claim if not result.yarn and not can_cover(days, supplies, kept: kept) {
+    (if can_cover(days, supplies, kept: kept.all_unpinned()) { result.pins })
+      and if can_cover(days, supplies, kept: kept.ripped_to(0)) { result.knitted_rows }
+  }
+
+  // A shortage mustn't hide a clash that no purchase would mend.
+  yarn = not can_cover(days, supplies)
+  enough: List<Size> = if yarn { List.filled(supplies.size, days.size) } else { copy supplies }
+  if supplies.is_empty() or can_cover(days, enough, kept: kept) {
+    return Obstacles { yarn, pins: false, knitted_rows: false }
+  }
+
+  pins_fit = can_cover(days, enough, kept: kept.ripped_to(0))
+  rows_fit = can_cover(days, enough, kept: kept.all_unpinned())
+  Obstacles { yarn, pins: rows_fit or not pins_fit, knitted_rows: pins_fit or not rows_fit }
+}
+
+pub type Unpinning = one(yarn: Size) | all
+
+// Each pin whose removal would do, or failing that, all of them.
+pub fn unpinnings(days: [Temperature], supplies: [Size], kept: Kept) -> List<Unpinning> {
+  claim every yarn: Size {
+    result.has(:one(yarn))
+      == (kept.pins.at(yarn) is not none and can_cover(days, supplies, kept: kept.unpinned(yarn)))
+  }
+
+  claim result.has(:all)
+    == (can_cover(days, supplies, kept: kept.all_unpinned())
+      and every yarn: Size { not result.has(:one(yarn)) })
+
+  var found = List<Unpinning>()
+  for yarn in kept.pins.pinned() {
+    if can_cover(days, supplies, kept: kept.unpinned(yarn)) { found.push(:one(yarn)) }
+  }
+
+  if found.is_empty() and can_cover(days, supplies, kept: kept.all_unpinned()) { found.push(:all) }
+  found
+}
+
+// The highest row, short of her last, that she could rip back to. It may be 0.
+pub fn rip_back(days: [Temperature], supplies: [Size], kept: Kept) -> Size? {
+  claim if result is some(rows) {
+    rows < kept.knitted.size and can_cover(days, supplies, kept: kept.ripped_to(rows))
+  }
+
+  claim every rows in 0..kept.knitted.size {
+    if can_cover(days, supplies, kept: kept.ripped_to(rows)) {
+      result is some(offered) and offered >= rows
+    }
+  }
+
+  claim terminates
+
+  var highest: Size? = none, from: Size = 0, too_many: Size = kept.knitted.size
+  while from < too_many {
+    middle = (from + too_many) / 2
+    if can_cover(days, supplies, kept: kept.ripped_to(middle)) {
+      highest = middle
+      from = middle + 1
+    } else {
+      proof more_rows_fail_too(days, supplies, kept, middle)
+      too_many = middle
+    }
+  }
+
+  highest
+}
+
+// Bands that kept more of the rows would keep these.
+proof fn more_rows_fail_too(days: [Temperature], supplies: [Size], kept: Kept, tried: Size) {
+  require tried <= kept.knitted.size and not can_cover(days, supplies, kept: kept.ripped_to(tried))
+  claim every rows in tried..kept.knitted.size {
+    not can_cover(days, supplies, kept: kept.ripped_to(rows))
+  } by {
+    if choose(days, supplies, [], kept: kept.ripped_to(rows)) is some(edges) {
+      any_bands_will_do(edges, days, supplies, kept.ripped_to(tried))
+    }
+  }
+}
