@@ -104,6 +104,11 @@ h2 { font-size: 1.4rem }
 .yarn input, .gauge input { width: 100%; min-width: 0 }
 .yarn .input input { text-align: end }
 
+.pins { display: grid; gap: 0.3rem; margin: 0; padding: 0; list-style: none }
+.pins li { display: flex; align-items: center; gap: 0.4rem }
+.pins .swatch { flex: 1; min-width: 0; overflow-wrap: anywhere }
+.pins input { flex: none; width: 4.75rem; text-align: end }
+
 .gauge { display: grid; grid-template-columns: repeat(3, minmax(0, 1fr)); align-items: end; gap: 0.6rem }
 
 .sign { position: absolute; inset: 8% 0 auto; display: grid; justify-items: center; gap: 0.6rem }

@@ -4,6 +4,7 @@ import ./panels/readings_panel { ReadingsPanel }
 import ./panels/yarn_panel { YarnPanel }
 import ./panels/gauge_panel { GaugePanel }
 import ./panels/pattern_panel { PatternPanel }
+import ./panels/pin_panel { PinPanel }
 import ./project
 import ./stage/stage { Stage }
 import ./stage/strokes { CanvasWords, Words }
@@ -28,6 +29,7 @@ view Page() {
       <div><ReadingsPanel/><YarnPanel/><GaugePanel/></div>
       <div>
         <PlanPanel/>
+        <PinPanel/>
         if project.planned is some(scarf) { <PatternPanel scarf={scarf} year={project.calendar}/> }
       </div>
     </div>

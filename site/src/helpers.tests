@@ -57,3 +57,44 @@ pub fn stitch_color(tab: BrowserTab, row: Int, stitch: Int) -> Text {
 pub fn row_colors(tab: BrowserTab) -> Text {
   List.filled_by(10, row => stitch_color(tab, row, 4)).join("")
 }
+
+// Blue, Cream and Red have 10 m each, and a row takes a meter.
+pub fn open_three_yarns(readings: Str) -> BrowserTab {
+  tab = open_blank_tab()
+  tab.store(
+    :local,
+    "project",
+    `
+      {
+        "readings": "READINGS",
+        "yarns": [
+          {"id": 1, "name": "Blue", "color": "#2040e0", "length": 10000000},
+          {"id": 2, "name": "Cream", "color": "#efe2c4", "length": 10000000},
+          {"id": 3, "name": "Red", "color": "#e02020", "length": 10000000}
+        ],
+        "gauge": {"stitches": 10, "stitch_length": 100000}
+      }
+      `.replace("READINGS", readings),
+  )
+  tab.set_frame_rate(4)
+  tab.visit("/")
+  tab
+}
+
+// Its rows are BCCCCCR.
+pub fn open_pinned_week() -> BrowserTab {
+  tab = open_three_yarns("0, 5, 10, 15, 20, 25, 30")
+  enter(tab, "Pin of Cream", "5")
+  enter(tab, "Pin of Red", "25.1")
+  tab
+}
+
+// The initial of each row's yarn, on the pattern's open page. It's empty if there's no scarf.
+pub fn initials(tab: BrowserTab) -> Text {
+  tab.texts(css(".pattern tbody .swatch")).map(name => "{name.first_bytes(1)}").join("")
+}
+
+pub fn make_cream_coldest(tab: BrowserTab) {
+  tab.focus("Move Cream")
+  for key in ["space", "up", "space"] { tab.press(key) }
+}

@@ -5,7 +5,10 @@ import extra/sortable
 import ./readings/pasted { Pasted }
 import ./readings/problem { Problem }
 import ./readings/year { Year }
+import ./rules/bands { Edge }
+import ./rules/kept { Kept }
 import ./rules/length { Units }
+import ./rules/pins { Pins }
 import ./rules/scarf { Scarf, plan }
 import ./rules/stash { Gauge, Yarn }
 import ./rules/wishes { Spread }
@@ -22,7 +25,8 @@ data Project {
   gauge: Gauge,
   units: Units = :meters,
   spread: Spread = :even_steps,
-}
+  pins: Pins = Pins(),
+} where pins.pinned().all(yarn => yarn < yarns.size)
 
 Project is Json
 
@@ -42,6 +46,7 @@ pub live yarns = @saved.value.yarns
 pub live gauge = @saved.value.gauge
 pub live units = @saved.value.units
 pub live spread = @saved.value.spread
+pub live kept = Kept { pins: @saved.value.pins }
 
 pub live paste = Pasted(@readings)
 
@@ -61,7 +66,7 @@ live outcome = read_year(@paste, @chosen_column)
 // While the readings have a problem, the calendar is empty and so there's no scarf.
 pub live calendar: Year = @outcome.0
 pub live readings_problem: Problem? = @outcome.1
-pub live planned: Scarf? = plan(@calendar.days, @yarns, @gauge, @spread)
+pub live planned: Scarf? = plan(@calendar.days, @yarns, @gauge, @spread, kept: @kept)
 pub live is_short = @planned is none and not @calendar.days.is_empty()
 
 fn read_year(text: Pasted, column: Size?) -> (Year, Problem?) {
@@ -100,16 +105,38 @@ pub fn set_yarn(changed: Yarn) {
 }
 
 // A yarn that's being put back keeps its id, unless a newer one has taken it.
-pub fn insert_yarn(yarn: Yarn, position: Size) {
+pub fn insert_yarn(yarn: Yarn, position: Size, pin: Edge? = none) {
   @saved.change(it => {
     var id = yarn.id
     while it.yarns.any(other => other.id == id) { id += 1 }
-    it.yarns.insert(min(position, it.yarns.size), Yarn { ..yarn, id })
+    place = min(position, it.yarns.size)
+    it.yarns.insert(place, Yarn { ..yarn, id })
+    if it.yarns.size > 1 { it.pins.insert_yarn(place, pin) }
   })
 }
 
-pub fn remove_yarn(id: Int) { @saved.change(it => it.yarns.retain(yarn => yarn.id != id)) }
+// Returns the pin that went with it.
+pub fn remove_yarn(id: Int) -> Edge? {
+  @saved.change(it => {
+    position = try it.yarns.find_where(yarn => yarn.id == id)
+    pin = it.pins.remove_yarn(position)
+    _ = it.yarns.remove(position)
+    pin
+  })
+}
 
 pub fn move_yarn(move: sortable.Move<Int>) {
   @saved.change(it => move.apply(edit it.yarns, yarn => yarn.id))
 }
+
+// Fails with the pin that's in the way.
+pub fn pin(yarn: Size, start: Edge) { @saved.change(it => it.pins.set(yarn, start)) }
+
+pub fn unpin(yarn: Size) { @saved.change(it => it.pins = it.pins.without(yarn)) }
+
+pub fn pin_all() {
+  edges = @planned?.edges else return
+  @saved.change(it => it.pins = Pins.on_all(edges))
+}
+
+pub fn unpin_all() { @saved.change(it => it.pins = Pins()) }

@@ -99,8 +99,8 @@ action remove_yarn(yarn: Yarn) {
   overlap if running
 
   position = project.yarns.find_where(other => other.id == yarn.id) else return
-  project.remove_yarn(yarn.id)
+  pin = project.remove_yarn(yarn.id)
   if await toasts.show_with_button("Removed {yarn.label()}.", "Undo") {
-    project.insert_yarn(yarn, position)
+    project.insert_yarn(yarn, position, pin: pin)
   }
 }

@@ -253,6 +253,9 @@ pub fn temperature_in(cell: Str) -> Temperature? {
   Temperature.of(try (try number_in(cell) * 10.0).round().to_int())
 }
 
+// A temperature that's typed by itself, in any way that a reading can be written.
+pub fn lone_temperature(typed: Str) -> Temperature? { temperature_in(respell(typed).trim()) }
+
 // These are the ways that weather records say that there was no reading.
 pub fn is_gap(cell: Str) -> Bool {
   cell.lower_ascii() is "" | "-" | "m" | "na" | "n/a" | "nan" | "null" or is_missing_marker(cell)
@@ -267,3 +270,5 @@ pub fn is_missing_marker(cell: Str) -> Bool {
 expect temperature_in("-3,46") == -35
 expect temperature_in("71 F") == 710
 expect temperature_in("9999") is none and temperature_in("inf") is none
+expect lone_temperature(" −3,46 °C ") == -35 and lone_temperature("34℉") == 340
+expect ["151", "warm", "-99", "5 6", "Jan 5"].all(typed => lone_temperature(typed) is none)

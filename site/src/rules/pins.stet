@@ -91,7 +91,7 @@ pub fn Pins.without(self, yarn: Size) -> Pins {
     result.at(other) == if other == yarn { none } else { @at(other) }
   }
 
-  var starts = @starts
+  var starts = copy @starts
   if 0 < yarn <= starts.size { starts[yarn - 1] = none }
   Pins { starts }
 }
