@@ -98,3 +98,10 @@ pub fn make_cream_coldest(tab: BrowserTab) {
   tab.focus("Move Cream")
   for key in ["space", "up", "space"] { tab.press(key) }
 }
+
+// Its rows are BCR.
+pub fn open_knitted(rows: Int) -> BrowserTab {
+  tab = open_three_yarns("0, 10, 20")
+  enter(tab, "Rows knitted", "{rows}")
+  tab
+}

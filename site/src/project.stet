@@ -7,10 +7,11 @@ import ./readings/problem { Problem }
 import ./readings/year { Year }
 import ./rules/bands { Edge }
 import ./rules/kept { Kept }
+import ./rules/knitted { recount }
 import ./rules/length { Units }
 import ./rules/pins { Pins }
 import ./rules/scarf { Scarf, plan }
-import ./rules/stash { Gauge, Yarn }
+import ./rules/stash { Gauge, Reserve, StitchCount, StitchLength, Yarn }
 import ./rules/wishes { Spread }
 import ./samples { Climate }
 
@@ -26,7 +27,11 @@ data Project {
   units: Units = :meters,
   spread: Spread = :even_steps,
   pins: Pins = Pins(),
-} where pins.pinned().all(yarn => yarn < yarns.size)
+  // For each row that she has knitted, the id of its yarn.
+  knitted: List<Int> = [],
+}
+  where pins.pinned().all(yarn => yarn < yarns.size)
+    and knitted.all(id => yarns.any(yarn => yarn.id == id))
 
 Project is Json
 
@@ -46,7 +51,7 @@ pub live yarns = @saved.value.yarns
 pub live gauge = @saved.value.gauge
 pub live units = @saved.value.units
 pub live spread = @saved.value.spread
-pub live kept = Kept { pins: @saved.value.pins }
+pub live kept = Kept(@saved.value.pins, @saved.value.knitted, @yarns)
 
 pub live paste = Pasted(@readings)
 
@@ -94,7 +99,26 @@ pub fn set_spread(choice: Spread) { @saved.change(it => it.spread = choice) }
 
 pub fn set_units(choice: Units) { @saved.change(it => it.units = choice) }
 
-pub fn set_gauge(changed: Gauge) { @saved.change(it => it.gauge = changed) }
+// A change is refused, since it would undo rows that she has knitted.
+pub data AlreadyKnitted {}
+
+pub fn set_stitches(count: StitchCount) {
+  @saved.change(it => {
+    if count != it.gauge.stitches and not it.knitted.is_empty() { fail AlreadyKnitted {} }
+    it.gauge.stitches = count
+  })
+}
+
+pub fn set_stitch_length(amount: StitchLength) {
+  @saved.change(it => it.gauge.stitch_length = amount)
+}
+
+pub fn set_reserve(percent: Reserve) { @saved.change(it => it.gauge.reserve = percent) }
+
+pub fn set_knitted_rows(count: Int) {
+  shown = @planned
+  @saved.change(it => it.knitted = recount(it.knitted, count, shown))
+}
 
 pub fn set_yarn(changed: Yarn) {
   @saved.change(it => {
@@ -118,6 +142,7 @@ pub fn insert_yarn(yarn: Yarn, position: Size, pin: Edge? = none) {
 // Returns the pin that went with it.
 pub fn remove_yarn(id: Int) -> Edge? {
   @saved.change(it => {
+    if it.knitted.has(id) { fail AlreadyKnitted {} }
     position = try it.yarns.find_where(yarn => yarn.id == id)
     pin = it.pins.remove_yarn(position)
     _ = it.yarns.remove(position)

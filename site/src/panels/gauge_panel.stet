@@ -1,22 +1,19 @@
 import widgets/toasts
 import ../project
 import ../rules/length { from_amount, to_amount }
-import ../rules/stash { Gauge, StitchLength }
+import ../rules/stash { StitchCount, StitchLength }
 
 pub view GaugePanel() {
   live gauge = project.gauge
   live units = project.units
+  live knitted: Int = project.kept.knitted.size
 
   <section class="panel">
     <h2>"Your knitting"</h2>
     <div class="gauge">
       <label>
         "Stitches in a row"
-        <input
-          inputmode="numeric"
-          value={@gauge.stitches}
-          on.change={project.set_gauge(Gauge { ..@gauge, stitches: value })}
-        />
+        <input inputmode="numeric" value={@gauge.stitches} on.change={set_stitches(value)}/>
       </label>
       <label>
         "Yarn per stitch"
@@ -37,7 +34,7 @@ pub view GaugePanel() {
             inputmode="numeric"
             aria-label="Hold back"
             value={@gauge.reserve}
-            on.change={project.set_gauge(Gauge { ..@gauge, reserve: value })}
+            on.change={project.set_reserve(value)}
           />
           <span>"%"</span>
         </span>
@@ -50,12 +47,30 @@ pub view GaugePanel() {
       "To measure a stitch, unravel ten from a swatch and divide their length by ten. "
       "What’s held back of each ball is for casting on, binding off and weaving in ends."
     </small>
+    <label class="knitted-rows">
+      "Rows knitted"
+      <input inputmode="numeric" value={@knitted} on.change={set_knitted_rows(value)}/>
+    </label>
+    <small>
+      "Knitted rows keep their yarns, and fix the stitches in a row, until you lower this. "
+      "Leave each yarn’s length as it was before you cast on."
+    </small>
   </section>
+}
+
+pub fn set_stitches(count: StitchCount) {
+  project.set_stitches(count) catch _ {
+    toasts.show("The stitches in a row can’t change while any row is knitted.", kind: :error)
+  }
+}
+
+pub fn set_knitted_rows(count: Int) {
+  project.set_knitted_rows(count) catch why { toasts.show(why.message(), kind: :error) }
 }
 
 fn set_stitch_length(amount: F64) {
   match StitchLength.of(from_amount(amount, project.units.short_size)) {
-    some(stitch_length) => project.set_gauge(Gauge { ..project.gauge, stitch_length })
+    some(stitch_length) => project.set_stitch_length(stitch_length)
     none => toasts.show("A stitch can take from 1 mm to 1 m of yarn.", kind: :error)
   }
 }

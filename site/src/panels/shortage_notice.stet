@@ -1,6 +1,7 @@
 import ../project
 import ../rules/shortage { cheapest_top_up, narrower }
-import ../rules/stash { Gauge, Yarn }
+import ../rules/stash { Yarn }
+import ./gauge_panel { set_stitches }
 
 pub view ShortageNotice() {
   live days = project.calendar.days
@@ -19,9 +20,7 @@ pub view ShortageNotice() {
       </button>
     }
     if @fewer_stitches is some(stitches) {
-      <button on.click={project.set_gauge(Gauge { ..project.gauge, stitches })}>
-        "Narrow the scarf to {stitches} stitches"
-      </button>
+      <button on.click={set_stitches(stitches)}>"Narrow the scarf to {stitches} stitches"</button>
     }
   </div>
 }

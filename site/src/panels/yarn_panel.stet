@@ -99,7 +99,14 @@ action remove_yarn(yarn: Yarn) {
   overlap if running
 
   position = project.yarns.find_where(other => other.id == yarn.id) else return
-  pin = project.remove_yarn(yarn.id)
+  pin = project.remove_yarn(yarn.id) catch _ {
+    toasts.show(
+      "{yarn.label()} is in rows that you’ve knitted, so it can’t be removed.",
+      kind: :error,
+    )
+    return
+  }
+
   if await toasts.show_with_button("Removed {yarn.label()}.", "Undo") {
     project.insert_yarn(yarn, position, pin: pin)
   }
