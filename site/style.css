@@ -113,7 +113,7 @@ h2 { font-size: 1.4rem }
 .gauge { display: grid; grid-template-columns: repeat(3, minmax(0, 1fr)); align-items: end; gap: 0.6rem }
 
 .sign { position: absolute; inset: 8% 0 auto; display: grid; justify-items: center; gap: 0.6rem }
-.sign strong { font: italic 2rem var(--font-heading); color: #43342a }
+.sign strong { font: italic 2rem var(--font-heading); color: #43342a; text-align: center }
 
 .controls {
   display: flex;

@@ -9,6 +9,7 @@ import ./rules/bands { Edge }
 import ./rules/kept { Kept }
 import ./rules/knitted { recount }
 import ./rules/length { Units }
+import ./rules/obstacles { Obstacles, obstacles }
 import ./rules/pins { Pins }
 import ./rules/scarf { Scarf, plan }
 import ./rules/stash { Gauge, Reserve, StitchCount, StitchLength, Yarn }
@@ -72,7 +73,14 @@ live outcome = read_year(@paste, @chosen_column)
 pub live calendar: Year = @outcome.0
 pub live readings_problem: Problem? = @outcome.1
 pub live planned: Scarf? = plan(@calendar.days, @yarns, @gauge, @spread, kept: @kept)
-pub live is_short = @planned is none and not @calendar.days.is_empty()
+pub live supplies = @gauge.supplies(@yarns)
+
+// Why good readings have no scarf.
+pub live in_the_way: Obstacles? = if @planned is none and not @calendar.days.is_empty() {
+  obstacles(@calendar.days, @supplies, @kept)
+} else {
+  none
+}
 
 fn read_year(text: Pasted, column: Size?) -> (Year, Problem?) {
   found = text.year(chosen: column) catch why { return (Year { days: [] }, why) }

@@ -1,17 +1,45 @@
 import ../project
+import ../rules/obstacles { Obstacles, rip_back, unpinnings }
 import ../rules/shortage { cheapest_top_up, narrower }
 import ../rules/stash { Yarn }
-import ./gauge_panel { set_stitches }
+import ./gauge_panel { set_knitted_rows, set_stitches }
 
-pub view ShortageNotice() {
+pub view ShortageNotice(obstacles: Obstacles) {
+  live days = project.calendar.days.size
+  live knitted = project.kept.knitted.size
+
+  if not obstacles.yarn and obstacles.choices() is some(choices) {
+    <h2>"Your {choices} are in the way"</h2>
+  } else {
+    <h2>"Your yarn can’t cover this year"</h2>
+  }
+  if obstacles.yarn {
+    <p class="alert warning" role="alert">{explain(project.supplies.sum(), @days)}</p>
+  }
+  if obstacles.choices() is some(choices) {
+    <p class="alert warning" role="alert">
+      if obstacles.yarn {
+        "Your {choices} are in the way too, however much yarn you have."
+      } else {
+        "Your yarn could cover these days, but not with your {choices} as they are."
+      }
+      if @knitted > @days {
+        " You’ve knitted {@knitted} rows, and the readings have only {@days.with_noun("day", "days")}."
+      }
+    </p>
+  }
+  <Remedies/>
+}
+
+view Remedies() {
   live days = project.calendar.days
-  live top_up = cheapest_top_up(@days, project.yarns, project.gauge, project.units.long_size)
-  live fewer_stitches = narrower(@days, project.yarns, project.gauge)
+  live kept = project.kept
+  live top_up =
+    cheapest_top_up(@days, project.yarns, project.gauge, project.units.long_size, kept: @kept)
+  live fewer_stitches = narrower(@days, project.yarns, project.gauge, kept: @kept)
+  live pins_to_remove = unpinnings(@days, project.supplies, @kept)
+  live fewer_rows = rip_back(@days, project.supplies, @kept)
 
-  <h2>"Your yarn can’t cover this year"</h2>
-  <p class="alert warning" role="alert">
-    {explain(project.gauge.supplies(project.yarns).sum(), @days.size)}
-  </p>
   <div class="row remedies">
     if @top_up is some(top_up) {
       yarn = project.yarns[top_up.yarn]
@@ -21,6 +49,17 @@ pub view ShortageNotice() {
     }
     if @fewer_stitches is some(stitches) {
       <button on.click={set_stitches(stitches)}>"Narrow the scarf to {stitches} stitches"</button>
+    }
+    for at, unpinning in @pins_to_remove key at {
+      match unpinning {
+        :one(yarn) => <button on.click={project.unpin(yarn)}>
+          "Remove {project.yarns[yarn].label()}’s pin"
+        </button>
+        :all => <button on.click={project.unpin_all()}>"Remove all pins"</button>
+      }
+    }
+    if @fewer_rows is some(rows) {
+      <button on.click={set_knitted_rows(rows)}>"Rip back to row {rows}"</button>
     }
   </div>
 }

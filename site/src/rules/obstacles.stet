@@ -29,6 +29,16 @@ pub fn obstacles(days: [Temperature], supplies: [Size], kept: Kept) -> Obstacles
   Obstacles { yarn, pins: rows_fit or not pins_fit, knitted_rows: pins_fit or not rows_fit }
 }
 
+// Names those of her own choices that are in the way, if any are.
+pub fn Obstacles.choices(self) -> Str? {
+  match (@pins, @knitted_rows) {
+    (true, true) => "pins and knitted rows"
+    (true, false) => "pins"
+    (false, true) => "knitted rows"
+    (false, false) => none
+  }
+}
+
 pub type Unpinning = one(yarn: Size) | all
 
 // Each pin whose removal would do, or failing that, all of them.

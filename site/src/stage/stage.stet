@@ -110,8 +110,14 @@ pub view Stage() {
 
 view NoScarf() {
   <div class="sign">
-    if project.is_short {
-      <strong>"Not enough yarn"</strong>
+    if project.in_the_way is some(obstacles) {
+      <strong>
+        if not obstacles.yarn and obstacles.choices() is some(choices) {
+          "No bands keep your {choices}"
+        } else {
+          "Not enough yarn"
+        }
+      </strong>
       <button class="primary" on.click={Window.scroll_into_view("plan")}>
         "See what would help"
       </button>
