@@ -74,6 +74,7 @@ h2 { font-size: 1.4rem }
 .panel textarea { width: 100%; height: 8.5rem; field-sizing: fixed; font-family: ui-monospace, monospace }
 
 .panel th, .panel td { background: #fffdf9 }
+.pattern tr:has(.next-row) td { background: #f9ecdf }
 
 @media (max-width: 480px) {
   .panel th, .panel td { padding-inline: 0.2rem; font-size: 0.78rem; white-space: normal }

@@ -9,7 +9,7 @@ import ../readings/year { Year }
 import ../rules/scarf { Scarf }
 import ./swatch { Swatch }
 
-data PatternLine { row: Int, day: Text, reading: Text, yarn: Text, color: Color }
+data PatternLine { row: Int, day: Text, reading: Text, yarn: Text, color: Color, knitted: Text }
 pub PatternLine is fields.Fields
 
 fn pattern_lines(scarf: Scarf, year: Year) -> List<PatternLine> {
@@ -19,14 +19,19 @@ fn pattern_lines(scarf: Scarf, year: Year) -> List<PatternLine> {
     reading: year.reading_of(row),
     yarn: scarf.yarn_of(row).label(),
     color: scarf.yarn_of(row).color,
+    knitted: if row < scarf.kept.knitted.size { "yes" } else { "" },
   })
 }
 
-fn download(lines: [PatternLine]) {
+const headings: List<Text> = ["Row", "Day", "Reading", "Yarn", "Knitted"]
+
+// The last column is left out until a row has been knitted.
+fn download(lines: [PatternLine], is_begun: Bool) {
+  width = if is_begun { 5 } else { 4 }
   var sheet = csv.Writer.for_people(',')
-  sheet.write_row(["Row", "Day", "Reading", "Yarn"])
+  sheet.write_row(headings[..width])
   for line in lines {
-    sheet.write_row(["{line.row}", line.day, line.reading, line.yarn])
+    sheet.write_row(["{line.row}", line.day, line.reading, line.yarn, line.knitted][..width])
   }
 
   // Without the byte-order mark, Excel garbles the degree signs.
@@ -36,19 +41,31 @@ fn download(lines: [PatternLine]) {
 pub view PatternPanel(scarf: Scarf, year: Year) {
   var query = Query { page_size: 10 }
   live lines = pattern_lines(scarf, year)
+  live knitted = scarf.kept.knitted.size
+  live is_begun = @knitted > 0
   live columns = [
     data_table.column("row", "Row"),
     data_table.column("day", "Day", sortable: false),
     data_table.column("reading", "Reading", sortable: false),
     data_table.column("yarn", "Yarn", sortable: false),
-  ]
+    data_table.column("knitted", "Knitted", sortable: false),
+  ].filter(column => @is_begun or column.field != "knitted")
   live table =
     data_table.table(@lines, line => "{line.row}", @columns, @query, on.query: @query = value)
+
+  // Once every row is knitted, it stays at the last.
+  live next_row = min(@knitted, scarf.rows.size - 1)
+
+  task turn_to_next_row {
+    restart on @next_row
+
+    @query = Query { page_size: @query.page_size, page: @next_row / @query.page_size + 1 }
+  }
 
   <section class="panel">
     <header>
       <h2>"Your pattern"</h2>
-      <button class="small" on.click={download(@lines)}>
+      <button class="small" on.click={download(@lines, @is_begun)}>
         <Icon name={icons.download}/>"Download"
       </button>
     </header>
@@ -56,6 +73,8 @@ pub view PatternPanel(scarf: Scarf, year: Year) {
       view cell(line, field) {
         if field == "yarn" {
           <Swatch color={line.color} name={line.yarn}/>
+        } else if field == "knitted" and line.row == @knitted + 1 {
+          <span class="badge primary next-row">"next"</span>
         } else {
           <span>{@table.cell_text(line, field)}</span>
         }
