@@ -65,3 +65,13 @@ test "a new color is knitted into that yarn's rows" {
   tab.type("Color of Red", "#2040e0")
   expect row_colors(tab) == "BBGBBBGBBB"
 }
+
+test "a lifeline crosses the scarf after the last knitted row" {
+  set_time_limit(120s)
+  tab = open_small_project()
+  for (rows, after_fourth, after_fifth) in [("4", ".", "R"), ("5", "R", "."), ("0", "R", "R")] {
+    enter(tab, "Rows knitted", rows)
+    expect yarn_at(tab, 44.0 + 10.36 * 4.0, 120.0) == after_fourth
+    expect yarn_at(tab, 44.0 + 10.36 * 5.0, 120.0) == after_fifth
+  }
+}

@@ -146,3 +146,11 @@ test "on a phone, every ball's length is inside the picture" {
   expect [79.0, 220.0, 361.0].map(x => near(words, Point(x, 767.0)))
     == ["Blue: 5.0 m pulled", "Green: 2.0 m pulled", "Red: 3.0 m pulled"]
 }
+
+test "the lifeline's tag counts the knitted rows, even once the scarf is unraveled" {
+  tab = finished_scarf()
+  tag = Point(96.0, 218.0)
+  expect near(words_at(tab, 900), tag) == ""
+  expect near(painted_by(() => enter(tab, "Rows knitted", "5")), tag) == "5 rows knitted"
+  expect near(words_at(tab, 4000), tag) == "5 rows knitted"
+}

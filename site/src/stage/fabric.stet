@@ -7,7 +7,7 @@ import ../rules/scarf { Scarf }
 import ./geometry { Point }
 import ./layout { Drape, row_height }
 import ./strokes {
-  Pen, faint_ink, fresh_pen, line, oval, placed, running_stitch, shadow, stroke, tint, write,
+  Pen, faint_ink, fresh_pen, ink, line, oval, paper, placed, running_stitch, shadow, stroke, tint, write,
 }
 
 // Paints some of a row's stitches. A stitch is one unit wide, and the row rises from the origin.
@@ -87,6 +87,26 @@ pub fn paint_landmarks(pen: Pen, year: Year, drape: Drape) {
     write(pen, name, center, :month)
     free_from = center.x + half_width
   }
+}
+
+// A lifeline runs across the scarf after her last knitted row, with a tag on its end.
+pub fn paint_lifeline(pen: Pen, rows: Size, drape: Drape) {
+  top = drape.point(F64(rows), 0.0).moved(0.0, -3.0)
+  end = drape.point(F64(rows), drape.stitches).moved(0.0, 16.0)
+
+  // It's thinner than a row, so that it hides none, and has two tones, to show on any yarn.
+  line(pen, [top, end], 2.0, paper)
+  pen.set_line_dash([4.0, 7.0])
+  stroke(pen, 2.0, ink)
+  pen.set_line_dash(List<F64>())
+
+  // Near either end of the scarf, the tag slides along to stay in the picture.
+  half_width = 48.0
+  first = drape.area.left + half_width
+  tag = Point(end.x.clamp(first, first + drape.area.width - 2.0 * half_width), end.y)
+  line(pen, [tag.moved(-half_width, 0.0), tag.moved(half_width, 0.0)], 20.0, ink)
+  stroke(pen, 18.0, paper)
+  write(pen, "{rows.with_noun("row", "rows")} knitted", tag, :name, max_width: 2.0 * half_width + 8.0)
 }
 
 // Two needles that cross at the origin, and dip once for each stitch.

@@ -5,7 +5,7 @@ import ../rules/length { Units }
 import ../rules/stash { Yarn }
 import ./balls { ball_radius, paint_ball, paint_ball_label }
 import ./captions { tally }
-import ./fabric { paint_needles, paint_row }
+import ./fabric { paint_lifeline, paint_needles, paint_row }
 import ./hoop { paint_empty_hoop, paint_hoop }
 import ./layout { Layout }
 import ./scene { Scene }
@@ -16,6 +16,8 @@ import ./thread { paint_slack, paint_strand, paint_tags, paint_winding }
 pub fn paint_scene(pen: Pen, scene: Scene, fabric: HTMLCanvasElement) {
   paint_scarf_so_far(pen, scene, fabric)
   paint_hoop(pen, scene)
+  knitted = scene.scarf.kept.knitted.size
+  if knitted > 0 { paint_lifeline(pen, knitted, scene.drape()) }
   if scene.is_knitting() {
     paint_knitter(pen, scene)
   } else if scene.share_pulled() < 1.0 {
