@@ -38,6 +38,18 @@ test "on a phone everything fits, and a finger can pull the loose end" with test
   expect caption(tab) == "Unraveled 129.0 m of 350.4 m"
 }
 
+test "on a phone, the pins and the marked pattern fit too" with test_tabs {
+  set_time_limit(120s)
+  tab = open_blank_tab()
+  tab.add_touch_screen()
+  tab.resize(375, 800)
+  tab.visit("/")
+  enter(tab, "Rows knitted", "300")
+  for part in [css("html"), css(".pins"), css(".pattern")] {
+    expect not tab.overflows_horizontally(part)
+  }
+}
+
 test "two tabs that change different things keep both changes" with test_tabs {
   first = open_small_project()
   second = open_tab("/")

@@ -74,7 +74,7 @@ pub view PatternPanel(scarf: Scarf, year: Year) {
         if field == "yarn" {
           <Swatch color={line.color} name={line.yarn}/>
         } else if field == "knitted" and line.row == @knitted + 1 {
-          <span class="badge primary next-row">"next"</span>
+          <strong class="next-row">"next"</strong>
         } else {
           <span>{@table.cell_text(line, field)}</span>
         }
