@@ -62,6 +62,7 @@ pub spec fn is_highest(
 ) -> Bool {
   to <= ceiling
     and days_between(days, from, to) <= supply
+    and (if from <= ceiling { from <= to })
     and (to == ceiling or is_widest(days, from, to, supply))
 }
 
@@ -83,16 +84,17 @@ pub fn highest_edges(days: [Temperature], supplies: [Size], kept: Kept) -> List<
 }
 
 pub fn can_cover(days: [Temperature], supplies: [Size], kept: Kept = Kept {}) -> Bool {
-  if kept.knitted.size > days.size or kept.knitted.any(yarn => yarn >= supplies.size) {
-    return false
-  }
+  kept.knitted.size <= days.size
+    and kept.knitted.all(yarn => yarn < supplies.size)
+    and are_high_enough(highest_edges(days, supplies, kept), days, kept)
+}
 
-  highest = highest_edges(days, supplies, kept)
-  for yarn, edge in highest {
+fn are_high_enough(edges: [Edge], days: [Temperature], kept: Kept) -> Bool {
+  for yarn, edge in edges {
     if edge < kept.floor(days, yarn) { return false }
   }
 
-  highest[supplies.size] == top_edge
+  edges.last() == top_edge
 }
 
 // Raises the start of a band by steps until it's at `floor` or above and its yarn has enough, both
@@ -169,13 +171,47 @@ proof fn is_no_higher(edges: [Edge], days: [Temperature], supplies: [Size], kept
   if at > 0 { is_no_higher(edges, days, supplies, kept, at - 1) }
 }
 
-// The bands that were chosen with less yarn still fit.
-pub proof fn more_yarn_still_covers(days: [Temperature], less: [Size], more: [Size], kept: Kept) {
-  require less.size == more.size and every yarn, supply in less { supply <= more[yarn] }
-  require can_cover(days, less, kept: kept)
-  claim can_cover(days, more, kept: kept)
+// There's no less of any yarn, the pins are the same, and at most the last rows have been freed.
+pub spec fn is_easier(supplies: [Size], kept: Kept, more: [Size], freer: Kept) -> Bool {
+  supplies.size == more.size
+    and (every yarn, supply in supplies { supply <= more[yarn] })
+    and identical(freer.pins, kept.pins)
+    and freer.knitted.size <= kept.knitted.size
+    and every row, yarn in freer.knitted { kept.knitted[row] == yarn }
+}
 
-  if choose(days, less, [], kept: kept) is some(edges) {
-    any_bands_will_do(edges, days, more, kept)
+pub proof fn easier_still_covers(
+  days: [Temperature],
+  supplies: [Size],
+  kept: Kept,
+  more: [Size],
+  freer: Kept,
+) {
+  require is_easier(supplies, kept, more, freer) and can_cover(days, supplies, kept: kept)
+  claim can_cover(days, more, kept: freer)
+
+  prove every edge in 0..=supplies.size {
+    freer.floor(days, edge) <= kept.floor(days, edge)
+      and highest_edges(days, supplies, kept)[edge] <= highest_edges(days, more, freer)[edge]
+  } by {
+    easier_reaches_higher(days, supplies, kept, more, freer, edge)
+  }
+}
+
+proof fn easier_reaches_higher(
+  days: [Temperature],
+  supplies: [Size],
+  kept: Kept,
+  more: [Size],
+  freer: Kept,
+  edge: Size,
+) {
+  require is_easier(supplies, kept, more, freer)
+  require kept.knitted.size <= days.size and edge <= supplies.size
+  claim highest_edges(days, supplies, kept)[edge] <= highest_edges(days, more, freer)[edge]
+
+  if edge > 0 {
+    easier_reaches_higher(days, supplies, kept, more, freer, edge - 1)
+    prove kept.ceiling(days, edge) <= freer.ceiling(days, edge)
   }
 }

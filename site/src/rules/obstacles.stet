@@ -1,5 +1,5 @@
 // Finds what's in the way of a scarf, and which pins or knitted rows she could give up to get one.
-import ./bands { any_bands_will_do, can_cover, choose }
+import ./bands { can_cover, easier_still_covers, is_easier }
 import ./kept { Kept }
 import ./temperature { Temperature }
 
@@ -77,12 +77,18 @@ pub fn rip_back(days: [Temperature], supplies: [Size], kept: Kept) -> Size? {
 
   var highest: Size? = none, from: Size = 0, too_many: Size = kept.knitted.size
   while from < too_many {
+    invariant if highest is some(rows) { rows + 1 == from } else { from == 0 }
+    invariant every rows in 0..kept.knitted.size {
+      if can_cover(days, supplies, kept: kept.ripped_to(rows)) { rows < too_many }
+    }
+
     middle = (from + too_many) / 2
-    if can_cover(days, supplies, kept: kept.ripped_to(middle)) {
+    tried = kept.ripped_to(middle)
+    if can_cover(days, supplies, kept: tried) {
       highest = middle
       from = middle + 1
     } else {
-      proof more_rows_fail_too(days, supplies, kept, middle)
+      proof more_rows_fail_too(days, supplies, kept, tried)
       too_many = middle
     }
   }
@@ -90,14 +96,13 @@ pub fn rip_back(days: [Temperature], supplies: [Size], kept: Kept) -> Size? {
   highest
 }
 
-// Bands that kept more of the rows would keep these.
-proof fn more_rows_fail_too(days: [Temperature], supplies: [Size], kept: Kept, tried: Size) {
-  require tried <= kept.knitted.size and not can_cover(days, supplies, kept: kept.ripped_to(tried))
-  claim every rows in tried..kept.knitted.size {
-    not can_cover(days, supplies, kept: kept.ripped_to(rows))
+proof fn more_rows_fail_too(days: [Temperature], supplies: [Size], kept: Kept, tried: Kept) {
+  require is_easier(supplies, kept, supplies, tried) and not can_cover(days, supplies, kept: tried)
+  claim every rows in 0..kept.knitted.size {
+    if can_cover(days, supplies, kept: kept.ripped_to(rows)) { rows < tried.knitted.size }
   } by {
-    if choose(days, supplies, [], kept: kept.ripped_to(rows)) is some(edges) {
-      any_bands_will_do(edges, days, supplies, kept.ripped_to(tried))
+    if rows >= tried.knitted.size {
+      easier_still_covers(days, supplies, kept.ripped_to(rows), supplies, tried)
     }
   }
 }

@@ -1,5 +1,6 @@
-import ./bands { Edge, can_cover }
+import ./bands { Edge, any_bands_will_do, bands_fit, can_cover }
 import ./kept { Kept }
+import ./pins { Pins }
 import ./rows { assign, follows_bands, rows_of }
 import ./stash { Gauge, Yarn }
 import ./temperature { Temperature }
@@ -30,6 +31,8 @@ pub type Scarf {
   }
   // Each day is inside the band of its yarn.
   claim @edges.size == @yarns.size + 1 and follows_bands(@rows, @days, @edges)
+  // The bands cover every temperature in order, and leave what's held back of each yarn.
+  claim bands_fit(@edges, @days, @gauge.supplies(@yarns))
   // Each pinned band starts at its pin.
   claim every yarn, edge in @edges {
     if @kept.pins.at(yarn) is some(pin) { edge == pin }
@@ -88,3 +91,24 @@ pub fn Scarf.left_over(self, yarn: Size) -> Size {
 }
 
 pub fn Scarf.yarn_of(self, row: Size) -> read Yarn { @yarns[@rows[row]] }
+
+// Pinning every band where it stands leaves a scarf, with the same rows.
+pub proof fn pinning_all_changes_no_row(shown: Scarf, spread: Spread) {
+  spec kept = Kept { ..shown.kept, pins: Pins.on_all(shown.edges) }
+  claim can_cover(shown.days, shown.gauge.supplies(shown.yarns), kept: kept)
+  claim if plan(shown.days, shown.yarns, shown.gauge, spread, kept: kept) returns some(scarf) {
+    scarf.rows == shown.rows
+  }
+
+  any_bands_will_do(shown.edges, shown.days, shown.gauge.supplies(shown.yarns), kept)
+}
+
+// She can't lose her scarf by saying how much of it she has knitted.
+pub proof fn knitting_leaves_a_scarf(shown: Scarf, count: Size) {
+  require count <= shown.rows.size
+
+  spec kept = Kept { ..shown.kept, knitted: shown.rows[..count] }
+  claim can_cover(shown.days, shown.gauge.supplies(shown.yarns), kept: kept)
+
+  any_bands_will_do(shown.edges, shown.days, shown.gauge.supplies(shown.yarns), kept)
+}

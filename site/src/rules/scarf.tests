@@ -1,6 +1,5 @@
 import ./fixtures { SmallWorld, meter_a_row, pins_of, some_bands_do, yarns_of }
 import ./length { meter }
-import ./pins { Pins }
 
 const week: List<Temperature> = [0, 300, 20, 150, 40, 60, 280]
 

@@ -1,5 +1,5 @@
 // Finds what would mend a year that the yarn can't cover.
-import ./bands { can_cover, more_yarn_still_covers }
+import ./bands { can_cover, easier_still_covers }
 import ./kept { Kept }
 import ./stash { Gauge, StitchCount, Yarn, YarnLength, fewest_stitches, longest_yarn }
 import ./temperature { Temperature }
@@ -184,9 +184,10 @@ proof fn less_falls_short_too(
     }
   } by {
     if other.length <= tried.length {
-      more_yarn_still_covers(
+      easier_still_covers(
         days,
         gauge.supplies(other.applied_to(yarns)),
+        kept,
         gauge.supplies(tried.applied_to(yarns)),
         kept,
       )

@@ -7,7 +7,8 @@ import ../rules/scarf { Scarf }
 import ./geometry { Point }
 import ./layout { Drape, row_height }
 import ./strokes {
-  Pen, faint_ink, fresh_pen, ink, line, oval, paper, placed, running_stitch, shadow, stroke, tint, write,
+  Pen, faint_ink, fresh_pen, ink, line, oval, paper, placed, running_stitch, shadow, stroke, tint,
+  write,
 }
 
 // Paints some of a row's stitches. A stitch is one unit wide, and the row rises from the origin.
@@ -106,7 +107,13 @@ pub fn paint_lifeline(pen: Pen, rows: Size, drape: Drape) {
   tag = Point(end.x.clamp(first, first + drape.area.width - 2.0 * half_width), end.y)
   line(pen, [tag.moved(-half_width, 0.0), tag.moved(half_width, 0.0)], 20.0, ink)
   stroke(pen, 18.0, paper)
-  write(pen, "{rows.with_noun("row", "rows")} knitted", tag, :name, max_width: 2.0 * half_width + 8.0)
+  write(
+    pen,
+    "{rows.with_noun("row", "rows")} knitted",
+    tag,
+    :name,
+    max_width: 2.0 * half_width + 8.0,
+  )
 }
 
 // Two needles that cross at the origin, and dip once for each stitch.
