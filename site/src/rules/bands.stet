@@ -62,7 +62,6 @@ pub spec fn is_highest(
 ) -> Bool {
   to <= ceiling
     and days_between(days, from, to) <= supply
-    and (if from <= ceiling { from <= to })
     and (to == ceiling or is_widest(days, from, to, supply))
 }
 
@@ -137,6 +136,7 @@ pub fn choose(
       every low in yarn + 1..high { edges[low] <= edges[high] }
     }
 
+    // The warmer bands are settled, and each is within its supply.
     invariant every done in yarn + 1..supplies.size {
       days_between(days, edges[done], edges[done + 1]) <= supplies[done]
     }

@@ -1,7 +1,7 @@
 // Gives each day its row. A row is the number of the yarn that it's knitted in.
 import ./bands { Edge, bands_fit, can_cover, days_between, highest_edges, is_widest, top_edge }
 import ./kept { Kept }
-import ./temperature { Temperature, coldest }
+import ./temperature { Temperature }
 
 // These are the brief's rules, which say nothing of bands.
 pub spec fn keeps_the_rules(rows: [Size], days: [Temperature], supplies: [Size]) -> Bool {
@@ -57,10 +57,6 @@ pub proof fn refuses_only_the_impossible(rows: [Size], days: [Temperature], supp
   claim can_cover(days, supplies)
 
   highest = highest_edges(days, supplies, Kept {})
-  prove every yarn in 0..=supplies.size {
-    Kept {}.floor(days, yarn) == coldest and Kept {}.ceiling(days, yarn) == top_edge
-  }
-
   stays_below_highest(rows, days, supplies, highest, supplies.size)
   last = supplies.size - 1
   if highest[last + 1] < top_edge { is_stopped_by_a_day(days, highest[last], highest[last + 1]) }
