@@ -96,3 +96,34 @@ test "a shortage doesn't hide knitted rows that no purchase would suit" {
     "Your knitted rows are in the way too, however much yarn you have.",
   ]
 }
+
+test "the largest project gets its offers" {
+  set_time_limit(120s)
+
+  // A row takes 2 m, and each yarn but the last has just enough for its 23 days.
+  readings = List.filled_by(366, day => "{day / 23}").join(" ")
+  yarns = List.filled_by(16, at => {
+    length = if at < 15 { 46_000_000 } else { 30_000_000 }
+    `{"id": ID, "name": "", "color": "#2040e0", "length": LENGTH}`
+      .replace("ID", "{at + 1}")
+      .replace("LENGTH", "{length}")
+  })
+
+  starts = List.filled_by(15, at => "{10 * (at + 1)}").join(",")
+  knitted = List.filled_by(366, day => "{day / 23 + 1}").join(",")
+  tab = open_knitted(0)
+  tab.store(
+    :local,
+    "project",
+    """
+      \{
+        "readings": "{readings}", "yarns": [{yarns.join(",")}],
+        "gauge": \{"stitches": 200, "stitch_length": 10000},
+        "pins": \{"starts": [{starts}]}, "knitted": [{knitted}]
+      }
+      """,
+  )
+  expect offers(tab) == ["Add 12.0 m of Yarn 16"]
+  tab.click("Add 12.0 m of Yarn 16")
+  expect tab.texts(css(".pattern tbody tr > :first-child")).last() == "366"
+}

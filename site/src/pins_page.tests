@@ -56,6 +56,7 @@ test "the page divides what a pin leaves" {
   tab = open_three_yarns("0, 20, 22, 28, 30")
   enter(tab, "Pin of Cream", "20")
   expect initials(tab) == "BCCRR"
+  expect tab.has_text(css("#plan"), "Pins and knitted rows come first.")
   tab.click("Share by length")
   expect initials(tab) == "BCCRR"
 }

@@ -45,7 +45,12 @@ view Bands(scarf: Scarf) {
   <p class="verdict">
     "Your yarn covers {scarf.rows.size.with_noun("day", "days")}, using {@used} of {@owned}."
   </p>
-  <small>{explain(project.spread)}</small>
+  <small>
+    {explain(project.spread)}
+    if not scarf.kept.pins.pinned().is_empty() or not scarf.kept.knitted.is_empty() {
+      " Pins and knitted rows come first."
+    }
+  </small>
   <BandTable scarf={scarf} units={project.units}/>
 }
 
