@@ -6,8 +6,7 @@ Preview a temperature scarf in the yarn you already own, and then pull the loose
    `3.5`. If it isn't clear which column has the temperatures, the page asks.
 2. List your yarns from cold to warm, with their lengths, and say how much yarn a stitch takes.
 3. The page chooses bands that your yarn can cover, and knits them. Point at the scarf to see a
-   day close up. If the yarn is short, the page says so, and looks for a purchase or a narrower
-   scarf that would do.
+   day close up. If nothing fits, the page says why, and offers what would do.
 4. Drag the loose end down the tape-measure road, or press it. The strand is measured, sorted by
    color, and wound back into its balls.
 5. Download the pattern, row by row.
@@ -34,6 +33,10 @@ experimental, and it has only been tried in Chromium.
   passed over for another column, as the 34 is in `Jan 1, 34, 0.1` above `Jan 2, 34, 0`.
 - A remedy changes one thing, so the page can offer 8 m of one yarn where 1 m each of two would do.
   Undo may bring back a seventeenth yarn.
+- A pin's °C or °F is dropped, and nothing converts pins when the readings change scale. A band
+  that starts above every temperature is pinned as it stands at 150.1°, which can't be typed.
+- The bands only budget for the days that are listed, so pins don't hold yarn back for later ones.
+- Two untitled pastes under the same heading, such as `My weather`, share a first line and so a pick.
 - A browser that's killed may lose a minute of changes. Of several dropped files, the last is kept.
 - A date with no year can't step back, and either all lines have dates or none does.
 
@@ -44,25 +47,48 @@ its proofs stop. Unless it says otherwise, a proof is about calls that don't pan
 
 ### The scarf
 
-The first three are claims on the type `Scarf`, in site/src/rules/scarf.stet.
+The first four are claims on the type `Scarf`, in site/src/rules/scarf.stet, so they hold with any
+pins and knitted rows.
 
 - Every day that was read gets exactly one row, in the yarn whose band its temperature is in.
 - A warmer day never gets a colder color, and days of the same temperature get the same color.
 - No yarn's rows take more than its length. Nor does planning use the part that's held back.
-- A year is refused for want of yarn only if no choice of rows could keep those rules.
+- Each pinned band starts at its pin, and each knitted row is in the yarn that she knitted it in.
+- Days are refused only if no bands could keep all of those rules. With no pins and nothing knitted,
+  that's only if no choice of rows could.
+- Pinning all leaves a scarf with the same rows. Marking rows as knitted leaves a scarf.
 - Planning always ends.
 
-That it ends without a panic, and how even the bands are, is only tested.
+That it ends without a panic, how even the bands are, and that marking rows moves no band, is only
+tested.
 
-### When the yarn is short
+### Changing pins and knitted rows
 
-- A purchase or a narrower scarf that's suggested does cover the year.
-- If any narrower scarf would do, the widest is suggested.
-- If more of any one yarn would do, a purchase is suggested, and none would take fewer whole meters
+- Pins are always in order. A new one is refused just when it would break that, and then none
+  changes. Setting or removing one changes no other.
+- Removing a yarn takes just the pin where it starts, or for the coldest, where it ends. Putting it
+  back restores that pin just if it's still in order.
+- The count of knitted rows can be lowered as far as 0, or raised as far as the scarf that's shown,
+  and nothing else. Rows that stay knitted keep their yarns, and new ones take the yarns shown.
+
+Reading a typed pin, calling these from the page, saving them, and refusing to change the stitches
+or remove a knitted yarn are only tested. That no pin or knitted row is left without a yarn is
+checked at every change, and a save that has one can't be read.
+
+### When nothing fits
+
+- Each offer gives a scarf that keeps the pins and knitted rows that remain.
+- If any narrower scarf would do, the widest is offered, unless a row is knitted. Then none is.
+- If more of any one yarn would do, a purchase is offered, and none would take fewer whole meters
   or yards.
+- Each pin whose removal would do is offered. Removing all is offered just if that would do and no
+  one pin would.
+- If ripping back would do, the highest row that would is offered.
+- Something is always named as in the way. Yarn is named just if it's short with no pins and nothing
+  knitted. Otherwise the pins are named if removing them would do, and likewise the knitted rows.
 
-Showing these as buttons, and what pressing one does, is only tested. The page doesn't look for a
-remedy that changes two things, such as a little more of two yarns.
+That nothing else is blamed, showing these as buttons, and what pressing one does, are only tested.
+The page doesn't look for a remedy that changes two things, such as a little more of two yarns.
 
 ### The readings
 
@@ -108,8 +134,9 @@ that's typed are only tested.
 All that's drawn, listed, saved or downloaded is **only tested**. The page tests read the scarf's
 rows and the road's strand back from the canvas's pixels. They read its words, and where each is
 written, through the port `Words`: the balls' labels, the lengths by color, the hoop's label, the
-road's numbers and the months. Pixels show that a label, a tag and the road's numbers leave ink in
-their places. No test shows that a word is legible, or that nothing covers it.
+road's numbers, the months and the lifeline's tag. Pixels show that a label, a tag and the road's
+numbers leave ink in their places. No test shows that a word is legible, or that nothing covers it,
+apart from the loose end's button and the road's first number.
 
 ## Pins and knitted rows
 
@@ -125,12 +152,13 @@ their places. No test shows that a word is legible, or that nothing covers it.
   Raising the count needs a scarf that long, and fixes those rows in the yarns shown. Only lowering
   it frees any.
 - While a row is knitted, the stitches in a row can't change, and its yarn can't be removed.
-- The drawn scarf has a marker after the last knitted row. The pattern and its download then have a
-  Knitted column, and the pattern turns to the next row whenever that changes.
+- The drawn scarf has a lifeline after the last knitted row. The pattern and its download then have
+  a Knitted column, and the pattern turns to the next row whenever that changes.
 - If no bands keep all of this, or there are fewer days than knitted rows, there's no scarf. Yarn is
   said to be in the way if it's short even with no pins and nothing knitted. Otherwise it's the pins
-  or the knitted rows, whichever alone leaves no scarf, or both if it takes both. Knitted rows that
-  no amount of yarn would suit are named beside a shortage too, with any pins that they clash with.
+  or the knitted rows, whichever alone leaves no scarf, or both if each does or it takes both.
+  Knitted rows that no amount of yarn would suit are named beside a shortage too, with any pins that
+  they clash with.
 - Each of these is offered if it would give a scarf on its own: the smallest purchase; the widest
   narrower scarf, unless a row is knitted; removing any one pin, or failing that, all of them; and
   ripping back to the highest row that would do.
@@ -210,3 +238,4 @@ canvas, and `panels/` has the forms and tables. project.stet holds what's been e
 The page uses Stet's look, data_table, sortable, uploads, toasts and icons. It leaves out zoomable,
 since the hoop paints stitches afresh where zooming would enlarge pixels, and tooltips, since a row
 on a canvas isn't an element. It has no tabs, so that the yarn and its bands are seen together.
+The pins are a list of fields and not a data_table, since they're a form with nothing to sort.
