@@ -116,3 +116,13 @@ test "pins can be seen and changed while there's no scarf" {
   tab.reload()
   expect pins_of(tab, ["Cream", "Red"]) == ["7°", ""]
 }
+
+test "a press on Pin after typing keeps what was typed" {
+  tab = open_three_yarns("0, 5, 10, 15, 20, 25, 30")
+  tab.resize(1280, 1600)
+  tab.type("Pin of Cream", "5")
+  tab.point_at("Pin Cream at 10°", 10.0, 10.0)
+  tab.pointer_down()
+  tab.pointer_up()
+  expect tab.value("Pin of Cream") == "5°"
+}
