@@ -53,7 +53,14 @@ pub fn unpinnings(days: [Temperature], supplies: [Size], kept: Kept) -> List<Unp
       and every yarn: Size { not result.has(:one(yarn)) })
 
   var found = List<Unpinning>()
-  for yarn in kept.pins.pinned() {
+  pinned = kept.pins.pinned()
+  for at, yarn in pinned {
+    // The prover can find this itself, but takes much longer.
+    invariant not found.has(:all) and every other: Size {
+      found.has(:one(other))
+        == (pinned[..at].has(other) and can_cover(days, supplies, kept: kept.unpinned(other)))
+    }
+
     if can_cover(days, supplies, kept: kept.unpinned(yarn)) { found.push(:one(yarn)) }
   }
 
