@@ -164,6 +164,22 @@ apart from the loose end's button and the road's first number.
   ripping back to the highest row that would do.
 - Pins and the count are saved, and can be changed while there's no scarf. Older saves have neither.
 
+## The fringe
+
+- It hangs from 0 to 50 cm, and anything else is refused. It starts at 0, which is none, as it is in
+  older saves. It can be changed at any time, even with rows knitted or with no scarf.
+- Each end has a strand for every stitch in a row, cut twice as long as it hangs, in the yarn of the
+  row that it hangs from. The last row is the last day that's listed.
+- **The bands budget for it,** since no yarn may be used past its length. It doesn't come out of
+  what's held back. So a fringe can move a band, or leave no scarf, but one that the bands can
+  already afford moves none.
+- With no scarf, the blame and the offers are those above, and each allows for the fringe. The page
+  says what the fringe takes, but a shorter one isn't among the offers.
+- The pattern says what to cut, outside its table and its download. Uses, Left over and their total
+  count the fringe. The road, the hoop's wheel and the caption measure only the rows.
+- It's drawn, and taken from the balls, only while the scarf is finished. A longer one is drawn
+  longer, but not to scale. Its room is kept all through the show, so that the scarf doesn't jump.
+
 ## Where the brief was silent
 
 - A row takes its stitches times the yarn per stitch, whichever yarn it's in. Casting on, binding
@@ -226,6 +242,7 @@ apart from the loose end's button and the road's first number.
 - If the earliest listed date is up to 14 days before the first reading, those days copy it, are
   marked as estimates and count toward the 366. So do the days after the last reading. A longer run
   is left off whole, and the page says how many days it spans, listed or not, and at which end.
+- On a phone, yarn goes round the hoop's label, whether it's the loose end or is being knitted.
 - A yarn can be up to 100 km long. A purchase whose last meter or yard would pass that stops there.
 - You can add up to 16 yarns, and a row has 4 to 200 stitches. Undo always brings a removed yarn
   back, even past 16. The sample weather is made up.
