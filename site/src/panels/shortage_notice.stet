@@ -14,7 +14,9 @@ pub view ShortageNotice(obstacles: Obstacles) {
     <h2>"Your yarn can’t cover this year"</h2>
   }
   if obstacles.yarn {
-    <p class="alert warning" role="alert">{explain(project.supplies.sum(), @days)}</p>
+    <p class="alert warning" role="alert">
+      {explain(project.supplies.sum(supply => supply.rows), @days)}
+    </p>
   }
   if obstacles.choices() is some(choices) {
     <p class="alert warning" role="alert">

@@ -2,6 +2,7 @@
 // number of rows that each can knit. The bands are a list of edges, one more than there are yarns:
 // a yarn takes the days from its own edge up to, but not including, the next.
 import ./kept { Kept }
+import ./supply { EndCount, Supply }
 import ./temperature { Temperature, coldest, one_degree, warmest }
 
 pub const top_edge = warmest + 1
@@ -17,8 +18,19 @@ pub fn days_between(days: [Temperature], from: Edge, to: Edge) -> Size {
   days.count(day => from <= day < to)
 }
 
-// The bands cover every temperature in order, and none has more days than its yarn has rows.
-pub spec fn bands_fit(edges: [Edge], days: [Temperature], supplies: [Size]) -> Bool {
+// The fringes hang from the first day's row and the last's, which are the same if there's one day.
+pub fn ends_between(days: [Temperature], from: Edge, to: Edge) -> EndCount {
+  if days.is_empty() { return 0 }
+  Int(from <= days[0] < to) + Int(from <= days[days.size - 1] < to)
+}
+
+// A yarn can knit its band's days, and fringe any end of the scarf that's among them.
+pub fn has_enough(days: [Temperature], from: Edge, to: Edge, supply: Supply) -> Bool {
+  days_between(days, from, to) <= supply.rows_with(ends_between(days, from, to))
+}
+
+// The bands cover every temperature in order, and none needs more than its yarn can give.
+pub spec fn bands_fit(edges: [Edge], days: [Temperature], supplies: [Supply]) -> Bool {
   edges.size == supplies.size + 1
     and edges[0] == coldest
     and edges[supplies.size] == top_edge
@@ -26,27 +38,27 @@ pub spec fn bands_fit(edges: [Edge], days: [Temperature], supplies: [Size]) -> B
       every low in 0..high { edges[low] <= edges[high] }
     })
     and every yarn in 0..supplies.size {
-      days_between(days, edges[yarn], edges[yarn + 1]) <= supplies[yarn]
+      has_enough(days, edges[yarn], edges[yarn + 1], supplies[yarn])
     }
 }
 
 // A band from `from` to `to` is within its supply, and would go over if it were any wider.
-pub spec fn is_widest(days: [Temperature], from: Edge, to: Edge, supply: Size) -> Bool {
+pub spec fn is_widest(days: [Temperature], from: Edge, to: Edge, supply: Supply) -> Bool {
   from <= to
-    and days_between(days, from, to) <= supply
-    and (to == top_edge or days_between(days, from, to + 1) > supply)
+    and has_enough(days, from, to, supply)
+    and (to == top_edge or not has_enough(days, from, to + 1, supply))
 }
 
-fn widest_band(days: [Temperature], from: Edge, supply: Size) -> Edge {
+fn widest_band(days: [Temperature], from: Edge, supply: Supply) -> Edge {
   claim is_widest(days, from, result, supply)
 
-  if days_between(days, from, top_edge) <= supply { return top_edge }
+  if has_enough(days, from, top_edge, supply) { return top_edge }
   var enough: Edge = from, too_far: Edge = top_edge
   while too_far - enough > 1 {
-    invariant days_between(days, from, enough) <= supply < days_between(days, from, too_far)
+    invariant has_enough(days, from, enough, supply) and not has_enough(days, from, too_far, supply)
 
     middle = enough + (too_far - enough) / 2
-    if days_between(days, from, middle) <= supply { enough = middle } else { too_far = middle }
+    if has_enough(days, from, middle, supply) { enough = middle } else { too_far = middle }
   }
 
   enough
@@ -57,17 +69,17 @@ pub spec fn is_highest(
   days: [Temperature],
   from: Edge,
   to: Edge,
-  supply: Size,
+  supply: Supply,
   ceiling: Edge,
 ) -> Bool {
   to <= ceiling
-    and days_between(days, from, to) <= supply
+    and has_enough(days, from, to, supply)
     and (to == ceiling or is_widest(days, from, to, supply))
 }
 
 // The highest that each edge can be, which is where it lands if every colder yarn is stretched as
 // far as it will go, and may.
-pub fn highest_edges(days: [Temperature], supplies: [Size], kept: Kept) -> List<Edge> {
+pub fn highest_edges(days: [Temperature], supplies: [Supply], kept: Kept) -> List<Edge> {
   require kept.knitted.size <= days.size
   claim result.size == supplies.size + 1 and result[0] == coldest
   claim every yarn in 0..supplies.size {
@@ -82,7 +94,7 @@ pub fn highest_edges(days: [Temperature], supplies: [Size], kept: Kept) -> List<
   edges
 }
 
-pub fn can_cover(days: [Temperature], supplies: [Size], kept: Kept = Kept {}) -> Bool {
+pub fn can_cover(days: [Temperature], supplies: [Supply], kept: Kept = Kept {}) -> Bool {
   kept.knitted.size <= days.size
     and kept.knitted.all(yarn => yarn < supplies.size)
     and are_high_enough(highest_edges(days, supplies, kept), days, kept)
@@ -104,13 +116,16 @@ fn raise_until_enough(
   floor: Edge,
   safe: Edge,
   to: Edge,
-  supply: Size,
+  supply: Supply,
 ) -> Edge {
-  proved require floor <= safe and days_between(days, safe, to) <= supply
-  claim floor <= result <= safe and days_between(days, result, to) <= supply
+  proved require floor <= safe and has_enough(days, safe, to, supply)
+  claim floor <= result <= safe and has_enough(days, result, to, supply)
 
   var edge = min(wish.edge, safe)
-  while edge < floor or days_between(days, edge, to) > supply { edge = min(edge + wish.step, safe) }
+  while edge < floor or not has_enough(days, edge, to, supply) {
+    edge = min(edge + wish.step, safe)
+  }
+
   edge
 }
 
@@ -118,7 +133,7 @@ fn raise_until_enough(
 // down from the warmest.
 pub fn choose(
   days: [Temperature],
-  supplies: [Size],
+  supplies: [Supply],
   wishes: [Wish],
   kept: Kept = Kept {},
 ) -> List<Edge>? {
@@ -138,7 +153,7 @@ pub fn choose(
 
     // The warmer bands are settled, and each is within its supply.
     invariant every done in yarn + 1..supplies.size {
-      days_between(days, edges[done], edges[done + 1]) <= supplies[done]
+      has_enough(days, edges[done], edges[done + 1], supplies[done])
     }
 
     // A band that starts at `safe` is empty or inside this yarn's widest one, so it always fits.
@@ -153,7 +168,7 @@ pub fn choose(
 }
 
 // Readings are refused only if no bands at all would fit the yarn and keep what she has settled.
-pub proof fn any_bands_will_do(edges: [Edge], days: [Temperature], supplies: [Size], kept: Kept) {
+pub proof fn any_bands_will_do(edges: [Edge], days: [Temperature], supplies: [Supply], kept: Kept) {
   require bands_fit(edges, days, supplies) and kept.is_kept_by(edges, days)
   claim can_cover(days, supplies, kept: kept)
 
@@ -164,7 +179,13 @@ pub proof fn any_bands_will_do(edges: [Edge], days: [Temperature], supplies: [Si
   }
 }
 
-proof fn is_no_higher(edges: [Edge], days: [Temperature], supplies: [Size], kept: Kept, at: Size) {
+proof fn is_no_higher(
+  edges: [Edge],
+  days: [Temperature],
+  supplies: [Supply],
+  kept: Kept,
+  at: Size,
+) {
   require bands_fit(edges, days, supplies) and kept.is_kept_by(edges, days) and at < edges.size
   claim edges[at] <= highest_edges(days, supplies, kept)[at]
 
@@ -172,9 +193,9 @@ proof fn is_no_higher(edges: [Edge], days: [Temperature], supplies: [Size], kept
 }
 
 // There's no less of any yarn, the pins are the same, and at most the last rows have been freed.
-pub spec fn is_easier(supplies: [Size], kept: Kept, more: [Size], freer: Kept) -> Bool {
+pub spec fn is_easier(supplies: [Supply], kept: Kept, more: [Supply], freer: Kept) -> Bool {
   supplies.size == more.size
-    and (every yarn, supply in supplies { supply <= more[yarn] })
+    and (every yarn, supply in supplies { supply.is_within(more[yarn]) })
     and identical(freer.pins, kept.pins)
     and freer.knitted.size <= kept.knitted.size
     and every row, yarn in freer.knitted { kept.knitted[row] == yarn }
@@ -182,9 +203,9 @@ pub spec fn is_easier(supplies: [Size], kept: Kept, more: [Size], freer: Kept) -
 
 pub proof fn easier_still_covers(
   days: [Temperature],
-  supplies: [Size],
+  supplies: [Supply],
   kept: Kept,
-  more: [Size],
+  more: [Supply],
   freer: Kept,
 ) {
   require is_easier(supplies, kept, more, freer) and can_cover(days, supplies, kept: kept)
@@ -200,9 +221,9 @@ pub proof fn easier_still_covers(
 
 proof fn easier_reaches_higher(
   days: [Temperature],
-  supplies: [Size],
+  supplies: [Supply],
   kept: Kept,
-  more: [Size],
+  more: [Supply],
   freer: Kept,
   edge: Size,
 ) {

@@ -1,11 +1,12 @@
 // Finds what's in the way of a scarf, and which pins or knitted rows she could give up to get one.
 import ./bands { can_cover, easier_still_covers, is_easier }
 import ./kept { Kept }
+import ./supply { Supply }
 import ./temperature { Temperature }
 
 pub data Obstacles { yarn: Bool, pins: Bool, knitted_rows: Bool }
 
-pub fn obstacles(days: [Temperature], supplies: [Size], kept: Kept) -> Obstacles {
+pub fn obstacles(days: [Temperature], supplies: [Supply], kept: Kept) -> Obstacles {
   claim result.yarn == not can_cover(days, supplies)
   claim if not can_cover(days, supplies, kept: kept) {
     result.yarn or result.pins or result.knitted_rows
@@ -19,7 +20,12 @@ pub fn obstacles(days: [Temperature], supplies: [Size], kept: Kept) -> Obstacles
 
   // A shortage mustn't hide a clash that no purchase would mend.
   yarn = not can_cover(days, supplies)
-  enough: List<Size> = if yarn { List.filled(supplies.size, days.size) } else { copy supplies }
+  enough: List<Supply> = if yarn {
+    List.filled(supplies.size, Supply(days.size))
+  } else {
+    copy supplies
+  }
+
   if supplies.is_empty() or can_cover(days, enough, kept: kept) {
     return Obstacles { yarn, pins: false, knitted_rows: false }
   }
@@ -42,7 +48,7 @@ pub fn Obstacles.choices(self) -> Str? {
 pub type Unpinning = one(yarn: Size) | all
 
 // Each pin whose removal would do, or failing that, all of them.
-pub fn unpinnings(days: [Temperature], supplies: [Size], kept: Kept) -> List<Unpinning> {
+pub fn unpinnings(days: [Temperature], supplies: [Supply], kept: Kept) -> List<Unpinning> {
   claim every yarn: Size {
     result.has(:one(yarn))
       == (kept.pins.at(yarn) is not none and can_cover(days, supplies, kept: kept.unpinned(yarn)))
@@ -69,7 +75,7 @@ pub fn unpinnings(days: [Temperature], supplies: [Size], kept: Kept) -> List<Unp
 }
 
 // The highest row, short of her last, that she could rip back to. It may be 0.
-pub fn rip_back(days: [Temperature], supplies: [Size], kept: Kept) -> Size? {
+pub fn rip_back(days: [Temperature], supplies: [Supply], kept: Kept) -> Size? {
   claim if result is some(rows) {
     rows < kept.knitted.size and can_cover(days, supplies, kept: kept.ripped_to(rows))
   }
@@ -103,7 +109,7 @@ pub fn rip_back(days: [Temperature], supplies: [Size], kept: Kept) -> Size? {
   highest
 }
 
-proof fn more_rows_fail_too(days: [Temperature], supplies: [Size], kept: Kept, tried: Kept) {
+proof fn more_rows_fail_too(days: [Temperature], supplies: [Supply], kept: Kept, tried: Kept) {
   require is_easier(supplies, kept, supplies, tried) and not can_cover(days, supplies, kept: tried)
   claim every rows in 0..kept.knitted.size {
     if can_cover(days, supplies, kept: kept.ripped_to(rows)) { rows < tried.knitted.size }

@@ -1,10 +1,11 @@
 // Gives each day its row. A row is the number of the yarn that it's knitted in.
 import ./bands { Edge, bands_fit, can_cover, days_between, highest_edges, is_widest, top_edge }
 import ./kept { Kept }
+import ./supply { EndCount, Supply }
 import ./temperature { Temperature }
 
 // These are the brief's rules, which say nothing of bands.
-pub spec fn keeps_the_rules(rows: [Size], days: [Temperature], supplies: [Size]) -> Bool {
+pub spec fn keeps_the_rules(rows: [Size], days: [Temperature], supplies: [Supply]) -> Bool {
   // Every day has exactly one row, in one of the yarns.
   rows.size == days.size
     and (every row in rows { row < supplies.size })
@@ -14,13 +15,20 @@ pub spec fn keeps_the_rules(rows: [Size], days: [Temperature], supplies: [Size])
         if days[a] <= days[b] { rows[a] <= rows[b] }
       }
     })
-    // No yarn has more rows than it can knit.
-    and every yarn in 0..supplies.size { rows_of(rows, yarn) <= supplies[yarn] }
+    // No yarn has more rows than it can knit, once it has fringed its ends.
+    and every yarn in 0..supplies.size {
+      rows_of(rows, yarn) <= supplies[yarn].rows_with(ends_of(rows, yarn))
+    }
 }
 
 pub fn rows_of(rows: [Size], yarn: Size) -> Size { rows.count(row => row == yarn) }
 
-pub fn assign(days: [Temperature], edges: [Edge], supplies: [Size]) -> List<Size> {
+// How many of the scarf's two ends are in this yarn.
+pub fn ends_of(rows: [Size], yarn: Size) -> EndCount {
+  Int(rows.first() == yarn) + Int(rows.last() == yarn)
+}
+
+pub fn assign(days: [Temperature], edges: [Edge], supplies: [Supply]) -> List<Size> {
   proved require bands_fit(edges, days, supplies)
   claim keeps_the_rules(result, days, supplies)
   claim follows_bands(result, days, edges)
@@ -52,7 +60,7 @@ fn band_of(day: Temperature, edges: [Edge]) -> Size {
 }
 
 // The page only says that the yarn is short when no scarf at all could keep the rules.
-pub proof fn refuses_only_the_impossible(rows: [Size], days: [Temperature], supplies: [Size]) {
+pub proof fn refuses_only_the_impossible(rows: [Size], days: [Temperature], supplies: [Supply]) {
   require supplies.size > 0 and keeps_the_rules(rows, days, supplies)
   claim can_cover(days, supplies)
 
@@ -66,7 +74,7 @@ pub proof fn refuses_only_the_impossible(rows: [Size], days: [Temperature], supp
 proof fn stays_below_highest(
   rows: [Size],
   days: [Temperature],
-  supplies: [Size],
+  supplies: [Supply],
   highest: [Edge],
   yarn: Size,
 ) {

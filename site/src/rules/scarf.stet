@@ -1,7 +1,7 @@
 import ./bands { Edge, any_bands_will_do, bands_fit, can_cover }
 import ./kept { Kept }
 import ./pins { Pins }
-import ./rows { assign, follows_bands, rows_of }
+import ./rows { assign, ends_of, follows_bands, rows_of }
 import ./stash { Gauge, Yarn }
 import ./temperature { Temperature }
 import ./wishes { Spread }
@@ -25,9 +25,10 @@ pub type Scarf {
       if @days[a] <= @days[b] { @rows[a] <= @rows[b] }
     }
   }
-  // No yarn is used past its length.
+  // No yarn's rows and fringes take more than its length, or any of what's held back.
   claim every at, yarn in @yarns {
-    @rows.count(row => row == at) * (@gauge.stitches * @gauge.stitch_length) <= yarn.length
+    takes(@rows, @gauge, at) <= yarn.length
+      and takes(@rows, @gauge, at) * 100 <= yarn.length * (100 - @gauge.reserve)
   }
   // Each day is inside the band of its yarn.
   claim @edges.size == @yarns.size + 1 and follows_bands(@rows, @days, @edges)
@@ -39,6 +40,13 @@ pub type Scarf {
   }
   // Each knitted row is in the yarn that she knitted it in.
   claim @kept.knitted.size <= @rows.size and every row, yarn in @kept.knitted { @rows[row] == yarn }
+
+// An end has a strand for every stitch, twice as long as it hangs, in the yarn of its row.
+pub spec fn takes(rows: [Size], gauge: Gauge, yarn: Size) -> Int {
+  rows.count(row => row == yarn) * (gauge.stitches * gauge.stitch_length)
+    + (if rows.first() == yarn { gauge.stitches * 2 * gauge.fringe } else { 0 })
+    + (if rows.last() == yarn { gauge.stitches * 2 * gauge.fringe } else { 0 })
+}
 
 // Returns none if there are no days, or if the yarns can't cover them and keep what's kept.
 pub fn plan(
@@ -55,15 +63,19 @@ pub fn plan(
       and scarf.yarns == yarns
       and scarf.gauge == gauge
       and scarf.kept == kept
-      and every at, yarn in yarns { rows_of(scarf.rows, at) <= gauge.supply(yarn) }
+      and every at, yarn in yarns {
+        rows_of(scarf.rows, at) <= gauge.supply(yarn).rows_with(ends_of(scarf.rows, at))
+      }
   }
 
   claim terminates
 
   if days.is_empty() { return none }
   supplies = gauge.supplies(yarns)
-  edges =
-    try bands.choose(days, supplies, wishes.propose(spread, days, supplies, kept.pins), kept: kept)
+
+  // The wishes leave the fringe out, so that it only moves a band that can't afford it.
+  wished = wishes.propose(spread, days, supplies.map(supply => supply.rows), kept.pins)
+  edges = try bands.choose(days, supplies, wished, kept: kept)
   Scarf { days, yarns, gauge, kept, edges, rows: assign(days, edges, supplies) }
 }
 
@@ -75,13 +87,23 @@ pub fn Scarf.strand_length(self) -> Size {
   @rows.size * @gauge.row_length()
 }
 
-pub fn Scarf.used(self, yarn: Size) -> Size {
+pub fn Scarf.in_rows(self, yarn: Size) -> Size {
   require yarn < @yarns.size
   claim result == @rows.count(row => row == yarn) * (@gauge.stitches * @gauge.stitch_length)
   claim never panics
 
   prove rows_of(@rows, yarn) * @gauge.row_length() <= @yarns[yarn].length
   rows_of(@rows, yarn) * @gauge.row_length()
+}
+
+// What a yarn gives to its rows and to the fringe.
+pub fn Scarf.used(self, yarn: Size) -> Size {
+  require yarn < @yarns.size
+  claim result == takes(@rows, @gauge, yarn)
+  claim if @gauge.fringe == 0 { result == @in_rows(yarn) }
+  claim never panics
+
+  @in_rows(yarn) + ends_of(@rows, yarn) * @gauge.end_length()
 }
 
 pub fn Scarf.left_over(self, yarn: Size) -> Size {

@@ -1,4 +1,6 @@
-import ./fixtures { SmallWorld, meter_a_row, pins_of, some_bands_do, yarns_of }
+import ./fixtures {
+  FringedWorld, SmallWorld, fringed, meter_a_row, pins_of, some_bands_do, yarns_of,
+}
 import ./length { meter }
 
 const week: List<Temperature> = [0, 300, 20, 150, 40, 60, 280]
@@ -34,7 +36,9 @@ test "planning ends without a panic" (
   spread: Spread,
 ) {
   scarf = plan(days, yarns_of(meters.map(it => Int(it))), gauge, spread) else return
-  expect List.filled_by(meters.size, yarn => scarf.used(yarn)).sum() == scarf.strand_length()
+  expect List.filled_by(meters.size, yarn => scarf.in_rows(yarn)).sum() == scarf.strand_length()
+  expect List.filled_by(meters.size, yarn => scarf.used(yarn)).sum()
+    == scarf.strand_length() + 4 * gauge.stitches * gauge.fringe
 }
 
 fn rows_keeping(days: [Temperature], kept: Kept, spread: Spread = :even_steps) -> List<Size>? {
@@ -104,4 +108,62 @@ test "planning ends without a panic, wherever the pins are" (
   yarns = yarns_of(meters.map(it => Int(it)))
   scarf = plan(days, yarns, meter_a_row, spread, kept: Kept { pins }) else return
   expect pins.pinned().all(yarn => pins.at(yarn) == scarf.edges[yarn])
+}
+
+const warming: List<Temperature> = [0, 50, 100, 150, 200, 250, 300]
+
+// Each end takes 2 m.
+fn fringed_rows(days: [Temperature], meters: [Int], reserve: Int = 0) -> List<Size>? {
+  (try plan(days, yarns_of(meters), Gauge { ..fringed(2), reserve }, :even_steps)).rows
+}
+
+test "a band gives up days to pay for its fringe, or gives up the end" {
+  expect fringed_rows(warming, [4, 2, 5]) == [0, 0, 1, 1, 2, 2, 2]
+  expect fringed_rows(warming, [3, 20, 4]) == [0, 1, 1, 1, 1, 2, 2]
+  expect fringed_rows(warming, [2, 20, 2]) == [1, 1, 1, 1, 1, 1, 1]
+  expect fringed_rows(warming, [4, 2, 4]) is none
+}
+
+test "the ends are the first day and the last, and not the coldest and the warmest" {
+  expect fringed_rows([100, 0, 200, 100], [1, 6, 1]) == [1, 0, 2, 1]
+  expect fringed_rows([100, 0, 200, 100], [3, 5, 3]) is none
+}
+
+test "one row has both fringes, and they don't come out of what's held back" {
+  expect fringed_rows([120], [5]) == [0] and fringed_rows([120], [4]) is none
+  expect fringed_rows([120], [10], reserve: 50) == [0]
+  expect fringed_rows([120], [9], reserve: 50) is none
+}
+
+test "with a fringe too, there's a scarf just when the slow model finds bands" (
+  world: FringedWorld,
+  spread: Spread,
+) {
+  (days, meters, gauge) = (world.small.days(), world.meters(), fringed(world.meters_an_end))
+  for kept in [Kept {}, world.small.kept()] {
+    expect (plan(days, yarns_of(meters), gauge, spread, kept: kept) is not none)
+      == some_bands_do(days, meters, kept, meters_an_end: world.meters_an_end)
+  }
+}
+
+test "a fringe that the bands can afford moves none of them" (world: FringedWorld, spread: Spread) {
+  (days, yarns, gauge) =
+    (world.small.days(), yarns_of(world.meters()), fringed(world.meters_an_end))
+  bare = plan(days, yarns, meter_a_row, spread) else return
+  if plan(days, yarns, gauge, spread, kept: Kept { pins: Pins.on_all(bare.edges) }) is not none {
+    expect plan(days, yarns, gauge, spread)?.edges == bare.edges
+  }
+}
+
+test "with a fringe too, knitting what's shown moves no band" (
+  world: FringedWorld,
+  spread: Spread,
+) {
+  (days, yarns, gauge) =
+    (world.small.days(), yarns_of(world.meters()), fringed(world.meters_an_end))
+  shown = plan(days, yarns, gauge, spread) else return
+  for rows in 1..=days.size {
+    kept = Kept { knitted: shown.rows[..rows] }
+    expect plan(days, yarns, gauge, spread, kept: kept)?.edges == shown.edges
+  }
 }

@@ -1,4 +1,4 @@
-import ./fixtures { meter_a_row, pins_of, yarns_of }
+import ./fixtures { fringed, meter_a_row, pins_of, yarns_of }
 import ./length { Units, meter }
 
 // The five warm days have to share a yarn.
@@ -39,4 +39,10 @@ test "a purchase keeps the knitted rows, and a scarf that's begun isn't narrowed
   expect cheapest_top_up(days, yarns_of([9, 3]), meter_a_row, meter, kept: kept)
     == TopUp { yarn: 1, length: 5 * meter }
   expect narrower(days, yarns_of([9, 3]), meter_a_row, kept: kept) is none
+}
+
+test "a purchase pays for the fringe, and a narrower scarf has fewer strands" {
+  expect cheapest_top_up(days, yarns_of([4, 5]), fringed(2), meter)
+    == TopUp { yarn: 1, length: 7 * meter }
+  expect narrower(days, yarns_of([4, 5]), fringed(2)) == 7
 }

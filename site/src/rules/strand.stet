@@ -18,8 +18,8 @@ pub fn length_in(scarf: Scarf, yarn: Size, stitches: Size) -> Size {
   claim result == stitches_in(scarf, yarn, stitches) * scarf.gauge.stitch_length
 
   // It ends at what the yarn's rows use, and is never more.
-  claim result <= scarf.used(yarn)
-  claim if stitches == scarf.stitch_count() { result == scarf.used(yarn) }
+  claim result <= scarf.in_rows(yarn)
+  claim if stitches == scarf.stitch_count() { result == scarf.in_rows(yarn) }
 
   (whole_rows, rest) = (stitches / scarf.gauge.stitches, stitches % scarf.gauge.stitches)
   on_needle = if scarf.rows.get(whole_rows) == yarn { rest } else { 0 }
@@ -74,7 +74,7 @@ pub fn stripes(scarf: Scarf) -> List<Stripe> {
 
   // A yarn's stripes add up to what its rows use.
   claim every yarn in 0..scarf.yarns.size {
-    striped_rows(result, yarn) * scarf.gauge.row_length() == scarf.used(yarn)
+    striped_rows(result, yarn) * scarf.gauge.row_length() == scarf.in_rows(yarn)
   }
 
   // Once they're sorted, each is in its own yarn's stretch of the strand, and none overlaps

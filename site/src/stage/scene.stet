@@ -91,7 +91,7 @@ pub fn Scene.in_scarf(self, yarn: Size) -> Size { length_in(@scarf, yarn, @whole
 
 pub fn Scene.on_road(self, yarn: Size) -> Size {
   if @is_knitting() { return 0 }
-  pulled = @scarf.used(yarn) - @in_scarf(yarn)
+  pulled = @scarf.in_rows(yarn) - @in_scarf(yarn)
   (F64(pulled) * (1.0 - @share_wound())).round().to_int_clamped(low: 0)
 }
 

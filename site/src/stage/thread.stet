@@ -51,7 +51,7 @@ pub fn paint_tags(pen: Pen, scene: Scene) {
     oval(pen, center.moved(-28.0, 0.0), 5.5, 5.5, "{yarn.color}")
     write(
       pen,
-      scene.units.show(scene.scarf.used(at)),
+      scene.units.show(scene.scarf.in_rows(at)),
       center.moved(6.0, 0.5),
       :name,
       max_width: 52.0,
