@@ -102,9 +102,9 @@ h2 { font-size: 1.4rem }
   gap: 0.4rem;
 }
 
-.yarn input, .gauge input { width: 100%; min-width: 0 }
+.yarn input, .gauge input, .fringe input { width: 100%; min-width: 0 }
 .yarn .input input { text-align: end }
-.knitted-rows input { width: 7rem }
+.knitted-rows input, .fringe .input { width: 7rem }
 
 .pins { display: grid; gap: 0.3rem; margin: 0; padding: 0; list-style: none }
 .pins li { display: flex; align-items: center; gap: 0.4rem }

@@ -58,8 +58,8 @@ pub fn row_colors(tab: BrowserTab) -> Text {
   List.filled_by(10, row => stitch_color(tab, row, 4)).join("")
 }
 
-// Blue, Cream and Red have 10 m each, and a row takes a meter.
-pub fn open_three_yarns(readings: Str) -> BrowserTab {
+// Blue, Cream and Red have so many meters each, and a row takes a meter.
+pub fn open_three_yarns(readings: Str, meters: Int = 10) -> BrowserTab {
   tab = open_blank_tab()
   tab.store(
     :local,
@@ -68,16 +68,23 @@ pub fn open_three_yarns(readings: Str) -> BrowserTab {
       {
         "readings": "READINGS",
         "yarns": [
-          {"id": 1, "name": "Blue", "color": "#2040e0", "length": 10000000},
-          {"id": 2, "name": "Cream", "color": "#efe2c4", "length": 10000000},
-          {"id": 3, "name": "Red", "color": "#e02020", "length": 10000000}
+          {"id": 1, "name": "Blue", "color": "#2040e0", "length": METERS000000},
+          {"id": 2, "name": "Cream", "color": "#efe2c4", "length": METERS000000},
+          {"id": 3, "name": "Red", "color": "#e02020", "length": METERS000000}
         ],
         "gauge": {"stitches": 10, "stitch_length": 100000}
       }
-      `.replace("READINGS", readings),
+      `.replace("READINGS", readings).replace("METERS", "{meters}"),
   )
   tab.set_frame_rate(4)
   tab.visit("/")
+  tab
+}
+
+// Its rows are BBCCRRR. Each yarn has 20 m, and each end's fringe takes 2 m.
+pub fn open_fringed_week() -> BrowserTab {
+  tab = open_three_yarns("0, 5, 10, 15, 20, 25, 30", meters: 20)
+  enter(tab, "Fringe", "10")
   tab
 }
 

@@ -12,7 +12,7 @@ import ./rules/length { Units }
 import ./rules/obstacles { Obstacles, obstacles }
 import ./rules/pins { Pins }
 import ./rules/scarf { Scarf, plan }
-import ./rules/stash { Gauge, Reserve, StitchCount, StitchLength, Yarn }
+import ./rules/stash { FringeLength, Gauge, Reserve, StitchCount, StitchLength, Yarn }
 import ./rules/wishes { Spread }
 import ./samples { Climate }
 
@@ -122,6 +122,8 @@ pub fn set_stitch_length(amount: StitchLength) {
 }
 
 pub fn set_reserve(percent: Reserve) { @saved.change(it => it.gauge.reserve = percent) }
+
+pub fn set_fringe(length: FringeLength) { @saved.change(it => it.gauge.fringe = length) }
 
 pub fn set_knitted_rows(count: Int) {
   shown = @planned

@@ -1,7 +1,7 @@
 import widgets/toasts
 import ../project
 import ../rules/length { from_amount, to_amount }
-import ../rules/stash { StitchCount, StitchLength }
+import ../rules/stash { FringeLength, StitchCount, StitchLength }
 
 pub view GaugePanel() {
   live gauge = project.gauge
@@ -47,6 +47,19 @@ pub view GaugePanel() {
       "To measure a stitch, unravel ten from a swatch and divide their length by ten. "
       "What’s held back of each ball is for casting on, binding off and weaving in ends."
     </small>
+    <label class="fringe">
+      "Fringe"
+      <span class="input">
+        <input
+          inputmode="decimal"
+          aria-label="Fringe"
+          value={to_amount(@gauge.fringe, @units.short_size)}
+          on.change={set_fringe(value)}
+        />
+        <span>{@units.short}</span>
+      </span>
+    </label>
+    <small>"How far it hangs at each end, or 0 for none. The bands leave enough yarn for it."</small>
     <label class="knitted-rows">
       "Rows knitted"
       <input inputmode="numeric" value={@knitted} on.change={set_knitted_rows(value)}/>
@@ -72,5 +85,12 @@ fn set_stitch_length(amount: F64) {
   match StitchLength.of(from_amount(amount, project.units.short_size)) {
     some(stitch_length) => project.set_stitch_length(stitch_length)
     none => toasts.show("A stitch can take from 1 mm to 1 m of yarn.", kind: :error)
+  }
+}
+
+fn set_fringe(amount: F64) {
+  match FringeLength.of(from_amount(amount, project.units.short_size)) {
+    some(fringe) => project.set_fringe(fringe)
+    none => toasts.show("A fringe can hang from 0 to 50 cm, or 19.68 in.", kind: :error)
   }
 }

@@ -6,6 +6,8 @@ import fields
 import icons { Icon }
 import extra/data_table { Query }
 import ../readings/year { Year }
+import ../rules/fringe { fringes }
+import ../rules/length { Units, to_amount }
 import ../rules/scarf { Scarf }
 import ./swatch { Swatch }
 
@@ -38,7 +40,7 @@ fn download(lines: [PatternLine], is_begun: Bool) {
   Files.download(File(["\u{feff}{sheet.take_text()}"], "year-in-yarn.csv"))
 }
 
-pub view PatternPanel(scarf: Scarf, year: Year) {
+pub view PatternPanel(scarf: Scarf, year: Year, units: Units) {
   var query = Query { page_size: 10 }
   live lines = pattern_lines(scarf, year)
   live knitted = scarf.kept.knitted.size
@@ -81,5 +83,12 @@ pub view PatternPanel(scarf: Scarf, year: Year) {
       }
     </data_table.Table>
     <data_table.Footer table={@table}/>
+    for fringe in fringes(scarf) {
+      <p class="cut">
+        "For the {fringe.end.name} row’s fringe, cut {fringe.strands} strands of "
+        "{to_amount(fringe.cut_length, units.short_size)} {units.short} "
+        "from {scarf.yarns[fringe.yarn].label()}."
+      </p>
+    }
   </section>
 }

@@ -24,7 +24,7 @@ pub view PlanPanel() {
 }
 
 view Bands(scarf: Scarf) {
-  live used = project.units.show(scarf.strand_length())
+  live used = project.units.show(scarf.total_used())
   live owned = project.units.show(scarf.yarns.sum(yarn => yarn.length))
 
   <header>

@@ -106,6 +106,12 @@ pub fn Scarf.used(self, yarn: Size) -> Size {
   @in_rows(yarn) + ends_of(@rows, yarn) * @gauge.end_length()
 }
 
+pub fn Scarf.total_used(self) -> Size {
+  claim result == @strand_length() + 2 * (@gauge.stitches * 2 * @gauge.fringe)
+
+  @strand_length() + 2 * @gauge.end_length()
+}
+
 pub fn Scarf.left_over(self, yarn: Size) -> Size {
   claim result + @used(yarn) == @yarns[yarn].length
 

@@ -37,8 +37,7 @@ test "planning ends without a panic" (
 ) {
   scarf = plan(days, yarns_of(meters.map(it => Int(it))), gauge, spread) else return
   expect List.filled_by(meters.size, yarn => scarf.in_rows(yarn)).sum() == scarf.strand_length()
-  expect List.filled_by(meters.size, yarn => scarf.used(yarn)).sum()
-    == scarf.strand_length() + 4 * gauge.stitches * gauge.fringe
+  expect List.filled_by(meters.size, yarn => scarf.used(yarn)).sum() == scarf.total_used()
 }
 
 fn rows_keeping(days: [Temperature], kept: Kept, spread: Spread = :even_steps) -> List<Size>? {
