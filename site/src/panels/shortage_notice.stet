@@ -1,12 +1,14 @@
 import ../project
+import ../rules/bands { can_cover }
 import ../rules/obstacles { Obstacles, rip_back, unpinnings }
 import ../rules/shortage { cheapest_top_up, narrower }
-import ../rules/stash { Yarn }
+import ../rules/stash { Gauge, Yarn }
 import ./gauge_panel { set_knitted_rows, set_stitches }
 
 pub view ShortageNotice(obstacles: Obstacles) {
   live days = project.calendar.days.size
   live knitted = project.kept.knitted.size
+  live covers_rows = can_cover(project.calendar.days, Gauge { ..project.gauge, fringe: 0 }.supplies(project.yarns))
 
   if not obstacles.yarn and obstacles.choices() is some(choices) {
     <h2>"Your {choices} are in the way"</h2>
@@ -15,7 +17,11 @@ pub view ShortageNotice(obstacles: Obstacles) {
   }
   if obstacles.yarn {
     <p class="alert warning" role="alert">
-      {explain(project.supplies.sum(supply => supply.rows), @days)}
+      if @covers_rows {
+        "It’s enough for the rows, but not for the fringe as well."
+      } else {
+        {explain(project.supplies.sum(supply => supply.rows), @days)}
+      }
     </p>
   }
   if obstacles.choices() is some(choices) {
@@ -28,6 +34,12 @@ pub view ShortageNotice(obstacles: Obstacles) {
       if @knitted > @days {
         " You’ve knitted {@knitted} rows, and the readings have only {@days.with_noun("day", "days")}."
       }
+    </p>
+  }
+  if project.gauge.fringe > 0 {
+    <p>
+      "The fringe takes {project.units.show(project.gauge.end_length())} at each end, "
+      "in the yarn of the row that it hangs from."
     </p>
   }
   <Remedies/>
