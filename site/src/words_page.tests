@@ -1,6 +1,6 @@
 // Reads back the words that are painted on the canvas.
-import test_tabs { BrowserTab, css }
-import ./helpers { enter, finished_scarf }
+import test_tabs { BrowserTab, css, wait }
+import ./helpers { enter, finished_scarf, open_fringed_week }
 import ./stage/geometry { Point }
 import ./stage/layout { tall, wide }
 import ./stage/strokes { Pen, Words }
@@ -153,4 +153,22 @@ test "the lifeline's tag counts the knitted rows, even once the scarf is unravel
   expect near(words_at(tab, 900), tag) == ""
   expect near(painted_by(() => enter(tab, "Rows knitted", "5")), tag) == "5 rows knitted"
   expect near(words_at(tab, 4000), tag) == "5 rows knitted"
+}
+
+test "the fringe is out of the balls only while the scarf is finished, and is never on the road" {
+  tab = open_fringed_week()
+  tab.resize(1280, 1600)
+  wait(1s)
+  expect under_balls(words_at(tab, 999))
+    == ["Blue: 18.0 m left", "Cream: 18.0 m left", "Red: 17.1 m left"]
+  expect under_balls(words_at(tab, 1000))
+    == ["Blue: 16.0 m left", "Cream: 18.0 m left", "Red: 15.0 m left"]
+  expect under_balls(words_at(tab, 1001))
+    == ["Blue: 0.0 m pulled", "Cream: 0.0 m pulled", "Red: 0.1 m pulled"]
+  words = words_at(tab, 3000)
+  expect [1.0, 3.0, 5.5].map(meters => near(words, above_road(meters / 7.0)))
+    == ["2.0 m", "2.0 m", "3.0 m"]
+  expect near(words, wide.hoop) == "7.0 m"
+  expect under_balls(words_at(tab, 4000))
+    == ["Blue: 20.0 m ball", "Cream: 20.0 m ball", "Red: 20.0 m ball"]
 }

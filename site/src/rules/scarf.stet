@@ -96,14 +96,15 @@ pub fn Scarf.in_rows(self, yarn: Size) -> Size {
   rows_of(@rows, yarn) * @gauge.row_length()
 }
 
-// What a yarn gives to its rows and to the fringe.
+pub fn Scarf.in_fringe(self, yarn: Size) -> Size { ends_of(@rows, yarn) * @gauge.end_length() }
+
 pub fn Scarf.used(self, yarn: Size) -> Size {
   require yarn < @yarns.size
   claim result == takes(@rows, @gauge, yarn)
   claim if @gauge.fringe == 0 { result == @in_rows(yarn) }
   claim never panics
 
-  @in_rows(yarn) + ends_of(@rows, yarn) * @gauge.end_length()
+  @in_rows(yarn) + @in_fringe(yarn)
 }
 
 pub fn Scarf.total_used(self) -> Size {

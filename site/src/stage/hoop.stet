@@ -9,6 +9,7 @@ import ./geometry { Point }
 import ./layout { Layout, row_height }
 import ./scene { Scene }
 import ./strokes { Pen, line, oval, paper, placed, shadow, stroke, stroke_yarn, tint, write }
+import ./tassels { paint_tassels, tied_at }
 import ./timeline { unraveled }
 
 // The hoop's radius, in stitches.
@@ -68,6 +69,11 @@ fn paint_magnified(pen: Pen, scene: Scene) {
     pen.clip()
     focus = scene.focus()
     pen.translate(-focus.across, focus.along * row_height)
+    for fringe in scene.tied_fringes() {
+      corner = Point(0.0, -tied_at(scene.scarf, fringe) * row_height)
+      placed(pen, corner, 0.0, 1.0, () => paint_tassels(pen, scene.scarf, scene.drape(), fringe))
+    }
+
     paint_close_up(pen, scene)
     paint_working_yarn(pen, scene)
   })

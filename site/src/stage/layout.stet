@@ -1,5 +1,6 @@
 // Where things are in the picture. These units are scaled to fit the canvas.
 import ../rules/scarf { Scarf }
+import ../rules/stash { longest_fringe }
 import ./geometry { Point }
 import ./road { Road }
 
@@ -10,6 +11,8 @@ pub data Layout {
   height: F64,
   horizon: F64,
   scarf: Area,
+  // How far the longest fringe is drawn from the scarf.
+  fringe_room: F64,
   hoop: Point,
   hoop_radius: F64,
   hoop_label: Point,
@@ -23,6 +26,7 @@ pub const wide = Layout {
   height: 620.0,
   horizon: 240.0,
   scarf: Area { left: 44.0, top: 48.0, width: 1080.0, height: 140.0 },
+  fringe_room: 120.0,
   hoop: Point(160.0, 392.0),
   hoop_radius: 124.0,
   hoop_label: Point(160.0, 562.0),
@@ -36,6 +40,7 @@ pub const tall = Layout {
   height: 788.0,
   horizon: 250.0,
   scarf: Area { left: 16.0, top: 34.0, width: 396.0, height: 66.0 },
+  fringe_room: 56.0,
   hoop: Point(108.0, 214.0),
   hoop_radius: 80.0,
   hoop_label: Point(300.0, 160.0),
@@ -49,12 +54,20 @@ pub const row_height = 0.74
 
 // The scarf floats across the sky with its first row on the left. A place on it is measured in
 // rows along and stitches across.
-pub data Drape { area: Area, stitch_size: F64, stitches: F64 }
+pub data Drape { area: Area, stitch_size: F64, stitches: F64, fringe_reach: F64 }
+
+const fringe_margin = 10.0
 
 pub fn Layout.drape(self, scarf: Scarf) -> Drape {
   stitches = F64(scarf.gauge.stitches)
-  to_fit_length = @scarf.width / (F64(scarf.rows.size) * row_height)
-  Drape { area: @scarf, stitch_size: min(to_fit_length, @scarf.height / stitches), stitches }
+
+  // The fringe isn't to scale, since a short one has to show and a long one has to fit.
+  fringe_reach = @fringe_room * (F64(scarf.gauge.fringe) / F64(longest_fringe)).sqrt()
+  left = max(@scarf.left, fringe_reach + fringe_margin)
+  right = min(@scarf.left + @scarf.width, @width - fringe_reach - fringe_margin)
+  area = Area { ..@scarf, left, width: right - left }
+  to_fit_length = area.width / (F64(scarf.rows.size) * row_height)
+  Drape { area, stitch_size: min(to_fit_length, area.height / stitches), stitches, fringe_reach }
 }
 
 pub fn Drape.level(self) -> F64 { @area.top + @area.height / 2.0 }

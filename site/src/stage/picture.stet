@@ -10,10 +10,12 @@ import ./hoop { paint_empty_hoop, paint_hoop }
 import ./layout { Layout }
 import ./scene { Scene }
 import ./strokes { Pen, copy_layer, placed, stroke_yarn }
+import ./tassels { paint_fringe }
 import ./thread { paint_slack, paint_strand, paint_tags, paint_winding }
 
 // `fabric` is a picture of the finished scarf, which is too slow to paint for every frame.
 pub fn paint_scene(pen: Pen, scene: Scene, fabric: HTMLCanvasElement) {
+  for fringe in scene.tied_fringes() { paint_fringe(pen, scene.scarf, scene.drape(), fringe) }
   paint_scarf_so_far(pen, scene, fabric)
   paint_hoop(pen, scene)
   knitted = scene.scarf.kept.knitted.size

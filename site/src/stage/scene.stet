@@ -1,5 +1,6 @@
 // One moment of the show, and where everything is in it.
 import ../readings/year { Year }
+import ../rules/fringe { Fringe, fringes }
 import ../rules/length { Units }
 import ../rules/scarf { Scarf }
 import ../rules/strand { Stripe, length_in, rows_colder_than }
@@ -53,6 +54,13 @@ fn Scene.whole_stitches(self) -> Size { @knitted().floor().to_int_clamped(low: 0
 
 pub fn Scene.is_knitting(self) -> Bool { @position < finished }
 
+// The fringe is tied on after the last stitch, and is off again before one is pulled.
+fn Scene.is_fringed(self) -> Bool { @position == finished }
+
+pub fn Scene.tied_fringes(self) -> List<Fringe> {
+  if @is_fringed() { fringes(@scarf) } else { [] }
+}
+
 pub fn Scene.has_loose_end(self) -> Bool { finished <= @position <= unraveled }
 
 pub fn Scene.drape(self) -> Drape { @layout.drape(@scarf) }
@@ -96,7 +104,8 @@ pub fn Scene.on_road(self, yarn: Size) -> Size {
 }
 
 pub fn Scene.in_ball(self, yarn: Size) -> Size {
-  @scarf.yarns[yarn].length - @in_scarf(yarn) - @on_road(yarn)
+  tied_on = if @is_fringed() { @scarf.in_fringe(yarn) } else { 0 }
+  @scarf.yarns[yarn].length - @in_scarf(yarn) - @on_road(yarn) - tied_on
 }
 
 // Where a stripe starts and ends, as shares of the road. What's still in the scarf is below zero.

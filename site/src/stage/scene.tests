@@ -2,7 +2,7 @@ import ../rules/fixtures { yarns_of }
 import ../rules/scarf { plan }
 import ../rules/stash { Gauge }
 import ../rules/temperature { Temperature }
-import ./layout { wide }
+import ./layout { tall, wide }
 
 type Days = List<Temperature> where 1 <= it.size <= 366
 
@@ -32,10 +32,12 @@ fn expect_lengths_at(scarf: Scarf, stitch: Int) {
   share = F64(stitch) / F64(all)
   (knitting, unraveling) = (scene_at(scarf, share), scene_at(scarf, unraveled - share))
   for at, yarn in scarf.yarns {
+    ends = [scarf.rows[0], scarf.rows[scarf.days.size - 1]].count(row => row == at)
+    fringe = if stitch == all { ends * scarf.gauge.stitches * 2 * scarf.gauge.fringe } else { 0 }
     expect knitting.in_scarf(at) == kept[at] and knitting.on_road(at) == 0
-    expect knitting.in_ball(at) == yarn.length - kept[at]
+    expect knitting.in_ball(at) == yarn.length - kept[at] - fringe
     expect unraveling.in_scarf(at) == kept[at] and unraveling.on_road(at) == pulled[at]
-    expect unraveling.in_ball(at) == yarn.length - kept[at] - pulled[at]
+    expect unraveling.in_ball(at) == yarn.length - kept[at] - pulled[at] - fringe
   }
 }
 
@@ -46,6 +48,7 @@ test "at any stitch, each yarn is in its ball, in the scarf or on the road" (
 ) {
   scarf = scarf_of(days, gauge) else return
   expect_lengths_at(scarf, Int(stitch) % (scarf.stitch_count() + 1))
+  expect_lengths_at(scarf, scarf.stitch_count())
 }
 
 test "the largest scarf loses no stitch to rounding" {
@@ -71,4 +74,22 @@ test "winding only moves yarn from the road to its ball, until that's whole agai
   }
 
   expect on_road == [0, 0, 0, 0]
+}
+
+test "both fringes are inside the picture, and with none the scarf has all its room" (
+  days: Days,
+  gauge: Gauge,
+) {
+  for fringe in [0, gauge.fringe, 500_000] {
+    scarf = scarf_of(days, Gauge { ..gauge, fringe }) else continue
+    for layout in [wide, tall] {
+      drape = layout.drape(scarf)
+
+      // A strand's round tip sticks out by half its width, and its knot by most of a stitch.
+      reach = max(drape.fringe_reach + 0.18 * drape.stitch_size, 0.72 * drape.stitch_size)
+      expect drape.point(0.0, 0.0).x - reach > 0.0
+      expect drape.point(F64(days.size), 0.0).x + reach < layout.width
+      if fringe == 0 { expect drape.area == layout.scarf }
+    }
+  }
 }
