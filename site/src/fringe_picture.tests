@@ -73,3 +73,18 @@ test "on a phone, both fringes are whole" {
   // The scarf runs from 29.5 to 58.3 pixels, and each fringe reaches 21 beyond that.
   expect [5.0, 14.0, 74.0, 84.0].map(x => yarns_down(tab, x, 45.0, 20)) == ["", "B", "R", ""]
 }
+
+// The label is about 105 pixels wide, around 253, and its lines are at 135 and 155.
+test "on a phone, no yarn crosses the hoop's label, as a short scarf is knitted or pulled" {
+  set_time_limit(120s)
+  tab = open_fringed_week()
+  tab.resize(390, 1600)
+  enter(tab, "Fringe", each("10", "0"))
+  for progress in ["900", "1000", "1200"] {
+    tab.type("Progress", progress)
+    expect [205.0, 253.0, 300.0].all(x => yarns_down(tab, x, 124.0, 40) == "")
+
+    // It passes to the right instead.
+    expect yarn_at(tab, 360.0, 135.0) == "R"
+  }
+}

@@ -10,6 +10,13 @@ pub fn Point.toward(self, other: Point, share: F64) -> Point {
   Point(mix(@x, other.x, share), mix(@y, other.y, share))
 }
 
+// A cubic Bézier curve, which leaves toward `lead` and arrives from `trail`.
+pub data Curve { from: Point, lead: Point, trail: Point, to: Point }
+
+pub fn Curve.new(from: Point, lead: Point, trail: Point, to: Point) -> Curve {
+  Curve { from, lead, trail, to }
+}
+
 pub fn mix(from: F64, to: F64, share: F64) -> F64 { from + (to - from) * share }
 
 // How far a value has gone from `start` to `end`, from 0 to 1, with a gentle start and stop.

@@ -15,12 +15,15 @@ import ./timeline { unraveled }
 // The hoop's radius, in stitches.
 const reach = 6.0
 
+// On a phone, yarn passes just beyond this.
+pub const widest_title = 236.0
+
 pub fn paint_hoop(pen: Pen, scene: Scene) {
   layout = scene.layout
   paint_empty_hoop(pen, layout)
   if scene.position < unraveled { paint_magnified(pen, scene) } else { paint_wheel(pen, scene) }
   (title, detail) = hoop_label(scene)
-  write(pen, title, layout.hoop_label, :title)
+  write(pen, title, layout.hoop_label, :title, max_width: widest_title)
   write(
     pen,
     detail,

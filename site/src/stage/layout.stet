@@ -16,6 +16,8 @@ pub data Layout {
   hoop: Point,
   hoop_radius: F64,
   hoop_label: Point,
+  // Where the label is between the scarf and the road, yarn goes round it by this point.
+  label_corner: Point? = none,
   road: Road,
   shelf: Area,
   shelf_tiers: Int,
@@ -44,6 +46,7 @@ pub const tall = Layout {
   hoop: Point(108.0, 214.0),
   hoop_radius: 80.0,
   hoop_label: Point(300.0, 160.0),
+  label_corner: Point(428.0, 150.0),
   road: Road { area: Area { left: 30.0, top: 352.0, width: 380.0, height: 210.0 }, lanes: 4 },
   shelf: Area { left: 8.0, top: 600.0, width: 424.0, height: 186.0 },
   shelf_tiers: 2,

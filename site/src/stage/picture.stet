@@ -8,8 +8,9 @@ import ./captions { tally }
 import ./fabric { paint_lifeline, paint_needles, paint_row }
 import ./hoop { paint_empty_hoop, paint_hoop }
 import ./layout { Layout }
+import ./routes { feed_route }
 import ./scene { Scene }
-import ./strokes { Pen, copy_layer, placed, stroke_yarn }
+import ./strokes { Pen, copy_layer, follow_route, placed, stroke_yarn }
 import ./tassels { paint_fringe }
 import ./thread { paint_slack, paint_strand, paint_tags, paint_winding }
 
@@ -65,9 +66,7 @@ fn paint_scarf_so_far(pen: Pen, scene: Scene, fabric: HTMLCanvasElement) {
 fn paint_knitter(pen: Pen, scene: Scene) {
   (needle, tip) = (scene.needle(), scene.working_point())
   ball = scene.layout.cubby(scene.scarf.rows[needle.row], scene.scarf.yarns.size).foot
-  pen.begin_path()
-  pen.move_to(ball.x, ball.y - 6.0)
-  pen.bezier_curve_to(ball.x, ball.y - 190.0, tip.x + 110.0, tip.y + 110.0, tip.x, tip.y)
+  follow_route(pen, feed_route(scene.layout, tip, ball))
   stroke_yarn(pen, 2.6, scene.scarf.yarn_of(needle.row).color)
   middle = scene.drape().point(F64(needle.row) + 1.0, F64(needle.stitches) / 2.0)
   placed(

@@ -2,7 +2,7 @@
 import browser
 import colors { Color }
 import math { tau }
-import ./geometry { Point }
+import ./geometry { Curve, Point }
 
 pub type Pen = CanvasRenderingContext2D
 
@@ -53,6 +53,15 @@ pub fn line(pen: Pen, points: [Point], width: F64, color: Str) {
   pen.begin_path()
   for point in points { pen.line_to(point.x, point.y) }
   stroke(pen, width, color)
+}
+
+// Begins a path along curves that lie end to end.
+pub fn follow_route(pen: Pen, route: [Curve]) {
+  pen.begin_path()
+  for Curve { from, lead, trail, to } in route {
+    pen.line_to(from.x, from.y)
+    pen.bezier_curve_to(lead.x, lead.y, trail.x, trail.y, to.x, to.y)
+  }
 }
 
 pub fn running_stitch(pen: Pen, points: [Point]) {

@@ -4,8 +4,9 @@ import colors { Color }
 import ../rules/strand { stripes }
 import ./geometry { Point, eased, mix }
 import ./road { Road }
+import ./routes { slack_route }
 import ./scene { Scene, strand_aside }
-import ./strokes { Pen, ink, line, oval, paper, stroke, stroke_yarn, tint, write }
+import ./strokes { Pen, follow_route, ink, line, oval, paper, stroke, stroke_yarn, tint, write }
 import ./timeline { sorted }
 
 const thickness = 6.0
@@ -82,16 +83,6 @@ fn paint_stretch(pen: Pen, road: Road, color: Color, from: F64, to: F64) {
 // The slack between the scarf and the start of the road, which isn't to scale.
 pub fn paint_slack(pen: Pen, scene: Scene) {
   (from, to) = (scene.working_point(), scene.layout.road.point(0.0, aside: strand_aside))
-  pen.begin_path()
-  pen.move_to(from.x, from.y)
-  pen.bezier_curve_to(
-    mix(from.x, to.x, 0.5) + 20.0,
-    mix(from.y, to.y, 0.2),
-    to.x + 44.0,
-    mix(from.y, to.y, 0.35),
-    to.x + 44.0,
-    to.y - 34.0,
-  )
-  pen.quadratic_curve_to(to.x + 44.0, to.y, to.x, to.y)
+  follow_route(pen, slack_route(scene.layout, from, to))
   stroke_yarn(pen, 4.0, scene.scarf.yarn_of(scene.needle().row).color)
 }
