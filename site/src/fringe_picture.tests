@@ -70,8 +70,8 @@ test "on a phone, both fringes are whole" {
   tab.resize(390, 1600)
   wait(1s)
 
-  // The scarf runs from 29.5 to 58.3 pixels, and each fringe reaches 21 beyond that.
-  expect [5.0, 14.0, 74.0, 84.0].map(x => yarns_down(tab, x, 45.0, 20)) == ["", "B", "R", ""]
+  // The scarf runs from 26.5 to 55.3 pixels, and each fringe reaches 18 beyond that.
+  expect [5.0, 14.0, 69.0, 79.0].map(x => yarns_down(tab, x, 45.0, 20)) == ["", "B", "R", ""]
 }
 
 // The label is about 105 pixels wide, around 253, and its lines are at 135 and 155.

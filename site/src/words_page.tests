@@ -172,3 +172,12 @@ test "the fringe is out of the balls only while the scarf is finished, and is ne
   expect under_balls(words_at(tab, 4000))
     == ["Blue: 20.0 m ball", "Cream: 20.0 m ball", "Red: 20.0 m ball"]
 }
+
+test "on a phone, the longest fringe leaves room to name every month" {
+  tab = open_fringed_week()
+  tab.resize(390, 1600)
+  enter(tab, "Yarn per stitch", "0.1")
+  enter(tab, "Fringe", "50")
+  words = painted_by(() => tab.click("Seaside"))
+  expect words.count(word => word.text.size == 3 and 0.0 < word.center.y < 50.0) == 12
+}

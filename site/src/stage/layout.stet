@@ -42,7 +42,7 @@ pub const tall = Layout {
   height: 788.0,
   horizon: 250.0,
   scarf: Area { left: 16.0, top: 34.0, width: 396.0, height: 66.0 },
-  fringe_room: 56.0,
+  fringe_room: 48.0,
   hoop: Point(108.0, 214.0),
   hoop_radius: 80.0,
   hoop_label: Point(300.0, 160.0),
