@@ -30,7 +30,9 @@ view Page() {
       <div>
         <PlanPanel/>
         <PinPanel/>
-        if project.planned is some(scarf) { <PatternPanel scarf={scarf} year={project.calendar} units={project.units}/> }
+        if project.planned is some(scarf) {
+          <PatternPanel scarf={scarf} year={project.calendar} units={project.units}/>
+        }
       </div>
     </div>
     <toasts.ToastList/>

@@ -74,7 +74,9 @@ pub fn open_three_yarns(readings: Str, meters: Int = 10) -> BrowserTab {
         ],
         "gauge": {"stitches": 10, "stitch_length": 100000}
       }
-      `.replace("READINGS", readings).replace("METERS", "{meters}"),
+      `
+      .replace("READINGS", readings)
+      .replace("METERS", "{meters}"),
   )
   tab.set_frame_rate(4)
   tab.visit("/")

@@ -59,7 +59,9 @@ pub view GaugePanel() {
         <span>{@units.short}</span>
       </span>
     </label>
-    <small>"How far it hangs at each end, or 0 for none. The bands leave enough yarn for it."</small>
+    <small>
+      "How far it hangs at each end, or 0 for none. The bands leave enough yarn for it."
+    </small>
     <label class="knitted-rows">
       "Rows knitted"
       <input inputmode="numeric" value={@knitted} on.change={set_knitted_rows(value)}/>

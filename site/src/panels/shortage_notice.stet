@@ -8,7 +8,8 @@ import ./gauge_panel { set_knitted_rows, set_stitches }
 pub view ShortageNotice(obstacles: Obstacles) {
   live days = project.calendar.days.size
   live knitted = project.kept.knitted.size
-  live covers_rows = can_cover(project.calendar.days, Gauge { ..project.gauge, fringe: 0 }.supplies(project.yarns))
+  live covers_rows =
+    can_cover(project.calendar.days, Gauge { ..project.gauge, fringe: 0 }.supplies(project.yarns))
 
   if not obstacles.yarn and obstacles.choices() is some(choices) {
     <h2>"Your {choices} are in the way"</h2>

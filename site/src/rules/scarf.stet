@@ -90,6 +90,7 @@ pub fn Scarf.strand_length(self) -> Size {
 pub fn Scarf.in_rows(self, yarn: Size) -> Size {
   require yarn < @yarns.size
   claim result == @rows.count(row => row == yarn) * (@gauge.stitches * @gauge.stitch_length)
+  claim result <= @yarns[yarn].length
   claim never panics
 
   prove rows_of(@rows, yarn) * @gauge.row_length() <= @yarns[yarn].length
@@ -120,6 +121,29 @@ pub fn Scarf.left_over(self, yarn: Size) -> Size {
 }
 
 pub fn Scarf.yarn_of(self, row: Size) -> read Yarn { @yarns[@rows[row]] }
+
+// The total is the sum of what each yarn uses.
+pub proof fn uses_add_up(scarf: Scarf, uses: [Size]) {
+  require uses.size == scarf.yarns.size
+    and every yarn, length in uses { length == scarf.used(yarn) }
+  claim if scarf.total_used() returns total { uses.sum() == total }
+
+  colder_uses_add_up(scarf.rows, scarf.gauge, uses)
+}
+
+proof fn colder_uses_add_up(rows: [Size], gauge: Gauge, uses: [Size]) {
+  require rows.size > 0 and every yarn, length in uses { length == takes(rows, gauge, yarn) }
+  claim uses.sum()
+    == rows.count(row => row < uses.size) * (gauge.stitches * gauge.stitch_length)
+      + (if rows[0] < uses.size { gauge.stitches * 2 * gauge.fringe } else { 0 })
+      + (if rows[rows.size - 1] < uses.size { gauge.stitches * 2 * gauge.fringe } else { 0 })
+
+  if uses.size > 0 {
+    colder_uses_add_up(rows, gauge, uses[..uses.size - 1])
+    prove rows.count(row => row < uses.size)
+      == rows.count(row => row < uses.size - 1) + rows.count(row => row == uses.size - 1)
+  }
+}
 
 // Pinning every band where it stands leaves a scarf, with the same rows.
 pub proof fn pinning_all_changes_no_row(shown: Scarf, spread: Spread) {

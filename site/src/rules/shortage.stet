@@ -1,7 +1,9 @@
 // Finds what would mend a year that the yarn can't cover.
 import ./bands { can_cover, easier_still_covers }
 import ./kept { Kept }
-import ./stash { Gauge, StitchCount, Yarn, YarnLength, fewest_stitches, longest_yarn }
+import ./stash {
+  Gauge, StitchCount, Yarn, YarnLength, fewest_stitches, longer_supplies_more, longest_yarn,
+}
 import ./temperature { Temperature }
 
 // A new length for the yarn at this position.
@@ -184,6 +186,13 @@ proof fn less_falls_short_too(
     }
   } by {
     if other.length <= tried.length {
+      prove every at in 0..yarns.size {
+        gauge.supply(other.applied_to(yarns)[at])
+          .is_within(gauge.supply(tried.applied_to(yarns)[at]))
+      } by {
+        longer_supplies_more(gauge, other.applied_to(yarns)[at], tried.applied_to(yarns)[at])
+      }
+
       easier_still_covers(
         days,
         gauge.supplies(other.applied_to(yarns)),

@@ -57,6 +57,11 @@ pub fn Gauge.supply(self, yarn: Yarn) -> Supply {
   }
 }
 
+pub proof fn longer_supplies_more(gauge: Gauge, yarn: Yarn, longer: Yarn) {
+  require yarn.length <= longer.length
+  claim gauge.supply(yarn).is_within(gauge.supply(longer))
+}
+
 pub fn Gauge.supplies(self, yarns: [Yarn]) -> List<Supply> {
   claim result.size == yarns.size and every at, yarn in yarns { result[at] == @supply(yarn) }
 

@@ -20,12 +20,14 @@ pub fn length_in(scarf: Scarf, yarn: Size, stitches: Size) -> Size {
   // It ends at what the yarn's rows use, and is never more.
   claim result <= scarf.in_rows(yarn)
   claim if stitches == scarf.stitch_count() { result == scarf.in_rows(yarn) }
+  claim never panics
 
   (whole_rows, rest) = (stitches / scarf.gauge.stitches, stitches % scarf.gauge.stitches)
   on_needle = if scarf.rows.get(whole_rows) == yarn { rest } else { 0 }
   proof counts_by_rows(scarf, yarn, whole_rows, rest)
   prove rows_of(scarf.rows[..whole_rows], yarn) + Int(scarf.rows.get(whole_rows) == yarn)
     <= rows_of(scarf.rows, yarn)
+  prove stitches_in(scarf, yarn, stitches) * scarf.gauge.stitch_length <= scarf.in_rows(yarn)
   (rows_of(scarf.rows[..whole_rows], yarn) * scarf.gauge.stitches + on_needle)
     * scarf.gauge.stitch_length
 }
