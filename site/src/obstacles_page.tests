@@ -126,4 +126,11 @@ test "the largest project gets its offers" {
   expect offers(tab) == ["Add 12.0 m of Yarn 16"]
   tab.click("Add 12.0 m of Yarn 16")
   expect tab.texts(css(".pattern tbody tr > :first-child")).last() == "366"
+
+  // The longest fringe takes 200 m at each end, and the page looks for just one purchase.
+  enter(tab, "Fringe", "50")
+  expect initials(tab) == "" and offers(tab).is_empty()
+  enter(tab, "Length of Yarn 1", "246")
+  tab.click("Add 200.0 m of Yarn 16")
+  expect tab.is_visible("Your yarn covers 366 days, using 1,132.0 m of 1,132.0 m.")
 }
