@@ -4,12 +4,13 @@ Preview a temperature scarf in the yarn you already own, and then pull the loose
 
 1. Paste a year of readings, or open a CSV. A line can be `2026-01-31, 3.5`, `Jan 31 38f` or just
    `3.5`. If it isn't clear which column has the temperatures, the page asks.
-2. List your yarns from cold to warm, with their lengths, and say how much yarn a stitch takes.
+2. List your yarns from cold to warm, with their lengths. Say how much yarn a stitch takes, and how
+   far any fringe hangs.
 3. The page chooses bands that your yarn can cover, and knits them. Point at the scarf to see a
    day close up. If nothing fits, the page says why, and offers what would do.
 4. Drag the loose end down the tape-measure road, or press it. The strand is measured, sorted by
    color, and wound back into its balls.
-5. Download the pattern, row by row.
+5. Download the pattern, row by row. The page says what to cut for the fringe.
 6. To knit as the year comes in, choose bands on last year's weather and pin them. Then paste this
    year's, and enter how many rows you've knitted. Those keep their yarns.
 
@@ -36,14 +37,17 @@ experimental, and it has only been tried in Chromium.
 - A pin's °C or °F is dropped, and nothing converts pins when the readings change scale. A band
   that starts above every temperature is pinned as it stands at 150.1°, which can't be typed.
 - The bands only budget for the days that are listed, so pins don't hold yarn back for later ones.
+  Likewise the last fringe is budgeted in the yarn of the last day so far.
+- If a fringe leaves both ends' yarns short, there may be no offer at all. A fringe of 50 cm shows
+  as 19.69 in, but 19.68 is the most that can be typed.
 - Two untitled pastes under the same heading, such as `My weather`, share a first line and so a pick.
 - A browser that's killed may lose a minute of changes. Of several dropped files, the last is kept.
 - A date with no year can't step back, and either all lines have dates or none does.
 
 ## The rules
 
-Each listed rule is **proved**, for any days, yarns and gauge, and the words under a list say where
-its proofs stop. Unless it says otherwise, a proof is about calls that don't panic.
+Each listed rule is **proved**, for any days, yarns, gauge and fringe, and the words under a list
+say where its proofs stop. Unless it says otherwise, a proof is about calls that don't panic.
 
 ### The scarf
 
@@ -52,7 +56,7 @@ pins and knitted rows.
 
 - Every day that was read gets exactly one row, in the yarn whose band its temperature is in.
 - A warmer day never gets a colder color, and days of the same temperature get the same color.
-- No yarn's rows take more than its length. Nor does planning use the part that's held back.
+- No yarn's rows and fringes together take more than its length, or any of what's held back.
 - Each pinned band starts at its pin, and each knitted row is in the yarn that she knitted it in.
 - Days are refused only if no bands could keep all of those rules. With no pins and nothing knitted,
   that's only if no choice of rows could.
@@ -60,7 +64,19 @@ pins and knitted rows.
 - Planning always ends.
 
 That it ends without a panic, how even the bands are, and that marking rows moves no band, is only
-tested.
+tested. So is that a fringe which the bands can afford moves none.
+
+### What's cut for the fringe
+
+- Each end's fringe is in the yarn of the row that it hangs from, and has a strand for each stitch,
+  cut twice as long as it hangs. At 0 there's nothing to cut.
+- A yarn's rows, the strands that are cut from it and what's left over add up to its length.
+- What each yarn uses counts its fringes, and those add up to the total.
+- With no fringe, a yarn uses just its rows, and can knit as many whichever ends it has.
+
+Reading the typed length, writing these in the pattern, and when the fringe is drawn and taken from
+the balls are only tested. So is that with no fringe, the bands and offers are what they were before
+there were fringes.
 
 ### Changing pins and knitted rows
 
@@ -77,7 +93,7 @@ checked at every change, and a save that has one can't be read.
 
 ### When nothing fits
 
-- Each offer gives a scarf that keeps the pins and knitted rows that remain.
+- Each offer gives a scarf that keeps its fringe, and the pins and knitted rows that remain.
 - If any narrower scarf would do, the widest is offered, unless a row is knitted. Then none is.
 - If more of any one yarn would do, a purchase is offered, and none would take fewer whole meters
   or yards.
@@ -87,8 +103,9 @@ checked at every change, and a save that has one can't be read.
 - Something is always named as in the way. Yarn is named just if it's short with no pins and nothing
   knitted. Otherwise the pins are named if removing them would do, and likewise the knitted rows.
 
-That nothing else is blamed, showing these as buttons, and what pressing one does, are only tested.
-The page doesn't look for a remedy that changes two things, such as a little more of two yarns.
+That nothing else is blamed, saying that the fringe is the cause, showing these as buttons, and what
+pressing one does, are only tested. The page doesn't look for a remedy that changes two things, such
+as a little more of two yarns.
 
 ### The readings
 
@@ -122,7 +139,8 @@ left off, and that no part of a date is knitted.
   add up to all that's been knitted. At the last stitch, each is what that yarn's rows use.
 - What a yarn uses and what's left over add up to its length.
 - The stripes lie end to end over all the rows, each in its rows' yarn, and a yarn's stripes add up
-  to what it uses. Sorted, they lie in their own yarn's stretch, from cold to warm, with no overlap.
+  to what its rows use. Sorted, they lie in their own yarn's stretch, from cold to warm, with no
+  overlap.
 - A length such as `41.3 m` is rounded to the nearest tenth of a meter or a yard.
 
 These stop at whole stitches and rows. Turning the show's position into a stitch, the lengths on the
@@ -132,11 +150,12 @@ that's typed are only tested.
 ### The page
 
 All that's drawn, listed, saved or downloaded is **only tested**. The page tests read the scarf's
-rows and the road's strand back from the canvas's pixels. They read its words, and where each is
-written, through the port `Words`: the balls' labels, the lengths by color, the hoop's label, the
-road's numbers, the months and the lifeline's tag. Pixels show that a label, a tag and the road's
-numbers leave ink in their places. No test shows that a word is legible, or that nothing covers it,
-apart from the loose end's button and the road's first number.
+rows, its fringes and the road's strand back from the canvas's pixels. They read its words, and
+where each is written, through the port `Words`: the balls' labels, the lengths by color, the hoop's
+label, the road's numbers, the months and the lifeline's tag. Pixels show that a label, a tag and
+the road's numbers leave ink in their places. No test shows that a word is legible, or that nothing
+covers it, apart from the loose end's button and the road's first number, and loose yarn and the
+hoop's label.
 
 ## Pins and knitted rows
 
@@ -164,7 +183,7 @@ apart from the loose end's button and the road's first number.
   ripping back to the highest row that would do.
 - Pins and the count are saved, and can be changed while there's no scarf. Older saves have neither.
 
-## The fringe
+## Adding a fringe
 
 - It hangs from 0 to 50 cm, and anything else is refused. It starts at 0, which is none, as it is in
   older saves. It can be changed at any time, even with rows knitted or with no scarf.
