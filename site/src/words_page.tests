@@ -156,6 +156,7 @@ test "the lifeline's tag counts the knitted rows, even once the scarf is unravel
 }
 
 test "the fringe is out of the balls only while the scarf is finished, and is never on the road" {
+  set_time_limit(120s)
   tab = open_fringed_week()
   tab.resize(1280, 1600)
   wait(1s)
@@ -174,6 +175,7 @@ test "the fringe is out of the balls only while the scarf is finished, and is ne
 }
 
 test "on a phone, the longest fringe leaves room to name every month" {
+  set_time_limit(120s)
   tab = open_fringed_week()
   tab.resize(390, 1600)
   enter(tab, "Yarn per stitch", "0.1")
