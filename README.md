@@ -47,7 +47,11 @@ experimental, and it has only been tried in Chromium.
 ## The rules
 
 Each listed rule is **proved**, for any days, yarns, gauge and fringe, and the words under a list
-say where its proofs stop. Unless it says otherwise, a proof is about calls that don't panic.
+say where its proofs stop.
+
+All the proofs are about calculations. Reading what she types, passing it on, showing and saving the
+answers, and what a button does are only tested. And unless a rule says otherwise, its proof doesn't
+rule out a panic, which stops a step with an error.
 
 ### The scarf
 
@@ -63,33 +67,33 @@ pins and knitted rows.
 - Pinning all leaves a scarf with the same rows. Marking rows as knitted leaves a scarf.
 - Planning always ends.
 
-That it ends without a panic, how even the bands are, and that marking rows moves no band, is only
-tested. So is that a fringe which the bands can afford moves none.
+How even the bands are is only tested. So is that they stay put when she marks rows as knitted, or
+adds a fringe that they can already afford.
 
 ### What's cut for the fringe
 
 - Each end's fringe is in the yarn of the row that it hangs from, and has a strand for each stitch,
   cut twice as long as it hangs. At 0 there's nothing to cut.
 - A yarn's rows, the strands that are cut from it and what's left over add up to its length.
-- What each yarn uses counts its fringes, and those add up to the total.
-- With no fringe, a yarn uses just its rows, and can knit as many whichever ends it has.
+- What each yarn uses includes its fringes, and the yarns' uses add up to the total.
+- With no fringe, a yarn uses just what its rows take, and none is set aside for the ends.
 
-Reading the typed length, writing these in the pattern, and when the fringe is drawn and taken from
-the balls are only tested. So is that with no fringe, the bands and offers are what they were before
-there were fringes.
+When the fringe is drawn and taken from the balls is only tested. So is that with no fringe, the
+bands and offers are what they were before there were fringes.
 
 ### Changing pins and knitted rows
 
 - Pins are always in order. A new one is refused just when it would break that, and then none
   changes. Setting or removing one changes no other.
-- Removing a yarn takes just the pin where it starts, or for the coldest, where it ends. Putting it
-  back restores that pin just if it's still in order.
+- Removing a yarn takes just the pin where it starts, or for the coldest, where it ends. Wherever
+  the yarn is put back, that pin returns with it, unless it would be out of order there.
 - The count of knitted rows can be lowered as far as 0, or raised as far as the scarf that's shown,
   and nothing else. Rows that stay knitted keep their yarns, and new ones take the yarns shown.
 
-Reading a typed pin, calling these from the page, saving them, and refusing to change the stitches
-or remove a knitted yarn are only tested. That no pin or knitted row is left without a yarn is
-checked at every change, and a save that has one can't be read.
+That Undo puts a yarn back in its old place isn't proved, and after two removals it may not (see
+REVIEWS.md). Refusing to change the stitches or remove a knitted yarn is only tested. That no pin or
+knitted row is left without a yarn is checked at every change, and a save that breaks this can't be
+read.
 
 ### When nothing fits
 
@@ -103,49 +107,49 @@ checked at every change, and a save that has one can't be read.
 - Something is always named as in the way. Yarn is named just if it's short with no pins and nothing
   knitted. Otherwise the pins are named if removing them would do, and likewise the knitted rows.
 
-That nothing else is blamed, saying that the fringe is the cause, showing these as buttons, and what
-pressing one does, are only tested. The page doesn't look for a remedy that changes two things, such
-as a little more of two yarns.
+That nothing else is blamed is only tested, and so is saying that the fringe is the cause. There may
+be no offer, since the page doesn't look for a shorter fringe, or for a remedy that changes two
+things, such as a little more of two yarns.
 
 ### The readings
 
-- Each dated line's reading is in the year that's knitted, unchanged and on its own day. Where lines
-  have no dates and a day each, their readings are the year, in order. A year has 1 to 366 days.
-- Every listed date has a row, or is among the days that are counted as left off. Together those run
-  from the earliest listed date to the latest.
+**It isn't proved that a paste is understood rightly.** The page first works out which lines are
+days, and which date and reading each has. The rules here start from what it found. So a day can be
+lost, or the wrong number knitted, with all of them still true. REVIEWS.md has pastes where that
+happens.
+
+- Each reading that was found is knitted on its own date. Where lines have no dates and a day each,
+  they're knitted in order. A year has 1 to 366 days.
+- Every date that was found has a row, or is among the days that are counted as left off. Together
+  those run from the earliest date to the latest.
 - Just the days with no reading are marked as estimates. Between two readings, each is within a
   tenth of a degree of the line that joins them. Before the first reading and after the last, up to
   14 days copy it, and a longer run is left off whole.
-- Once their lines have been read, dated readings are refused only if there are none, they span over
-  366 days with the copied ends, a day has two that differ, or a gap between two is over 14 days.
-  Those are always refused, and this step never panics.
-- A column that she didn't pick, and that no title names, is read only if no other contends with it,
-  or if its first cell is one such as `34/20`. That the paste is then refused is only tested.
-- A date with no year that's accepted keeps its month and day, and is placed from the first date to
-  just before that comes round again.
+- Once their lines have been read, dated readings are refused just when there are none, they span
+  over 366 days with the copied ends, a day has two that differ, or a gap between two is over 14
+  days. This step never panics.
+- The column that's read is one that she picked, one whose title names a temperature, the only
+  likely one, or one that starts with an unreadable cell such as `34/20`. That her pick comes first,
+  and that `34/20` is then refused, is only tested.
+- A date with no year keeps its month and day, and falls in the twelve months from the first date.
 
-These start from a line's cells and its written date, and end at the list of days. Splitting the
-text, telling headings from readings, finding which titles name a temperature and which columns
-contend, and reading a cell as a date, a gap or a temperature are only tested. So are lists with
-many days to a line, refusing two scales, a grid of months or two days to a line, saying on the page
-what was left off, and handing the days to the planner. For dates with no year, so are finding the
-first, settling the order of `1/9`, choosing a leap or a common year, and refusing a step back. It's
-tests, on drawn tables and logs, that show that every day in a paste gets one row or is counted as
-left off, and that no part of a date is knitted.
+The rest of reading a paste is only tested. That's splitting it into cells, telling headings from
+days, matching titles to columns, finding the likely columns, and reading a cell as a date, a gap or
+a temperature. It's also lists with many days to a line, and refusing two scales, a grid of months
+or two dated days on a line. For dates with no year, it's finding the first, settling the order of
+`1/9`, choosing a leap or a common year, and refusing a step back.
 
 ### The strand
 
 - At any stitch, a yarn's length in the scarf is that of its stitches so far, and the yarns' lengths
   add up to all that's been knitted. At the last stitch, each is what that yarn's rows use.
-- What a yarn uses and what's left over add up to its length.
 - The stripes lie end to end over all the rows, each in its rows' yarn, and a yarn's stripes add up
   to what its rows use. Sorted, they lie in their own yarn's stretch, from cold to warm, with no
   overlap.
 - A length such as `41.3 m` is rounded to the nearest tenth of a meter or a yard.
 
 These stop at whole stitches and rows. Turning the show's position into a stitch, the lengths on the
-road and in the balls, places along the road, writing out a rounded length, and converting one
-that's typed are only tested.
+road and in the balls, and places along the road are only tested.
 
 ### The page
 
