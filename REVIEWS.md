@@ -73,3 +73,74 @@ README.md allows these, or doesn't rule them out, but each could hurt a knitter.
 - **Scales can be mixed with no warning.** `Date,Temp,Unit⏎2025-01-01,34,F⏎2025-01-02,2,C` knits the
   warmer day in the colder yarn. And beside `0c, 10c, 30c`, a pin typed as `50°F` is set at 50°, so
   every row is the coldest yarn.
+
+## 2027-01-08, a second review, at 92db4c0
+
+The code hasn't changed since the review above, so its bugs are still open. None is repeated here.
+
+### What I tried
+
+- On the page: opening a file again, a newer one, and ones that are empty, cut short, in UTF-16 or
+  the page's own download. Two tabs on one project, pressing a button with a field half typed, and
+  shortening the year under the pattern's open page. Dragging the loose end by mouse and by finger,
+  resizing and changing units during the show, and 16 yarns with 200 stitches at 320 pixels. Only
+  the files showed a bug.
+- On a scratch build of the code that reads a paste: 20,000 logs made from known answers, in 49
+  ways of writing the day, and about 90 written by hand. Also 150,000 damaged or half-typed pastes,
+  of which none panicked.
+
+### Bugs, worst first
+
+Each was seen on the page in Chromium. `⏎` is a new line. The yarns are Blue, Cream and Red, with
+20 m each and a meter to a row.
+
+1. **Opening a CSV forgets the column that she picked, and she can be told to rip back good rows.**
+   README.md says that a pick "holds as long as that column has the same title". Open a file of
+   `Date,High,Low⏎2026-01-01,30,10⏎2026-01-02,40,20⏎2026-01-03,50,0` and pick Low, which gives C R B.
+   - Mark 3 rows as knitted, and open the same file with `2026-01-04,35,15` added, as she would each
+     time that the year grows. It should give C R B R, and does if she pastes that text. Instead the
+     page goes back to **High**, says "Your knitted rows are in the way", and offers only **"Rip back
+     to row 2"**. The menu shows High, but no message says that the column changed.
+   - With Pin all in place of the knitted rows, it knits the highs in the lows' bands: **R R R R**.
+   - Opening the unchanged file again also goes back to High, with no message and no Undo.
+2. **One skipped day makes the page knit the days' numbers as the temperatures.**
+   `Day High⏎Mon 1 34⏎Tue 2 35⏎Thu 4 31` should give 34°, 35° and 31°, as it does with `Wed 3` for
+   `Thu 4`. README.md says that such lines are knitted in order, and that a count of the days is no
+   rival even if it skips one. It gives **1°, 2° and 4°** as High, without asking. So does
+   `Date High Low⏎Day 1 34 20⏎Day 2 35 21⏎Day 4 31 19`. In a whole year like the first, one missing
+   line turned all 364 rows into days of the month.
+3. **A bracketed weekday or a year such as `'26` makes the page knit the column before High.** Each
+   of these should give the highs, or ask, or be refused. The page says that it's knitting High.
+   It's like bug 2 above, but every line here is alike, and has just a date and its two readings.
+   - `Date Low High⏎2026-01-01 (Thu) 20 34⏎2026-01-02 (Fri) 21 35⏎2026-01-03 (Sat) 19 31` knits
+     **the lows**, and so does a whole year of such lines.
+   - `Date Rain High⏎1 Jan '26 0.1 34⏎2 Jan '26 0 35⏎3 Jan '26 0.2 31` knits **the rain**.
+4. **One time of day in a log is knitted as that day's reading.** `Jan 1 34⏎Jan 2 8 am 35⏎Jan 3 31`
+   should give 34°, 35° and 31°, as it does with a comma before each reading, or be refused. It
+   gives 34°, **8°** and 31° with no warning, so the warmest day is in the coldest yarn.
+5. **A heading with a date in it adds rows for days that she never listed.** README.md says that
+   lines above the first reading are headings, unless a date is "on its own".
+   - `Exported 2026-01-09⏎2026-01-01 34⏎2026-01-02 35` should give two days, and skip one heading. It
+     gives **nine**, with seven marked as estimates. So does `Exported on,2026-01-09` above a CSV's
+     lines. `Started 12/28/2025` above January's readings adds four rows at the start.
+   - Above all 365 days of 2026, `Exported 2027-01-01` adds a 366th row. `Exported 2027-01-08` gets
+     the year refused, since "These readings span 373 days", and no line is named.
+
+### For the owner to decide
+
+README.md allows these, or doesn't rule them out, but each could hurt a knitter. I saw each one.
+
+- **One press can lose her work.** A sample's button replaces her readings, and its Undo is gone
+  after ten seconds or a reload. Unpin all has no Undo, though she may no longer have last year's
+  weather, on which she chose the pins.
+- **Her pick is also dropped, with no message,** if she presses Clear before pasting the same table,
+  or if the table gains a column before Low. The page goes back to High.
+- **Some dates are taken for labels.** `2026-01-04 (Sun),31⏎2026-01-02 (Fri),35⏎2026-01-01 (Thu),34`
+  under `Date,High` is knitted backward, with no row for Jan 3. Under `YEAR,MO,DY,Temp`, a missing
+  day gets no row either. The page only says "in the order given".
+- **Something other than the day's temperature is knitted without asking:**
+  - 5° for −5°, in `Jan 1 5⏎Jan 2 5 below⏎Jan 3 4`;
+  - the records, under `Date,Record High,High,Low`;
+  - the dates, as 27.1°, 28.1° and 29.1°, in `27.08, 22 degrees⏎28.08, 19 degrees⏎29.08, 24 degrees`;
+  - a heading's number as Day 1, in `Elevation,12⏎Mon,34⏎Tue,35`.
+- **The page refuses its own download if a day was estimated,** since `about −0.2°` isn't a reading.
