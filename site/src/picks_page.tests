@@ -1,5 +1,5 @@
 // The column that she picked, as the readings come and go.
-import test_tabs { BrowserTab, css }
+import test_tabs { BrowserTab, css, wait }
 import ./helpers { enter, initials, open_three_yarns }
 
 with test_tabs
@@ -57,4 +57,61 @@ test "an untitled pick holds for a file with the same first line" {
   tab.type("Column to knit", "Column 2, starting with 34")
   open_file(tab, "Jan 1, 34, 0.1\nJan 2, 41, 0\nJan 3, 29, 0.3")
   expect readings(tab) == "34° 41° 29°"
+}
+
+type Arrival = typed | file | after_clear | after_sample | undone
+
+fn bring_in(tab: BrowserTab, text: Str, arrival: Arrival) {
+  if arrival == :after_clear { tab.click("Clear") }
+  if arrival == :after_sample { tab.click("Prairie") }
+  if arrival is :file | :after_sample {
+    open_file(tab, "\u{feff}{text.replace("\n", "\r\n")}")
+  } else {
+    tab.type("Daily readings", text)
+  }
+
+  if arrival == :undone {
+    tab.click("Clear")
+    tab.click(css("button", text: "Undo"))
+  }
+}
+
+// Each paste in turn, and what it gives once she has picked the third column of the first.
+const after_titled_pick: List<(Text, Text)> = [
+  ("Date,High,Low\nJan 1,30,10", "10°"),
+  ("Date Low High\nJan 1 11 31", "11°"),
+  ("Date,High,Rain\n2026-01-01,32,0", "32°"),
+  ("Date,Low,Low\n2026-01-01,1,13", "13°"),
+  ("Date,High,Rain,Low,Low\n2026-01-01,34,0,14,2", "14°"),
+  ("2026-01-01,35,15", ""),
+  ("Date,High,Low\n2026-01-01,36,16", "16°"),
+]
+
+const after_untitled_pick: List<(Text, Text)> = [
+  ("Jan 1,30,10\nJan 2,40,20", "10° 20°"),
+  ("Feb 1,0.1,31\nFeb 2,0,41", ""),
+  ("Date,High,Rain\n2026-01-01,32,0", "32°"),
+  ("\nJan 1,30,10\nJan 2,40,20\nJan 3,50,0", "10° 20° 0°"),
+]
+
+fn expect_pick_to_last(pastes: [(Text, Text)], choice: Str, arrival: Arrival) {
+  tab = open_three_yarns("", meters: 20)
+  tab.type("Daily readings", pastes[0].0)
+  tab.type("Column to knit", choice)
+  for (text, knitted) in pastes {
+    bring_in(tab, text, arrival)
+    expect readings(tab) == knitted
+    wait(11s)  // The last Undo has gone by then.
+  }
+}
+
+test "a pick follows its title, however the readings arrive" {
+  set_time_limit(120s)
+  expect_pick_to_last(after_titled_pick, "Low", Arrival.all[each(0..Arrival.all.size)])
+}
+
+test "an untitled pick needs its first line, however the readings arrive" {
+  set_time_limit(120s)
+  arrival = Arrival.all[each(0..Arrival.all.size)]
+  expect_pick_to_last(after_untitled_pick, "Column 3, starting with 10", arrival)
 }
