@@ -220,9 +220,12 @@ hoop's label.
 - A grid is refused if two or more columns of readings are titled with different months, as in
   `Jan`, `Jan-25` or `Jan High`.
 - The page starts on the first column with `temp`, `tmax`, `tavg` or `high` in its title, or else
-  the first whose title is just Max, Min, Low, Avg or Mean. You can pick another, which holds as
-  long as that column has the same title. A pick among untitled columns also needs the paste's first
-  line that isn't blank to be the same.
+  the first whose title is just Max, Min, Low, Avg or Mean. You can pick another.
+- A pick follows its title to wherever that column stands, in a paste or a file, and outlasts Clear
+  and the samples. Among equal titles, the picked place wins, or else the first. While no column of
+  readings has just that title, the page chooses as if there were no pick. A pick among untitled
+  columns keeps its place, while the first line that isn't blank is the same. Undo brings back the
+  pick along with the readings.
 - With no such title, the page knits the only column that could be the temperature. If there are two
   or more, there's no scarf until you pick one, and each choice shows its first reading. It asks too
   if the column with that title is empty, or if the titles may be above the wrong columns.

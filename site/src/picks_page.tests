@@ -1,5 +1,5 @@
 // The column that she picked, as the readings come and go.
-import test_tabs { BrowserTab, css, wait }
+import test_tabs { BrowserTab, css }
 import ./helpers { enter, initials, open_three_yarns }
 
 with test_tabs
@@ -101,7 +101,6 @@ fn expect_pick_to_last(pastes: [(Text, Text)], choice: Str, arrival: Arrival) {
   for (text, knitted) in pastes {
     bring_in(tab, text, arrival)
     expect readings(tab) == knitted
-    wait(11s)  // The last Undo has gone by then.
   }
 }
 
@@ -114,4 +113,30 @@ test "an untitled pick needs its first line, however the readings arrive" {
   set_time_limit(120s)
   arrival = Arrival.all[each(0..Arrival.all.size)]
   expect_pick_to_last(after_untitled_pick, "Column 3, starting with 10", arrival)
+}
+
+test "Undo brings back the pick that she had, even one whose title was missing" {
+  set_time_limit(120s)
+  tab = open_with_low_picked()
+  tab.type("Daily readings", "Date,High,Rain\n2026-01-01,30,0")
+  open_file(tab, "Date,Max,Min\n2026-01-01,31,11")
+  tab.type("Column to knit", "Min")
+  tab.click("Undo")
+  tab.type("Daily readings", three_days)
+  expect readings(tab) == "10° 20° 0°"
+}
+
+test "an older save's pick follows its title, but not a word that only stood above it" {
+  set_time_limit(120s)
+  (saved, next, knitted) = each(
+    (`"Day,High,Low\n1,9,2", "column": 2`, "Day,High,Rain,Low\n1,8,0,3", "3°"),
+    (`"Day,High,Low\n1,9,2", "column": 2, "column_title": "Low"`, "Day,Low,High\n1,3,8", "3°"),
+    (`"Rain,Low\n1/1/26,2,9", "column": 1, "column_title": "Low"`, "Day,High,Low\n1,8,3", "8°"),
+  )
+  tab = open_three_yarns("TEXT")
+  tab.store(:local, "project", (tab.stored(:local, "project") else "").replace(`"TEXT"`, saved))
+  tab.reload()
+  expect readings(tab) == "2°"
+  open_file(tab, next)
+  expect readings(tab) == knitted
 }

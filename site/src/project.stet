@@ -3,6 +3,7 @@ import json { Json }
 import storage
 import extra/sortable
 import ./readings/pasted { Pasted }
+import ./readings/pick { Pick }
 import ./readings/problem { Problem }
 import ./readings/year { Year }
 import ./rules/bands { Edge }
@@ -18,11 +19,12 @@ import ./samples { Climate }
 
 data Project {
   readings: Text,
+  // These are the parts of her Pick. An older save gets the last three when its readings next
+  // change.
   column: Size? = none,
-  // The title that the column had when it was chosen. Older saves have none.
   column_title: Text? = none,
-  // The paste's first line at that time. An older save gets it when its readings next change.
   column_line: Text? = none,
+  is_column_titled: Bool? = none,
   yarns: List<Yarn>,
   gauge: Gauge,
   units: Units = :meters,
@@ -35,6 +37,21 @@ data Project {
     and knitted.all(id => yarns.any(yarn => yarn.id == id))
 
 Project is Json
+
+// What an older save lacks is worked out from its readings, which `paste` has.
+fn Project.pick(self, paste: Pasted) -> Pick? {
+  here = Pick(try @column, paste, @readings)
+  title = @column_title else here.title
+  is_titled = @is_column_titled else if title == here.title { here.is_titled } else { title != "" }
+  Pick { ..here, title, is_titled, first_line: @column_line else here.first_line }
+}
+
+fn Project.set_pick(edit self, choice: Pick?) {
+  @column = choice?.position
+  @column_title = choice?.title
+  @column_line = choice?.first_line
+  @is_column_titled = choice?.is_titled
+}
 
 fn sample_project() -> Project {
   Project { readings: Climate.seaside.readings(), yarns: samples.yarns(), gauge: samples.gauge }
@@ -55,17 +72,8 @@ pub live spread = @saved.value.spread
 pub live kept = Kept(@saved.value.pins, @saved.value.knitted, @yarns)
 
 pub live paste = Pasted(@readings)
-
-// The next paste may have the rain where this one has the lows, and then the choice doesn't apply.
-pub live chosen_column: Size? = match (@saved.value.column, @saved.value.column_title) {
-  (some(position), some(title)) if @paste.title_at(position) != title => none
-  (some(position), _) if @has_new_first_line and not @paste.has_title_at(position) => none
-  (position, _) => position
-}
-
-live has_new_first_line = @saved.value.column_line is some(line) and line != first_line(@readings)
-
-fn first_line(text: Str) -> Text { text.trim().cut('\n').0.cut('\r').0.trim() }
+pub live picked = @saved.value.pick(@paste)
+pub live chosen_column: Size? = @picked?.column_in(@paste, @readings)
 
 live outcome = read_year(@paste, @chosen_column)
 
@@ -89,19 +97,17 @@ fn read_year(text: Pasted, column: Size?) -> (Year, Problem?) {
 
 pub fn set_readings(text: Str) {
   @saved.change(it => {
-    if it.column is not none and it.column_line is none { it.column_line = first_line(it.readings) }
+    if it.column is not none and it.is_column_titled is none {
+      it.set_pick(it.pick(Pasted(it.readings)))
+    }
+
     it.readings = text
   })
 }
 
-pub fn choose_column(position: Size?) {
-  title = position.map(at => @paste.title_at(at))
-  @saved.change(it => {
-    it.column = position
-    it.column_title = title
-    it.column_line = position.map(_ => first_line(it.readings))
-  })
-}
+pub fn choose_column(position: Size?) { set_pick(position.map(at => Pick(at, @paste, @readings))) }
+
+pub fn set_pick(choice: Pick?) { @saved.change(it => it.set_pick(choice)) }
 
 pub fn set_spread(choice: Spread) { @saved.change(it => it.spread = choice) }
 

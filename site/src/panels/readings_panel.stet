@@ -140,11 +140,11 @@ action open_file(file: File) {
 action replace_readings(text: Text) {
   overlap if running
 
-  var next: (Text, Size?) = (text, none)
+  var next = (text, project.picked)
   loop {
-    before = (project.readings, project.chosen_column)
+    before = (project.readings, project.picked)
     project.set_readings(next.0)
-    project.choose_column(next.1)
+    project.set_pick(next.1)
     if before.0 == text or not is_her_own(before.0) { return }
     if not await toasts.show_with_button("Your readings were replaced.", "Undo") { return }
     next = before

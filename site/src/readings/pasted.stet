@@ -74,6 +74,10 @@ pub fn Pasted.columns(self) -> List<Column> {
   })
 }
 
+pub fn Pasted.titled_columns(self) -> List<Column> {
+  @columns().filter(column => @has_title_at(column.position))
+}
+
 // Where the columns are, apart from the date's.
 fn Pasted.positions(self) -> List<Size> {
   if @is_plain_list() { return [] }
