@@ -15,3 +15,71 @@ test "other blank lines are passed over" {
   expect rows_in("Jan 1 34\n\nJan 2 35") == "Jan 1 34°, Jan 2 35°"
   expect rows_in("1 2 3 4 5 6 7\n\n8 9 10 11 12 13 14").ends_with("Day 14 14°")
 }
+
+// Each ends in a half, so that none of them counts the days.
+type Degrees = Int where -40 <= it <= 110
+type Days = List<Degrees> where 3 <= it.size <= 9
+
+// A heading, and a line in which ? stands for the reading.
+const unlabeled: List<(Text, Text)> = [
+  ("", "?"),
+  ("High\n", "?"),
+  ("My weather\n\nHigh\n\n", "?"),
+  ("High|Low\n", "?|-50.5"),
+  ("Rain|High\n", "0.2|?"),
+  ("High|Sky\n", "?|fog"),
+]
+
+// A # is the day's number.
+const labeled: List<(Text, Text)> = [
+  ("", "#|?"),
+  ("", "Mon|?"),
+  ("", "?|Mon"),
+  ("", "Day #|?"),
+  ("", "#. Mai|?"),
+  ("", "2026|1|#|?"),
+  ("Day|High\n", "#|?"),
+  ("High|Day\n", "?|#"),
+  ("Nr|High\n", "#|?"),
+]
+
+fn lines_of(days: Days, pattern: Str) -> List<Text> {
+  List.filled_by(days.size, at => pattern.replace("#", "{at + 1}").replace("?", "{days[at]}.5"))
+}
+
+test "whichever day has no reading, the paste is refused at its line" (days: Days, odd_line: u8) {
+  (heading, pattern) = (unlabeled + [("Day|High\n", "Mon|?")])[each(0..=unlabeled.size)]
+  written = each("", "NA", "M", "-", "-99", "34deg", "34/20")
+  at = Int(odd_line) % days.size
+  var lines = lines_of(days, pattern)
+  lines[at] =
+    (if each(false, true) { pattern } else { pattern.replace("-50.5", "?") }).replace("?", written)
+
+  // A wholly blank line at either end is no day, and spaces can't show a blank cell.
+  is_blank = lines[at].replace("|", "").is_empty()
+  if is_blank and at is 0 or is_blank and at == days.size - 1 { return }
+  separator = if written.is_empty() { each(", ", "\t") } else { each(" ", ", ", "\t") }
+  expect rows_in("{heading}{lines.join("\n")}".replace("|", separator))
+    .starts_with("Line {heading.lines().size + at + 1} ")
+}
+
+test "a blank line is refused just if it's between days that nothing names" (
+  days: Days,
+  place: u8,
+) {
+  layout = each(0..unlabeled.size + labeled.size)
+  (heading, pattern) = (unlabeled + labeled)[layout]
+  separator = each(" ", ", ", "\t")
+  var lines = lines_of(days, pattern)
+  whole = rows_in("{heading}{lines.join("\n")}".replace("|", separator))
+  expect whole.starts_with("Day 1 ")
+
+  at = Int(place) % (days.size + 1)
+  lines.insert(at, each("", "|"))
+  found = rows_in("{heading}{lines.join("\n")}".replace("|", separator))
+  if layout < unlabeled.size and 0 < at < days.size {
+    expect found.starts_with("Line {heading.lines().size + at + 1} ")
+  } else {
+    expect found == whole
+  }
+}
