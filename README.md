@@ -42,6 +42,9 @@ experimental, and it has only been tried in Chromium.
   as 19.69 in, but 19.68 is the most that can be typed.
 - Two untitled pastes under the same heading, such as `My weather`, share a first line and so a pick.
 - A browser that's killed may lose a minute of changes. Of several dropped files, the last is kept.
+- With no dates, a first day such as `missing` or `34deg and snow` is still skipped as a heading,
+  and a heading such as `30-day` is refused as a day. Any word that starts each line passes for a
+  label, so a blank line between `fog, 34` and `rain, 35` gets no row.
 - A date with no year can't step back, and either all lines have dates or none does.
 
 ## The rules
@@ -261,6 +264,12 @@ hoop's label.
   1,000 columns, or whose lines times its columns come to over a million.
 - A blank, `-`, `M`, `NA`, `N/A`, `NaN` or `null` is a gap. So are −99, −99.9, −999 and −9999, with
   any unit or trailing zeros. Among readings with no dates, a gap is refused.
+- Where each line is one day, with no date or label, a blank line between two readings is refused.
+  A label is a word or a large number that starts each line, a weekday, or a column that has the
+  days. Other blank lines are passed over.
+- With no dates, a line right above the first reading is a day, and is refused, if it's no wider and
+  has a gap or something like `34deg` wherever that has a number. If those cells are just blank, it
+  also has to start with a weekday, or stand right below the titles.
 - A gap of up to 14 days is estimated from the days on either side, and marked. A longer gap, a day
   with two different readings, a line with two dated days, or a line that can't be read is refused.
   Lines above the first reading are taken for headings, and the page says how many. But numbers

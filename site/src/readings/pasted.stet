@@ -15,6 +15,7 @@ import ./problem { Problem }
 import ./roles { roles_of, whole_numbers }
 import ./swallowed { free_readings }
 import ./titles { Titles, titles_grid_of_months }
+import ./undated { blank_line, has_label, missing_first_day }
 import ./year { Reading, Year, has_straight_gaps, longest_year }
 
 pub data Column { key position: Size, title: Text, first_reading: Text }
@@ -53,6 +54,10 @@ pub fn Pasted.new(text: Str) -> Pasted {
     dated_lines.dates_in_cells(readings)
   } else {
     dated_lines.dates_in_columns(readings, titles)
+  }
+
+  if dates.is_empty() and missing_first_day(lines[..start], readings) is some(problem) {
+    return refused(problem)
   }
 
   Pasted { headings: lines[..start], titles, lines: readings, dates }
@@ -277,6 +282,7 @@ pub fn Pasted.year(self, chosen: Size? = none) -> Year {
   if not @dates.is_empty() { return @dated_year(column) }
   days = if @is_plain_list() { @every_number() } else { @one_on_each_line(column) }
   if days.is_empty() { fail Problem.no_readings }
+  if @blank_day(column) is some(problem) { fail problem }
   if days.size > longest_year { fail Problem.too_many_days(days.size) }
   Year { days }
 }
@@ -288,7 +294,28 @@ fn Pasted.problem_with_any_column(self) -> Problem? {
     if @has_two_days(@lines[at]) { return :second_date(@lines[at].number) }
   }
 
-  none
+  @blank_day(none)
+}
+
+// Where nothing says which day a line is about, a blank one may be a spreadsheet's empty cell.
+fn Pasted.blank_day(self, column: Size?) -> Problem? {
+  if not @dates.is_empty() or @is_plain_list() { return none }
+  line = try blank_line(@lines)
+  if @lines.all(has_label) or @has_days_beside(column) { none } else { :blank_day(line) }
+}
+
+// Another column is titled as part of a date, or counts the days.
+fn Pasted.has_days_beside(self, column: Size?) -> Bool {
+  if @positions().size < @width() { return true }
+  offered = @columns().map(other => other.position)
+  for at, role in roles_of(offered, @lines, @dates) {
+    is_count = role is :day_numbers | :months_and_days | :count_after_date
+    if is_count and offered[at] != column and not @titles.name_a_temperature(offered[at]) {
+      return true
+    }
+  }
+
+  false
 }
 
 // The bands compare bare numbers, by which 20°C would be colder than 38°F.

@@ -4,7 +4,7 @@ import ./helpers { Measured }
 fn days_in(text: Str) -> List<Temperature> { Pasted(text).year().days }
 
 test "bare numbers are read in order" {
-  expect days_in("3.5\r\n\r\n−2°C\r\n12") == [35, -20, 120]
+  expect days_in("\r\n3.5\r\n−2°C\r\n12\r\n\r\n") == [35, -20, 120]
   expect days_in("3.5, -2, 12,") == [35, -20, 120]
   expect days_in("1 2 3 4 5 6 7\n8 9") == [10, 20, 30, 40, 50, 60, 70, 80, 90]
 }

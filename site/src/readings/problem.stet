@@ -8,6 +8,7 @@ pub type Problem =
   | bad_temperature(line: Int, text: Text)
   | bad_date(line: Int)
   | uneven(line: Int)
+  | blank_day(line: Int)
   | second_reading(line: Int, date: Date)
   | long_gap(from: Date, to: Date)
   | too_many_days(count: Int)
@@ -29,6 +30,8 @@ pub fn Problem.message(self, has_years: Bool = true) -> Text {
       "Line {line} has “{text.first_bytes(24)}”, which isn't a temperature from −150° to 150°."
     :bad_date(line) => "Line {line} needs a real date, written like the others."
     :uneven(line) => "Line {line} doesn't have the same columns as the lines above it."
+    :blank_day(line) =>
+      "Line {line} is blank. With no dates, each line is a day, so give it a reading or remove it."
     :second_reading(line, date) => "Line {line} gives {show(date, has_years)} a second temperature. A day has only one row, so keep one."
     :long_gap(from, to) => "There are no readings from {show(from, has_years)} to {show(to, has_years)}, which is too long to guess."
     :too_many_days(count) =>

@@ -207,7 +207,7 @@ fn is_sentence(words: [Text], columns: Int) -> Bool { words.size != columns or h
 
 fn has_prose(words: [Text]) -> Bool { words.any(word => prose.has(word.lower_ascii())) }
 
-fn names_temperature(title: Str) -> Bool { is_preferred(title) or is_statistic(title) }
+pub fn names_temperature(title: Str) -> Bool { is_preferred(title) or is_statistic(title) }
 
 fn is_preferred(title: Str) -> Bool {
   ["temp", "tmax", "tavg", "high"].any(word => title.lower_ascii().contains(word))
@@ -217,7 +217,7 @@ fn is_statistic(title: Str) -> Bool {
   title.lower_ascii() is "max" | "min" | "high" | "low" | "avg" | "mean"
 }
 
-fn names_date(title: Str) -> Bool {
+pub fn names_date(title: Str) -> Bool {
   title.lower_ascii() is "date" | "year" | "month" | "day" | "weekday" | "week" | "doy"
     | "day of year"
 }

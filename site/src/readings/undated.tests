@@ -8,6 +8,7 @@ test "a blank line between two readings with no date or label is refused" {
 test "a first day with no reading isn't skipped as a heading" {
   expect rows_in("High\nNA\n34\n35").starts_with("Line 2 has “NA”")
   expect rows_in("34deg\n35\n36").starts_with("Line 1 has “34deg”")
+  expect rows_in("34/20\n35\n36").starts_with("Line 1 has “34/20”")
 }
 
 test "other blank lines are passed over" {
@@ -49,7 +50,7 @@ fn lines_of(days: Days, pattern: Str) -> List<Text> {
 
 test "whichever day has no reading, the paste is refused at its line" (days: Days, odd_line: u8) {
   (heading, pattern) = (unlabeled + [("Day|High\n", "Mon|?")])[each(0..=unlabeled.size)]
-  written = each("", "NA", "M", "-", "-99", "34deg", "34/20")
+  written = each("", "NA", "M", "-", "-99", "34deg", "-3.5*")
   at = Int(odd_line) % days.size
   var lines = lines_of(days, pattern)
   lines[at] =
@@ -82,4 +83,22 @@ test "a blank line is refused just if it's between days that nothing names" (
   } else {
     expect found == whole
   }
+}
+
+test "a heading that's a little like a missing day is still a heading" {
+  text = each(
+    "2024/25\n34\n35",
+    "24/7 weather\n34\n35",
+    "7am\n34\n35",
+    "2m_temp\n34\n35",
+    "High\n----\n34\n35",
+    "Boston,\nMon,34\nTue,35",
+    "Day,24h\nMon,34\nTue,35",
+    "Day,Depth,High\n,m,F\n1,9,34\n2,2,35",
+  )
+  expect rows_in(text) == "Day 1 34°, Day 2 35°"
+}
+
+test "a blank line is refused before she's asked for a column" {
+  expect rows_in("34, 0.1\n\n41, 0").starts_with("Line 2 is blank")
 }
