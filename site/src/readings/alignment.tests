@@ -1,0 +1,49 @@
+// Lines that have more cells than there are titles.
+import ./helpers { DayNumber, spell }
+import ./pasted { Pasted }
+
+const question = "The page can't tell which column has the temperatures. Pick the one to knit."
+
+// The readings in tenths, or else the message that's shown.
+fn outcome(text: Str, chosen: Size? = none) -> Text {
+  year = Pasted(text).year(chosen: chosen) catch problem { return problem.message() }
+  year.days.map(day => "{day}").join(" ")
+}
+
+// If the page asks, she picks the column that starts with this reading.
+fn outcome_once_asked(text: Str, first_reading: Str) -> Text {
+  if outcome(text) != question { return outcome(text) }
+  column = Pasted(text).columns().last_where(column => column.first_reading == first_reading)
+  outcome(text, chosen: column?.position)
+}
+
+test "lines that are all alike, with a cell too many, don't get another column knitted as High" {
+  text = each(
+    "Day High\nMon 1 34\nTue 2 35\nThu 4 31",
+    "Date High Low\nDay 1 34 20\nDay 2 35 21\nDay 4 31 19",
+    "Date Low High\n2026-01-01 (Thu) 20 34\n2026-01-02 (Fri) 21 35\n2026-01-03 (Sat) 19 31",
+    "Date Rain High\n1 Jan '26 0.1 34\n2 Jan '26 0 35\n3 Jan '26 0.2 31",
+    "Date,Rain,High\nWed, 1/1/2025, 0.1, 34\nThu, 1/2/2025, 0, 35\nFri, 1/3/2025, 0.2, 31",
+    "Date,High\n2025,1,13,34\n2025,1,14,35\n2025,1,15,31",
+  )
+  expect outcome_once_asked(text, "34") == "340 350 310"
+}
+
+test "one line with a cell too many is refused" {
+  text = each(
+    "Date Sky Low High\n2025-01-01 sunny 20 34\n2025-01-02 partly cloudy 21 35\n2025-01-03 fog 19 31",
+    "Date,Note,Low,High\n2025-01-01,fine,20,34\n2025-01-02,snow, windy,21,35\n2025-01-03,fine,19,31",
+  )
+  expect outcome(text).starts_with("Line 3 ")
+}
+
+test "a note after the readings, a time or a count of the days leaves nothing to ask" {
+  text = each(
+    "Date High Notes\nJan 1 34 fine\nJan 2 35 snow and wind\nJan 3 31",
+    "Date,High,Note\n2025-01-01,34,fine\n2025-01-02,35,snow, windy\n2025-01-03,31",
+    "Date Low High\n2026-01-01 8:00 20 34\n2026-01-02 8:00 21 35\n2026-01-03 8:00 19 31",
+    "Jan 1 34\nJan 2 35 snow\nJan 3 31",
+    "Day High\nMon 1 34\nTue 2 35\nWed 3 31",
+  )
+  expect outcome(text) == "340 350 310"
+}
