@@ -47,3 +47,82 @@ test "a note after the readings, a time or a count of the days leaves nothing to
   )
   expect outcome(text) == "340 350 310"
 }
+
+// Each high ends in a half, and no other number does.
+type Degrees = Int where -40 <= it <= 110
+type Days = List<Degrees> where 3 <= it.size <= 9
+
+fn highs(days: Days) -> Text {
+  days.map(day => "{day * 10 + if day < 0 { -5 } else { 5 }}").join(" ")
+}
+
+// The titles after Date, and the cells below them, in which ? stands for the high.
+const tables: List<(Text, Text)> = [
+  ("High", "?"),
+  ("Low|High", "-7|?"),
+  ("High|Low", "?|-7"),
+  ("Rain|High", "0.2|?"),
+  ("Sky|Low|High", "fog|-7|?"),
+  ("Sky|Rain|High|Notes", "fog|0.2|?|fine"),
+  ("Rain|High|Sky", "0.2|?|fog"),
+]
+
+fn lines_of(first: Int, days: Days, pattern: Str) -> List<Text> {
+  List.filled_by(days.size, at => spell(first + at, pattern).replace("?", "{days[at]}.5"))
+}
+
+test "however many cells its days take, a table gives its highs, at once or when asked" (
+  first: DayNumber,
+  days: Days,
+) {
+  set_time_limit(120s)
+  (titles, cells) = tables[each(0..tables.size)]
+  day = each(
+    "%Y-%m-%d|(%a)",
+    "%-d %b|'%y",
+    "%a|%Y-%m-%d",
+    "%Y|%-m|%-d",
+    "Day|%j",
+    "%Y-%m-%d|8:00",
+    "%b %-d|8|am",
+    "%Y-%m-%d|at|noon",
+  )
+  text = "Date|{titles}\n{lines_of(first, days, "{day}|{cells}").join("\n")}"
+  expect outcome_once_asked(text.replace("|", each(" ", ", ", "\t")), "{days[0]}.5") == highs(days)
+}
+
+test "wherever a line has words too many, its own high is knitted or it's named" (
+  first: DayNumber,
+  days: Days,
+  odd_line: u8,
+  place: u8,
+) {
+  set_time_limit(120s)
+  (titles, cells) = tables[each(0..tables.size)]
+  (day, at) = (each("%Y-%m-%d", "%b %-d"), Int(odd_line) % days.size)
+  var odd = cells.split('|').list().map(cell => "{cell}")
+  odd.insert(Int(place) % odd.size, each("partly", "very|cold", "8:00", "8|am"))
+  var lines = lines_of(first, days, "{day}|{cells}")
+  lines[at] = lines_of(first, days, "{day}|{odd.join("|")}")[at]
+  found = outcome("Date|{titles}\n{lines.join("\n")}".replace("|", each(" ", ", ", "\t")))
+  expect found == highs(days) or found.starts_with("Line {at + 2} ")
+}
+
+test "a note after the readings changes nothing, on one line or on all" (
+  first: DayNumber,
+  days: Days,
+  odd_line: u8,
+) {
+  set_time_limit(120s)
+  (titles, cells) = tables[each(0..tables.size)]
+  (day, separator) =
+    each(("%b %-d", " "), ("%Y-%m-%d 8:00", " "), ("%Y-%m-%d", ","), ("%b %-d", "\t"))
+  note = each("snow", "snow|and wind", "2 inches of snow", "snow|2")
+  is_on_all = each(false, true)
+  var lines = lines_of(first, days, "{day}|{cells}")
+  for at in 0..lines.size {
+    if is_on_all or at == Int(odd_line) % days.size { lines[at].add("|{note}") }
+  }
+
+  expect outcome("Date|{titles}\n{lines.join("\n")}".replace("|", separator)) == highs(days)
+}
