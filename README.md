@@ -42,6 +42,8 @@ experimental, and it has only been tried in Chromium.
   as 19.69 in, but 19.68 is the most that can be typed.
 - Two untitled pastes under the same heading, such as `My weather`, share a first line and so a pick.
 - A browser that's killed may lose a minute of changes. Of several dropped files, the last is kept.
+- A cell too many looks like a note if the last column has words. So if every line under
+  `Date City Rain High Wind` is like `Jan 1 New York 0.1 34 NW`, the rain is knitted.
 - With no dates, a first day such as `missing` or `34deg and snow` is still skipped as a heading,
   and a heading such as `30-day` is refused as a day. Any word that starts each line passes for a
   label, so a blank line between `fog, 34` and `rain, 35` gets no row.
@@ -232,6 +234,14 @@ hoop's label.
 - With no such title, the page knits the only column that could be the temperature. If there are two
   or more, there's no scarf until you pick one, and each choice shows its first reading. It asks too
   if the column with that title is empty, or if the titles may be above the wrong columns.
+- A line has a cell too many if a bare number follows the one under its last title, not counting a
+  title such as Notes. So does a line that's wider than the titles, with a word under High or Low,
+  or with more of its date under the next title, as in `(Thu)`, `'26` or `8 am`. If most lines do,
+  no title is trusted, and a line with no cell to spare is refused. Otherwise it's a line with a
+  number too many that's refused, or one whose words have pushed its reading out of its column.
+- A note after the readings changes nothing, if it starts with a word or an amount such as
+  `2 inches`. With spaces between the cells, `3 deer` is a note too, unless most lines have one like
+  it.
 - These aren't rivals to a column of readings: a date's parts, a count of the days, a year that only
   changes at New Year, and numbers that are all 500 or more, such as the air pressure. A first
   column that counts up is a count, but one that skips a day has to start at 1 or last a week. After

@@ -65,6 +65,7 @@ const tables: List<(Text, Text)> = [
   ("Sky|Low|High", "fog|-7|?"),
   ("Sky|Rain|High|Notes", "fog|0.2|?|fine"),
   ("Rain|High|Sky", "0.2|?|fog"),
+  ("Wind|High", "NW|?"),
 ]
 
 fn lines_of(first: Int, days: Days, pattern: Str) -> List<Text> {

@@ -223,6 +223,13 @@ fn split_at(line: Str, separator: csv.Separator) -> List<Text> {
 
 pub fn is_unit(text: Str) -> Bool { text is "C" | "F" | "c" | "f" }
 
+// A word that shows the number before it to be a time of day, or a measure of something else.
+pub fn is_measure(word: Str) -> Bool {
+  word.size <= 7
+    and word.lower_ascii() is "am" | "pm" | "a.m." | "p.m." | "h" | "o'clock" | "in" | "inch"
+      | "inches" | "mm" | "cm" | "mph" | "km/h" | "%"
+}
+
 pub fn without_unit(cell: Str) -> Str {
   if is_unit(cell.last_bytes(1)) { cell.first_bytes(cell.size - 1) } else { cell }
 }

@@ -2,6 +2,7 @@
 // weather service's CSV.
 import time
 import ../rules/temperature { Temperature }
+import ./alignment { Alignment }
 import ./calendar { on_calendar, steps_back }
 import ./cells {
   Line, Scale, is_gap, is_high_and_low, is_number, is_unit, is_unreadable, starts_like_number,
@@ -27,6 +28,7 @@ pub type Pasted {
   lines: List<Line>,
   // Each line's date. It's empty if the lines are knitted in the order given.
   dates: List<WrittenDate?>,
+  alignment: Alignment = Alignment {},
   // Why it isn't a year, whichever column is read. Then there are no lines.
   refusal: Problem? = none,
 }
@@ -60,7 +62,8 @@ pub fn Pasted.new(text: Str) -> Pasted {
     return refused(problem)
   }
 
-  Pasted { headings: lines[..start], titles, lines: readings, dates }
+  alignment = Alignment(readings, titles, not dates.is_empty())
+  Pasted { headings: lines[..start], titles, lines: readings, dates, alignment }
 }
 
 fn refused(problem: Problem) -> Pasted {
@@ -91,8 +94,10 @@ fn Pasted.positions(self) -> List<Size> {
     .filter(position => not @is_date_part(position))
 }
 
-// It's empty if the column has none.
-pub fn Pasted.title_at(self, position: Size) -> Text { @titles.at(position) }
+// It's empty if the column has none, or if there are too few to tell which is whose.
+pub fn Pasted.title_at(self, position: Size) -> Text {
+  if @alignment.overruns_titles { "" } else { @titles.at(position) }
+}
 
 // A title that may be above the wrong column doesn't count.
 pub fn Pasted.has_title_at(self, position: Size) -> Bool {
@@ -122,11 +127,11 @@ fn Pasted.is_date_part(self, position: Size) -> Bool {
 
 // The column to read. It's none if the knitter has to pick one.
 pub fn Pasted.column(self, chosen: Size?) -> Size? {
-  // A column that she didn't choose, and that no title names, has no rival, or else gets the paste
-  // refused.
+  // A column that she didn't choose, and that no trusted title names, has no rival, or else gets
+  // the paste refused.
   claim if result is some(position) and not @lines.is_empty() {
     chosen == position
-      or @titles.name_a_temperature(position)
+      or (@titles.name_a_temperature(position) and not @alignment.overruns_titles)
       or (every other in @contenders() { other == position })
       or is_unreadable(@lines[0].cell(position))
   }
@@ -144,7 +149,11 @@ pub fn Pasted.column(self, chosen: Size?) -> Size? {
     @titles.is_table or not (is_year or position == leading and is_numbered)
   })
 
-  if (@titles.likeliest(measured) else @unreadable(offered)) is some(position) { return position }
+  if @titles.likeliest(measured) is some(position) {
+    return if @alignment.overruns_titles { none } else { position }
+  }
+
+  if @unreadable(offered) is some(position) { return position }
 
   // If the column titled High is empty, the one that's left may be the rain.
   has_others = not offered.is_empty() and @lines.any(line => line.cells.size > 1)
@@ -278,6 +287,7 @@ pub fn Pasted.year(self, chosen: Size? = none) -> Year {
 
   if @refusal is some(problem) { fail problem }
   column = @column(chosen) else fail @problem_with_any_column() else Problem.no_column
+  if @odd_line(column) is some(problem) { fail problem }
   @check_scales(column)
   if not @dates.is_empty() { return @dated_year(column) }
   days = if @is_plain_list() { @every_number() } else { @one_on_each_line(column) }
@@ -294,7 +304,24 @@ fn Pasted.problem_with_any_column(self) -> Problem? {
     if @has_two_days(@lines[at]) { return :second_date(@lines[at].number) }
   }
 
+  first = @contenders().first() else 0
+  if @alignment.slips.first_where(slip => slip.from <= first) is some(slip) {
+    return :odd_line(@lines[slip.at].number)
+  }
+
   @blank_day(none)
+}
+
+// A cell that can't be read is left to be quoted, which says more.
+fn Pasted.odd_line(self, column: Size) -> Problem? {
+  if @is_plain_list() { return none }
+  slip = try @alignment.slips.first_where(slip => slip.from <= column)
+  line = @lines[slip.at]
+  if is_gap(line.cell(column)) or line.has_number_at(column) {
+    :odd_line(line.number)
+  } else {
+    none
+  }
 }
 
 // Where nothing says which day a line is about, a blank one may be a spreadsheet's empty cell.
@@ -337,6 +364,10 @@ fn Pasted.check_scales(self, column: Size) {
 fn Pasted.is_plain_list(self) -> Bool {
   first = @lines.first() else return true
   if not @dates.is_empty() or @titles.is_table or @titles.has_day_column { return false }
+
+  // A table that's a title or two short is still a table.
+  is_nearly_titled = @alignment.overruns_titles and 2 * @titles.size() > first.cells.size
+  if is_nearly_titled and @lines.size > 1 { return false }
   lead = first.cell(0)
   if is_number(lead) { return @lines.size == 1 or first.cells.size >= 7 }
   first.cells.size >= 7 and (lead.is_empty() or labels_many_days(lead))

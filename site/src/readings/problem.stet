@@ -9,6 +9,7 @@ pub type Problem =
   | bad_date(line: Int)
   | uneven(line: Int)
   | blank_day(line: Int)
+  | odd_line(line: Int)
   | second_reading(line: Int, date: Date)
   | long_gap(from: Date, to: Date)
   | too_many_days(count: Int)
@@ -32,6 +33,7 @@ pub fn Problem.message(self, has_years: Bool = true) -> Text {
     :uneven(line) => "Line {line} doesn't have the same columns as the lines above it."
     :blank_day(line) =>
       "Line {line} is blank. With no dates, each line is a day, so give it a reading or remove it."
+    :odd_line(line) => "Line {line} isn't laid out like the others, so the page can't tell which number is its reading."
     :second_reading(line, date) => "Line {line} gives {show(date, has_years)} a second temperature. A day has only one row, so keep one."
     :long_gap(from, to) => "There are no readings from {show(from, has_years)} to {show(to, has_years)}, which is too long to guess."
     :too_many_days(count) =>

@@ -44,7 +44,7 @@ pub fn whole_numbers(position: Size, lines: [Line]) -> List<Int?> {
 
 // The weather could rise for a few days by chance, so a count that skips or repeats a day has to
 // start at 1, or last a week. One that lasts a week may also run backward.
-fn are_day_numbers(numbers: [Int?]) -> Bool {
+pub fn are_day_numbers(numbers: [Int?]) -> Bool {
   if counts_days(numbers) { return true }
   if numbers.has(none) { return false }
   known = numbers.filter_map(number => number)

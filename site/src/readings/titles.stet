@@ -1,5 +1,5 @@
 // Works out what the headings of a paste say about its columns.
-import ./cells { Line, is_unit }
+import ./cells { Line, is_measure, is_unit }
 import ./dates { WrittenDate }
 import ./named_dates { NamedDate, is_weekday, month_named, parts_of, with_century }
 
@@ -12,6 +12,8 @@ pub type Titles {
   pub readonly has_day_column: Bool = false,
   // Each title is above its own column, which the words of a phrase aren't.
   pub readonly are_lined_up: Bool = false,
+  // How many titles are repeated for the first reading's asides, which other lines may not have.
+  pub readonly asides: Size = 0,
 }
 
 // The titles are in the last heading, unless that's something like a line of units below them.
@@ -29,6 +31,31 @@ pub fn Titles.new(headings: [Line], readings: [Line]) -> Titles {
 pub fn Titles.at(self, position: Size) -> Text { @titles.get(position) else "" }
 
 pub fn Titles.size(self) -> Size { @titles.size }
+
+// They're meant as a title for each column, whether or not there are enough of them.
+pub fn Titles.can_be_counted(self) -> Bool {
+  @are_lined_up and (@is_table or not has_prose(@titles))
+}
+
+// How many there are before a last one such as Notes, which may have any number of words below it.
+pub fn Titles.measured(self) -> Size { without_notes(@titles).size }
+
+// Sky or Weather could be above a code, but these never have just a number.
+pub fn Titles.end_in_notes(self) -> Bool {
+  titles_of_notes.has((@titles.last() else "").lower_ascii())
+}
+
+// Where the first title that isn't part of the date stands, after any that are.
+pub fn Titles.end_of_date(self) -> Size {
+  start = @titles.find_where(names_date) else return @titles.size
+  start + (@titles[start..].find_where(title => not names_date(title)) else @titles.size - start)
+}
+
+// High can only be above numbers, where High Time needn't be.
+pub fn Titles.is_only_a_temperature(self, position: Size) -> Bool {
+  title = @at(position)
+  is_statistic(title) or title.lower_ascii() is "temp" | "temperature" | "tmax" | "tmin" | "tavg"
+}
 
 // Which of some columns has the title that's most like a day's temperature, if any does.
 pub fn Titles.likeliest(self, positions: [Size]) -> Size? {
@@ -130,7 +157,8 @@ fn titles_in(heading: Line, first: Line) -> Titles {
     titles.insert(0, "Date")
   }
 
-  if first.is_spaced and titles.size < width { titles = spread_over_asides(titles, first) }
+  written = titles.size
+  if first.is_spaced { titles = spread_over_asides(titles, first) }
 
   // A spreadsheet's corner is often left blank.
   has_each = titles.size >= width and titles[1..width].all(title => not title.is_empty())
@@ -143,7 +171,7 @@ fn titles_in(heading: Line, first: Line) -> Titles {
     or starts_with_date
     or (titles.size >= width and (starts_with_title or not is_prose))
     or (titles.any(names_date) and not is_prose)
-  Titles { titles, is_table, has_day_column, are_lined_up }
+  Titles { titles, is_table, has_day_column, are_lined_up, asides: titles.size - written }
 }
 
 // One title such as Date can stand for all the cells of "Jan 9", which moves the later titles
@@ -168,11 +196,24 @@ fn spread_over(date: NamedDate, titles: [Text], width: Int) -> List<Text> {
 }
 
 // Where spaces divide a line, a weekday, a time or a unit is a cell that has no title of its own.
-// Each shares its neighbor's, if that makes the titles come out even.
+// Each shares its neighbor's, if that makes the titles come out even with the line, or else with
+// the readings before its note.
 fn spread_over_asides(titles: [Text], first: Line) -> List<Text> {
+  whole = with_asides(titles, first)
+  if whole.size == first.width() { return whole }
+  measured = without_notes(titles)
+  spread = with_asides(measured, first)
+  is_dated = titles.any(names_date) and first.date_cells() is not none
+  if spread.size == measured.size or not is_dated { return titles }
+  last = spread.size - if is_unit(first.cell(spread.size - 1)) { 2 } else { 1 }
+  ends_at_reading = first.has_number_at(last) and not is_measure(first.cell(last + 1))
+  if ends_at_reading { spread + titles[measured.size..] } else { titles }
+}
+
+fn with_asides(titles: [Text], first: Line) -> List<Text> {
   var spread: List<Text> = titles
   for position in 0..first.width() {
-    if position > spread.size { return titles }
+    if position > spread.size or spread.is_empty() { break }
     (cell, title) =
       (first.cell(position).lower_ascii(), (spread.get(position) else "").lower_ascii())
     is_aside = is_unit(cell)
@@ -182,7 +223,16 @@ fn spread_over_asides(titles: [Text], first: Line) -> List<Text> {
     if is_aside { spread.insert(position, spread[max(position - 1, 0)]) }
   }
 
-  if spread.size == first.width() { spread } else { titles }
+  spread
+}
+
+const titles_of_notes: List<Text> = ["comment", "comments", "note", "notes", "remarks"]
+const titles_of_words: List<Text> = titles_of_notes + ["conditions", "sky", "summary", "weather"]
+
+fn without_notes(titles: [Text]) -> [Text] {
+  last =
+    titles.find_last_where(title => not titles_of_words.has(title.lower_ascii())) else return titles
+  titles[..last + 1]
 }
 
 fn join_two_word_titles(words: [Text]) -> List<Text> {
