@@ -9,6 +9,14 @@ pub fn rows_in(text: Str, chosen: Size? = none) -> Text {
   List.filled_by(year.days.size, day => "{year.name_of(day)} {year.reading_of(day)}").join(", ")
 }
 
+// If the page asks, she picks the last column that starts with this reading.
+pub fn rows_once_asked(text: Str, first_reading: Str) -> Text {
+  pasted = Pasted(text)
+  if pasted.column(none) is not none { return rows_in(text) }
+  column = pasted.columns().last_where(column => column.first_reading == first_reading)
+  rows_in(text, chosen: column?.position)
+}
+
 // From 2023 to 2026, which has a leap year.
 pub type DayNumber = Int where 19_358 <= it <= 20_818
 

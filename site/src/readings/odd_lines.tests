@@ -1,5 +1,5 @@
 // One line of a log that isn't written like the others.
-import ./helpers { rows_in }
+import ./helpers { DayNumber, rows_in, rows_once_asked, spell }
 
 const three_days = "Jan 1 34°, Jan 2 35°, Jan 3 31°"
 
@@ -13,4 +13,46 @@ test "an odd line gives its own reading, or is named" {
   )
   found = rows_in(text)
   expect found == three_days or found.starts_with("Line {line} ")
+}
+
+type Degrees = Int where -40 <= it <= 110
+type Days = List<Degrees> where 3 <= it.size <= 8
+
+// How the lines are written after their dates, and what may become of one. A ? is the reading.
+const slips: List<(Text, List<Text>)> = [
+  (" ?", [" 8 am ?", " 8:00 ?", " 2 in ?", " - ?", " at 8 ?", ", ?", " 8 am, ?"]),
+  (" ?", [" ? snow, windy", " ?, snow", " ? snow, 2", " ?, 2", " - ?, snow"]),
+  (" - ?", [" ?", " - ?, snow", " - ? snow, 2", " - 8 am ?"]),
+  (" 8:00 ?", [" ?", " 8:00 am ?", " 8:00 ? snow, 2"]),
+  (" fog ?", [" ?", " thick fog ?", " fog, rain ?", " fog ?, windy"]),
+  (" fog -7.5 ?", [" thick fog -7.5 ?", " -7.5 ?", " fog -7.5 ? snow, 2"]),
+  (", ?", [" ?", ", 8 am, ?", " ?, snow"]),
+  (", ?, -7.5", [" ?, -7.5", " ? -7.5", ", ? -7.5", " ? cold, -7.5", " high ?, -7.5"]),
+  (", 0.2, ?, -7.5", [" 0.2, ?, -7.5", ", 0.2 ?, -7.5", ", 8:00, 0.2, ?, -7.5"]),
+]
+
+test "whichever line is odd, and however, no day gets another number or loses its row" (
+  first: DayNumber,
+  days: Days,
+  odd_line: u8,
+) {
+  set_time_limit(120s)
+  (usual, odd) = slips[each(0..slips.size)]
+  (spelling, at) = (each("%b %-d", "%a %-d %B", "%Y-%m-%d", "%-m/%-d"), Int(odd_line) % days.size)
+  ending = odd[each(0..odd.size)]
+  if days[0] == days[1] or days[1] == days[2] { return }  // Steady readings can pass for a year.
+  logs = [usual, ending].map(written => {
+    lines = List.filled_by(days.size, day => {
+      "{spell(first + day, spelling)}{if day == at { written } else { usual }}".replace(
+        "?",
+        "{days[day]}",
+      )
+    })
+
+    lines.join("\n")
+  })
+
+  found = rows_once_asked(logs[1], "{days[0]}")
+  expect not found.starts_with("The page")
+  expect found == rows_once_asked(logs[0], "{days[0]}") or found.starts_with("Line {at + 1} ")
 }
