@@ -44,6 +44,9 @@ experimental, and it has only been tried in Chromium.
 - A browser that's killed may lose a minute of changes. Of several dropped files, the last is kept.
 - A cell too many looks like a note if the last column has words. So if every line under
   `Date City Rain High Wind` is like `Jan 1 New York 0.1 34 NW`, the rain is knitted.
+- With no titles, a bare number before one line's reading is knitted, as the 8 is in `Jan 2 8 35`.
+  Among lines such as `Jan 1, 34`, the 35 of `Jan 2 35, 2` is taken for the year. A first line such
+  as `Jan 1 - 7, snow` is a heading, unless the next is Jan 2.
 - With no dates, a first day such as `missing` or `34deg and snow` is still skipped as a heading,
   and a heading such as `30-day` is refused as a day. Any word that starts each line passes for a
   label, so a blank line between `fog, 34` and `rain, 35` gets no row.
@@ -253,6 +256,12 @@ hoop's label.
   `9 Jan 25 34`.
 - In `Jan 1 34, 20` and `2025-01-01 34, 20`, the 34 is a column of its own. But two digits that
   only change at New Year, as in `9 Jan 25, 34`, are the year.
+- In any log, a line is refused if a time or other words have pushed its reading out of the others'
+  column, or if it lacks a cell that they have before it. So is one with a number in its date's cell
+  where most have none, unless it's divided as they are and has all its readings besides. Then that's
+  its year.
+- Where spaces divide a log, a comma after a reading starts a note. On the first line, that may get
+  it refused, but it isn't skipped as a heading if it begins as the next line does.
 - A comma between digits is a decimal mark if all of them could be. It divides two cells if what's
   before it counts the days, or stays the same as a year does, as in `9 Jan 25,34`. It takes a week
   of lines to show that, or else two digits after a comma.

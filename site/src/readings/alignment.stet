@@ -1,6 +1,6 @@
 // Finds where a line's cells may have moved out of their columns, so that no other number is taken
 // for its reading.
-import ./cells { Line, is_gap, is_measure, is_number, is_unit }
+import ./cells { Line, is_gap, is_number, is_unit, median }
 import ./dates { looks_like_date }
 import ./named_dates { is_weekday }
 import ./roles { are_day_numbers, whole_numbers }
@@ -15,39 +15,36 @@ pub data Alignment {
   slips: List<Slip> = [],
 }
 
-// An amount is a number that's no temperature, such as the 8 of "8 am" or the 2 of "2 inches".
-type Kind = gap | number | amount | word
+// An amount is a number that's no temperature, such as the 8 of "8 am" or the 2 of "2 inches". A
+// crowded cell has a number at the end of other words, as "fog 35" has.
+type Kind = number | amount | word | crowded | gap
 
 type Fit = fits | may_overrun | overruns
 
-// A line that has a reading.
 data Row { at: Size, kinds: List<Kind>, fit: Fit }
 
-pub fn Alignment.new(lines: [Line], titles: Titles, has_dates: Bool) -> Alignment {
-  if not titles.can_be_counted() { return Alignment {} }
+pub fn Alignment.new(lines: [Line], heading: Titles, has_dates: Bool) -> Alignment {
+  titles = if heading.can_be_counted() { copy heading } else { Titles([], []) }
   has_day_numbers = not has_dates and are_day_numbers(whole_numbers(titles.end_of_date(), lines))
-  var rows = List<Row>()
-  for at, line in lines {
-    if not line.has_reading() { continue }
-    kinds = kinds_of(line)
-    rows.push(Row { at, kinds, fit: fit_of(line, kinds, titles, has_day_numbers) })
-  }
+  rows = List.filled_by(lines.size, at => {
+    kinds = kinds_of(lines[at])
+    Row { at, kinds, fit: fit_of(lines[at], kinds, titles, has_day_numbers) }
+  })
 
-  overruns_titles = 2 * rows.count(row => row.fit != :fits) > rows.size
-  usual = usual_line(lines, rows)
+  read_rows = rows.filter(row => lines[row.at].has_reading())
+  overruns_titles = 2 * read_rows.count(row => row.fit != :fits) > read_rows.size
+  usual = usual_line(lines, read_rows)
   slips = rows.filter_map(row => {
     line = lines[row.at]
     is_odd = if overruns_titles {
-      date_start(line) != usual.date_start
-        or row.fit == :fits and row.kinds.size <= titles.measured()
+      date_start(line) != usual.date_start or row.kinds.size <= titles.measured()
     } else {
       row.fit == :overruns
     }
 
-    Slip {
-      at: row.at,
-      from: if is_odd { 0 } else { try pushed_along(line, row.kinds, usual, titles) },
-    }
+    from = pushed_along(line, row.kinds, usual, titles)
+      else if is_odd and line.has_reading() { 0 } else { try pulled_back(line, row.kinds, usual) }
+    Slip { at: row.at, from }
   })
 
   Alignment { overruns_titles, slips }
@@ -56,23 +53,31 @@ pub fn Alignment.new(lines: [Line], titles: Titles, has_dates: Bool) -> Alignmen
 fn kinds_of(line: Line) -> List<Kind> {
   List.filled_by(line.cells.size, position => {
     (cell, next) = (line.cell(position), line.cell(position + 1))
-    if line.has_number_at(position) {
-      return if is_measure(next) { :amount } else { :number }
+    if line.has_reading_at(position) {
+      return if line.has_amount_at(position) { :amount } else { :number }
     }
 
-    leads_to_note = line.is_spaced and cell == "-" and not is_number(next) and not is_gap(next)
-    if is_gap(cell) and not leads_to_note { :gap } else { :word }
+    // Between words, a dash is as likely to be punctuation as a gap.
+    if line.is_spaced and cell == "-" and not next.is_empty() { return :word }
+    if cell == "T" { return :number }  // That's a trace of rain.
+    if is_gap(cell) { return :gap }
+    is_date = line.named_date is some(date) and date.start <= position < date.end
+    if not is_date and cell.cut_last(' ').1 is some(last) and is_number(last) {
+      :crowded
+    } else {
+      :word
+    }
   })
 }
 
 // A note after the readings starts with a word or an amount, so a bare number there is one too
 // many.
 fn fit_of(line: Line, kinds: [Kind], titles: Titles, has_day_numbers: Bool) -> Fit {
-  if line.width() <= titles.measured() { return :fits }
+  if titles.size() == 0 or line.width() <= titles.measured() { return :fits }
   is_wider = line.width() > titles.size()
   seems_moved =
     has_day_numbers or has_long_date(line, titles) or has_stray_title(line, kinds, titles)
-  spare = spare_number(line, kinds, titles.measured() - 1)
+  spare = spare_number(line, kinds, titles)
     else return if is_wider and seems_moved { :may_overrun } else { :fits }
 
   // In "35 3 deer", the 3 may only start a note.
@@ -84,10 +89,12 @@ fn fit_of(line: Line, kinds: [Kind], titles: Titles, has_day_numbers: Bool) -> F
   if titles.end_in_notes() and (line.is_spaced or seems_moved) { :may_overrun } else { :fits }
 }
 
-// Where a number stands right after the one at `last` and any unit.
-fn spare_number(line: Line, kinds: [Kind], last: Size) -> Size? {
-  is_its_unit = is_unit(line.cell(last)) or is_measure(line.cell(last))
-  if kinds[last] == :word and not is_its_unit { return none }
+// Where a number stands right after the one under the last title, and any unit that it has.
+fn spare_number(line: Line, kinds: [Kind], titles: Titles) -> Size? {
+  last = titles.measured() - 1
+  shares_title =
+    last > 0 and titles.at(last) == titles.at(last - 1) and kinds[last - 1] is :number | :amount
+  if kinds[last] is :word | :crowded and not shares_title { return none }
   next = last + if is_unit(line.cell(last + 1)) or kinds[last] == :amount { 2 } else { 1 }
   if kinds.get(next) == some(:number) { next } else { none }
 }
@@ -98,13 +105,12 @@ const brackets = ascii_set("()")
 fn has_long_date(line: Line, titles: Titles) -> Bool {
   at = titles.end_of_date()
   cell = line.cell(at)
-  is_hour = line.cell(at + 1).lower_ascii() is "am" | "pm"
   follows_year =
     titles.at(0).lower_ascii() is "date" | "day" and line.cell(0).to_int() is some(1700..=2200)
   cell.starts_with("(") and is_weekday(cell.trim_chars(brackets))
     or cell.starts_with("'")
     or looks_like_date(cell)
-    or is_hour and titles.at(at).lower_ascii() is not "time" | "hour"
+    or line.has_hour_at(at) and titles.at(at).lower_ascii() is not "time" | "hour"
     or follows_year and at == 1
 }
 
@@ -121,56 +127,75 @@ fn has_stray_title(line: Line, kinds: [Kind], titles: Titles) -> Bool {
 
 // What most of the lines have.
 data Usual {
-  // Whether each column has numbers, up to the last that has.
-  has_numbers: List<Bool>,
+  // What each column holds, up to the last that has numbers.
+  kinds: List<Kind>,
   cells: Size,
   date_start: Size,
+  is_spaced: Bool,
 }
 
 fn usual_line(lines: [Line], rows: [Row]) -> Usual {
   widest = rows.map(row => row.kinds.size).max() else 0
-  var numbers = List.filled(widest, 0), words = List.filled(widest, 0)
+  var counts = List.filled(widest, List.filled(Kind.all.size, 0))
   for row in rows {
     for position, kind in row.kinds {
-      if kind == :number { numbers[position] += 1 }
-      if kind is :word | :amount { words[position] += 1 }
+      if kind != :gap { counts[position][Int(kind)] += 1 }
     }
   }
 
-  end = numbers.find_last_where(count => 2 * count > rows.size).map(last => last + 1) else 0
+  reach =
+    median(rows.filter_map(row => (try row.kinds.find_last_where(kind => kind == :number)) + 1))
+  last = counts[..reach].find_last_where(count => 2 * count[Int(Kind.number)] >= rows.size)
   Usual {
-    has_numbers: List.filled_by(end, at => numbers[at] >= max(words[at], 1)),
+    kinds: counts[..last.map(at => at + 1) else 0].map(commonest),
     cells: median(rows.map(row => row.kinds.size)),
     date_start: median(rows.map(row => date_start(lines[row.at]))),
+    is_spaced: 2 * rows.count(row => lines[row.at].is_spaced) > rows.size,
   }
 }
 
-fn median(sizes: [Size]) -> Size { sizes.sorted().get((sizes.size - 1) / 2) else 0 }
+// A tie goes to the number.
+fn commonest(counts: List<Int>) -> Kind {
+  Kind.all.first_where(kind => counts[Int(kind)] > 0 and counts[Int(kind)] == counts.max())
+    else :gap
+}
 
 fn date_start(line: Line) -> Size { line.date_cells()?.0 else 0 }
 
-// Where words stand in a column of numbers, if the numbers that belong there come right after them.
+// Where words stand in a column of numbers, if the numbers that belong there come right after them,
+// or if the line ends with an amount there.
 fn pushed_along(line: Line, kinds: [Kind], usual: Usual, titles: Titles) -> Size? {
-  for start, has_numbers in usual.has_numbers {
-    if not has_numbers or kinds.get(start) is not some(:word | :amount) { continue }
-    end = start + (try kinds[start..].find_where(kind => kind is :number | :gap))
+  for start, kind in usual.kinds {
+    if kind != :number or kinds.get(start) is none | some(:number | :gap) { continue }
+    if kinds[start..] is [:amount, _] { return start }
+    end = start + (try kinds[start..].find_where(other => other is :number | :gap))
 
-    // With a title to spare, the word may only stand in for a number, as T does for a trace.
+    // With a title to spare, the word may only stand in for a number, as "light" does for the rain.
     has_spare_cell = kinds.size > titles.measured() - titles.asides
       and (line.is_spaced or kinds.size > usual.cells)
-    is_stray = line.is_spaced and titles.is_only_a_temperature(start)
-    if (has_spare_cell or is_stray) and fills(kinds[end..], usual.has_numbers[start..]) {
-      return start
-    }
+    is_stray = line.is_spaced and titles.is_only_a_temperature(start) and line.cell(start) != "-"
+    if (has_spare_cell or is_stray) and fills(kinds[end..], usual.kinds[start..]) { return start }
   }
 
   none
 }
 
-fn fills(kinds: [Kind], has_numbers: [Bool]) -> Bool {
-  for at, needs_number in has_numbers {
-    if needs_number and kinds.get(at) is not some(:number | :gap) { return false }
+fn fills(kinds: [Kind], columns: [Kind]) -> Bool {
+  for at, column in columns {
+    if column == :number and kinds.get(at) is not some(:number | :gap) { return false }
   }
 
   true
+}
+
+// Where a number has come too soon, on a line that lacks the last one or is divided differently.
+fn pulled_back(line: Line, kinds: [Kind], usual: Usual) -> Size? {
+  is_short = kinds.get(usual.kinds.size - 1) is not some(:number | :amount | :gap)
+  if not is_short and (line.is_spaced or not usual.is_spaced) { return none }
+  for position, column in usual.kinds {
+    kind = try kinds.get(position)
+    if kind is :number | :crowded and column != kind and column != :gap { return position }
+  }
+
+  none
 }

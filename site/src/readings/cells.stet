@@ -53,6 +53,23 @@ pub fn Line.has_number(self) -> Bool {
   false
 }
 
+// As in "8 am".
+pub fn Line.has_hour_at(self, position: Size) -> Bool {
+  @cell(position + 1).lower_ascii() is "am" | "pm" | "a.m." | "p.m." | "o'clock"
+    and number_in(@cell(position)) is some(hour)
+    and 0.0 < hour < 13.0
+}
+
+// The next word shows that the number here is no temperature. That of "35 in town" doesn't.
+pub fn Line.has_amount_at(self, position: Size) -> Bool {
+  match @cell(position + 1).lower_ascii() {
+    "inch" | "inches" | "mm" | "cm" | "mph" | "km/h" | "%" | "h" => true
+    "in" =>
+      is_gap(@cell(position + 2)) or is_number(@cell(position + 2)) or @cell(position + 2) == "of"
+    else => @has_hour_at(position)
+  }
+}
+
 // It may share its cell with other words.
 pub fn Line.has_temperature(self) -> Bool {
   @cells.flat_map(words_of).any(word => temperature_in(word) is not none)
@@ -213,6 +230,9 @@ fn split_line(number: Int, text: Str, mark: csv.Separator?) -> Line {
   Line(number, words_of(text), is_spaced: true)
 }
 
+// The lower of the middle two, if there are two.
+pub fn median(sizes: [Size]) -> Size { sizes.sorted().get((sizes.size - 1) / 2) else 0 }
+
 pub fn words_of(text: Str) -> List<Text> { text.words().list().map(word => "{word}") }
 
 fn split_at(line: Str, separator: csv.Separator) -> List<Text> {
@@ -222,13 +242,6 @@ fn split_at(line: Str, separator: csv.Separator) -> List<Text> {
 }
 
 pub fn is_unit(text: Str) -> Bool { text is "C" | "F" | "c" | "f" }
-
-// A word that shows the number before it to be a time of day, or a measure of something else.
-pub fn is_measure(word: Str) -> Bool {
-  word.size <= 7
-    and word.lower_ascii() is "am" | "pm" | "a.m." | "p.m." | "h" | "o'clock" | "in" | "inch"
-      | "inches" | "mm" | "cm" | "mph" | "km/h" | "%"
-}
 
 pub fn without_unit(cell: Str) -> Str {
   if is_unit(cell.last_bytes(1)) { cell.first_bytes(cell.size - 1) } else { cell }

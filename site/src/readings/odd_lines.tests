@@ -56,3 +56,37 @@ test "whichever line is odd, and however, no day gets another number or loses it
   expect not found.starts_with("The page")
   expect found == rows_once_asked(logs[0], "{days[0]}") or found.starts_with("Line {at + 1} ")
 }
+
+test "a note on one line, or a year where it can only be that, changes no reading" {
+  line = each(
+    "Jan 2 35 snow, windy",
+    "Jan 2 35 snow, 2",
+    "Jan 2 35 8 am",
+    "Jan 2 35 pm snow 2",
+    "Jan 2 35 in town, 20 later",
+    "Jan 2 8 am, 35",
+  )
+  expect rows_in("Jan 1 34\n{line}\nJan 3 31") == three_days
+  expect rows_in("Jan 1 26, 34\nJan 2, 35\nJan 3, 31") == three_days
+  expect rows_in("1 Jan 26, 34\n2 Jan 35\n3 Jan 26, 31") == three_days
+}
+
+test "an odd line is named in a log of two, or with no dates" {
+  expect rows_in("Jan 1 34\nJan 2 8 am 35").starts_with("Line 2 isn't laid out like the others")
+  expect rows_in("Jan 1 - 1, snow\nJan 2 0").starts_with("Line 1 isn't laid out")
+  expect rows_in("Mon 34 snow, windy\nTue 35\nWed 31").starts_with("Line 1 isn't laid out")
+}
+
+test "a heading that mentions a date and a number is still a heading" {
+  heading = each("Jan 1 - 7, Boston", "Since Dec 31 7 stations, Boston", "Dec 1 to 31, Boston")
+  expect rows_in("{heading}\nJan 1 34\nJan 2 35\nJan 3 31") == three_days
+}
+
+test "a trace of rain or a unit on one line moves no reading" {
+  text = each(
+    "Date,Rain,High,Notes\nJan 1,0,34\nJan 2,T,35,\nJan 3,0,31",
+    "Date Rain High Snow\nJan 1 0 34\nJan 2 light 35 0.5\nJan 3 0 31",
+    "Date High Low\nJan 1 34 20\nJan 2 35 F 21 F\nJan 3 31 19",
+  )
+  expect rows_in(text) == three_days
+}

@@ -11,6 +11,7 @@ import ./cells {
 import ./dated_lines
 import ./dates { WrittenDate, looks_like_date, run_together }
 import ./ends { begins_and_ends_in, from_listed, has_fair_ends }
+import ./hidden { hidden_reading }
 import ./named_dates { has_month }
 import ./problem { Problem }
 import ./roles { roles_of, whole_numbers }
@@ -49,6 +50,7 @@ pub fn Pasted.new(text: Str) -> Pasted {
   start = dated_lines.count_headings(lines)
   var readings: List<Line> = lines[start..]
   if titles_grid_of_months(lines[..start], readings) { return refused(:grid_of_months) }
+  if hidden_reading(lines, start) is some(line) { return refused(:odd_line(line)) }
   has_dates = dated_lines.are_dated(readings)
   if has_dates { dated_lines.line_up(edit readings, lines[..start]) }
   titles = Titles(lines[..start], readings)
@@ -312,9 +314,9 @@ fn Pasted.problem_with_any_column(self) -> Problem? {
   @blank_day(none)
 }
 
-// A cell that can't be read is left to be quoted, which says more.
+// A missing date, or a cell that can't be read, is refused later with a message that says more.
 fn Pasted.odd_line(self, column: Size) -> Problem? {
-  if @is_plain_list() { return none }
+  if @is_plain_list() or @dates.has(none) { return none }
   slip = try @alignment.slips.first_where(slip => slip.from <= column)
   line = @lines[slip.at]
   if is_gap(line.cell(column)) or line.has_number_at(column) {

@@ -1,5 +1,5 @@
 // Frees the readings that share a cell with their date, as the 34 does in "Jan 1 34, 20".
-import ./cells { Line, is_gap, is_number, is_unit, starts_like_number, words_of }
+import ./cells { Line, is_gap, is_number, is_unit, starts_like_number, temperature_in, words_of }
 import ./dates { WrittenDate, is_slashed, looks_like_date, run_together }
 import ./named_dates { is_weekday, with_century }
 
@@ -13,15 +13,18 @@ data Shared {
   with_year: WrittenDate?,
 }
 
-// Returns whether there were any.
+// Returns whether any line was divided afresh.
 pub fn free_readings(edit lines: List<Line>) -> Bool {
   top = lines.find_where(line => line.has_number()) else lines.size
-  found = List.filled_by(lines.size, at => shared_cell(lines[at], may_be_heading: at < top))
-  first = found.find_where(shared => shared is not none) else return false
-  dates = found.filter_map(shared => shared?.with_year)
-  if dates.size == found.count(shared => shared is not none) and change_at_new_year(dates) {
-    join_bare_years(edit lines, dates)
-    return false
+  var found = List.filled_by(lines.size, at => shared_cell(lines[at], may_be_heading: at < top))
+  are_years = found.all(shared => shared is none or shared?.with_year is not none)
+    and change_at_new_year(found.filter_map(shared => shared?.with_year))
+  respaced = respace_notes(edit lines, top)
+  for at in respaced { found[at] = none }
+  first = found.find_where(shared => shared is not none) else return not respaced.is_empty()
+  if are_years {
+    join_bare_years(edit lines, found.filter_map(shared => shared?.with_year))
+    return not respaced.is_empty()
   }
 
   for at, shared in found {
@@ -33,6 +36,51 @@ pub fn free_readings(edit lines: List<Line>) -> Bool {
   }
 
   true
+}
+
+// In a log that spaces divide, a comma after the reading is only part of a note. The first line is
+// left as it is, since it sets where the columns are. Returns the places of those that changed.
+fn respace_notes(edit lines: List<Line>, top: Size) -> List<Size> {
+  if lines.all(line => line.is_spaced) or not lines.any(line => line.is_spaced) { return [] }
+  days = lines.filter(line => line.has_number() and date_words(line) is not none)
+  if days.is_empty() or 2 * days.count(line => line.is_spaced) < days.size { return [] }
+  var changed = List<Size>()
+  for at in top + 1..lines.size {
+    if date_words(lines[at]) is none or lines[at].is_spaced { continue }
+    again = by_words(lines[at])
+    if date_words(again) is none { continue }
+    word = first_reading(again) else continue
+    cells = lines[at].cells
+    has_own_cell = cells.any(cell => is_number(cell) and words_of(cell)[0] == again.cells[word])
+
+    // In "Jan 2 26, 35", the 26 may be a year.
+    may_be_year = shared_cell(lines[at], may_be_heading: false) is some(shared)
+      and shared.with_year is not none
+      and shared.notes.is_empty()
+      and cells[shared.cell + 1..].any(cell => not cell.is_empty() and is_reading(cell))
+    if has_own_cell or may_be_year { continue }
+    lines[at] = again
+    changed.push(at)
+  }
+
+  changed
+}
+
+pub fn by_words(line: Line) -> Line {
+  Line(line.number, line.cells.flat_map(words_of), is_spaced: true)
+}
+
+pub fn date_end(line: Line) -> Size { date_words(line).map(((cell, _)) => cell + 1) else 0 }
+
+// Where the first temperature is, after any date, on a line that spaces divide.
+pub fn first_reading(line: Line) -> Size? { first_temperature(line.cells, date_end(line)) }
+
+pub fn first_temperature(words: [Text], from: Size) -> Size? {
+  for at in from..words.size {
+    if temperature_in(words[at]) is not none and not is_aside(words, at) { return at }
+  }
+
+  none
 }
 
 fn shared_cell(line: Line, may_be_heading: Bool) -> Shared? {
@@ -62,7 +110,7 @@ fn shared_cell(line: Line, may_be_heading: Bool) -> Shared? {
 }
 
 // The cell in which a line's date ends, and how many of its words the date takes.
-fn date_words(line: Line) -> (Size, Size)? {
+pub fn date_words(line: Line) -> (Size, Size)? {
   if line.named_date is some(date) { return (date.end - 1, date.last_word + 1) }
   if line.starts_slashed() and line.date_cells() is none { return (0, 1) }
   for cell, content in line.cells {

@@ -1,5 +1,5 @@
 // Works out what the headings of a paste say about its columns.
-import ./cells { Line, is_measure, is_unit }
+import ./cells { Line, is_unit }
 import ./dates { WrittenDate }
 import ./named_dates { NamedDate, is_weekday, month_named, parts_of, with_century }
 
@@ -199,18 +199,18 @@ fn spread_over(date: NamedDate, titles: [Text], width: Int) -> List<Text> {
 // Each shares its neighbor's, if that makes the titles come out even with the line, or else with
 // the readings before its note.
 fn spread_over_asides(titles: [Text], first: Line) -> List<Text> {
-  whole = with_asides(titles, first)
+  whole = with_asides(titles, first, has_date: true)
   if whole.size == first.width() { return whole }
   measured = without_notes(titles)
-  spread = with_asides(measured, first)
-  is_dated = titles.any(names_date) and first.date_cells() is not none
-  if spread.size == measured.size or not is_dated { return titles }
+  spread = with_asides(measured, first, has_date: first.date_cells() is not none)
+  if spread.size == measured.size or not titles.any(names_date) { return titles }
   last = spread.size - if is_unit(first.cell(spread.size - 1)) { 2 } else { 1 }
-  ends_at_reading = first.has_number_at(last) and not is_measure(first.cell(last + 1))
+  ends_at_reading = first.has_number_at(last) and not first.has_amount_at(last)
   if ends_at_reading { spread + titles[measured.size..] } else { titles }
 }
 
-fn with_asides(titles: [Text], first: Line) -> List<Text> {
+// With no date beside it, a weekday is the day itself.
+fn with_asides(titles: [Text], first: Line, has_date: Bool) -> List<Text> {
   var spread: List<Text> = titles
   for position in 0..first.width() {
     if position > spread.size or spread.is_empty() { break }
@@ -219,7 +219,7 @@ fn with_asides(titles: [Text], first: Line) -> List<Text> {
     is_aside = is_unit(cell)
       or cell is "am" | "pm" | "in" | "mm" | "cm" | "mph" | "km/h" | "%"
       or (cell.has(':') and position > 0 and title is not "time" | "hour" and not names_date(title))
-      or (is_weekday(cell) and title is not "day" | "weekday")
+      or (has_date and is_weekday(cell) and title is not "day" | "weekday")
     if is_aside { spread.insert(position, spread[max(position - 1, 0)]) }
   }
 
