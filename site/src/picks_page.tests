@@ -131,6 +131,11 @@ test "an older save's pick follows its title, but not a word that only stood abo
   (saved, next, knitted) = each(
     (`"Day,High,Low\n1,9,2", "column": 2`, "Day,High,Rain,Low\n1,8,0,3", "3°"),
     (`"Day,High,Low\n1,9,2", "column": 2, "column_title": "Low"`, "Day,Low,High\n1,3,8", "3°"),
+    (
+      `"Day High Low\nMon 9 F 2", "column": 3, "column_title": "", "column_line": "Day High Low"`,
+      "Day Low High\nMon 3 8",
+      "3°",
+    ),
     (`"Rain,Low\n1/1/26,2,9", "column": 1, "column_title": "Low"`, "Day,High,Low\n1,8,3", "8°"),
   )
   tab = open_three_yarns("TEXT")
