@@ -43,7 +43,10 @@ fn Project.pick(self, paste: Pasted) -> Pick? {
   here = Pick(try @column, paste, @readings)
 
   // The column had no title in this log then, though the page may find it one now.
-  if @is_column_titled is none and @column_title == "" and @column_line == here.first_line { return here }
+  if @is_column_titled is none and @column_title == "" and @column_line == here.first_line {
+    return here
+  }
+
   title = @column_title else here.title
   is_titled = @is_column_titled else if title == here.title { here.is_titled } else { title != "" }
   Pick { ..here, title, is_titled, first_line: @column_line else here.first_line }

@@ -2,7 +2,8 @@
 import ./bands { can_cover, easier_still_covers }
 import ./kept { Kept }
 import ./stash {
-  Gauge, StitchCount, Yarn, YarnLength, fewest_stitches, longer_supplies_more, longest_yarn,
+  FringeLength, Gauge, StitchCount, Yarn, YarnLength, fewest_stitches, longer_supplies_more,
+  longest_yarn,
 }
 import ./temperature { Temperature }
 
@@ -15,6 +16,32 @@ pub type Unit = Int where 1 <= it <= longest_yarn
 spec fn TopUp.added(self, yarns: [Yarn]) -> Int { @length - yarns[@yarn].length }
 
 spec fn round_up(length: Int, unit: Unit) -> Int { (length + unit - 1) / unit * unit }
+
+// The longest fringe, in whole centimeters or inches and short of hers, with which there's a scarf.
+// It's 0 if she'd have to leave it off.
+pub fn shorter_fringe(
+  days: [Temperature],
+  yarns: [Yarn],
+  gauge: Gauge,
+  unit: Unit,
+  kept: Kept = Kept {},
+) -> FringeLength? {
+  claim if result is some(fringe) {
+    fringe < gauge.fringe
+      and fringe % unit == 0
+      and can_cover(days, Gauge { ..gauge, fringe }.supplies(yarns), kept: kept)
+  }
+
+  // If any shorter fringe would do, she needn't give up anything else, or a whole unit more of it.
+  claim every fringe: FringeLength {
+    if fringe < gauge.fringe
+        and can_cover(days, Gauge { ..gauge, fringe }.supplies(yarns), kept: kept) {
+      result is some(offered) and offered + unit > fringe
+    }
+  }
+
+  none
+}
 
 // The widest scarf, short of the one that was asked for, that the yarn can cover. A scarf that's
 // been begun can't be narrowed.
