@@ -38,8 +38,7 @@ experimental, and it has only been tried in Chromium.
   that starts above every temperature is pinned as it stands at 150.1°, which can't be typed.
 - The bands only budget for the days that are listed, so pins don't hold yarn back for later ones.
   Likewise the last fringe is budgeted in the yarn of the last day so far.
-- If a fringe leaves both ends' yarns short, there may be no offer at all. A fringe of 50 cm shows
-  as 19.69 in, but 19.68 is the most that can be typed.
+- A fringe of 50 cm shows as 19.69 in, but 19.68 is the most that can be typed.
 - Two untitled pastes under the same heading, such as `My weather`, share a first line and so a pick.
 - A browser that's killed may lose a minute of changes. Of several dropped files, the last is kept.
 - A cell too many looks like a note if the last column has words. So if every line under
@@ -105,19 +104,21 @@ read.
 
 ### When nothing fits
 
-- Each offer gives a scarf that keeps its fringe, and the pins and knitted rows that remain.
+- If any shorter fringe would give a scarf, the longest that would in whole centimeters or inches is
+  offered, which may be none at all. That scarf keeps all her pins and knitted rows.
+- Each other offer gives a scarf that keeps its fringe, and the pins and knitted rows that remain.
 - If any narrower scarf would do, the widest is offered, unless a row is knitted. Then none is.
 - If more of any one yarn would do, a purchase is offered, and none would take fewer whole meters
   or yards.
 - Each pin whose removal would do is offered. Removing all is offered just if that would do and no
   one pin would.
 - If ripping back would do, the highest row that would is offered.
-- Something is always named as in the way. Yarn is named just if it's short with no pins and nothing
+- Apart from the fringe, something is always found to be in the way. Yarn is named just if it's short with no pins and nothing
   knitted. Otherwise the pins are named if removing them would do, and likewise the knitted rows.
 
-That nothing else is blamed is only tested, and so is saying that the fringe is the cause. There may
-be no offer, since the page doesn't look for a shorter fringe, or for a remedy that changes two
-things, such as a little more of two yarns.
+That nothing else is blamed is only tested, and so is putting the fringe first. There may be no
+offer, since the page doesn't look for a remedy that changes two things, such as a little more of
+two yarns.
 
 ### The readings
 
@@ -204,8 +205,9 @@ hoop's label.
 - **The bands budget for it,** since no yarn may be used past its length. It doesn't come out of
   what's held back. So a fringe can move a band, or leave no scarf, but one that the bands can
   already afford moves none.
-- With no scarf, the blame and the offers are those above, and each allows for the fringe. The page
-  says what the fringe takes, but a shorter one isn't among the offers.
+- If there's no scarf, and a shorter fringe or none would give one, the page first says that the
+  fringe is in the way. Its first offer is the longest that would do, in whole centimeters or inches,
+  and that changes only the fringe. The offers above follow, and each allows for the fringe as it is.
 - The pattern says what to cut, outside its table and its download. Uses, Left over and their total
   count the fringe. The road, the hoop's wheel and the caption measure only the rows.
 - It's drawn, and taken from the balls, only while the scarf is finished. A longer one is drawn

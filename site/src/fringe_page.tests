@@ -127,11 +127,12 @@ test "a fringe that no bands can afford is named, and each offer allows for it" 
   enter(tab, "Fringe", "10")
   expect initials(tab) == "" and cuts(tab).is_empty()
   expect notice(tab) == [
-    "Your yarn can’t cover this year",
-    "It’s enough for the rows, but not for the fringe as well.",
+    "The fringe is in the way",
+    "Your yarn can’t cover this year. It’s enough for the rows, but not for the fringe as well.",
     "The fringe takes 2.0 m at each end, in the yarn of the row that it hangs from.",
   ]
-  expect offers(tab) == ["Add 2.0 m of Blue", "Narrow the scarf to 7 stitches"]
+  expect offers(tab)
+    == ["Shorten the fringe to 5 cm", "Add 2.0 m of Blue", "Narrow the scarf to 7 stitches"]
   (offer, rows) =
     each(("Add 2.0 m of Blue", "BBBCCCR"), ("Narrow the scarf to 7 stitches", "BBCCCRR"))
   tab.click(offer)
@@ -151,9 +152,12 @@ test "a fringe that her knitted rows can't afford frees none of them, and can be
   enter(tab, "Rows knitted", "7")
   enter(tab, "Fringe", "40")
   expect initials(tab) == "" and tab.value("Fringe") == "40" and tab.value("Rows knitted") == "7"
-  expect notice(tab)[0] == "Your knitted rows are in the way"
+  expect notice(tab)[..2] == [
+    "The fringe is in the way",
+    "Your yarn could cover these days and keep your knitted rows, but not with this fringe as well.",
+  ]
   expect notice(tab)[2].starts_with("The fringe takes 8.0 m at each end")
-  expect offers(tab) == ["Add 1.0 m of Red", "Rip back to row 4"]
+  expect offers(tab) == ["Shorten the fringe to 35 cm", "Add 1.0 m of Red", "Rip back to row 4"]
   enter(tab, "Fringe", "35")
   expect initials(tab) == "BBCCRRR" and band_column(tab, 5) == ["1.0 m", "8.0 m", "0.0 m"]
 }

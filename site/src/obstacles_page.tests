@@ -129,7 +129,7 @@ test "the largest project gets its offers" {
 
   // The longest fringe takes 200 m at each end, and the page looks for just one purchase.
   enter(tab, "Fringe", "50")
-  expect initials(tab) == "" and offers(tab).is_empty()
+  expect initials(tab) == "" and offers(tab) == ["Leave off the fringe"]
   enter(tab, "Length of Yarn 1", "246")
   tab.click("Add 200.0 m of Yarn 16")
   expect tab.is_visible("Your yarn covers 366 days, using 1,132.0 m of 1,132.0 m.")

@@ -13,6 +13,7 @@ import ./rules/length { Units }
 import ./rules/obstacles { Obstacles, obstacles }
 import ./rules/pins { Pins }
 import ./rules/scarf { Scarf, plan }
+import ./rules/shortage { shorter_fringe }
 import ./rules/stash { FringeLength, Gauge, Reserve, StitchCount, StitchLength, Yarn }
 import ./rules/wishes { Spread }
 import ./samples { Climate }
@@ -92,6 +93,13 @@ pub live supplies = @gauge.supplies(@yarns)
 // Why good readings have no scarf.
 pub live in_the_way: Obstacles? = if @planned is none and not @calendar.days.is_empty() {
   obstacles(@calendar.days, @supplies, @kept)
+} else {
+  none
+}
+
+// If there is one, it's the fringe that she's told of first.
+pub live fringe_that_fits: FringeLength? = if @in_the_way is not none {
+  shorter_fringe(@calendar.days, @yarns, @gauge, @units.short_size, kept: @kept)
 } else {
   none
 }

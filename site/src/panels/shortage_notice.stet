@@ -10,14 +10,18 @@ pub view ShortageNotice(obstacles: Obstacles) {
   live knitted = project.kept.knitted.size
   live covers_rows =
     can_cover(project.calendar.days, Gauge { ..project.gauge, fringe: 0 }.supplies(project.yarns))
+  live blames_fringe = project.fringe_that_fits is not none
 
-  if not obstacles.yarn and obstacles.choices() is some(choices) {
+  if @blames_fringe {
+    <h2>"The fringe is in the way"</h2>
+  } else if not obstacles.yarn and obstacles.choices() is some(choices) {
     <h2>"Your {choices} are in the way"</h2>
   } else {
     <h2>"Your yarn can’t cover this year"</h2>
   }
   if obstacles.yarn {
     <p class="alert warning" role="alert">
+      if @blames_fringe { "Your yarn can’t cover this year. " }
       if @covers_rows {
         "It’s enough for the rows, but not for the fringe as well."
       } else {
@@ -29,6 +33,8 @@ pub view ShortageNotice(obstacles: Obstacles) {
     <p class="alert warning" role="alert">
       if obstacles.yarn {
         "Your {choices} are in the way too, however much yarn you have."
+      } else if @blames_fringe {
+        "Your yarn could cover these days and keep your {choices}, but not with this fringe as well."
       } else {
         "Your yarn could cover these days, but not with your {choices} as they are."
       }
@@ -56,6 +62,15 @@ view Remedies() {
   live fewer_rows = rip_back(@days, project.supplies, @kept)
 
   <div class="row remedies">
+    if project.fringe_that_fits is some(fringe) {
+      <button on.click={project.set_fringe(fringe)}>
+        if fringe == 0 {
+          "Leave off the fringe"
+        } else {
+          "Shorten the fringe to {fringe / project.units.short_size} {project.units.short}"
+        }
+      </button>
+    }
     if @top_up is some(top_up) {
       yarn = project.yarns[top_up.yarn]
       <button on.click={project.set_yarn(Yarn { ..yarn, length: top_up.length })}>

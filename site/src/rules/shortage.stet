@@ -3,14 +3,14 @@ import ./bands { can_cover, easier_still_covers }
 import ./kept { Kept }
 import ./stash {
   FringeLength, Gauge, StitchCount, Yarn, YarnLength, fewest_stitches, longer_supplies_more,
-  longest_yarn,
+  longest_yarn, shorter_fringe_supplies_more,
 }
 import ./temperature { Temperature }
 
 // A new length for the yarn at this position.
 pub data TopUp { yarn: Size, length: YarnLength }
 
-// The length that yarn is sold by.
+// The length that yarn is sold by, or that a fringe is measured in.
 pub type Unit = Int where 1 <= it <= longest_yarn
 
 spec fn TopUp.added(self, yarns: [Yarn]) -> Int { @length - yarns[@yarn].length }
@@ -40,7 +40,45 @@ pub fn shorter_fringe(
     }
   }
 
+  for units in reverse 0..gauge.fringe.ceil_div(unit) {
+    invariant every fringe: FringeLength {
+      if fringe < gauge.fringe
+          and can_cover(days, Gauge { ..gauge, fringe }.supplies(yarns), kept: kept) {
+        fringe < (units + 1) * unit
+      }
+    }
+
+    tried = Gauge { ..gauge, fringe: units * unit }
+    if can_cover(days, tried.supplies(yarns), kept: kept) { return tried.fringe }
+    proof longer_fringes_fail_too(days, yarns, tried, kept)
+  }
+
   none
+}
+
+proof fn longer_fringes_fail_too(days: [Temperature], yarns: [Yarn], tried: Gauge, kept: Kept) {
+  require not can_cover(days, tried.supplies(yarns), kept: kept)
+  claim every fringe: FringeLength {
+    if can_cover(days, Gauge { ..tried, fringe }.supplies(yarns), kept: kept) {
+      fringe < tried.fringe
+    }
+  } by {
+    if fringe >= tried.fringe {
+      prove every yarn in yarns {
+        Gauge { ..tried, fringe }.supply(yarn).is_within(tried.supply(yarn))
+      } by {
+        shorter_fringe_supplies_more(tried, yarn, fringe)
+      }
+
+      easier_still_covers(
+        days,
+        Gauge { ..tried, fringe }.supplies(yarns),
+        kept,
+        tried.supplies(yarns),
+        kept,
+      )
+    }
+  }
 }
 
 // The widest scarf, short of the one that was asked for, that the yarn can cover. A scarf that's

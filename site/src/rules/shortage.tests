@@ -1,5 +1,5 @@
-import ./fixtures { fringed, meter_a_row, pins_of, yarns_of }
-import ./length { Units, meter }
+import ./fixtures { FringedWorld, fringed, meter_a_row, pins_of, some_bands_do, yarns_of }
+import ./length { Units, centimeter, meter }
 
 // The five warm days have to share a yarn.
 const days: List<Temperature> = [0, 10, 200, 200, 200, 200, 200]
@@ -45,4 +45,26 @@ test "a purchase pays for the fringe, and a narrower scarf has fewer strands" {
   expect cheapest_top_up(days, yarns_of([4, 5]), fringed(2), meter)
     == TopUp { yarn: 1, length: 7 * meter }
   expect narrower(days, yarns_of([4, 5]), fringed(2)) == 7
+}
+
+test "the shorter fringe is the longest that the slow model finds" (world: FringedWorld) {
+  (readings, kept) = (world.small.days(), world.small.kept())
+
+  // At 5 cm to a step, each step takes a meter at each end.
+  var longest: Int? = none
+  for meters_an_end in 0..3 {
+    if some_bands_do(readings, world.meters(), kept, meters_an_end: meters_an_end) {
+      longest = meters_an_end * 5 * centimeter
+    }
+  }
+
+  found = shorter_fringe(readings, yarns_of(world.meters()), fringed(3), 5 * centimeter, kept: kept)
+  expect found.map(fringe => Int(fringe)) == longest
+}
+
+test "a fringe between two whole lengths can be shortened to the lower" {
+  gauge = Gauge { ..meter_a_row, fringe: 55_000 }
+  expect shorter_fringe(days, yarns_of([3, 6]), gauge, centimeter) == 5 * centimeter
+  expect shorter_fringe(days, yarns_of([3, 6]), gauge, Units.yards.short_size) == 25_400
+  expect shorter_fringe(days, yarns_of([1, 1]), gauge, centimeter) is none
 }

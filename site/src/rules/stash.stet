@@ -62,6 +62,11 @@ pub proof fn longer_supplies_more(gauge: Gauge, yarn: Yarn, longer: Yarn) {
   claim gauge.supply(yarn).is_within(gauge.supply(longer))
 }
 
+pub proof fn shorter_fringe_supplies_more(gauge: Gauge, yarn: Yarn, longer: FringeLength) {
+  require gauge.fringe <= longer
+  claim Gauge { ..gauge, fringe: longer }.supply(yarn).is_within(gauge.supply(yarn))
+}
+
 pub fn Gauge.supplies(self, yarns: [Yarn]) -> List<Supply> {
   claim result.size == yarns.size and every at, yarn in yarns { result[at] == @supply(yarn) }
 

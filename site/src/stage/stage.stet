@@ -112,7 +112,9 @@ view NoScarf() {
   <div class="sign">
     if project.in_the_way is some(obstacles) {
       <strong>
-        if not obstacles.yarn and obstacles.choices() is some(choices) {
+        if project.fringe_that_fits is not none {
+          "The fringe is in the way"
+        } else if not obstacles.yarn and obstacles.choices() is some(choices) {
           "No bands keep your {choices}"
         } else {
           "Not enough yarn"
