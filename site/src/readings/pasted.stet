@@ -201,6 +201,8 @@ fn Pasted.counts_days(self, position: Size, has_gaps: Bool = false) -> Bool {
 // Readings such as 34/20 or 34deg have to be refused, and not passed over for the rain, the day's
 // number or the year.
 fn Pasted.unreadable(self, positions: [Size]) -> Size? {
+  claim if result is some(position) { is_unreadable(@lines[0].cell(position)) }
+
   first = @lines[0]
   var found = List<Size>()
   for position in 1..first.cells.size {
@@ -306,7 +308,7 @@ fn Pasted.problem_with_any_column(self) -> Problem? {
     if @has_two_days(@lines[at]) { return :second_date(@lines[at].number) }
   }
 
-  first = @contenders().first() else 0
+  first = if @alignment.slips.is_empty() { 0 } else { @contenders().first() else 0 }
   if @alignment.slips.first_where(slip => slip.from <= first) is some(slip) {
     return :odd_line(@lines[slip.at].number)
   }
