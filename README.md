@@ -245,8 +245,8 @@ hoop's label.
   no title is trusted, and a line with no cell to spare is refused. Otherwise it's a line with a
   number too many that's refused, or one whose words have pushed its reading out of its column.
 - A note after the readings changes nothing, if it starts with a word or an amount such as
-  `2 inches`. With spaces between the cells, `3 deer` is a note too, unless most lines have one like
-  it.
+  `2 inches`. So does `3 deer` among spaces, or any number under Notes, unless most lines have one.
+  But with no dates, every line needs as many cells as the first.
 - These aren't rivals to a column of readings: a date's parts, a count of the days, a year that only
   changes at New Year, and numbers that are all 500 or more, such as the air pressure. A first
   column that counts up is a count, but one that skips a day has to start at 1 or last a week. After

@@ -80,10 +80,11 @@ fn fit_of(line: Line, kinds: [Kind], titles: Titles, has_day_numbers: Bool) -> F
   spare = spare_number(line, kinds, titles)
     else return if is_wider and seems_moved { :may_overrun } else { :fits }
 
-  // In "35 3 deer", the 3 may only start a note.
+  // The number may only start a note, as it does in "35 3 deer".
   has_words_after = kinds.get(spare + 1) == some(:word) and not is_unit(line.cell(spare + 1))
+  may_be_note = titles.end_in_notes() or line.is_spaced and has_words_after
   if is_wider {
-    return if line.is_spaced and has_words_after { :may_overrun } else { :overruns }
+    return if may_be_note { :may_overrun } else { :overruns }
   }
 
   if titles.end_in_notes() and (line.is_spaced or seems_moved) { :may_overrun } else { :fits }

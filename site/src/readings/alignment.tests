@@ -42,6 +42,7 @@ test "a note after the readings, a time or a count of the days leaves nothing to
     "Date High Notes\nJan 1 34 fine\nJan 2 35 snow and wind\nJan 3 31",
     "Date,High,Note\n2025-01-01,34,fine\n2025-01-02,35,snow, windy\n2025-01-03,31",
     "Date Low High\n2026-01-01 8:00 20 34\n2026-01-02 8:00 21 35\n2026-01-03 8:00 19 31",
+    "Date,High,Note\n2025-01-01,34,fine\n2025-01-02,35,2, maybe 3\n2025-01-03,31",
     "Jan 1 34\nJan 2 35 snow\nJan 3 31",
     "Day High\nMon 1 34\nTue 2 35\nWed 3 31",
   )
