@@ -24,32 +24,57 @@ experimental, and it has only been tried in Chromium.
 
 ## Limits
 
+Some pastes get the wrong number knitted, with no warning:
+
 - A reading that can't be read is no rival, so `2025-01-01, 34deg, 0.1` knits the rain, as its only
-  column of numbers. Refusing it would also refuse `2025-01-01, 5mm, 34`.
-- A bare `9` isn't a date, and an untitled `28 Feb 24 34` has no Feb 29.
-- `34,20` alone on a line is 34.2°, and a heading's comma, as in `Berlin,Germany`, can divide `3,5`.
-- High Wind passes for a temperature's title. Where only spaces divide a table, the low fills a
-  blank high.
+  column of numbers. Refusing it would also refuse `2025-01-01, 5mm, 34`. A log of lines such as
+  `Jan 1 high 34, 0.1` knits the rain too.
+- High Wind, Humidity High and Record High pass for the day's temperature. Where only spaces divide
+  a table, the low fills a blank high.
 - In a paste of a few days, readings that happen to look like a count of the days or a year are
   passed over for another column, as the 34 is in `Jan 1, 34, 0.1` above `Jan 2, 34, 0`.
+- A cell too many can look like a note. If every line under `Date City Rain High Wind` is like
+  `Jan 1 New York 0.1 34 NW`, the rain is knitted. It can also fill a title that has no cells.
+- A bare number before one line's reading, as in `Jan 2 8 35`, is knitted if there are no titles, or
+  if the reading could start a note. Among lines such as `Jan 1, 34`, the 35 of `Jan 2 35, 2` is
+  taken for the year.
+- `34,20` alone on a line is 34.2°, and a heading's comma, as in `Berlin,Germany`, can divide `3,5`.
+- `5 below` is 5°, and lines such as `27.08, 22 degrees` get their dates knitted.
+- A column of units, such as F and C, isn't read, so it can mix the two scales.
+
+Some get a row too many or too few, or rows out of order:
+
+- A heading with a date in numbers, such as `Exported 2026-01-09`, is taken for a day with no
+  reading. That adds estimated rows as far as that date, or gets a whole year refused as too long.
+- With no dates, a heading such as `Elevation,12` is Day 1, and `Average,34.5` is a day below labels
+  such as `Mon` or `Day 1`. Under `Wk,Mon,Tue,…`, each week's number is a day. `[34, 35, 31]` is
+  one.
+- With no dates, a first day such as `missing` or `34deg and snow` is skipped as a heading, and a
+  heading such as `24h` is refused as a day. Any word that starts each line passes for a label, so a
+  blank line between `fog, 34` and `rain, 35` gets no row.
+- A first line such as `Jan 1 - 7, snow` is a heading, unless the next is Jan 2.
+- A bare `9` isn't a date, and nor is `2026-01-04 (Sun)` in one cell, or columns titled
+  `YEAR,MO,DY`. Such lines are knitted in the order given, with no row for a missing day. An
+  untitled `28 Feb 24 34` has no Feb 29.
+- A date with no year can't step back, and either all lines have dates or none does.
+
+And elsewhere:
+
+- A sample, a file or Clear replaces her readings, and its Undo is gone after ten seconds or a
+  reload. Unpin all has no Undo.
+- Undoing two removals of yarns, the older first, can reorder the yarns and lose a pin. Undo may
+  bring back a seventeenth yarn.
+- The page refuses its own download if a day was estimated, since `about −0.2°` isn't a reading.
 - A remedy changes one thing, so the page can offer 8 m of one yarn where 1 m each of two would do.
-  Undo may bring back a seventeenth yarn.
 - A pin's °C or °F is dropped, and nothing converts pins when the readings change scale. A band
   that starts above every temperature is pinned as it stands at 150.1°, which can't be typed.
 - The bands only budget for the days that are listed, so pins don't hold yarn back for later ones.
-  Likewise the last fringe is budgeted in the yarn of the last day so far.
+  Likewise the last fringe is budgeted in the yarn of the last day so far, so it can stop a year in
+  progress, though it will never be tied there.
 - A fringe of 50 cm shows as 19.69 in, but 19.68 is the most that can be typed.
-- Two untitled pastes under the same heading, such as `My weather`, share a first line and so a pick.
+- Two untitled pastes under the same heading, such as `My weather`, share a first line and so a
+  pick.
 - A browser that's killed may lose a minute of changes. Of several dropped files, the last is kept.
-- A cell too many looks like a note if the last column has words. So if every line under
-  `Date City Rain High Wind` is like `Jan 1 New York 0.1 34 NW`, the rain is knitted.
-- With no titles, a bare number before one line's reading is knitted, as the 8 is in `Jan 2 8 35`.
-  Among lines such as `Jan 1, 34`, the 35 of `Jan 2 35, 2` is taken for the year. A first line such
-  as `Jan 1 - 7, snow` is a heading, unless the next is Jan 2.
-- With no dates, a first day such as `missing` or `34deg and snow` is still skipped as a heading,
-  and a heading such as `30-day` is refused as a day. Any word that starts each line passes for a
-  label, so a blank line between `fog, 34` and `rain, 35` gets no row.
-- A date with no year can't step back, and either all lines have dates or none does.
 
 ## The rules
 
@@ -98,7 +123,7 @@ bands and offers are what they were before there were fringes.
   and nothing else. Rows that stay knitted keep their yarns, and new ones take the yarns shown.
 
 That Undo puts a yarn back in its old place isn't proved, and after two removals it may not (see
-REVIEWS.md). Refusing to change the stitches or remove a knitted yarn is only tested. That no pin or
+the limits). Refusing to change the stitches or remove a knitted yarn is only tested. That no pin or
 knitted row is left without a yarn is checked at every change, and a save that breaks this can't be
 read.
 
@@ -113,8 +138,9 @@ read.
 - Each pin whose removal would do is offered. Removing all is offered just if that would do and no
   one pin would.
 - If ripping back would do, the highest row that would is offered.
-- Apart from the fringe, something is always found to be in the way. Yarn is named just if it's short with no pins and nothing
-  knitted. Otherwise the pins are named if removing them would do, and likewise the knitted rows.
+- Apart from the fringe, something is always found to be in the way. Yarn is named just if it's
+  short with no pins and nothing knitted. Otherwise the pins are named if removing them would do,
+  and likewise the knitted rows.
 
 That nothing else is blamed is only tested, and so is putting the fringe first. There may be no
 offer, since the page doesn't look for a remedy that changes two things, such as a little more of
@@ -124,8 +150,8 @@ two yarns.
 
 **It isn't proved that a paste is understood rightly.** The page first works out which lines are
 days, and which date and reading each has. The rules here start from what it found. So a day can be
-lost, or the wrong number knitted, with all of them still true. REVIEWS.md has pastes where that
-happens.
+lost, or the wrong number knitted, with all of them still true. The limits above have pastes where
+that happens.
 
 - Each reading that was found is knitted on its own date. Where lines have no dates and a day each,
   they're knitted in order. A year has 1 to 366 days.
@@ -138,15 +164,19 @@ happens.
   over 366 days with the copied ends, a day has two that differ, or a gap between two is over 14
   days. This step never panics.
 - The column that's read is one that she picked, one whose title names a temperature, the only
-  likely one, or one that starts with an unreadable cell such as `34/20`. That her pick comes first,
-  and that `34/20` is then refused, is only tested.
+  likely one, or one that starts with an unreadable cell such as `34/20`. No title chooses it once
+  most lines were found to have a cell too many. That her pick comes first, and that `34/20` is then
+  refused, is only tested.
+- Among the titled columns that were found, a pick with a title gives one with that title just when
+  there is one, and keeps its place if that has the title. Keeping the pick when the readings are
+  replaced is only tested, and so are untitled picks.
 - A date with no year keeps its month and day, and falls in the twelve months from the first date.
 
 The rest of reading a paste is only tested. That's splitting it into cells, telling headings from
 days, matching titles to columns, finding the likely columns, and reading a cell as a date, a gap or
-a temperature. It's also lists with many days to a line, and refusing two scales, a grid of months
-or two dated days on a line. For dates with no year, it's finding the first, settling the order of
-`1/9`, choosing a leap or a common year, and refusing a step back.
+a temperature. It's also lists with many days to a line, and refusing two scales, a grid of months,
+two dated days on a line, an odd line or a blank day. For dates with no year, it's finding the
+first, settling the order of `1/9`, choosing a leap or a common year, and refusing a step back.
 
 ### The strand
 
@@ -179,7 +209,8 @@ hoop's label.
   from pin to pin, and the outer two end at the coldest and the warmest reading. One with no days
   gets even steps.
 - Moving a yarn leaves the pins in their places. Removing one removes the pin where it starts, or
-  for the coldest, where it ends. Undo restores that pin if it's still in order. A new yarn has none.
+  for the coldest, where it ends. Undo of the latest removal restores that pin if it's still in
+  order. A new yarn has none.
 - Knitted rows are the scarf's first rows, whatever their dates, and count against their yarns.
   Raising the count needs a scarf that long, and fixes those rows in the yarns shown. Only lowering
   it frees any.
@@ -206,8 +237,9 @@ hoop's label.
   what's held back. So a fringe can move a band, or leave no scarf, but one that the bands can
   already afford moves none.
 - If there's no scarf, and a shorter fringe or none would give one, the page first says that the
-  fringe is in the way. Its first offer is the longest that would do, in whole centimeters or inches,
-  and that changes only the fringe. The offers above follow, and each allows for the fringe as it is.
+  fringe is in the way. Its first offer is the longest that would do, in whole centimeters or
+  inches, and that changes only the fringe. The offers above follow, and each allows for the fringe
+  as it is.
 - The pattern says what to cut, outside its table and its download. Uses, Left over and their total
   count the fringe. The road, the hoop's wheel and the caption measure only the rows.
 - It's drawn, and taken from the balls, only while the scarf is finished. A longer one is drawn
@@ -215,30 +247,32 @@ hoop's label.
 
 ## Where the brief was silent
 
+The rules for reading a paste hold only within the limits above.
+
 - A row takes its stitches times the yarn per stitch, whichever yarn it's in. Casting on, binding
   off and loose ends come out of the percentage that's held back, which starts at 5.
 - Days of one temperature can't be split between yarns. So there can be enough yarn in all and still
   no bands that fit, and the page explains that.
 - Readings are in °C or °F, from −150 to 150, and are rounded to a tenth before the rules apply. The
-  unit can be left out, or written as in `3°C`, `3c`, `34º` or `34℉`. Readings that name both scales
-  are refused.
+  unit can be left out, or written as in `3°C`, `3c`, `34º` or `34℉`. Readings that have both scales
+  written beside them are refused.
 - Under a heading with a title for each column, one of which names a temperature or the first of
-  which is one such as Day, each line is one day. If its days are numbered, a line such as `Average`
-  is refused. A phrase such as `Daily high temperatures` isn't taken for titles. Otherwise, numbers
-  that are all on one line, or come a week or more to a line, are each a day. A label such as Jan or
-  Week before a week or more of them is refused.
+  which is one such as Day, each line is one day. If its days are bare numbers, a line such as
+  `Average` is refused. A phrase such as `Daily high temperatures` isn't taken for titles.
+  Otherwise, bare numbers that are all on one line, or come a week or more to a line, are each a
+  day. A label such as Jan or Week before a week or more of them is refused.
 - A grid is refused if two or more columns of readings are titled with different months, as in
   `Jan`, `Jan-25` or `Jan High`.
 - The page starts on the first column with `temp`, `tmax`, `tavg` or `high` in its title, or else
   the first whose title is just Max, Min, Low, Avg or Mean. You can pick another.
+- With no such title, the page knits the only column that could be the temperature. If there are two
+  or more, there's no scarf until you pick one, and each choice shows its first reading. It asks too
+  if the column with that title is empty, or if the titles may be above the wrong columns.
 - A pick follows its title to wherever that column stands, in a paste or a file, and outlasts Clear
   and the samples. Among equal titles, the picked place wins, or else the first. While no column of
   readings has just that title, the page chooses as if there were no pick. A pick among untitled
   columns keeps its place, while the first line that isn't blank is the same. Undo brings back the
   pick along with the readings.
-- With no such title, the page knits the only column that could be the temperature. If there are two
-  or more, there's no scarf until you pick one, and each choice shows its first reading. It asks too
-  if the column with that title is empty, or if the titles may be above the wrong columns.
 - A line has a cell too many if a bare number follows the one under its last title, not counting a
   title such as Notes. So does a line that's wider than the titles, with a word under High or Low,
   or with more of its date under the next title, as in `(Thu)`, `'26` or `8 am`. If most lines do,
@@ -252,23 +286,23 @@ hoop's label.
   column that counts up is a count, but one that skips a day has to start at 1 or last a week. After
   the date, a count has to be the line's number, or the day of the month or of the year. A column
   that the first line doesn't reach counts only if half of the lines with readings do.
-- No part of a date is knitted, or offered as a column. That includes columns titled Year, Month,
-  Week, DOY or Day, unless Day stands beside Night, Morning or Evening. A reading such as `34/20` or
-  `34deg` is refused. But without titles, a day's bare number can be picked, and so can the 25 of
-  `9 Jan 25 34`.
+- No part of a date, as it's defined below, is knitted or offered as a column. That includes columns
+  titled Year, Month, Week, DOY or Day, unless Day stands beside Night, Morning or Evening. A
+  reading such as `34/20` or `34deg` in the knitted column is refused. But without titles, a day's
+  bare number can be picked, and so can the 25 of `9 Jan 25 34`.
 - In `Jan 1 34, 20` and `2025-01-01 34, 20`, the 34 is a column of its own. But two digits that
   only change at New Year, as in `9 Jan 25, 34`, are the year.
 - In any log, a line is refused if a time or other words have pushed its reading out of the others'
-  column, or if it lacks a cell that they have before it. So is one with a number in its date's cell
-  where most have none, unless it's divided as they are and has all its readings besides. Then that's
-  its year.
+  column, or if it lacks a word that they have before it. So is one with a number in its date's cell
+  where most have none, unless it's divided as they are and has all its readings besides. Then
+  that's its year.
 - Where spaces divide a log, a comma after a reading starts a note. On the first line, that may get
   it refused, but it isn't skipped as a heading if it begins as the next line does.
 - A comma between digits is a decimal mark if all of them could be. It divides two cells if what's
   before it counts the days, or stays the same as a year does, as in `9 Jan 25,34`. It takes a week
   of lines to show that, or else two digits after a comma.
-- A date is three numbers, as in `1/9/2025` or `20250109`, with any weekday, or has an English month
-  name: `Jan 9`, `Jan9`, `9th of January`, `9 Jan`, `9-Jan`, `9-Jan-25`, `January 9, 2025` or
+- A date is three numbers, as in `1/9/2025` or `20250109`, with any bare weekday, or has an English
+  month name: `Jan 9`, `Jan9`, `9th of January`, `9 Jan`, `9-Jan`, `9-Jan-25`, `January 9, 2025` or
   `9 January 2025`. Columns titled Month and Day, with any Year, are a date too. Dates with years
   are put in order, and the scarf runs from the earliest to the latest. If one line has a date, they
   all need one.
@@ -294,7 +328,8 @@ hoop's label.
 - A gap of up to 14 days is estimated from the days on either side, and marked. A longer gap, a day
   with two different readings, a line with two dated days, or a line that can't be read is refused.
   Lines above the first reading are taken for headings, and the page says how many. But numbers
-  right above the first date are taken for a day that lacks one, and a date on its own is a day.
+  right above the first date are taken for a day that lacks one. A date on its own is a day, and so
+  is any line with a date in numbers.
 - If the earliest listed date is up to 14 days before the first reading, those days copy it, are
   marked as estimates and count toward the 366. So do the days after the last reading. A longer run
   is left off whole, and the page says how many days it spans, listed or not, and at which end.
