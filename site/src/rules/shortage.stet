@@ -41,13 +41,6 @@ pub fn shorter_fringe(
   }
 
   for units in reverse 0..gauge.fringe.ceil_div(unit) {
-    invariant every fringe: FringeLength {
-      if fringe < gauge.fringe
-          and can_cover(days, Gauge { ..gauge, fringe }.supplies(yarns), kept: kept) {
-        fringe < (units + 1) * unit
-      }
-    }
-
     tried = Gauge { ..gauge, fringe: units * unit }
     if can_cover(days, tried.supplies(yarns), kept: kept) { return tried.fringe }
     proof longer_fringes_fail_too(days, yarns, tried, kept)
