@@ -21,11 +21,11 @@ type Days = List<Degrees> where 3 <= it.size <= 8
 // How the lines are written after their dates, and what may become of one. A ? is the reading.
 const slips: List<(Text, List<Text>)> = [
   (" ?", [" 8 am ?", " 8:00 ?", " 2 in ?", " - ?", " at 8 ?", ", ?", " 8 am, ?"]),
-  (" ?", [" ? snow, windy", " ?, snow", " ? snow, 2", " ?, 2", " - ?, snow"]),
-  (" - ?", [" ?", " - ?, snow", " - ? snow, 2", " - 8 am ?"]),
-  (" 8:00 ?", [" ?", " 8:00 am ?", " 8:00 ? snow, 2"]),
+  (" ?", [" ? snow, windy", " ?, snow", " ? snow, 2.5", " ?, 2.5", " - ?, snow"]),
+  (" - ?", [" ?", " - ?, snow", " - ? snow, 2.5", " - 8 am ?"]),
+  (" 8:00 ?", [" ?", " 8:00 am ?", " 8:00 ? snow, 2.5"]),
   (" fog ?", [" ?", " thick fog ?", " fog, rain ?", " fog ?, windy"]),
-  (" fog -7.5 ?", [" thick fog -7.5 ?", " -7.5 ?", " fog -7.5 ? snow, 2"]),
+  (" fog -7.5 ?", [" thick fog -7.5 ?", " -7.5 ?", " fog -7.5 ? snow, 2.5"]),
   (", ?", [" ?", ", 8 am, ?", " ?, snow"]),
   (", ?, -7.5", [" ?, -7.5", " ? -7.5", ", ? -7.5", " ? cold, -7.5", " high ?, -7.5"]),
   (", 0.2, ?, -7.5", [" 0.2, ?, -7.5", ", 0.2 ?, -7.5", ", 8:00, 0.2, ?, -7.5"]),
