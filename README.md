@@ -35,6 +35,8 @@ Some pastes get the wrong number knitted, with no warning:
   passed over for another column, as the 34 is in `Jan 1, 34, 0.1` above `Jan 2, 34, 0`.
 - A cell too many can look like a note. If every line under `Date City Rain High Wind` is like
   `Jan 1 New York 0.1 34 NW`, the rain is knitted. It can also fill a title that has no cells.
+- Where only spaces divide a table, a note on its first day can split a title of two words. So
+  `Date Max Temp Low Notes` above `Jan 1 34 20 light rain` knits the lows.
 - A bare number before one line's reading, as in `Jan 2 8 35`, is knitted if there are no titles, or
   if the reading could start a note. Among lines such as `Jan 1, 34`, the 35 of `Jan 2 35, 2` is
   taken for the year.
@@ -278,9 +280,9 @@ The rules for reading a paste hold only within the limits above.
   or with more of its date under the next title, as in `(Thu)`, `'26` or `8 am`. If most lines do,
   no title is trusted, and a line with no cell to spare is refused. Otherwise it's a line with a
   number too many that's refused, or one whose words have pushed its reading out of its column.
-- A note after the readings changes nothing, if it starts with a word or an amount such as
-  `2 inches`. So does `3 deer` among spaces, or any number under Notes, unless most lines have one.
-  But with no dates, every line needs as many cells as the first.
+- A note after the readings isn't a cell too many, if it starts with a word or an amount such as
+  `2 inches`. Nor is `3 deer` among spaces, or any number under Notes, unless most lines have one.
+  But a note can split a title, and with no dates, every line needs as many cells as the first.
 - These aren't rivals to a column of readings: a date's parts, a count of the days, a year that only
   changes at New Year, and numbers that are all 500 or more, such as the air pressure. A first
   column that counts up is a count, but one that skips a day has to start at 1 or last a week. After
