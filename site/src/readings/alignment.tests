@@ -1,20 +1,14 @@
 // Lines that have more cells than there are titles.
-import ./helpers { DayNumber, spell }
-import ./pasted { Pasted }
-
-const question = "The page can't tell which column has the temperatures. Pick the one to knit."
-
-// The readings in tenths, or else the message that's shown.
-fn outcome(text: Str, chosen: Size? = none) -> Text {
-  year = Pasted(text).year(chosen: chosen) catch problem { return problem.message() }
-  year.days.map(day => "{day}").join(" ")
+import ../rules/temperature { Temperature }
+import ./helpers {
+  DayNumber, Degrees, and_a_half, days_in, pick_if_asked, question, rows_in, spell,
 }
 
-// If the page asks, she picks the column that starts with this reading.
-fn outcome_once_asked(text: Str, first_reading: Str) -> Text {
-  if outcome(text) != question { return outcome(text) }
-  column = Pasted(text).columns().last_where(column => column.first_reading == first_reading)
-  outcome(text, chosen: column?.position)
+// If the page can't go on without a pick, it has to ask for one, and not refuse the paste.
+fn expect_once_asked(text: Str, first_reading: Str, days: [Temperature]) {
+  chosen = pick_if_asked(text, first_reading)
+  expect chosen is none or rows_in(text) == question
+  expect days_in(text, chosen: chosen) == days
 }
 
 test "lines that are all alike, with a cell too many, don't get another column knitted as High" {
@@ -26,7 +20,7 @@ test "lines that are all alike, with a cell too many, don't get another column k
     "Date,Rain,High\nWed, 1/1/2025, 0.1, 34\nThu, 1/2/2025, 0, 35\nFri, 1/3/2025, 0.2, 31",
     "Date,High\n2025,1,13,34\n2025,1,14,35\n2025,1,15,31",
   )
-  expect outcome_once_asked(text, "34") == "340 350 310"
+  expect_once_asked(text, "34", [340, 350, 310])
 }
 
 test "one line with a cell too many is refused" {
@@ -34,7 +28,7 @@ test "one line with a cell too many is refused" {
     "Date Sky Low High\n2025-01-01 sunny 20 34\n2025-01-02 partly cloudy 21 35\n2025-01-03 fog 19 31",
     "Date,Note,Low,High\n2025-01-01,fine,20,34\n2025-01-02,snow, windy,21,35\n2025-01-03,fine,19,31",
   )
-  expect outcome(text).starts_with("Line 3 ")
+  expect rows_in(text).starts_with("Line 3 ")
 }
 
 test "a note after the readings, a time or a count of the days leaves nothing to ask" {
@@ -46,16 +40,13 @@ test "a note after the readings, a time or a count of the days leaves nothing to
     "Jan 1 34\nJan 2 35 snow\nJan 3 31",
     "Day High\nMon 1 34\nTue 2 35\nWed 3 31",
   )
-  expect outcome(text) == "340 350 310"
+  expect days_in(text) == [340, 350, 310]
 }
 
-// Each high ends in a half, and no other number does.
-type Degrees = Int where -40 <= it <= 110
 type Days = List<Degrees> where 3 <= it.size <= 9
 
-fn highs(days: Days) -> Text {
-  days.map(day => "{day * 10 + if day < 0 { -5 } else { 5 }}").join(" ")
-}
+// Each high ends in a half, and no other number does.
+fn highs(days: Days) -> List<Temperature> { days.map(and_a_half) }
 
 // The titles after Date, and the cells below them, in which ? stands for the high.
 const tables: List<(Text, Text)> = [
@@ -90,7 +81,7 @@ test "however many cells its days take, a table gives its highs, at once or when
     "%Y-%m-%d|at|noon",
   )
   text = "Date|{titles}\n{lines_of(first, days, "{day}|{cells}").join("\n")}"
-  expect outcome_once_asked(text.replace("|", each(" ", ", ", "\t")), "{days[0]}.5") == highs(days)
+  expect_once_asked(text.replace("|", each(" ", ", ", "\t")), "{days[0]}.5", highs(days))
 }
 
 test "wherever a line has words too many, its own high is knitted or it's named" (
@@ -106,8 +97,8 @@ test "wherever a line has words too many, its own high is knitted or it's named"
   odd.insert(Int(place) % odd.size, each("partly", "very|cold", "8:00", "8|am"))
   var lines = lines_of(first, days, "{day}|{cells}")
   lines[at] = lines_of(first, days, "{day}|{odd.join("|")}")[at]
-  found = outcome("Date|{titles}\n{lines.join("\n")}".replace("|", each(" ", ", ", "\t")))
-  expect found == highs(days) or found.starts_with("Line {at + 2} ")
+  text = "Date|{titles}\n{lines.join("\n")}".replace("|", each(" ", ", ", "\t"))
+  expect rows_in(text).starts_with("Line {at + 2} ") or days_in(text) == highs(days)
 }
 
 test "a note after the readings changes nothing, on one line or on all" (
@@ -126,5 +117,5 @@ test "a note after the readings changes nothing, on one line or on all" (
     if is_on_all or at == Int(odd_line) % days.size { lines[at].add("|{note}") }
   }
 
-  expect outcome("Date|{titles}\n{lines.join("\n")}".replace("|", separator)) == highs(days)
+  expect days_in("Date|{titles}\n{lines.join("\n")}".replace("|", separator)) == highs(days)
 }

@@ -1,8 +1,6 @@
 // Which column is knitted, and when the knitter has to say.
-import ./helpers { DayNumber, rows_in, spell }
+import ./helpers { DayNumber, Degrees, and_a_half, question, rows_in, spell }
 import ./pasted { Pasted }
-
-const question = "The page can't tell which column has the temperatures. Pick the one to knit."
 
 test "the rain isn't knitted when no title names a temperature" {
   text = each(
@@ -16,12 +14,7 @@ test "the rain isn't knitted when no title names a temperature" {
 }
 
 // Every measurement ends in a half, so that none of them counts the days or is a year.
-type Measurement = Int where -40 <= it <= 110
-type Measurements = List<(Measurement, Measurement)> where 2 <= it.size <= 9
-
-fn tenths(whole: Measurement) -> Int {
-  whole * 10 + if whole < 0 { -5 } else { 5 }
-}
+type Measurements = List<(Degrees, Degrees)> where 2 <= it.size <= 9
 
 // Whatever says which day a line is about. A # is the line's number.
 const labels: List<Text> = [
@@ -47,8 +40,8 @@ test "of two measurements that no title tells apart, just the one that she picks
 
   pasted = Pasted(text)
   [.., left, right] = pasted.columns() else panic("both are offered")
-  expect pasted.year(chosen: left.position).days == days.map(day => tenths(day.0))
-  expect pasted.year(chosen: right.position).days == days.map(day => tenths(day.1))
+  expect pasted.year(chosen: left.position).days == days.map(day => and_a_half(day.0))
+  expect pasted.year(chosen: right.position).days == days.map(day => and_a_half(day.1))
 }
 
 test "a single measurement is knitted without asking, however its days are labeled" (
@@ -58,7 +51,7 @@ test "a single measurement is knitted without asking, however its days are label
   label = labels[each(0..labels.size)]
   lines = List.filled_by(days.size, at => line_of(first, at, label, "{days[at].0}.5"))
   text = lines.join("\n").replace("|", each(" ", ", ", "\t"))
-  expect Pasted(text).year().days == days.map(day => tenths(day.0))
+  expect Pasted(text).year().days == days.map(day => and_a_half(day.0))
 }
 
 test "a count of the days, a year or a title leaves nothing to ask" {

@@ -1,11 +1,9 @@
 // Logs as people keep them, with units and the names of months.
 import time { Date }
 import ../rules/temperature { Temperature }
-import ./helpers { DayNumber, Measured, rows_in, spell }
+import ./helpers { DayNumber, Measured, days_in, rows_in, spell, written }
 import ./pasted { Pasted }
 import ./problem { Problem }
-
-fn days_in(text: Str) -> List<Temperature> { Pasted(text).year().days }
 
 test "a reading can have its unit written in any of the usual ways" {
   expect days_in("Jan 1 34f\nJan 2 41º\nJan 3 29℉") == [340, 410, 290]
@@ -13,8 +11,6 @@ test "a reading can have its unit written in any of the usual ways" {
 }
 
 type Days = List<Measured> where 1 <= it.size <= 12
-
-fn written(day: Temperature) -> Text { (F64(day) / 10.0).to_fixed(1) }
 
 test "a unit changes no reading, wherever it stands" (days: Days) {
   unit = each("c", "f", "C", " f", "°c", " °f", "º", "ºC", " ºf", "℃", " ℉")
@@ -224,12 +220,8 @@ test "a day isn't given the reading of another on its line" (first: DayNumber) {
   expect message == "Line 1 has a second date. Put each day on a line of its own."
 }
 
-fn refusal(text: Str) -> Text {
-  "{days_in(text).size} rows" catch problem { problem.message() }
-}
-
 test "20°C isn't knitted as colder than 38°F" {
-  expect refusal("Jan 1 38°F\nJan 2 20°C")
+  expect rows_in("Jan 1 38°F\nJan 2 20°C")
     == "Line 2 changes between °C and °F. Give every reading in the same scale."
 }
 
@@ -246,7 +238,7 @@ test "readings are knitted together just when they're in one scale" (days: Days,
   })
 
   text = "{label.replace("#", "1")}7.5?{between}{entries.join(between)}"
-  expect refusal(text.replace("?", fahrenheit)).contains("changes between °C and °F")
+  expect rows_in(text.replace("?", fahrenheit)).contains("changes between °C and °F")
   expect days_in(text.replace("?", celsius)) == [75] + days
 }
 
@@ -339,11 +331,11 @@ test "no other number stands in for readings that can't be read" (first: DayNumb
   readings = (days + [-20]).map(day => "{written(day)}{unit}")
   text =
     "{heading}{laid_out(first, pattern, readings).join("\n")}".replace("|", each(" ", ", ", "\t"))
-  expect refusal(text).contains("has “{readings[0]}”")
+  expect rows_in(text).contains("has “{readings[0]}”")
 }
 
-type Degrees = Int where 0 <= it <= 110
-type Entries = List<(Degrees, Bool)> where 7 <= it.size <= 20
+type Unsigned = Int where 0 <= it <= 110
+type Entries = List<(Unsigned, Bool)> where 7 <= it.size <= 20
 
 test "a log of a week or more is read the same with no space after its commas" (
   first: DayNumber,

@@ -1,5 +1,5 @@
 // One line of a log that isn't written like the others.
-import ./helpers { DayNumber, rows_in, rows_once_asked, spell }
+import ./helpers { DayNumber, Degrees, pick_if_asked, rows_in, spell }
 
 const three_days = "Jan 1 34°, Jan 2 35°, Jan 3 31°"
 
@@ -15,7 +15,6 @@ test "an odd line gives its own reading, or is named" {
   expect found == three_days or found.starts_with("Line {line} ")
 }
 
-type Degrees = Int where -40 <= it <= 110
 type Days = List<Degrees> where 3 <= it.size <= 8
 
 // How the lines are written after their dates, and what may become of one. A ? is the reading.
@@ -52,9 +51,9 @@ test "whichever line is odd, and however, no day gets another number or loses it
     lines.join("\n")
   })
 
-  found = rows_once_asked(logs[1], "{days[0]}")
-  expect not found.starts_with("The page")
-  expect found == rows_once_asked(logs[0], "{days[0]}") or found.starts_with("Line {at + 1} ")
+  rows = logs.map(log => rows_in(log, chosen: pick_if_asked(log, "{days[0]}")))
+  expect not rows[1].starts_with("The page")
+  expect rows[1] == rows[0] or rows[1].starts_with("Line {at + 1} ")
 }
 
 test "a note on one line, or a year where it can only be that, changes no reading" {

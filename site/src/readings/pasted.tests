@@ -1,7 +1,5 @@
 import time
-import ./helpers { Measured }
-
-fn days_in(text: Str) -> List<Temperature> { Pasted(text).year().days }
+import ./helpers { Measured, days_in, written }
 
 test "bare numbers are read in order" {
   expect days_in("\r\n3.5\r\n−2°C\r\n12\r\n\r\n") == [35, -20, 120]
@@ -62,7 +60,7 @@ test "any dated list reads back, even upside down" (days: List<Measured>) {
   if days.is_empty() or days.size > longest_year { return }
   separator = each(",", "; ", "\t", " ")
   lines = List.filled_by(days.size, at => {
-    "{time.Date.from_day_number(19_780 + at)}{separator}{(F64(days[at]) / 10.0).to_fixed(1)}"
+    "{time.Date.from_day_number(19_780 + at)}{separator}{written(days[at])}"
   })
 
   expect days_in(lines.reversed().join("\n")) == days

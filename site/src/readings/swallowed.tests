@@ -1,4 +1,4 @@
-import ./helpers { DayNumber, rows_in, spell }
+import ./helpers { DayNumber, Degrees, rows_in, spell }
 
 test "a reading that only a space parts from its date is a column of its own" {
   text = each("Jan 1 34, 20\nJan 2 41, 28", "2025-01-01 34, 20\n2025-01-02 41, 28")
@@ -13,7 +13,6 @@ test "two digits that only change at New Year stay the year" {
     == "Dec 30 2°, Dec 31 4°, Jan 1 about 6°, Jan 2 8°"
 }
 
-type Degrees = Int where -40 <= it <= 110
 type Days = List<(Degrees, Degrees)> where 1 <= it.size <= 8
 
 test "a log is read the same with a space after its dates as with a separator" (

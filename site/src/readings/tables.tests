@@ -1,11 +1,9 @@
 // Tables with a heading, and the plain lists that could be taken for them.
 import time
 import ../rules/temperature { Temperature }
-import ./helpers { Measured, rows_in }
+import ./helpers { Measured, days_in, rows_in, written }
 import ./pasted { Pasted }
 import ./problem { Problem }
-
-fn days_in(text: Str) -> List<Temperature> { Pasted(text).year().days }
 
 test "each line of a wide table is one day" {
   top = "Day,High,Low,Avg,Humidity,Wind,Rain\n1,34,20,27,71,9,0"
@@ -41,8 +39,6 @@ test "a list stays a list under a heading that isn't a table's" {
 
 type Days = List<Measured> where 1 <= it.size <= 40
 type ColumnCount = Int where 0 <= it <= 12
-
-fn written(day: Temperature) -> Text { (F64(day) / 10.0).to_fixed(1) }
 
 // The days are numbered, and have other measurements on both sides of their readings.
 fn table_of(days: Days, title: Str, before: ColumnCount, after: ColumnCount) -> Text {

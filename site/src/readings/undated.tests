@@ -1,5 +1,5 @@
 // With no dates, a day that's passed over would put every later one a row early.
-import ./helpers { rows_in }
+import ./helpers { Degrees, rows_in }
 
 test "a blank line between two readings with no date or label is refused" {
   expect rows_in(each("High\n34\n\n35", "High\tLow\n34\t20\n\t\n35\t21")).starts_with("Line 3 ")
@@ -18,7 +18,6 @@ test "other blank lines are passed over" {
 }
 
 // Each ends in a half, so that none of them counts the days.
-type Degrees = Int where -40 <= it <= 110
 type Days = List<Degrees> where 3 <= it.size <= 9
 
 // A heading, and a line in which ? stands for the reading.

@@ -69,7 +69,7 @@ pub fn FringedWorld.meters(self) -> List<Int> {
   [@small.lengths.0 + @more.0, @small.lengths.1 + @more.1, @small.lengths.2 + @more.2]
 }
 
-// The slow model, which tries every pair of edges against the ticket's words.
+// The slow model, which tries every pair of edges against the rules for a scarf.
 pub fn some_bands_do(
   days: [Temperature],
   meters: [Int],
