@@ -1,5 +1,7 @@
 import test_tabs { BrowserTab, css, open_tab }
-import ./helpers { band_column, enter, initials, open_fringed_week, open_three_yarns }
+import ./helpers {
+  band_column, enter, initials, notice, offers, open_fringed_week, open_three_yarns, week,
+}
 
 with test_tabs
 
@@ -93,7 +95,7 @@ test "a fringe hangs from 0 to 50 cm, and anything else changes nothing" {
 
 test "an older save has no fringe, and nor has the sample" {
   set_time_limit(120s)
-  tab = open_three_yarns("0, 5, 10, 15, 20, 25, 30", meters: 20)
+  tab = open_three_yarns(week, meters: 20)
   expect tab.value("Fringe") == "0" and used(tab) == "2.0 m, 2.0 m, 3.0 m" and cuts(tab).is_empty()
   expect open_tab("/", browser: "other").value("Fringe") == "0"
 }
@@ -108,10 +110,6 @@ test "a fringe from one tab and stitches from another are both kept" {
   expect cuts(first) == cutting("20 strands of 30 cm", "Blue", "Red")
 }
 
-fn notice(tab: BrowserTab) -> List<Text> { tab.texts(css("#plan h2, #plan p")) }
-
-fn offers(tab: BrowserTab) -> List<Text> { tab.texts(css(".remedies button")) }
-
 test "a band moves so that its yarn can afford the fringe" {
   set_time_limit(120s)
   tab = open_fringed_week()
@@ -123,7 +121,7 @@ test "a band moves so that its yarn can afford the fringe" {
 
 test "a fringe that no bands can afford is named, and each offer allows for it" {
   set_time_limit(120s)
-  tab = open_three_yarns("0, 5, 10, 15, 20, 25, 30", meters: 3)
+  tab = open_three_yarns(week, meters: 3)
   enter(tab, "Fringe", "10")
   expect initials(tab) == "" and cuts(tab).is_empty()
   expect notice(tab) == [
@@ -141,14 +139,14 @@ test "a fringe that no bands can afford is named, and each offer allows for it" 
 
 test "the fringe isn't blamed for yarn that's short of the rows alone" {
   set_time_limit(120s)
-  tab = open_three_yarns("0, 5, 10, 15, 20, 25, 30", meters: 2)
+  tab = open_three_yarns(week, meters: 2)
   enter(tab, "Fringe", "10")
   expect notice(tab)[1] == "It’s enough for 6 rows, and the year needs 7."
 }
 
 test "a fringe that her knitted rows can't afford frees none of them, and can be shortened" {
   set_time_limit(120s)
-  tab = open_three_yarns("0, 5, 10, 15, 20, 25, 30")
+  tab = open_three_yarns(week)
   enter(tab, "Rows knitted", "7")
   enter(tab, "Fringe", "40")
   expect initials(tab) == "" and tab.value("Fringe") == "40" and tab.value("Rows knitted") == "7"

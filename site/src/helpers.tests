@@ -1,3 +1,4 @@
+import json
 import test_tabs { BrowserTab, css, open_blank_tab }
 
 // Ten days, three yarns, and a meter to a row. Even steps put the edges at 10° and 20°, so the rows
@@ -14,15 +15,17 @@ pub const small_project = `
   }
   `
 
-// The window is sized so that a pixel is one of the stage's units.
-pub fn open_small_project() -> BrowserTab {
+// Opens the page on a save. With `is_wide`, a pixel is one of the stage's units.
+pub fn open_saved(saved: Str, frame_rate: Int = 10, is_wide: Bool = false) -> BrowserTab {
   tab = open_blank_tab()
-  tab.resize(1280, 1600)
-  tab.store(:local, "project", small_project)
-  tab.set_frame_rate(10)
+  if is_wide { tab.resize(1280, 1600) }
+  tab.store(:local, "project", saved)
+  tab.set_frame_rate(frame_rate)
   tab.visit("/")
   tab
 }
+
+pub fn open_small_project() -> BrowserTab { open_saved(small_project, is_wide: true) }
 
 pub fn finished_scarf() -> BrowserTab {
   tab = open_small_project()
@@ -38,6 +41,22 @@ pub fn enter(tab: BrowserTab, field: Str, text: Str) {
   tab.type(field, text)
   tab.press("enter")
 }
+
+// Unlike typing, this doesn't paint a scarf for each key.
+pub fn open_file(tab: BrowserTab, text: Str) {
+  tab.add_file("year.csv", "text/csv", text.bytes)
+  tab.drop_files("Daily readings", ["year.csv"])
+}
+
+// Each row's reading, on the pattern's open page. It's empty if there's no scarf.
+pub fn readings(tab: BrowserTab) -> Text {
+  tab.texts(css(".pattern tbody tr > :nth-child(3)")).join(" ")
+}
+
+// The heading and the paragraphs that say why there's no scarf.
+pub fn notice(tab: BrowserTab) -> List<Text> { tab.texts(css("#plan h2, #plan p")) }
+
+pub fn offers(tab: BrowserTab) -> List<Text> { tab.texts(css(".remedies button")) }
 
 pub fn caption(tab: BrowserTab) -> Text { tab.texts(css(".caption")).join("") }
 
@@ -58,41 +77,36 @@ pub fn row_colors(tab: BrowserTab) -> Text {
   List.filled_by(10, row => stitch_color(tab, row, 4)).join("")
 }
 
-// Blue, Cream and Red have so many meters each, and a row takes a meter.
-pub fn open_three_yarns(readings: Str, meters: Int = 10) -> BrowserTab {
-  tab = open_blank_tab()
-  tab.store(
-    :local,
-    "project",
+// Blue, Cream and Red have so many meters each, and a row takes a meter. `pick` has any fields that
+// say which column she picked, as they're saved.
+pub fn open_three_yarns(text: Str, meters: Int = 10, pick: Str = "") -> BrowserTab {
+  saved = `
+    {
+      "readings": READINGS,
+      "yarns": [
+        {"id": 1, "name": "Blue", "color": "#2040e0", "length": METERS000000},
+        {"id": 2, "name": "Cream", "color": "#efe2c4", "length": METERS000000},
+        {"id": 3, "name": "Red", "color": "#e02020", "length": METERS000000}
+      ],
+      "gauge": {"stitches": 10, "stitch_length": 100000}
+    }
     `
-      {
-        "readings": "READINGS",
-        "yarns": [
-          {"id": 1, "name": "Blue", "color": "#2040e0", "length": METERS000000},
-          {"id": 2, "name": "Cream", "color": "#efe2c4", "length": METERS000000},
-          {"id": 3, "name": "Red", "color": "#e02020", "length": METERS000000}
-        ],
-        "gauge": {"stitches": 10, "stitch_length": 100000}
-      }
-      `
-      .replace("READINGS", readings)
-      .replace("METERS", "{meters}"),
-  )
-  tab.set_frame_rate(4)
-  tab.visit("/")
-  tab
+  fields = json.quote(text) + if pick.is_empty() { "" } else { ", {pick}" }
+  open_saved(saved.replace("METERS", "{meters}").replace("READINGS", fields), frame_rate: 4)
 }
+
+pub const week = "0, 5, 10, 15, 20, 25, 30"
 
 // Its rows are BBCCRRR. Each yarn has 20 m, and each end's fringe takes 2 m.
 pub fn open_fringed_week() -> BrowserTab {
-  tab = open_three_yarns("0, 5, 10, 15, 20, 25, 30", meters: 20)
+  tab = open_three_yarns(week, meters: 20)
   enter(tab, "Fringe", "10")
   tab
 }
 
 // Its rows are BCCCCCR.
 pub fn open_pinned_week() -> BrowserTab {
-  tab = open_three_yarns("0, 5, 10, 15, 20, 25, 30")
+  tab = open_three_yarns(week)
   enter(tab, "Pin of Cream", "5")
   enter(tab, "Pin of Red", "25.1")
   tab

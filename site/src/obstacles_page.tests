@@ -1,11 +1,9 @@
 import test_tabs { BrowserTab, css }
-import ./helpers { enter, initials, make_cream_coldest, open_knitted, open_pinned_week }
+import ./helpers {
+  enter, initials, make_cream_coldest, notice, offers, open_knitted, open_pinned_week,
+}
 
 with test_tabs
-
-fn offers(tab: BrowserTab) -> List<Text> { tab.texts(css(".remedies button")) }
-
-fn notice(tab: BrowserTab) -> List<Text> { tab.texts(css("#plan h2, #plan .alert")) }
 
 test "pins in the way are named, and each offer gives a scarf with the pins that remain" {
   set_time_limit(120s)

@@ -1,19 +1,10 @@
 // The column that she picked, as the readings come and go.
 import test_tabs { BrowserTab, css }
-import ./helpers { enter, initials, open_three_yarns }
+import ./helpers { enter, initials, open_file, open_three_yarns, readings }
 
 with test_tabs
 
 const three_days = "Date,High,Low\n2026-01-01,30,10\n2026-01-02,40,20\n2026-01-03,50,0"
-
-fn open_file(tab: BrowserTab, text: Str) {
-  tab.add_file("year.csv", "text/csv", text.bytes)
-  tab.drop_files("Daily readings", ["year.csv"])
-}
-
-fn readings(tab: BrowserTab) -> Text {
-  tab.texts(css(".pattern tbody tr > :nth-child(3)")).join(" ")
-}
 
 fn open_with_low_picked() -> BrowserTab {
   tab = open_three_yarns("", meters: 20)
@@ -128,19 +119,18 @@ test "Undo brings back the pick that she had, even one whose title was missing" 
 
 test "an older save's pick follows its title, but not a word that only stood above it" {
   set_time_limit(120s)
-  (saved, next, knitted) = each(
-    (`"Day,High,Low\n1,9,2", "column": 2`, "Day,High,Rain,Low\n1,8,0,3", "3°"),
-    (`"Day,High,Low\n1,9,2", "column": 2, "column_title": "Low"`, "Day,Low,High\n1,3,8", "3°"),
+  (text, pick, next, knitted) = each(
+    ("Day,High,Low\n1,9,2", `"column": 2`, "Day,High,Rain,Low\n1,8,0,3", "3°"),
+    ("Day,High,Low\n1,9,2", `"column": 2, "column_title": "Low"`, "Day,Low,High\n1,3,8", "3°"),
     (
-      `"Day High Low\nMon 9 F 2", "column": 3, "column_title": "", "column_line": "Day High Low"`,
+      "Day High Low\nMon 9 F 2",
+      `"column": 3, "column_title": "", "column_line": "Day High Low"`,
       "Day Low High\nMon 3 8",
       "3°",
     ),
-    (`"Rain,Low\n1/1/26,2,9", "column": 1, "column_title": "Low"`, "Day,High,Low\n1,8,3", "8°"),
+    ("Rain,Low\n1/1/26,2,9", `"column": 1, "column_title": "Low"`, "Day,High,Low\n1,8,3", "8°"),
   )
-  tab = open_three_yarns("TEXT")
-  tab.store(:local, "project", (tab.stored(:local, "project") else "").replace(`"TEXT"`, saved))
-  tab.reload()
+  tab = open_three_yarns(text, pick: pick)
   expect readings(tab) == "2°"
   open_file(tab, next)
   expect readings(tab) == knitted

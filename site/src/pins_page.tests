@@ -1,6 +1,6 @@
 import test_tabs { BrowserTab, css, open_tab }
 import ./helpers {
-  band_column, enter, initials, make_cream_coldest, open_pinned_week, open_three_yarns,
+  band_column, enter, initials, make_cream_coldest, open_pinned_week, open_three_yarns, week,
 }
 
 with test_tabs
@@ -43,7 +43,7 @@ test "a pin that's out of order or isn't a temperature is refused, and an equal 
 
 test "a band can be pinned as it stands, and unpinned by its button or a blank" {
   set_time_limit(120s)
-  tab = open_three_yarns("0, 5, 10, 15, 20, 25, 30")
+  tab = open_three_yarns(week)
   expect initials(tab) == "BBCCRRR" and tab.count(css(".pins li")) == 2
   tab.click("Pin Cream at 10°")
   tab.type("Daily readings", "0, 20, 60")
@@ -118,7 +118,7 @@ test "pins can be seen and changed while there's no scarf" {
 }
 
 test "a press on Pin after typing keeps what was typed" {
-  tab = open_three_yarns("0, 5, 10, 15, 20, 25, 30")
+  tab = open_three_yarns(week)
   tab.resize(1280, 1600)
   tab.type("Pin of Cream", "5")
   tab.point_at("Pin Cream at 10°", 10.0, 10.0)

@@ -1,5 +1,6 @@
-import test_tabs { BrowserTab, css, open_tab, role }
-import ./helpers { band_column, open_small_project, small_project }
+import test_tabs { css, open_tab }
+import ./helpers { band_column, open_file, open_small_project, open_three_yarns, readings }
+import ./readings/helpers as pastes { question }
 
 with test_tabs
 
@@ -49,9 +50,8 @@ test "readings that are replaced by a sample can be brought back" {
 
 test "a dropped file is read, unless it isn't text" {
   tab = open_small_project()
-  tab.add_file("year.csv", "text/csv", "1\n2\n3".bytes)
   tab.add_file("year.xlsx", "application/zip", [0xff, 0xfe, 0x80])
-  tab.drop_files("Daily readings", ["year.csv"])
+  open_file(tab, "1\n2\n3")
   tab.drop_files("Daily readings", ["year.xlsx"])
   expect tab.is_visible("That file isn’t plain text. Save it as a UTF-8 CSV first.")
   expect tab.value("Daily readings") == "1\n2\n3"
@@ -68,11 +68,10 @@ test "a wide table has a row for each line, and offers no date to knit" {
       3,29,15,22,80,12,0
       """,
   )
-  readings = css(".pattern tbody tr > :nth-child(3)")
-  expect tab.texts(readings) == ["34°", "41°", "29°"]
+  expect readings(tab) == "34° 41° 29°"
   expect tab.count(css("option", text: "Day")) == 0
   tab.type("Column to knit", "Low")
-  expect tab.texts(readings) == ["20°", "28°", "15°"]
+  expect readings(tab) == "20° 28° 15°"
 }
 
 test "a log with the names of months is knitted by its dates" {
@@ -108,11 +107,10 @@ test "Undo doesn't lose the readings that were typed since" {
 test "whatever replaces her readings, from this tab or another, Undo brings them back" {
   set_time_limit(120s)
   tab = open_small_project()
-  tab.add_file("year.csv", "text/csv", "1 2".bytes)
   way = each("Undo", "Clear", "Prairie", "file")
   if way == "Undo" { tab.click("Clear") }
   (if each(false, true) { open_tab("/") } else { tab }).type("Daily readings", "7 8")
-  if way == "file" { tab.drop_files("Daily readings", ["year.csv"]) } else { tab.click(way) }
+  if way == "file" { open_file(tab, "1 2") } else { tab.click(way) }
   expect tab.value("Daily readings") != "7 8" and tab.is_visible("Undo")
   tab.click("Undo")
   expect tab.value("Daily readings") == "7 8"
@@ -123,7 +121,7 @@ test "picking the lows of one paste doesn't knit the rain of the next" {
   tab.type("Daily readings", "Day,High,Low\n1,34,20")
   tab.type("Column to knit", "Low")
   tab.type("Daily readings", "Day,High,Rain\n1,41,0")
-  expect tab.texts(css(".pattern tbody tr > :nth-child(3)")) == ["41°"]
+  expect readings(tab) == "41°"
 }
 
 test "a choice of column holds just while that column has the same title" {
@@ -139,22 +137,13 @@ test "a choice of column holds just while that column has the same title" {
   ] {
     tab.type("Daily readings", text)
     tab.reload()
-    expect tab.texts(css(".pattern tbody tr > :nth-child(3)")).join("|") == reading
+    expect readings(tab) == reading
   }
 }
 
 test "a choice that was saved with no title still holds" {
-  tab = open_small_project()
-  tab.store(
-    :local,
-    "project",
-    small_project.replace(
-      `"0\n5\n10\n20\n30\n25\n19.9\n9.9\n2\n1"`,
-      `"Day,High,Low\n1,9,2", "column": 2`,
-    ),
-  )
-  tab.reload()
-  expect tab.texts(css(".pattern tbody tr > :nth-child(3)")) == ["2°"]
+  tab = open_three_yarns("Day,High,Low\n1,9,2", pick: `"column": 2`)
+  expect readings(tab) == "2°"
 }
 
 test "where no title settles it, the page asks for a column, and keeps her pick" {
@@ -166,27 +155,20 @@ test "where no title settles it, the page asks for a column, and keeps her pick"
   )
   text = "{heading}{date}1, 34, 0.1\n{date}2, 41, 0\n{date}3, 29, 0.3"
   choices = ["{titles[0]}, starting with 34", "{titles[1]}, starting with 0.1"]
-  readings = css(".pattern tbody tr > :nth-child(3)")
   tab = open_small_project()
   tab.type("Daily readings", text)
   expect tab.is_visible(question) and tab.is_visible("Nothing to knit yet")
-  expect tab.texts(readings).is_empty() and band_column(tab, 1).is_empty()
+  expect readings(tab).is_empty() and band_column(tab, 1).is_empty()
   expect tab.value("Column to knit") == ""
   expect tab.texts(css("option")) == ["Pick a column", choices[0], choices[1]]
 
   tab.type("Column to knit", choices[0])
-  expect tab.texts(readings) == ["34°", "41°", "29°"] and not tab.is_visible(question)
+  expect readings(tab) == "34° 41° 29°" and not tab.is_visible(question)
   expect tab.value("Column to knit") == "1"
   tab.reload()
-  expect tab.texts(readings) == ["34°", "41°", "29°"]
+  expect readings(tab) == "34° 41° 29°"
   tab.type("Daily readings", "{text}\n{date}4, 30, 0")
-  expect tab.texts(readings) == ["34°", "41°", "29°", "30°"]
-}
-
-const question = "The page can't tell which column has the temperatures. Pick the one to knit."
-
-fn knitted_readings(tab: BrowserTab) -> List<Text> {
-  tab.texts(css(".pattern tbody tr > :nth-child(3)"))
+  expect readings(tab) == "34° 41° 29° 30°"
 }
 
 test "a pick among untitled columns lasts only while the first line is unchanged" {
@@ -196,39 +178,29 @@ test "a pick among untitled columns lasts only while the first line is unchanged
   tab.type("Daily readings", "{blank}Jan 1, 34, 0.1\nJan 2, 41, 0")
   tab.type("Column to knit", "Column 2, starting with 34")
   tab.reload()
-  expect knitted_readings(tab) == ["34°", "41°"]
+  expect readings(tab) == "34° 41°"
   tab.type("Daily readings", "{blank}Jan 1, 34, 0.1\nJan 2, 41, 0\nJan 3, 29, 0.3")
-  expect knitted_readings(tab) == ["34°", "41°", "29°"]
+  expect readings(tab) == "34° 41° 29°"
   tab.type("Daily readings", "{blank}Feb 1, 0.2, 30\nFeb 2, 0, 38")
   tab.reload()
-  expect tab.is_visible(question) and knitted_readings(tab).is_empty()
+  expect tab.is_visible(question) and readings(tab).is_empty()
 }
 
 test "an older save keeps its untitled pick, until the first line changes" {
   set_time_limit(120s)
   title = each("", `, "column_title": ""`)
-  tab = open_small_project()
-  tab.store(
-    :local,
-    "project",
-    small_project.replace(
-      `"0\n5\n10\n20\n30\n25\n19.9\n9.9\n2\n1"`,
-      `"Jan 1, 34, 0.1\nJan 2, 41, 0", "column": 1` + title,
-    ),
-  )
-  tab.reload()
-  expect knitted_readings(tab) == ["34°", "41°"]
+  tab = open_three_yarns("Jan 1, 34, 0.1\nJan 2, 41, 0", pick: `"column": 1` + title)
+  expect readings(tab) == "34° 41°"
   tab.type("Daily readings", "Jan 1, 34, 0.1\nJan 2, 41, 0\nJan 3, 29, 0.3")
-  expect knitted_readings(tab) == ["34°", "41°", "29°"]
+  expect readings(tab) == "34° 41° 29°"
   tab.type("Daily readings", "Feb 1, 0.2, 30\nFeb 2, 0, 38")
-  expect tab.is_visible(question) and knitted_readings(tab).is_empty()
+  expect tab.is_visible(question) and readings(tab).is_empty()
 }
 
 test "the page says which days copy a reading, and how many were left off at which end" {
   tab = open_small_project()
   tab.type("Daily readings", "Jan 1, M\nJan 2, 41\nJan 4, 29\nJan 5,")
-  expect tab.texts(css(".pattern tbody tr > :nth-child(3)"))
-    == ["about 41°", "41°", "about 35°", "29°", "about 29°"]
+  expect readings(tab) == "about 41° 41° about 35° 29° about 29°"
   expect tab.is_visible("Your yarn covers 5 days, using 5.0 m of 17.5 m.")
   expect tab.texts(css(".findings li"))[..3] == [
     "5 days from Jan 1 to Jan 5, between 29° and 41°.",

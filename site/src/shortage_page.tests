@@ -1,5 +1,5 @@
 import test_tabs { css }
-import ./helpers { band_column, enter, open_small_project }
+import ./helpers { band_column, enter, offers, open_small_project }
 
 with test_tabs
 
@@ -17,8 +17,7 @@ test "a shortage that comes from equal temperatures is explained" {
   tab = open_small_project()
   tab.type("Daily readings", "7\n".repeat(9))
   expect tab.has_text(css("#plan"), "It’s enough for 17 rows in all, but days of the same")
-  expect tab.texts(css(".remedies button"))
-    == ["Add 1.0 m of Blue", "Narrow the scarf to 8 stitches"]
+  expect offers(tab) == ["Add 1.0 m of Blue", "Narrow the scarf to 8 stitches"]
 }
 
 test "with no yarn at all, the page asks for some" {
@@ -32,8 +31,7 @@ test "a purchase is in the knitter's units, and allows for what's held back" {
   tab = open_small_project()
   tab.type("Daily readings", "7\n".repeat(9))
   enter(tab, "Hold back", "10")
-  expect tab.texts(css(".remedies button"))
-    == ["Add 2.0 m of Blue", "Narrow the scarf to 8 stitches"]
+  expect offers(tab) == ["Add 2.0 m of Blue", "Narrow the scarf to 8 stitches"]
   tab.click("yards")
   tab.click("Add 3.0 yd of Blue")
   expect tab.value("Length of Blue") == "11.75" and band_column(tab, 3) == ["9", "0", "0"]
@@ -42,8 +40,7 @@ test "a purchase is in the knitter's units, and allows for what's held back" {
 test "the narrowest scarf is offered if it would do, and a purchase even if it wouldn't" {
   tab = open_small_project()
   tab.type("Daily readings", "7\n".repeat(20))
-  expect tab.texts(css(".remedies button"))
-    == ["Add 12.0 m of Blue", "Narrow the scarf to 4 stitches"]
+  expect offers(tab) == ["Add 12.0 m of Blue", "Narrow the scarf to 4 stitches"]
   tab.type("Daily readings", "7\n".repeat(21))
-  expect tab.texts(css(".remedies button")) == ["Add 13.0 m of Blue"]
+  expect offers(tab) == ["Add 13.0 m of Blue"]
 }

@@ -1,14 +1,8 @@
 // What she's told when a shorter fringe would give a scarf.
 import test_tabs { BrowserTab, css, open_tab }
-import ./helpers { band_column, enter, initials, open_three_yarns }
+import ./helpers { band_column, enter, initials, notice, offers, open_three_yarns, week }
 
 with test_tabs
-
-const week = "0, 5, 10, 15, 20, 25, 30"
-
-fn notice(tab: BrowserTab) -> List<Text> { tab.texts(css("#plan h2, #plan .alert")) }
-
-fn offers(tab: BrowserTab) -> List<Text> { tab.texts(css(".remedies button")) }
 
 test "a shorter fringe is offered before ripping back, and keeps every knitted row" {
   set_time_limit(120s)

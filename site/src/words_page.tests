@@ -1,6 +1,6 @@
 // Reads back the words that are painted on the canvas.
 import test_tabs { BrowserTab, css, wait }
-import ./helpers { enter, finished_scarf, open_fringed_week }
+import ./helpers { enter, finished_scarf, open_file, open_fringed_week }
 import ./stage/geometry { Point }
 import ./stage/layout { tall, wide }
 import ./stage/strokes { Pen, Words }
@@ -27,12 +27,6 @@ fn painted_by(step: fn()) -> List<Word> {
 
 fn words_at(tab: BrowserTab, progress: Int) -> List<Word> {
   painted_by(() => tab.type("Progress", "{progress}"))
-}
-
-// Typing would paint a scarf for each key.
-fn drop_readings(tab: BrowserTab, readings: Str) {
-  tab.add_file("year.csv", "text/csv", readings.bytes)
-  tab.drop_files("Daily readings", ["year.csv"])
 }
 
 fn near(words: [Word], point: Point) -> Text {
@@ -79,7 +73,7 @@ test "once the strand is sorted, each color's stretch is tagged with its length"
 
 test "a yarn with no rows has no tag" {
   tab = finished_scarf()
-  drop_readings(tab, "0 0 0 30")
+  open_file(tab, "0 0 0 30")
   words = words_at(tab, 3000)
   expect [0.375, 0.75, 0.875].map(share => near(words, above_road(share))) == ["3.0 m", "", "1.0 m"]
   expect under_balls(words) == ["Blue: 3.0 m pulled", "Green: 0.0 m pulled", "Red: 1.0 m pulled"]
@@ -88,7 +82,7 @@ test "a yarn with no rows has no tag" {
 test "a color whose tag has no room is still measured under its ball" {
   tab = finished_scarf()
   enter(tab, "Length of Blue", "97")
-  drop_readings(tab, "0 ".repeat(97) + "15 30 30")
+  open_file(tab, "0 ".repeat(97) + "15 30 30")
   words = words_at(tab, 3000)
   expect [0.485, 0.975, 0.99].map(share => near(words, above_road(share)))
     == ["97.0 m", "1.0 m", ""]
@@ -110,7 +104,7 @@ fn along_road(words: [Word]) -> Text { near(words, Point(0.0, 0.0)).replace(":",
 
 test "every length is painted again when the units change" {
   tab = finished_scarf()
-  drop_readings(tab, "0 0 0 0 0 0 0 15 15 15 15 15 30 30")
+  open_file(tab, "0 0 0 0 0 0 0 15 15 15 15 15 30 30")
   tab.type("Progress", "3000")
   words = painted_by(() => tab.click("yards"))
   expect [3.5, 9.5, 13.0].map(meters => near(words, above_road(meters / 14.0)))
@@ -124,7 +118,7 @@ test "every length is painted again when the units change" {
 
 test "a month is named above its first row" {
   tab = finished_scarf()
-  words = painted_by(() => drop_readings(tab, "2026-01-27 0\n2026-02-05 30"))
+  words = painted_by(() => open_file(tab, "2026-01-27 0\n2026-02-05 30"))
   expect words
       .filter(word => word.text is "Jan" | "Feb")
       .map(word => (word.text, word.center.x.round()))
