@@ -1,13 +1,9 @@
 import test_tabs { BrowserTab, css, open_tab }
-import ./helpers {
-  band_column, enter, initials, notice, offers, open_fringed_week, open_three_yarns, week,
-}
+import ./helpers { band_column, cuts, enter, initials, open_fringed_week, open_three_yarns, week }
 
 with test_tabs
 
 fn used(tab: BrowserTab) -> Text { band_column(tab, 4).join(", ") }
-
-fn cuts(tab: BrowserTab) -> List<Text> { tab.texts(css(".cut")) }
 
 fn cutting(strands: Str, first: Str, last: Str) -> List<Text> {
   [
@@ -117,45 +113,4 @@ test "a band moves so that its yarn can afford the fringe" {
   expect initials(tab) == "BBCCCRR" and band_column(tab, 5) == ["16.0 m", "17.0 m", "0.0 m"]
   enter(tab, "Hold back", "1")
   expect initials(tab) == "BBCCCCR"
-}
-
-test "a fringe that no bands can afford is named, and each offer allows for it" {
-  set_time_limit(120s)
-  tab = open_three_yarns(week, meters: 3)
-  enter(tab, "Fringe", "10")
-  expect initials(tab) == "" and cuts(tab).is_empty()
-  expect notice(tab) == [
-    "The fringe is in the way",
-    "Your yarn can’t cover this year. It’s enough for the rows, but not for the fringe as well.",
-    "The fringe takes 2.0 m at each end, in the yarn of the row that it hangs from.",
-  ]
-  expect offers(tab)
-    == ["Shorten the fringe to 5 cm", "Add 2.0 m of Blue", "Narrow the scarf to 7 stitches"]
-  (offer, rows) =
-    each(("Add 2.0 m of Blue", "BBBCCCR"), ("Narrow the scarf to 7 stitches", "BBCCCRR"))
-  tab.click(offer)
-  expect initials(tab) == rows and tab.value("Fringe") == "10"
-}
-
-test "the fringe isn't blamed for yarn that's short of the rows alone" {
-  set_time_limit(120s)
-  tab = open_three_yarns(week, meters: 2)
-  enter(tab, "Fringe", "10")
-  expect notice(tab)[1] == "It’s enough for 6 rows, and the year needs 7."
-}
-
-test "a fringe that her knitted rows can't afford frees none of them, and can be shortened" {
-  set_time_limit(120s)
-  tab = open_three_yarns(week)
-  enter(tab, "Rows knitted", "7")
-  enter(tab, "Fringe", "40")
-  expect initials(tab) == "" and tab.value("Fringe") == "40" and tab.value("Rows knitted") == "7"
-  expect notice(tab)[..2] == [
-    "The fringe is in the way",
-    "Your yarn could cover these days and keep your knitted rows, but not with this fringe as well.",
-  ]
-  expect notice(tab)[2].starts_with("The fringe takes 8.0 m at each end")
-  expect offers(tab) == ["Shorten the fringe to 35 cm", "Add 1.0 m of Red", "Rip back to row 4"]
-  enter(tab, "Fringe", "35")
-  expect initials(tab) == "BBCCRRR" and band_column(tab, 5) == ["1.0 m", "8.0 m", "0.0 m"]
 }

@@ -58,6 +58,9 @@ pub fn notice(tab: BrowserTab) -> List<Text> { tab.texts(css("#plan h2, #plan p"
 
 pub fn offers(tab: BrowserTab) -> List<Text> { tab.texts(css(".remedies button")) }
 
+// What the pattern says to cut for the fringe.
+pub fn cuts(tab: BrowserTab) -> List<Text> { tab.texts(css(".cut")) }
+
 pub fn caption(tab: BrowserTab) -> Text { tab.texts(css(".caption")).join("") }
 
 // The initial of the small project's yarn that's painted at a point, or a dot if none is.

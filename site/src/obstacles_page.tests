@@ -1,4 +1,4 @@
-import test_tabs { BrowserTab, css }
+import test_tabs { css }
 import ./helpers {
   enter, initials, make_cream_coldest, notice, offers, open_knitted, open_pinned_week,
 }

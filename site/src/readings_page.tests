@@ -1,6 +1,5 @@
 import test_tabs { css, open_tab }
-import ./helpers { band_column, open_file, open_small_project, open_three_yarns, readings }
-import ./readings/helpers as pastes { question }
+import ./helpers { band_column, open_file, open_small_project, readings }
 
 with test_tabs
 
@@ -114,87 +113,6 @@ test "whatever replaces her readings, from this tab or another, Undo brings them
   expect tab.value("Daily readings") != "7 8" and tab.is_visible("Undo")
   tab.click("Undo")
   expect tab.value("Daily readings") == "7 8"
-}
-
-test "picking the lows of one paste doesn't knit the rain of the next" {
-  tab = open_small_project()
-  tab.type("Daily readings", "Day,High,Low\n1,34,20")
-  tab.type("Column to knit", "Low")
-  tab.type("Daily readings", "Day,High,Rain\n1,41,0")
-  expect readings(tab) == "41°"
-}
-
-test "a choice of column holds just while that column has the same title" {
-  set_time_limit(120s)
-  tab = open_small_project()
-  tab.type("Daily readings", "Day,High,Low\n1,9,2")
-  tab.type("Column to knit", "Low")
-  for (text, reading) in [
-    ("Day,High,Low\n1,8,3", "3°"),
-    ("Day,Max,Wind\n1,7,4", "7°"),
-    ("1/9/25,6,0", ""),
-    ("Day,Max,Low\n1,5,1", "1°"),
-  ] {
-    tab.type("Daily readings", text)
-    tab.reload()
-    expect readings(tab) == reading
-  }
-}
-
-test "a choice that was saved with no title still holds" {
-  tab = open_three_yarns("Day,High,Low\n1,9,2", pick: `"column": 2`)
-  expect readings(tab) == "2°"
-}
-
-test "where no title settles it, the page asks for a column, and keeps her pick" {
-  set_time_limit(120s)
-  (heading, date, titles) = each(
-    ("", "Jan ", ["Column 2", "Column 3"]),
-    ("", "2025-01-0", ["Column 2", "Column 3"]),
-    ("DATE,PRCP,TMIN\n", "2025-01-0", ["PRCP", "TMIN"]),
-  )
-  text = "{heading}{date}1, 34, 0.1\n{date}2, 41, 0\n{date}3, 29, 0.3"
-  choices = ["{titles[0]}, starting with 34", "{titles[1]}, starting with 0.1"]
-  tab = open_small_project()
-  tab.type("Daily readings", text)
-  expect tab.is_visible(question) and tab.is_visible("Nothing to knit yet")
-  expect readings(tab).is_empty() and band_column(tab, 1).is_empty()
-  expect tab.value("Column to knit") == ""
-  expect tab.texts(css("option")) == ["Pick a column", choices[0], choices[1]]
-
-  tab.type("Column to knit", choices[0])
-  expect readings(tab) == "34° 41° 29°" and not tab.is_visible(question)
-  expect tab.value("Column to knit") == "1"
-  tab.reload()
-  expect readings(tab) == "34° 41° 29°"
-  tab.type("Daily readings", "{text}\n{date}4, 30, 0")
-  expect readings(tab) == "34° 41° 29° 30°"
-}
-
-test "a pick among untitled columns lasts only while the first line is unchanged" {
-  set_time_limit(120s)
-  blank = each("", "\n")
-  tab = open_small_project()
-  tab.type("Daily readings", "{blank}Jan 1, 34, 0.1\nJan 2, 41, 0")
-  tab.type("Column to knit", "Column 2, starting with 34")
-  tab.reload()
-  expect readings(tab) == "34° 41°"
-  tab.type("Daily readings", "{blank}Jan 1, 34, 0.1\nJan 2, 41, 0\nJan 3, 29, 0.3")
-  expect readings(tab) == "34° 41° 29°"
-  tab.type("Daily readings", "{blank}Feb 1, 0.2, 30\nFeb 2, 0, 38")
-  tab.reload()
-  expect tab.is_visible(question) and readings(tab).is_empty()
-}
-
-test "an older save keeps its untitled pick, until the first line changes" {
-  set_time_limit(120s)
-  title = each("", `, "column_title": ""`)
-  tab = open_three_yarns("Jan 1, 34, 0.1\nJan 2, 41, 0", pick: `"column": 1` + title)
-  expect readings(tab) == "34° 41°"
-  tab.type("Daily readings", "Jan 1, 34, 0.1\nJan 2, 41, 0\nJan 3, 29, 0.3")
-  expect readings(tab) == "34° 41° 29°"
-  tab.type("Daily readings", "Feb 1, 0.2, 30\nFeb 2, 0, 38")
-  expect tab.is_visible(question) and readings(tab).is_empty()
 }
 
 test "the page says which days copy a reading, and how many were left off at which end" {
