@@ -65,3 +65,18 @@ test "clicking and typing at random never causes a panic" with test_tabs {
   set_time_limit(120s)
   open_small_project().run_random_steps(120)
 }
+
+test "the README's example gives five rows, of which one is an estimate" with test_tabs {
+  set_time_limit(120s)
+  tab = open_tab("/")
+  tab.click("Clear")
+  tab.type("Daily readings", "Date,High\n2026-01-01,0\n2026-01-02,5\n2026-01-04,25\n2026-01-05,30")
+  expect tab.texts(css(".pattern tbody tr > *")).chunks(4).map(cells => cells.join("|")) == [
+    "1|Jan 1|0°|Midnight",
+    "2|Jan 2|5°|Denim",
+    "3|Jan 3|about 15°|Oatmeal",
+    "4|Jan 4|25°|Rust",
+    "5|Jan 5|30°|Cranberry",
+  ]
+  expect tab.is_visible("Your yarn covers 5 days, using 4.8 m of 485.0 m.")
+}

@@ -1,6 +1,9 @@
 // What she's told and offered when there's a fringe, and no scarf.
-import test_tabs { css, open_tab }
-import ./helpers { band_column, cuts, enter, initials, notice, offers, open_three_yarns, week }
+import test_tabs { open_tab }
+import ./helpers {
+  band_column, cuts, enter, initials, notice, offers, open_fringed_week, open_three_yarns, sign,
+  week,
+}
 
 with test_tabs
 
@@ -13,7 +16,7 @@ test "a shorter fringe is offered before ripping back, and keeps every knitted r
   enter(tab, "Fringe", "10")
   expect offers(tab) == ["Shorten the fringe to 5 cm", "Rip back to row 1"]
   expect notice(tab)[0] == "The fringe is in the way"
-  expect tab.texts(css(".sign strong")) == ["The fringe is in the way"]
+  expect sign(tab) == "The fringe is in the way"
   tab.click("yards")
   expect offers(tab) == ["Shorten the fringe to 1 in", "Rip back to row 1"]
   tab.click("meters")
@@ -88,4 +91,34 @@ test "a fringe that her knitted rows can't afford frees none of them, and can be
   expect offers(tab) == ["Shorten the fringe to 35 cm", "Add 1.0 m of Red", "Rip back to row 4"]
   enter(tab, "Fringe", "35")
   expect initials(tab) == "BBCCRRR" and band_column(tab, 5) == ["1.0 m", "8.0 m", "0.0 m"]
+}
+
+test "the fringe is blamed before pins and knitted rows, and is shortened in her units" {
+  set_time_limit(120s)
+  tab = open_three_yarns(week, meters: 20)
+  enter(tab, "Length of Blue", "3")
+  enter(tab, "Length of Red", "4")
+  tab.click("Pin all")
+  enter(tab, "Rows knitted", "7")
+  enter(tab, "Fringe", "10")
+  expect sign(tab) == "The fringe is in the way" and offers(tab) == ["Shorten the fringe to 5 cm"]
+  expect notice(tab)[..2] == [
+    "The fringe is in the way",
+    "Your yarn could cover these days and keep your pins and knitted rows, but not with this fringe as well.",
+  ]
+  for button in ["yards", "Shorten the fringe to 1 in", "meters"] { tab.click(button) }
+  expect tab.value("Fringe") == "2.54" and band_column(tab, 4) == ["2.5 m", "2.0 m", "3.5 m"]
+}
+
+test "where no shorter fringe would do, her choices are blamed, unless the yarn is short" {
+  set_time_limit(120s)
+  tab = open_fringed_week()
+  enter(tab, "Rows knitted", "7")
+  enter(tab, "Pin of Cream", "5")
+  expect sign(tab) == "No bands keep your pins and knitted rows"
+  expect notice(tab)[0] == "Your pins and knitted rows are in the way"
+  expect offers(tab) == ["Remove Cream’s pin", "Rip back to row 1"]
+  for name in ["Blue", "Cream", "Red"] { enter(tab, "Length of {name}", "2") }
+  expect sign(tab) == "Not enough yarn" and notice(tab)[0] == "Your yarn can’t cover this year"
+  expect offers(tab).is_empty()
 }

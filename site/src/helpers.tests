@@ -56,6 +56,9 @@ pub fn readings(tab: BrowserTab) -> Text {
 // The heading and the paragraphs that say why there's no scarf.
 pub fn notice(tab: BrowserTab) -> List<Text> { tab.texts(css("#plan h2, #plan p")) }
 
+// What the picture says in place of a scarf.
+pub fn sign(tab: BrowserTab) -> Text { tab.texts(css(".sign strong")).join("|") }
+
 pub fn offers(tab: BrowserTab) -> List<Text> { tab.texts(css(".remedies button")) }
 
 // What the pattern says to cut for the fringe.

@@ -219,3 +219,28 @@ test "an older save's pick follows its title, but not a word that only stood abo
   open_file(tab, next)
   expect readings(tab) == knitted
 }
+
+test "each form of save keeps its pick through another change, Clear and a reload" {
+  set_time_limit(120s)
+  fields: List<Text> = [
+    `"column": 2`,
+    `"column_title": "Low"`,
+    `"column_line": "Date,High,Low"`,
+    `"is_column_titled": true`,
+  ]
+  tab = open_three_yarns(three_days, meters: 20, pick: fields[..each(1..=4)].join(", "))
+  enter(tab, "Length of Blue", "19")
+  tab.reload()
+  tab.click("Clear")
+  tab.reload()
+  tab.type("Daily readings", "Date,Low,High\n2026-01-01,11,31\n2026-01-02,21,41")
+  expect readings(tab) == "11° 21°"
+}
+
+test "a file that's too large changes neither her readings nor her pick" {
+  set_time_limit(120s)
+  tab = open_with_low_picked()
+  open_file(tab, "1".repeat(1_000_001))
+  expect tab.is_visible("That file is too large to be one year of readings.")
+  expect readings(tab) == "10° 20° 0°" and not tab.is_visible("Undo")
+}

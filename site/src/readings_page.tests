@@ -1,5 +1,5 @@
 import test_tabs { css, open_tab }
-import ./helpers { band_column, open_file, open_small_project, readings }
+import ./helpers { band_column, open_file, open_small_project, open_three_yarns, readings, week }
 
 with test_tabs
 
@@ -140,4 +140,13 @@ test "a grid of months gives no scarf, and no column to pick" {
   tab.type("Daily readings", "Day,Jan,Feb,Mar\n1,34,36,45\n2,41,30,50")
   expect tab.is_visible("That has a column for each month. Put each day on a line of its own.")
   expect not tab.is_visible("Column to knit") and band_column(tab, 1).is_empty()
+}
+
+test "with nothing to knit, the sign leads to the readings" {
+  set_time_limit(120s)
+  tab = open_three_yarns(week, meters: 20)
+  tab.click("Clear")
+  tab.click("Go to the readings")
+  tab.press("5")
+  expect tab.value("Daily readings") == "5" and readings(tab) == "5°"
 }
