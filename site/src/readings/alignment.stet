@@ -1,10 +1,11 @@
 // Finds where a line's cells may have moved out of their columns, so that no other number is taken
 // for its reading.
+import ./asides { has_amount_at, has_hour_at }
 import ./cells { Line, is_gap, is_number, is_unit, median }
 import ./dates { looks_like_date }
 import ./named_dates { is_weekday }
 import ./roles { are_day_numbers, whole_numbers }
-import ./titles { Titles }
+import ./titles { Titles, names_time }
 
 // The line at this place among the readings can't be trusted from this cell on.
 pub data Slip { at: Size, from: Size }
@@ -54,7 +55,7 @@ fn kinds_of(line: Line) -> List<Kind> {
   List.filled_by(line.cells.size, position => {
     (cell, next) = (line.cell(position), line.cell(position + 1))
     if line.has_reading_at(position) {
-      return if line.has_amount_at(position) { :amount } else { :number }
+      return if has_amount_at(line, position) { :amount } else { :number }
     }
 
     // Between words, a dash is as likely to be punctuation as a gap.
@@ -111,7 +112,7 @@ fn has_long_date(line: Line, titles: Titles) -> Bool {
   cell.starts_with("(") and is_weekday(cell.trim_chars(brackets))
     or cell.starts_with("'")
     or looks_like_date(cell)
-    or line.has_hour_at(at) and titles.at(at).lower_ascii() is not "time" | "hour"
+    or has_hour_at(line, at) and not names_time(titles.at(at))
     or follows_year and at == 1
 }
 

@@ -53,23 +53,6 @@ pub fn Line.has_number(self) -> Bool {
   false
 }
 
-// As in "8 am".
-pub fn Line.has_hour_at(self, position: Size) -> Bool {
-  @cell(position + 1).lower_ascii() is "am" | "pm" | "a.m." | "p.m." | "o'clock"
-    and number_in(@cell(position)) is some(hour)
-    and 0.0 < hour < 13.0
-}
-
-// The next word shows that the number here is no temperature. That of "35 in town" doesn't.
-pub fn Line.has_amount_at(self, position: Size) -> Bool {
-  match @cell(position + 1).lower_ascii() {
-    "inch" | "inches" | "mm" | "cm" | "mph" | "km/h" | "%" | "h" => true
-    "in" =>
-      is_gap(@cell(position + 2)) or is_number(@cell(position + 2)) or @cell(position + 2) == "of"
-    else => @has_hour_at(position)
-  }
-}
-
 // It may share its cell with other words.
 pub fn Line.has_temperature(self) -> Bool {
   @cells.flat_map(words_of).any(word => temperature_in(word) is not none)

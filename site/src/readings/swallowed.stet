@@ -1,7 +1,8 @@
 // Frees the readings that share a cell with their date, as the 34 does in "Jan 1 34, 20".
+import ./asides { goes_with_date }
 import ./cells { Line, is_gap, is_number, is_unit, starts_like_number, temperature_in, words_of }
 import ./dates { WrittenDate, is_slashed, looks_like_date, run_together }
-import ./named_dates { is_weekday, with_century }
+import ./named_dates { with_century }
 
 // What's in a cell that has more than its date.
 data Shared {
@@ -77,7 +78,7 @@ pub fn first_reading(line: Line) -> Size? { first_temperature(line.cells, date_e
 
 pub fn first_temperature(words: [Text], from: Size) -> Size? {
   for at in from..words.size {
-    if temperature_in(words[at]) is not none and not is_aside(words, at) { return at }
+    if temperature_in(words[at]) is not none and not goes_with_date(words, at) { return at }
   }
 
   none
@@ -88,10 +89,10 @@ fn shared_cell(line: Line, may_be_heading: Bool) -> Shared? {
   (cell, date_size) = try date_words(line)
   words = words_of(line.cells[cell]).map(word => "{word.trim_suffix(",")}")
   var start = date_size
-  while is_aside(words, start) { start += 1 }
+  while goes_with_date(words, start) { start += 1 }
 
   var readings = List<Text>(), end = start
-  while words.get(end) is some(word) and is_reading(word) and not is_aside(words, end) {
+  while words.get(end) is some(word) and is_reading(word) and not goes_with_date(words, end) {
     size = if is_unit(words.get(end + 1) else "") { 2 } else { 1 }
     readings.push(words[end..end + size].join(" "))
     end += size
@@ -127,19 +128,6 @@ pub fn date_words(line: Line) -> (Size, Size)? {
 }
 
 fn is_reading(word: Str) -> Bool { starts_like_number(word) or is_number(word) or is_gap(word) }
-
-// A weekday, a dash, a time such as 8:00, 8 am or 0800, or its zone, goes with the date.
-fn is_aside(words: [Text], at: Size) -> Bool {
-  word = (words.get(at) else return false).lower_ascii()
-  next = (words.get(at + 1) else "").lower_ascii()
-  digits = word.trim_prefix("-").trim_prefix("+")
-  is_weekday(word)
-    or (word is "-" | "at" and not next.is_empty())
-    or word.has(':')
-    or (starts_like_number(word) and (word.ends_with("h") or next is "am" | "pm"))
-    or word.last_bytes(2) is "am" | "pm"
-    or (digits.size == 4 and digits.parse_digits(10) is not none and not is_gap(word))
-}
 
 fn with_year(line: Line, digits: Str) -> WrittenDate? {
   date = try line.named_date

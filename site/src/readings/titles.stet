@@ -1,4 +1,5 @@
 // Works out what the headings of a paste say about its columns.
+import ./asides { has_amount_at, needs_no_title }
 import ./cells { Line, is_unit }
 import ./dates { WrittenDate }
 import ./named_dates { NamedDate, is_weekday, month_named, parts_of, with_century }
@@ -205,22 +206,17 @@ fn spread_over_asides(titles: [Text], first: Line) -> List<Text> {
   spread = with_asides(measured, first, has_date: first.date_cells() is not none)
   if spread.size == measured.size or not titles.any(names_date) { return titles }
   last = spread.size - if is_unit(first.cell(spread.size - 1)) { 2 } else { 1 }
-  ends_at_reading = first.has_number_at(last) and not first.has_amount_at(last)
+  ends_at_reading = first.has_number_at(last) and not has_amount_at(first, last)
   if ends_at_reading { spread + titles[measured.size..] } else { titles }
 }
 
-// With no date beside it, a weekday is the day itself.
 fn with_asides(titles: [Text], first: Line, has_date: Bool) -> List<Text> {
   var spread: List<Text> = titles
   for position in 0..first.width() {
     if position > spread.size or spread.is_empty() { break }
-    (cell, title) =
-      (first.cell(position).lower_ascii(), (spread.get(position) else "").lower_ascii())
-    is_aside = is_unit(cell)
-      or cell is "am" | "pm" | "in" | "mm" | "cm" | "mph" | "km/h" | "%"
-      or (cell.has(':') and position > 0 and title is not "time" | "hour" and not names_date(title))
-      or (has_date and is_weekday(cell) and title is not "day" | "weekday")
-    if is_aside { spread.insert(position, spread[max(position - 1, 0)]) }
+    if needs_no_title(first, position, spread.get(position) else "", has_date) {
+      spread.insert(position, spread[max(position - 1, 0)])
+    }
   }
 
   spread
@@ -271,3 +267,5 @@ pub fn names_date(title: Str) -> Bool {
   title.lower_ascii() is "date" | "year" | "month" | "day" | "weekday" | "week" | "doy"
     | "day of year"
 }
+
+pub fn names_time(title: Str) -> Bool { title.lower_ascii() is "time" | "hour" }

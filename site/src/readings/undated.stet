@@ -1,5 +1,6 @@
 // Finds the days with no date and no reading, which look like headings or blank lines. Passing over
 // one would put every later day a row early.
+import ./asides { ends_in_am_or_pm }
 import ./cells { Line, is_gap, is_unreadable, temperature_in }
 import ./dates { is_slashed }
 import ./named_dates { is_weekday }
@@ -37,7 +38,7 @@ fn is_garbled(cell: Str) -> Bool {
   end = cell.bytes.find_in(past_a_number) else cell.size
   is_unreadable(cell)
     and temperature_in(cell.first_bytes(end)) is not none
-    and cell.last_bytes(2).lower_ascii() is not "am" | "pm"
+    and not ends_in_am_or_pm(cell)
     and not names_temperature(cell)
 }
 
