@@ -1,8 +1,9 @@
 // Finds where a line's cells may have moved out of their columns, so that no other number is taken
 // for its reading.
 import ./asides { has_amount_at, has_hour_at }
-import ./cells { Line, is_gap, is_number, is_unit, median }
-import ./dates { looks_like_date }
+import ./cells { Line, is_gap, is_number, is_unit }
+import ./dates { is_likely_year, looks_like_date }
+import ./median { median }
 import ./named_dates { is_weekday }
 import ./roles { are_day_numbers, whole_numbers }
 import ./titles { Titles, names_time }
@@ -22,30 +23,31 @@ type Kind = number | amount | word | crowded | gap
 
 type Fit = fits | may_overrun | overruns
 
-data Row { at: Size, kinds: List<Kind>, fit: Fit }
+// What each cell of one line holds, and how those fit the titles.
+data Shape { at: Size, kinds: List<Kind>, fit: Fit }
 
 pub fn Alignment.new(lines: [Line], heading: Titles, has_dates: Bool) -> Alignment {
   titles = if heading.can_be_counted() { copy heading } else { Titles([], []) }
   has_day_numbers = not has_dates and are_day_numbers(whole_numbers(titles.end_of_date(), lines))
-  rows = List.filled_by(lines.size, at => {
+  shapes = List.filled_by(lines.size, at => {
     kinds = kinds_of(lines[at])
-    Row { at, kinds, fit: fit_of(lines[at], kinds, titles, has_day_numbers) }
+    Shape { at, kinds, fit: fit_of(lines[at], kinds, titles, has_day_numbers) }
   })
 
-  read_rows = rows.filter(row => lines[row.at].has_reading())
-  overruns_titles = 2 * read_rows.count(row => row.fit != :fits) > read_rows.size
-  usual = usual_line(lines, read_rows)
-  slips = rows.filter_map(row => {
-    line = lines[row.at]
+  with_readings = shapes.filter(shape => lines[shape.at].has_reading())
+  overruns_titles = 2 * with_readings.count(shape => shape.fit != :fits) > with_readings.size
+  usual = usual_line(lines, with_readings)
+  slips = shapes.filter_map(shape => {
+    line = lines[shape.at]
     is_odd = if overruns_titles {
-      date_start(line) != usual.date_start or row.kinds.size <= titles.measured()
+      date_start(line) != usual.date_start or shape.kinds.size <= titles.measured()
     } else {
-      row.fit == :overruns
+      shape.fit == :overruns
     }
 
-    from = pushed_along(line, row.kinds, usual, titles)
-      else if is_odd and line.has_reading() { 0 } else { try pulled_back(line, row.kinds, usual) }
-    Slip { at: row.at, from }
+    from = pushed_along(line, shape.kinds, usual, titles)
+      else if is_odd and line.has_reading() { 0 } else { try pulled_back(line, shape.kinds, usual) }
+    Slip { at: shape.at, from }
   })
 
   Alignment { overruns_titles, slips }
@@ -108,7 +110,7 @@ fn has_long_date(line: Line, titles: Titles) -> Bool {
   at = titles.end_of_date()
   cell = line.cell(at)
   follows_year =
-    titles.at(0).lower_ascii() is "date" | "day" and line.cell(0).to_int() is some(1700..=2200)
+    titles.at(0).lower_ascii() is "date" | "day" and is_likely_year(line.cell(0).to_int())
   cell.starts_with("(") and is_weekday(cell.trim_chars(brackets))
     or cell.starts_with("'")
     or looks_like_date(cell)
@@ -136,23 +138,24 @@ data Usual {
   is_spaced: Bool,
 }
 
-fn usual_line(lines: [Line], rows: [Row]) -> Usual {
-  widest = rows.map(row => row.kinds.size).max() else 0
+fn usual_line(lines: [Line], shapes: [Shape]) -> Usual {
+  widest = shapes.map(shape => shape.kinds.size).max() else 0
   var counts = List.filled(widest, List.filled(Kind.all.size, 0))
-  for row in rows {
-    for position, kind in row.kinds {
+  for shape in shapes {
+    for position, kind in shape.kinds {
       if kind != :gap { counts[position][Int(kind)] += 1 }
     }
   }
 
-  reach =
-    median(rows.filter_map(row => (try row.kinds.find_last_where(kind => kind == :number)) + 1))
-  last = counts[..reach].find_last_where(count => 2 * count[Int(Kind.number)] >= rows.size)
+  reach = median(
+    shapes.filter_map(shape => (try shape.kinds.find_last_where(kind => kind == :number)) + 1)
+  )
+  last = counts[..reach].find_last_where(count => 2 * count[Int(Kind.number)] >= shapes.size)
   Usual {
     kinds: counts[..last.map(at => at + 1) else 0].map(commonest),
-    cells: median(rows.map(row => row.kinds.size)),
-    date_start: median(rows.map(row => date_start(lines[row.at]))),
-    is_spaced: 2 * rows.count(row => lines[row.at].is_spaced) > rows.size,
+    cells: median(shapes.map(shape => shape.kinds.size)),
+    date_start: median(shapes.map(shape => date_start(lines[shape.at]))),
+    is_spaced: 2 * shapes.count(shape => lines[shape.at].is_spaced) > shapes.size,
   }
 }
 

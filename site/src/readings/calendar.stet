@@ -2,6 +2,8 @@
 import time { Date }
 import ./dates { WrittenDate }
 
+pub const week = 7
+
 // A date that's missing, or isn't real, gives none.
 pub fn on_calendar(dates: [WrittenDate?]) -> List<Date?> {
   // Each date is the one that was written.

@@ -84,7 +84,7 @@ pub fn Line.starts_slashed(self) -> Bool {
 }
 
 // In "Jan 1 34 Jan 2 41", the 2 and the 41 belong to another day.
-pub fn Line.is_another_days(self, position: Size) -> Bool {
+pub fn Line.belongs_to_second_day(self, position: Size) -> Bool {
   end = @named_date?.end else return false
   end < position < @cells.size
     and is_number(@cell(end))
@@ -212,9 +212,6 @@ fn split_line(number: Int, text: Str, mark: csv.Separator?) -> Line {
 
   Line(number, words_of(text), is_spaced: true)
 }
-
-// The lower of the middle two, if there are two.
-pub fn median(sizes: [Size]) -> Size { sizes.sorted().get((sizes.size - 1) / 2) else 0 }
 
 pub fn words_of(text: Str) -> List<Text> { text.words().list().map(word => "{word}") }
 

@@ -1,5 +1,5 @@
 // Tells a decimal comma from one that divides two cells.
-import ./calendar { new_years_between }
+import ./calendar { new_years_between, week }
 import ./cells { without_unit, words_of }
 import ./dated_lines { counts_days }
 import ./dates { WrittenDate }
@@ -40,12 +40,10 @@ pub fn has_decimal_commas(text: Str) -> Bool {
     }
   }
 
+  // The weather could rise or hold steady for a few days by chance, so it takes a week to be sure,
+  // or else two digits after a comma.
   not follow_day_numbers(pairs) and not follow_years(pairs)
 }
-
-// The weather could rise or hold steady for a few days by chance, so it takes a week to be sure, or
-// else two digits after a comma.
-pub const week = 7
 
 fn follow_day_numbers(pairs: [Pair]) -> Bool {
   wholes = pairs.map(pair => pair.whole)

@@ -10,6 +10,9 @@ pub fn WrittenDate.real(self) -> Date? { Date.of(try @year, @month, @day) }
 
 pub fn WrittenDate.in_leap_year(self) -> Date? { Date.of(leap_year, @month, @day) }
 
+// Other numbers of four digits are likelier to be measurements, such as the air pressure.
+pub fn is_likely_year(number: Int?) -> Bool { number is some(1700..=2200) }
+
 pub type Order = month_first | day_first
 
 // Splits 2026-03-09, 3/9/26 or 9. 3. 2026 into its numbers, and ignores any weekday or time of day.
@@ -30,7 +33,7 @@ fn without_weekday(cell: Str) -> Str {
 pub fn run_together(cell: Str) -> WrittenDate? {
   digits = try cell.parse_digits(10)
   date = WrittenDate { year: digits / 10_000, month: digits / 100 % 100, day: digits % 100 }
-  if date.year is some(1700..=2200) and date.real() is not none { date } else { none }
+  if is_likely_year(date.year) and date.real() is not none { date } else { none }
 }
 
 pub fn looks_like_date(cell: Str) -> Bool { numbers_in(cell) is not none }

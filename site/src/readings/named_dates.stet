@@ -1,6 +1,6 @@
 // Finds a date with an English month name, which may be spread over several of a line's cells.
 import time
-import ./dates { Order, WrittenDate }
+import ./dates { Order, WrittenDate, is_likely_year }
 
 pub data NamedDate {
   written: WrittenDate,
@@ -89,10 +89,9 @@ pub fn with_century(year: Int) -> Int {
   }
 }
 
-// Other numbers of four digits are likelier to be measurements, such as the air pressure.
 fn full_year_at(pieces: [Piece], at: Int) -> Int? {
-  year = try number_at(pieces, at)
-  if 1700 <= year <= 2200 { year } else { none }
+  year = number_at(pieces, at)
+  if is_likely_year(year) { year } else { none }
 }
 
 fn number_at(pieces: [Piece], at: Int) -> Int? { (try pieces.get(at)).text.parse_digits(10) }

@@ -3,7 +3,7 @@
 import time
 import ../rules/temperature { Temperature }
 import ./alignment { Alignment }
-import ./calendar { on_calendar, steps_back }
+import ./calendar { on_calendar, steps_back, week }
 import ./cells {
   Line, Scale, is_gap, is_high_and_low, is_number, is_unit, is_unreadable, starts_like_number,
   split_lines, temperature_in,
@@ -11,11 +11,11 @@ import ./cells {
 import ./dated_lines
 import ./dates { WrittenDate, looks_like_date, run_together }
 import ./ends { begins_and_ends_in, from_listed, has_fair_ends }
-import ./hidden { hidden_reading }
 import ./named_dates { has_month }
+import ./odd_lines { hidden_reading }
 import ./problem { Problem }
 import ./roles { roles_of, whole_numbers }
-import ./swallowed { free_readings }
+import ./shared_cells { free_readings }
 import ./titles { Titles, titles_grid_of_months }
 import ./undated { blank_line, has_label, missing_first_day }
 import ./year { Reading, Year, has_straight_gaps, longest_year }
@@ -133,7 +133,7 @@ pub fn Pasted.column(self, chosen: Size?) -> Size? {
   // the paste refused.
   claim if result is some(position) and not @lines.is_empty() {
     chosen == position
-      or (@titles.name_a_temperature(position) and not @alignment.overruns_titles)
+      or (@titles.vouch_for(position) and not @alignment.overruns_titles)
       or (every other in @contenders() { other == position })
       or is_unreadable(@lines[0].cell(position))
   }
@@ -341,9 +341,7 @@ fn Pasted.has_days_beside(self, column: Size?) -> Bool {
   offered = @columns().map(other => other.position)
   for at, role in roles_of(offered, @lines, @dates) {
     is_count = role is :day_numbers | :months_and_days | :count_after_date
-    if is_count and offered[at] != column and not @titles.name_a_temperature(offered[at]) {
-      return true
-    }
+    if is_count and offered[at] != column and not @titles.vouch_for(offered[at]) { return true }
   }
 
   false
@@ -373,8 +371,8 @@ fn Pasted.is_plain_list(self) -> Bool {
   is_nearly_titled = @alignment.overruns_titles and 2 * @titles.size() > first.cells.size
   if is_nearly_titled and @lines.size > 1 { return false }
   lead = first.cell(0)
-  if is_number(lead) { return @lines.size == 1 or first.cells.size >= 7 }
-  first.cells.size >= 7 and (lead.is_empty() or labels_many_days(lead))
+  if is_number(lead) { return @lines.size == 1 or first.cells.size >= week }
+  first.cells.size >= week and (lead.is_empty() or labels_many_days(lead))
 }
 
 fn labels_many_days(cell: Str) -> Bool {
@@ -455,7 +453,10 @@ fn Pasted.dated_year(self, column: Size) -> Year {
       fail Problem.steps_back(line.number)
     }
 
-    if line.is_another_days(column) or @has_two_days(line) { fail Problem.second_date(line.number) }
+    if line.belongs_to_second_day(column) or @has_two_days(line) {
+      fail Problem.second_date(line.number)
+    }
+
     if is_gap(line.cell(column)) { continue }
     readings.push(Reading { line: line.number, date, temperature: temperature_at(line, column) })
   }

@@ -1,8 +1,7 @@
 // Tells a column of readings from the other numbers on a line, where no title does.
 import time { Date }
-import ./calendar { on_calendar }
+import ./calendar { on_calendar, week }
 import ./cells { Line, is_gap, number_in }
-import ./commas { week }
 import ./dated_lines { are_daily, could_be_years, counts_days }
 import ./dates { WrittenDate }
 

@@ -60,14 +60,15 @@ pub fn Titles.is_only_a_temperature(self, position: Size) -> Bool {
 
 // Which of some columns has the title that's most like a day's temperature, if any does.
 pub fn Titles.likeliest(self, positions: [Size]) -> Size? {
-  claim if result is some(position) { positions.has(position) and @name_a_temperature(position) }
+  claim if result is some(position) { positions.has(position) and @vouch_for(position) }
 
   if not @are_lined_up { return none }
   positions.first_where(position => is_preferred(@at(position)))
-    else positions.first_where(position => @name_a_temperature(position))
+    else positions.first_where(position => @vouch_for(position))
 }
 
-pub fn Titles.name_a_temperature(self, position: Size) -> Bool {
+// The column's title names a temperature, and these titles can be trusted to mean that.
+pub fn Titles.vouch_for(self, position: Size) -> Bool {
   title = @at(position)
   @are_lined_up
     and (is_preferred(title) or is_statistic(title) and (@is_table or names_date(@at(0))))
@@ -253,6 +254,7 @@ fn is_sentence(words: [Text], columns: Int) -> Bool { words.size != columns or h
 
 fn has_prose(words: [Text]) -> Bool { words.any(word => prose.has(word.lower_ascii())) }
 
+// This goes by the word alone, wherever it stands.
 pub fn names_temperature(title: Str) -> Bool { is_preferred(title) or is_statistic(title) }
 
 fn is_preferred(title: Str) -> Bool {

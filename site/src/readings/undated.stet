@@ -12,7 +12,7 @@ pub fn missing_first_day(headings: [Line], readings: [Line]) -> Problem? {
   first = try readings.first()
   places = List.filled_by(first.cells.size, at => Size(at)).filter(at => first.has_number_at(at))
   var found: Problem? = none
-  for row, line in reverse headings {
+  for place, line in reverse headings {
     cells = places.map(at => line.cell(at))
     is_like_a_day = line.width() <= first.cells.size
       and line.named_date is none
@@ -21,7 +21,7 @@ pub fn missing_first_day(headings: [Line], readings: [Line]) -> Problem? {
     if not is_like_a_day { break }
     if cells.first_where(cell => not cell.is_empty()) is some(cell) {
       found = :bad_temperature(line.number, cell)
-    } else if is_blank_day(line, headings[..row], first) {
+    } else if is_blank_day(line, headings[..place], first) {
       found = :bad_temperature(line.number, "")
     } else {
       break

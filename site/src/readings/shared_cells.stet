@@ -1,8 +1,9 @@
 // Frees the readings that share a cell with their date, as the 34 does in "Jan 1 34, 20".
 import ./asides { goes_with_date }
-import ./cells { Line, is_gap, is_number, is_unit, starts_like_number, temperature_in, words_of }
-import ./dates { WrittenDate, is_slashed, looks_like_date, run_together }
+import ./cells { Line, is_gap, is_number, is_unit, starts_like_number, words_of }
+import ./dates { WrittenDate }
 import ./named_dates { with_century }
+import ./words { by_words, date_words, first_reading }
 
 // What's in a cell that has more than its date.
 data Shared {
@@ -67,23 +68,6 @@ fn respace_notes(edit lines: List<Line>, top: Size) -> List<Size> {
   changed
 }
 
-pub fn by_words(line: Line) -> Line {
-  Line(line.number, line.cells.flat_map(words_of), is_spaced: true)
-}
-
-pub fn date_end(line: Line) -> Size { date_words(line).map(((cell, _)) => cell + 1) else 0 }
-
-// Where the first temperature is, after any date, on a line that spaces divide.
-pub fn first_reading(line: Line) -> Size? { first_temperature(line.cells, date_end(line)) }
-
-pub fn first_temperature(words: [Text], from: Size) -> Size? {
-  for at in from..words.size {
-    if temperature_in(words[at]) is not none and not goes_with_date(words, at) { return at }
-  }
-
-  none
-}
-
 fn shared_cell(line: Line, may_be_heading: Bool) -> Shared? {
   if line.is_spaced { return none }
   (cell, date_size) = try date_words(line)
@@ -108,23 +92,6 @@ fn shared_cell(line: Line, may_be_heading: Bool) -> Shared? {
     notes: words[end..],
     with_year: if readings is [digits] { with_year(line, digits) } else { none },
   }
-}
-
-// The cell in which a line's date ends, and how many of its words the date takes.
-pub fn date_words(line: Line) -> (Size, Size)? {
-  if line.named_date is some(date) { return (date.end - 1, date.last_word + 1) }
-  if line.starts_slashed() and line.date_cells() is none { return (0, 1) }
-  for cell, content in line.cells {
-    words = words_of(content)
-
-    // The longest is like "Thu 9. 1. 2025".
-    for size in 1..=min(words.size, 4) {
-      date = words[..size].join(" ")
-      if looks_like_date(date) or run_together(date) is not none { return (cell, size) }
-    }
-  }
-
-  none
 }
 
 fn is_reading(word: Str) -> Bool { starts_like_number(word) or is_number(word) or is_gap(word) }

@@ -1,8 +1,9 @@
 // Finds a line whose reading is still hidden among other words, once those that can be are freed.
-import ./cells { Line, is_gap, is_number, median, starts_like_number, words_of }
+import ./cells { Line, is_gap, is_number, starts_like_number, words_of }
 import ./dated_lines { are_daily }
+import ./median { median }
 import ./named_dates { has_month, is_weekday }
-import ./swallowed { by_words, date_end, date_words, first_reading, first_temperature }
+import ./words { by_words, date_end, date_words, first_reading, first_temperature }
 
 // Returns the line's number. The headings end at `start`.
 pub fn hidden_reading(lines: [Line], start: Size) -> Int? {
@@ -16,7 +17,7 @@ fn hidden_above(above: [Line], below: Line) -> Int? {
   for line in reverse above {
     is_bare_date = line.cells.size == 1 and line.named_date is not none
     if is_bare_date { continue }
-    if line.has_number() or not is_another_day(by_words(line), below) { break }
+    if line.has_number() or not is_like_day_below(by_words(line), below) { break }
     found = line.number
   }
 
@@ -24,7 +25,7 @@ fn hidden_above(above: [Line], below: Line) -> Int? {
 }
 
 // It begins as the line below does, and has a reading in the same place or else the date before.
-fn is_another_day(line: Line, below: Line) -> Bool {
+fn is_like_day_below(line: Line, below: Line) -> Bool {
   reading = first_reading(line) else return false
   (date, next_date) = (line.cells[..date_end(line)], below.cells[..date_end(below)])
   if date.is_empty() != next_date.is_empty() or not date.is_empty() and date == next_date {
