@@ -1,31 +1,13 @@
 // Settles, from the whole paste, what one line can't say about its date.
 import ./calendar { new_years_between, on_calendar }
-import ./cells { Line, is_gap, is_number, starts_like_number, words_of }
+import ./cells { Line, is_number }
 import ./dates {
   Order, WrittenDate, date_in, likelier_order, looks_like_date, run_together, slashed_date,
 }
-import ./named_dates { NamedDate, is_weekday, named_date_in, with_century }
+import ./headings { is_slashed_heading }
+import ./named_dates { NamedDate, named_date_in, with_century }
 import ./titles { Titles, titles_month_alone }
 import ./year { longest_gap }
-
-// The headings end at the first date in numbers, or else at the first number, unless the lines just
-// above that are days too.
-pub fn count_headings(lines: [Line]) -> Size {
-  var start = lines.find_where(line => line.cells.any(looks_like_date))
-    else lines.find_where(line => line.has_number())
-    else lines.find_last_where(line => line.named_date is not none)
-    else return 0
-  (column, _) = lines[start].date_cells() else return start
-  while start > 0 and is_a_day(lines[start - 1], column) { start -= 1 }
-  start
-}
-
-// A heading may mention a number, or a date such as Jan 9. A day has a reading after a number or a
-// date, or else has its date in the dates' column.
-fn is_a_day(line: Line, date_column: Size) -> Bool {
-  date = line.named_date else return starts_like_number(line.cell(0)) and line.has_temperature()
-  date.is_alone and (is_number(line.cell(date.end)) or date.start == date_column)
-}
 
 // Once a line has a date, they all need one. But other languages share some of the months' names,
 // so a log with "30 Apr" and "1 Mai" is knitted in order, as long as its days count up.
@@ -67,7 +49,8 @@ pub fn find_slashed_dates(edit lines: List<Line>) {
     line.starts_slashed() and line.has_number() and line.has_temperature()
   }) else return
 
-  last_heading = lines[..first].find_last_where(line => line.starts_slashed() and is_prose(line))
+  last_heading =
+    lines[..first].find_last_where(line => line.starts_slashed() and is_slashed_heading(line))
   start = last_heading.map(at => at + 1) else 0
   order = order_of(lines[start..])
   for edit line in lines[start..] {
@@ -75,13 +58,6 @@ pub fn find_slashed_dates(edit lines: List<Line>) {
       line.named_date = NamedDate { written, start: 0, end: 1, is_alone: true }
     }
   }
-}
-
-// A heading may begin with a slash too, as in "2024/25" or "1/9 to 1/31".
-fn is_prose(line: Line) -> Bool {
-  next: Text = if line.is_spaced { line.cell(1) } else { words_of(line.cell(0)).get(1) else "" }
-  is_real = Order.all.any(order => slashed_date(line.cell(0), order)?.in_leap_year() is not none)
-  not (is_real and (is_gap(next) or starts_like_number(next) or is_weekday(next)))
 }
 
 fn order_of(lines: [Line]) -> Order {

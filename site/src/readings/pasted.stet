@@ -11,13 +11,14 @@ import ./cells {
 import ./dated_lines
 import ./dates { WrittenDate, looks_like_date, run_together }
 import ./ends { begins_and_ends_in, from_listed, has_fair_ends }
+import ./headings { count_headings, day_with_no_reading }
 import ./named_dates { has_month }
-import ./odd_lines { hidden_reading }
+import ./odd_lines { buried_reading }
 import ./problem { Problem }
 import ./roles { roles_of, whole_numbers }
 import ./shared_cells { free_readings }
 import ./titles { Titles, titles_grid_of_months }
-import ./undated { blank_line, has_label, missing_first_day }
+import ./undated { blank_line, has_label }
 import ./year { Reading, Year, has_straight_gaps, longest_year }
 
 pub data Column { key position: Size, title: Text, first_reading: Text }
@@ -47,10 +48,10 @@ pub fn Pasted.new(text: Str) -> Pasted {
   if widest * max(widest, lines.size) > largest_table { return refused(:too_large) }
 
   dated_lines.find_slashed_dates(edit lines)
-  start = dated_lines.count_headings(lines)
+  start = count_headings(lines)
   var readings: List<Line> = lines[start..]
   if titles_grid_of_months(lines[..start], readings) { return refused(:grid_of_months) }
-  if hidden_reading(lines, start) is some(line) { return refused(:odd_line(line)) }
+  if buried_reading(lines, start) is some(line) { return refused(:odd_line(line)) }
   has_dates = dated_lines.are_dated(readings)
   if has_dates { dated_lines.line_up(edit readings, lines[..start]) }
   titles = Titles(lines[..start], readings)
@@ -60,7 +61,7 @@ pub fn Pasted.new(text: Str) -> Pasted {
     dated_lines.dates_in_columns(readings, titles)
   }
 
-  if dates.is_empty() and missing_first_day(lines[..start], readings) is some(problem) {
+  if dates.is_empty() and day_with_no_reading(lines[..start], readings) is some(problem) {
     return refused(problem)
   }
 

@@ -2,6 +2,7 @@
 import ./asides { goes_with_date }
 import ./cells { Line, is_gap, is_number, is_unit, starts_like_number, words_of }
 import ./dates { WrittenDate }
+import ./headings { is_heading_with_date }
 import ./named_dates { with_century }
 import ./words { by_words, date_words, first_reading }
 
@@ -82,9 +83,10 @@ fn shared_cell(line: Line, may_be_heading: Bool) -> Shared? {
     end += size
   }
 
-  // A heading may be "Jan 1 - 7, Boston", or "Since Jan 1 7 stations, Boston".
-  is_prose = may_be_heading and (words.has("-") and words.size > date_size + 1 or end < words.size)
-  if readings.is_empty() or is_prose { return none }
+  if readings.is_empty() or may_be_heading and is_heading_with_date(words, date_size, end) {
+    return none
+  }
+
   Shared {
     cell,
     date: words_of(line.cells[cell])[..start].join(" "),

@@ -164,15 +164,15 @@ fn titles_in(heading: Line, first: Line) -> Titles {
 
   // A spreadsheet's corner is often left blank.
   has_each = titles.size >= width and titles[1..width].all(title => not title.is_empty())
-  is_prose = heading.is_spaced and is_sentence(titles, width)
+  is_wordy = heading.is_spaced and is_sentence(titles, width)
   starts_with_date = names_date(heading.cells[0])
-  is_table = has_each and (starts_with_date or not is_prose) and titles.any(names_temperature)
-  has_day_column = has_each and starts_with_date and width > 1 and (is_table or not is_prose)
+  is_table = has_each and (starts_with_date or not is_wordy) and titles.any(names_temperature)
+  has_day_column = has_each and starts_with_date and width > 1 and (is_table or not is_wordy)
   starts_with_title = names_temperature(heading.cells[0]) and not has_prose(titles)
   are_lined_up = is_table
     or starts_with_date
-    or (titles.size >= width and (starts_with_title or not is_prose))
-    or (titles.any(names_date) and not is_prose)
+    or (titles.size >= width and (starts_with_title or not is_wordy))
+    or (titles.any(names_date) and not is_wordy)
   Titles { titles, is_table, has_day_column, are_lined_up, asides: titles.size - written }
 }
 
