@@ -46,7 +46,7 @@ pub view ReadingsPanel() {
 view ColumnPicker() {
   live columns = project.paste.columns()
   live knitted = project.paste.column(project.chosen_column)
-  live is_up_to_her = project.paste.column(none) is none
+  live is_up_to_her = project.paste.needs_a_pick()
 
   if @columns.size > 1 or @is_up_to_her {
     <label>
@@ -74,7 +74,9 @@ view Findings() {
       {problem.message()}
     </p>
     none => <ul class="findings">
-      for finding in findings(project.calendar, project.paste.headings.size) { <li>{finding}</li> }
+      for finding in findings(project.calendar, project.paste.heading_count()) {
+        <li>{finding}</li>
+      }
     </ul>
   }
 }

@@ -18,7 +18,7 @@ pub fn rows_in(text: Str, chosen: Size? = none) -> Text {
 // If the page asks, she picks the last column that starts with this reading.
 pub fn pick_if_asked(text: Str, first_reading: Str) -> Size? {
   pasted = Pasted(text)
-  if pasted.column(none) is not none { return none }
+  if not pasted.needs_a_pick() { return none }
   pasted.columns().last_where(column => column.first_reading == first_reading)?.position
 }
 

@@ -265,7 +265,7 @@ test "a line with a reading is never a heading, whatever its date is like" (
   top = List.filled_by(days.size, at => "{spell(first + at, spelling)}{written(days[at])}\n")
   rest = "{if spelling.starts_with("Boston") { "Boston|" } else { "" }}{log_of([first + days.size], "%Y-%m-%d")}"
   pasted = Pasted("{heading}{top.join("")}{rest}".replace("|", each(" ", ", ", "\t")))
-  expect pasted.headings.size == heading.lines().size
+  expect pasted.heading_count() == heading.lines().size
   if is_date {
     expect pasted.year().days == days + [0]
   } else {

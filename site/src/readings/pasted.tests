@@ -35,7 +35,7 @@ test "a weather service's file is read, with its preamble, quotes and other colu
     "DULUTH, MN US","2026-01-02T00:00","0.0","","-3"
     "DULUTH, MN US","2026-01-03T00:00","0.0","25","9"
     """)
-  expect pasted.headings.size == 3
+  expect pasted.heading_count() == 3
   expect pasted.columns().map(column => column.title) == ["PRCP", "TMAX", "TMIN"]
   expect pasted.year().days == [210, 230, 250] and pasted.year().estimated == [1]
   expect pasted.year(chosen: 4).days == [40, -30, 90]

@@ -1,5 +1,6 @@
 // The column that the knitter picked, and how it's found again in her next readings.
-import ./pasted { Column, Pasted }
+import ./pasted { Pasted }
+import ./sheet { Column }
 
 pub data Pick {
   position: Size,
