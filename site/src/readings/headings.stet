@@ -13,7 +13,6 @@ import ./cells {
 import ./dated_lines { are_daily }
 import ./dates { Order, looks_like_date, slashed_date }
 import ./named_dates { has_month, is_weekday }
-import ./problem { Problem }
 import ./titles { Titles, names_date, names_temperature }
 import ./words { by_words, date_end, first_reading }
 
@@ -93,12 +92,12 @@ fn is_dates_word(word: Str) -> Bool {
   starts_like_number(word) or has_month(word) or is_weekday(word)
 }
 
-// Refuses the highest of the days that stand right above the first reading, where there are no
-// dates.
-pub fn day_with_no_reading(headings: [Line], readings: [Line]) -> Problem? {
+// The highest of the days that stand right above the first reading, where there are no dates.
+// Returns the line's number, and what it has in place of a reading.
+pub fn day_with_no_reading(headings: [Line], readings: [Line]) -> (Int, Text)? {
   first = try readings.first()
   places = List.filled_by(first.cells.size, at => Size(at)).filter(at => first.has_number_at(at))
-  var found: Problem? = none
+  var found: (Int, Text)? = none
   for place, line in reverse headings {
     cells = places.map(at => line.cell(at))
     is_like_a_day = line.width() <= first.cells.size
@@ -107,9 +106,9 @@ pub fn day_with_no_reading(headings: [Line], readings: [Line]) -> Problem? {
       and cells.all(cell => is_gap(cell) or is_garbled(cell))
     if not is_like_a_day { break }
     if cells.first_where(cell => not cell.is_empty()) is some(cell) {
-      found = :bad_temperature(line.number, cell)
+      found = (line.number, cell)
     } else if is_blank_day(line, headings[..place], first) {
-      found = :bad_temperature(line.number, "")
+      found = (line.number, "")
     } else {
       break
     }

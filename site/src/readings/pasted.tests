@@ -1,5 +1,6 @@
 import time
 import ./helpers { Measured, days_in, written }
+import ./year { longest_year }
 
 test "bare numbers are read in order" {
   expect days_in("\r\n3.5\r\n−2°C\r\n12\r\n\r\n") == [35, -20, 120]
