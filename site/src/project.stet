@@ -1,4 +1,5 @@
 // What the knitter has entered, which is kept in her browser, and the scarf that follows from it.
+import format { Flat }
 import json { Json }
 import storage
 import extra/sortable
@@ -17,15 +18,11 @@ import ./rules/shortage { shorter_fringe }
 import ./rules/stash { FringeLength, Gauge, Reserve, StitchCount, StitchLength, Yarn }
 import ./rules/wishes { Spread }
 import ./samples { Climate }
+import ./saved_pick { SavedPick }
 
 data Project {
   readings: Text,
-  // These are the parts of her Pick. An older save gets the last three when its readings next
-  // change.
-  column: Size? = none,
-  column_title: Text? = none,
-  column_line: Text? = none,
-  is_column_titled: Bool? = none,
+  pick: Flat<SavedPick> = Flat(SavedPick {}),
   yarns: List<Yarn>,
   gauge: Gauge,
   units: Units = :meters,
@@ -38,27 +35,6 @@ data Project {
     and knitted.all(id => yarns.any(yarn => yarn.id == id))
 
 Project is Json
-
-// What an older save lacks is worked out from its readings, which `paste` has.
-fn Project.pick(self, paste: Pasted) -> Pick? {
-  here = Pick(try @column, paste, @readings)
-
-  // The column had no title in this log then, though the page may find it one now.
-  if @is_column_titled is none and @column_title == "" and @column_line == here.first_line {
-    return here
-  }
-
-  title = @column_title else here.title
-  is_titled = @is_column_titled else if title == here.title { here.is_titled } else { title != "" }
-  Pick { ..here, title, is_titled, first_line: @column_line else here.first_line }
-}
-
-fn Project.set_pick(edit self, choice: Pick?) {
-  @column = choice?.position
-  @column_title = choice?.title
-  @column_line = choice?.first_line
-  @is_column_titled = choice?.is_titled
-}
 
 fn sample_project() -> Project {
   Project { readings: Climate.seaside.readings(), yarns: samples.yarns(), gauge: samples.gauge }
@@ -79,7 +55,7 @@ pub live spread = @saved.value.spread
 pub live kept = Kept(@saved.value.pins, @saved.value.knitted, @yarns)
 
 pub live paste = Pasted(@readings)
-pub live picked = @saved.value.pick(@paste)
+pub live picked = @saved.value.pick.value.read(pick_at)
 pub live chosen_column: Size? = @picked?.column_in(@paste, @readings)
 
 live outcome = read_year(@paste, @chosen_column)
@@ -109,19 +85,20 @@ fn read_year(text: Pasted, column: Size?) -> (Year, Problem?) {
   (found, none)
 }
 
+// Her pick outlasts the readings that it was made in.
 pub fn set_readings(text: Str) {
   @saved.change(it => {
-    if it.column is not none and it.is_column_titled is none {
-      it.set_pick(it.pick(Pasted(it.readings)))
-    }
-
+    choice = it.pick.value.read(at => Pick(at, Pasted(it.readings), it.readings))
     it.readings = text
+    it.pick = Flat(SavedPick(choice))
   })
 }
 
-pub fn choose_column(position: Size?) { set_pick(position.map(at => Pick(at, @paste, @readings))) }
+fn pick_at(position: Size) -> Pick { Pick(position, @paste, @readings) }
 
-pub fn set_pick(choice: Pick?) { @saved.change(it => it.set_pick(choice)) }
+pub fn choose_column(position: Size?) { set_pick(position.map(pick_at)) }
+
+pub fn set_pick(choice: Pick?) { @saved.change(it => it.pick = Flat(SavedPick(choice))) }
 
 pub fn set_spread(choice: Spread) { @saved.change(it => it.spread = choice) }
 
