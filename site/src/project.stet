@@ -12,9 +12,9 @@ import ./rules/kept { Kept }
 import ./rules/knitted { recount }
 import ./rules/length { Units }
 import ./rules/obstacles { Obstacles, obstacles }
+import ./rules/offers { shorter_fringe }
 import ./rules/pins { Pins }
 import ./rules/scarf { Scarf, plan }
-import ./rules/shortage { shorter_fringe }
 import ./rules/stash { FringeLength, Gauge, Reserve, StitchCount, StitchLength, Yarn }
 import ./rules/wishes { Spread }
 import ./samples { Climate }

@@ -1,7 +1,7 @@
 import ../project
 import ../rules/bands { can_cover }
-import ../rules/obstacles { Obstacles, rip_back, unpinnings }
-import ../rules/shortage { cheapest_top_up, narrower }
+import ../rules/obstacles { Obstacles }
+import ../rules/offers { cheapest_top_up, narrower, rip_back, unpinnings }
 import ../rules/stash { Gauge, Yarn }
 import ./gauge_panel { set_knitted_rows, set_stitches }
 

@@ -9,6 +9,8 @@ import ./temperature { Temperature, one_degree }
 
 pub const meter_a_row = Gauge { stitches: 10, stitch_length: 10 * centimeter }
 
+pub const week: List<Temperature> = [0, 50, 100, 150, 200, 250, 300]
+
 pub fn yarns_of(meters: [Int]) -> List<Yarn> {
   List.filled_by(meters.size, at => {
     Yarn { id: at + 1, name: "", color: colors.rgb(0, 0, 0), length: meters[at] * meter }

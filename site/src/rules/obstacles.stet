@@ -1,5 +1,5 @@
-// Finds what's in the way of a scarf, and which pins or knitted rows she could give up to get one.
-import ./bands { can_cover, easier_still_covers, is_easier }
+// Finds what's in the way of a scarf.
+import ./bands { can_cover }
 import ./kept { Kept }
 import ./supply { Supply }
 import ./temperature { Temperature }
@@ -42,80 +42,5 @@ pub fn Obstacles.choices(self) -> Str? {
     (true, false) => "pins"
     (false, true) => "knitted rows"
     (false, false) => none
-  }
-}
-
-pub type Unpinning = one(yarn: Size) | all
-
-// Each pin whose removal would do, or failing that, all of them.
-pub fn unpinnings(days: [Temperature], supplies: [Supply], kept: Kept) -> List<Unpinning> {
-  claim every yarn: Size {
-    result.has(:one(yarn))
-      == (kept.pins.at(yarn) is not none and can_cover(days, supplies, kept: kept.unpinned(yarn)))
-  }
-
-  claim result.has(:all)
-    == (can_cover(days, supplies, kept: kept.all_unpinned())
-      and every yarn: Size { not result.has(:one(yarn)) })
-
-  var found = List<Unpinning>()
-  pinned = kept.pins.pinned()
-  for at, yarn in pinned {
-    // The prover can find this itself, but takes much longer.
-    invariant not found.has(:all) and every other: Size {
-      found.has(:one(other))
-        == (pinned[..at].has(other) and can_cover(days, supplies, kept: kept.unpinned(other)))
-    }
-
-    if can_cover(days, supplies, kept: kept.unpinned(yarn)) { found.push(:one(yarn)) }
-  }
-
-  if found.is_empty() and can_cover(days, supplies, kept: kept.all_unpinned()) { found.push(:all) }
-  found
-}
-
-// The highest row, short of her last, that she could rip back to. It may be 0.
-pub fn rip_back(days: [Temperature], supplies: [Supply], kept: Kept) -> Size? {
-  claim if result is some(rows) {
-    rows < kept.knitted.size and can_cover(days, supplies, kept: kept.ripped_to(rows))
-  }
-
-  claim every rows in 0..kept.knitted.size {
-    if can_cover(days, supplies, kept: kept.ripped_to(rows)) {
-      result is some(offered) and offered >= rows
-    }
-  }
-
-  claim terminates
-
-  var highest: Size? = none, from: Size = 0, too_many: Size = kept.knitted.size
-  while from < too_many {
-    invariant if highest is some(rows) { rows + 1 == from } else { from == 0 }
-    invariant every rows in 0..kept.knitted.size {
-      if can_cover(days, supplies, kept: kept.ripped_to(rows)) { rows < too_many }
-    }
-
-    middle = (from + too_many) / 2
-    tried = kept.ripped_to(middle)
-    if can_cover(days, supplies, kept: tried) {
-      highest = middle
-      from = middle + 1
-    } else {
-      proof more_rows_fail_too(days, supplies, kept, tried)
-      too_many = middle
-    }
-  }
-
-  highest
-}
-
-proof fn more_rows_fail_too(days: [Temperature], supplies: [Supply], kept: Kept, tried: Kept) {
-  require is_easier(supplies, kept, supplies, tried) and not can_cover(days, supplies, kept: tried)
-  claim every rows in 0..kept.knitted.size {
-    if can_cover(days, supplies, kept: kept.ripped_to(rows)) { rows < tried.knitted.size }
-  } by {
-    if rows >= tried.knitted.size {
-      easier_still_covers(days, supplies, kept.ripped_to(rows), supplies, tried)
-    }
   }
 }

@@ -1,4 +1,7 @@
-import ./fixtures { FringedWorld, fringed, meter_a_row, pins_of, some_bands_do, yarns_of }
+import ./fixtures {
+  FringedWorld, SmallWorld, fringed, meter_a_row, pins_of, some_bands_do, supplies_of, week,
+  yarns_of,
+}
 import ./length { Units, centimeter, meter }
 
 // The five warm days have to share a yarn.
@@ -67,4 +70,72 @@ test "a fringe between two whole lengths can be shortened to the lower" {
   expect shorter_fringe(days, yarns_of([3, 6]), gauge, centimeter) == 5 * centimeter
   expect shorter_fringe(days, yarns_of([3, 6]), gauge, Units.yards.short_size) == 25_400
   expect shorter_fringe(days, yarns_of([1, 1]), gauge, centimeter) is none
+}
+
+test "all the pins are offered only if no one of them would do" {
+  kept = Kept { pins: pins_of([none, 50, 251]) }
+  expect unpinnings(week, supplies_of([9, 3, 9]), kept) == [:one(1), :one(2)]
+  expect unpinnings(week, supplies_of([3, 3, 2]), kept) == [:one(1)]
+  expect unpinnings(week, supplies_of([2, 3, 2]), kept) == [:all]
+  expect unpinnings(week, supplies_of([2, 2, 2]), kept).is_empty()
+}
+
+test "ripping back may go to row 0, and isn't offered if even that wouldn't do" {
+  expect rip_back(week, supplies_of([0, 9, 9]), Kept { knitted: [0, 1] }) == 0
+  expect rip_back(week, supplies_of([2, 2, 2]), Kept { knitted: [0, 1] }) is none
+}
+
+test "the offers are those that the slow model finds" (world: SmallWorld) {
+  expect_modeled_offers(world, world.yarns().map(yarn => yarn.length / meter), 0)
+}
+
+test "so are they with a fringe" (world: FringedWorld) {
+  expect_modeled_offers(world.small, world.meters(), world.meters_an_end)
+}
+
+fn expect_modeled_offers(world: SmallWorld, meters: [Int], meters_an_end: Int) {
+  (readings, kept) = (world.days(), world.kept())
+  supplies = fringed(meters_an_end).supplies(yarns_of(meters))
+  if some_bands_do(readings, meters, kept, meters_an_end: meters_an_end) { return }
+
+  (cream, red, knitted) = (kept.pins.at(1), kept.pins.at(2), kept.knitted)
+  var offers = List<Unpinning>()
+  if some_bands_do(
+    readings,
+    meters,
+    Kept { pins: pins_of([none, none, red]), knitted },
+    meters_an_end: meters_an_end,
+  ) {
+    offers.push(:one(1))
+  }
+
+  if some_bands_do(
+    readings,
+    meters,
+    Kept { pins: pins_of([none, cream]), knitted },
+    meters_an_end: meters_an_end,
+  ) {
+    offers.push(:one(2))
+  }
+
+  if offers.is_empty()
+      and some_bands_do(readings, meters, Kept { knitted }, meters_an_end: meters_an_end) {
+    offers.push(:all)
+  }
+
+  expect unpinnings(readings, supplies, kept) == offers
+
+  var highest: Size? = none
+  for rows in 0..knitted.size {
+    if some_bands_do(
+      readings,
+      meters,
+      Kept { ..kept, knitted: knitted[..rows] },
+      meters_an_end: meters_an_end,
+    ) {
+      highest = rows
+    }
+  }
+
+  expect rip_back(readings, supplies, kept) == highest
 }

@@ -1,21 +1,15 @@
-// Finds what would mend a year that the yarn can't cover.
-import ./bands { can_cover, easier_still_covers }
+// The five changes that she can be offered when there's no scarf. Each gives one on its own.
+import ./bands { can_cover, easier_still_covers, is_easier }
 import ./kept { Kept }
 import ./stash {
   FringeLength, Gauge, StitchCount, Yarn, YarnLength, fewest_stitches, longer_supplies_more,
   longest_yarn, shorter_fringe_supplies_more,
 }
+import ./supply { Supply }
 import ./temperature { Temperature }
-
-// A new length for the yarn at this position.
-pub data TopUp { yarn: Size, length: YarnLength }
 
 // The length that yarn is sold by, or that a fringe is measured in.
 pub type Unit = Int where 1 <= it <= longest_yarn
-
-spec fn TopUp.added(self, yarns: [Yarn]) -> Int { @length - yarns[@yarn].length }
-
-spec fn round_up(length: Int, unit: Unit) -> Int { (length + unit - 1) / unit * unit }
 
 // The longest fringe, in whole centimeters or inches and short of hers, with which there's a scarf.
 // It's 0 if she'd have to leave it off.
@@ -74,36 +68,12 @@ proof fn longer_fringes_fail_too(days: [Temperature], yarns: [Yarn], tried: Gaug
   }
 }
 
-// The widest scarf, short of the one that was asked for, that the yarn can cover. A scarf that's
-// been begun can't be narrowed.
-pub fn narrower(
-  days: [Temperature],
-  yarns: [Yarn],
-  gauge: Gauge,
-  kept: Kept = Kept {},
-) -> StitchCount? {
-  claim if result is some(stitches) {
-    can_cover(days, Gauge { ..gauge, stitches }.supplies(yarns), kept: kept)
-  }
+// A new length for the yarn at this position.
+pub data TopUp { yarn: Size, length: YarnLength }
 
-  claim if result is some(stitches) { stitches < gauge.stitches and kept.knitted.is_empty() }
+spec fn TopUp.added(self, yarns: [Yarn]) -> Int { @length - yarns[@yarn].length }
 
-  // If a narrower scarf would do, one is offered that's at least as wide.
-  claim every stitches: StitchCount {
-    if kept.knitted.is_empty()
-        and stitches < gauge.stitches
-        and can_cover(days, Gauge { ..gauge, stitches }.supplies(yarns), kept: kept) {
-      result is some(offered) and offered >= stitches
-    }
-  }
-
-  if not kept.knitted.is_empty() { return none }
-  for stitches in reverse fewest_stitches..gauge.stitches {
-    if can_cover(days, Gauge { ..gauge, stitches }.supplies(yarns), kept: kept) { return stitches }
-  }
-
-  none
-}
+spec fn round_up(length: Int, unit: Unit) -> Int { (length + unit - 1) / unit * unit }
 
 // A purchase of more of one yarn, with which the year can be covered.
 spec fn would_do(
@@ -258,6 +228,112 @@ proof fn less_falls_short_too(
         gauge.supplies(tried.applied_to(yarns)),
         kept,
       )
+    }
+  }
+}
+
+// The widest scarf, short of the one that was asked for, that the yarn can cover. A scarf that's
+// been begun can't be narrowed.
+pub fn narrower(
+  days: [Temperature],
+  yarns: [Yarn],
+  gauge: Gauge,
+  kept: Kept = Kept {},
+) -> StitchCount? {
+  claim if result is some(stitches) {
+    can_cover(days, Gauge { ..gauge, stitches }.supplies(yarns), kept: kept)
+  }
+
+  claim if result is some(stitches) { stitches < gauge.stitches and kept.knitted.is_empty() }
+
+  // If a narrower scarf would do, one is offered that's at least as wide.
+  claim every stitches: StitchCount {
+    if kept.knitted.is_empty()
+        and stitches < gauge.stitches
+        and can_cover(days, Gauge { ..gauge, stitches }.supplies(yarns), kept: kept) {
+      result is some(offered) and offered >= stitches
+    }
+  }
+
+  if not kept.knitted.is_empty() { return none }
+  for stitches in reverse fewest_stitches..gauge.stitches {
+    if can_cover(days, Gauge { ..gauge, stitches }.supplies(yarns), kept: kept) { return stitches }
+  }
+
+  none
+}
+
+pub type Unpinning = one(yarn: Size) | all
+
+// Each pin whose removal would do, or failing that, all of them.
+pub fn unpinnings(days: [Temperature], supplies: [Supply], kept: Kept) -> List<Unpinning> {
+  claim every yarn: Size {
+    result.has(:one(yarn))
+      == (kept.pins.at(yarn) is not none and can_cover(days, supplies, kept: kept.unpinned(yarn)))
+  }
+
+  claim result.has(:all)
+    == (can_cover(days, supplies, kept: kept.all_unpinned())
+      and every yarn: Size { not result.has(:one(yarn)) })
+
+  var found = List<Unpinning>()
+  pinned = kept.pins.pinned()
+  for at, yarn in pinned {
+    // The prover can find this itself, but takes much longer.
+    invariant not found.has(:all) and every other: Size {
+      found.has(:one(other))
+        == (pinned[..at].has(other) and can_cover(days, supplies, kept: kept.unpinned(other)))
+    }
+
+    if can_cover(days, supplies, kept: kept.unpinned(yarn)) { found.push(:one(yarn)) }
+  }
+
+  if found.is_empty() and can_cover(days, supplies, kept: kept.all_unpinned()) { found.push(:all) }
+  found
+}
+
+// The highest row, short of her last, that she could rip back to. It may be 0.
+pub fn rip_back(days: [Temperature], supplies: [Supply], kept: Kept) -> Size? {
+  claim if result is some(rows) {
+    rows < kept.knitted.size and can_cover(days, supplies, kept: kept.ripped_to(rows))
+  }
+
+  claim every rows in 0..kept.knitted.size {
+    if can_cover(days, supplies, kept: kept.ripped_to(rows)) {
+      result is some(offered) and offered >= rows
+    }
+  }
+
+  claim terminates
+
+  var highest: Size? = none, from: Size = 0, too_many: Size = kept.knitted.size
+  while from < too_many {
+    invariant if highest is some(rows) { rows + 1 == from } else { from == 0 }
+    invariant every rows in 0..kept.knitted.size {
+      if can_cover(days, supplies, kept: kept.ripped_to(rows)) { rows < too_many }
+    }
+
+    middle = (from + too_many) / 2
+    tried = kept.ripped_to(middle)
+    if can_cover(days, supplies, kept: tried) {
+      highest = middle
+      from = middle + 1
+    } else {
+      proof more_rows_fail_too(days, supplies, kept, tried)
+      too_many = middle
+    }
+  }
+
+  highest
+}
+
+proof fn more_rows_fail_too(days: [Temperature], supplies: [Supply], kept: Kept, tried: Kept) {
+  require is_easier(supplies, kept, supplies, tried) and not can_cover(days, supplies, kept: tried)
+  claim every rows in 0..kept.knitted.size {
+    if can_cover(days, supplies, kept: kept.ripped_to(rows)) { rows < tried.knitted.size }
+  } by {
+    if rows >= tried.knitted.size {
+      easier_still_covers(days, supplies, kept.ripped_to(rows), supplies, tried)
     }
   }
 }
