@@ -11,8 +11,7 @@ import ./rules/bands { Edge }
 import ./rules/kept { Kept }
 import ./rules/knitted { recount }
 import ./rules/length { Units }
-import ./rules/obstacles { Obstacles, obstacles }
-import ./rules/offers { shorter_fringe }
+import ./rules/obstacles { Impasse }
 import ./rules/pins { Pins }
 import ./rules/scarf { Scarf, plan }
 import ./rules/stash { FringeLength, Gauge, Reserve, StitchCount, StitchLength, Yarn }
@@ -67,15 +66,8 @@ pub live planned: Scarf? = plan(@calendar.days, @yarns, @gauge, @spread, kept: @
 pub live supplies = @gauge.supplies(@yarns)
 
 // Why good readings have no scarf.
-pub live in_the_way: Obstacles? = if @planned is none and not @calendar.days.is_empty() {
-  obstacles(@calendar.days, @supplies, @kept)
-} else {
-  none
-}
-
-// If there is one, it's the fringe that she's told of first.
-pub live fringe_that_fits: FringeLength? = if @in_the_way is not none {
-  shorter_fringe(@calendar.days, @yarns, @gauge, @units.short_size, kept: @kept)
+pub live impasse: Impasse? = if @planned is none and not @calendar.days.is_empty() {
+  Impasse(@calendar.days, @yarns, @gauge, @units, @kept)
 } else {
   none
 }

@@ -44,3 +44,13 @@ test "the narrowest scarf is offered if it would do, and a purchase even if it w
   tab.type("Daily readings", "7\n".repeat(21))
   expect offers(tab) == ["Add 13.0 m of Blue"]
 }
+
+test "a press on an offer after typing takes the offer as it then stands" {
+  tab = open_small_project()
+  tab.type("Daily readings", "7\n".repeat(21))
+  tab.type("Hold back", "1")
+  tab.point_at("Add 13.0 m of Blue", 10.0, 10.0)
+  tab.pointer_down()
+  tab.pointer_up()
+  expect tab.value("Length of Blue") == "22"
+}

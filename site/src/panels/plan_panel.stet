@@ -14,8 +14,8 @@ pub view PlanPanel() {
   <section class="panel" id="plan">
     if project.planned is some(scarf) {
       <Bands scarf={scarf}/>
-    } else if project.in_the_way is some(obstacles) {
-      <ShortageNotice obstacles={obstacles}/>
+    } else if project.impasse is some(impasse) {
+      <ShortageNotice impasse={impasse}/>
     } else {
       <h2>"Your bands"</h2>
       <p class="empty">"The bands will be here once the readings are in order."</p>

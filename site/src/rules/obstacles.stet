@@ -1,12 +1,66 @@
-// Finds what's in the way of a scarf.
+// Says why there's no scarf, what to blame first, and what would help.
 import ./bands { can_cover }
 import ./kept { Kept }
+import ./length { Units }
+import ./offers { Offer, offers }
+import ./stash { Gauge, Yarn }
 import ./supply { Supply }
 import ./temperature { Temperature }
 
-pub data Obstacles { yarn: Bool, pins: Bool, knitted_rows: Bool }
+// All that the page says when good readings have no scarf.
+pub data Impasse {
+  blame: Blame,
+  // What the yarn is short of, even with no pins and nothing knitted.
+  shortage: Shortage?,
+  // Those of her own choices that are in the way, whether or not they're blamed.
+  choices: Choices?,
+  offers: List<Offer>,
+}
 
-pub fn obstacles(days: [Temperature], supplies: [Supply], kept: Kept) -> Obstacles {
+pub type Blame = fringe | yarn | choices(Choices)
+pub type Shortage = for_rows | for_fringe
+
+pub table Choices | label: Str {
+  pins            | "pins"
+  knitted_rows    | "knitted rows"
+  both            | "pins and knitted rows"
+}
+
+pub fn Impasse.new(
+  days: [Temperature],
+  yarns: [Yarn],
+  gauge: Gauge,
+  units: Units,
+  kept: Kept,
+) -> Impasse {
+  found = obstacles(days, gauge.supplies(yarns), kept)
+  choices = found.choices()
+  offered = offers(days, yarns, gauge, units, kept)
+
+  // The fringe comes first, since shortening it costs her no yarn, no pin and no row.
+  blame: Blame = if offered.first() is some(:shorten_fringe(_)) {
+    :fringe
+  } else if not found.yarn and choices is some(hers) {
+    :choices(hers)
+  } else {
+    :yarn
+  }
+
+  shortage: Shortage? = if not found.yarn {
+    none
+  } else if can_cover(days, Gauge { ..gauge, fringe: 0 }.supplies(yarns)) {
+    :for_fringe
+  } else {
+    :for_rows
+  }
+
+  Impasse { blame, shortage, choices, offers: offered }
+}
+
+// What's in the way, with the fringe as it is.
+data Obstacles { yarn: Bool, pins: Bool, knitted_rows: Bool }
+
+fn obstacles(days: [Temperature], supplies: [Supply], kept: Kept) -> Obstacles {
   claim result.yarn == not can_cover(days, supplies)
   claim if not can_cover(days, supplies, kept: kept) {
     result.yarn or result.pins or result.knitted_rows
@@ -35,12 +89,11 @@ pub fn obstacles(days: [Temperature], supplies: [Supply], kept: Kept) -> Obstacl
   Obstacles { yarn, pins: rows_fit or not pins_fit, knitted_rows: pins_fit or not rows_fit }
 }
 
-// Names those of her own choices that are in the way, if any are.
-pub fn Obstacles.choices(self) -> Str? {
+fn Obstacles.choices(self) -> Choices? {
   match (@pins, @knitted_rows) {
-    (true, true) => "pins and knitted rows"
-    (true, false) => "pins"
-    (false, true) => "knitted rows"
+    (true, true) => :both
+    (true, false) => :pins
+    (false, true) => :knitted_rows
     (false, false) => none
   }
 }

@@ -1,5 +1,5 @@
 import ./bands { Edge }
-import ./fixtures { fringed, pins_of, supplies_of, week, yarns_of }
+import ./fixtures { FringedWorld, fringed, pins_of, some_bands_do, supplies_of, week, yarns_of }
 
 fn named(days: [Temperature], supplies: [Size], starts: [Edge?], knitted: [Size]) -> Text {
   found = obstacles(days, supplies_of(supplies), Kept { pins: pins_of(starts), knitted })
@@ -28,4 +28,22 @@ test "a yarn that's short of a fringe is blamed alone, if more of it would do" {
   kept = Kept { pins: pins_of([none, 100, 200]), knitted: [0, 0, 1, 1, 2, 2, 2] }
   expect obstacles(week, fringed(9).supplies(yarns_of([3, 3, 3])), kept)
     == Obstacles { yarn: true, pins: false, knitted_rows: false }
+}
+
+test "the fringe is blamed first, then the yarn, and only then her choices" (world: FringedWorld) {
+  (days, meters, kept) = (world.small.days(), world.meters(), world.small.kept())
+  if some_bands_do(days, meters, kept, meters_an_end: world.meters_an_end) { return }
+  impasse = Impasse(days, yarns_of(meters), fringed(world.meters_an_end), :meters, kept)
+  is_short = not some_bands_do(days, meters, Kept {}, meters_an_end: world.meters_an_end)
+  if some_bands_do(days, meters, kept) {
+    expect impasse.blame == :fringe
+  } else if is_short {
+    expect impasse.blame == :yarn
+  } else {
+    expect impasse.choices is some(choices) and impasse.blame == :choices(choices)
+  }
+
+  expect (impasse.shortage is not none) == is_short
+  expect (impasse.shortage == some(:for_fringe))
+    == (is_short and some_bands_do(days, meters, Kept {}))
 }

@@ -1,6 +1,7 @@
 // The five changes that she can be offered when there's no scarf. Each gives one on its own.
 import ./bands { can_cover, easier_still_covers, is_easier }
 import ./kept { Kept }
+import ./length { Units }
 import ./stash {
   FringeLength, Gauge, StitchCount, Yarn, YarnLength, fewest_stitches, longer_supplies_more,
   longest_yarn, shorter_fringe_supplies_more,
@@ -8,12 +9,43 @@ import ./stash {
 import ./supply { Supply }
 import ./temperature { Temperature }
 
+pub type Offer =
+  | shorten_fringe(FringeLength)
+  | buy(TopUp)
+  | narrow(StitchCount)
+  | unpin(Unpinning)
+  | rip_back_to(row: Size)
+
+// Those that would do, in the order in which she sees them.
+pub fn offers(
+  days: [Temperature],
+  yarns: [Yarn],
+  gauge: Gauge,
+  units: Units,
+  kept: Kept,
+) -> List<Offer> {
+  supplies = gauge.supplies(yarns)
+  var found = List<Offer>()
+  if shorter_fringe(days, yarns, gauge, units.short_size, kept: kept) is some(fringe) {
+    found.push(:shorten_fringe(fringe))
+  }
+
+  if cheapest_top_up(days, yarns, gauge, units.long_size, kept: kept) is some(top_up) {
+    found.push(:buy(top_up))
+  }
+
+  if narrower(days, yarns, gauge, kept: kept) is some(stitches) { found.push(:narrow(stitches)) }
+  for unpinning in unpinnings(days, supplies, kept) { found.push(:unpin(unpinning)) }
+  if rip_back(days, supplies, kept) is some(row) { found.push(:rip_back_to(row)) }
+  found
+}
+
 // The length that yarn is sold by, or that a fringe is measured in.
 pub type Unit = Int where 1 <= it <= longest_yarn
 
 // The longest fringe, in whole centimeters or inches and short of hers, with which there's a scarf.
 // It's 0 if she'd have to leave it off.
-pub fn shorter_fringe(
+fn shorter_fringe(
   days: [Temperature],
   yarns: [Yarn],
   gauge: Gauge,
@@ -89,7 +121,7 @@ spec fn would_do(
 }
 
 // The smallest purchase of one yarn, in whole meters or yards, that covers the year.
-pub fn cheapest_top_up(
+fn cheapest_top_up(
   days: [Temperature],
   yarns: [Yarn],
   gauge: Gauge,
@@ -234,7 +266,7 @@ proof fn less_falls_short_too(
 
 // The widest scarf, short of the one that was asked for, that the yarn can cover. A scarf that's
 // been begun can't be narrowed.
-pub fn narrower(
+fn narrower(
   days: [Temperature],
   yarns: [Yarn],
   gauge: Gauge,
@@ -266,7 +298,7 @@ pub fn narrower(
 pub type Unpinning = one(yarn: Size) | all
 
 // Each pin whose removal would do, or failing that, all of them.
-pub fn unpinnings(days: [Temperature], supplies: [Supply], kept: Kept) -> List<Unpinning> {
+fn unpinnings(days: [Temperature], supplies: [Supply], kept: Kept) -> List<Unpinning> {
   claim every yarn: Size {
     result.has(:one(yarn))
       == (kept.pins.at(yarn) is not none and can_cover(days, supplies, kept: kept.unpinned(yarn)))
@@ -293,7 +325,7 @@ pub fn unpinnings(days: [Temperature], supplies: [Supply], kept: Kept) -> List<U
 }
 
 // The highest row, short of her last, that she could rip back to. It may be 0.
-pub fn rip_back(days: [Temperature], supplies: [Supply], kept: Kept) -> Size? {
+fn rip_back(days: [Temperature], supplies: [Supply], kept: Kept) -> Size? {
   claim if result is some(rows) {
     rows < kept.knitted.size and can_cover(days, supplies, kept: kept.ripped_to(rows))
   }

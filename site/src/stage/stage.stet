@@ -110,14 +110,12 @@ pub view Stage() {
 
 view NoScarf() {
   <div class="sign">
-    if project.in_the_way is some(obstacles) {
+    if project.impasse is some(impasse) {
       <strong>
-        if project.fringe_that_fits is not none {
-          "The fringe is in the way"
-        } else if not obstacles.yarn and obstacles.choices() is some(choices) {
-          "No bands keep your {choices}"
-        } else {
-          "Not enough yarn"
+        match impasse.blame {
+          :fringe => "The fringe is in the way"
+          :yarn => "Not enough yarn"
+          :choices(choices) => "No bands keep your {choices.label}"
         }
       </strong>
       <button class="primary" on.click={Window.scroll_into_view("plan")}>
