@@ -4,7 +4,7 @@ import ./kept { Kept }
 import ./length { Units }
 import ./stash {
   FringeLength, Gauge, StitchCount, Yarn, YarnLength, fewest_stitches, longer_supplies_more,
-  longest_yarn, shorter_fringe_supplies_more,
+  longest_yarn, narrower_supplies_more, shorter_fringe_supplies_more,
 }
 import ./supply { Supply }
 import ./temperature { Temperature }
@@ -288,11 +288,52 @@ fn narrower(
   }
 
   if not kept.knitted.is_empty() { return none }
-  for stitches in reverse fewest_stitches..gauge.stitches {
-    if can_cover(days, Gauge { ..gauge, stitches }.supplies(yarns), kept: kept) { return stitches }
+  var widest: StitchCount? = none, from: Int = fewest_stitches, too_wide: Int = gauge.stitches
+  while from < too_wide {
+    invariant if widest is some(stitches) { stitches + 1 == from } else { from == fewest_stitches }
+    invariant every stitches: StitchCount {
+      if stitches < gauge.stitches
+          and can_cover(days, Gauge { ..gauge, stitches }.supplies(yarns), kept: kept) {
+        stitches < too_wide
+      }
+    }
+
+    tried = Gauge { ..gauge, stitches: (from + too_wide) / 2 }
+    if can_cover(days, tried.supplies(yarns), kept: kept) {
+      widest = tried.stitches
+      from = tried.stitches + 1
+    } else {
+      proof wider_scarves_fail_too(days, yarns, tried, kept)
+      too_wide = tried.stitches
+    }
   }
 
-  none
+  widest
+}
+
+proof fn wider_scarves_fail_too(days: [Temperature], yarns: [Yarn], tried: Gauge, kept: Kept) {
+  require not can_cover(days, tried.supplies(yarns), kept: kept)
+  claim every stitches: StitchCount {
+    if can_cover(days, Gauge { ..tried, stitches }.supplies(yarns), kept: kept) {
+      stitches < tried.stitches
+    }
+  } by {
+    if stitches >= tried.stitches {
+      prove every yarn in yarns {
+        Gauge { ..tried, stitches }.supply(yarn).is_within(tried.supply(yarn))
+      } by {
+        narrower_supplies_more(tried, yarn, stitches)
+      }
+
+      easier_still_covers(
+        days,
+        Gauge { ..tried, stitches }.supplies(yarns),
+        kept,
+        tried.supplies(yarns),
+        kept,
+      )
+    }
+  }
 }
 
 pub type Unpinning = one(yarn: Size) | all

@@ -67,6 +67,26 @@ pub proof fn shorter_fringe_supplies_more(gauge: Gauge, yarn: Yarn, longer: Frin
   claim Gauge { ..gauge, fringe: longer }.supply(yarn).is_within(gauge.supply(yarn))
 }
 
+pub proof fn narrower_supplies_more(gauge: Gauge, yarn: Yarn, wider: StitchCount) {
+  require gauge.stitches <= wider
+  claim Gauge { ..gauge, stitches: wider }.supply(yarn).is_within(gauge.supply(yarn))
+
+  narrower_has_more_rows(gauge, yarn, wider, 1)
+  narrower_has_more_rows(gauge, yarn, wider, 2)
+}
+
+proof fn narrower_has_more_rows(gauge: Gauge, yarn: Yarn, wider: StitchCount, ends: EndCount) {
+  require gauge.stitches <= wider
+
+  spec rows = Gauge { ..gauge, stitches: wider }.most_rows(yarn, ends)
+  claim rows <= gauge.most_rows(yarn, ends)
+
+  // Each stitch across the scarf takes the same yarn, in its rows and its strands.
+  spec each_stitch = rows * gauge.stitch_length + ends * 2 * gauge.fringe
+  prove wider * each_stitch * 100 <= yarn.length * (100 - gauge.reserve)
+  prove gauge.stitches * each_stitch * 100 <= yarn.length * (100 - gauge.reserve)
+}
+
 pub fn Gauge.supplies(self, yarns: [Yarn]) -> List<Supply> {
   claim result.size == yarns.size and every at, yarn in yarns { result[at] == @supply(yarn) }
 
