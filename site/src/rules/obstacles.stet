@@ -33,6 +33,12 @@ pub fn Impasse.new(
   units: Units,
   kept: Kept,
 ) -> Impasse {
+  spec in_the_way = obstacles(days, gauge.supplies(yarns), kept)
+  claim (result.shortage is not none) == in_the_way.yarn
+  claim (result.choices is some(:pins | :both)) == in_the_way.pins
+  claim (result.choices is some(:knitted_rows | :both)) == in_the_way.knitted_rows
+  claim result.offers == offers(days, yarns, gauge, units, kept)
+
   found = obstacles(days, gauge.supplies(yarns), kept)
   choices = found.choices()
   offered = offers(days, yarns, gauge, units, kept)

@@ -24,6 +24,18 @@ pub fn offers(
   units: Units,
   kept: Kept,
 ) -> List<Offer> {
+  // It lists just what each search finds, and those claim when there's something to find.
+  claim every offer: Offer {
+    result.has(offer) == match offer {
+      :shorten_fringe(fringe) =>
+        shorter_fringe(days, yarns, gauge, units.short_size, kept: kept) == fringe
+      :buy(top_up) => cheapest_top_up(days, yarns, gauge, units.long_size, kept: kept) == top_up
+      :narrow(stitches) => narrower(days, yarns, gauge, kept: kept) == stitches
+      :unpin(unpinning) => unpinnings(days, gauge.supplies(yarns), kept).has(unpinning)
+      :rip_back_to(row) => rip_back(days, gauge.supplies(yarns), kept) == row
+    }
+  }
+
   supplies = gauge.supplies(yarns)
   var found = List<Offer>()
   if shorter_fringe(days, yarns, gauge, units.short_size, kept: kept) is some(fringe) {
