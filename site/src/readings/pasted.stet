@@ -54,11 +54,11 @@ pub fn Pasted.needs_a_pick(self) -> Bool { self is :laid_out(_) and @column(none
 pub fn Pasted.year(self, chosen: Size? = none) -> Year {
   claim if succeeds { self is :laid_out(_) and 1 <= result.days.size <= 366 }
   claim if succeeds and self is :laid_out(sheet) and not sheet.dates.is_empty() {
-    @column(chosen) is some(column) and is_kept_by_date(sheet, result, column)
+    column_to_read(sheet, chosen) is some(column) and is_kept_by_date(sheet, result, column)
   }
 
   claim if succeeds and self is :laid_out(sheet) and not sheet.dates.is_empty() {
-    @column(chosen) is some(column) and marks_the_gaps(sheet, result, column)
+    column_to_read(sheet, chosen) is some(column) and marks_the_gaps(sheet, result, column)
   }
 
   claim if succeeds and self is :laid_out(sheet) and not sheet.dates.is_empty() {
@@ -74,7 +74,7 @@ pub fn Pasted.year(self, chosen: Size? = none) -> Year {
       and self is :laid_out(sheet)
       and sheet.dates.is_empty()
       and not sheet.is_plain_list() {
-    @column(chosen) is some(column) and is_kept_in_order(sheet, result.days, column)
+    column_to_read(sheet, chosen) is some(column) and is_kept_in_order(sheet, result.days, column)
   }
 
   sheet = match self {
